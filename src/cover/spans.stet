@@ -1,0 +1,41 @@
+// Stretches of time, and how they relate.
+
+// A span includes its start and not its end, so back-to-back lessons don't overlap.
+pub data Span { start: Moment, end: Moment } where start < end, "must end after it starts"
+
+pub fn Span.includes(self, instant: Moment) -> Bool { @start <= instant and instant < @end }
+
+pub fn Span.overlaps(self, other: Span) -> Bool {
+  claim result == any instant: Moment { @includes(instant) and other.includes(instant) }
+
+  // If the spans share any instant, they share the later start.
+  spec first = max(@start, other.start)
+  prove if @start < other.end and other.start < @end { @includes(first) and other.includes(first) }
+  @start < other.end and other.start < @end
+}
+
+// Whether the windows leave no gap in this span. They may touch, overlap or be in any order.
+pub fn Span.is_within(self, windows: [Span]) -> Bool {
+  claim result == every instant: Moment {
+    if @includes(instant) {
+      any window in windows { window.includes(instant) }
+    }
+  }
+
+  var reached = @start
+  while reached < @end {
+    invariant @start <= reached
+    invariant every instant: Moment {
+      if @start <= instant < reached {
+        any window in windows { window.includes(instant) }
+      }
+    }
+
+    decreases @end.micros() - reached.micros()
+
+    window = windows.first_where(each => each.includes(reached)) else return false
+    reached = window.end
+  }
+
+  true
+}
