@@ -1,5 +1,6 @@
 // Values that the library's tests share.
 import time
+import ./roster { Job, Substitute }
 import ./spans { Span }
 
 // A time on Monday 11 January 2027.
@@ -8,3 +9,12 @@ pub fn at(hour: Int, minute: Int = 0) -> Moment {
 }
 
 pub fn hours(start: Int, end: Int) -> Span { Span { start: at(start), end: at(end) } }
+
+// Someone who can teach maths all day.
+pub fn substitute(name: Str) -> Substitute {
+  Substitute { name, qualifications: ["maths"], available: [hours(8, 16)] }
+}
+
+pub fn maths(id: Str, start: Int = 9, end: Int = 12) -> Job {
+  Job { id, span: hours(start, end), needs: ["maths"] }
+}

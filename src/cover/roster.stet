@@ -1,0 +1,64 @@
+// The substitutes, and the absences that each of them is booked for.
+
+import ./spans { Span }
+
+// What the calling program knows about one person.
+pub data Substitute {
+  name: Text,
+  qualifications: List<Text> = [],
+  available: List<Span> = [],  // When they can work, whether or not it's been booked here.
+}
+
+// The work that an absence leaves. Whoever does it has to have every qualification in `needs`.
+pub data Job { id: Text, span: Span, needs: List<Text> = [] }
+
+// Why someone can't take a job.
+pub type Obstacle = not_qualified | not_available | already_booked
+
+pub fn Substitute.obstacle(self, job: Job) -> Obstacle? {
+  claim (result is none) == @suits(job)
+
+  if not job.needs.all(need => @qualifications.has(need)) { return :not_qualified }
+  if not job.span.is_within(@available) { return :not_available }
+  none
+}
+
+pub spec fn Substitute.suits(self, job: Job) -> Bool {
+  (every need in job.needs { @qualifications.has(need) }) and job.span.is_within(@available)
+}
+
+// A substitute, and the time of each job that they hold, by its id.
+pub type Person { pub readonly profile: Substitute, pub readonly bookings: Map<Text, Span> }
+  // Nobody holds two jobs that overlap.
+  claim every a, first in @bookings {
+    every b, second in @bookings { a == b or not first.overlaps(second) }
+  }
+
+pub fn Person.new(take profile: Substitute) -> Person { Person { profile, bookings: Map() } }
+
+// What "qualified and free" means in every claim.
+pub spec fn Person.can_take(self, job: Job) -> Bool {
+  @profile.suits(job) and every _, booked in @bookings { not booked.overlaps(job.span) }
+}
+
+pub fn Person.obstacle(self, job: Job) -> Obstacle? {
+  claim (result is none) == @can_take(job)
+
+  if @profile.obstacle(job) is some(obstacle) { return obstacle }
+  if @bookings.any((_, booked) => booked.overlaps(job.span)) { return :already_booked }
+  none
+}
+
+// Replaces what's known about this person. Their bookings stand.
+pub fn Person.update(edit self, take profile: Substitute) { @profile = profile }
+
+pub fn Person.book(edit self, job: Job) {
+  proved require @can_take(job)
+
+  @bookings[job.id] = job.span
+}
+
+pub fn Person.release(edit self, id: Str) { @bookings.swap_remove(id) }
+
+// Everyone, by name.
+pub type Roster = Map<Text, Person>

@@ -1,0 +1,30 @@
+import ./samples { hours, maths, substitute }
+
+test "a job takes every qualification that it names" {
+  ann = Person(substitute("ann"))
+  expect ann.obstacle(maths("7b")) is none
+  expect ann.obstacle(Job { ..maths("7b"), needs: [] }) is none
+  expect ann.obstacle(Job { ..maths("7b"), needs: ["maths", "welsh"] }) == :not_qualified
+}
+
+test "a job takes someone who is available for all of it" {
+  expect Person(substitute("ann")).obstacle(maths("club", 15, 17)) == :not_available
+}
+
+test "a booking blocks the jobs that overlap it, until it's released" {
+  var ann = Person(substitute("ann"))
+  ann.book(maths("7b", 9, 12))
+  expect ann.obstacle(maths("8a", 11, 13)) == :already_booked
+  expect ann.obstacle(maths("8a", 12, 13)) is none
+
+  ann.release("7b")
+  expect ann.obstacle(maths("8a", 11, 13)) is none
+}
+
+test "a new profile leaves the bookings as they are" {
+  var ann = Person(substitute("ann"))
+  ann.book(maths("7b", 9, 12))
+  ann.update(Substitute { ..substitute("ann"), available: [hours(9, 18)] })
+  expect ann.obstacle(maths("club", 15, 17)) is none
+  expect ann.obstacle(maths("8a", 11, 13)) == :already_booked
+}
