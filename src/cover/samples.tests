@@ -1,5 +1,6 @@
 // Values that the library's tests share.
 import time
+import ./messages { OfferId, Reply }
 import ./roster { Job, Substitute }
 import ./spans { Span }
 
@@ -17,4 +18,16 @@ pub fn substitute(name: Str) -> Substitute {
 
 pub fn maths(id: Str, start: Int = 9, end: Int = 12) -> Job {
   Job { id, span: hours(start, end), needs: ["maths"] }
+}
+
+pub fn offer_id(absence: Str, person: Str, number: Int = 1) -> OfferId {
+  OfferId { absence, person, number }
+}
+
+pub fn accept(absence: Str, person: Str, number: Int = 1) -> Reply {
+  Reply { offer: offer_id(absence, person, number), choice: :accept }
+}
+
+pub fn decline(absence: Str, person: Str, number: Int = 1) -> Reply {
+  Reply { offer: offer_id(absence, person, number), choice: :decline }
 }

@@ -1,0 +1,68 @@
+import ./samples { accept, at, decline, maths, offer_id, substitute }
+
+const to_ann = offer_id("7b", "ann")
+const to_bob = offer_id("7b", "bob")
+
+// An absence from 9 to 12, which has been offered to ann and bob.
+fn offered() -> Vacancy {
+  var vacancy = Vacancy(Absence { job: maths("7b") })
+  for name in ["ann", "bob"] { _ = vacancy.ask(Person(substitute(name))) }
+  vacancy
+}
+
+// Handles a reply from someone who has no other bookings.
+fn Vacancy.hear(edit self, reply: Reply, now: Moment = at(7)) -> List<Message> {
+  var person = Person(substitute(reply.offer.person))
+  @handle(reply, edit person, now)
+}
+
+test "an acceptance books its sender, and withdraws the other offers" {
+  var vacancy = offered(), bob = Person(substitute("bob"))
+  expect vacancy.handle(accept("7b", "bob"), edit bob, at(7))
+    == [:confirmation(to_bob), :withdrawal(to_ann, :filled)]
+  expect vacancy.state == :covered("bob") and bob.bookings.keys() == ["7b"]
+}
+
+test "a late or repeated reply is answered, and changes nothing" {
+  var vacancy = offered()
+  _ = vacancy.hear(accept("7b", "bob"))
+  before = copy vacancy
+  expect vacancy.hear(accept("7b", "ann")) == [:answer(to_ann, :withdrawn(:filled))]
+  expect vacancy.hear(accept("7b", "bob")) == [:answer(to_bob, :already_yours)]
+  expect vacancy.hear(decline("7b", "bob")) == [:answer(to_bob, :already_yours)]
+  expect vacancy == before
+}
+
+test "declining is final" {
+  var vacancy = offered()
+  expect vacancy.hear(decline("7b", "ann")) == [:answer(to_ann, :declined)]
+  expect vacancy.hear(accept("7b", "ann")) == [:answer(to_ann, :declined)]
+  expect not vacancy.may_ask(Person(substitute("ann")))
+}
+
+test "an offer that was never made can't be accepted" {
+  var vacancy = offered()
+  reply = each(accept("7b", "cat"), accept("7b", "ann", 0), accept("7b", "ann", 2))
+  expect vacancy.hear(reply) == [:answer(reply.offer, :no_such_offer)]
+  expect vacancy == offered()
+}
+
+test "someone who took other work is refused, and only a new offer lets them in again" {
+  var vacancy = offered(), ann = Person(substitute("ann"))
+  ann.book(maths("8a", 11, 13))
+  expect vacancy.handle(accept("7b", "ann"), edit ann, at(7))
+    == [:answer(to_ann, :withdrawn(:ineligible(:already_booked)))]
+
+  ann.release("8a")
+  expect vacancy.ask(ann) == :offer(offer_id("7b", "ann", 2), at(9))
+  expect vacancy.hear(accept("7b", "ann")) == [:answer(to_ann, :replaced)]
+  expect vacancy.hear(accept("7b", "ann", 2))[0] == :confirmation(offer_id("7b", "ann", 2))
+}
+
+test "at its deadline an absence is unfilled, and it's too late to accept" {
+  var vacancy = offered()
+  expect vacancy.expire(at(9) - 1us) == []
+  expect vacancy.hear(accept("7b", "ann"), at(9)) == [:answer(to_ann, :withdrawn(:expired))]
+  expect vacancy.expire(at(9)) == [:withdrawal(to_bob, :expired), :unfilled("7b")]
+  expect vacancy.state == :unfilled and vacancy.expire(at(10)) == []
+}
