@@ -6,17 +6,20 @@ import ./roster { Obstacle }
 // withdrawn, and `number` counts those, so a delayed reply to the old offer can't take the new one.
 pub data OfferId { absence: Text, person: Text, number: Int = 1 }
 
-pub type Choice = accept | decline
+// Only `back_out` gives up a confirmed absence. Before a confirmation, it counts as `decline`.
+pub type Choice = accept | decline | back_out
 
 pub data Reply { offer: OfferId, choice: Choice }
 
 // Why an offer was withdrawn.
-pub type Reason = filled | expired | ineligible(Obstacle)
+pub type Reason = filled | expired | canceled | ineligible(Obstacle)
 
 // The response to any reply that doesn't win a confirmation.
 pub type Answer =
   | already_yours
   | declined
+  | backed_out
+  | already_over  // It's too late to back out.
   | withdrawn(Reason)
   | replaced  // There has been a newer offer.
   | no_such_offer
@@ -27,5 +30,6 @@ pub type Message =
   | confirmation(OfferId)
   | withdrawal(OfferId, Reason)
   | answer(OfferId, Answer)
-  // This goes to the office.
+  // These go to the office.
   | unfilled(absence: Text)
+  | holder_left(OfferId)

@@ -31,3 +31,7 @@ pub fn accept(absence: Str, person: Str, number: Int = 1) -> Reply {
 pub fn decline(absence: Str, person: Str, number: Int = 1) -> Reply {
   Reply { offer: offer_id(absence, person, number), choice: :decline }
 }
+
+pub fn back_out(absence: Str, person: Str, number: Int = 1) -> Reply {
+  Reply { offer: offer_id(absence, person, number), choice: :back_out }
+}

@@ -1,7 +1,7 @@
 // The state machine of one absence, and of each offer that's made for it.
 
 import ./messages { Answer, Message, OfferId, Reason, Reply }
-import ./roster { Job, Person }
+import ./roster { Job, Person, Roster }
 
 pub data Absence {
   job: Job,
@@ -11,9 +11,9 @@ pub data Absence {
 
 pub fn Absence.closes(self) -> Moment { @deadline else @job.span.start }
 
-pub type State = searching | covered(holder: Text) | unfilled
+pub type State = searching | covered(holder: Text) | unfilled | canceled
 
-pub type Status = open | accepted | declined | withdrawn(Reason)
+pub type Status = open | accepted | declined | backed_out | withdrawn(Reason)
 
 pub data Offer { number: Int, status: Status }
 
@@ -64,11 +64,13 @@ pub fn Vacancy.handle(edit self, reply: Reply, edit person: Person, now: Moment)
 
   match (offer.status, reply.choice) {
     (:open, :accept) => @accept(id, edit person, now)
-    (:open, :decline) => {
+    (:open, :decline | :back_out) => {
       @offers[id.person].status = :declined
       [:answer(id, :declined)]
     }
-    (:accepted, _) => [:answer(id, :already_yours)]
+    (:accepted, :back_out) => @back_out(id, edit person, now)
+    (:accepted, :accept | :decline) => [:answer(id, :already_yours)]
+    (:backed_out, _) => [:answer(id, :backed_out)]
     (:declined, _) => [:answer(id, :declined)]
     (:withdrawn(reason), _) => [:answer(id, :withdrawn(reason))]
   }
@@ -94,6 +96,32 @@ fn Vacancy.accept(edit self, id: OfferId, edit person: Person, now: Moment) -> L
 fn Vacancy.refusal(self, person: Person, now: Moment) -> Reason? {
   if now >= @absence.closes() { return :expired }
   :ineligible(try person.obstacle(@absence.job))
+}
+
+fn Vacancy.back_out(edit self, id: OfferId, edit person: Person, now: Moment) -> List<Message> {
+  proved require @is_held_by(id.person)
+
+  if now >= @absence.job.span.end { return [:answer(id, :already_over)] }
+
+  person.release(@absence.job.id)
+  @offers[id.person].status = :backed_out
+  @state = :searching
+  [:answer(id, :backed_out), :holder_left(id)]
+}
+
+// Calls the absence off, and frees its holder if it has one.
+pub fn Vacancy.cancel(edit self, edit roster: Roster) -> List<Message> {
+  id = @absence.job.id
+  var sent = withdraw_open(edit @offers, id, :canceled)
+  if @state is :covered(holder) {
+    roster[holder].release(id)
+    edit offer = @offers[holder]
+    offer.status = :withdrawn(:canceled)
+    sent.push(:withdrawal(OfferId { absence: id, person: holder, number: offer.number }, :canceled))
+  }
+
+  @state = :canceled
+  sent
 }
 
 // Gives up the search if its deadline has come.

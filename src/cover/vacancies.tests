@@ -1,4 +1,4 @@
-import ./samples { accept, at, decline, maths, offer_id, substitute }
+import ./samples { accept, at, back_out, decline, maths, offer_id, substitute }
 
 const to_ann = offer_id("7b", "ann")
 const to_bob = offer_id("7b", "bob")
@@ -65,4 +65,44 @@ test "at its deadline an absence is unfilled, and it's too late to accept" {
   expect vacancy.hear(accept("7b", "ann"), at(9)) == [:answer(to_ann, :withdrawn(:expired))]
   expect vacancy.expire(at(9)) == [:withdrawal(to_bob, :expired), :unfilled("7b")]
   expect vacancy.state == :unfilled and vacancy.expire(at(10)) == []
+}
+
+test "a holder who backs out is freed, and a repeat of their acceptance doesn't book them again" {
+  var vacancy = offered(), bob = Person(substitute("bob"))
+  _ = vacancy.handle(accept("7b", "bob"), edit bob, at(7))
+  expect vacancy.handle(back_out("7b", "bob"), edit bob, at(8))
+    == [:answer(to_bob, :backed_out), :holder_left(to_bob)]
+  expect vacancy.hear(accept("7b", "bob")) == [:answer(to_bob, :backed_out)]
+  expect vacancy.state == :searching and bob.bookings.is_empty()
+  expect vacancy.may_ask(Person(substitute("ann"))) and not vacancy.may_ask(bob)
+}
+
+test "only the holder can back out, and not once the absence is over" {
+  var vacancy = offered()
+  _ = vacancy.hear(accept("7b", "bob"))
+  expect vacancy.hear(back_out("7b", "ann")) == [:answer(to_ann, :withdrawn(:filled))]
+  expect vacancy.hear(back_out("7b", "bob"), at(12)) == [:answer(to_bob, :already_over)]
+  expect vacancy.state == :covered("bob")
+}
+
+test "backing out overtakes an acceptance that's still on its way" {
+  var vacancy = offered()
+  expect vacancy.hear(back_out("7b", "ann")) == [:answer(to_ann, :declined)]
+  expect vacancy.hear(accept("7b", "ann")) == [:answer(to_ann, :declined)]
+}
+
+test "canceling withdraws the open offers" {
+  var vacancy = offered(), roster: Roster = Map()
+  expect vacancy.cancel(edit roster)
+    == [:withdrawal(to_ann, :canceled), :withdrawal(to_bob, :canceled)]
+  expect vacancy.state == :canceled and vacancy.cancel(edit roster) == []
+}
+
+test "canceling frees the holder" {
+  var vacancy = offered(), roster: Roster = Map()
+  roster["bob"] = Person(substitute("bob"))
+  _ = vacancy.handle(accept("7b", "bob"), edit roster["bob"], at(7))
+  expect vacancy.cancel(edit roster) == [:withdrawal(to_bob, :canceled)]
+  expect roster["bob"].bookings.is_empty()
+  expect vacancy.hear(accept("7b", "bob")) == [:answer(to_bob, :withdrawn(:canceled))]
 }
