@@ -1,7 +1,7 @@
 // Values that the library's tests share.
 import time
-import ./messages { OfferId, Reply }
-import ./roster { Job, Substitute }
+import ./messages { Message, OfferId, Reply }
+import ./roster { Job, Person, Roster, Substitute }
 import ./spans { Span }
 
 // A time on Monday 11 January 2027.
@@ -34,4 +34,15 @@ pub fn decline(absence: Str, person: Str, number: Int = 1) -> Reply {
 
 pub fn back_out(absence: Str, person: Str, number: Int = 1) -> Reply {
   Reply { offer: offer_id(absence, person, number), choice: :back_out }
+}
+
+pub fn roster_of(names: [Str]) -> Roster {
+  var roster: Roster = Map()
+  for name in names { roster[name] = Person(substitute(name)) }
+  roster
+}
+
+// The people who get an offer among these messages.
+pub fn asked(sent: [Message]) -> List<Text> {
+  sent.filter_map(message => if message is :offer(id, _) { id.person } else { none })
 }

@@ -2,6 +2,7 @@
 
 import ./messages { Answer, Message, OfferId, Reason, Reply }
 import ./roster { Job, Person, Roster }
+import ./waves { Policy }
 
 pub data Absence {
   job: Job,
@@ -17,10 +18,13 @@ pub type Status = open | accepted | declined | backed_out | withdrawn(Reason)
 
 pub data Offer { number: Int, status: Status }
 
+pub data Wave { number: Size, ends: Moment, asked: List<Text> }
+
 pub type Vacancy {
   pub readonly absence: Absence,
   pub readonly state: State = :searching,
   pub readonly offers: Map<Text, Offer> = Map(),  // Each person's latest.
+  pub readonly wave: Wave? = none,                // The latest, since the search last began.
 }
   // Only the holder has an accepted offer, so two people never both count as confirmed.
   claim every name, offer in @offers { (offer.status is :accepted) == @is_held_by(name) }
@@ -37,7 +41,7 @@ pub spec fn Vacancy.is_held_by(self, name: Text) -> Bool {
 }
 
 // Whether this person should get an offer. Someone who has said no isn't asked again.
-pub fn Vacancy.may_ask(self, person: Person) -> Bool {
+fn Vacancy.may_ask(self, person: Person) -> Bool {
   if @offers.get(person.profile.name) is some(offer) and offer.status is not :withdrawn(_) {
     return false
   }
@@ -45,7 +49,7 @@ pub fn Vacancy.may_ask(self, person: Person) -> Bool {
   @state is :searching and person.obstacle(@absence.job) is none
 }
 
-pub fn Vacancy.ask(edit self, person: Person) -> Message {
+fn Vacancy.ask(edit self, person: Person) -> Message {
   proved require @may_ask(person)
 
   name = person.profile.name
@@ -106,6 +110,7 @@ fn Vacancy.back_out(edit self, id: OfferId, edit person: Person, now: Moment) ->
   person.release(@absence.job.id)
   @offers[id.person].status = :backed_out
   @state = :searching
+  @wave = none
   [:answer(id, :backed_out), :holder_left(id)]
 }
 
@@ -124,8 +129,77 @@ pub fn Vacancy.cancel(edit self, edit roster: Roster) -> List<Message> {
   sent
 }
 
+// Brings the search up to date with the time, and with the people whose profiles or bookings have
+// changed since the last call.
+pub fn Vacancy.advance(
+  edit self,
+  now: Moment,
+  roster: Roster,
+  changed: [Text],
+  policy: Policy,
+) -> List<Message> {
+  var sent = @expire(now)
+  for name in changed {
+    if @review(roster[name], policy) is some(message) { sent.push(message) }
+  }
+
+  while @due_wave(now, policy) is some(number) {
+    sent.append(@send_wave(number, now, roster, policy))
+  }
+
+  sent
+}
+
+// Withdraws an offer that this person can't take any more. After the last wave there's none to wait
+// for, so someone who has become free is asked at once.
+fn Vacancy.review(edit self, person: Person, policy: Policy) -> Message? {
+  name = person.profile.name
+  if @offers.get(name) is some(offer) and offer.status is :open {
+    reason = Reason.ineligible(try person.obstacle(@absence.job))
+    id = OfferId { absence: @absence.job.id, person: name, number: offer.number }
+    @offers[name].status = :withdrawn(reason)
+    return :withdrawal(id, reason)
+  }
+
+  if @wave is some(wave) and policy.is_last(wave.number) and @may_ask(person) {
+    return @ask(person)
+  }
+
+  none
+}
+
+// The wave to send now, if any. A wave ends early when nobody in it is left to reply.
+fn Vacancy.due_wave(self, now: Moment, policy: Policy) -> Size? {
+  if @state is not :searching { return none }
+  wave = @wave else return 0
+  if policy.is_last(wave.number) { return none }
+  if now < wave.ends and wave.asked.any(name => @offers[name].status is :open) { return none }
+  wave.number + 1
+}
+
+fn Vacancy.send_wave(
+  edit self,
+  number: Size,
+  now: Moment,
+  roster: Roster,
+  policy: Policy,
+) -> List<Message> {
+  var sent = List<Message>(), asked = List<Text>()
+  for name in waves.ranking(number, copy @absence.preferred, roster) {
+    if policy.is_full(number, asked.size) { break }
+    person = roster[name]
+    if @may_ask(person) {
+      sent.push(@ask(person))
+      asked.push(name)
+    }
+  }
+
+  @wave = Wave { number, ends: policy.wave_end(number, now, @absence.closes()), asked }
+  sent
+}
+
 // Gives up the search if its deadline has come.
-pub fn Vacancy.expire(edit self, now: Moment) -> List<Message> {
+fn Vacancy.expire(edit self, now: Moment) -> List<Message> {
   if @state is not :searching or now < @absence.closes() { return [] }
 
   @state = :unfilled

@@ -1,4 +1,4 @@
-import ./samples { accept, at, back_out, decline, maths, offer_id, substitute }
+import ./samples { accept, asked, at, back_out, decline, maths, offer_id, roster_of, substitute }
 
 const to_ann = offer_id("7b", "ann")
 const to_bob = offer_id("7b", "bob")
@@ -105,4 +105,62 @@ test "canceling frees the holder" {
   expect vacancy.cancel(edit roster) == [:withdrawal(to_bob, :canceled)]
   expect roster["bob"].bookings.is_empty()
   expect vacancy.hear(accept("7b", "bob")) == [:answer(to_bob, :withdrawn(:canceled))]
+}
+
+const small_groups = Policy { groups: [2] }
+
+fn five_people() -> Roster { roster_of(["ann", "bob", "cat", "dan", "eve"]) }
+
+// Moves the search on, and returns the people who were asked.
+fn Vacancy.ask_at(edit self, now: Moment) -> List<Text> {
+  asked(@advance(now, five_people(), [], small_groups))
+}
+
+test "each wave goes out as the last one's time runs out, and earlier offers stay open" {
+  var vacancy = Vacancy(Absence { job: maths("7b"), preferred: ["dan", "dan"] })
+  expect vacancy.ask_at(at(7)) == ["dan"]
+  expect vacancy.ask_at(at(7, 10) - 1us) == []
+  expect vacancy.ask_at(at(7, 10)) == ["ann", "bob"]
+  expect vacancy.ask_at(at(7, 20)) == ["cat", "eve"]
+  expect vacancy.ask_at(at(8)) == []
+  expect vacancy.hear(accept("7b", "dan"), at(8))[0] == :confirmation(offer_id("7b", "dan"))
+}
+
+test "a wave gets its full time even if it's sent late" {
+  var vacancy = Vacancy(Absence { job: maths("7b"), preferred: ["dan"] })
+  _ = vacancy.ask_at(at(7))
+  expect vacancy.ask_at(at(8)) == ["ann", "bob"]
+  expect vacancy.wave?.ends == at(8, 10)
+}
+
+test "nobody waits for a wave that's empty, or that everyone has declined" {
+  var vacancy = Vacancy(Absence { job: maths("7b") })
+  expect vacancy.ask_at(at(7)) == ["ann", "bob"]
+  _ = vacancy.hear(decline("7b", "ann"))
+  expect vacancy.ask_at(at(7, 1)) == []
+  _ = vacancy.hear(decline("7b", "bob"))
+  expect vacancy.ask_at(at(7, 2)) == ["cat", "dan", "eve"]
+}
+
+test "after a holder backs out, the waves start again without those who said no" {
+  var vacancy = Vacancy(Absence { job: maths("7b"), preferred: ["ann", "bob", "cat"] })
+  _ = vacancy.ask_at(at(7))
+  for reply in [decline("7b", "ann"), accept("7b", "bob"), back_out("7b", "bob")] {
+    _ = vacancy.hear(reply)
+  }
+
+  expect vacancy.advance(at(8), five_people(), [], small_groups)
+    == [:offer(offer_id("7b", "cat", 2), at(9))]
+}
+
+test "an offer follows its person's bookings" {
+  var vacancy = Vacancy(Absence { job: maths("7b") }), roster = roster_of(["ann"])
+  _ = vacancy.advance(at(7), roster, [], small_groups)
+  roster["ann"].book(maths("8a"))
+  expect vacancy.advance(at(7, 1), roster, ["ann"], small_groups)
+    == [:withdrawal(to_ann, :ineligible(:already_booked))]
+
+  roster["ann"].release("8a")
+  expect vacancy.advance(at(7, 2), roster, ["ann"], small_groups)
+    == [:offer(offer_id("7b", "ann", 2), at(9))]
 }

@@ -1,0 +1,41 @@
+// Who is asked in each wave, and how long they get.
+//
+// Wave 0 goes to an absence's preferred substitutes. Then there's a wave for each of the policy's
+// groups, and a last one to everybody else.
+
+import ./roster { Roster }
+
+pub type WaveTime = Duration where it > 0s, "must be longer than 0s"
+pub type GroupSize = Int where it >= 1
+
+pub data Policy { wave_time: WaveTime = 10m, groups: List<GroupSize> = [5, 20] }
+
+pub fn Policy.is_last(self, wave: Int) -> Bool { wave > @groups.size }
+
+// Whether a wave that has gone to `asked` people takes no more.
+pub fn Policy.is_full(self, wave: Int, asked: Int) -> Bool {
+  1 <= wave <= @groups.size and asked >= @groups[wave - 1]
+}
+
+// When a wave that's sent now runs out. At short notice the remaining waves share the time that's
+// left, or the deadline could pass before most people had been asked.
+pub fn Policy.wave_end(self, wave: Size, now: Moment, deadline: Moment) -> Moment {
+  claim if now < deadline and not @is_last(wave) { now <= result < deadline }
+
+  if @is_last(wave) { return deadline }
+  waves_left = @groups.size + 2 - wave
+  now + min(@wave_time, (deadline - now) / waves_left)
+}
+
+// The people to try for a wave, best first: the preferred ones, and then whoever has the fewest
+// bookings, which spreads the work. Names break ties. The caller skips those whom it can't ask.
+pub fn ranking(wave: Int, preferred: [Text], roster: Roster) -> List<Str> {
+  var names = preferred.map(name => name[..])
+  if wave == 0 { return names }
+
+  var others = List<(Int, Str)>()
+  for name, person in roster { others.push((person.bookings.size, name[..])) }
+  others.sort()
+  for (_, name) in others { names.push(name) }
+  names
+}
