@@ -40,6 +40,9 @@ pub spec fn Vacancy.is_held_by(self, name: Text) -> Bool {
   @state is :covered(holder) and holder == name
 }
 
+// When a search next needs to be advanced, if nobody replies.
+pub fn Vacancy.wakes(self) -> Moment { @wave?.ends else @absence.closes() }
+
 // Whether this person should get an offer. Someone who has said no isn't asked again.
 fn Vacancy.may_ask(self, person: Person) -> Bool {
   if @offers.get(person.profile.name) is some(offer) and offer.status is not :withdrawn(_) {

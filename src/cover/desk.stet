@@ -1,0 +1,138 @@
+// The cover desk, which keeps every absence and substitute. It reads no clock and sends nothing:
+// the caller tells it what happened and when, and gets back the messages to send.
+
+import ./messages { Message, Reply }
+import ./roster { Person, Roster, Substitute }
+import ./vacancies { Absence, State, Vacancy }
+import ./waves { Policy }
+
+pub type Event =
+  | substitute(Substitute)  // Adds a person, or replaces what's known about them.
+  | absence(Absence)
+  | cancel(absence: Text)
+  | replies(List<Reply>)
+  | tick  // Only time has passed.
+
+// A caller's mistake. A substitute's reply is never one, and always gets an answer.
+pub type Problem =
+  | time_went_back(latest: Moment)
+  | id_in_use(absence: Text)
+  | unknown_substitute(name: Text)
+  | unknown_absence(absence: Text)
+  | already_over(absence: Text)
+
+pub Problem is Shown {
+  fn text(self) -> Text {
+    match self {
+      :time_went_back(latest) => "the time is before that of an earlier event, {latest}"
+      :id_in_use(id) => "a different absence is already called {id}"
+      :unknown_substitute(name) => "no substitute is called {name}"
+      :unknown_absence(id) => "no absence is called {id}"
+      :already_over(id) => "{id} is over, so it can't be canceled"
+    }
+  }
+}
+
+pub type Desk {
+  policy: Policy,
+  now: Moment? = none,
+  pub readonly roster: Roster = Map(),
+  pub readonly vacancies: Map<Text, Vacancy> = Map(),  // By id, in the order they were reported.
+  searching: Set<Text> = Set(),  // Spares each call a visit to all the absences that are settled.
+}
+
+pub fn Desk.new(take policy: Policy = Policy {}) -> Desk { Desk { policy } }
+
+pub fn Desk.state(self, absence: Str) -> State? { @vacancies.get(absence)?.state }
+
+// When to call `apply` with a tick, if nothing else happens first.
+pub fn Desk.next_wake(self) -> Moment? { @searching.map(id => @vacancies[id].wakes()).min() }
+
+// Applies an event that happens at `now`, and returns the messages to send, in order.
+pub fn Desk.apply(edit self, now: Moment, event: Event) -> List<Message> fails Problem {
+  if @problem(now, event) is some(problem) { fail problem }
+
+  @now = now
+  changed = @people_affected(event)
+  var sent = @record(event, now)
+
+  // This comes second, so that no wave goes out for an absence that the event has just settled.
+  sent.append(@advance(now, changed))
+  sent
+}
+
+fn Desk.problem(self, now: Moment, event: Event) -> Problem? {
+  if @now is some(latest) and now < latest { return :time_went_back(latest) }
+
+  match event {
+    :absence(absence) => {
+      id = absence.job.id
+      if @vacancies.get(id) is some(known) and known.absence != absence { return :id_in_use(id) }
+      :unknown_substitute(try absence.preferred.first_where(name => not @roster.has(name)))
+    }
+    :cancel(id) => {
+      vacancy = @vacancies.get(id) else return :unknown_absence(id)
+      is_over = now >= vacancy.absence.job.span.end
+      if is_over and vacancy.state is not :canceled { :already_over(id) } else { none }
+    }
+    :substitute(_) | :replies(_) | :tick => none
+  }
+}
+
+// The people whose profiles or bookings this event may change.
+fn Desk.people_affected(self, event: Event) -> List<Text> {
+  match event {
+    :substitute(profile) => [profile.name]
+    :cancel(id) => if @state(id) is some(:covered(holder)) { [holder] } else { [] }
+    :replies(replies) => replies.map(reply => reply.offer.person).filter(name => @roster.has(name))
+    :absence(_) | :tick => []
+  }
+}
+
+fn Desk.record(edit self, event: Event, now: Moment) -> List<Message> {
+  var sent = List<Message>()
+  match event {
+    :substitute(profile) => @set_substitute(profile)
+    :absence(absence) => @report(absence)
+    :cancel(id) => sent = @vacancies[id].cancel(edit @roster)
+    :replies(replies) => for reply in replies { sent.append(@handle(reply, now)) }
+    :tick => {}
+  }
+
+  sent
+}
+
+fn Desk.set_substitute(edit self, profile: Substitute) {
+  if edit @roster.get(profile.name) is some(person) {
+    person.update(profile)
+  } else {
+    @roster[profile.name] = Person(profile)
+  }
+}
+
+fn Desk.report(edit self, absence: Absence) {
+  id = absence.job.id
+  if @vacancies.has(id) { return }  // The same report has come twice.
+
+  @vacancies[id] = Vacancy(absence)
+  @searching.add(id)
+}
+
+fn Desk.handle(edit self, reply: Reply, now: Moment) -> List<Message> {
+  id = reply.offer
+  edit vacancy = @vacancies.get(id.absence) else return [:answer(id, :no_such_offer)]
+  edit person = @roster.get(id.person) else return [:answer(id, :no_such_offer)]
+  sent = vacancy.handle(reply, edit person, now)
+  if vacancy.state is :searching { @searching.add(id.absence) }
+  sent
+}
+
+fn Desk.advance(edit self, now: Moment, changed: [Text]) -> List<Message> {
+  var sent = List<Message>()
+  for id in @searching {
+    sent.append(@vacancies[id].advance(now, @roster, changed, @policy))
+  }
+
+  @searching.retain(id => @vacancies[id].state is :searching)
+  sent
+}

@@ -1,0 +1,90 @@
+import ./samples { accept, asked, at, back_out, hours, maths, offer_id, substitute }
+
+// A desk at 6:00, with ann and bob, who have both been offered 7b (9 to 12).
+fn desk_with_7b() -> Desk {
+  var desk = Desk()
+  for name in ["ann", "bob"] { _ = desk.apply(at(6), :substitute(substitute(name))) }
+  _ = desk.apply(at(6), :absence(Absence { job: maths("7b") }))
+  desk
+}
+
+fn Desk.hear(edit self, take reply: Reply, now: Moment = at(7)) -> List<Message> {
+  @apply(now, :replies([reply]))
+}
+
+test "ticks take an absence that nobody wants through its waves, and report it unfilled" {
+  var desk = Desk()
+  for name in ["ann", "bob"] { _ = desk.apply(at(6), :substitute(substitute(name))) }
+  expect desk.next_wake() is none
+  expect asked(desk.apply(at(7), :absence(Absence { job: maths("7b"), preferred: ["bob"] })))
+    == ["bob"]
+  expect desk.next_wake() == at(7, 10) and asked(desk.apply(at(7, 10), :tick)) == ["ann"]
+  expect desk.next_wake() == at(7, 20) and desk.apply(at(7, 20), :tick) == []
+  expect desk.next_wake() == at(9) and desk.apply(at(9), :tick).last() == :unfilled("7b")
+  expect desk.next_wake() is none and desk.state("7b") == :unfilled
+}
+
+test "a confirmation withdraws its holder's overlapping offers, and canceling brings them back" {
+  var desk = desk_with_7b()
+  _ = desk.apply(at(6), :absence(Absence { job: maths("8a", 11, 13) }))
+  expect desk.hear(accept("7b", "ann")) == [
+    :confirmation(offer_id("7b", "ann")),
+    :withdrawal(offer_id("7b", "bob"), :filled),
+    :withdrawal(offer_id("8a", "ann"), :ineligible(:already_booked)),
+  ]
+  expect desk.apply(at(8), :cancel("7b"))
+    == [:withdrawal(offer_id("7b", "ann"), :canceled), :offer(offer_id("8a", "ann", 2), at(11))]
+}
+
+test "someone who takes work elsewhere loses their offer" {
+  var desk = desk_with_7b()
+  to_ann = offer_id("7b", "ann")
+  expect desk.apply(
+    at(7),
+    :substitute(Substitute { ..substitute("ann"), available: [hours(10, 16)] }),
+  ) == [:withdrawal(to_ann, :ineligible(:not_available))]
+  expect desk.hear(accept("7b", "ann"))
+    == [:answer(to_ann, :withdrawn(:ineligible(:not_available)))]
+}
+
+test "backing out reopens the search before the deadline, and leaves it unfilled after" {
+  var desk = desk_with_7b()
+  _ = desk.hear(accept("7b", "ann"))
+  expect asked(desk.hear(back_out("7b", "ann"), at(8))) == ["bob"]
+  _ = desk.hear(accept("7b", "bob", 2), at(8))
+  expect desk.hear(back_out("7b", "bob", 2), at(10)).last() == :unfilled("7b")
+}
+
+test "an absence that has begun is offered only if it has a later deadline" {
+  var desk = desk_with_7b()
+  _ = desk.apply(at(9), :tick)
+  expect desk.apply(at(10), :absence(Absence { job: maths("8a") })) == [:unfilled("8a")]
+  expect asked(desk.apply(at(10), :absence(Absence { job: maths("9c"), deadline: at(11) })))
+    == ["ann", "bob"]
+}
+
+test "a reply from a stranger, or about nothing, is answered" {
+  var desk = desk_with_7b()
+  reply = each(accept("7b", "zed"), accept("nothing", "ann"))
+  expect desk.hear(reply, at(6)) == [:answer(reply.offer, :no_such_offer)]
+}
+
+test "a repeated report or cancellation changes nothing" {
+  var desk = desk_with_7b()
+  expect desk.apply(at(6), :absence(Absence { job: maths("7b") })) == [] and desk == desk_with_7b()
+  _ = desk.apply(at(7), :cancel("7b"))
+  expect desk.apply(at(13), :cancel("7b")) == []
+}
+
+test "a caller's mistake is refused, and changes nothing" {
+  var desk = desk_with_7b()
+  expect desk.apply(at(5), :tick) fails :time_went_back(_)
+  expect desk.apply(at(7), :absence(Absence { job: maths("7b", 9, 10) })) fails :id_in_use("7b")
+  expect desk.apply(
+    at(7),
+    :absence(Absence { job: maths("8a"), preferred: ["zed"] }),
+  ) fails :unknown_substitute("zed")
+  expect desk.apply(at(7), :cancel("8a")) fails :unknown_absence("8a")
+  expect desk.apply(at(12), :cancel("7b")) fails :already_over("7b")
+  expect desk == desk_with_7b()
+}
