@@ -10,8 +10,8 @@ pub type Event =
   | substitute(Substitute)  // Adds a person, or replaces what's known about them.
   | absence(Absence)
   | cancel(absence: Text)
-  | replies(List<Reply>)
-  | tick  // Only time has passed.
+  | replies(List<Reply>)  // All that arrived at this instant, in any order.
+  | tick                  // Only time has passed.
 
 // A caller's mistake. A substitute's reply is never one, and always gets an answer.
 pub type Problem =
@@ -95,7 +95,7 @@ fn Desk.record(edit self, event: Event, now: Moment) -> List<Message> {
     :substitute(profile) => @set_substitute(profile)
     :absence(absence) => @report(absence)
     :cancel(id) => sent = @vacancies[id].cancel(edit @roster)
-    :replies(replies) => for reply in replies { sent.append(@handle(reply, now)) }
+    :replies(replies) => sent = @settle(replies, now)
     :tick => {}
   }
 
@@ -116,6 +116,34 @@ fn Desk.report(edit self, absence: Absence) {
 
   @vacancies[id] = Vacancy(absence)
   @searching.add(id)
+}
+
+// Handles replies that arrived together, in an order that doesn't depend on how they were listed.
+// Refusals go first, so that a yes and a no from the same person never leave them booked.
+fn Desk.settle(edit self, replies: [Reply], now: Moment) -> List<Message> {
+  ordered = replies.sorted_by(reply => @precedence(reply))
+  var sent = List<Message>()
+  for reply in ordered {
+    if reply.choice is not :accept { sent.append(@handle(reply, now)) }
+  }
+
+  for reply in ordered {
+    if reply.choice is :accept { sent.append(@handle(reply, now)) }
+  }
+
+  sent
+}
+
+// The absence with the least time left goes first, and among its replies, whoever was asked first.
+// The other parts only make the order total.
+fn Desk.precedence(self, reply: Reply) -> (Moment, Text, Int, Text, Int, Int) {
+  id = reply.offer
+  vacancy = @vacancies.get(id.absence)
+
+  // A reply to an unknown offer changes nothing, so any fixed place will do for it.
+  closes = vacancy?.absence.closes() else Moment.epoch()
+  place = vacancy?.offers.get(id.person)?.place else 0
+  (closes, id.absence, place, id.person, id.number, Int(reply.choice))
 }
 
 fn Desk.handle(edit self, reply: Reply, now: Moment) -> List<Message> {

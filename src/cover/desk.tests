@@ -1,4 +1,4 @@
-import ./samples { accept, asked, at, back_out, hours, maths, offer_id, substitute }
+import ./samples { accept, asked, at, back_out, decline, hours, maths, offer_id, substitute }
 
 // A desk at 6:00, with ann and bob, who have both been offered 7b (9 to 12).
 fn desk_with_7b() -> Desk {
@@ -87,4 +87,42 @@ test "a caller's mistake is refused, and changes nothing" {
   expect desk.apply(at(7), :cancel("8a")) fails :unknown_absence("8a")
   expect desk.apply(at(12), :cancel("7b")) fails :already_over("7b")
   expect desk == desk_with_7b()
+}
+
+test "of acceptances at the same instant, the one who was asked first wins" {
+  var desk = desk_with_7b()
+  _ = desk.apply(at(6), :absence(Absence { job: maths("8a", 13, 14), preferred: ["bob", "ann"] }))
+  var replies: List<Reply> = [accept("8a", "ann"), accept("8a", "bob")]
+  if each(false, true) { replies.reverse() }
+  expect desk.apply(at(6), :replies(replies)) == [
+    :confirmation(offer_id("8a", "bob")),
+    :withdrawal(offer_id("8a", "ann"), :filled),
+    :answer(offer_id("8a", "ann"), :withdrawn(:filled)),
+  ]
+}
+
+test "when two people both accept two overlapping absences at once, each gets one" {
+  var desk = desk_with_7b()
+  _ = desk.apply(at(6), :absence(Absence { job: maths("1a", 11, 13) }))
+  var left: List<Reply> = [
+    accept("7b", "ann"),
+    accept("7b", "bob"),
+    accept("1a", "ann"),
+    accept("1a", "bob"),
+  ]
+  var replies = List<Reply>()
+  while not left.is_empty() { replies.push(left.remove(each(0..left.size))) }
+
+  sent = desk.apply(at(7), :replies(replies))
+  expect sent.has(:answer(offer_id("1a", "ann"), :withdrawn(:ineligible(:already_booked))))
+  expect desk.state("7b") == :covered("ann") and desk.state("1a") == :covered("bob")
+}
+
+test "a yes and a no at the same instant count as a no" {
+  var desk = desk_with_7b()
+  _ = desk.apply(
+    at(7),
+    :replies([accept("7b", "ann"), each(decline("7b", "ann"), back_out("7b", "ann"))]),
+  )
+  expect desk.state("7b") == :searching
 }

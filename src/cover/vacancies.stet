@@ -16,7 +16,8 @@ pub type State = searching | covered(holder: Text) | unfilled | canceled
 
 pub type Status = open | accepted | declined | backed_out | withdrawn(Reason)
 
-pub data Offer { number: Int, status: Status }
+// `place` counts the offers that were made for this absence before this one.
+pub data Offer { number: Int, place: Int, status: Status }
 
 pub data Wave { number: Size, ends: Moment, asked: List<Text> }
 
@@ -25,6 +26,7 @@ pub type Vacancy {
   pub readonly state: State = :searching,
   pub readonly offers: Map<Text, Offer> = Map(),  // Each person's latest.
   pub readonly wave: Wave? = none,                // The latest, since the search last began.
+  offers_made: Int = 0,
 }
   // Only the holder has an accepted offer, so two people never both count as confirmed.
   claim every name, offer in @offers { (offer.status is :accepted) == @is_held_by(name) }
@@ -57,7 +59,8 @@ fn Vacancy.ask(edit self, person: Person) -> Message {
 
   name = person.profile.name
   number = (@offers.get(name)?.number else 0) + 1
-  @offers[name] = Offer { number, status: :open }
+  @offers[name] = Offer { number, place: @offers_made, status: :open }
+  @offers_made += 1
   :offer(OfferId { absence: @absence.job.id, person: name, number }, @absence.closes())
 }
 
