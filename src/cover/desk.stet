@@ -92,7 +92,10 @@ fn Desk.people_affected(self, event: Event) -> List<Text> {
 fn Desk.record(edit self, event: Event, now: Moment) -> List<Message> {
   var sent = List<Message>()
   match event {
-    :substitute(profile) => @set_substitute(profile)
+    :substitute(profile) => {
+      sent = @new_doubts(profile, now)
+      @set_substitute(profile)
+    }
     :absence(absence) => @report(absence)
     :cancel(id) => sent = @vacancies[id].cancel(edit @roster)
     :replies(replies) => sent = @settle(replies, now)
@@ -100,6 +103,16 @@ fn Desk.record(edit self, event: Event, now: Moment) -> List<Message> {
   }
 
   sent
+}
+
+// Warns the office of each booking, still to be worked, that this new profile stops suiting.
+fn Desk.new_doubts(self, profile: Substitute, now: Moment) -> List<Message> {
+  person = @roster.get(profile.name) else return []
+  person.bookings.filter_map((id, span) => {
+    job = @vacancies[id].absence.job
+    if now >= span.end or person.profile.obstacle(job) is not none { return none }
+    Message.holder_in_doubt(id, profile.name, try profile.obstacle(job))
+  })
 }
 
 fn Desk.set_substitute(edit self, profile: Substitute) {

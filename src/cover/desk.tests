@@ -126,3 +126,14 @@ test "a yes and a no at the same instant count as a no" {
   )
   expect desk.state("7b") == :searching
 }
+
+test "a holder who stops being suitable keeps the booking, and the office is told once" {
+  var desk = desk_with_7b()
+  _ = desk.hear(accept("7b", "ann"))
+  unqualified = Event.substitute(Substitute { ..substitute("ann"), qualifications: [] })
+  expect desk.apply(at(8), unqualified) == [:holder_in_doubt("7b", "ann", :not_qualified)]
+  expect desk.apply(at(8), unqualified) == [] and desk.state("7b") == :covered("ann")
+
+  expect desk.apply(at(8), :substitute(substitute("ann"))) == []
+  expect desk.apply(at(12), unqualified) == []
+}

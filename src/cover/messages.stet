@@ -33,3 +33,4 @@ pub type Message =
   // These go to the office.
   | unfilled(absence: Text)
   | holder_left(OfferId)
+  | holder_in_doubt(absence: Text, person: Text, Obstacle)  // Their booking stands.
