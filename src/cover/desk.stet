@@ -79,12 +79,15 @@ fn Desk.problem(self, now: Moment, event: Event) -> Problem? {
   }
 }
 
-// The people whose profiles or bookings this event may change.
+// The people whose profiles or bookings this event may change. They're in order of name, since
+// the order in which they're asked decides later ties.
 fn Desk.people_affected(self, event: Event) -> List<Text> {
   match event {
     :substitute(profile) => [profile.name]
     :cancel(id) => if @state(id) is some(:covered(holder)) { [holder] } else { [] }
-    :replies(replies) => replies.map(reply => reply.offer.person).filter(name => @roster.has(name))
+    :replies(replies) => {
+      replies.map(reply => reply.offer.person).filter(name => @roster.has(name)).sorted()
+    }
     :absence(_) | :tick => []
   }
 }

@@ -137,3 +137,14 @@ test "a holder who stops being suitable keeps the booking, and the office is tol
   expect desk.apply(at(8), :substitute(substitute("ann"))) == []
   expect desk.apply(at(12), unqualified) == []
 }
+
+test "people who are freed at the same instant are asked in order of name" {
+  var desk = desk_with_7b()
+  _ = desk.apply(at(6), :absence(Absence { job: maths("8a") }))
+  _ = desk.apply(at(6), :replies([accept("7b", "ann"), accept("8a", "bob")]))
+  expect desk.apply(at(6), :absence(Absence { job: maths("9c") })) == []
+
+  sent = desk.apply(at(7), :replies([back_out("8a", "bob"), back_out("7b", "ann")]))
+  expect asked(sent.filter(message => message is :offer(id, _) and id.absence == "9c"))
+    == ["ann", "bob"]
+}
