@@ -1,4 +1,3 @@
-import ./roster { Person }
 import ./samples { at, maths, roster_of }
 
 test "a wave lasts the policy's time, and the last one until the deadline" {

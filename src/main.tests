@@ -1,0 +1,116 @@
+import server/scenarios { CommandResult, run_command }
+
+const monday: [u8] = embed "../examples/monday.jsonl"
+
+fn with_tool(scene: fn()) {
+  scenarios.run(main, autostart: false, files: [("monday.jsonl", monday.utf8_lossy())], scene)
+}
+
+// A line for an event at a time such as 07:00.
+fn line(at: Str, kind: Str, fields: Str) -> Text {
+  "\{\"at\":\"2027-01-11T{at}:00Z\",\"type\":\"{kind}\",{fields}}\n"
+}
+
+const morning = `"start":"2027-01-11T09:00:00Z","end":"2027-01-11T12:00:00Z"`
+
+fn substitute(name: Str) -> Text {
+  line(
+    "06:00",
+    "substitute",
+    "\"name\":\"{name}\",\"qualifications\":[],\"available\":[\{{morning}}]",
+  )
+}
+
+fn absence(more: Str = "") -> Text {
+  line("07:00", "absence", "\"id\":\"7b\",\"needs\":[],{morning}{more}")
+}
+
+fn reply(at: Str, choice: Str, name: Str) -> Text {
+  line(at, choice, "\"absence\":\"7b\",\"name\":\"{name}\"")
+}
+
+// What the summary says about the one absence in these events.
+fn outcome(events: Str, options: Str = "") -> Text {
+  result = run_command("{options} -", input: events)
+  expect result.exit_code == 0 and result.stderr == ""
+  result.stdout.lines()[1].trim_prefix("7b       2027-01-11T09:00:00Z  2027-01-11T12:00:00Z  ")
+}
+
+fn refusal(events: Str) -> Text {
+  result = run_command("-", input: events)
+  expect result.exit_code == 1 and result.stdout == ""
+  result.stderr.trim()
+}
+
+test "the example prints who covers what, and what went unfilled" with scenarios {
+  summary = """
+    ABSENCE     START                 END                   COVER
+    7b-maths    2027-01-11T09:00:00Z  2027-01-11T12:00:00Z  covered by bob
+    9a-physics  2027-01-11T11:00:00Z  2027-01-11T15:00:00Z  covered by cat
+    8c-french   2027-01-11T13:00:00Z  2027-01-11T14:00:00Z  UNFILLED
+
+    2 covered, 1 unfilled, 0 still searching, 0 canceled
+    """
+  with_tool(() => {
+    expect run_command("monday.jsonl") == CommandResult { stdout: "{summary}\n" }
+  })
+}
+
+test "the replay stops at the time of the last event" with scenarios {
+  with_tool(() => {
+    expect outcome(absence()) == "still searching"
+    expect outcome(absence() + `{"at":"2027-01-11T10:00:00+01:00","type":"tick"}`) == "UNFILLED"
+    expect outcome(absence() + line("08:00", "cancel", `"absence":"7b"`)) == "canceled"
+    expect run_command("-", input: "").stdout.contains("0 covered, 0 unfilled")
+  })
+}
+
+test "replies at the same time compete, even with another event between them" with scenarios {
+  start = substitute("ann") + substitute("bob") + absence()
+  bob_accepts =
+    start + reply("07:01", "accept", "bob") + `{"at":"2027-01-11T07:01:00Z","type":"tick"}` + "\n"
+  with_tool(() => {
+    expect outcome(bob_accepts + reply("07:01", "accept", "ann")) == "covered by ann"
+    expect outcome(bob_accepts + reply("07:02", "accept", "ann")) == "covered by bob"
+  })
+}
+
+test "waves go out between events, on time" with scenarios {
+  start = substitute("ann") + substitute("bob") + absence(`,"preferred":["bob"]`)
+  with_tool(() => {
+    expect outcome(start + reply("07:09", "accept", "ann")) == "still searching"
+    expect outcome(start + reply("07:10", "accept", "ann")) == "covered by ann"
+    expect outcome(start + reply("07:01", "decline", "bob") + reply("07:02", "accept", "ann"))
+      == "covered by ann"
+  })
+}
+
+test "a bad line is reported with its number" with scenarios {
+  with_tool(() => {
+    expect refusal("\nnonsense") == "cover: line 2: must be JSON, but has a syntax error at byte 0"
+    expect refusal(absence(`,"prefered":[]`))
+      == "cover: line 1: prefered isn't allowed here. Did you mean preferred?"
+    expect refusal(absence().replace("T12", "T09"))
+      == "cover: line 1: an absence must end after it starts"
+    expect refusal(substitute("ann").replace("T12", "T08"))
+      == `cover: line 1: "available[0]": must end after it starts`
+    expect refusal(absence(`,"deadline":"2027-01-11T12:01:00Z"`))
+      == "cover: line 1: the deadline is after the absence ends"
+    expect refusal(absence(`,"preferred":["zed"]`)) == "cover: line 1: no substitute is called zed"
+    expect refusal(absence() + reply("06:59", "accept", "ann"))
+      == "cover: line 2: the time is before that of an earlier event, 2027-01-11T07:00:00.000Z"
+    expect refusal(absence() + absence().replace("T12", "T13"))
+      == "cover: line 2: a different absence is already called 7b"
+    expect refusal(line("08:00", "cancel", `"absence":"7b"`))
+      == "cover: line 1: no absence is called 7b"
+    expect refusal(absence() + line("12:00", "cancel", `"absence":"7b"`))
+      == "cover: line 2: 7b is over, so it can't be canceled"
+  })
+}
+
+test "a file that can't be read ends the command with 2" with scenarios {
+  with_tool(() => {
+    expect run_command("x")
+      == CommandResult { exit_code: 2, stderr: "cover: \"x\": no such file or folder\n" }
+  })
+}
