@@ -114,3 +114,47 @@ test "a file that can't be read ends the command with 2" with scenarios {
       == CommandResult { exit_code: 2, stderr: "cover: \"x\": no such file or folder\n" }
   })
 }
+
+test "--messages prints what would be sent, and when" with scenarios {
+  events = substitute("ann")
+    + substitute("bob")
+    + absence()
+    + reply("07:01", "accept", "bob")
+    + reply("07:02", "accept", "ann")
+    + reply("07:03", "back_out", "bob")
+    + `{"at":"2027-01-11T12:00:00Z","type":"tick"}`
+  expected = """
+    07:00:00Z  to ann, 7b offer 1: can you cover it? Reply before 09:00:00Z
+    07:00:00Z  to bob, 7b offer 1: can you cover it? Reply before 09:00:00Z
+    07:01:00Z  to bob, 7b offer 1: confirmed
+    07:01:00Z  to ann, 7b offer 1: withdrawn, as someone else took it
+    07:02:00Z  to ann, 7b offer 1: no longer open, as someone else took it
+    07:03:00Z  to bob, 7b offer 1: you've backed out
+    07:03:00Z  to the office, 7b: bob has backed out
+    07:03:00Z  to ann, 7b offer 2: can you cover it? Reply before 09:00:00Z
+    09:00:00Z  to ann, 7b offer 2: withdrawn, as its deadline has passed
+    09:00:00Z  to the office, 7b: unfilled
+    """
+  with_tool(() => {
+    printed = run_command("--messages -", input: events).stdout.replace("2027-01-11T", "")
+    expect printed.cut_text("\n\n").0 == expected
+  })
+}
+
+test "a name can't forge a line of output" with scenarios {
+  with_tool(() => {
+    printed = run_command("-m -", input: substitute(`ann\nforged`) + absence()).stdout
+    expect printed.contains("forged") and not printed.contains("\nforged")
+  })
+}
+
+test "the options set the waves' size and time" with scenarios {
+  events = substitute("ann") + substitute("bob") + absence() + reply("07:05", "accept", "bob")
+  with_tool(() => {
+    expect outcome(events) == "covered by bob"
+    expect outcome(events, "--group 1") == "still searching"
+    expect outcome(events, "--group 1 --wave-time 5m") == "covered by bob"
+    expect run_command("--group 0 -").exit_code == 2
+    expect run_command("--wave-time 0s -").exit_code == 2
+  })
+}

@@ -1,7 +1,8 @@
 // What the command prints.
 
+import printf
 import unicode
-import ./cover/cover { Desk }
+import ./cover/cover { Answer, Desk, Message, Obstacle, OfferId, Reason }
 
 // A table of who covers what, in order of starting time, and a line of totals.
 pub fn summary(desk: Desk) -> Text {
@@ -35,6 +36,51 @@ pub fn summary(desk: Desk) -> Text {
   totals =
     "{covered} covered, {unfilled} unfilled, {searching} still searching, {canceled} canceled"
   "{unicode.format_table(rows, [])}\n{totals}"
+}
+
+pub fn message_line(at: Moment, message: Message) -> Text {
+  text: Text = match message {
+    :offer(id, deadline) => "{heading(id)}: can you cover it? Reply before {timestamp(deadline)}"
+    :confirmation(id) => "{heading(id)}: confirmed"
+    :withdrawal(id, reason) => "{heading(id)}: withdrawn, as {reason_text(reason)}"
+    :answer(id, answer) => "{heading(id)}: {answer_text(answer)}"
+    :unfilled(absence) => "to the office, {absence}: unfilled"
+    :holder_left(id) => "to the office, {id.absence}: {id.person} has backed out"
+    :holder_in_doubt(absence, person, obstacle) => {
+      "to the office, {absence}: {person} still holds it, but is {obstacle_text(obstacle)}"
+    }
+  }
+
+  "{timestamp(at)}  {printf.replace_control_chars(text)}"
+}
+
+fn heading(id: OfferId) -> Text { "to {id.person}, {id.absence} offer {id.number}" }
+
+fn answer_text(answer: Answer) -> Text {
+  match answer {
+    :already_yours => "you're confirmed, and stay so unless you back out"
+    :declined => "you've declined"
+    :backed_out => "you've backed out"
+    :already_over => "it's over, so you can't back out"
+    :withdrawn(reason) => "no longer open, as {reason_text(reason)}"
+    :replaced => "a newer offer has replaced this one"
+    :no_such_offer => "there's no such offer"
+  }
+}
+
+fn reason_text(reason: Reason) -> Text {
+  match reason {
+    :filled => "someone else took it"
+    :expired => "its deadline has passed"
+    :canceled => "the absence was canceled"
+    :ineligible(obstacle) => "you were {obstacle_text(obstacle)}"
+  }
+}
+
+table obstacle_text(obstacle: Obstacle) -> Str {
+  :not_qualified  => "not qualified for it"
+  :not_available  => "not available at that time"
+  :already_booked => "booked for another absence at that time"
 }
 
 fn timestamp(moment: Moment) -> Text { "{moment}".replace(".000Z", "Z") }
