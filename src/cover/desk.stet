@@ -40,6 +40,31 @@ pub type Desk {
   pub readonly vacancies: Map<Text, Vacancy> = Map(),  // By id, in the order they were reported.
   searching: Set<Text> = Set(),  // Spares each call a visit to all the absences that are settled.
 }
+  // Nobody holds two absences that overlap.
+  claim every a, first in @vacancies {
+    every b, second in @vacancies {
+      if a != b and first.state is :covered(holder) and second.is_held_by(holder) {
+        not first.absence.job.span.overlaps(second.absence.job.span)
+      }
+    }
+  }
+  // People's bookings are exactly the absences that they hold.
+  claim every id, vacancy in @vacancies {
+    if vacancy.state is :covered(holder) {
+      @roster.get(holder) is some(person) and person.bookings.get(id) == vacancy.absence.job.span
+    }
+  }
+  claim every name, person in @roster {
+    every id, _ in person.bookings {
+      @vacancies.get(id) is some(vacancy) and vacancy.is_held_by(name)
+    }
+  }
+  // No search drops out of sight.
+  claim every id, vacancy in @vacancies {
+    if vacancy.state is :searching { @searching.has(id) }
+  }
+  claim every id, vacancy in @vacancies { vacancy.absence.job.id == id }
+  claim every name, person in @roster { person.profile.name == name }
 
 pub fn Desk.new(take policy: Policy = Policy {}) -> Desk { Desk { policy } }
 
