@@ -1,8 +1,8 @@
 // The cover desk, which keeps every absence and substitute. It reads no clock and sends nothing:
 // the caller tells it what happened and when, and gets back the messages to send.
 
-import ./messages { Message, Reply }
-import ./roster { Person, Roster, Substitute }
+import ./messages { Choice, Message, OfferId, Reply }
+import ./roster { Person, Roster, Substitute, is_keyed_by_name }
 import ./vacancies { Absence, State, Vacancy }
 import ./waves { Policy }
 
@@ -64,7 +64,7 @@ pub type Desk {
     if vacancy.state is :searching { @searching.has(id) }
   }
   claim every id, vacancy in @vacancies { vacancy.absence.job.id == id }
-  claim every name, person in @roster { person.profile.name == name }
+  claim is_keyed_by_name(@roster)
 
 pub fn Desk.new(take policy: Policy = Policy {}) -> Desk { Desk { policy } }
 
@@ -73,8 +73,103 @@ pub fn Desk.state(self, absence: Str) -> State? { @vacancies.get(absence)?.state
 // When to call `apply` with a tick, if nothing else happens first.
 pub fn Desk.next_wake(self) -> Moment? { @searching.map(id => @vacancies[id].wakes()).min() }
 
+pub spec fn Desk.holds(self, name: Text, absence: Text) -> Bool {
+  @vacancies.get(absence) is some(vacancy) and vacancy.is_held_by(name)
+}
+
+pub spec fn Desk.is_fit_for(self, offer: OfferId) -> Bool {
+  @vacancies.get(offer.absence) is some(vacancy)
+    and @roster.get(offer.person) is some(person)
+    and person.can_take(vacancy.absence.job)
+}
+
+// Someone becomes a holder only by accepting before the deadline, while qualified and available.
+pub spec fn Desk.new_holders_accepted(self, before: Desk, event: Event, now: Moment) -> Bool {
+  every id, vacancy in @vacancies {
+    if vacancy.state is :covered(name) and not before.holds(name, id) {
+      says(event, name, id, :accept)
+        and now < vacancy.absence.closes()
+        and @roster.get(name) is some(person)
+        and person.profile.suits(vacancy.absence.job)
+    }
+  }
+}
+
+// A holder loses an absence only if they back out or it's canceled.
+pub spec fn Desk.displaces_nobody(self, before: Desk, event: Event) -> Bool {
+  every id, was in before.vacancies {
+    if was.state is :covered(name) and not @holds(name, id) {
+      event == :cancel(id) or says(event, name, id, :back_out)
+    }
+  }
+}
+
+// Whether an event has this reply from this person about this absence.
+pub spec fn says(event: Event, name: Text, absence: Text, choice: Choice) -> Bool {
+  event is :replies(replies) and has_reply(replies, name, absence, choice)
+}
+
+pub spec fn has_reply(replies: [Reply], name: Text, absence: Text, choice: Choice) -> Bool {
+  any reply in replies {
+    reply.offer.person == name and reply.offer.absence == absence and reply.choice == choice
+  }
+}
+
+// Whether these replies account for every absence that has changed hands since `before`.
+spec fn Desk.is_explained_by(self, replies: [Reply], before: Desk, now: Moment) -> Bool {
+  (every name, person in before.roster {
+    @roster.get(name) is some(p) and p.profile == person.profile
+  })
+    and (every id, _ in @vacancies { before.vacancies.has(id) })
+    and every id, was in before.vacancies {
+      @vacancies.get(id) is some(vacancy)
+        and vacancy.absence == was.absence
+        and (if was.state is :covered(name) and not vacancy.is_held_by(name) {
+          has_reply(replies, name, id, :back_out)
+        })
+        and (if vacancy.state is :covered(name) and not was.is_held_by(name) {
+          has_reply(replies, name, id, :accept)
+            and now < vacancy.absence.closes()
+            and @roster.get(name) is some(person)
+            and person.profile.suits(vacancy.absence.job)
+        })
+    }
+}
+
+spec fn Desk.is_fair_prompt(self, message: Message) -> Bool {
+  message is not :confirmation(_) | :answer(_, _)
+    and if message is :offer(id, _) { @is_fit_for(id) }
+}
+
+// Whether there's no offer among these messages, and each confirmation is true.
+spec fn Desk.confirms_truly(self, sent: [Message]) -> Bool {
+  every message in sent {
+    message is not :offer(_, _)
+      and if message is :confirmation(id) { @holds(id.person, id.absence) }
+  }
+}
+
 // Applies an event that happens at `now`, and returns the messages to send, in order.
 pub fn Desk.apply(edit self, now: Moment, event: Event) -> List<Message> fails Problem {
+  claim if fails { identical(self, old self) }
+
+  // Offers go only to people who are qualified and free.
+  claim if succeeds {
+    every message in result {
+      if message is :offer(id, _) { @is_fit_for(id) }
+    }
+  }
+
+  // Whoever is sent a confirmation holds the absence.
+  claim if succeeds {
+    every message in result {
+      if message is :confirmation(id) { @holds(id.person, id.absence) }
+    }
+  }
+
+  claim @new_holders_accepted(old self, event, now)
+  claim @displaces_nobody(old self, event)
+
   if @problem(now, event) is some(problem) { fail problem }
 
   @now = now
@@ -118,6 +213,10 @@ fn Desk.people_affected(self, event: Event) -> List<Text> {
 }
 
 fn Desk.record(edit self, event: Event, now: Moment) -> List<Message> {
+  claim @confirms_truly(result)
+  claim @new_holders_accepted(old self, event, now)
+  claim @displaces_nobody(old self, event)
+
   var sent = List<Message>()
   match event {
     :substitute(profile) => {
@@ -135,6 +234,8 @@ fn Desk.record(edit self, event: Event, now: Moment) -> List<Message> {
 
 // Warns the office of each booking, still to be worked, that this new profile stops suiting.
 fn Desk.new_doubts(self, profile: Substitute, now: Moment) -> List<Message> {
+  claim every message in result { message is :holder_in_doubt(_, _, _) }
+
   person = @roster.get(profile.name) else return []
   person.bookings.filter_map((id, span) => {
     job = @vacancies[id].absence.job
@@ -162,13 +263,22 @@ fn Desk.report(edit self, absence: Absence) {
 // Handles replies that arrived together, in an order that doesn't depend on how they were listed.
 // Refusals go first, so that a yes and a no from the same person never leave them booked.
 fn Desk.settle(edit self, replies: [Reply], now: Moment) -> List<Message> {
+  claim @is_explained_by(replies, old self, now) and @confirms_truly(result)
+
   ordered = replies.sorted_by(reply => @precedence(reply))
   var sent = List<Message>()
   for reply in ordered {
+    invariant @is_explained_by(replies, old self, now)
+    invariant every message in sent { message is not :offer(_, _) | :confirmation(_) }
+
+    prove replies.has(reply)
     if reply.choice is not :accept { sent.append(@handle(reply, now)) }
   }
 
   for reply in ordered {
+    invariant @is_explained_by(replies, old self, now) and @confirms_truly(sent)
+
+    prove replies.has(reply)
     if reply.choice is :accept { sent.append(@handle(reply, now)) }
   }
 
@@ -188,6 +298,11 @@ fn Desk.precedence(self, reply: Reply) -> (Moment, Text, Int, Text, Int, Int) {
 }
 
 fn Desk.handle(edit self, reply: Reply, now: Moment) -> List<Message> {
+  claim @is_explained_by([reply], old self, now) and @confirms_truly(result)
+  claim if reply.choice is not :accept {
+    every message in result { message is not :confirmation(_) }
+  }
+
   id = reply.offer
   edit vacancy = @vacancies.get(id.absence) else return [:answer(id, :no_such_offer)]
   edit person = @roster.get(id.person) else return [:answer(id, :no_such_offer)]
@@ -197,8 +312,27 @@ fn Desk.handle(edit self, reply: Reply, now: Moment) -> List<Message> {
 }
 
 fn Desk.advance(edit self, now: Moment, changed: [Text]) -> List<Message> {
+  claim identical(@roster, old @roster)
+  claim every id, _ in @vacancies { (old @vacancies).has(id) }
+  claim every id, was in old @vacancies {
+    @vacancies.get(id) is some(vacancy)
+      and vacancy.absence == was.absence
+      and vacancy.state == was.state_at(now)
+  }
+
+  claim every message in result { @is_fair_prompt(message) }
+
   var sent = List<Message>()
   for id in @searching {
+    invariant every other, _ in @vacancies { (old @vacancies).has(other) }
+    invariant every other, was in old @vacancies {
+      @vacancies.get(other) is some(vacancy)
+        and vacancy.absence == was.absence
+        and vacancy.state == if _rest.has(other) { was.state } else { was.state_at(now) }
+    }
+
+    invariant every message in sent { (old self).is_fair_prompt(message) }
+
     sent.append(@vacancies[id].advance(now, @roster, changed, @policy))
   }
 

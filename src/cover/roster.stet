@@ -62,3 +62,7 @@ pub fn Person.release(edit self, id: Str) { @bookings.swap_remove(id) }
 
 // Everyone, by name.
 pub type Roster = Map<Text, Person>
+
+pub spec fn is_keyed_by_name(roster: Roster) -> Bool {
+  every name, person in roster { person.profile.name == name }
+}

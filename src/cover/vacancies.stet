@@ -1,7 +1,7 @@
 // The state machine of one absence, and of each offer that's made for it.
 
 import ./messages { Answer, Message, OfferId, Reason, Reply }
-import ./roster { Job, Person, Roster }
+import ./roster { Job, Person, Roster, is_keyed_by_name }
 import ./waves { Policy }
 
 pub data Absence {
@@ -42,6 +42,31 @@ pub spec fn Vacancy.is_held_by(self, name: Text) -> Bool {
   @state is :covered(holder) and holder == name
 }
 
+// The state that time alone leads to.
+pub spec fn Vacancy.state_at(self, now: Moment) -> State {
+  if @state is :searching and now >= @absence.closes() { :unfilled } else { @state }
+}
+
+// What may be sent unprompted: no response to a reply, and an offer only before the deadline, to
+// someone who is qualified and free.
+pub spec fn is_fair_prompt(
+  message: Message,
+  absence: Absence,
+  roster: Roster,
+  now: Moment,
+) -> Bool {
+  match message {
+    :offer(id, _) => {
+      id.absence == absence.job.id
+        and now < absence.closes()
+        and roster.get(id.person) is some(person)
+        and person.can_take(absence.job)
+    }
+    :confirmation(_) | :answer(_, _) => false
+    else => true
+  }
+}
+
 // When a search next needs to be advanced, if nobody replies.
 pub fn Vacancy.wakes(self) -> Moment { @wave?.ends else @absence.closes() }
 
@@ -66,6 +91,13 @@ fn Vacancy.ask(edit self, person: Person) -> Message {
 
 // Handles a reply from `person`. The first message is the response to it.
 pub fn Vacancy.handle(edit self, reply: Reply, edit person: Person, now: Moment) -> List<Message> {
+  claim every message in result {
+    message is not :offer(_, _)
+      and if message is :confirmation(id) {
+        id == reply.offer and reply.choice is :accept and @is_held_by(id.person)
+      }
+  }
+
   id = reply.offer
   offer = @offers.get(id.person) else return [:answer(id, :no_such_offer)]
   if id.number != offer.number {
@@ -122,6 +154,8 @@ fn Vacancy.back_out(edit self, id: OfferId, edit person: Person, now: Moment) ->
 
 // Calls the absence off, and frees its holder if it has one.
 pub fn Vacancy.cancel(edit self, edit roster: Roster) -> List<Message> {
+  claim every message in result { message is :withdrawal(_, _) }
+
   id = @absence.job.id
   var sent = withdraw_open(edit @offers, id, :canceled)
   if @state is :covered(holder) {
@@ -144,12 +178,26 @@ pub fn Vacancy.advance(
   changed: [Text],
   policy: Policy,
 ) -> List<Message> {
+  proved require is_keyed_by_name(roster)
+  claim @absence == old @absence
+  claim @state
+    == if old @state is :searching and now >= @absence.closes() { :unfilled } else { old @state }
+  claim if old @state is :searching and @state is :unfilled {
+    result.has(:unfilled(@absence.job.id))
+  }
+
+  claim every message in result { is_fair_prompt(message, @absence, roster, now) }
+
   var sent = @expire(now)
   for name in changed {
+    invariant every message in sent { is_fair_prompt(message, @absence, roster, now) }
+
     if @review(roster[name], policy) is some(message) { sent.push(message) }
   }
 
   while @due_wave(now, policy) is some(number) {
+    invariant every message in sent { is_fair_prompt(message, @absence, roster, now) }
+
     sent.append(@send_wave(number, now, roster, policy))
   }
 
@@ -215,6 +263,7 @@ fn Vacancy.expire(edit self, now: Moment) -> List<Message> {
 }
 
 fn withdraw_open(edit offers: Map<Text, Offer>, absence: Str, reason: Reason) -> List<Message> {
+  claim every message in result { message is :withdrawal(_, _) }
   claim every name: Text { offers.has(name) == (old offers).has(name) }
   claim every name, was in old offers {
     offers[name]
