@@ -64,7 +64,9 @@ pub type Desk {
     if vacancy.state is :searching { @searching.has(id) }
   }
   claim every id, vacancy in @vacancies { vacancy.absence.job.id == id }
+  claim every _, vacancy in @vacancies { vacancy.asks_only(@roster) }
   claim is_keyed_by_name(@roster)
+  claim every method { @follows(old self) }
 
 pub fn Desk.new(take policy: Policy = Policy {}) -> Desk { Desk { policy } }
 
@@ -101,6 +103,25 @@ pub spec fn Desk.displaces_nobody(self, before: Desk, event: Event) -> Bool {
     if was.state is :covered(name) and not @holds(name, id) {
       event == :cancel(id) or says(event, name, id, :back_out)
     }
+  }
+}
+
+pub spec fn Desk.follows(self, before: Desk) -> Bool {
+  every id, was in before.vacancies { @vacancies.get(id) is some(vacancy) and vacancy.follows(was) }
+}
+
+pub spec fn Desk.has_made(self, offer: OfferId) -> Bool {
+  @vacancies.get(offer.absence) is some(vacancy) and vacancy.has_made(offer)
+}
+
+pub spec fn Desk.is_spent(self, reply: Reply, now: Moment) -> Bool {
+  @vacancies.get(reply.offer.absence) is some(vacancy) and vacancy.is_spent(reply, now)
+}
+
+// Each of these replies that named a real offer is now spent.
+pub spec fn Desk.has_spent(self, replies: [Reply], before: Desk, now: Moment) -> Bool {
+  every reply in replies {
+    if before.has_made(reply.offer) { @is_spent(reply, now) }
   }
 }
 
@@ -170,6 +191,14 @@ pub fn Desk.apply(edit self, now: Moment, event: Event) -> List<Message> fails P
   claim @new_holders_accepted(old self, event, now)
   claim @displaces_nobody(old self, event)
 
+  // A reply is spent once it has been handled, and stays so. See `settle` for what that ensures.
+  claim if succeeds and event is :replies(replies) { @has_spent(replies, old self, now) }
+  claim every reply: Reply {
+    every earlier: Moment {
+      if earlier <= now and (old self).is_spent(reply, earlier) { @is_spent(reply, now) }
+    }
+  }
+
   if @problem(now, event) is some(problem) { fail problem }
 
   @now = now
@@ -214,6 +243,7 @@ fn Desk.people_affected(self, event: Event) -> List<Text> {
 
 fn Desk.record(edit self, event: Event, now: Moment) -> List<Message> {
   claim @confirms_truly(result)
+  claim if event is :replies(replies) { @has_spent(replies, old self, now) }
   claim @new_holders_accepted(old self, event, now)
   claim @displaces_nobody(old self, event)
 
@@ -263,20 +293,36 @@ fn Desk.report(edit self, absence: Absence) {
 // Handles replies that arrived together, in an order that doesn't depend on how they were listed.
 // Refusals go first, so that a yes and a no from the same person never leave them booked.
 fn Desk.settle(edit self, replies: [Reply], now: Moment) -> List<Message> {
+  // A repeated reply changes nothing.
+  claim if every reply in replies { (old self).is_spent(reply, now) } { identical(self, old self) }
+  claim @has_spent(replies, old self, now)
   claim @is_explained_by(replies, old self, now) and @confirms_truly(result)
 
+  spec all_repeats = every reply in replies { @is_spent(reply, now) }
   ordered = replies.sorted_by(reply => @precedence(reply))
   var sent = List<Message>()
-  for reply in ordered {
-    invariant @is_explained_by(replies, old self, now)
+  for at, reply in ordered {
+    invariant @is_explained_by(replies, old self, now) and @follows(old self)
+    invariant if all_repeats { identical(self, old self) }
+    invariant every done in ordered[..at] {
+      if done.choice is not :accept and (old self).has_made(done.offer) { @is_spent(done, now) }
+    }
+
     invariant every message in sent { message is not :offer(_, _) | :confirmation(_) }
 
     prove replies.has(reply)
     if reply.choice is not :accept { sent.append(@handle(reply, now)) }
   }
 
-  for reply in ordered {
-    invariant @is_explained_by(replies, old self, now) and @confirms_truly(sent)
+  for at, reply in ordered {
+    invariant @is_explained_by(replies, old self, now) and @follows(old self)
+    invariant @confirms_truly(sent)
+    invariant if all_repeats { identical(self, old self) }
+    invariant every i, done in ordered {
+      if (i < at or done.choice is not :accept) and (old self).has_made(done.offer) {
+        @is_spent(done, now)
+      }
+    }
 
     prove replies.has(reply)
     if reply.choice is :accept { sent.append(@handle(reply, now)) }
@@ -298,6 +344,8 @@ fn Desk.precedence(self, reply: Reply) -> (Moment, Text, Int, Text, Int, Int) {
 }
 
 fn Desk.handle(edit self, reply: Reply, now: Moment) -> List<Message> {
+  claim if (old self).is_spent(reply, now) { identical(self, old self) }
+  claim if (old self).has_made(reply.offer) { @is_spent(reply, now) }
   claim @is_explained_by([reply], old self, now) and @confirms_truly(result)
   claim if reply.choice is not :accept {
     every message in result { message is not :confirmation(_) }
@@ -324,6 +372,7 @@ fn Desk.advance(edit self, now: Moment, changed: [Text]) -> List<Message> {
 
   var sent = List<Message>()
   for id in @searching {
+    invariant @follows(old self)
     invariant every other, _ in @vacancies { (old @vacancies).has(other) }
     invariant every other, was in old @vacancies {
       @vacancies.get(other) is some(vacancy)

@@ -35,11 +35,46 @@ pub type Vacancy {
   claim every _, offer in @offers {
     if offer.status is :open { @state is :searching }
   }
+  claim every method { @follows(old self) }
 
 pub fn Vacancy.new(take absence: Absence) -> Vacancy { Vacancy { absence } }
 
 pub spec fn Vacancy.is_held_by(self, name: Text) -> Bool {
   @state is :covered(holder) and holder == name
+}
+
+// Offers only move forward: none is forgotten, and none is opened or accepted a second time.
+pub spec fn Vacancy.follows(self, before: Vacancy) -> Bool {
+  @absence == before.absence and every name, was in before.offers {
+    @offers.get(name) is some(offer)
+      and offer.number >= was.number
+      and if offer.number == was.number { offer.status.stage() >= was.status.stage() }
+  }
+}
+
+pub spec fn Status.stage(self) -> Int {
+  match self {
+    :open => 0
+    :accepted => 1
+    :declined | :backed_out | :withdrawn(_) => 2
+  }
+}
+
+pub spec fn Vacancy.has_made(self, id: OfferId) -> Bool {
+  @offers.get(id.person) is some(offer) and id.number <= offer.number
+}
+
+// Whether this reply's offer is past the point at which the reply could do anything, from `now` on.
+pub spec fn Vacancy.is_spent(self, reply: Reply, now: Moment) -> Bool {
+  offer = @offers.get(reply.offer.person) else return false
+  can_back_out = reply.choice is :back_out and now < @absence.job.span.end
+  reply.offer.number < offer.number
+    or (reply.offer.number == offer.number
+      and offer.status.stage() >= if can_back_out { 2 } else { 1 })
+}
+
+pub spec fn Vacancy.asks_only(self, roster: Roster) -> Bool {
+  every name, _ in @offers { roster.has(name) }
 }
 
 // The state that time alone leads to.
@@ -179,7 +214,7 @@ pub fn Vacancy.advance(
   policy: Policy,
 ) -> List<Message> {
   proved require is_keyed_by_name(roster)
-  claim @absence == old @absence
+  claim if (old self).asks_only(roster) { @asks_only(roster) }
   claim @state
     == if old @state is :searching and now >= @absence.closes() { :unfilled } else { old @state }
   claim if old @state is :searching and @state is :unfilled {
@@ -190,12 +225,16 @@ pub fn Vacancy.advance(
 
   var sent = @expire(now)
   for name in changed {
+    invariant if (old self).asks_only(roster) { @asks_only(roster) }
+    invariant @follows(old self)
     invariant every message in sent { is_fair_prompt(message, @absence, roster, now) }
 
     if @review(roster[name], policy) is some(message) { sent.push(message) }
   }
 
   while @due_wave(now, policy) is some(number) {
+    invariant if (old self).asks_only(roster) { @asks_only(roster) }
+    invariant @follows(old self)
     invariant every message in sent { is_fair_prompt(message, @absence, roster, now) }
 
     sent.append(@send_wave(number, now, roster, policy))
@@ -240,6 +279,8 @@ fn Vacancy.send_wave(
 ) -> List<Message> {
   var sent = List<Message>(), asked = List<Text>()
   for name in waves.ranking(number, copy @absence.preferred, roster) {
+    invariant @follows(old self)
+
     if policy.is_full(number, asked.size) { break }
     person = roster[name]
     if @may_ask(person) {
