@@ -1,7 +1,7 @@
 // The cover desk, which keeps every absence and substitute. It reads no clock and sends nothing:
 // the caller tells it what happened and when, and gets back the messages to send.
 
-import ./messages { Choice, Message, OfferId, Reply }
+import ./messages { Choice, Message, OfferId, Reply, responses }
 import ./roster { Person, Roster, Substitute, is_keyed_by_name }
 import ./vacancies { Absence, State, Vacancy }
 import ./waves { Policy }
@@ -118,6 +118,38 @@ pub spec fn Desk.is_spent(self, reply: Reply, now: Moment) -> Bool {
   @vacancies.get(reply.offer.absence) is some(vacancy) and vacancy.is_spent(reply, now)
 }
 
+pub spec fn answers_each_once(sent: [Message], replies: [Reply]) -> Bool {
+  every offer: OfferId {
+    responses(sent, offer) == replies.count(reply => reply.offer == offer)
+  }
+}
+
+// Whether this reply accepts an open offer in time, from someone who is qualified and free.
+pub spec fn Desk.is_good_acceptance(self, reply: Reply, now: Moment) -> Bool {
+  vacancy = @vacancies.get(reply.offer.absence) else return false
+  offer = vacancy.offers.get(reply.offer.person) else return false
+  reply.choice is :accept
+    and offer.number == reply.offer.number
+    and offer.status is :open
+    and now < vacancy.absence.closes()
+    and @is_fit_for(reply.offer)
+}
+
+// No search has outlasted its deadline, and the office is told of each that has just run out.
+pub spec fn Desk.reports_unfilled(self, before: Desk, sent: [Message], now: Moment) -> Bool {
+  every id, vacancy in @vacancies {
+    match vacancy.state {
+      :searching => now < vacancy.absence.closes()
+      :unfilled => before.was_unfilled(id) or sent.has(:unfilled(id))
+      :covered(_) | :canceled => true
+    }
+  }
+}
+
+pub spec fn Desk.was_unfilled(self, id: Text) -> Bool {
+  @vacancies.get(id) is some(vacancy) and vacancy.state is :unfilled
+}
+
 // Each of these replies that named a real offer is now spent.
 pub spec fn Desk.has_spent(self, replies: [Reply], before: Desk, now: Moment) -> Bool {
   every reply in replies {
@@ -145,6 +177,7 @@ spec fn Desk.is_explained_by(self, replies: [Reply], before: Desk, now: Moment) 
     and every id, was in before.vacancies {
       @vacancies.get(id) is some(vacancy)
         and vacancy.absence == was.absence
+        and (vacancy.state is :unfilled) == (was.state is :unfilled)
         and (if was.state is :covered(name) and not vacancy.is_held_by(name) {
           has_reply(replies, name, id, :back_out)
         })
@@ -190,6 +223,17 @@ pub fn Desk.apply(edit self, now: Moment, event: Event) -> List<Message> fails P
 
   claim @new_holders_accepted(old self, event, now)
   claim @displaces_nobody(old self, event)
+
+  claim if succeeds { @reports_unfilled(old self, result, now) }
+
+  // Every reply gets one response, and a good acceptance that has no rival gets the absence.
+  claim if event is :replies(replies) and ((old @now) else now) <= now {
+    succeeds and answers_each_once(result, replies)
+  }
+
+  claim if succeeds and event is :replies([reply]) and (old self).is_good_acceptance(reply, now) {
+    @holds(reply.offer.person, reply.offer.absence)
+  }
 
   // A reply is spent once it has been handled, and stays so. See `settle` for what that ensures.
   claim if succeeds and event is :replies(replies) { @has_spent(replies, old self, now) }
@@ -243,6 +287,15 @@ fn Desk.people_affected(self, event: Event) -> List<Text> {
 
 fn Desk.record(edit self, event: Event, now: Moment) -> List<Message> {
   claim @confirms_truly(result)
+  claim every id: Text {
+    if @was_unfilled(id) { (old self).was_unfilled(id) }
+  }
+
+  claim if event is :replies(replies) { answers_each_once(result, replies) }
+  claim if event is :replies([reply]) and (old self).is_good_acceptance(reply, now) {
+    @holds(reply.offer.person, reply.offer.absence)
+  }
+
   claim if event is :replies(replies) { @has_spent(replies, old self, now) }
   claim @new_holders_accepted(old self, event, now)
   claim @displaces_nobody(old self, event)
@@ -296,6 +349,11 @@ fn Desk.settle(edit self, replies: [Reply], now: Moment) -> List<Message> {
   // A repeated reply changes nothing.
   claim if every reply in replies { (old self).is_spent(reply, now) } { identical(self, old self) }
   claim @has_spent(replies, old self, now)
+  claim answers_each_once(result, replies)
+  claim if replies is [reply] and (old self).is_good_acceptance(reply, now) {
+    @holds(reply.offer.person, reply.offer.absence)
+  }
+
   claim @is_explained_by(replies, old self, now) and @confirms_truly(result)
 
   spec all_repeats = every reply in replies { @is_spent(reply, now) }
@@ -304,6 +362,12 @@ fn Desk.settle(edit self, replies: [Reply], now: Moment) -> List<Message> {
   for at, reply in ordered {
     invariant @is_explained_by(replies, old self, now) and @follows(old self)
     invariant if all_repeats { identical(self, old self) }
+    invariant every offer: OfferId {
+      responses(sent, offer)
+        == ordered[..at].count(done => done.choice is not :accept and done.offer == offer)
+    }
+
+    invariant if replies is [only] and only.choice is :accept { identical(self, old self) }
     invariant every done in ordered[..at] {
       if done.choice is not :accept and (old self).has_made(done.offer) { @is_spent(done, now) }
     }
@@ -317,6 +381,20 @@ fn Desk.settle(edit self, replies: [Reply], now: Moment) -> List<Message> {
   for at, reply in ordered {
     invariant @is_explained_by(replies, old self, now) and @follows(old self)
     invariant @confirms_truly(sent)
+    invariant every offer: OfferId {
+      responses(sent, offer)
+        == ordered.count(done => done.choice is not :accept and done.offer == offer)
+          + ordered[..at].count(done => done.choice is :accept and done.offer == offer)
+    }
+
+    invariant if replies is [only] and (old self).is_good_acceptance(only, now) {
+      if at == 0 {
+        identical(self, old self)
+      } else {
+        @holds(only.offer.person, only.offer.absence)
+      }
+    }
+
     invariant if all_repeats { identical(self, old self) }
     invariant every i, done in ordered {
       if (i < at or done.choice is not :accept) and (old self).has_made(done.offer) {
@@ -346,6 +424,14 @@ fn Desk.precedence(self, reply: Reply) -> (Moment, Text, Int, Text, Int, Int) {
 fn Desk.handle(edit self, reply: Reply, now: Moment) -> List<Message> {
   claim if (old self).is_spent(reply, now) { identical(self, old self) }
   claim if (old self).has_made(reply.offer) { @is_spent(reply, now) }
+  claim every offer: OfferId {
+    responses(result, offer) == if offer == reply.offer { 1 } else { 0 }
+  }
+
+  claim if (old self).is_good_acceptance(reply, now) {
+    @holds(reply.offer.person, reply.offer.absence)
+  }
+
   claim @is_explained_by([reply], old self, now) and @confirms_truly(result)
   claim if reply.choice is not :accept {
     every message in result { message is not :confirmation(_) }
@@ -361,6 +447,7 @@ fn Desk.handle(edit self, reply: Reply, now: Moment) -> List<Message> {
 
 fn Desk.advance(edit self, now: Moment, changed: [Text]) -> List<Message> {
   claim identical(@roster, old @roster)
+  claim @reports_unfilled(old self, result, now)
   claim every id, _ in @vacancies { (old @vacancies).has(id) }
   claim every id, was in old @vacancies {
     @vacancies.get(id) is some(vacancy)
@@ -373,6 +460,10 @@ fn Desk.advance(edit self, now: Moment, changed: [Text]) -> List<Message> {
   var sent = List<Message>()
   for id in @searching {
     invariant @follows(old self)
+    invariant every other: Text {
+      if @was_unfilled(other) { (old self).was_unfilled(other) or sent.has(:unfilled(other)) }
+    }
+
     invariant every other, _ in @vacancies { (old @vacancies).has(other) }
     invariant every other, was in old @vacancies {
       @vacancies.get(other) is some(vacancy)

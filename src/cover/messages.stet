@@ -34,3 +34,14 @@ pub type Message =
   | unfilled(absence: Text)
   | holder_left(OfferId)
   | holder_in_doubt(absence: Text, person: Text, Obstacle)  // Their booking stands.
+
+pub spec fn Message.responds_to(self, offer: OfferId) -> Bool {
+  match self {
+    :confirmation(id) | :answer(id, _) => id == offer
+    else => false
+  }
+}
+
+pub spec fn responses(sent: [Message], offer: OfferId) -> Int {
+  sent.count(message => message.responds_to(offer))
+}

@@ -1,6 +1,6 @@
 // The state machine of one absence, and of each offer that's made for it.
 
-import ./messages { Answer, Message, OfferId, Reason, Reply }
+import ./messages { Answer, Message, OfferId, Reason, Reply, responses }
 import ./roster { Job, Person, Roster, is_keyed_by_name }
 import ./waves { Policy }
 
@@ -126,6 +126,10 @@ fn Vacancy.ask(edit self, person: Person) -> Message {
 
 // Handles a reply from `person`. The first message is the response to it.
 pub fn Vacancy.handle(edit self, reply: Reply, edit person: Person, now: Moment) -> List<Message> {
+  claim every other: OfferId {
+    responses(result, other) == if other == reply.offer { 1 } else { 0 }
+  }
+
   claim every message in result {
     message is not :offer(_, _)
       and if message is :confirmation(id) {
