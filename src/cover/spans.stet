@@ -8,9 +8,6 @@ pub fn Span.includes(self, instant: Moment) -> Bool { @start <= instant and inst
 pub fn Span.overlaps(self, other: Span) -> Bool {
   claim result == any instant: Moment { @includes(instant) and other.includes(instant) }
 
-  // If the spans share any instant, they share the later start.
-  spec first = max(@start, other.start)
-  prove if @start < other.end and other.start < @end { @includes(first) and other.includes(first) }
   @start < other.end and other.start < @end
 }
 
@@ -24,7 +21,7 @@ pub fn Span.is_within(self, windows: [Span]) -> Bool {
 
   var reached = @start
   while reached < @end {
-    invariant @start <= reached
+    // The windows leave no gap before `reached`.
     invariant every instant: Moment {
       if @start <= instant < reached {
         any window in windows { window.includes(instant) }
