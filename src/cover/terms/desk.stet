@@ -1,0 +1,131 @@
+// The terms that the claims about a desk are written in. None of this is built.
+
+part of desk
+
+pub spec fn Desk.holds(self, name: Text, absence: Text) -> Bool {
+  @vacancies.get(absence) is some(vacancy) and vacancy.is_held_by(name)
+}
+
+pub spec fn Desk.is_fit_for(self, offer: OfferId) -> Bool {
+  @vacancies.get(offer.absence) is some(vacancy)
+    and @roster.get(offer.person) is some(person)
+    and person.can_take(vacancy.absence.job)
+}
+
+// Someone becomes a holder only by accepting before the deadline, while qualified and available.
+pub spec fn Desk.new_holders_accepted(self, before: Desk, event: Event, now: Moment) -> Bool {
+  every id, vacancy in @vacancies {
+    if vacancy.state is :covered(name) and not before.holds(name, id) {
+      says(event, name, id, :accept)
+        and now < vacancy.absence.closes()
+        and @roster.get(name) is some(person)
+        and person.profile.suits(vacancy.absence.job)
+    }
+  }
+}
+
+// A holder loses an absence only if they back out or it's canceled.
+pub spec fn Desk.displaces_nobody(self, before: Desk, event: Event) -> Bool {
+  every id, was in before.vacancies {
+    if was.state is :covered(name) and not @holds(name, id) {
+      event == :cancel(id) or says(event, name, id, :back_out)
+    }
+  }
+}
+
+pub spec fn Desk.follows(self, before: Desk) -> Bool {
+  every id, was in before.vacancies { @vacancies.get(id) is some(vacancy) and vacancy.follows(was) }
+}
+
+pub spec fn Desk.has_made(self, offer: OfferId) -> Bool {
+  @vacancies.get(offer.absence) is some(vacancy) and vacancy.has_made(offer)
+}
+
+pub spec fn Desk.is_spent(self, reply: Reply, now: Moment) -> Bool {
+  @vacancies.get(reply.offer.absence) is some(vacancy) and vacancy.is_spent(reply, now)
+}
+
+pub spec fn answers_each_once(sent: [Message], replies: [Reply]) -> Bool {
+  every offer: OfferId {
+    responses(sent, offer) == replies.count(reply => reply.offer == offer)
+  }
+}
+
+// Whether this reply accepts an open offer in time, from someone who is qualified and free.
+pub spec fn Desk.is_good_acceptance(self, reply: Reply, now: Moment) -> Bool {
+  vacancy = @vacancies.get(reply.offer.absence) else return false
+  offer = vacancy.offers.get(reply.offer.person) else return false
+  reply.choice is :accept
+    and offer.number == reply.offer.number
+    and offer.status is :open
+    and now < vacancy.absence.closes()
+    and @is_fit_for(reply.offer)
+}
+
+// No search has outlasted its deadline, and the office is told of each that has just run out.
+pub spec fn Desk.reports_unfilled(self, before: Desk, sent: [Message], now: Moment) -> Bool {
+  every id, vacancy in @vacancies {
+    match vacancy.state {
+      :searching => now < vacancy.absence.closes()
+      :unfilled => before.was_unfilled(id) or sent.has(:unfilled(id))
+      :covered(_) | :canceled => true
+    }
+  }
+}
+
+pub spec fn Desk.was_unfilled(self, id: Text) -> Bool {
+  @vacancies.get(id) is some(vacancy) and vacancy.state is :unfilled
+}
+
+// Each of these replies that named a real offer is now spent.
+pub spec fn Desk.has_spent(self, replies: [Reply], before: Desk, now: Moment) -> Bool {
+  every reply in replies {
+    if before.has_made(reply.offer) { @is_spent(reply, now) }
+  }
+}
+
+// Whether an event has this reply from this person about this absence.
+pub spec fn says(event: Event, name: Text, absence: Text, choice: Choice) -> Bool {
+  event is :replies(replies) and has_reply(replies, name, absence, choice)
+}
+
+pub spec fn has_reply(replies: [Reply], name: Text, absence: Text, choice: Choice) -> Bool {
+  any reply in replies {
+    reply.offer.person == name and reply.offer.absence == absence and reply.choice == choice
+  }
+}
+
+// Whether these replies account for every absence that has changed hands since `before`.
+spec fn Desk.is_explained_by(self, replies: [Reply], before: Desk, now: Moment) -> Bool {
+  (every name, person in before.roster {
+    @roster.get(name) is some(p) and p.profile == person.profile
+  })
+    and (every id, _ in @vacancies { before.vacancies.has(id) })
+    and every id, was in before.vacancies {
+      @vacancies.get(id) is some(vacancy)
+        and vacancy.absence == was.absence
+        and (vacancy.state is :unfilled) == (was.state is :unfilled)
+        and (if was.state is :covered(name) and not vacancy.is_held_by(name) {
+          has_reply(replies, name, id, :back_out)
+        })
+        and (if vacancy.state is :covered(name) and not was.is_held_by(name) {
+          has_reply(replies, name, id, :accept)
+            and now < vacancy.absence.closes()
+            and @roster.get(name) is some(person)
+            and person.profile.suits(vacancy.absence.job)
+        })
+    }
+}
+
+spec fn Desk.is_fair_prompt(self, message: Message) -> Bool {
+  message is not :confirmation(_) | :answer(_, _)
+    and if message is :offer(id, _) { @is_fit_for(id) }
+}
+
+// Whether there's no offer among these messages, and each confirmation is true.
+spec fn Desk.confirms_truly(self, sent: [Message]) -> Bool {
+  every message in sent {
+    message is not :offer(_, _)
+      and if message is :confirmation(id) { @holds(id.person, id.absence) }
+  }
+}
