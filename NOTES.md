@@ -12,3 +12,23 @@
 5. A confirmed substitute is never displaced. They lose the absence only if they back out or the office cancels it.
 6. Every reply gets one clear answer, however late it is.
 7. No absence is forgotten: it goes out in ever wider waves until it's covered, or the office is told that it's unfilled.
+
+## Other rules
+- Names, ids and qualifications are compared exactly, including their case.
+- A span doesn't include its end, so back-to-back absences don't overlap. There's no allowance for travel. Windows of availability that touch count as one.
+- An absence is covered whole or not at all.
+- An acceptance at the very instant of the deadline is too late. A deadline can't be after the absence's end.
+- An absence that's reported after its deadline is unfilled at once. Unfilled is final, apart from canceling: to try again, report it under a new id with a later deadline.
+- The first wave has all the preferred people who are qualified and free, however many they are.
+- "Fewest bookings" counts every absence that someone holds on this desk, past or future.
+- A wave's time starts when it's sent, so a late tick doesn't skip a wave.
+- Someone who becomes qualified and free during a search waits for its next wave. After the last wave they're asked at once.
+- Declining is final for that absence. A late `decline` of an offer that was already withdrawn changes nothing, so that person may be asked again.
+- A holder's `decline` doesn't give up the absence, and only `back_out` does. `back_out` on an open offer counts as `decline`.
+- Once an absence has ended, nobody can back out of it or cancel it.
+- A reply to an offer that hasn't been made is answered and forgotten. If that offer is made later, the same reply then counts as a new one.
+- Ties are settled one absence at a time, with no search for the pairing that would cover the most.
+- Replies in separate calls are taken in the order of the calls, even if they give the same time.
+- The same report or cancellation may come twice. These are refused: a different absence with the same id, a preferred name that isn't known, canceling an unknown absence, and a time before the last event's.
+- At each instant, the command first sends what's due, then applies that instant's other events in order, and then all its replies together.
+- The command prints times in UTC, skips blank lines, refuses unknown fields, and prints no table if a line is bad.

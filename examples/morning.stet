@@ -1,0 +1,27 @@
+// Uses the library to cover one lesson.
+import time
+import /src/cover/cover { Absence, Desk, Job, Message, OfferId, Reply, Span, Substitute }
+
+fn send(messages: [Message]) {
+  for message in messages { Console.print("{message}") }
+}
+
+fn main() {
+  seven = time.Date { year: 2027, month: 1, day: 11 }.start_of_day() + 7h
+  lesson = Span { start: seven + 2h, end: seven + 3h }
+
+  var desk = Desk()
+  for name in ["ann", "bob"] {
+    person = Substitute { name, qualifications: ["maths"], available: [lesson] }
+    send(desk.apply(seven, :substitute(person)))
+  }
+
+  job = Job { id: "7b", span: lesson, needs: ["maths"] }
+  send(desk.apply(seven, :absence(Absence { job, preferred: ["ann"] })))
+
+  // Ann doesn't reply, so when her wave runs out, Bob is asked too.
+  if desk.next_wake() is some(wake) { send(desk.apply(wake, :tick)) }
+
+  reply = Reply { offer: OfferId { absence: "7b", person: "bob", number: 1 }, choice: :accept }
+  send(desk.apply(seven + 12m, :replies([reply])))
+}
