@@ -30,7 +30,7 @@ Each line of the file is a JSON object with an `at` time and a `type`, and the l
 
 ## The library
 
-Add it to a Stet project with `stet add PATH/src/cover school/cover`, and write `import school/cover`. [examples/morning.stet](examples/morning.stet) is a whole program, and [src/cover/cover.stet](src/cover/cover.stet) lists the types.
+Add it to a Stet project with `stet add PATH/src/cover school/cover`, and write `import school/cover`. [examples/morning.stet](examples/morning.stet) is a whole program, [src/wording.stet](src/wording.stet) words every message in full, and [src/cover/cover.stet](src/cover/cover.stet) lists the types.
 
 - `desk.apply(now, event)` takes a substitute, an absence, a cancellation, replies or a tick, and returns the messages to send.
 - `desk.next_wake()` says when to apply a tick, if nothing else happens first.

@@ -3,7 +3,18 @@ import time
 import /src/cover/cover { Absence, Desk, Job, Message, OfferId, Reply, Span, Substitute }
 
 fn send(messages: [Message]) {
-  for message in messages { Console.print("{message}") }
+  for message in messages {
+    match message {
+      :offer(id, deadline) =>
+        Console.print("{id.person}: can you cover {id.absence}? Reply before {deadline}")
+      :confirmation(id) => Console.print("{id.person}: {id.absence} is yours")
+      :withdrawal(id, _) => Console.print("{id.person}: {id.absence} is withdrawn")
+      :answer(id, _) => Console.print("{id.person}: we have your reply about {id.absence}")
+      :unfilled(absence) => Console.print("office: {absence} is unfilled")
+      :holder_left(id) => Console.print("office: {id.person} has backed out of {id.absence}")
+      :holder_in_doubt(absence, person, _) => Console.print("office: check {person} for {absence}")
+    }
+  }
 }
 
 fn main() {
