@@ -60,8 +60,8 @@ These are proved of the library, for any sequence of events:
 - Once a reply to an offer has been handled, handling it again changes nothing, however much later. That the rest of the same call does only what a tick would is only tested.
 - Every reply gets exactly one confirmation or answer. One that arrives alone and in time, and accepts an open offer while qualified and free, gets the absence.
 - The first event that's applied at or after a search's deadline ends it, and unless that event cancels the absence, the office is told that it's unfilled.
-- An event that's refused changes nothing.
+- All this is judged by the absences and the latest profiles that the caller gave. An event that's refused changes nothing.
 
-These are only tested, by examples and by random days that are checked from the messages alone: that waves go out on time and reach everyone, the ranking, who wins a tie, the withdrawals, which answer a reply gets, and all of the command. Lookups by a stored name or id are checked at run time.
+These are only tested, by examples and by random days that are checked from the messages alone: that waves go out on time and reach everyone, the ranking, who wins a tie, the withdrawals, which answer a reply gets, that the deadline defaults to the start and a span leaves out its end, and all of the command. Lookups by a stored name or id are checked at run time.
 
 A call's time grows with the number of open searches, and a wave's with the number of substitutes. A school year of 38,000 absences and 1,000 substitutes replays in about 2 seconds, and one of 190,000 and 5,000 in about 75.

@@ -79,7 +79,7 @@ pub fn Desk.next_wake(self) -> Moment? { @searching.map(id => @vacancies[id].wak
 
 // Applies an event that happens at `now`, and returns the messages to send, in order.
 pub fn Desk.apply(edit self, now: Moment, event: Event) -> List<Message> fails Problem {
-  claim if fails { identical(self, old self) }
+  claim if fails { identical(self, old self) } else { @has_recorded(old self, event) }
 
   // Offers go only to people who are qualified and free.
   claim if succeeds {
@@ -160,6 +160,7 @@ fn Desk.people_affected(self, event: Event) -> List<Text> {
 }
 
 fn Desk.record(edit self, event: Event, now: Moment) -> List<Message> {
+  claim if (old self).problem(now, event) is none { @has_recorded(old self, event) }
   claim @confirms_truly(result)
   claim every id: Text {
     if @was_unfilled(id) { (old self).was_unfilled(id) }

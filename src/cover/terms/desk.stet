@@ -105,6 +105,7 @@ spec fn Desk.is_explained_by(self, replies: [Reply], before: Desk, now: Moment) 
       @vacancies.get(id) is some(vacancy)
         and vacancy.absence == was.absence
         and (vacancy.state is :unfilled) == (was.state is :unfilled)
+        and (vacancy.state is :canceled) == (was.state is :canceled)
         and (if was.state is :covered(name) and not vacancy.is_held_by(name) {
           has_reply(replies, name, id, :back_out)
         })
@@ -128,4 +129,24 @@ spec fn Desk.confirms_truly(self, sent: [Message]) -> Bool {
     message is not :offer(_, _)
       and if message is :confirmation(id) { @holds(id.person, id.absence) }
   }
+}
+
+// The profiles and absences that the other claims speak of are the ones that the caller gave, and
+// only the caller cancels an absence.
+pub spec fn Desk.has_recorded(self, before: Desk, event: Event) -> Bool {
+  (if event is :substitute(profile) {
+    @roster.get(profile.name) is some(person) and person.profile == profile
+  })
+    and (if event is :absence(absence) {
+      @vacancies.get(absence.job.id) is some(vacancy) and vacancy.absence == absence
+    })
+    and (every name, was in before.roster {
+      (event is :substitute(profile) and profile.name == name)
+        or (@roster.get(name) is some(person) and person.profile == was.profile)
+    })
+    and every id, vacancy in @vacancies {
+      if vacancy.state is :canceled {
+        event == :cancel(id) or (before.vacancies.get(id) is some(was) and was.state is :canceled)
+      }
+    }
 }
