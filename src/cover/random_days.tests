@@ -3,8 +3,8 @@
 // with the library.
 import random
 import ./desk { Desk, Event }
-import ./messages { Choice, Message, OfferId, Reply }
-import ./roster { Job, Substitute }
+import ./messages { Answer, Choice, Message, OfferId, Reason, Reply }
+import ./roster { Job, Obstacle, Substitute }
 import ./samples { at, hours }
 import ./vacancies { Absence }
 import ./waves { Policy }
@@ -32,29 +32,83 @@ data Day {
   lessons: Map<Text, Lesson> = Map(),
   offered: List<OfferId> = [],
   open: List<OfferId> = [],
+  ended: Map<OfferId, Answer> = Map(),  // How each offer that's neither open nor held came to end.
   heard: List<Reply> = [],
+  unanswered: List<Reply> = [],
 }
 
 fn Lesson.needs_cover(self) -> Bool { @holder is none and not @is_closed }
 
-fn Day.is_fit(self, name: Text, id: Text) -> Bool {
+fn Day.obstacle(self, name: Text, id: Text) -> Obstacle? {
   lesson = @lessons[id]
+  if not @teachers[name].subjects.has(lesson.subject) { return :not_qualified }
   for hour in lesson.start..lesson.end {
-    if not @teachers[name].free_hours.has(hour) { return false }
+    if not @teachers[name].free_hours.has(hour) { return :not_available }
+  }
+
+  for hour in lesson.start..lesson.end {
     if @lessons.any((_, other) => other.holder == name and other.start <= hour < other.end) {
-      return false
+      return :already_booked
     }
   }
 
-  @teachers[name].subjects.has(lesson.subject)
+  none
 }
+
+fn Day.is_fit(self, name: Text, id: Text) -> Bool { @obstacle(name, id) is none }
 
 fn Day.apply(edit self, event: Event) {
   replies = if event is :replies(all) { copy all } else { List<Reply>() }
   sent = @desk.apply(@now, event)
   expect sent.count(message => message is :confirmation(_) | :answer(_, _)) == replies.size
-  for message in sent { @observe(message, event, replies) }
+
+  @unanswered = replies
+  for message in sent {
+    if message is :confirmation(id) | :answer(id, _) {
+      expect message == @response_to(@take_reply(id))
+    }
+
+    @observe(message, event, replies)
+  }
+
   for id, lesson in @lessons { @check_lesson(id, lesson) }
+}
+
+// The reply that a response about this offer is for.
+fn Day.take_reply(edit self, offer: OfferId) -> Reply {
+  for choice in [Choice.decline, :back_out, :accept] {
+    if @unanswered.find(Reply { offer, choice }) is some(at) { return @unanswered.remove(at) }
+  }
+
+  panic("a response that nobody asked for")
+}
+
+fn Day.response_to(self, reply: Reply) -> Message {
+  id = reply.offer
+  if not @offered.has(id) { return :answer(id, :no_such_offer) }
+  if @offered.has(OfferId { ..id, number: id.number + 1 }) { return :answer(id, :replaced) }
+  if @ended.get(id) is some(answer) { return :answer(id, answer) }
+
+  lesson = @lessons[id.absence]
+  if lesson.holder == id.person {
+    if reply.choice is not :back_out { return :answer(id, :already_yours) }
+    return :answer(id, if @now < at(lesson.end) { :backed_out } else { :already_over })
+  }
+
+  if reply.choice is not :accept { return :answer(id, :declined) }
+  if @now >= lesson.deadline { return :answer(id, :withdrawn(:expired)) }
+  obstacle = @obstacle(id.person, id.absence) else return :confirmation(id)
+  :answer(id, :withdrawn(:ineligible(obstacle)))
+}
+
+fn Day.is_reason(self, reason: Reason, id: OfferId, event: Event) -> Bool {
+  lesson = @lessons[id.absence]
+  match reason {
+    :filled => lesson.holder is some(holder) and holder != id.person
+    :expired => @now >= lesson.deadline
+    :canceled => event == :cancel(id.absence)
+    :ineligible(obstacle) => @obstacle(id.person, id.absence) == obstacle
+  }
 }
 
 fn Day.observe(edit self, message: Message, event: Event, replies: [Reply]) {
@@ -64,6 +118,8 @@ fn Day.observe(edit self, message: Message, event: Event, replies: [Reply]) {
       expect lesson.needs_cover() and @is_fit(id.person, id.absence)
       expect @now < deadline and deadline == lesson.deadline
       expect not @offered.has(id) and not lesson.said_no.has(id.person)
+      expect id.number
+        == 1 + @offered.count(other => other.absence == id.absence and other.person == id.person)
       @offered.push(id)
       @open.push(id)
     }
@@ -74,7 +130,9 @@ fn Day.observe(edit self, message: Message, event: Event, replies: [Reply]) {
       @lessons[id.absence].holder = id.person
       @open.retain(other => other != id)
     }
-    :withdrawal(id, _) => {
+    :withdrawal(id, reason) => {
+      expect @is_reason(reason, id, event) and @offered.has(id) and not @ended.has(id)
+      @ended[id] = :withdrawn(reason)
       if not @open.has(id) {
         expect @lessons[id.absence].holder == id.person and event == :cancel(id.absence)
         @lessons[id.absence].holder = none
@@ -83,6 +141,7 @@ fn Day.observe(edit self, message: Message, event: Event, replies: [Reply]) {
       @open.retain(other => other != id)
     }
     :answer(id, answer) => {
+      if @open.has(id) { @ended[id] = answer }
       if @open.has(id) and answer is :declined {
         @lessons[id.absence].said_no.push(id.person)
       } else if @open.has(id) {
@@ -97,6 +156,7 @@ fn Day.observe(edit self, message: Message, event: Event, replies: [Reply]) {
       lesson.holder = none
       lesson.said_no.push(id.person)
       lesson.search_began = @now
+      @ended[id] = :backed_out
     }
     :unfilled(id) => {
       expect @lessons[id].needs_cover() and @now >= @lessons[id].deadline
@@ -170,14 +230,20 @@ fn Day.cancel_lesson(edit self, edit rng: random.Rng) {
   @apply(:cancel(id))
 }
 
-// Several people reply at once, mostly to offers that are open.
+// Several people reply at once, mostly to offers that are open. Some name an offer that was never
+// made, and some send two replies.
 fn Day.reply(edit self, edit rng: random.Rng) {
   var replies = List<Reply>()
   for _ in 0..1 + rng.below(4) {
     if rng.below(3) > 0 and rng.choice(@open) is some(offer) {
       replies.push(Reply { offer, choice: if rng.below(3) > 0 { :accept } else { :decline } })
     } else if rng.choice(@offered) is some(offer) {
-      replies.push(Reply { offer, choice: Choice.all[rng.below(3)] })
+      number = if rng.below(5) > 0 { offer.number } else { rng.below(4) }
+      replies.push(Reply { offer: OfferId { ..offer, number }, choice: Choice.all[rng.below(3)] })
+    }
+
+    if rng.below(6) == 0 and replies.last() is some(last) {
+      replies.push(Reply { offer: last.offer, choice: Choice.all[rng.below(3)] })
     }
   }
 
@@ -186,14 +252,15 @@ fn Day.reply(edit self, edit rng: random.Rng) {
   expect in_order.apply(@now, :replies(replies)) == shuffled.apply(@now, :replies(others))
   expect in_order == shuffled
 
+  @heard.append(replies.filter(reply => @offered.has(reply.offer)))
   @apply(:replies(replies))
-  @heard.append(replies)
 }
 
 fn Day.repeat_reply(edit self, edit rng: random.Rng) {
   reply = copy (rng.choice(@heard) else return)
   before = copy @desk
-  expect @desk.apply(@now, :replies([reply])) is [:answer(_, _)]
+  sent = @desk.apply(@now, :replies([reply]))
+  expect sent is [:answer(_, _)] and sent[0] == @response_to(reply)
   expect @desk == before
 }
 
