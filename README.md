@@ -43,7 +43,7 @@ A desk reads no clock and saves nothing. The same events always give the same de
 - **Waves.** An absence goes to its preferred substitutes, then to 5 more people, then to 20 more, and then to everybody else. A wave gets 10 minutes, or less if the deadline is near, and ends early if nobody in it is left to reply. A `Policy` sets the sizes and the time.
 - **Ranking.** Preferred people come first, in the order given. Then come those with the fewest bookings, and names break ties.
 - **Earlier offers stay open** until the absence is filled or canceled, its deadline comes, or the person stops being qualified and free. The deadline is the absence's start, unless it's given another.
-- **Ties.** The first acceptance wins. Pass replies that arrive at the same instant in one event, in any order. Refusals go first, then the absence with the earliest deadline, and within an absence, whoever was asked first.
+- **Ties.** The first acceptance wins. Pass replies that arrive at the same instant in one event, in any order. Back-outs go first, then declines, then the absence with the earliest deadline, and within an absence, whoever was asked first.
 - **Backing out.** The office is told, and the waves start again without anyone who has said no. If the deadline has passed, the absence is unfilled.
 - **A reply names its offer by number,** so a delayed reply to an old offer can't take a new one.
 

@@ -219,7 +219,6 @@ fn Desk.report(edit self, absence: Absence) {
 }
 
 // Handles replies that arrived together, in an order that doesn't depend on how they were listed.
-// Refusals go first, so that a yes and a no from the same person never leave them booked.
 fn Desk.settle(edit self, replies: [Reply], now: Moment) -> List<Message> {
   // A repeated reply changes nothing.
   claim if every reply in replies { (old self).is_spent(reply, now) } { identical(self, old self) }
@@ -236,30 +235,13 @@ fn Desk.settle(edit self, replies: [Reply], now: Moment) -> List<Message> {
   var sent = List<Message>()
   for at, reply in ordered {
     invariant @is_explained_by(replies, old self, now) and @follows(old self)
-    invariant if all_repeats { identical(self, old self) }
-    invariant every offer: OfferId {
-      responses(sent, offer)
-        == ordered[..at].count(done => done.choice is not :accept and done.offer == offer)
-    }
-
-    invariant if replies is [only] and only.choice is :accept { identical(self, old self) }
-    invariant every done in ordered[..at] {
-      if done.choice is not :accept and (old self).has_made(done.offer) { @is_spent(done, now) }
-    }
-
-    invariant every message in sent { message is not :offer(_, _) | :confirmation(_) }
-
-    prove replies.has(reply)
-    if reply.choice is not :accept { sent.append(@handle(reply, now)) }
-  }
-
-  for at, reply in ordered {
-    invariant @is_explained_by(replies, old self, now) and @follows(old self)
     invariant @confirms_truly(sent)
+    invariant if any message in sent { message is :confirmation(_) } {
+      every later in ordered[at..] { later.choice is :accept }
+    }
+
     invariant every offer: OfferId {
-      responses(sent, offer)
-        == ordered.count(done => done.choice is not :accept and done.offer == offer)
-          + ordered[..at].count(done => done.choice is :accept and done.offer == offer)
+      responses(sent, offer) == ordered[..at].count(done => done.offer == offer)
     }
 
     invariant if replies is [only] and (old self).is_good_acceptance(only, now) {
@@ -271,29 +253,34 @@ fn Desk.settle(edit self, replies: [Reply], now: Moment) -> List<Message> {
     }
 
     invariant if all_repeats { identical(self, old self) }
-    invariant every i, done in ordered {
-      if (i < at or done.choice is not :accept) and (old self).has_made(done.offer) {
-        @is_spent(done, now)
-      }
-    }
+    invariant @has_spent(ordered[..at], old self, now)
 
     prove replies.has(reply)
-    if reply.choice is :accept { sent.append(@handle(reply, now)) }
+    prove every later in ordered[at..] { turn(reply.choice) <= turn(later.choice) }
+    sent.append(@handle(reply, now))
   }
 
   sent
 }
 
-// The absence with the least time left goes first, and among its replies, whoever was asked first.
-// The other parts only make the order total.
-fn Desk.precedence(self, reply: Reply) -> (Moment, Text, Int, Text, Int, Int) {
+// Refusals go first, so that a yes and a no from the same person never leave them booked. Back-outs
+// lead, so that a holder who is leaving isn't told that the absence is still theirs.
+table turn(choice: Choice) -> Int {
+  :back_out => 0
+  :decline  => 1
+  :accept   => 2
+}
+
+// Within a turn, the absence with the least time left goes first, and among its replies, whoever
+// was asked first. The other parts only make the order total.
+fn Desk.precedence(self, reply: Reply) -> (Int, Moment, Text, Int, Text, Int) {
   id = reply.offer
   vacancy = @vacancies.get(id.absence)
 
   // A reply to an unknown offer changes nothing, so any fixed place will do for it.
   closes = vacancy?.absence.closes() else Moment.epoch()
   place = vacancy?.offers.get(id.person)?.place else 0
-  (closes, id.absence, place, id.person, id.number, Int(reply.choice))
+  (turn(reply.choice), closes, id.absence, place, id.person, id.number)
 }
 
 fn Desk.handle(edit self, reply: Reply, now: Moment) -> List<Message> {

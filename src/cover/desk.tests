@@ -127,6 +127,18 @@ test "a yes and a no at the same instant count as a no" {
   expect desk.state("7b") == :searching
 }
 
+test "a holder who declines and backs out at the same instant isn't told that it's still theirs" {
+  var desk = desk_with_7b()
+  _ = desk.hear(accept("7b", "ann"))
+  to_ann = offer_id("7b", "ann")
+  expect desk.apply(at(8), :replies([decline("7b", "ann"), back_out("7b", "ann")])) == [
+    :answer(to_ann, :backed_out),
+    :holder_left(to_ann),
+    :answer(to_ann, :backed_out),
+    :offer(offer_id("7b", "bob", 2), at(9)),
+  ]
+}
+
 test "a holder who stops being suitable keeps the booking, and the office is told once" {
   var desk = desk_with_7b()
   _ = desk.hear(accept("7b", "ann"))

@@ -71,12 +71,19 @@ fn Day.apply(edit self, event: Event) {
     @observe(message, event, replies)
   }
 
+  // Nobody is told that they hold an absence by a call that then takes it from them.
+  for message in sent {
+    if message is :confirmation(id) | :answer(id, :already_yours | :already_over) {
+      expect @lessons[id.absence].holder == id.person
+    }
+  }
+
   for id, lesson in @lessons { @check_lesson(id, lesson) }
 }
 
 // The reply that a response about this offer is for.
 fn Day.take_reply(edit self, offer: OfferId) -> Reply {
-  for choice in [Choice.decline, :back_out, :accept] {
+  for choice in [Choice.back_out, :decline, :accept] {
     if @unanswered.find(Reply { offer, choice }) is some(at) { return @unanswered.remove(at) }
   }
 
