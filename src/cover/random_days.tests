@@ -5,28 +5,34 @@ import random
 import ./desk { Desk, Event }
 import ./messages { Answer, Choice, Message, OfferId, Reason, Reply }
 import ./roster { Job, Obstacle, Substitute }
-import ./samples { at, hours }
+import ./samples { asked, at, hours }
 import ./vacancies { Absence }
-import ./waves { Policy }
+import ./waves { GroupSize, Policy }
 
 const names: List<Text> = ["ann", "bob", "cat", "dan", "eve"]
 const subjects: List<Text> = ["maths", "art"]
 
 data Teacher { subjects: List<Text>, free_hours: List<Int> }
 
+data Wave { number: Int, ends: Moment, asked: List<Text> }
+
 data Lesson {
   subject: Text,
   start: Int,
   end: Int,
   deadline: Moment,
+  preferred: List<Text>,
   search_began: Moment,
+  wave: Wave? = none,
   holder: Text? = none,
   is_closed: Bool = false,
   said_no: List<Text> = [],
 }
 
 data Day {
-  desk: Desk = Desk(Policy { wave_time: 10m, groups: [2] }),
+  policy: Policy,
+  is_punctual: Bool,  // Whether each tick comes as soon as the desk asks for it.
+  desk: Desk,
   now: Moment = at(6),
   teachers: Map<Text, Teacher> = Map(),
   lessons: Map<Text, Lesson> = Map(),
@@ -79,6 +85,15 @@ fn Day.apply(edit self, event: Event) {
   }
 
   for id, lesson in @lessons { @check_lesson(id, lesson) }
+  for id in @lessons.keys() {
+    just_asked = asked(sent.filter(message => message is :offer(offer, _) and offer.absence == id))
+    expect just_asked == @due_offers(id, just_asked)
+  }
+
+  expect @desk.next_wake()
+    == @lessons
+      .filter_map((_, lesson) => if lesson.needs_cover() { lesson.wave?.ends } else { none })
+      .min()
 }
 
 // The reply that a response about this offer is for.
@@ -163,6 +178,7 @@ fn Day.observe(edit self, message: Message, event: Event, replies: [Reply]) {
       lesson.holder = none
       lesson.said_no.push(id.person)
       lesson.search_began = @now
+      lesson.wave = none
       @ended[id] = :backed_out
     }
     :unfilled(id) => {
@@ -184,23 +200,77 @@ fn Day.check_lesson(self, id: Text, lesson: Lesson) {
     return
   }
 
-  // Everyone has been asked by the third wave, or as soon as there's nobody else to wait for.
+  // Everyone has been asked by the last wave, or as soon as there's nobody else to wait for.
   expect @now < lesson.deadline
-  if waiting.is_empty() or @now >= lesson.search_began + 20m {
+  last_wave = lesson.search_began + @policy.wave_time * (@policy.groups.size + 1)
+  if waiting.is_empty() or (@is_punctual and @now >= last_wave) {
     expect names.all(name => waiting.has(name) or lesson.said_no.has(name) or not @is_fit(name, id))
   }
 }
 
+// Moves a lesson's waves on as README.md describes, and returns the people whom that asks, in
+// order. `just_asked` only serves to tell which open offers are older than this call.
+fn Day.due_offers(edit self, id: Text, just_asked: [Text]) -> List<Text> {
+  if not @lessons[id].needs_cover() { return [] }
+
+  waiting = @open
+    .filter(offer => offer.absence == id and not just_asked.has(offer.person))
+    .map(offer => offer.person)
+  var left = names.filter(name => {
+    @is_fit(name, id) and not waiting.has(name) and not @lessons[id].said_no.has(name)
+  })
+
+  // After the last wave, anyone who has become free is asked at once, in order of name.
+  last = @policy.groups.size + 1
+  if @lessons[id].wave?.number == last { return left }
+
+  left.sort_by(name => (@lessons[id].preferred.find(name) else names.size, @workload(name)))
+  edit lesson = @lessons[id]
+  var due = List<Text>()
+  loop {
+    if lesson.wave is some(wave) {
+      is_awaited = wave.asked.any(name => waiting.has(name) or due.has(name))
+      if wave.number == last or (@now < wave.ends and is_awaited) { return due }
+    }
+
+    number = (lesson.wave?.number else -1) + 1
+    size = if number == 0 {
+      left.count(name => lesson.preferred.has(name))
+    } else if number < last {
+      min(@policy.groups[number - 1], left.size)
+    } else {
+      left.size
+    }
+
+    share = (lesson.deadline - @now) / (last + 1 - number)
+    ends = if number == last { lesson.deadline } else { @now + min(@policy.wave_time, share) }
+    lesson.wave = Wave { number, ends, asked: left[..size] }
+    due.extend(left[..size])
+    left.remove_range(0, size)
+  }
+}
+
+fn Day.workload(self, name: Text) -> Int { @lessons.count((_, lesson) => lesson.holder == name) }
+
+// A caller that isn't punctual sends no tick, so its next event finds the desk behind the time.
 fn Day.wait(edit self, length: Duration) {
   until = @now + length
-  while @desk.next_wake() is some(wake) and wake <= until {
+  while @is_punctual and @desk.next_wake() is some(wake) and wake <= until {
     expect wake > @now
     @now = wake
     @apply(:tick)
   }
 
   @now = until
-  @apply(:tick)
+  if @is_punctual { @apply(:tick) }
+}
+
+// Moves to the last instant before the desk's next wake. A caller that isn't punctual may go on to
+// the wake itself, with no tick.
+fn Day.approach_wake(edit self, edit rng: random.Rng) {
+  wake = @desk.next_wake() else return
+  gap = if @is_punctual or rng.below(2) == 0 { 1us } else { 0us }
+  if wake <= @now + 1h { @now = max(@now, wake - gap) }
 }
 
 fn Day.update_teacher(edit self, name: Text, edit rng: random.Rng) {
@@ -217,12 +287,14 @@ fn Day.report_lesson(edit self, edit rng: random.Rng) {
   start = 8 + rng.below(6)
   end = start + 1 + rng.below(3)
   deadline = if rng.below(3) == 0 { some(at(end)) } else { none }
-  preferred = names.filter(_ => rng.below(4) == 0)
+  var preferred = names.filter(_ => rng.below(4) == 0)
+  rng.shuffle(edit preferred)
   @lessons[id] = Lesson {
     subject,
     start,
     end,
     deadline: deadline else at(start),
+    preferred,
     search_began: @now,
   }
 
@@ -263,28 +335,49 @@ fn Day.reply(edit self, edit rng: random.Rng) {
   @apply(:replies(replies))
 }
 
+// Apart from getting its answer, a repeated reply does just what a tick would.
 fn Day.repeat_reply(edit self, edit rng: random.Rng) {
   reply = copy (rng.choice(@heard) else return)
+  var ticked = copy @desk, repeated = copy @desk
+  sent = repeated.apply(@now, :replies([reply]))
+  expect sent[0] is :answer(_, _) and sent[0] == @response_to(reply)
+  expect sent[1..] == ticked.apply(@now, :tick) and repeated == ticked
+
+  // Once the desk has caught up with the time, that's nothing at all.
+  @apply(:tick)
   before = copy @desk
-  sent = @desk.apply(@now, :replies([reply]))
-  expect sent is [:answer(_, _)] and sent[0] == @response_to(reply)
+  expect @desk.apply(@now, :replies([reply])) == [@response_to(reply)]
   expect @desk == before
 }
 
-test "a random day keeps every rule" (seed: u64) {
-  var rng = random.new(seed), day = Day {}
+fn play_day(policy: Policy, is_punctual: Bool, edit rng: random.Rng) {
+  var day = Day { policy, is_punctual, desk: Desk(policy) }
   for name in names { day.update_teacher(name, edit rng) }
   for _ in 0..80 {
-    match rng.below(20) {
+    match rng.below(22) {
       0..=2 => day.report_lesson(edit rng)
       3..=4 => day.update_teacher(names[rng.below(names.size)], edit rng)
       5 => day.cancel_lesson(edit rng)
       6..=11 => day.reply(edit rng)
       12..=14 => day.repeat_reply(edit rng)
+      15..=16 => day.approach_wake(edit rng)
       else => day.wait(5m * rng.below(10))
     }
   }
 
   day.wait(24h)
+  day.apply(:tick)
   expect day.lessons.all((_, lesson) => not lesson.needs_cover())
+}
+
+test "a random day keeps every rule" (seed: u64) {
+  var rng = random.new(seed)
+  play_day(Policy { wave_time: 10m, groups: [2] }, is_punctual: true, edit rng)
+}
+
+test "so does a day with any policy, even if its ticks come late" (seed: u64, is_punctual: Bool) {
+  var rng = random.new(seed), groups = List<GroupSize>()
+  for _ in 0..rng.below(4) { groups.push([1, 1, 2, 3, 9][rng.below(5)]) }
+  wave_time = [1us, 1m, 7m, 25m, 24h][rng.below(5)]
+  play_day(Policy { wave_time, groups }, is_punctual, edit rng)
 }
