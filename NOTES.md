@@ -27,7 +27,7 @@
 - A holder's `decline` doesn't give up the absence, and only `back_out` does. `back_out` on an open offer counts as `decline`.
 - Once an absence has ended, nobody can back out of it or cancel it.
 - A reply to an offer that hasn't been made is answered and forgotten. If that offer is made later, the same reply then counts as a new one.
-- Ties are settled one absence at a time, with no search for the pairing that would cover the most.
+- Ties are settled one absence at a time, with no search for the pairing that would cover the most. Absences with the same deadline go in order of id.
 - Replies in separate calls are taken in the order of the calls, even if they give the same time.
 - The same report or cancellation may come twice. These are refused: a different absence with the same id, a preferred name that isn't known, canceling an unknown absence, and a time before the last event's.
 - At each instant, the command first sends what's due, then applies that instant's other events in order, and then all its replies together.

@@ -40,18 +40,27 @@ data Day {
   open: List<OfferId> = [],
   ended: Map<OfferId, Answer> = Map(),  // How each offer that's neither open nor held came to end.
   heard: List<Reply> = [],
+  doubts: List<Text> = [],  // The lessons whose holder the office is yet to be warned about.
   unanswered: List<Reply> = [],
 }
 
 fn Lesson.needs_cover(self) -> Bool { @holder is none and not @is_closed }
 
-fn Day.obstacle(self, name: Text, id: Text) -> Obstacle? {
+// What stands in the way, bookings apart.
+fn Day.unsuited(self, name: Text, id: Text) -> Obstacle? {
   lesson = @lessons[id]
   if not @teachers[name].subjects.has(lesson.subject) { return :not_qualified }
   for hour in lesson.start..lesson.end {
     if not @teachers[name].free_hours.has(hour) { return :not_available }
   }
 
+  none
+}
+
+fn Day.obstacle(self, name: Text, id: Text) -> Obstacle? {
+  if @unsuited(name, id) is some(obstacle) { return obstacle }
+
+  lesson = @lessons[id]
   for hour in lesson.start..lesson.end {
     if @lessons.any((_, other) => other.holder == name and other.start <= hour < other.end) {
       return :already_booked
@@ -71,7 +80,9 @@ fn Day.apply(edit self, event: Event) {
   @unanswered = replies
   for message in sent {
     if message is :confirmation(id) | :answer(id, _) {
-      expect message == @response_to(@take_reply(id))
+      reply = @take_reply(id)
+      expect message == @response_to(reply)
+      expect @unanswered.all(other => not @goes_before(other, reply))
     }
 
     @observe(message, event, replies)
@@ -103,6 +114,21 @@ fn Day.take_reply(edit self, offer: OfferId) -> Reply {
   }
 
   panic("a response that nobody asked for")
+}
+
+// Refusals go first. Acceptances of open offers go by deadline, then id, then who was asked first.
+fn Day.goes_before(self, first: Reply, second: Reply) -> Bool {
+  if second.choice is not :accept {
+    return first.choice is :back_out and second.choice is :decline
+  }
+
+  if first.choice is not :accept { return true }
+
+  (a, b) = (first.offer, second.offer)
+  a_asked = @open.find(a) else return false
+  b_asked = @open.find(b) else return false
+  (@lessons[a.absence].deadline, a.absence[..], a_asked)
+    < (@lessons[b.absence].deadline, b.absence[..], b_asked)
 }
 
 fn Day.response_to(self, reply: Reply) -> Message {
@@ -185,7 +211,10 @@ fn Day.observe(edit self, message: Message, event: Event, replies: [Reply]) {
       expect @lessons[id].needs_cover() and @now >= @lessons[id].deadline
       @lessons[id].is_closed = true
     }
-    :holder_in_doubt(id, name, _) => expect @lessons[id].holder == name
+    :holder_in_doubt(id, name, obstacle) => {
+      expect @lessons[id].holder == name and @doubts.has(id) and @unsuited(name, id) == obstacle
+      @doubts.retain(other => other != id)
+    }
   }
 }
 
@@ -276,9 +305,15 @@ fn Day.approach_wake(edit self, edit rng: random.Rng) {
 fn Day.update_teacher(edit self, name: Text, edit rng: random.Rng) {
   teaches = subjects.filter(_ => rng.below(5) > 0)
   free_hours = List.filled_by(8, i => 8 + i).filter(_ => rng.below(8) > 0)
+  sound = @lessons.keys().filter(id => {
+    @lessons[id].holder == name and @now < at(@lessons[id].end) and @unsuited(name, id) is none
+  })
+
   @teachers[name] = Teacher { subjects: teaches, free_hours }
+  @doubts = sound.filter(id => @unsuited(name, id) is not none)
   available = free_hours.map(hour => hours(hour, hour + 1))
   @apply(:substitute(Substitute { name, qualifications: teaches, available }))
+  expect @doubts.is_empty()
 }
 
 fn Day.report_lesson(edit self, edit rng: random.Rng) {
