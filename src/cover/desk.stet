@@ -3,9 +3,9 @@
 
 part terms/desk
 
-import ./messages { Choice, Message, OfferId, Reply, responses }
+import ./messages { Choice, Message, OfferId, Reason, Reply, responses }
 import ./roster { Person, Roster, Substitute, is_keyed_by_name }
-import ./vacancies { Absence, State, Vacancy }
+import ./vacancies { Absence, State, Status, Vacancy }
 import ./waves { Policy }
 
 pub type Event =
@@ -95,6 +95,11 @@ pub fn Desk.apply(edit self, now: Moment, event: Event) -> List<Message> fails P
     }
   }
 
+  // Every message is true, including each answer, and each reason for a withdrawal.
+  claim if succeeds {
+    every message in result { @is_true(message, old self, now) }
+  }
+
   claim @new_holders_accepted(old self, event, now)
   claim @displaces_nobody(old self, event)
 
@@ -162,6 +167,7 @@ fn Desk.people_affected(self, event: Event) -> List<Text> {
 fn Desk.record(edit self, event: Event, now: Moment) -> List<Message> {
   claim if (old self).problem(now, event) is none { @has_recorded(old self, event) }
   claim @confirms_truly(result)
+  claim every message in result { @is_true(message, old self, now) }
   claim every id: Text {
     if @was_unfilled(id) { (old self).was_unfilled(id) }
   }
@@ -192,7 +198,13 @@ fn Desk.record(edit self, event: Event, now: Moment) -> List<Message> {
 
 // Warns the office of each booking, still to be worked, that this new profile stops suiting.
 fn Desk.new_doubts(self, profile: Substitute, now: Moment) -> List<Message> {
-  claim every message in result { message is :holder_in_doubt(_, _, _) }
+  claim every message in result {
+    message is :holder_in_doubt(id, name, obstacle)
+      and name == profile.name
+      and @vacancies.get(id) is some(vacancy)
+      and vacancy.is_held_by(name)
+      and profile.is_stopped_by(obstacle, vacancy.absence.job)
+  }
 
   person = @roster.get(profile.name) else return []
   person.bookings.filter_map((id, span) => {
@@ -229,6 +241,7 @@ fn Desk.settle(edit self, replies: [Reply], now: Moment) -> List<Message> {
   }
 
   claim @is_explained_by(replies, old self, now) and @confirms_truly(result)
+  claim every message in result { @is_true(message, old self, now) }
 
   spec all_repeats = every reply in replies { @is_spent(reply, now) }
   ordered = replies.sorted_by(reply => @precedence(reply))
@@ -236,8 +249,15 @@ fn Desk.settle(edit self, replies: [Reply], now: Moment) -> List<Message> {
   for at, reply in ordered {
     invariant @is_explained_by(replies, old self, now) and @follows(old self)
     invariant @confirms_truly(sent)
-    invariant if any message in sent { message is :confirmation(_) } {
-      every later in ordered[at..] { later.choice is :accept }
+    invariant @withdraws_truly(old self, now)
+    invariant every id: OfferId { @has_made(id) == (old self).has_made(id) }
+    invariant every message in sent { @shows(message, now) }
+    invariant if any later in ordered[at..] { later.choice is :back_out } {
+      (every message in sent { not message.rests_on_holder() }) and every id: OfferId {
+        every reason: Reason {
+          if @has_offer(id, :withdrawn(reason)) { (old self).has_offer(id, :withdrawn(reason)) }
+        }
+      }
     }
 
     invariant every offer: OfferId {
@@ -299,6 +319,27 @@ fn Desk.handle(edit self, reply: Reply, now: Moment) -> List<Message> {
     every message in result { message is not :confirmation(_) }
   }
 
+  claim every id: OfferId { @has_made(id) == (old self).has_made(id) }
+
+  // What it sends is true, and only a back-out can make an earlier message untrue.
+  claim every message in result {
+    @shows(message, now) and not (reply.choice is :back_out and message.rests_on_holder())
+  }
+
+  claim every message: Message {
+    if (old self).shows(message, now) and message is not :offer(_, _) {
+      @shows(message, now) or (reply.choice is :back_out and message.rests_on_holder())
+    }
+  }
+
+  claim every id: OfferId {
+    every reason: Reason {
+      if @has_offer(id, :withdrawn(reason)) and not (old self).has_offer(id, :withdrawn(reason)) {
+        reply.choice is :accept and @shows(:withdrawal(id, reason), now)
+      }
+    }
+  }
+
   id = reply.offer
   edit vacancy = @vacancies.get(id.absence) else return [:answer(id, :no_such_offer)]
   edit person = @roster.get(id.person) else return [:answer(id, :no_such_offer)]
@@ -317,7 +358,12 @@ fn Desk.advance(edit self, now: Moment, changed: [Text]) -> List<Message> {
       and vacancy.state == was.state_at(now)
   }
 
-  claim every message in result { @is_fair_prompt(message) }
+  claim every message in result { @is_fair_prompt(message) and @shows(message, now) }
+  claim every message: Message {
+    if (old self).shows(message, now) {
+      @shows(message, now) or message is :offer(_, _) | :answer(_, :withdrawn(_) | :no_such_offer)
+    }
+  }
 
   var sent = List<Message>()
   for id in @searching {
@@ -333,7 +379,17 @@ fn Desk.advance(edit self, now: Moment, changed: [Text]) -> List<Message> {
         and vacancy.state == if _rest.has(other) { was.state } else { was.state_at(now) }
     }
 
-    invariant every message in sent { (old self).is_fair_prompt(message) }
+    invariant every message in sent {
+      (old self).is_fair_prompt(message)
+        and @shows(message, now)
+        and not _rest.has(message.subject())
+    }
+
+    invariant every message: Message {
+      if (old self).shows(message, now) {
+        @shows(message, now) or message is :offer(_, _) | :answer(_, :withdrawn(_) | :no_such_offer)
+      }
+    }
 
     sent.append(@vacancies[id].advance(now, @roster, changed, @policy))
   }

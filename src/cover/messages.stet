@@ -35,6 +35,23 @@ pub type Message =
   | holder_left(OfferId)
   | holder_in_doubt(absence: Text, person: Text, Obstacle)  // Their booking stands.
 
+// The absence that a message is about.
+pub spec fn Message.subject(self) -> Text {
+  match self {
+    :offer(id, _) | :confirmation(id) | :withdrawal(id, _) | :answer(id, _) | :holder_left(id) =>
+      id.absence
+    :unfilled(absence) | :holder_in_doubt(absence, _, _) => absence
+  }
+}
+
+// Whether this message could stop being true if a holder backed out.
+pub spec fn Message.rests_on_holder(self) -> Bool {
+  self is :confirmation(_)
+    | :answer(_, :already_yours)
+    | :withdrawal(_, _)
+    | :holder_in_doubt(_, _, _)
+}
+
 pub spec fn Message.responds_to(self, offer: OfferId) -> Bool {
   match self {
     :confirmation(id) | :answer(id, _) => id == offer

@@ -17,6 +17,7 @@ pub type Obstacle = not_qualified | not_available | already_booked
 
 pub fn Substitute.obstacle(self, job: Job) -> Obstacle? {
   claim (result is none) == @suits(job)
+  claim if result is some(obstacle) { @is_stopped_by(obstacle, job) }
 
   if not job.needs.all(need => @qualifications.has(need)) { return :not_qualified }
   if not job.span.is_within(@available) { return :not_available }
@@ -25,6 +26,14 @@ pub fn Substitute.obstacle(self, job: Job) -> Obstacle? {
 
 pub spec fn Substitute.suits(self, job: Job) -> Bool {
   (every need in job.needs { @qualifications.has(need) }) and job.span.is_within(@available)
+}
+
+pub spec fn Substitute.is_stopped_by(self, obstacle: Obstacle, job: Job) -> Bool {
+  match obstacle {
+    :not_qualified => any need in job.needs { not @qualifications.has(need) }
+    :not_available => not job.span.is_within(@available)
+    :already_booked => false
+  }
 }
 
 // A substitute, and the time of each job that they hold, by its id.
@@ -41,8 +50,14 @@ pub spec fn Person.can_take(self, job: Job) -> Bool {
   @profile.suits(job) and every _, booked in @bookings { not booked.overlaps(job.span) }
 }
 
+pub spec fn Person.is_stopped_by(self, obstacle: Obstacle, job: Job) -> Bool {
+  @profile.is_stopped_by(obstacle, job)
+    or (obstacle is :already_booked and any _, booked in @bookings { booked.overlaps(job.span) })
+}
+
 pub fn Person.obstacle(self, job: Job) -> Obstacle? {
   claim (result is none) == @can_take(job)
+  claim if result is some(obstacle) { @is_stopped_by(obstacle, job) }
 
   if @profile.obstacle(job) is some(obstacle) { return obstacle }
   if @bookings.any((_, booked) => booked.overlaps(job.span)) { return :already_booked }

@@ -76,6 +76,33 @@ pub fn Vacancy.handle(edit self, reply: Reply, edit person: Person, now: Moment)
       }
   }
 
+  // What it sends is true, and only a back-out can make an earlier message untrue.
+  claim every message in result {
+    @shows(message, now)
+      and (message.subject() == reply.offer.absence or message.subject() == @absence.job.id)
+      and message is not :withdrawal(_, :ineligible(_)) | :holder_in_doubt(_, _, _)
+      and not (reply.choice is :back_out and message.rests_on_holder())
+  }
+
+  claim every message: Message {
+    if (old self).shows(message, now) and message is not :offer(_, _) {
+      @shows(message, now) or (reply.choice is :back_out and message.rests_on_holder())
+    }
+  }
+
+  claim every id: OfferId { @has_made(id) == (old self).has_made(id) }
+
+  // An offer is withdrawn only upon an acceptance, and for a true reason.
+  claim every name, offer in @offers {
+    if offer.status is :withdrawn(reason) and (old @offers).get(name) != offer {
+      reply.choice is :accept
+        and @is_reason(reason, now)
+        and if reason is :ineligible(obstacle) {
+          name == reply.offer.person and person.is_stopped_by(obstacle, @absence.job)
+        }
+    }
+  }
+
   id = reply.offer
   offer = @offers.get(id.person) else return [:answer(id, :no_such_offer)]
   if id.number != offer.number {
@@ -132,7 +159,12 @@ fn Vacancy.back_out(edit self, id: OfferId, edit person: Person, now: Moment) ->
 
 // Calls the absence off, and frees its holder if it has one.
 pub fn Vacancy.cancel(edit self, edit roster: Roster) -> List<Message> {
-  claim every message in result { message is :withdrawal(_, _) }
+  claim @state is :canceled
+  claim every message in result {
+    message is :withdrawal(id, :canceled)
+      and id.absence == @absence.job.id
+      and @has_offer(id, :withdrawn(:canceled))
+  }
 
   id = @absence.job.id
   var sent = withdraw_open(edit @offers, id, :canceled)
@@ -165,12 +197,28 @@ pub fn Vacancy.advance(
   }
 
   claim every message in result { is_fair_prompt(message, @absence, roster, now) }
+  claim every message in result { @shows(message, now) }
+
+  // An offer that has ended is replaced only if there's a search on, and its person can take it.
+  claim every name, was in old @offers {
+    was.status is :open
+      or @offers.get(name) == was
+      or (@state is :searching
+        and roster.get(name) is some(person)
+        and person.can_take(@absence.job))
+  }
 
   var sent = @expire(now)
   for name in changed {
     invariant if (old self).asks_only(roster) { @asks_only(roster) }
     invariant @follows(old self)
     invariant every message in sent { is_fair_prompt(message, @absence, roster, now) }
+    invariant every message in sent { @shows(message, now) }
+    invariant every other, was in old @offers {
+      was.status is :open
+        or @offers.get(other) == was
+        or (@state is :searching and roster.get(other) is some(p) and p.can_take(@absence.job))
+    }
 
     if @review(roster[name], policy) is some(message) { sent.push(message) }
   }
@@ -179,6 +227,12 @@ pub fn Vacancy.advance(
     invariant if (old self).asks_only(roster) { @asks_only(roster) }
     invariant @follows(old self)
     invariant every message in sent { is_fair_prompt(message, @absence, roster, now) }
+    invariant every message in sent { @shows(message, now) }
+    invariant every other, was in old @offers {
+      was.status is :open
+        or @offers.get(other) == was
+        or (@state is :searching and roster.get(other) is some(p) and p.can_take(@absence.job))
+    }
 
     sent.append(@send_wave(number, now, roster, policy))
   }
@@ -247,7 +301,15 @@ fn Vacancy.expire(edit self, now: Moment) -> List<Message> {
 }
 
 fn withdraw_open(edit offers: Map<Text, Offer>, absence: Str, reason: Reason) -> List<Message> {
-  claim every message in result { message is :withdrawal(_, _) }
+  claim every message in result {
+    message is :withdrawal(id, why)
+      and why == reason
+      and id.absence == absence
+      and offers.get(id.person) is some(offer)
+      and offer.number == id.number
+      and offer.status == :withdrawn(reason)
+  }
+
   claim every name: Text { offers.has(name) == (old offers).has(name) }
   claim every name, was in old offers {
     offers[name]

@@ -118,6 +118,49 @@ spec fn Desk.is_explained_by(self, replies: [Reply], before: Desk, now: Moment) 
     }
 }
 
+// Whether what a message says is so.
+pub spec fn Desk.shows(self, message: Message, now: Moment) -> Bool {
+  vacancy = @vacancies.get(message.subject()) else return message is :answer(_, :no_such_offer)
+  vacancy.shows(message, now) and match message {
+    :withdrawal(id, :ineligible(obstacle)) => {
+      @roster.get(id.person) is some(person) and person.is_stopped_by(obstacle, vacancy.absence.job)
+    }
+    :holder_in_doubt(_, name, obstacle) => {
+      @roster.get(name) is some(person)
+        and person.profile.is_stopped_by(obstacle, vacancy.absence.job)
+    }
+    else => true
+  }
+}
+
+// Whether a message is true after a call. Some answers are about how the reply found its offer,
+// since the same call may go on to make that person a new one.
+pub spec fn Desk.is_true(self, message: Message, before: Desk, now: Moment) -> Bool {
+  match message {
+    :answer(_, :no_such_offer) => before.shows(message, now)
+    :answer(id, :withdrawn(reason)) => {
+      not @holds(id.person, id.absence)
+        and (before.shows(message, now) or @shows(:withdrawal(id, reason), now))
+    }
+    else => @shows(message, now)
+  }
+}
+
+// Whether each offer that has been withdrawn since `before` was withdrawn for a true reason.
+spec fn Desk.withdraws_truly(self, before: Desk, now: Moment) -> Bool {
+  every id: OfferId {
+    every reason: Reason {
+      if @has_offer(id, :withdrawn(reason)) {
+        before.has_offer(id, :withdrawn(reason)) or @shows(:withdrawal(id, reason), now)
+      }
+    }
+  }
+}
+
+pub spec fn Desk.has_offer(self, id: OfferId, status: Status) -> Bool {
+  @vacancies.get(id.absence) is some(vacancy) and vacancy.has_offer(id, status)
+}
+
 spec fn Desk.is_fair_prompt(self, message: Message) -> Bool {
   message is not :confirmation(_) | :answer(_, _)
     and if message is :offer(id, _) { @is_fit_for(id) }

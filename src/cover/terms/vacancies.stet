@@ -6,12 +6,17 @@ pub spec fn Vacancy.is_held_by(self, name: Text) -> Bool {
   @state is :covered(holder) and holder == name
 }
 
-// Offers only move forward: none is forgotten, and none is opened or accepted a second time.
+// Offers only move forward: none is forgotten, none is opened or accepted a second time, and one
+// that has ended stays as it ended. Someone who has said no gets no other.
 pub spec fn Vacancy.follows(self, before: Vacancy) -> Bool {
   @absence == before.absence and every name, was in before.offers {
     @offers.get(name) is some(offer)
       and offer.number >= was.number
-      and if offer.number == was.number { offer.status.stage() >= was.status.stage() }
+      and if offer.number == was.number {
+        offer.status == was.status or offer.status.stage() > was.status.stage()
+      } else {
+        was.status is not :declined | :backed_out
+      }
   }
 }
 
@@ -45,22 +50,60 @@ pub spec fn Vacancy.state_at(self, now: Moment) -> State {
   if @state is :searching and now >= @absence.closes() { :unfilled } else { @state }
 }
 
-// What may be sent unprompted: no response to a reply, and an offer only before the deadline, to
-// someone who is qualified and free.
+// What may be sent unprompted: an offer before the deadline to someone who is qualified and free, a
+// withdrawal from someone who isn't, and the news that the deadline has come.
 pub spec fn is_fair_prompt(
   message: Message,
   absence: Absence,
   roster: Roster,
   now: Moment,
 ) -> Bool {
-  match message {
+  message.subject() == absence.job.id and match message {
     :offer(id, _) => {
-      id.absence == absence.job.id
-        and now < absence.closes()
+      now < absence.closes()
         and roster.get(id.person) is some(person)
         and person.can_take(absence.job)
     }
-    :confirmation(_) | :answer(_, _) => false
-    else => true
+    :withdrawal(id, :ineligible(obstacle)) => {
+      roster.get(id.person) is some(person) and person.is_stopped_by(obstacle, absence.job)
+    }
+    :withdrawal(_, :expired) | :unfilled(_) => now >= absence.closes()
+    else => false
+  }
+}
+
+// Whether this is the person's latest offer, and has this status.
+pub spec fn Vacancy.has_offer(self, id: OfferId, status: Status) -> Bool {
+  @offers.get(id.person) is some(offer) and offer.number == id.number and offer.status == status
+}
+
+// Whether what a message says about this absence is so.
+pub spec fn Vacancy.shows(self, message: Message, now: Moment) -> Bool {
+  match message {
+    :offer(id, deadline) => @has_offer(id, :open) and deadline == @absence.closes()
+    :confirmation(id) | :answer(id, :already_yours) => {
+      @has_offer(id, :accepted) and @is_held_by(id.person)
+    }
+    :answer(id, :already_over) => @has_offer(id, :accepted) and now >= @absence.job.span.end
+    :answer(id, :declined) => @has_offer(id, :declined)
+    :answer(id, :backed_out) | :holder_left(id) => @has_offer(id, :backed_out)
+    :answer(id, :withdrawn(reason)) => @has_offer(id, :withdrawn(reason))
+    :answer(id, :replaced) =>
+      @offers.get(id.person) is some(offer) and 1 <= id.number < offer.number
+    :answer(id, :no_such_offer) => id.number < 1 or not @has_made(id)
+    :withdrawal(id, reason) => {
+      @has_offer(id, :withdrawn(reason)) and not @is_held_by(id.person) and @is_reason(reason, now)
+    }
+    :unfilled(_) => @state is :unfilled
+    :holder_in_doubt(_, name, _) => @is_held_by(name)
+  }
+}
+
+pub spec fn Vacancy.is_reason(self, reason: Reason, now: Moment) -> Bool {
+  match reason {
+    :filled => @state is :covered(_)
+    :expired => now >= @absence.closes()
+    :canceled => @state is :canceled
+    :ineligible(_) => true  // That's about the person, so `is_fair_prompt` judges it.
   }
 }
