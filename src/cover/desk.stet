@@ -5,7 +5,7 @@ part terms/desk
 
 import ./messages { Choice, Message, OfferId, Reason, Reply, responses }
 import ./roster { Person, Roster, Substitute, is_keyed_by_name }
-import ./vacancies { Absence, State, Status, Vacancy }
+import ./vacancies { Absence, State, Status, Vacancy, tells }
 import ./waves { Policy }
 
 pub type Event =
@@ -100,6 +100,9 @@ pub fn Desk.apply(edit self, now: Moment, event: Event) -> List<Message> fails P
     every message in result { @is_true(message, old self, now) }
   }
 
+  // Nobody gains or loses an offer or an absence without being told.
+  claim if succeeds { @tells_changes(old self, result) }
+
   claim @new_holders_accepted(old self, event, now)
   claim @displaces_nobody(old self, event)
 
@@ -168,6 +171,7 @@ fn Desk.record(edit self, event: Event, now: Moment) -> List<Message> {
   claim if (old self).problem(now, event) is none { @has_recorded(old self, event) }
   claim @confirms_truly(result)
   claim every message in result { @is_true(message, old self, now) }
+  claim @tells_changes(old self, result)
   claim every id: Text {
     if @was_unfilled(id) { (old self).was_unfilled(id) }
   }
@@ -242,6 +246,7 @@ fn Desk.settle(edit self, replies: [Reply], now: Moment) -> List<Message> {
 
   claim @is_explained_by(replies, old self, now) and @confirms_truly(result)
   claim every message in result { @is_true(message, old self, now) }
+  claim @tells_changes(old self, result)
 
   spec all_repeats = every reply in replies { @is_spent(reply, now) }
   ordered = replies.sorted_by(reply => @precedence(reply))
@@ -250,6 +255,7 @@ fn Desk.settle(edit self, replies: [Reply], now: Moment) -> List<Message> {
     invariant @is_explained_by(replies, old self, now) and @follows(old self)
     invariant @confirms_truly(sent)
     invariant @withdraws_truly(old self, now)
+    invariant @tells_changes(old self, sent)
     invariant every id: OfferId { @has_made(id) == (old self).has_made(id) }
     invariant every message in sent { @shows(message, now) }
     invariant if any later in ordered[at..] { later.choice is :back_out } {
@@ -320,6 +326,7 @@ fn Desk.handle(edit self, reply: Reply, now: Moment) -> List<Message> {
   }
 
   claim every id: OfferId { @has_made(id) == (old self).has_made(id) }
+  claim @tells_changes(old self, result)
 
   // What it sends is true, and only a back-out can make an earlier message untrue.
   claim every message in result {
@@ -351,6 +358,7 @@ fn Desk.handle(edit self, reply: Reply, now: Moment) -> List<Message> {
 fn Desk.advance(edit self, now: Moment, changed: [Text]) -> List<Message> {
   claim identical(@roster, old @roster)
   claim @reports_unfilled(old self, result, now)
+  claim @tells_changes(old self, result)
   claim every id, _ in @vacancies { (old @vacancies).has(id) }
   claim every id, was in old @vacancies {
     @vacancies.get(id) is some(vacancy)
@@ -368,6 +376,7 @@ fn Desk.advance(edit self, now: Moment, changed: [Text]) -> List<Message> {
   var sent = List<Message>()
   for id in @searching {
     invariant @follows(old self)
+    invariant @tells_changes(old self, sent)
     invariant every other: Text {
       if @was_unfilled(other) { (old self).was_unfilled(other) or sent.has(:unfilled(other)) }
     }

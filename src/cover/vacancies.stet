@@ -91,6 +91,7 @@ pub fn Vacancy.handle(edit self, reply: Reply, edit person: Person, now: Moment)
   }
 
   claim every id: OfferId { @has_made(id) == (old self).has_made(id) }
+  claim if reply.offer.absence == @absence.job.id { @tells_changes(old self, result) }
 
   // An offer is withdrawn only upon an acceptance, and for a true reason.
   claim every name, offer in @offers {
@@ -160,6 +161,7 @@ fn Vacancy.back_out(edit self, id: OfferId, edit person: Person, now: Moment) ->
 // Calls the absence off, and frees its holder if it has one.
 pub fn Vacancy.cancel(edit self, edit roster: Roster) -> List<Message> {
   claim @state is :canceled
+  claim @tells_changes(old self, result)
   claim every message in result {
     message is :withdrawal(id, :canceled)
       and id.absence == @absence.job.id
@@ -198,6 +200,7 @@ pub fn Vacancy.advance(
 
   claim every message in result { is_fair_prompt(message, @absence, roster, now) }
   claim every message in result { @shows(message, now) }
+  claim @tells_changes(old self, result)
 
   // An offer that has ended is replaced only if there's a search on, and its person can take it.
   claim every name, was in old @offers {
@@ -214,6 +217,7 @@ pub fn Vacancy.advance(
     invariant @follows(old self)
     invariant every message in sent { is_fair_prompt(message, @absence, roster, now) }
     invariant every message in sent { @shows(message, now) }
+    invariant @tells_changes(old self, sent)
     invariant every other, was in old @offers {
       was.status is :open
         or @offers.get(other) == was
@@ -228,6 +232,7 @@ pub fn Vacancy.advance(
     invariant @follows(old self)
     invariant every message in sent { is_fair_prompt(message, @absence, roster, now) }
     invariant every message in sent { @shows(message, now) }
+    invariant @tells_changes(old self, sent)
     invariant every other, was in old @offers {
       was.status is :open
         or @offers.get(other) == was
@@ -308,6 +313,12 @@ fn withdraw_open(edit offers: Map<Text, Offer>, absence: Str, reason: Reason) ->
       and offers.get(id.person) is some(offer)
       and offer.number == id.number
       and offer.status == :withdrawn(reason)
+  }
+
+  claim every person, was in old offers {
+    if was.status is :open {
+      result.has(:withdrawal(OfferId { absence, person, number: was.number }, reason))
+    }
   }
 
   claim every name: Text { offers.has(name) == (old offers).has(name) }

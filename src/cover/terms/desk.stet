@@ -146,6 +146,16 @@ pub spec fn Desk.is_true(self, message: Message, before: Desk, now: Moment) -> B
   }
 }
 
+// Whether these messages tell of each offer that's new or different since `before`.
+pub spec fn Desk.tells_changes(self, before: Desk, sent: [Message]) -> Bool {
+  every absence, vacancy in @vacancies {
+    every person, offer in vacancy.offers {
+      id = OfferId { absence, person, number: offer.number }
+      before.has_offer(id, offer.status) or tells(sent, id, offer.status, vacancy.absence.closes())
+    }
+  }
+}
+
 // Whether each offer that has been withdrawn since `before` was withdrawn for a true reason.
 spec fn Desk.withdraws_truly(self, before: Desk, now: Moment) -> Bool {
   every id: OfferId {

@@ -107,3 +107,24 @@ pub spec fn Vacancy.is_reason(self, reason: Reason, now: Moment) -> Bool {
     :ineligible(_) => true  // That's about the person, so `is_fair_prompt` judges it.
   }
 }
+
+// Whether these messages tell the person that this offer has come to have this status. The office
+// has to hear of a back-out too.
+pub spec fn tells(sent: [Message], id: OfferId, status: Status, deadline: Moment) -> Bool {
+  match status {
+    :open => sent.has(:offer(id, deadline))
+    :accepted => sent.has(:confirmation(id))
+    :declined => sent.has(:answer(id, :declined))
+    :backed_out => sent.has(:answer(id, :backed_out)) and sent.has(:holder_left(id))
+    :withdrawn(reason) =>
+      sent.has(:withdrawal(id, reason)) or sent.has(:answer(id, :withdrawn(reason)))
+  }
+}
+
+// Whether these messages tell of each offer that's new or different since `before`.
+pub spec fn Vacancy.tells_changes(self, before: Vacancy, sent: [Message]) -> Bool {
+  every person, offer in @offers {
+    id = OfferId { absence: @absence.job.id, person, number: offer.number }
+    before.has_offer(id, offer.status) or tells(sent, id, offer.status, @absence.closes())
+  }
+}
