@@ -1,7 +1,7 @@
 // The cover desk, which keeps every absence and substitute. It reads no clock and sends nothing:
 // the caller tells it what happened and when, and gets back the messages to send.
 
-part terms/desk
+part terms/desk, proofs/desk
 
 import ./messages { Choice, Message, OfferId, Reason, Reply, responses }
 import ./roster { Person, Roster, Substitute, is_keyed_by_name }
@@ -117,6 +117,11 @@ pub fn Desk.apply(edit self, now: Moment, event: Event) -> List<Message> fails P
     @holds(reply.offer.person, reply.offer.absence)
   }
 
+  // Among rivals, a good acceptance loses only to one that's confirmed, and wins their tie.
+  claim if succeeds and event is :replies(replies) {
+    (old self).settles_fairly(replies, result, now)
+  }
+
   // A reply is spent once it has been handled, and stays so. See `settle` for what that ensures.
   claim if succeeds and event is :replies(replies) { @has_spent(replies, old self, now) }
   claim every reply: Reply {
@@ -177,6 +182,7 @@ fn Desk.record(edit self, event: Event, now: Moment) -> List<Message> {
   }
 
   claim if event is :replies(replies) { answers_each_once(result, replies) }
+  claim if event is :replies(replies) { (old self).settles_fairly(replies, result, now) }
   claim if event is :replies([reply]) and (old self).is_good_acceptance(reply, now) {
     @holds(reply.offer.person, reply.offer.absence)
   }
@@ -240,6 +246,7 @@ fn Desk.settle(edit self, replies: [Reply], now: Moment) -> List<Message> {
   claim if every reply in replies { (old self).is_spent(reply, now) } { identical(self, old self) }
   claim @has_spent(replies, old self, now)
   claim answers_each_once(result, replies)
+  claim (old self).settles_fairly(replies, result, now)
   claim if replies is [reply] and (old self).is_good_acceptance(reply, now) {
     @holds(reply.offer.person, reply.offer.absence)
   }
@@ -253,19 +260,9 @@ fn Desk.settle(edit self, replies: [Reply], now: Moment) -> List<Message> {
   var sent = List<Message>()
   for at, reply in ordered {
     invariant @is_explained_by(replies, old self, now) and @follows(old self)
-    invariant @confirms_truly(sent)
-    invariant @withdraws_truly(old self, now)
+    invariant @is_true_so_far(old self, sent, has_back_out(ordered[at..]), now)
+    invariant @is_fair_so_far(old self, replies, ordered[at..], sent, now)
     invariant @tells_changes(old self, sent)
-    invariant every id: OfferId { @has_made(id) == (old self).has_made(id) }
-    invariant every message in sent { @shows(message, now) }
-    invariant if any later in ordered[at..] { later.choice is :back_out } {
-      (every message in sent { not message.rests_on_holder() }) and every id: OfferId {
-        every reason: Reason {
-          if @has_offer(id, :withdrawn(reason)) { (old self).has_offer(id, :withdrawn(reason)) }
-        }
-      }
-    }
-
     invariant every offer: OfferId {
       responses(sent, offer) == ordered[..at].count(done => done.offer == offer)
     }
@@ -283,9 +280,16 @@ fn Desk.settle(edit self, replies: [Reply], now: Moment) -> List<Message> {
 
     prove replies.has(reply)
     prove every later in ordered[at..] { turn(reply.choice) <= turn(later.choice) }
-    sent.append(@handle(reply, now))
+    spec was = self
+    more = @handle(reply, now)
+    proof stays_true(old self, was, self, ordered[at..], sent, more, now)
+    proof stays_fair(old self, was, self, replies, ordered[at..], sent, more, now)
+    proof tells_in_turn(old self, was, self, sent, more)
+    proof stays_spent(was, self, now)
+    sent.append(more)
   }
 
+  proof ends_true(old self, self, sent, now)
   sent
 }
 
@@ -325,33 +329,54 @@ fn Desk.handle(edit self, reply: Reply, now: Moment) -> List<Message> {
     every message in result { message is not :confirmation(_) }
   }
 
-  claim every id: OfferId { @has_made(id) == (old self).has_made(id) }
-  claim @tells_changes(old self, result)
-
-  // What it sends is true, and only a back-out can make an earlier message untrue.
-  claim every message in result {
-    @shows(message, now) and not (reply.choice is :back_out and message.rests_on_holder())
-  }
-
-  claim every message: Message {
-    if (old self).shows(message, now) and message is not :offer(_, _) {
-      @shows(message, now) or (reply.choice is :back_out and message.rests_on_holder())
-    }
-  }
-
-  claim every id: OfferId {
-    every reason: Reason {
-      if @has_offer(id, :withdrawn(reason)) and not (old self).has_offer(id, :withdrawn(reason)) {
-        reply.choice is :accept and @shows(:withdrawal(id, reason), now)
-      }
-    }
-  }
+  claim @responds_truly(old self, reply, result, now) and @tells_changes(old self, result)
+  claim @spares_others(old self, reply, result, now)
 
   id = reply.offer
   edit vacancy = @vacancies.get(id.absence) else return [:answer(id, :no_such_offer)]
   edit person = @roster.get(id.person) else return [:answer(id, :no_such_offer)]
   sent = vacancy.handle(reply, edit person, now)
   if vacancy.state is :searching { @searching.add(id.absence) }
+
+  spec was = (old self).vacancies[id.absence]
+  spec after = @vacancies[id.absence]
+  prove every other: Text {
+    other == id.absence or identical(@vacancies.get(other), (old @vacancies).get(other))
+  }
+
+  prove every other: Text {
+    other == id.person or identical(@roster.get(other), (old @roster).get(other))
+  }
+
+  prove has_reply([reply], id.person, id.absence, reply.choice)
+  prove @is_explained_by([reply], old self, now) by { cases after.state == was.state }
+  prove every message: Message {
+    if (old self).shows(message, now) and message is not :offer(_, _) {
+      @shows(message, now) or (reply.choice is :back_out and message.rests_on_holder())
+    }
+  } by {
+    cases message.subject() == id.absence
+  }
+
+  prove every other: OfferId {
+    every reason: Reason {
+      if @has_offer(other, :withdrawn(reason))
+          and not (old self).has_offer(other, :withdrawn(reason)) {
+        reply.choice is :accept and @shows(:withdrawal(other, reason), now)
+      }
+    }
+  }
+
+  prove every other: Reply {
+    if (old self).is_good_acceptance(other, now) and other.offer != reply.offer {
+      @is_good_acceptance(other, now)
+        or ((old self).is_good_acceptance(reply, now)
+          and (old self).clashes(reply.offer, other.offer))
+    }
+  } by {
+    cases after.state == was.state
+  }
+
   sent
 }
 

@@ -37,6 +37,11 @@ pub type Vacancy {
   claim every _, offer in @offers {
     if offer.status is :open { @state is :searching }
   }
+  // Each offer has its own place, which is after those of the offers before it.
+  claim every _, offer in @offers { offer.place < @offers_made }
+  claim every a, first in @offers {
+    every b, second in @offers { a == b or first.place != second.place }
+  }
   claim every method { @follows(old self) }
 
 pub fn Vacancy.new(take absence: Absence) -> Vacancy { Vacancy { absence } }
@@ -74,6 +79,51 @@ pub fn Vacancy.handle(edit self, reply: Reply, edit person: Person, now: Moment)
       and if message is :confirmation(id) {
         id == reply.offer and reply.choice is :accept and @is_held_by(id.person)
       }
+  }
+
+  claim person.profile == (old person).profile
+  claim every id: Text {
+    id == @absence.job.id or person.bookings.get(id) == (old person).bookings.get(id)
+  }
+
+  // Only its sender can win the absence by a reply, or give it up. Any other reply leaves everyone
+  // else's offer alone.
+  spec sender = reply.offer.person
+  claim if @state == old @state {
+    identical(person, old person) and every name: Text {
+      name == sender or @offers.get(name) == (old @offers).get(name)
+    }
+  } else if reply.choice is :accept {
+    (old self).has_offer(reply.offer, :open)
+      and old @state is :searching
+      and @state == :covered(sender)
+      and now < @absence.closes()
+      and (old person).can_take(@absence.job)
+      and person.bookings.get(@absence.job.id) == @absence.job.span
+      and result.has(:confirmation(reply.offer))
+  } else {
+    reply.choice is :back_out
+      and old @state == :covered(sender)
+      and @state is :searching
+      and not person.bookings.has(@absence.job.id)
+  }
+
+  claim every job: Job {
+    if (old person).can_take(job) and not person.can_take(job) {
+      reply.choice is :accept and @state != old @state and @absence.job.span.overlaps(job.span)
+    }
+  }
+
+  claim if (old self).is_spent(reply, now) or not (old self).has_made(reply.offer) {
+    identical(self, old self)
+  }
+
+  claim if (old self).has_made(reply.offer) { @is_spent(reply, now) }
+  claim if reply.choice is :accept
+      and (old self).has_offer(reply.offer, :open)
+      and now < @absence.closes()
+      and (old person).can_take(@absence.job) {
+    @state == :covered(sender)
   }
 
   // What it sends is true, and only a back-out can make an earlier message untrue.

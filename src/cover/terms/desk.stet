@@ -62,6 +62,46 @@ pub spec fn Desk.is_good_acceptance(self, reply: Reply, now: Moment) -> Bool {
     and @is_fit_for(reply.offer)
 }
 
+// Whether this is a good acceptance, which its sender doesn't take back at the same instant.
+pub spec fn Desk.is_contender(self, reply: Reply, replies: [Reply], now: Moment) -> Bool {
+  @is_good_acceptance(reply, now)
+    and every other in replies { other.offer != reply.offer or other.choice is :accept }
+}
+
+// Whether confirming one offer rules out the other: they're for the same absence, or they're one
+// person's, and overlap.
+pub spec fn Desk.clashes(self, won: OfferId, lost: OfferId) -> Bool {
+  first = @vacancies.get(won.absence) else return false
+  second = @vacancies.get(lost.absence) else return false
+  if won.absence == lost.absence { return won.person != lost.person }
+  won.person == lost.person and first.absence.job.span.overlaps(second.absence.job.span)
+}
+
+// Whether one offer wins a tie with the other: it was made first for the same absence, or it's for
+// an absence whose deadline is no later.
+pub spec fn Desk.outranks(self, won: OfferId, lost: OfferId) -> Bool {
+  first = @vacancies.get(won.absence) else return false
+  second = @vacancies.get(lost.absence) else return false
+  if won.absence != lost.absence { return first.absence.closes() <= second.absence.closes() }
+  first.offers.get(won.person) is some(a)
+    and second.offers.get(lost.person) is some(b)
+    and a.place < b.place
+}
+
+// Whether these messages confirm this offer, or else one that rules it out and wins their tie.
+pub spec fn Desk.is_confirmed_or_beaten(self, offer: OfferId, sent: [Message]) -> Bool {
+  any message in sent {
+    message is :confirmation(won)
+      and (won == offer or (@clashes(won, offer) and @outranks(won, offer)))
+  }
+}
+
+pub spec fn Desk.settles_fairly(self, replies: [Reply], sent: [Message], now: Moment) -> Bool {
+  every reply in replies {
+    if @is_contender(reply, replies, now) { @is_confirmed_or_beaten(reply.offer, sent) }
+  }
+}
+
 // No search has outlasted its deadline, and the office is told of each that has just run out.
 pub spec fn Desk.reports_unfilled(self, before: Desk, sent: [Message], now: Moment) -> Bool {
   every id, vacancy in @vacancies {
@@ -148,21 +188,11 @@ pub spec fn Desk.is_true(self, message: Message, before: Desk, now: Moment) -> B
 
 // Whether these messages tell of each offer that's new or different since `before`.
 pub spec fn Desk.tells_changes(self, before: Desk, sent: [Message]) -> Bool {
+  opaque
   every absence, vacancy in @vacancies {
     every person, offer in vacancy.offers {
       id = OfferId { absence, person, number: offer.number }
       before.has_offer(id, offer.status) or tells(sent, id, offer.status, vacancy.absence.closes())
-    }
-  }
-}
-
-// Whether each offer that has been withdrawn since `before` was withdrawn for a true reason.
-spec fn Desk.withdraws_truly(self, before: Desk, now: Moment) -> Bool {
-  every id: OfferId {
-    every reason: Reason {
-      if @has_offer(id, :withdrawn(reason)) {
-        before.has_offer(id, :withdrawn(reason)) or @shows(:withdrawal(id, reason), now)
-      }
     }
   }
 }

@@ -1,0 +1,167 @@
+// Why the claims about a desk hold from one reply to the next. None of this is built.
+
+part of desk
+
+// What one reply sends is true, and only a back-out can make an earlier message untrue.
+spec fn Desk.responds_truly(
+  self,
+  before: Desk,
+  reply: Reply,
+  sent: [Message],
+  now: Moment,
+) -> Bool {
+  opaque
+  (every id: OfferId { @has_made(id) == before.has_made(id) })
+    and (every message in sent {
+      @shows(message, now)
+        and message is not :offer(_, _)
+        and not (reply.choice is :back_out and message.rests_on_holder())
+    })
+    and (every message: Message {
+      if before.shows(message, now) and message is not :offer(_, _) {
+        @shows(message, now) or (reply.choice is :back_out and message.rests_on_holder())
+      }
+    })
+    and every id: OfferId {
+      every reason: Reason {
+        if @has_offer(id, :withdrawn(reason)) and not before.has_offer(id, :withdrawn(reason)) {
+          reply.choice is :accept and @shows(:withdrawal(id, reason), now)
+        }
+      }
+    }
+}
+
+// All that has been sent since `before` is true, and each withdrawal had a true reason. While there
+// may be back-outs still to handle, there's nothing that one could make untrue.
+spec fn Desk.is_true_so_far(
+  self,
+  before: Desk,
+  sent: [Message],
+  may_back_out: Bool,
+  now: Moment,
+) -> Bool {
+  opaque
+  (every id: OfferId { @has_made(id) == before.has_made(id) })
+    and (every message in sent {
+      @shows(message, now)
+        and message is not :offer(_, _)
+        and not (may_back_out and message.rests_on_holder())
+    })
+    and every id: OfferId {
+      every reason: Reason {
+        if @has_offer(id, :withdrawn(reason)) and not before.has_offer(id, :withdrawn(reason)) {
+          not may_back_out and @shows(:withdrawal(id, reason), now)
+        }
+      }
+    }
+}
+
+spec fn has_back_out(replies: [Reply]) -> Bool {
+  any reply in replies { reply.choice is :back_out }
+}
+
+proof fn stays_true(
+  first: Desk,
+  was: Desk,
+  desk: Desk,
+  left: [Reply],
+  sent: [Message],
+  more: [Message],
+  now: Moment,
+) {
+  require left.size > 0, every later in left { turn(left[0].choice) <= turn(later.choice) }
+  require was.is_true_so_far(first, sent, has_back_out(left), now)
+  require desk.responds_truly(was, left[0], more, now)
+  claim desk.is_true_so_far(first, sent + more, has_back_out(left[1..]), now)
+}
+
+proof fn ends_true(first: Desk, desk: Desk, sent: [Message], now: Moment) {
+  require desk.is_true_so_far(first, sent, false, now), desk.follows(first)
+  require every id, _ in desk.vacancies { first.vacancies.has(id) }
+  claim every message in sent { desk.is_true(message, first, now) }
+  claim desk.confirms_truly(sent)
+}
+
+proof fn tells_in_turn(first: Desk, was: Desk, desk: Desk, sent: [Message], more: [Message]) {
+  require was.tells_changes(first, sent), desk.tells_changes(was, more), desk.follows(was)
+  claim desk.tells_changes(first, sent + more)
+}
+
+proof fn stays_spent(was: Desk, desk: Desk, now: Moment) {
+  require desk.follows(was)
+  claim every reply: Reply {
+    if was.is_spent(reply, now) { desk.is_spent(reply, now) }
+  }
+}
+
+// A good acceptance is confirmed, and any other stays good unless that confirmation rules it out.
+spec fn Desk.spares_others(self, before: Desk, reply: Reply, sent: [Message], now: Moment) -> Bool {
+  opaque
+  (if before.is_good_acceptance(reply, now) { sent.has(:confirmation(reply.offer)) })
+    and every other: Reply {
+      if before.is_good_acceptance(other, now) and other.offer != reply.offer {
+        @is_good_acceptance(other, now)
+          or (before.is_good_acceptance(reply, now) and before.clashes(reply.offer, other.offer))
+      }
+    }
+}
+
+// Each contender has been confirmed or beaten, or else is still to be handled and still good.
+spec fn Desk.is_fair_so_far(
+  self,
+  before: Desk,
+  replies: [Reply],
+  left: [Reply],
+  sent: [Message],
+  now: Moment,
+) -> Bool {
+  opaque
+  every reply in replies {
+    if before.is_contender(reply, replies, now) {
+      before.is_confirmed_or_beaten(reply.offer, sent)
+        or (left.has(reply) and @is_good_acceptance(reply, now))
+    }
+  }
+}
+
+proof fn stays_fair(
+  first: Desk,
+  was: Desk,
+  desk: Desk,
+  replies: [Reply],
+  left: [Reply],
+  sent: [Message],
+  more: [Message],
+  now: Moment,
+) {
+  require left.size > 0, replies.has(left[0]), was.follows(first)
+  require every id: OfferId { was.has_made(id) == first.has_made(id) }
+  require every later in left { not (first.precedence(later) < first.precedence(left[0])) }
+  require was.is_fair_so_far(first, replies, left, sent, now)
+  require desk.spares_others(was, left[0], more, now)
+  claim desk.is_fair_so_far(first, replies, left[1..], sent + more, now)
+
+  next = left[0]
+  prove every reply in left {
+    if first.is_good_acceptance(reply, now)
+        and was.is_good_acceptance(next, now)
+        and was.clashes(next.offer, reply.offer) {
+      first.clashes(next.offer, reply.offer) and first.outranks(next.offer, reply.offer)
+    }
+  } by {
+    prove if was.is_good_acceptance(next, now) { first.has_made(next.offer) }
+  }
+
+  prove every reply in replies {
+    if first.is_contender(reply, replies, now) {
+      first.is_confirmed_or_beaten(reply.offer, sent + more)
+        or (left[1..].has(reply) and desk.is_good_acceptance(reply, now))
+    }
+  } by {
+    if not first.is_confirmed_or_beaten(reply.offer, sent) {
+      prove left.has(reply) and was.is_good_acceptance(reply, now)
+      if reply.offer == next.offer { prove reply == next }
+      if was.is_good_acceptance(next, now) { prove (sent + more).has(:confirmation(next.offer)) }
+    }
+  }
+}
