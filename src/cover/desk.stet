@@ -75,7 +75,18 @@ pub fn Desk.new(take policy: Policy = Policy {}) -> Desk { Desk { policy } }
 pub fn Desk.state(self, absence: Str) -> State? { @vacancies.get(absence)?.state }
 
 // When to call `apply` with a tick, if nothing else happens first.
-pub fn Desk.next_wake(self) -> Moment? { @searching.map(id => @vacancies[id].wakes()).min() }
+pub fn Desk.next_wake(self) -> Moment? {
+  // It's never later than a search's deadline, or the end of its wave.
+  claim every _, vacancy in @vacancies {
+    if vacancy.state is :searching {
+      result is some(wake)
+        and wake <= vacancy.absence.closes()
+        and if vacancy.wave is some(wave) { wake <= wave.ends }
+    }
+  }
+
+  @searching.map(id => @vacancies[id].wakes()).min()
+}
 
 // Applies an event that happens at `now`, and returns the messages to send, in order.
 pub fn Desk.apply(edit self, now: Moment, event: Event) -> List<Message> fails Problem {

@@ -37,6 +37,8 @@ pub type Vacancy {
   claim every _, offer in @offers {
     if offer.status is :open { @state is :searching }
   }
+  // No wave outlasts the deadline.
+  claim if @wave is some(wave) { wave.ends <= @absence.closes() }
   // Each offer has its own place, which is after those of the offers before it.
   claim every _, offer in @offers { offer.place < @offers_made }
   claim every a, first in @offers {
@@ -329,6 +331,8 @@ fn Vacancy.send_wave(
   roster: Roster,
   policy: Policy,
 ) -> List<Message> {
+  proved require now < @absence.closes()
+
   var sent = List<Message>(), asked = List<Text>()
   for name in waves.ranking(number, copy @absence.preferred, roster) {
     invariant @follows(old self)
