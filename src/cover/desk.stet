@@ -69,8 +69,16 @@ pub type Desk {
   claim every _, vacancy in @vacancies { vacancy.asks_only(@roster) }
   claim is_keyed_by_name(@roster)
   claim every method { @follows(old self) }
+  // Between calls, nothing is overdue.
+  claim every pub method {
+    if (old self).is_up_to_date() { @is_up_to_date() }
+  }
 
-pub fn Desk.new(take policy: Policy = Policy {}) -> Desk { Desk { policy } }
+pub fn Desk.new(take policy: Policy = Policy {}) -> Desk {
+  claim result.is_up_to_date()
+
+  Desk { policy }
+}
 
 pub fn Desk.state(self, absence: Str) -> State? { @vacancies.get(absence)?.state }
 
@@ -82,6 +90,14 @@ pub fn Desk.next_wake(self) -> Moment? {
       result is some(wake)
         and wake <= vacancy.absence.closes()
         and if vacancy.wave is some(wave) { wake <= wave.ends }
+    }
+  }
+
+  // It's none if there's no search. Otherwise it's just when a wave ends, which is after the last
+  // event.
+  claim if @is_up_to_date() and result is some(wake) {
+    @now is some(now) and now < wake and any _, vacancy in @vacancies {
+      vacancy.state is :searching and vacancy.wave?.ends == wake
     }
   }
 
@@ -173,6 +189,8 @@ fn Desk.problem(self, now: Moment, event: Event) -> Problem? {
 // The people whose profiles or bookings this event may change. They're in order of name, since
 // the order in which they're asked decides later ties.
 fn Desk.people_affected(self, event: Event) -> List<Text> {
+  claim every name: Text { result.has(name) == @affects(event, name) }
+
   match event {
     :substitute(profile) => [profile.name]
     :cancel(id) => if @state(id) is some(:covered(holder)) { [holder] } else { [] }
@@ -184,6 +202,11 @@ fn Desk.people_affected(self, event: Event) -> List<Text> {
 }
 
 fn Desk.record(edit self, event: Event, now: Moment) -> List<Message> {
+  claim if (old self).is_timed(now) { @is_timed(now) }
+  claim every name: Text {
+    if (old self).is_right_for(name) { @is_right_for(name) or (old self).affects(event, name) }
+  }
+
   claim if (old self).problem(now, event) is none { @has_recorded(old self, event) }
   claim @confirms_truly(result)
   claim every message in result { @is_true(message, old self, now) }
@@ -258,6 +281,7 @@ fn Desk.settle(edit self, replies: [Reply], now: Moment) -> List<Message> {
   claim @has_spent(replies, old self, now)
   claim answers_each_once(result, replies)
   claim (old self).settles_fairly(replies, result, now)
+  claim @disturbs_only(replies, old self, now)
   claim if replies is [reply] and (old self).is_good_acceptance(reply, now) {
     @holds(reply.offer.person, reply.offer.absence)
   }
@@ -278,6 +302,7 @@ fn Desk.settle(edit self, replies: [Reply], now: Moment) -> List<Message> {
       responses(sent, offer) == ordered[..at].count(done => done.offer == offer)
     }
 
+    invariant @disturbs_only(replies, old self, now)
     invariant if replies is [only] and (old self).is_good_acceptance(only, now) {
       if at == 0 {
         identical(self, old self)
@@ -297,6 +322,7 @@ fn Desk.settle(edit self, replies: [Reply], now: Moment) -> List<Message> {
     proof stays_fair(old self, was, self, replies, ordered[at..], sent, more, now)
     proof tells_in_turn(old self, was, self, sent, more)
     proof stays_spent(was, self, now)
+    proof disturbs_in_turn(old self, was, self, replies, reply, now)
     sent.append(more)
   }
 
@@ -342,6 +368,7 @@ fn Desk.handle(edit self, reply: Reply, now: Moment) -> List<Message> {
 
   claim @responds_truly(old self, reply, result, now) and @tells_changes(old self, result)
   claim @spares_others(old self, reply, result, now)
+  claim @disturbs_only([reply], old self, now)
 
   id = reply.offer
   edit vacancy = @vacancies.get(id.absence) else return [:answer(id, :no_such_offer)]
@@ -357,6 +384,17 @@ fn Desk.handle(edit self, reply: Reply, now: Moment) -> List<Message> {
 
   prove every other: Text {
     other == id.person or identical(@roster.get(other), (old @roster).get(other))
+  }
+
+  prove if was.is_timed(now, @policy) { after.is_timed(now, @policy) }
+  prove every name, other in old @roster {
+    if name != id.person and was.is_right_for(other, @policy) { after.is_right_for(other, @policy) }
+  } by {
+    cases after.state == was.state
+  }
+
+  prove every name: Text {
+    if name != id.person and (old self).is_right_for(name) { @is_right_for(name) }
   }
 
   prove has_reply([reply], id.person, id.absence, reply.choice)
@@ -393,6 +431,12 @@ fn Desk.handle(edit self, reply: Reply, now: Moment) -> List<Message> {
 
 fn Desk.advance(edit self, now: Moment, changed: [Text]) -> List<Message> {
   claim identical(@roster, old @roster)
+  spec was_right = every name: Text { changed.has(name) or (old self).is_right_for(name) }
+  claim if was_right {
+    every name: Text { @is_right_for(name) }
+  }
+
+  claim if (old self).is_timed(now) { @is_timed(now) and @is_waiting(now) }
   claim @reports_unfilled(old self, result, now)
   claim @tells_changes(old self, result)
   claim every id, _ in @vacancies { (old @vacancies).has(id) }
@@ -412,6 +456,25 @@ fn Desk.advance(edit self, now: Moment, changed: [Text]) -> List<Message> {
   var sent = List<Message>()
   for id in @searching {
     invariant @follows(old self)
+    invariant if was_right {
+      every other, vacancy in @vacancies {
+        if _rest.has(other) {
+          vacancy.is_right_for_all(@roster, changed, @policy)
+        } else {
+          vacancy.is_right_for_all(@roster, [], @policy)
+        }
+      }
+    }
+
+    invariant if (old self).is_timed(now) {
+      every other, vacancy in @vacancies {
+        vacancy.is_timed(now, @policy)
+          and (_rest.has(other)
+            or vacancy.state is not :searching
+            or vacancy.is_waiting(now, @policy))
+      }
+    }
+
     invariant @tells_changes(old self, sent)
     invariant every other: Text {
       if @was_unfilled(other) { (old self).was_unfilled(other) or sent.has(:unfilled(other)) }

@@ -120,6 +120,7 @@ pub fn Vacancy.handle(edit self, reply: Reply, edit person: Person, now: Moment)
     identical(self, old self)
   }
 
+  claim @wave == if @state != old @state and reply.choice is :back_out { none } else { old @wave }
   claim if (old self).has_made(reply.offer) { @is_spent(reply, now) }
   claim if reply.choice is :accept
       and (old self).has_offer(reply.offer, :open)
@@ -254,6 +255,15 @@ pub fn Vacancy.advance(
   claim every message in result { @shows(message, now) }
   claim @tells_changes(old self, result)
 
+  // Nothing is left to do, until there's news or the wave runs out.
+  claim if (old self).is_right_for_all(roster, changed, policy) {
+    @is_right_for_all(roster, [], policy)
+  }
+
+  claim if (old self).is_timed(now, policy) {
+    @is_timed(now, policy) and if @state is :searching { @is_waiting(now, policy) }
+  }
+
   // An offer that has ended is replaced only if there's a search on, and its person can take it.
   claim every name, was in old @offers {
     was.status is :open
@@ -264,7 +274,11 @@ pub fn Vacancy.advance(
   }
 
   var sent = @expire(now)
-  for name in changed {
+  for at, name in changed {
+    invariant if (old self).is_right_for_all(roster, changed, policy) {
+      @is_right_for_all(roster, changed[at..], policy)
+    }
+
     invariant if (old self).asks_only(roster) { @asks_only(roster) }
     invariant @follows(old self)
     invariant every message in sent { is_fair_prompt(message, @absence, roster, now) }
@@ -280,6 +294,11 @@ pub fn Vacancy.advance(
   }
 
   while @due_wave(now, policy) is some(number) {
+    invariant if (old self).is_right_for_all(roster, changed, policy) {
+      @is_right_for_all(roster, [], policy)
+    }
+
+    invariant if (old self).is_timed(now, policy) { @is_timed(now, policy) }
     invariant if (old self).asks_only(roster) { @asks_only(roster) }
     invariant @follows(old self)
     invariant every message in sent { is_fair_prompt(message, @absence, roster, now) }
@@ -331,11 +350,21 @@ fn Vacancy.send_wave(
   roster: Roster,
   policy: Policy,
 ) -> List<Message> {
-  proved require now < @absence.closes()
+  proved require now < @absence.closes() and is_keyed_by_name(roster)
+  claim @wave is some(wave) and wave.number == number and @is_timed(now, policy)
+  claim @only_asks(old self, result, roster, now) and @tells_changes(old self, result)
+  claim if (old self).is_right_for_all(roster, [], policy) { @is_right_for_all(roster, [], policy) }
 
   var sent = List<Message>(), asked = List<Text>()
-  for name in waves.ranking(number, copy @absence.preferred, roster) {
+  ranked = waves.ranking(number, copy @absence.preferred, roster)
+  for at, name in ranked {
     invariant @follows(old self)
+    invariant @only_asks(old self, sent, roster, now) and @tells_changes(old self, sent)
+    invariant if (old self).is_right_for_all(roster, [], policy) {
+      @is_right_for_all(roster, [], policy)
+    }
+
+    invariant every tried in ranked[..at] { roster.get(tried) is some(p) and not @may_ask(p) }
 
     if policy.is_full(number, asked.size) { break }
     person = roster[name]

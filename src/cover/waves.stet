@@ -21,6 +21,7 @@ pub fn Policy.is_full(self, wave: Int, asked: Int) -> Bool {
 // left, or the deadline could pass before most people had been asked.
 pub fn Policy.wave_end(self, wave: Size, now: Moment, deadline: Moment) -> Moment {
   claim if now < deadline and not @is_last(wave) { now <= result < deadline }
+  claim if @is_last(wave) { result == deadline } else { result <= now + @wave_time }
 
   if @is_last(wave) { return deadline }
   waves_left = @groups.size + 2 - wave
@@ -30,6 +31,11 @@ pub fn Policy.wave_end(self, wave: Size, now: Moment, deadline: Moment) -> Momen
 // The people to try for a wave, best first: the preferred ones, and then whoever has the fewest
 // bookings, which spreads the work. Names break ties. The caller skips those whom it can't ask.
 pub fn ranking(wave: Int, preferred: [Text], roster: Roster) -> List<Str> {
+  // After wave 0, nobody is left out.
+  claim if wave != 0 {
+    every name, _ in roster { result.has(name) }
+  }
+
   var names = preferred.map(name => name[..])
   if wave == 0 { return names }
 

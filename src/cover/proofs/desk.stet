@@ -165,3 +165,28 @@ proof fn stays_fair(
     }
   }
 }
+
+// Only the senders of these replies may need their offers reviewed, and no wave has been put off.
+spec fn Desk.disturbs_only(self, replies: [Reply], before: Desk, now: Moment) -> Bool {
+  opaque
+  (if before.is_timed(now) { @is_timed(now) })
+    and (every name: Text { @roster.has(name) == before.roster.has(name) })
+    and every name: Text {
+      if before.is_right_for(name) {
+        @is_right_for(name) or any reply in replies { reply.offer.person == name }
+      }
+    }
+}
+
+proof fn disturbs_in_turn(
+  first: Desk,
+  was: Desk,
+  desk: Desk,
+  replies: [Reply],
+  reply: Reply,
+  now: Moment,
+) {
+  require replies.has(reply)
+  require was.disturbs_only(replies, first, now), desk.disturbs_only([reply], was, now)
+  claim desk.disturbs_only(replies, first, now)
+}

@@ -113,6 +113,22 @@ pub spec fn Desk.reports_unfilled(self, before: Desk, sent: [Message], now: Mome
   }
 }
 
+// Whether the desk has nothing to do before its next wake. Each search has a wave out that still
+// has time, nobody has an open offer that they can't take, and after the last wave, everyone who
+// can take the absence has an open offer or has said no.
+pub spec fn Desk.is_up_to_date(self) -> Bool {
+  now = @now else return @vacancies.is_empty() and @searching.is_empty()
+  @is_waiting(now) and @is_timed(now) and every name: Text { @is_right_for(name) }
+}
+
+pub spec fn Desk.is_waiting(self, now: Moment) -> Bool {
+  every id in @searching {
+    @vacancies.get(id) is some(vacancy)
+      and vacancy.state is :searching
+      and vacancy.is_waiting(now, @policy)
+  }
+}
+
 pub spec fn Desk.was_unfilled(self, id: Text) -> Bool {
   @vacancies.get(id) is some(vacancy) and vacancy.state is :unfilled
 }
@@ -232,4 +248,23 @@ pub spec fn Desk.has_recorded(self, before: Desk, event: Event) -> Bool {
         event == :cancel(id) or (before.vacancies.get(id) is some(was) and was.state is :canceled)
       }
     }
+}
+
+spec fn Desk.affects(self, event: Event, name: Text) -> Bool {
+  match event {
+    :substitute(profile) => profile.name == name
+    :cancel(id) => @holds(name, id)
+    :replies(replies) => @roster.has(name) and any reply in replies { reply.offer.person == name }
+    :absence(_) | :tick => false
+  }
+}
+
+// Whether this person's offers are all that they should be.
+pub spec fn Desk.is_right_for(self, name: Text) -> Bool {
+  person = @roster.get(name) else return true
+  every _, vacancy in @vacancies { vacancy.is_right_for(person, @policy) }
+}
+
+pub spec fn Desk.is_timed(self, now: Moment) -> Bool {
+  every _, vacancy in @vacancies { vacancy.is_timed(now, @policy) }
 }

@@ -128,3 +128,72 @@ pub spec fn Vacancy.tells_changes(self, before: Vacancy, sent: [Message]) -> Boo
     before.has_offer(id, offer.status) or tells(sent, id, offer.status, @absence.closes())
   }
 }
+
+// Whether this person has an open offer only if they can take it, and has been asked if they can
+// take it and the last wave has gone out.
+pub spec fn Vacancy.is_right_for(self, person: Person, policy: Policy) -> Bool {
+  if @offers.get(person.profile.name) is some(offer) and offer.status is not :withdrawn(_) {
+    offer.status is not :open or person.can_take(@absence.job)
+  } else {
+    not (@has_asked_all(policy) and person.can_take(@absence.job))
+  }
+}
+
+// Whether the search is on, and its last wave has gone out.
+pub spec fn Vacancy.has_asked_all(self, policy: Policy) -> Bool {
+  @state is :searching and @wave is some(wave) and wave.number > policy.groups.size
+}
+
+// Whether the offers are right for everyone, except perhaps the people who have just changed.
+pub spec fn Vacancy.is_right_for_all(
+  self,
+  roster: Roster,
+  changed: [Text],
+  policy: Policy,
+) -> Bool {
+  every name, person in roster { changed.has(name) or @is_right_for(person, policy) }
+}
+
+// Whether the latest wave, if any, ends when it should: the last at the deadline, and any other
+// within the policy's time from now.
+pub spec fn Vacancy.is_timed(self, now: Moment, policy: Policy) -> Bool {
+  wave = @wave else return true
+  if wave.number > policy.groups.size {
+    wave.ends == @absence.closes()
+  } else {
+    wave.ends - now <= policy.wave_time
+  }
+}
+
+// Whether a search has a wave out that still has time, and is the last or has someone left to
+// reply.
+pub spec fn Vacancy.is_waiting(self, now: Moment, policy: Policy) -> Bool {
+  @wave is some(wave)
+    and now < wave.ends
+    and (wave.number > policy.groups.size
+      or any name in wave.asked { @offers.get(name) is some(offer) and offer.status is :open })
+}
+
+// Whether all that has happened to the offers since `before` is that these messages made some, to
+// people who can take them.
+spec fn Vacancy.only_asks(
+  self,
+  before: Vacancy,
+  sent: [Message],
+  roster: Roster,
+  now: Moment,
+) -> Bool {
+  (every message in sent {
+    message is :offer(_, _)
+      and @shows(message, now)
+      and is_fair_prompt(message, @absence, roster, now)
+  })
+    and every name, offer in @offers {
+      before.offers.get(name) == offer
+        or (@state is :searching
+          and offer.status is :open
+          and (if before.offers.get(name) is some(was) { was.status is :withdrawn(_) })
+          and roster.get(name) is some(person)
+          and person.can_take(@absence.job))
+    }
+}
