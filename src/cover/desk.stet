@@ -149,11 +149,19 @@ pub fn Desk.apply(edit self, now: Moment, event: Event) -> List<Message> fails P
     (old self).settles_fairly(replies, result, now)
   }
 
-  // A reply is spent once it has been handled, and stays so. See `settle` for what that ensures.
+  // A reply is spent once it has been handled, and stays so.
   claim if succeeds and event is :replies(replies) { @has_spent(replies, old self, now) }
   claim every reply: Reply {
     every earlier: Moment {
       if earlier <= now and (old self).is_spent(reply, earlier) { @is_spent(reply, now) }
+    }
+  }
+
+  // A spent reply changes nothing, and is only answered. Like a tick, its call moves on just the
+  // searches whose waves have run out.
+  claim if succeeds and (old self).is_up_to_date() and (old self).is_old_news(event, now) {
+    @only_keeps_time(old self, now) and every message in result {
+      message is :answer(_, _) or (old self).is_prompted_by_time(message, now)
     }
   }
 
@@ -202,6 +210,10 @@ fn Desk.people_affected(self, event: Event) -> List<Text> {
 }
 
 fn Desk.record(edit self, event: Event, now: Moment) -> List<Message> {
+  claim if (old self).is_old_news(event, now) {
+    identical(self, old self) and every message in result { message is :answer(_, _) }
+  }
+
   claim if (old self).is_timed(now) { @is_timed(now) }
   claim every name: Text {
     if (old self).is_right_for(name) { @is_right_for(name) or (old self).affects(event, name) }
@@ -277,7 +289,10 @@ fn Desk.report(edit self, absence: Absence) {
 // Handles replies that arrived together, in an order that doesn't depend on how they were listed.
 fn Desk.settle(edit self, replies: [Reply], now: Moment) -> List<Message> {
   // A repeated reply changes nothing.
-  claim if every reply in replies { (old self).is_spent(reply, now) } { identical(self, old self) }
+  claim if every reply in replies { (old self).is_spent(reply, now) } {
+    identical(self, old self) and every message in result { message is :answer(_, _) }
+  }
+
   claim @has_spent(replies, old self, now)
   claim answers_each_once(result, replies)
   claim (old self).settles_fairly(replies, result, now)
@@ -311,7 +326,10 @@ fn Desk.settle(edit self, replies: [Reply], now: Moment) -> List<Message> {
       }
     }
 
-    invariant if all_repeats { identical(self, old self) }
+    invariant if all_repeats {
+      identical(self, old self) and every message in sent { message is :answer(_, _) }
+    }
+
     invariant @has_spent(ordered[..at], old self, now)
 
     prove replies.has(reply)
@@ -351,7 +369,10 @@ fn Desk.precedence(self, reply: Reply) -> (Int, Moment, Text, Int, Text, Int) {
 }
 
 fn Desk.handle(edit self, reply: Reply, now: Moment) -> List<Message> {
-  claim if (old self).is_spent(reply, now) { identical(self, old self) }
+  claim if (old self).is_spent(reply, now) {
+    identical(self, old self) and result is [:answer(_, _)]
+  }
+
   claim if (old self).has_made(reply.offer) { @is_spent(reply, now) }
   claim every offer: OfferId {
     responses(result, offer) == if offer == reply.offer { 1 } else { 0 }
@@ -437,6 +458,12 @@ fn Desk.advance(edit self, now: Moment, changed: [Text]) -> List<Message> {
   }
 
   claim if (old self).is_timed(now) { @is_timed(now) and @is_waiting(now) }
+  spec has_no_news = (old self).has_no_news(now)
+  claim if has_no_news {
+    @only_keeps_time(old self, now)
+      and every message in result { (old self).is_prompted_by_time(message, now) }
+  }
+
   claim @reports_unfilled(old self, result, now)
   claim @tells_changes(old self, result)
   claim every id, _ in @vacancies { (old @vacancies).has(id) }
@@ -456,6 +483,18 @@ fn Desk.advance(edit self, now: Moment, changed: [Text]) -> List<Message> {
   var sent = List<Message>()
   for id in @searching {
     invariant @follows(old self)
+    invariant if has_no_news {
+      (every message in sent { (old self).is_prompted_by_time(message, now) })
+        and every other, was in old @vacancies {
+          @vacancies.get(other) is some(vacancy)
+            and if was.is_due(now) and not _rest.has(other) {
+              vacancy.widens(was, now)
+            } else {
+              identical(vacancy, was)
+            }
+        }
+    }
+
     invariant if was_right {
       every other, vacancy in @vacancies {
         if _rest.has(other) {

@@ -117,7 +117,7 @@ pub fn Vacancy.handle(edit self, reply: Reply, edit person: Person, now: Moment)
   }
 
   claim if (old self).is_spent(reply, now) or not (old self).has_made(reply.offer) {
-    identical(self, old self)
+    identical(self, old self) and result is [:answer(_, _)]
   }
 
   claim @wave == if @state != old @state and reply.choice is :back_out { none } else { old @wave }
@@ -264,6 +264,13 @@ pub fn Vacancy.advance(
     @is_timed(now, policy) and if @state is :searching { @is_waiting(now, policy) }
   }
 
+  claim if (old self).is_timed(now, policy) { @widens(old self, now) }
+
+  // With no news and nothing due, it does nothing.
+  spec is_idle =
+    (old self).is_right_for_all(roster, [], policy) and (old self).is_waiting(now, policy)
+  claim if is_idle { identical(self, old self) and result.is_empty() }
+
   // An offer that has ended is replaced only if there's a search on, and its person can take it.
   claim every name, was in old @offers {
     was.status is :open
@@ -275,6 +282,7 @@ pub fn Vacancy.advance(
 
   var sent = @expire(now)
   for at, name in changed {
+    invariant if is_idle { identical(self, old self) and sent.is_empty() }
     invariant if (old self).is_right_for_all(roster, changed, policy) {
       @is_right_for_all(roster, changed[at..], policy)
     }
@@ -294,6 +302,11 @@ pub fn Vacancy.advance(
   }
 
   while @due_wave(now, policy) is some(number) {
+    invariant if is_idle { identical(self, old self) and sent.is_empty() }
+    invariant if (old @wave) is some(was) {
+      @wave is some(wave) and (wave.number > was.number or wave == was)
+    }
+
     invariant if (old self).is_right_for_all(roster, changed, policy) {
       @is_right_for_all(roster, [], policy)
     }

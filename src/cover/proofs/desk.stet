@@ -190,3 +190,12 @@ proof fn disturbs_in_turn(
   require was.disturbs_only(replies, first, now), desk.disturbs_only([reply], was, now)
   claim desk.disturbs_only(replies, first, now)
 }
+
+// Whether nothing but the time has changed since the desk was last up to date.
+spec fn Desk.has_no_news(self, now: Moment) -> Bool {
+  @is_timed(now) and (every name: Text { @is_right_for(name) }) and every id in @searching {
+    @vacancies.get(id) is some(vacancy)
+      and vacancy.state is :searching
+      and (vacancy.is_due(now) or vacancy.is_waiting(now, @policy))
+  }
+}

@@ -129,6 +129,32 @@ pub spec fn Desk.is_waiting(self, now: Moment) -> Bool {
   }
 }
 
+// Whether this event is a tick, or has only replies that are spent.
+pub spec fn Desk.is_old_news(self, event: Event, now: Moment) -> Bool {
+  event is :tick
+    or (event is :replies(replies) and every reply in replies { @is_spent(reply, now) })
+}
+
+// Whether all that has happened since `before` is what the time called for: each search whose wave
+// has run out has a wider one, or has ended. No other absence has changed, and nor has any person.
+pub spec fn Desk.only_keeps_time(self, before: Desk, now: Moment) -> Bool {
+  identical(@roster, before.roster)
+    and (every id, _ in @vacancies { before.vacancies.has(id) })
+    and every id, was in before.vacancies {
+      @vacancies.get(id) is some(vacancy)
+        and if was.is_due(now) {
+          vacancy.state == was.state_at(now) and vacancy.widens(was, now)
+        } else {
+          identical(vacancy, was)
+        }
+    }
+}
+
+// Whether this message is about a search whose wave has run out.
+pub spec fn Desk.is_prompted_by_time(self, message: Message, now: Moment) -> Bool {
+  @vacancies.get(message.subject()) is some(vacancy) and vacancy.is_due(now)
+}
+
 pub spec fn Desk.was_unfilled(self, id: Text) -> Bool {
   @vacancies.get(id) is some(vacancy) and vacancy.state is :unfilled
 }

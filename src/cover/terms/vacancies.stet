@@ -197,3 +197,16 @@ spec fn Vacancy.only_asks(
           and person.can_take(@absence.job))
     }
 }
+
+// Whether a search that's still on has kept its wave, unless that has run out, when it has a wider
+// one.
+pub spec fn Vacancy.widens(self, before: Vacancy, now: Moment) -> Bool {
+  if @state is :searching and before.wave is some(was) {
+    @wave is some(wave) and (wave.number > was.number or (wave == was and now < was.ends))
+  }
+}
+
+// Whether the time has come for a search's next wave, or its end.
+pub spec fn Vacancy.is_due(self, now: Moment) -> Bool {
+  @state is :searching and not (@wave is some(wave) and now < wave.ends)
+}
