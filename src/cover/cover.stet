@@ -5,6 +5,9 @@
 
 pub module
 
+// A panic would stop the office's program partway through an event, so every lookup is proved.
+must only panic explicitly
+
 import ./desk
 import ./messages
 import ./roster

@@ -65,6 +65,7 @@ pub type Desk {
   claim every id, vacancy in @vacancies {
     if vacancy.state is :searching { @searching.has(id) }
   }
+  claim every id in @searching { @vacancies.has(id) }
   claim every id, vacancy in @vacancies { vacancy.absence.job.id == id }
   claim every _, vacancy in @vacancies { vacancy.asks_only(@roster) }
   claim is_keyed_by_name(@roster)
@@ -106,6 +107,7 @@ pub fn Desk.next_wake(self) -> Moment? {
 
 // Applies an event that happens at `now`, and returns the messages to send, in order.
 pub fn Desk.apply(edit self, now: Moment, event: Event) -> List<Message> fails Problem {
+  claim terminates
   claim if fails { identical(self, old self) } else { @has_recorded(old self, event) }
 
   // Offers go only to people who are qualified and free.
@@ -172,7 +174,20 @@ pub fn Desk.apply(edit self, now: Moment, event: Event) -> List<Message> fails P
   var sent = @record(event, now)
 
   // This comes second, so that no wave goes out for an absence that the event has just settled.
-  sent.append(@advance(now, changed))
+  spec recorded = self
+  prove if (old self).is_up_to_date() and (old self).is_old_news(event, now) {
+    identical(@vacancies, old @vacancies) and identical(@roster, old @roster) and @has_no_news(now)
+  }
+
+  more = @advance(now, changed)
+  proof follows_in_turn(old self, recorded, self)
+  proof tells_in_turn(old self, recorded, self, sent, more)
+  proof stays_spent(old self, self, now)
+  proof stays_spent(recorded, self, now)
+  proof ages_quietly(old self, recorded, self, event, now)
+  proof ages_truly(old self, recorded, self, sent, more, now)
+  proof adds_no_response(sent, more)
+  sent.append(more)
   sent
 }
 
@@ -210,6 +225,7 @@ fn Desk.people_affected(self, event: Event) -> List<Text> {
 }
 
 fn Desk.record(edit self, event: Event, now: Moment) -> List<Message> {
+  proved require @problem(now, event) is none
   claim if (old self).is_old_news(event, now) {
     identical(self, old self) and every message in result { message is :answer(_, _) }
   }
@@ -219,7 +235,7 @@ fn Desk.record(edit self, event: Event, now: Moment) -> List<Message> {
     if (old self).is_right_for(name) { @is_right_for(name) or (old self).affects(event, name) }
   }
 
-  claim if (old self).problem(now, event) is none { @has_recorded(old self, event) }
+  claim @has_recorded(old self, event)
   claim @confirms_truly(result)
   claim every message in result { @is_true(message, old self, now) }
   claim @tells_changes(old self, result)
@@ -279,6 +295,8 @@ fn Desk.set_substitute(edit self, profile: Substitute) {
 }
 
 fn Desk.report(edit self, absence: Absence) {
+  proved require every name in absence.preferred { @roster.has(name) }
+
   id = absence.job.id
   if @vacancies.has(id) { return }  // The same report has come twice.
 
@@ -451,6 +469,7 @@ fn Desk.handle(edit self, reply: Reply, now: Moment) -> List<Message> {
 }
 
 fn Desk.advance(edit self, now: Moment, changed: [Text]) -> List<Message> {
+  proved require every name in changed { @roster.has(name) }
   claim identical(@roster, old @roster)
   spec was_right = every name: Text { changed.has(name) or (old self).is_right_for(name) }
   claim if was_right {
@@ -466,19 +485,9 @@ fn Desk.advance(edit self, now: Moment, changed: [Text]) -> List<Message> {
 
   claim @reports_unfilled(old self, result, now)
   claim @tells_changes(old self, result)
-  claim every id, _ in @vacancies { (old @vacancies).has(id) }
-  claim every id, was in old @vacancies {
-    @vacancies.get(id) is some(vacancy)
-      and vacancy.absence == was.absence
-      and vacancy.state == was.state_at(now)
-  }
-
+  claim @has_aged(old self, now)
   claim every message in result { @is_fair_prompt(message) and @shows(message, now) }
-  claim every message: Message {
-    if (old self).shows(message, now) {
-      @shows(message, now) or message is :offer(_, _) | :answer(_, :withdrawn(_) | :no_such_offer)
-    }
-  }
+  claim @still_shows(old self, now)
 
   var sent = List<Message>()
   for id in @searching {
@@ -532,13 +541,17 @@ fn Desk.advance(edit self, now: Moment, changed: [Text]) -> List<Message> {
         and not _rest.has(message.subject())
     }
 
-    invariant every message: Message {
-      if (old self).shows(message, now) {
-        @shows(message, now) or message is :offer(_, _) | :answer(_, :withdrawn(_) | :no_such_offer)
-      }
+    invariant @still_shows(old self, now)
+
+    spec before = self
+    more = @vacancies[id].advance(now, @roster, changed, @policy)
+    prove every other: Text {
+      other == id or identical(@vacancies.get(other), before.vacancies.get(other))
     }
 
-    sent.append(@vacancies[id].advance(now, @roster, changed, @policy))
+    proof advances_truly(before, self, id, more, now)
+    proof tells_in_turn(old self, before, self, sent, more)
+    sent.append(more)
   }
 
   @searching.retain(id => @vacancies[id].state is :searching)

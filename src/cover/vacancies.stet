@@ -28,7 +28,7 @@ pub type Vacancy {
   pub readonly state: State = :searching,
   pub readonly offers: Map<Text, Offer> = Map(),  // Each person's latest.
   pub readonly wave: Wave? = none,                // The latest, since the search last began.
-  offers_made: Int = 0,
+  offers_made: Size = 0,
 }
   // Only the holder has an accepted offer, so two people never both count as confirmed.
   claim every name, offer in @offers { (offer.status is :accepted) == @is_held_by(name) }
@@ -39,8 +39,11 @@ pub type Vacancy {
   }
   // No wave outlasts the deadline.
   claim if @wave is some(wave) { wave.ends <= @absence.closes() }
+  claim if @wave is some(wave) {
+    every name in wave.asked { @offers.has(name) }
+  }
   // Each offer has its own place, which is after those of the offers before it.
-  claim every _, offer in @offers { offer.place < @offers_made }
+  claim every _, offer in @offers { offer.place < @offers_made and offer.number <= @offers_made }
   claim every a, first in @offers {
     every b, second in @offers { a == b or first.place != second.place }
   }
@@ -213,6 +216,7 @@ fn Vacancy.back_out(edit self, id: OfferId, edit person: Person, now: Moment) ->
 
 // Calls the absence off, and frees its holder if it has one.
 pub fn Vacancy.cancel(edit self, edit roster: Roster) -> List<Message> {
+  proved require @asks_only(roster)
   claim @state is :canceled
   claim @tells_changes(old self, result)
   claim every message in result {
@@ -244,7 +248,9 @@ pub fn Vacancy.advance(
   policy: Policy,
 ) -> List<Message> {
   proved require is_keyed_by_name(roster)
-  claim if (old self).asks_only(roster) { @asks_only(roster) }
+  proved require every name in changed { roster.has(name) }
+  proved require @asks_only(roster)
+  claim @asks_only(roster)
   claim @state
     == if old @state is :searching and now >= @absence.closes() { :unfilled } else { old @state }
   claim if old @state is :searching and @state is :unfilled {
@@ -271,14 +277,7 @@ pub fn Vacancy.advance(
     (old self).is_right_for_all(roster, [], policy) and (old self).is_waiting(now, policy)
   claim if is_idle { identical(self, old self) and result.is_empty() }
 
-  // An offer that has ended is replaced only if there's a search on, and its person can take it.
-  claim every name, was in old @offers {
-    was.status is :open
-      or @offers.get(name) == was
-      or (@state is :searching
-        and roster.get(name) is some(person)
-        and person.can_take(@absence.job))
-  }
+  claim @keeps_ended(old self, roster)
 
   var sent = @expire(now)
   for at, name in changed {
@@ -287,16 +286,12 @@ pub fn Vacancy.advance(
       @is_right_for_all(roster, changed[at..], policy)
     }
 
-    invariant if (old self).asks_only(roster) { @asks_only(roster) }
+    invariant @asks_only(roster)
     invariant @follows(old self)
     invariant every message in sent { is_fair_prompt(message, @absence, roster, now) }
     invariant every message in sent { @shows(message, now) }
     invariant @tells_changes(old self, sent)
-    invariant every other, was in old @offers {
-      was.status is :open
-        or @offers.get(other) == was
-        or (@state is :searching and roster.get(other) is some(p) and p.can_take(@absence.job))
-    }
+    invariant @keeps_ended(old self, roster)
 
     if @review(roster[name], policy) is some(message) { sent.push(message) }
   }
@@ -312,16 +307,14 @@ pub fn Vacancy.advance(
     }
 
     invariant if (old self).is_timed(now, policy) { @is_timed(now, policy) }
-    invariant if (old self).asks_only(roster) { @asks_only(roster) }
+    invariant @asks_only(roster)
     invariant @follows(old self)
     invariant every message in sent { is_fair_prompt(message, @absence, roster, now) }
     invariant every message in sent { @shows(message, now) }
     invariant @tells_changes(old self, sent)
-    invariant every other, was in old @offers {
-      was.status is :open
-        or @offers.get(other) == was
-        or (@state is :searching and roster.get(other) is some(p) and p.can_take(@absence.job))
-    }
+    invariant @keeps_ended(old self, roster)
+
+    decreases max(0, policy.groups.size + 1 - (@wave?.number else -1))
 
     sent.append(@send_wave(number, now, roster, policy))
   }
@@ -363,14 +356,16 @@ fn Vacancy.send_wave(
   roster: Roster,
   policy: Policy,
 ) -> List<Message> {
-  proved require now < @absence.closes() and is_keyed_by_name(roster)
-  claim @wave is some(wave) and wave.number == number and @is_timed(now, policy)
+  proved require now < @absence.closes() and is_keyed_by_name(roster) and @asks_only(roster)
+  claim @wave?.number == number
+  claim @is_timed(now, policy)
   claim @only_asks(old self, result, roster, now) and @tells_changes(old self, result)
   claim if (old self).is_right_for_all(roster, [], policy) { @is_right_for_all(roster, [], policy) }
 
   var sent = List<Message>(), asked = List<Text>()
   ranked = waves.ranking(number, copy @absence.preferred, roster)
   for at, name in ranked {
+    invariant every each in asked { @offers.has(each) }
     invariant @follows(old self)
     invariant @only_asks(old self, sent, roster, now) and @tells_changes(old self, sent)
     invariant if (old self).is_right_for_all(roster, [], policy) {

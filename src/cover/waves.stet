@@ -31,6 +31,8 @@ pub fn Policy.wave_end(self, wave: Size, now: Moment, deadline: Moment) -> Momen
 // The people to try for a wave, best first: the preferred ones, and then whoever has the fewest
 // bookings, which spreads the work. Names break ties. The caller skips those whom it can't ask.
 pub fn ranking(wave: Int, preferred: [Text], roster: Roster) -> List<Str> {
+  claim every name in result { preferred.has(name) or roster.has(name) }
+
   // After wave 0, nobody is left out.
   claim if wave != 0 {
     every name, _ in roster { result.has(name) }

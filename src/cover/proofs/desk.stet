@@ -1,4 +1,4 @@
-// Why the claims about a desk hold from one reply to the next. None of this is built.
+// Why the claims about a desk hold from one step of a call to the next. None of this is built.
 
 part of desk
 
@@ -87,10 +87,21 @@ proof fn tells_in_turn(first: Desk, was: Desk, desk: Desk, sent: [Message], more
   claim desk.tells_changes(first, sent + more)
 }
 
+proof fn follows_in_turn(first: Desk, was: Desk, desk: Desk) {
+  require was.follows(first), desk.follows(was)
+  claim desk.follows(first)
+}
+
 proof fn stays_spent(was: Desk, desk: Desk, now: Moment) {
   require desk.follows(was)
   claim every reply: Reply {
     if was.is_spent(reply, now) { desk.is_spent(reply, now) }
+  }
+
+  claim every reply: Reply {
+    every earlier: Moment {
+      if earlier <= now and was.is_spent(reply, earlier) { desk.is_spent(reply, now) }
+    }
   }
 }
 
@@ -198,4 +209,66 @@ spec fn Desk.has_no_news(self, now: Moment) -> Bool {
       and vacancy.state is :searching
       and (vacancy.is_due(now) or vacancy.is_waiting(now, @policy))
   }
+}
+
+// What holds of the one search that has moved on holds of the desk.
+proof fn advances_truly(was: Desk, desk: Desk, id: Text, sent: [Message], now: Moment) {
+  require was.vacancies.has(id), desk.vacancies.has(id), identical(desk.roster, was.roster)
+  require every other: Text {
+    other == id or identical(desk.vacancies.get(other), was.vacancies.get(other))
+  }
+
+  require desk.vacancies[id].follows(was.vacancies[id])
+  require desk.vacancies[id].state == was.vacancies[id].state_at(now)
+  require desk.vacancies[id].tells_changes(was.vacancies[id], sent)
+  require desk.vacancies[id].keeps_ended(was.vacancies[id], desk.roster)
+  claim desk.follows(was) and desk.tells_changes(was, sent)
+  claim desk.still_shows(was, now)
+}
+
+// Whether the absences and people are those of `before`, in the states that time alone leads to.
+spec fn Desk.has_aged(self, before: Desk, now: Moment) -> Bool {
+  identical(@roster, before.roster)
+    and (every id, _ in @vacancies { before.vacancies.has(id) })
+    and every id, was in before.vacancies {
+      @vacancies.get(id) is some(vacancy)
+        and vacancy.absence == was.absence
+        and vacancy.state == was.state_at(now)
+    }
+}
+
+// Whether what was so `before` still is, apart from what a new offer or a withdrawal overtakes.
+spec fn Desk.still_shows(self, before: Desk, now: Moment) -> Bool {
+  every message: Message {
+    if before.shows(message, now) {
+      @shows(message, now) or message is :offer(_, _) | :answer(_, :withdrawn(_) | :no_such_offer)
+    }
+  }
+}
+
+// Time alone neither gives an absence a holder, takes one away, nor cancels it.
+proof fn ages_quietly(first: Desk, was: Desk, desk: Desk, event: Event, now: Moment) {
+  require was.new_holders_accepted(first, event, now), was.displaces_nobody(first, event)
+  require was.has_recorded(first, event), desk.has_aged(was, now)
+  claim desk.new_holders_accepted(first, event, now) and desk.displaces_nobody(first, event)
+  claim desk.has_recorded(first, event)
+}
+
+proof fn ages_truly(
+  first: Desk,
+  was: Desk,
+  desk: Desk,
+  sent: [Message],
+  more: [Message],
+  now: Moment,
+) {
+  require desk.has_aged(was, now), desk.still_shows(was, now)
+  require was.confirms_truly(sent), every message in sent { was.is_true(message, first, now) }
+  require every message in more { desk.is_fair_prompt(message) and desk.shows(message, now) }
+  claim every message in sent + more { desk.is_true(message, first, now) }
+}
+
+proof fn adds_no_response(sent: [Message], more: [Message]) {
+  require every message in more { message is not :confirmation(_) | :answer(_, _) }
+  claim every offer: OfferId { responses(sent + more, offer) == responses(sent, offer) }
 }

@@ -41,8 +41,10 @@ pub spec fn Vacancy.is_spent(self, reply: Reply, now: Moment) -> Bool {
       and offer.status.stage() >= if can_back_out { 2 } else { 1 })
 }
 
+// Whether everyone who has been asked, or is preferred, is on the roster.
 pub spec fn Vacancy.asks_only(self, roster: Roster) -> Bool {
-  every name, _ in @offers { roster.has(name) }
+  (every name, _ in @offers { roster.has(name) })
+    and every name in @absence.preferred { roster.has(name) }
 }
 
 // The state that time alone leads to.
@@ -209,4 +211,16 @@ pub spec fn Vacancy.widens(self, before: Vacancy, now: Moment) -> Bool {
 // Whether the time has come for a search's next wave, or its end.
 pub spec fn Vacancy.is_due(self, now: Moment) -> Bool {
   @state is :searching and not (@wave is some(wave) and now < wave.ends)
+}
+
+// Whether each offer that had ended is still its person's latest, unless there's a search on that
+// they can take.
+pub spec fn Vacancy.keeps_ended(self, before: Vacancy, roster: Roster) -> Bool {
+  every name, was in before.offers {
+    was.status is :open
+      or @offers.get(name) == was
+      or (@state is :searching
+        and roster.get(name) is some(person)
+        and person.can_take(@absence.job))
+  }
 }
