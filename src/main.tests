@@ -85,6 +85,31 @@ test "waves go out between events, on time" with scenarios {
   })
 }
 
+test "at one instant, what's due goes first, then the other events, and then the replies"
+    with scenarios {
+  start = substitute("ann") + absence()
+  leaves = line("07:01", "substitute", `"name":"ann","qualifications":[],"available":[]`)
+  with_tool(() => {
+    expect outcome(start + reply("07:01", "accept", "ann") + leaves) == "still searching"
+    expect outcome(start + reply("08:59", "accept", "ann")) == "covered by ann"
+    expect outcome(start + reply("09:00", "accept", "ann")) == "UNFILLED"
+
+    canceled = run_command("-m -", input: start + line("09:00", "cancel", `"absence":"7b"`)).stdout
+    expect canceled.contains("to the office, 7b: unfilled") and canceled.contains("1 canceled")
+  })
+}
+
+test "a decline gives up an open offer, and only a back-out gives up the absence" with scenarios {
+  start = substitute("ann") + absence()
+  held = start + reply("07:01", "accept", "ann")
+  with_tool(() => {
+    expect outcome(start + reply("07:01", "decline", "ann") + reply("07:02", "accept", "ann"))
+      == "still searching"
+    expect outcome(held + reply("07:02", "decline", "ann")) == "covered by ann"
+    expect outcome(held + reply("07:02", "back_out", "ann")) == "still searching"
+  })
+}
+
 test "a bad line is reported with its number" with scenarios {
   with_tool(() => {
     expect refusal("\nnonsense") == "cover: line 2: must be JSON, but has a syntax error at byte 0"
