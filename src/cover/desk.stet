@@ -76,7 +76,7 @@ pub type Desk {
   }
 
 pub fn Desk.new(take policy: Policy = Policy {}) -> Desk {
-  claim result.is_up_to_date()
+  claim result.policy == policy and result.is_up_to_date()
 
   Desk { policy }
 }
@@ -109,6 +109,10 @@ pub fn Desk.next_wake(self) -> Moment? {
 pub fn Desk.apply(edit self, now: Moment, event: Event) -> List<Message> fails Problem {
   claim terminates
   claim if fails { identical(self, old self) } else { @has_recorded(old self, event) }
+  claim @policy == old @policy and if succeeds { @now == now }
+
+  // Only a caller's mistake is refused.
+  claim fails == (old self).is_mistake(event, now)
 
   // Offers go only to people who are qualified and free.
   claim if succeeds {
@@ -146,7 +150,7 @@ pub fn Desk.apply(edit self, now: Moment, event: Event) -> List<Message> fails P
     @holds(reply.offer.person, reply.offer.absence)
   }
 
-  // Among rivals, a good acceptance loses only to one that's confirmed, and wins their tie.
+  // Among rivals, a good acceptance loses only to one that outranks it and is confirmed.
   claim if succeeds and event is :replies(replies) {
     (old self).settles_fairly(replies, result, now)
   }

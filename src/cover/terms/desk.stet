@@ -256,14 +256,34 @@ spec fn Desk.confirms_truly(self, sent: [Message]) -> Bool {
   }
 }
 
+pub spec fn Desk.is_mistake(self, event: Event, now: Moment) -> Bool {
+  (@now is some(latest) and now < latest) or match event {
+    :absence(absence) => {
+      (@vacancies.get(absence.job.id) is some(known) and known.absence != absence)
+        or any name in absence.preferred { not @roster.has(name) }
+    }
+    :cancel(id) => {
+      if @vacancies.get(id) is some(vacancy) {
+        now >= vacancy.absence.job.span.end and vacancy.state is not :canceled
+      } else {
+        true
+      }
+    }
+    :substitute(_) | :replies(_) | :tick => false
+  }
+}
+
 // The profiles and absences that the other claims speak of are the ones that the caller gave, and
-// only the caller cancels an absence.
+// an absence is canceled just when the caller says so.
 pub spec fn Desk.has_recorded(self, before: Desk, event: Event) -> Bool {
   (if event is :substitute(profile) {
     @roster.get(profile.name) is some(person) and person.profile == profile
   })
     and (if event is :absence(absence) {
       @vacancies.get(absence.job.id) is some(vacancy) and vacancy.absence == absence
+    })
+    and (if event is :cancel(id) {
+      @vacancies.get(id) is some(vacancy) and vacancy.state is :canceled
     })
     and (every name, was in before.roster {
       (event is :substitute(profile) and profile.name == name)
