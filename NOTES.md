@@ -10,7 +10,7 @@
 3. Nobody is offered an absence, or confirmed for it, unless they are qualified and free at that moment.
 4. A repeated reply changes nothing.
 5. A confirmed substitute is never displaced. They lose the absence only if they back out or the office cancels it.
-6. Every reply gets one clear answer, however late it is.
+6. Every reply gets one clear answer, however late it is. No message is untrue, and nobody gains or loses an offer or an absence without being told.
 7. No absence is forgotten: it goes out in ever wider waves until it's covered, or the office is told that it's unfilled.
 
 ## Other rules
@@ -25,6 +25,7 @@
 - Someone who becomes qualified and free during a search waits for its next wave. After the last wave they're asked at once.
 - Declining is final for that absence. A late `decline` of an offer that was already withdrawn changes nothing, so that person may be asked again.
 - A holder's `decline` doesn't give up the absence, and only `back_out` does. `back_out` on an open offer counts as `decline`.
+- A holder who sends `decline` and `back_out` at the same instant is told both times that they've backed out.
 - Once an absence has ended, nobody can back out of it or cancel it.
 - A reply to an offer that hasn't been made is answered and forgotten. If that offer is made later, the same reply then counts as a new one.
 - Ties are settled one absence at a time, with no search for the pairing that would cover the most. Absences with the same deadline go in order of id.

@@ -53,15 +53,29 @@ A desk reads no clock and saves nothing. The same events always give the same de
 
 These are proved of the library, for any sequence of events:
 
-- An absence never has more than one holder, and whoever is sent a confirmation is that holder.
-- Nobody holds two absences that overlap.
-- An offer goes only to someone who has every qualification, is available throughout, and holds nothing that overlaps. Someone becomes a holder only by accepting before the deadline, while all that is still so.
+- An absence never has more than one holder, and nobody holds two absences that overlap.
+- An offer goes only to someone who has every qualification, is available throughout, and holds nothing that overlaps. It's open only while that's still so. Someone becomes a holder only by accepting before the deadline, on the same terms.
 - A holder loses an absence only if they back out or it's canceled.
-- Once a reply to an offer has been handled, handling it again changes nothing, however much later. That the rest of the same call does only what a tick would is only tested.
-- Every reply gets exactly one confirmation or answer. One that arrives alone and in time, and accepts an open offer while qualified and free, gets the absence.
+- A reply to an offer that has been made changes nothing when it's repeated, however much later. Its call answers it, and changes only the searches whose waves have run out. That it moves those on exactly as a tick would is only tested.
+- Every reply gets exactly one confirmation or answer. An acceptance of an open offer, in time and while qualified and free, is confirmed unless its sender refuses at the same instant or it loses a tie. It can lose only to an acceptance that's confirmed: of an earlier offer for that absence, or of the same person's offer for an overlapping one whose deadline is no later.
+- Only the holder is told that an absence is theirs, and nobody who still holds one is told that it's withdrawn. A withdrawal's reason is true. An answer agrees with the desk's record of that offer, and any reason in it is either true now or the one that the offer was withdrawn for.
+- Nobody gains or loses an offer or an absence without a message that says so, and the office is told of each back-out.
+- After every call, each search has a wave out that still has time. A wave gets no more than the policy's time, except the last. A tick replaces one that has run out with a later one, and leaves the others alone. From the last wave on, everyone who is qualified and free has an open offer or has said no.
+- `next_wake` is the earliest time at which a search's wave ends, or none if there's no search. It's after the last event, and never after a search's deadline.
 - The first event that's applied at or after a search's deadline ends it, and unless that event cancels the absence, the office is told that it's unfilled.
-- All this is judged by the absences and the latest profiles that the caller gave. An event that's refused changes nothing.
+- All this is judged by the absences and the latest profiles that the caller gave. An event is refused only for one of the mistakes in NOTES.md, and then changes nothing.
+- Every call to `apply` ends, and no lookup in the library can fail. The one check that's left to run time is that an absence has fewer than 2^56 offers, which is the guard that `stet add` reports.
 
-These are only tested, by examples and by random days that are checked from the messages alone: that waves go out on time and reach everyone, the ranking, who wins a tie, the withdrawals, which answer a reply gets, that the deadline defaults to the start and a span leaves out its end, and all of the command. Lookups by a stored name or id are checked at run time.
+The proofs stop at the messages that `apply` returns. Sending them, and ticking when `next_wake` says, are up to the caller.
+
+These are only tested, by examples and by random days that are checked from the messages alone, under random policies and with late ticks:
+
+- who is in each wave before the last, in what order, and that a wave gets its full time
+- that the desk's order of offers is the order they were sent in, and which of two absences with the same deadline goes first
+- that an offer is recorded as declined only when its person said no, and which reason is given when several are true
+- that the office hears of every holder in doubt, and of nothing twice
+- that the deadline defaults to the start, and a span leaves out its end
+
+All of the command is only tested, by examples and by a district's absences.
 
 A call's time grows with the number of open searches, and a wave's with the number of substitutes. A school year of 38,000 absences and 1,000 substitutes replays in about 2 seconds, and one of 190,000 and 5,000 in about 75.
