@@ -150,6 +150,15 @@ test "a holder who stops being suitable keeps the booking, and the office is tol
   expect desk.apply(at(12), unqualified) == []
 }
 
+test "the office hears of a holder's lost qualification, even after a doubt about their time" {
+  var desk = desk_with_7b()
+  _ = desk.hear(accept("7b", "ann"))
+  busy = Substitute { ..substitute("ann"), available: [] }
+  expect desk.apply(at(7), :substitute(busy)) == [:holder_in_doubt("7b", "ann", :not_available)]
+  expect desk.apply(at(8), :substitute(Substitute { ..busy, qualifications: [] }))
+    == [:holder_in_doubt("7b", "ann", :not_qualified)]
+}
+
 test "people who are freed at the same instant are asked in order of name" {
   var desk = desk_with_7b()
   _ = desk.apply(at(6), :absence(Absence { job: maths("8a") }))
