@@ -4,7 +4,7 @@
 part terms/desk, proofs/desk
 
 import ./messages { Choice, Message, OfferId, Reason, Reply, responses }
-import ./roster { Person, Roster, Substitute, is_keyed_by_name }
+import ./roster { Obstacle, Person, Roster, Substitute, is_keyed_by_name }
 import ./vacancies { Absence, State, Status, Vacancy, tells }
 import ./waves { Policy }
 
@@ -138,6 +138,11 @@ pub fn Desk.apply(edit self, now: Moment, event: Event) -> List<Message> fails P
 
   claim @new_holders_accepted(old self, event, now)
   claim @displaces_nobody(old self, event)
+
+  // No holder stops being qualified, or stops being available, without the office being told.
+  claim if succeeds and event is :substitute(profile) {
+    (old self).warns_of_losses(profile, result, now)
+  }
 
   claim if succeeds { @reports_unfilled(old self, result, now) }
 

@@ -40,25 +40,33 @@ data Day {
   open: List<OfferId> = [],
   ended: Map<OfferId, Answer> = Map(),  // How each offer that's neither open nor held came to end.
   heard: List<Reply> = [],
-  doubts: List<Text> = [],  // The lessons whose holder the office is yet to be warned about.
+  doubts: List<(Text, Obstacle)> = [],  // What the office is yet to be warned of, by lesson.
   unanswered: List<Reply> = [],
 }
 
 fn Lesson.needs_cover(self) -> Bool { @holder is none and not @is_closed }
 
-// What stands in the way, bookings apart.
-fn Day.unsuited(self, name: Text, id: Text) -> Obstacle? {
+// All that stands in the way, bookings apart.
+fn Day.shortfalls(self, name: Text, id: Text) -> List<Obstacle> {
   lesson = @lessons[id]
-  if not @teachers[name].subjects.has(lesson.subject) { return :not_qualified }
+  var found = List<Obstacle>()
+  if not @teachers[name].subjects.has(lesson.subject) { found.push(:not_qualified) }
   for hour in lesson.start..lesson.end {
-    if not @teachers[name].free_hours.has(hour) { return :not_available }
+    if not @teachers[name].free_hours.has(hour) { found.push_unique(:not_available) }
   }
 
-  none
+  found
+}
+
+// Each shortfall of this person's in a lesson that they hold, and that isn't over.
+fn Day.doubts_about(self, name: Text) -> List<(Text, Obstacle)> {
+  @lessons.keys()
+    .filter(id => @lessons[id].holder == name and @now < at(@lessons[id].end))
+    .flat_map(id => @shortfalls(name, id).map(obstacle => (id, obstacle)))
 }
 
 fn Day.obstacle(self, name: Text, id: Text) -> Obstacle? {
-  if @unsuited(name, id) is some(obstacle) { return obstacle }
+  if @shortfalls(name, id).first() is some(obstacle) { return obstacle }
 
   lesson = @lessons[id]
   for hour in lesson.start..lesson.end {
@@ -212,8 +220,8 @@ fn Day.observe(edit self, message: Message, event: Event, replies: [Reply]) {
       @lessons[id].is_closed = true
     }
     :holder_in_doubt(id, name, obstacle) => {
-      expect @lessons[id].holder == name and @doubts.has(id) and @unsuited(name, id) == obstacle
-      @doubts.retain(other => other != id)
+      expect @lessons[id].holder == name and @doubts.has((id, obstacle))
+      @doubts.retain(other => other != (id, obstacle))
     }
   }
 }
@@ -305,12 +313,9 @@ fn Day.approach_wake(edit self, edit rng: random.Rng) {
 fn Day.update_teacher(edit self, name: Text, edit rng: random.Rng) {
   teaches = subjects.filter(_ => rng.below(5) > 0)
   free_hours = List.filled_by(8, i => 8 + i).filter(_ => rng.below(8) > 0)
-  sound = @lessons.keys().filter(id => {
-    @lessons[id].holder == name and @now < at(@lessons[id].end) and @unsuited(name, id) is none
-  })
-
+  known = @doubts_about(name)
   @teachers[name] = Teacher { subjects: teaches, free_hours }
-  @doubts = sound.filter(id => @unsuited(name, id) is not none)
+  @doubts = @doubts_about(name).filter(doubt => not known.has(doubt))
   available = free_hours.map(hour => hours(hour, hour + 1))
   @apply(:substitute(Substitute { name, qualifications: teaches, available }))
   expect @doubts.is_empty()
