@@ -26,6 +26,7 @@
 - Declining is final for that absence. A late `decline` of an offer that was already withdrawn changes nothing, so that person may be asked again.
 - A holder's `decline` doesn't give up the absence, and only `back_out` does. `back_out` on an open offer counts as `decline`.
 - A holder who sends `decline` and `back_out` at the same instant is told both times that they've backed out.
+- The office is warned once when a holder stops being qualified, and once when they stop being available, even if both happen together. It isn't told when either is put right.
 - Once an absence has ended, nobody can back out of it or cancel it.
 - A reply to an offer that hasn't been made is answered and forgotten. If that offer is made later, the same reply then counts as a new one.
 - Ties are settled one absence at a time, with no search for the pairing that would cover the most. Absences with the same deadline go in order of id.

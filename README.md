@@ -60,6 +60,7 @@ These are proved of the library, for any sequence of events:
 - Every reply gets exactly one confirmation or answer. An acceptance of an open offer, in time and while qualified and free, is confirmed unless its sender refuses at the same instant or it loses a tie. It can lose only to an acceptance that's confirmed: of an earlier offer for that absence, or of the same person's offer for an overlapping one whose deadline is no later.
 - Only the holder is told that an absence is theirs, and nobody who still holds one is told that it's withdrawn. A withdrawal's reason is true. An answer agrees with the desk's record of that offer, and any reason in it is either true now or the one that the offer was withdrawn for.
 - Nobody gains or loses an offer or an absence without a message that says so, and the office is told of each back-out.
+- The office is warned whenever a holder stops being qualified, or stops being available, before the absence is over.
 - After every call, each search has a wave out that still has time. A wave gets no more than the policy's time, except the last. A tick replaces one that has run out with a later one, and leaves the others alone. From the last wave on, everyone who is qualified and free has an open offer or has said no.
 - `next_wake` is the earliest time at which a search's wave ends, or none if there's no search. It's after the last event, and never after a search's deadline.
 - The first event that's applied at or after a search's deadline ends it, and unless that event cancels the absence, the office is told that it's unfilled.
@@ -73,7 +74,7 @@ These are only tested, by examples and by random days that are checked from the 
 - who is in each wave before the last, in what order, and that a wave gets its full time
 - that the desk's order of offers is the order they were sent in, and which of two absences with the same deadline goes first
 - that an offer is recorded as declined only when its person said no, and which reason is given when several are true
-- that the office hears of every holder in doubt, and of nothing twice
+- that the office hears of nothing twice
 - that the deadline defaults to the start, and a span leaves out its end
 
 All of the command is only tested, by examples and by a district's absences.

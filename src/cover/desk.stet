@@ -4,7 +4,7 @@
 part terms/desk, proofs/desk
 
 import ./messages { Choice, Message, OfferId, Reason, Reply, responses }
-import ./roster { Obstacle, Person, Roster, Substitute, is_keyed_by_name }
+import ./roster { Person, Roster, Substitute, is_keyed_by_name }
 import ./vacancies { Absence, State, Status, Vacancy, tells }
 import ./waves { Policy }
 
@@ -245,6 +245,7 @@ fn Desk.record(edit self, event: Event, now: Moment) -> List<Message> {
   }
 
   claim @has_recorded(old self, event)
+  claim if event is :substitute(profile) { (old self).warns_of_losses(profile, result, now) }
   claim @confirms_truly(result)
   claim every message in result { @is_true(message, old self, now) }
   claim @tells_changes(old self, result)
@@ -277,8 +278,9 @@ fn Desk.record(edit self, event: Event, now: Moment) -> List<Message> {
   sent
 }
 
-// Warns the office of each booking, still to be worked, that this new profile stops suiting.
+// Warns the office of each obstacle that this new profile brings to a booking that isn't over.
 fn Desk.new_doubts(self, profile: Substitute, now: Moment) -> List<Message> {
+  claim @warns_of_losses(profile, result, now)
   claim every message in result {
     message is :holder_in_doubt(id, name, obstacle)
       and name == profile.name
@@ -288,11 +290,18 @@ fn Desk.new_doubts(self, profile: Substitute, now: Moment) -> List<Message> {
   }
 
   person = @roster.get(profile.name) else return []
-  person.bookings.filter_map((id, span) => {
-    job = @vacancies[id].absence.job
-    if now >= span.end or person.profile.obstacle(job) is not none { return none }
-    Message.holder_in_doubt(id, profile.name, try profile.obstacle(job))
-  })
+  var sent = List<Message>()
+  for id, span in person.bookings {
+    invariant every done, _ in person.bookings {
+      _rest.has(done) or @vacancies[done].warns_of_losses(person.profile, profile, sent, now)
+    }
+
+    if now >= span.end { continue }
+    obstacles = profile.new_obstacles(person.profile, @vacancies[id].absence.job)
+    sent.append(obstacles.map(obstacle => Message.holder_in_doubt(id, profile.name, obstacle)))
+  }
+
+  sent
 }
 
 fn Desk.set_substitute(edit self, profile: Substitute) {

@@ -19,10 +19,29 @@ pub fn Substitute.obstacle(self, job: Job) -> Obstacle? {
   claim (result is none) == @suits(job)
   claim if result is some(obstacle) { @is_stopped_by(obstacle, job) }
 
-  if not job.needs.all(need => @qualifications.has(need)) { return :not_qualified }
-  if not job.span.is_within(@available) { return :not_available }
+  if not @is_qualified_for(job) { return :not_qualified }
+  if not @is_available_for(job) { return :not_available }
   none
 }
+
+// Each obstacle to this job that this profile has, and the earlier one didn't.
+pub fn Substitute.new_obstacles(self, earlier: Substitute, job: Job) -> List<Obstacle> {
+  claim every obstacle: Obstacle {
+    result.has(obstacle)
+      == (@is_stopped_by(obstacle, job) and not earlier.is_stopped_by(obstacle, job))
+  }
+
+  var found = List<Obstacle>()
+  if earlier.is_qualified_for(job) and not @is_qualified_for(job) { found.push(:not_qualified) }
+  if earlier.is_available_for(job) and not @is_available_for(job) { found.push(:not_available) }
+  found
+}
+
+fn Substitute.is_qualified_for(self, job: Job) -> Bool {
+  job.needs.all(need => @qualifications.has(need))
+}
+
+fn Substitute.is_available_for(self, job: Job) -> Bool { job.span.is_within(@available) }
 
 pub spec fn Substitute.suits(self, job: Job) -> Bool {
   (every need in job.needs { @qualifications.has(need) }) and job.span.is_within(@available)

@@ -3,7 +3,7 @@
 part terms/vacancies
 
 import ./messages { Answer, Message, OfferId, Reason, Reply, responses }
-import ./roster { Job, Person, Roster, is_keyed_by_name }
+import ./roster { Job, Obstacle, Person, Roster, Substitute, is_keyed_by_name }
 import ./waves { Policy }
 
 pub data Absence {

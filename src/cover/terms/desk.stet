@@ -33,19 +33,13 @@ pub spec fn Desk.displaces_nobody(self, before: Desk, event: Event) -> Bool {
   }
 }
 
-// Whether these messages warn the office of each obstacle that this new profile puts between its
-// person and an absence that they hold, unless that's over.
+// Whether these messages warn the office of all that this new profile does to its person's
+// bookings.
 pub spec fn Desk.warns_of_losses(self, profile: Substitute, sent: [Message], now: Moment) -> Bool {
   person = @roster.get(profile.name) else return true
-  every id, vacancy in @vacancies {
-    every obstacle: Obstacle {
-      job = vacancy.absence.job
-      if vacancy.is_held_by(profile.name)
-          and now < job.span.end
-          and profile.is_stopped_by(obstacle, job)
-          and not person.profile.is_stopped_by(obstacle, job) {
-        sent.has(:holder_in_doubt(id, profile.name, obstacle))
-      }
+  every _, vacancy in @vacancies {
+    if vacancy.is_held_by(profile.name) {
+      vacancy.warns_of_losses(person.profile, profile, sent, now)
     }
   }
 }

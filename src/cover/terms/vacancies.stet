@@ -131,6 +131,23 @@ pub spec fn Vacancy.tells_changes(self, before: Vacancy, sent: [Message]) -> Boo
   }
 }
 
+// Whether these messages warn the office of each obstacle that the holder's new profile has and
+// their earlier one didn't, unless the absence is over.
+pub spec fn Vacancy.warns_of_losses(
+  self,
+  earlier: Substitute,
+  profile: Substitute,
+  sent: [Message],
+  now: Moment,
+) -> Bool {
+  job = @absence.job
+  now >= job.span.end or every obstacle: Obstacle {
+    if profile.is_stopped_by(obstacle, job) and not earlier.is_stopped_by(obstacle, job) {
+      sent.has(:holder_in_doubt(job.id, profile.name, obstacle))
+    }
+  }
+}
+
 // Whether this person has an open offer only if they can take it, and has been asked if they can
 // take it and the last wave has gone out.
 pub spec fn Vacancy.is_right_for(self, person: Person, policy: Policy) -> Bool {
