@@ -169,3 +169,14 @@ test "people who are freed at the same instant are asked in order of name" {
   expect asked(sent.filter(message => message is :offer(id, _) and id.absence == "9c"))
     == ["ann", "bob"]
 }
+
+test "of two people who are freed at the same instant, the preferred one wins a tie" {
+  var desk = desk_with_7b()
+  _ = desk.apply(at(6), :absence(Absence { job: maths("8a") }))
+  _ = desk.apply(at(6), :replies([accept("7b", "ann"), accept("8a", "bob")]))
+  expect desk.apply(at(6), :absence(Absence { job: maths("9c"), preferred: ["bob"] })) == []
+
+  _ = desk.apply(at(7), :replies([back_out("7b", "ann"), back_out("8a", "bob")]))
+  _ = desk.apply(at(8), :replies([accept("9c", "ann"), accept("9c", "bob")]))
+  expect desk.state("9c") == :covered("bob")
+}
