@@ -257,11 +257,12 @@ fn Day.due_offers(edit self, id: Text, just_asked: [Text]) -> List<Text> {
     @is_fit(name, id) and not waiting.has(name) and not @lessons[id].said_no.has(name)
   })
 
-  // After the last wave, anyone who has become free is asked at once, in order of name.
+  left.sort_by(name => (@lessons[id].preferred.find(name) else names.size, @workload(name)))
+
+  // After the last wave, anyone who has become free is asked at once.
   last = @policy.groups.size + 1
   if @lessons[id].wave?.number == last { return left }
 
-  left.sort_by(name => (@lessons[id].preferred.find(name) else names.size, @workload(name)))
   edit lesson = @lessons[id]
   var due = List<Text>()
   loop {
@@ -375,6 +376,14 @@ fn Day.reply(edit self, edit rng: random.Rng) {
   @apply(:replies(replies))
 }
 
+// Most of the holders back out at once, which frees several people for the same lessons.
+fn Day.walk_out(edit self, edit rng: random.Rng) {
+  held = @offered.filter(offer => not @open.has(offer) and not @ended.has(offer))
+  @apply(:replies(held
+    .filter(_ => rng.below(4) > 0)
+    .map(offer => Reply { offer, choice: :back_out })))
+}
+
 // Apart from getting its answer, a repeated reply does just what a tick would.
 fn Day.repeat_reply(edit self, edit rng: random.Rng) {
   reply = copy (rng.choice(@heard) else return)
@@ -394,13 +403,14 @@ fn play_day(policy: Policy, is_punctual: Bool, edit rng: random.Rng) {
   var day = Day { policy, is_punctual, desk: Desk(policy) }
   for name in names { day.update_teacher(name, edit rng) }
   for _ in 0..80 {
-    match rng.below(22) {
+    match rng.below(23) {
       0..=2 => day.report_lesson(edit rng)
       3..=4 => day.update_teacher(names[rng.below(names.size)], edit rng)
       5 => day.cancel_lesson(edit rng)
       6..=11 => day.reply(edit rng)
       12..=14 => day.repeat_reply(edit rng)
       15..=16 => day.approach_wake(edit rng)
+      17 => day.walk_out(edit rng)
       else => day.wait(5m * rng.below(10))
     }
   }
