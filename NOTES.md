@@ -22,7 +22,7 @@
 - The first wave has all the preferred people who are qualified and free, however many they are.
 - "Fewest bookings" counts every absence that someone holds on this desk, past or future.
 - A wave's time starts when it's sent, so a late tick doesn't skip a wave.
-- Someone who becomes qualified and free during a search waits for its next wave. After the last wave they're asked at once.
+- Someone who becomes qualified and free during a search waits for its next wave. After the last wave they're asked at once, in the usual ranking if one event frees several.
 - Declining is final for that absence. A late `decline` of an offer that was already withdrawn changes nothing, so that person may be asked again.
 - A holder's `decline` doesn't give up the absence, and only `back_out` does. `back_out` on an open offer counts as `decline`.
 - A holder who sends `decline` and `back_out` at the same instant is told both times that they've backed out.

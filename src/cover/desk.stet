@@ -218,8 +218,8 @@ fn Desk.problem(self, now: Moment, event: Event) -> Problem? {
   }
 }
 
-// The people whose profiles or bookings this event may change. They're in order of name, since
-// the order in which they're asked decides later ties.
+// The people whose profiles or bookings this event may change. They're sorted, so that the
+// messages don't depend on how the replies were listed.
 fn Desk.people_affected(self, event: Event) -> List<Text> {
   claim every name: Text { result.has(name) == @affects(event, name) }
 

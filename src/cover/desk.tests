@@ -159,7 +159,7 @@ test "the office hears of a holder's lost qualification, even after a doubt abou
     == [:holder_in_doubt("7b", "ann", :not_qualified)]
 }
 
-test "people who are freed at the same instant are asked in order of name" {
+test "people who are freed at the same instant, and rank alike, are asked in order of name" {
   var desk = desk_with_7b()
   _ = desk.apply(at(6), :absence(Absence { job: maths("8a") }))
   _ = desk.apply(at(6), :replies([accept("7b", "ann"), accept("8a", "bob")]))

@@ -283,9 +283,10 @@ pub fn Vacancy.advance(
   for at, name in changed {
     invariant if is_idle { identical(self, old self) and sent.is_empty() }
     invariant if (old self).is_right_for_all(roster, changed, policy) {
-      @is_right_for_all(roster, changed[at..], policy)
+      @is_right_for_all(roster, changed, policy)
     }
 
+    invariant every done in changed[..at] { not @has_stale_offer(roster[done]) }
     invariant @asks_only(roster)
     invariant @follows(old self)
     invariant every message in sent { is_fair_prompt(message, @absence, roster, now) }
@@ -293,8 +294,10 @@ pub fn Vacancy.advance(
     invariant @tells_changes(old self, sent)
     invariant @keeps_ended(old self, roster)
 
-    if @review(roster[name], policy) is some(message) { sent.push(message) }
+    if @review(roster[name]) is some(message) { sent.push(message) }
   }
+
+  sent.append(@ask_newcomers(changed, now, roster, policy))
 
   while @due_wave(now, policy) is some(number) {
     invariant if is_idle { identical(self, old self) and sent.is_empty() }
@@ -322,22 +325,54 @@ pub fn Vacancy.advance(
   sent
 }
 
-// Withdraws an offer that this person can't take any more. After the last wave there's none to wait
-// for, so someone who has become free is asked at once.
-fn Vacancy.review(edit self, person: Person, policy: Policy) -> Message? {
+// Withdraws an offer that this person can't take any more.
+fn Vacancy.review(edit self, person: Person) -> Message? {
   name = person.profile.name
-  if @offers.get(name) is some(offer) and offer.status is :open {
-    reason = Reason.ineligible(try person.obstacle(@absence.job))
-    id = OfferId { absence: @absence.job.id, person: name, number: offer.number }
-    @offers[name].status = :withdrawn(reason)
-    return :withdrawal(id, reason)
+  offer = try @offers.get(name)
+  if offer.status is not :open { return none }
+
+  reason = Reason.ineligible(try person.obstacle(@absence.job))
+  id = OfferId { absence: @absence.job.id, person: name, number: offer.number }
+  @offers[name].status = :withdrawn(reason)
+  :withdrawal(id, reason)
+}
+
+// After the last wave there's none to wait for, so those who have become free are asked at once.
+fn Vacancy.ask_newcomers(
+  edit self,
+  changed: [Text],
+  now: Moment,
+  roster: Roster,
+  policy: Policy,
+) -> List<Message> {
+  proved require is_keyed_by_name(roster) and @asks_only(roster)
+  proved require every name in changed { roster.has(name) }
+  proved require if @state is :searching { now < @absence.closes() }
+  claim @wave == old @wave and @state == old @state
+  claim @only_asks(old self, result, roster, now) and @tells_changes(old self, result)
+  claim if (old self).is_right_for_all(roster, [], policy) {
+    identical(self, old self) and result.is_empty()
   }
 
-  if @wave is some(wave) and policy.is_last(wave.number) and @may_ask(person) {
-    return @ask(person)
+  claim if @has_asked_all(policy) {
+    every name in changed { not @may_ask(roster[name]) }
   }
 
-  none
+  if not policy.is_last(@wave?.number else 0) { return [] }
+
+  free = changed.filter(name => @may_ask(roster[name]))
+  newcomers = waves.best_first(free, @absence.preferred, roster)
+  var sent = List<Message>()
+  for at, name in newcomers {
+    invariant @follows(old self)
+    invariant @only_asks(old self, sent, roster, now) and @tells_changes(old self, sent)
+    invariant every each in changed { newcomers[at..].has(each) or not @may_ask(roster[each]) }
+
+    // Someone who sent several replies is listed several times.
+    if @may_ask(roster[name]) { sent.push(@ask(roster[name])) }
+  }
+
+  sent
 }
 
 // The wave to send now, if any. A wave ends early when nobody in it is left to reply.

@@ -3,7 +3,7 @@
 // Wave 0 goes to an absence's preferred substitutes. Then there's a wave for each of the policy's
 // groups, and a last one to everybody else.
 
-import ./roster { Roster }
+import ./roster { Person, Roster, is_keyed_by_name }
 
 pub type WaveTime = Duration where it > 0s, "must be longer than 0s"
 pub type GroupSize = Int where it >= 1
@@ -28,9 +28,26 @@ pub fn Policy.wave_end(self, wave: Size, now: Moment, deadline: Moment) -> Momen
   now + min(@wave_time, (deadline - now) / waves_left)
 }
 
-// The people to try for a wave, best first: the preferred ones, and then whoever has the fewest
-// bookings, which spreads the work. Names break ties. The caller skips those whom it can't ask.
+// People are asked in order of this: the preferred ones, and then whoever has the fewest bookings,
+// which spreads the work. Names break ties.
+fn rank(person: Person, preferred: [Text]) -> (Int, Int, Str) {
+  name = person.profile.name[..]
+  (preferred.find_where(each => each == name) else preferred.size, person.bookings.size, name)
+}
+
+// Puts a few people in that order, without ranking the whole roster.
+pub fn best_first(names: [Text], preferred: [Text], roster: Roster) -> List<Text> {
+  proved require is_keyed_by_name(roster) and every name in names { roster.has(name) }
+  claim every name: Text { result.has(name) == names.has(name) }
+
+  var ranks = names.map(name => rank(roster[name], preferred))
+  ranks.sort()
+  ranks.map(((_, _, name)) => copy name)
+}
+
+// The people to try for a wave, best first. The caller skips those whom it can't ask.
 pub fn ranking(wave: Int, preferred: [Text], roster: Roster) -> List<Str> {
+  proved require is_keyed_by_name(roster)
   claim every name in result { preferred.has(name) or roster.has(name) }
 
   // After wave 0, nobody is left out.
@@ -38,12 +55,9 @@ pub fn ranking(wave: Int, preferred: [Text], roster: Roster) -> List<Str> {
     every name, _ in roster { result.has(name) }
   }
 
-  var names = preferred.map(name => name[..])
-  if wave == 0 { return names }
+  if wave == 0 { return preferred.map(name => name[..]) }
 
-  var others = List<(Int, Str)>()
-  for name, person in roster { others.push((person.bookings.size, name[..])) }
-  others.sort()
-  for (_, name) in others { names.push(name) }
-  names
+  var ranks = roster.map((_, person) => rank(person, preferred))
+  ranks.sort()
+  ranks.map(((_, _, name)) => name)
 }

@@ -15,5 +15,5 @@ test "the ranking is by preference, then fewest bookings, then name" {
   roster["ann"].book(maths("7b"))
   preferred: List<Text> = ["dan"]
   expect ranking(0, preferred, roster) == ["dan"]
-  expect ranking(1, preferred, roster) == ["dan", "bob", "cat", "dan", "ann"]
+  expect ranking(1, preferred, roster) == ["dan", "bob", "cat", "ann"]
 }

@@ -158,6 +158,13 @@ pub spec fn Vacancy.is_right_for(self, person: Person, policy: Policy) -> Bool {
   }
 }
 
+// Whether this person has an open offer that they can't take.
+spec fn Vacancy.has_stale_offer(self, person: Person) -> Bool {
+  @offers.get(person.profile.name) is some(offer)
+    and offer.status is :open
+    and not person.can_take(@absence.job)
+}
+
 // Whether the search is on, and its last wave has gone out.
 pub spec fn Vacancy.has_asked_all(self, policy: Policy) -> Bool {
   @state is :searching and @wave is some(wave) and wave.number > policy.groups.size
