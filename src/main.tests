@@ -133,6 +133,13 @@ test "a bad line is reported with its number" with scenarios {
   })
 }
 
+test "a misspelled field in a window of availability isn't blamed on line 1" with scenarios {
+  with_tool(() => {
+    expect refusal(substitute("ann") + substitute("bob").replace(`"end"`, `"ends"`))
+      == `cover: line 2: "available[0]": ends isn't allowed here. Did you mean end?`
+  })
+}
+
 test "a file that can't be read ends the command with 2" with scenarios {
   with_tool(() => {
     expect run_command("x")
