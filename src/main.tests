@@ -140,6 +140,20 @@ test "a misspelled field in a window of availability isn't blamed on line 1" wit
   })
 }
 
+test "whichever field of the example is misspelled, the error names that line and no other"
+    with scenarios {
+  lines = monday.utf8_lossy().lines()
+  with_tool(() => {
+    for index, text in lines {
+      for at in 0..text.size {
+        if not text.bytes[at..].starts_with(`":`) { continue }
+        error = refusal("\n".repeat(index) + text[..at] + "x" + text[at..])
+        expect error.starts_with("cover: line {index + 1}: ") and error.count("line ") == 1
+      }
+    }
+  })
+}
+
 test "a file that can't be read ends the command with 2" with scenarios {
   with_tool(() => {
     expect run_command("x")
