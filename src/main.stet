@@ -34,7 +34,7 @@ fn replay_file(options: Options, send: fn(Moment, Message)) -> Desk {
     if line.trim().is_empty() { return }
     (at, event) = event_file.parse(line) catch e {
       // The JSON reader sees one line at a time, so its own line number would mislead.
-      fail BadLine { number, why: "{e}".trim_prefix("line 1: ") }
+      fail BadLine { number, why: "{e}".replace("line 1: ", "") }
     }
 
     run.feed(at, event, send) catch e { fail BadLine { number, why: "{e}" } }
