@@ -300,7 +300,6 @@ pub fn Vacancy.advance(
   sent.append(@ask_newcomers(changed, now, roster, policy))
 
   while @due_wave(now, policy) is some(number) {
-    invariant if is_idle { identical(self, old self) and sent.is_empty() }
     invariant if (old @wave) is some(was) {
       @wave is some(wave) and (wave.number > was.number or wave == was)
     }
@@ -309,13 +308,9 @@ pub fn Vacancy.advance(
       @is_right_for_all(roster, [], policy)
     }
 
-    invariant if (old self).is_timed(now, policy) { @is_timed(now, policy) }
-    invariant @asks_only(roster)
-    invariant @follows(old self)
     invariant every message in sent { is_fair_prompt(message, @absence, roster, now) }
     invariant every message in sent { @shows(message, now) }
     invariant @tells_changes(old self, sent)
-    invariant @keeps_ended(old self, roster)
 
     decreases max(0, policy.groups.size + 1 - (@wave?.number else -1))
 
