@@ -63,7 +63,7 @@ These are proved of the library, for any sequence of events:
 - The office is warned whenever a holder stops being qualified, or stops being available, before the absence is over.
 - After every call, each search has a wave out that still has time. A wave gets no more than the policy's time, except the last. A tick replaces one that has run out with a later one, and leaves the others alone. From the last wave on, everyone who is qualified and free has an open offer or has said no.
 - `next_wake` is the earliest time at which a search's wave ends, or none if there's no search. It's after the last event, and never after a search's deadline.
-- The first event that's applied at or after a search's deadline ends it, and unless that event cancels the absence, the office is told that it's unfilled.
+- The first event that's applied at or after a search's deadline ends it, and unless that event cancels the absence, the office is told that it's unfilled. It's never told so sooner.
 - All this is judged by the absences and the latest profiles that the caller gave. An event is refused only for one of the mistakes in NOTES.md, and then changes nothing.
 - Every call to `apply` ends, and no lookup in the library can fail. The one check that's left to run time is that an absence has fewer than 2^56 offers, which is the guard that `stet add` reports.
 

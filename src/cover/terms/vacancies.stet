@@ -96,7 +96,7 @@ pub spec fn Vacancy.shows(self, message: Message, now: Moment) -> Bool {
     :withdrawal(id, reason) => {
       @has_offer(id, :withdrawn(reason)) and not @is_held_by(id.person) and @is_reason(reason, now)
     }
-    :unfilled(_) => @state is :unfilled
+    :unfilled(_) => @state is :unfilled and now >= @absence.closes()
     :holder_in_doubt(_, name, _) => @is_held_by(name)
   }
 }
