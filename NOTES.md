@@ -1,20 +1,25 @@
 # Notes
 
 ## Open questions about the spec
-- **Can an absence still be filled once it has begun?** The spec doesn't say when one counts as unfilled. Here the search ends when the absence starts, unless the caller gives it a later deadline.
+- **Can an absence still be filled once it has begun?** The spec doesn't say when one counts as unfilled. Here the search ends when the absence starts, unless the caller gives it a later deadline. So if the holder of a 9:00 to 15:00 absence backs out at 9:01, nobody is asked, and someone who then accepts their old offer hears that someone else took it. The alternative is to search until the absence ends.
 - **What if a holder loses a qualification, or their free time, after being confirmed?** The spec checks only on offer and on acceptance. Here the booking stands and the office is told, since a calendar may well show someone as busy just because of this booking.
+- **Should an absence of several days be one absence?** Here it's one unbroken span, so nobody who works only school hours is free for it, and it goes unfilled with no offers. Report each day under its own id. The alternative is an absence with several spans and one holder.
+- **Does the same report, sent again after a cancellation, mean that the teacher is out after all?** Here it's taken for a duplicate, so the absence stays canceled and no message says so. It needs a new id. The alternatives are to refuse the report or to reopen the search, and a delayed duplicate would set off either.
+- **Should a holder's `back_out` count if it names an older offer?** Here it doesn't: they hear that a newer offer has replaced that one, they stay booked, and the office isn't told. A file that leaves out `offer` does this to anyone who holds by a second offer. The alternative lets a delayed `back_out` undo a newer booking.
+- **Is a reply a repeat if it first came before its offer did?** Here the first is answered and forgotten, so the second can win the absence. The alternative is to remember it, and then that person couldn't accept the offer when it came.
 
 ## Rules that must always hold
 1. An absence never has more than one holder.
 2. Nobody holds two absences that overlap, even when acceptances arrive at the same instant.
 3. Nobody is offered an absence, or confirmed for it, unless they are qualified and free at that moment.
-4. A repeated reply changes nothing.
+4. A repeated reply to an offer that had been made changes nothing.
 5. A confirmed substitute is never displaced. They lose the absence only if they back out or the office cancels it.
 6. Every reply gets one clear answer, however late it is. No message is untrue, and nobody gains or loses an offer or an absence without being told.
 7. No absence is forgotten: it goes out in ever wider waves until it's covered, or the office is told that it's unfilled.
 
 ## Other rules
 - Names, ids and qualifications are compared exactly, including their case.
+- Times are kept to the microsecond.
 - A span doesn't include its end, so back-to-back absences don't overlap. There's no allowance for travel. Windows of availability that touch count as one.
 - An absence is covered whole or not at all.
 - An acceptance at the very instant of the deadline is too late. A deadline can't be after the absence's end.
@@ -28,7 +33,6 @@
 - A holder who sends `decline` and `back_out` at the same instant is told both times that they've backed out.
 - The office is warned once when a holder stops being qualified, and once when they stop being available, even if both happen together. It isn't told when either is put right.
 - Once an absence has ended, nobody can back out of it or cancel it.
-- A reply to an offer that hasn't been made is answered and forgotten. If that offer is made later, the same reply then counts as a new one.
 - Ties are settled one absence at a time, with no search for the pairing that would cover the most. Absences with the same deadline go in order of id.
 - Replies in separate calls are taken in the order of the calls, even if they give the same time.
 - The same report or cancellation may come twice. These are refused: a different absence with the same id, a preferred name that isn't known, canceling an unknown absence, and a time before the last event's.

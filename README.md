@@ -71,12 +71,12 @@ The proofs stop at the messages that `apply` returns. Sending them, and ticking 
 
 These are only tested, by examples and by random days that are checked from the messages alone, under random policies and with late ticks:
 
-- who is in each wave before the last, in what order, and that a wave gets its full time
+- who is in each wave before the last, the order in which people are asked, and that a wave gets its full time
 - that the desk's order of offers is the order they were sent in, and which of two absences with the same deadline goes first
 - that an offer is recorded as declined only when its person said no, and which reason is given when several are true
-- that the office hears of nothing twice
+- that the office hears of nothing twice, and that an unfilled absence is never reopened
 - that the deadline defaults to the start, and a span leaves out its end
 
 All of the command is only tested, by examples and by a district's absences.
 
-A call's time grows with the number of open searches, and a wave's with the number of substitutes. A school year of 38,000 absences and 1,000 substitutes replays in about 2 seconds, and one of 190,000 and 5,000 in about 75.
+A call's time grows with the number of open searches, and a wave's with the number of substitutes. A school year of 38,000 absences and 1,000 substitutes replays in about 2 seconds, and one of 190,000 and 5,000 in about 75. If all 38,000 are reported on the first day and stay open, it takes over a minute.
