@@ -204,3 +204,111 @@ test "the options set the waves' size and time" with scenarios {
     expect run_command("--wave-time 0s -").exit_code == 2
   })
 }
+
+// The messages from this time on, without their dates, and then the summary's word on 7b.
+fn sent_from(at: Str, events: Str) -> Text {
+  result = run_command("-m -", input: events)
+  expect result.exit_code == 0 and result.stderr == ""
+  printed = result.stdout.replace("2027-01-11T", "").replace(":00Z", "")
+  messages = printed.cut_text("\n\n").0.lines().filter(text => text >= at)
+  row = printed.lines().first_where(text => text.starts_with("7b ")) else panic("7b has no row")
+  "{messages.join("\n")}\n{row.cut_text("12:00  ").1 else row}"
+}
+
+fn maths_teacher(name: Str) -> Text {
+  all_day = `[{"start":"2027-01-11T08:00:00Z","end":"2027-01-11T16:00:00Z"}]`
+  line(
+    "06:00",
+    "substitute",
+    "\"name\":\"{name}\",\"qualifications\":[\"maths\"],\"available\":{all_day}",
+  )
+}
+
+fn maths_absence(at: Str, id: Str = "7b") -> Text {
+  line(at, "absence", "\"id\":\"{id}\",\"needs\":[\"maths\"],{morning}")
+}
+
+fn reply_to(number: Int, at: Str, choice: Str, name: Str) -> Text {
+  line(at, choice, "\"absence\":\"7b\",\"name\":\"{name}\",\"offer\":{number}")
+}
+
+fn both_offered() -> Text {
+  maths_teacher("ann") + maths_teacher("bob") + maths_absence("06:00")
+}
+
+fn ann_offered_again() -> Text {
+  both_offered() + reply("06:01", "accept", "bob") + reply("06:02", "back_out", "bob")
+}
+
+fn ann_holds_by_offer_2() -> Text { ann_offered_again() + reply_to(2, "06:03", "accept", "ann") }
+
+test "a holder who backs out with no number is told that they're still booked" with scenarios {
+  expected = """
+    07:00  to ann, 7b offer 1: you're confirmed under offer 2, and stay so unless you back out of that one
+    covered by ann
+    """
+  with_tool(() => {
+    expect sent_from("07:00", ann_holds_by_offer_2() + reply("07:00", "back_out", "ann"))
+      == expected
+  })
+}
+
+test "they can then back out by the right number, and hold it no longer" with scenarios {
+  events = ann_holds_by_offer_2()
+    + reply("07:00", "back_out", "ann")
+    + reply_to(2, "07:01", "back_out", "ann")
+    + reply_to(1, "07:02", "back_out", "ann")
+    + `{"at":"2027-01-11T09:00:00Z","type":"tick"}`
+  expected = """
+    07:01  to ann, 7b offer 2: you've backed out
+    07:01  to the office, 7b: ann has backed out
+    07:02  to ann, 7b offer 1: a newer offer has replaced this one
+    09:00  to the office, 7b: unfilled
+    UNFILLED
+    """
+  with_tool(() => { expect sent_from("07:01", events) == expected })
+}
+
+test "any reply with a wrong number tells the holder the right one, and tells nobody else"
+    with scenarios {
+  events = ann_holds_by_offer_2()
+    + reply_to(1, "07:00", "decline", "ann")
+    + reply_to(1, "07:01", "accept", "ann")
+    + reply_to(3, "07:02", "back_out", "ann")
+    + reply_to(3, "07:03", "back_out", "bob")
+  expected = """
+    07:00  to ann, 7b offer 1: you're confirmed under offer 2, and stay so unless you back out of that one
+    07:01  to ann, 7b offer 1: you're confirmed under offer 2, and stay so unless you back out of that one
+    07:02  to ann, 7b offer 3: you're confirmed under offer 2, and stay so unless you back out of that one
+    07:03  to bob, 7b offer 3: there's no such offer
+    covered by ann
+    """
+  with_tool(() => { expect sent_from("07:00", events) == expected })
+}
+
+test "a holder who backs out of both offers at once isn't told that they're still booked"
+    with scenarios {
+  (first, second) = each((1, 2), (2, 1))
+  events = ann_holds_by_offer_2()
+    + reply_to(first, "07:00", "back_out", "ann")
+    + reply_to(second, "07:00", "back_out", "ann")
+  expected = """
+    07:00  to ann, 7b offer 1: a newer offer has replaced this one
+    07:00  to ann, 7b offer 2: you've backed out
+    07:00  to the office, 7b: ann has backed out
+    still searching
+    """
+  with_tool(() => { expect sent_from("07:00", events) == expected })
+}
+
+test "backing out of an old offer leaves the new one open" with scenarios {
+  events = ann_offered_again()
+    + reply_to(1, "06:03", "back_out", "ann")
+    + reply_to(2, "06:04", "accept", "ann")
+  expected = """
+    06:03  to ann, 7b offer 1: a newer offer has replaced this one
+    06:04  to ann, 7b offer 2: confirmed
+    covered by ann
+    """
+  with_tool(() => { expect sent_from("06:03", events) == expected })
+}
