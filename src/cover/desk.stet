@@ -136,6 +136,10 @@ pub fn Desk.apply(edit self, now: Moment, event: Event) -> List<Message> fails P
   // Nobody gains or loses an offer or an absence without being told.
   claim if succeeds { @tells_changes(old self, result) }
 
+  // Nobody who replies is left to guess whether they hold the absence.
+  claim if succeeds { @answers_say_who_holds(result) }
+  claim if succeeds and event is :replies(replies) { @tells_holders(old self, replies, result) }
+
   claim @new_holders_accepted(old self, event, now)
   claim @displaces_nobody(old self, event)
 

@@ -24,6 +24,9 @@ pub type Answer =
   | replaced  // There has been a newer offer.
   | no_such_offer
 
+// Whether this answer tells its person that they hold the absence.
+pub spec fn Answer.says_yours(self) -> Bool { self is :already_yours | :already_over }
+
 pub type Message =
   // These go to the person whom the OfferId names.
   | offer(OfferId, deadline: Moment)

@@ -96,10 +96,11 @@ fn Day.apply(edit self, event: Event) {
     @observe(message, event, replies)
   }
 
-  // Nobody is told that they hold an absence by a call that then takes it from them.
+  // Whoever replied is told that they hold the absence just if they do, once the call is over.
   for message in sent {
-    if message is :confirmation(id) | :answer(id, :already_yours | :already_over) {
-      expect @lessons[id.absence].holder == id.person
+    if message is :confirmation(id) | :answer(id, _) {
+      says_yours = message is :confirmation(_) | :answer(_, :already_yours | :already_over)
+      expect says_yours == (@lessons[id.absence].holder == id.person)
     }
   }
 
@@ -367,6 +368,27 @@ fn Day.reply(edit self, edit rng: random.Rng) {
     }
   }
 
+  @hear(replies, edit rng)
+}
+
+// A holder sends a few replies at once, under numbers that may or may not be the right one.
+fn Day.guess_numbers(edit self, edit rng: random.Rng) {
+  offer = copy (rng.choice(@held()) else return)
+  var replies = List<Reply>()
+  for _ in 0..1 + rng.below(3) {
+    number = offer.number - 2 + rng.below(4)
+    replies.push(Reply { offer: OfferId { ..offer, number }, choice: Choice.all[rng.below(3)] })
+  }
+
+  @hear(replies, edit rng)
+}
+
+fn Day.held(self) -> List<OfferId> {
+  @offered.filter(offer => not @open.has(offer) and not @ended.has(offer))
+}
+
+// Applies replies that came together, and checks that their order doesn't matter.
+fn Day.hear(edit self, take replies: List<Reply>, edit rng: random.Rng) {
   var in_order = copy @desk, shuffled = copy @desk, others = copy replies
   rng.shuffle(edit others)
   expect in_order.apply(@now, :replies(replies)) == shuffled.apply(@now, :replies(others))
@@ -378,8 +400,7 @@ fn Day.reply(edit self, edit rng: random.Rng) {
 
 // Most of the holders back out at once, which frees several people for the same lessons.
 fn Day.walk_out(edit self, edit rng: random.Rng) {
-  held = @offered.filter(offer => not @open.has(offer) and not @ended.has(offer))
-  @apply(:replies(held
+  @apply(:replies(@held()
     .filter(_ => rng.below(4) > 0)
     .map(offer => Reply { offer, choice: :back_out })))
 }
@@ -402,8 +423,8 @@ fn Day.repeat_reply(edit self, edit rng: random.Rng) {
 fn play_day(policy: Policy, is_punctual: Bool, edit rng: random.Rng) {
   var day = Day { policy, is_punctual, desk: Desk(policy) }
   for name in names { day.update_teacher(name, edit rng) }
-  for _ in 0..80 {
-    match rng.below(23) {
+  for _ in 0..90 {
+    match rng.below(25) {
       0..=2 => day.report_lesson(edit rng)
       3..=4 => day.update_teacher(names[rng.below(names.size)], edit rng)
       5 => day.cancel_lesson(edit rng)
@@ -411,6 +432,7 @@ fn play_day(policy: Policy, is_punctual: Bool, edit rng: random.Rng) {
       12..=14 => day.repeat_reply(edit rng)
       15..=16 => day.approach_wake(edit rng)
       17 => day.walk_out(edit rng)
+      18..=19 => day.guess_numbers(edit rng)
       else => day.wait(5m * rng.below(10))
     }
   }

@@ -33,6 +33,32 @@ pub spec fn Desk.displaces_nobody(self, before: Desk, event: Event) -> Bool {
   }
 }
 
+// Whether each answer to a holder says that the absence is theirs, and no other answer does.
+pub spec fn Desk.answers_say_who_holds(self, sent: [Message]) -> Bool {
+  every message in sent {
+    if message is :answer(id, answer) { answer.says_yours() == @holds(id.person, id.absence) }
+  }
+}
+
+// Whether each holder who replied is told that the absence is still theirs, or else that they've
+// backed out of it.
+pub spec fn Desk.tells_holders(self, before: Desk, replies: [Reply], sent: [Message]) -> Bool {
+  every reply in replies {
+    id = reply.offer
+    if before.holds(id.person, id.absence) {
+      any message in sent {
+        if @holds(id.person, id.absence) {
+          message is :answer(to, answer) and to == id and answer.says_yours()
+        } else {
+          message is :answer(to, :backed_out)
+            and to.person == id.person
+            and to.absence == id.absence
+        }
+      }
+    }
+  }
+}
+
 // Whether these messages warn the office of all that this new profile does to its person's
 // bookings.
 pub spec fn Desk.warns_of_losses(self, profile: Substitute, sent: [Message], now: Moment) -> Bool {
