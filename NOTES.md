@@ -5,7 +5,6 @@
 - **What if a holder loses a qualification, or their free time, after being confirmed?** The spec checks only on offer and on acceptance. Here the booking stands and the office is told, since a calendar may well show someone as busy just because of this booking.
 - **Should an absence of several days be one absence?** Here it's one unbroken span, so nobody who works only school hours is free for it, and it goes unfilled with no offers. Report each day under its own id. The alternative is an absence with several spans and one holder.
 - **Does the same report, sent again after a cancellation, mean that the teacher is out after all?** Here it's taken for a duplicate, so the absence stays canceled and no message says so. It needs a new id. The alternatives are to refuse the report or to reopen the search, and a delayed duplicate would set off either.
-- **Should a holder's `back_out` count if it names an older offer?** Here it doesn't: they hear that a newer offer has replaced that one, they stay booked, and the office isn't told. A file that leaves out `offer` does this to anyone who holds by a second offer. The alternative lets a delayed `back_out` undo a newer booking.
 - **Is a reply a repeat if it first came before its offer did?** Here the first is answered and forgotten, so the second can win the absence. The alternative is to remember it, and then that person couldn't accept the offer when it came.
 
 ## Rules that must always hold
@@ -16,6 +15,7 @@
 5. A confirmed substitute is never displaced. They lose the absence only if they back out or the office cancels it.
 6. Every reply gets one clear answer, however late it is. No message is untrue, and nobody gains or loses an offer or an absence without being told.
 7. No absence is forgotten: it goes out in ever wider waves until it's covered, or the office is told that it's unfilled.
+8. Until an absence is over, a holder who replies about it is always told whether they still hold it, and nobody else is ever told that they do.
 
 ## Other rules
 - Names, ids and qualifications are compared exactly, including their case.
@@ -31,6 +31,7 @@
 - Declining is final for that absence. A late `decline` of an offer that was already withdrawn changes nothing, so that person may be asked again.
 - A holder's `decline` doesn't give up the absence, and only `back_out` does. `back_out` on an open offer counts as `decline`.
 - A holder who sends `decline` and `back_out` at the same instant is told both times that they've backed out.
+- Whether someone who names the wrong offer is a holder is judged after all of that instant's replies. So one who gives the absence up at that instant hears that the offer was replaced or never made, and one who wins it then is given its number, perhaps just ahead of their confirmation. A holder is still given it after the absence's end.
 - The office is warned once when a holder stops being qualified, and once when they stop being available, even if both happen together. It isn't told when either is put right.
 - Once an absence has ended, nobody can back out of it or cancel it.
 - Ties are settled one absence at a time, with no search for the pairing that would cover the most. Absences with the same deadline go in order of id.

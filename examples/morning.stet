@@ -9,6 +9,10 @@ fn send(messages: [Message]) {
         Console.print("{id.person}: can you cover {id.absence}? Reply before {deadline}")
       :confirmation(id) => Console.print("{id.person}: {id.absence} is yours")
       :withdrawal(id, _) => Console.print("{id.person}: {id.absence} is withdrawn")
+      :answer(id, :already_yours) => Console.print("{id.person}: {id.absence} is still yours")
+      :answer(id, :yours_under(number)) =>
+        Console.print("{id.person}: {id.absence} is still yours, under offer {number}")
+      :answer(id, :backed_out) => Console.print("{id.person}: you've backed out of {id.absence}")
       :answer(id, _) => Console.print("{id.person}: we have your reply about {id.absence}")
       :unfilled(absence) => Console.print("office: {absence} is unfilled")
       :holder_left(id) => Console.print("office: {id.person} has backed out of {id.absence}")

@@ -59,6 +59,8 @@ fn heading(id: OfferId) -> Text { "to {id.person}, {id.absence} offer {id.number
 fn answer_text(answer: Answer) -> Text {
   match answer {
     :already_yours => "you're confirmed, and stay so unless you back out"
+    :yours_under(number) =>
+      "you're confirmed under offer {number}, and stay so unless you back out of that one"
     :declined => "you've declined"
     :backed_out => "you've backed out"
     :already_over => "it's over, so you can't back out"

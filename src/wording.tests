@@ -10,6 +10,7 @@ fn answer_words(answer: Answer) -> Text {
 
 test answer_words {
   :already_yours                          => "you're confirmed, and stay so unless you back out"
+  :yours_under(3)                         => "you're confirmed under offer 3, and stay so unless you back out of that one"
   :declined                               => "you've declined"
   :backed_out                             => "you've backed out"
   :already_over                           => "it's over, so you can't back out"

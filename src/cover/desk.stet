@@ -199,6 +199,7 @@ pub fn Desk.apply(edit self, now: Moment, event: Event) -> List<Message> fails P
   proof stays_spent(recorded, self, now)
   proof ages_quietly(old self, recorded, self, event, now)
   proof ages_truly(old self, recorded, self, sent, more, now)
+  proof still_says_who_holds(old self, recorded, self, event, sent, more, now)
   proof adds_no_response(sent, more)
   sent.append(more)
   sent
@@ -250,7 +251,8 @@ fn Desk.record(edit self, event: Event, now: Moment) -> List<Message> {
 
   claim @has_recorded(old self, event)
   claim if event is :substitute(profile) { (old self).warns_of_losses(profile, result, now) }
-  claim @confirms_truly(result)
+  claim @confirms_truly(result) and @answers_say_who_holds(result)
+  claim if event is :replies(replies) { @tells_holders(old self, replies, result) }
   claim every message in result { @is_true(message, old self, now) }
   claim @tells_changes(old self, result)
   claim every id: Text {
@@ -275,7 +277,13 @@ fn Desk.record(edit self, event: Event, now: Moment) -> List<Message> {
     }
     :absence(absence) => @report(absence)
     :cancel(id) => sent = @vacancies[id].cancel(edit @roster)
-    :replies(replies) => sent = @settle(replies, now)
+    :replies(replies) => {
+      sent = @settle(replies, now)
+      spec settled = sent
+      @remind_holders(edit sent)
+      proof reminds_truly(old self, self, replies, settled, sent, now)
+      proof holders_hear(old self, self, replies, sent, now)
+    }
     :tick => {}
   }
 
@@ -334,6 +342,7 @@ fn Desk.settle(edit self, replies: [Reply], now: Moment) -> List<Message> {
   }
 
   claim @has_spent(replies, old self, now)
+  claim every id: OfferId { @has_made(id) == (old self).has_made(id) }
   claim answers_each_once(result, replies)
   claim (old self).settles_fairly(replies, result, now)
   claim @disturbs_only(replies, old self, now)
@@ -342,6 +351,7 @@ fn Desk.settle(edit self, replies: [Reply], now: Moment) -> List<Message> {
   }
 
   claim @is_explained_by(replies, old self, now) and @confirms_truly(result)
+  claim @minds_holders(old self, result)
   claim every message in result { @is_true(message, old self, now) }
   claim @tells_changes(old self, result)
 
@@ -352,7 +362,7 @@ fn Desk.settle(edit self, replies: [Reply], now: Moment) -> List<Message> {
     invariant @is_explained_by(replies, old self, now) and @follows(old self)
     invariant @is_true_so_far(old self, sent, has_back_out(ordered[at..]), now)
     invariant @is_fair_so_far(old self, replies, ordered[at..], sent, now)
-    invariant @tells_changes(old self, sent)
+    invariant @tells_changes(old self, sent) and @minds_holders(old self, sent)
     invariant every offer: OfferId {
       responses(sent, offer) == ordered[..at].count(done => done.offer == offer)
     }
@@ -379,6 +389,7 @@ fn Desk.settle(edit self, replies: [Reply], now: Moment) -> List<Message> {
     proof stays_true(old self, was, self, ordered[at..], sent, more, now)
     proof stays_fair(old self, was, self, replies, ordered[at..], sent, more, now)
     proof tells_in_turn(old self, was, self, sent, more)
+    proof minds_in_turn(old self, was, self, sent, more)
     proof stays_spent(was, self, now)
     proof disturbs_in_turn(old self, was, self, replies, reply, now)
     sent.append(more)
@@ -386,6 +397,26 @@ fn Desk.settle(edit self, replies: [Reply], now: Moment) -> List<Message> {
 
   proof ends_true(old self, self, sent, now)
   sent
+}
+
+// Gives each holder who named the wrong offer the right number. That has to wait until all of an
+// instant's replies are settled, since any of them may give the absence up.
+fn Desk.remind_holders(self, edit sent: List<Message>) {
+  claim @only_reminds(old sent, sent)
+  claim every offer: OfferId { responses(sent, offer) == responses(old sent, offer) }
+
+  for edit message in sent {
+    if message is :answer(id, :replaced | :no_such_offer) and @held_under(id) is some(number) {
+      message = :answer(id, :yours_under(number))
+    }
+  }
+}
+
+// The number of the offer by which this person holds this absence, if they do.
+fn Desk.held_under(self, id: OfferId) -> Int? {
+  vacancy = try @vacancies.get(id.absence)
+  offer = try vacancy.offers.get(id.person)
+  if offer.status is :accepted { offer.number } else { none }
 }
 
 // Refusals go first, so that a yes and a no from the same person never leave them booked. Back-outs
@@ -427,6 +458,7 @@ fn Desk.handle(edit self, reply: Reply, now: Moment) -> List<Message> {
     every message in result { message is not :confirmation(_) }
   }
 
+  claim @minds_holders(old self, result)
   claim @responds_truly(old self, reply, result, now) and @tells_changes(old self, result)
   claim @spares_others(old self, reply, result, now)
   claim @disturbs_only([reply], old self, now)

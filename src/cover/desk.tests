@@ -139,6 +139,21 @@ test "a holder who declines and backs out at the same instant isn't told that it
   ]
 }
 
+test "a holder who names any other number is given the right one, and nothing changes" {
+  var desk = desk_with_7b()
+  for reply in [accept("7b", "bob"), back_out("7b", "bob"), accept("7b", "ann", 2)] {
+    _ = desk.hear(reply)
+  }
+
+  now = each(at(7), at(10), at(12))
+  _ = desk.apply(now, :tick)
+  before = copy desk
+  offer = offer_id("7b", "ann", each(Int.min_value(), 0, 1, 3, Int.max_value()))
+  expect desk.hear(Reply { offer, choice: each(Choice.all) }, now)
+    == [:answer(offer, :yours_under(2))]
+  expect desk == before
+}
+
 test "a holder who stops being suitable keeps the booking, and the office is told once" {
   var desk = desk_with_7b()
   _ = desk.hear(accept("7b", "ann"))

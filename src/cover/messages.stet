@@ -17,6 +17,8 @@ pub type Reason = filled | expired | canceled | ineligible(Obstacle)
 // The response to any reply that doesn't win a confirmation.
 pub type Answer =
   | already_yours
+  // They hold the absence, but by this offer and not the one they named.
+  | yours_under(number: Int)
   | declined
   | backed_out
   | already_over  // It's too late to back out.
@@ -25,7 +27,9 @@ pub type Answer =
   | no_such_offer
 
 // Whether this answer tells its person that they hold the absence.
-pub spec fn Answer.says_yours(self) -> Bool { self is :already_yours | :already_over }
+pub spec fn Answer.says_yours(self) -> Bool {
+  self is :already_yours | :yours_under(_) | :already_over
+}
 
 pub type Message =
   // These go to the person whom the OfferId names.
@@ -50,7 +54,7 @@ pub spec fn Message.subject(self) -> Text {
 // Whether this message could stop being true if a holder backed out.
 pub spec fn Message.rests_on_holder(self) -> Bool {
   self is :confirmation(_)
-    | :answer(_, :already_yours)
+    | :answer(_, :already_yours | :yours_under(_))
     | :withdrawal(_, _)
     | :holder_in_doubt(_, _, _)
 }

@@ -89,7 +89,12 @@ fn Day.apply(edit self, event: Event) {
   for message in sent {
     if message is :confirmation(id) | :answer(id, _) {
       reply = @take_reply(id)
-      expect message == @response_to(reply)
+      if other_win(sent, id) is some(won) {
+        expect message == :answer(id, :yours_under(won.number))
+      } else {
+        expect message == @response_to(reply)
+      }
+
       expect @unanswered.all(other => not @goes_before(other, reply))
     }
 
@@ -99,7 +104,8 @@ fn Day.apply(edit self, event: Event) {
   // Whoever replied is told that they hold the absence just if they do, once the call is over.
   for message in sent {
     if message is :confirmation(id) | :answer(id, _) {
-      says_yours = message is :confirmation(_) | :answer(_, :already_yours | :already_over)
+      says_yours =
+        message is :confirmation(_) | :answer(_, :already_yours | :yours_under(_) | :already_over)
       expect says_yours == (@lessons[id.absence].holder == id.person)
     }
   }
@@ -140,8 +146,24 @@ fn Day.goes_before(self, first: Reply, second: Reply) -> Bool {
     < (@lessons[b.absence].deadline, b.absence[..], b_asked)
 }
 
+// The offer by which this person holds this lesson, unless they're about to give it up.
+fn Day.kept_offer(self, id: OfferId) -> OfferId? {
+  offer = try @held().first_where(each => each.absence == id.absence and each.person == id.person)
+  is_leaving =
+    @unanswered.has(Reply { offer, choice: :back_out }) and @now < at(@lessons[id.absence].end)
+  if is_leaving { none } else { offer }
+}
+
+// The offer that these messages confirm this person under, if it isn't the one that they named.
+fn other_win(sent: [Message], id: OfferId) -> OfferId? {
+  sent
+    .filter_map(message => if message is :confirmation(won) { won } else { none })
+    .first_where(won => won.absence == id.absence and won.person == id.person and won != id)
+}
+
 fn Day.response_to(self, reply: Reply) -> Message {
   id = reply.offer
+  if @kept_offer(id) is some(kept) and kept != id { return :answer(id, :yours_under(kept.number)) }
   if not @offered.has(id) { return :answer(id, :no_such_offer) }
   if @offered.has(OfferId { ..id, number: id.number + 1 }) { return :answer(id, :replaced) }
   if @ended.get(id) is some(answer) { return :answer(id, answer) }

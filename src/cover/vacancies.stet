@@ -43,7 +43,9 @@ pub type Vacancy {
     every name in wave.asked { @offers.has(name) }
   }
   // Each offer has its own place, which is after those of the offers before it.
-  claim every _, offer in @offers { offer.place < @offers_made and offer.number <= @offers_made }
+  claim every _, offer in @offers {
+    offer.place < @offers_made and 1 <= offer.number <= @offers_made
+  }
   claim every a, first in @offers {
     every b, second in @offers { a == b or first.place != second.place }
   }
@@ -82,7 +84,10 @@ pub fn Vacancy.handle(edit self, reply: Reply, edit person: Person, now: Moment)
   claim every message in result {
     message is not :offer(_, _)
       and if message is :confirmation(id) {
-        id == reply.offer and reply.choice is :accept and @is_held_by(id.person)
+        id == reply.offer
+          and reply.choice is :accept
+          and (old self).has_offer(id, :open)
+          and @is_held_by(id.person)
       }
   }
 
@@ -109,6 +114,7 @@ pub fn Vacancy.handle(edit self, reply: Reply, edit person: Person, now: Moment)
   } else {
     reply.choice is :back_out
       and old @state == :covered(sender)
+      and @has_offer(reply.offer, :backed_out)
       and @state is :searching
       and not person.bookings.has(@absence.job.id)
   }

@@ -177,6 +177,82 @@ proof fn stays_fair(
   }
 }
 
+// Whether each holder still holds their absence or has backed out of it, and these messages confirm
+// none of them again.
+spec fn Desk.minds_holders(self, before: Desk, sent: [Message]) -> Bool {
+  opaque
+  (every id, was in before.vacancies {
+    if was.state is :covered(name) {
+      @vacancies.get(id)?.offers.get(name) is some(offer)
+        and offer.status is :accepted | :backed_out
+    }
+  })
+    and every message in sent {
+      if message is :confirmation(id) { not before.holds(id.person, id.absence) }
+    }
+}
+
+proof fn minds_in_turn(first: Desk, was: Desk, desk: Desk, sent: [Message], more: [Message]) {
+  require was.follows(first), desk.follows(was), desk.confirms_truly(more)
+  require was.minds_holders(first, sent), desk.minds_holders(was, more)
+  claim desk.minds_holders(first, sent + more)
+}
+
+// Whether `told` is `sent`, but with the right number for each holder who named a wrong one.
+spec fn Desk.only_reminds(self, sent: [Message], told: [Message]) -> Bool {
+  told.size == sent.size and every at in 0..sent.size {
+    if sent[at] is :answer(id, :replaced | :no_such_offer) and @held_under(id) is some(number) {
+      told[at] == :answer(id, :yours_under(number))
+    } else {
+      told[at] == sent[at]
+    }
+  }
+}
+
+proof fn reminds_truly(
+  first: Desk,
+  desk: Desk,
+  replies: [Reply],
+  sent: [Message],
+  told: [Message],
+  now: Moment,
+) {
+  require desk.only_reminds(sent, told),
+    desk.follows(first),
+    desk.is_explained_by(replies, first, now)
+  require every id: OfferId { desk.has_made(id) == first.has_made(id) }
+  require desk.confirms_truly(sent), every message in sent { desk.is_true(message, first, now) }
+  require desk.tells_changes(first, sent), first.settles_fairly(replies, sent, now)
+  require desk.minds_holders(first, sent)
+  claim desk.confirms_truly(told), every message in told { desk.is_true(message, first, now) }
+  claim desk.tells_changes(first, told), first.settles_fairly(replies, told, now)
+  claim desk.answers_say_who_holds(told), desk.minds_holders(first, told)
+
+  prove every message in sent {
+    message is :answer(_, :replaced | :no_such_offer) or told.has(message)
+  }
+
+  prove every at in 0..told.size { desk.is_true(told[at], first, now) } by {
+    prove desk.is_true(sent[at], first, now)
+    cases told[at] == sent[at]
+  }
+}
+
+// A holder who stays gets an answer, which has to say so. One who leaves is told of that change.
+proof fn holders_hear(first: Desk, desk: Desk, replies: [Reply], sent: [Message], now: Moment) {
+  require desk.follows(first), desk.is_explained_by(replies, first, now)
+  require every id: OfferId { desk.has_made(id) == first.has_made(id) }
+  require answers_each_once(sent, replies), desk.answers_say_who_holds(sent)
+  require desk.minds_holders(first, sent), desk.tells_changes(first, sent)
+  claim desk.tells_holders(first, replies, sent)
+
+  prove every reply in replies {
+    any message in sent { message.responds_to(reply.offer) }
+  } by {
+    prove responses(sent, reply.offer) > 0
+  }
+}
+
 // Only the senders of these replies may need their offers reviewed, and no wave has been put off.
 spec fn Desk.disturbs_only(self, replies: [Reply], before: Desk, now: Moment) -> Bool {
   opaque
@@ -266,6 +342,22 @@ proof fn ages_truly(
   require was.confirms_truly(sent), every message in sent { was.is_true(message, first, now) }
   require every message in more { desk.is_fair_prompt(message) and desk.shows(message, now) }
   claim every message in sent + more { desk.is_true(message, first, now) }
+}
+
+proof fn still_says_who_holds(
+  first: Desk,
+  was: Desk,
+  desk: Desk,
+  event: Event,
+  sent: [Message],
+  more: [Message],
+  now: Moment,
+) {
+  require desk.has_aged(was, now), every message in more { message is not :answer(_, _) }
+  require was.answers_say_who_holds(sent)
+  require if event is :replies(replies) { was.tells_holders(first, replies, sent) }
+  claim desk.answers_say_who_holds(sent + more)
+  claim if event is :replies(replies) { desk.tells_holders(first, replies, sent + more) }
 }
 
 proof fn adds_no_response(sent: [Message], more: [Message]) {

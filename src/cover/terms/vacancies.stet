@@ -86,6 +86,11 @@ pub spec fn Vacancy.shows(self, message: Message, now: Moment) -> Bool {
     :confirmation(id) | :answer(id, :already_yours) => {
       @has_offer(id, :accepted) and @is_held_by(id.person)
     }
+    :answer(id, :yours_under(number)) => {
+      number != id.number
+        and @has_offer(OfferId { ..id, number }, :accepted)
+        and @is_held_by(id.person)
+    }
     :answer(id, :already_over) => @has_offer(id, :accepted) and now >= @absence.job.span.end
     :answer(id, :declined) => @has_offer(id, :declined)
     :answer(id, :backed_out) | :holder_left(id) => @has_offer(id, :backed_out)
