@@ -56,7 +56,7 @@ These are proved of the library, for any sequence of events:
 - An absence never has more than one holder, and nobody holds two absences that overlap.
 - An offer goes only to someone who has every qualification, is available throughout, and holds nothing that overlaps. It's open only while that's still so. Someone becomes a holder only by accepting before the deadline, on the same terms.
 - A holder loses an absence only if they back out or it's canceled.
-- A reply to an offer that has been made changes nothing when it's repeated, however much later. Its call answers it, and changes only the searches whose waves have run out. That it moves those on exactly as a tick would is only tested.
+- A reply to an offer that has been made changes nothing when it's repeated, however much later, and nor does a holder's reply that names the wrong offer. Its call answers it, and changes only the searches whose waves have run out. That it moves those on exactly as a tick would is only tested.
 - Every reply gets exactly one confirmation or answer. An acceptance of an open offer, in time and while qualified and free, is confirmed unless its sender refuses at the same instant or it loses a tie. It can lose only to an acceptance that's confirmed: of an earlier offer for that absence, or of the same person's offer for an overlapping one whose deadline is no later.
 - A holder who replies about their absence, under any number, is told that it's still theirs if it is, and otherwise that they've backed out. No answer to a holder says anything else, and a number that it gives is the one that they hold it by.
 - Only the holder is told that an absence is theirs, and nobody who still holds one is told that it's withdrawn. A withdrawal's reason is true. An answer agrees with the desk's record of that offer, and any reason in it is either true now or the one that the offer was withdrawn for.

@@ -172,8 +172,8 @@ pub fn Desk.apply(edit self, now: Moment, event: Event) -> List<Message> fails P
     }
   }
 
-  // A spent reply changes nothing, and is only answered. Like a tick, its call moves on just the
-  // searches whose waves have run out.
+  // A spent reply changes nothing, and is only answered. So is a holder's that names the wrong
+  // offer. Like a tick, its call moves on just the searches whose waves have run out.
   claim if succeeds and (old self).is_up_to_date() and (old self).is_old_news(event, now) {
     @only_keeps_time(old self, now) and every message in result {
       message is :answer(_, _) or (old self).is_prompted_by_time(message, now)
@@ -336,8 +336,8 @@ fn Desk.report(edit self, absence: Absence) {
 
 // Handles replies that arrived together, in an order that doesn't depend on how they were listed.
 fn Desk.settle(edit self, replies: [Reply], now: Moment) -> List<Message> {
-  // A repeated reply changes nothing.
-  claim if every reply in replies { (old self).is_spent(reply, now) } {
+  // A repeated or misnumbered reply changes nothing.
+  claim if every reply in replies { (old self).is_idle(reply, now) } {
     identical(self, old self) and every message in result { message is :answer(_, _) }
   }
 
@@ -355,7 +355,7 @@ fn Desk.settle(edit self, replies: [Reply], now: Moment) -> List<Message> {
   claim every message in result { @is_true(message, old self, now) }
   claim @tells_changes(old self, result)
 
-  spec all_repeats = every reply in replies { @is_spent(reply, now) }
+  spec all_idle = every reply in replies { @is_idle(reply, now) }
   ordered = replies.sorted_by(reply => @precedence(reply))
   var sent = List<Message>()
   for at, reply in ordered {
@@ -376,7 +376,7 @@ fn Desk.settle(edit self, replies: [Reply], now: Moment) -> List<Message> {
       }
     }
 
-    invariant if all_repeats {
+    invariant if all_idle {
       identical(self, old self) and every message in sent { message is :answer(_, _) }
     }
 
@@ -440,7 +440,7 @@ fn Desk.precedence(self, reply: Reply) -> (Int, Moment, Text, Int, Text, Int) {
 }
 
 fn Desk.handle(edit self, reply: Reply, now: Moment) -> List<Message> {
-  claim if (old self).is_spent(reply, now) {
+  claim if (old self).is_idle(reply, now) {
     identical(self, old self) and result is [:answer(_, _)]
   }
 

@@ -82,6 +82,12 @@ pub spec fn Desk.is_spent(self, reply: Reply, now: Moment) -> Bool {
   @vacancies.get(reply.offer.absence) is some(vacancy) and vacancy.is_spent(reply, now)
 }
 
+// Whether this reply is spent, or is a holder's and names an offer that they don't hold it by.
+pub spec fn Desk.is_idle(self, reply: Reply, now: Moment) -> Bool {
+  id = reply.offer
+  @is_spent(reply, now) or (@holds(id.person, id.absence) and not @has_offer(id, :accepted))
+}
+
 pub spec fn answers_each_once(sent: [Message], replies: [Reply]) -> Bool {
   every offer: OfferId {
     responses(sent, offer) == replies.count(reply => reply.offer == offer)
@@ -166,10 +172,9 @@ pub spec fn Desk.is_waiting(self, now: Moment) -> Bool {
   }
 }
 
-// Whether this event is a tick, or has only replies that are spent.
+// Whether this event is a tick, or has only replies that are idle.
 pub spec fn Desk.is_old_news(self, event: Event, now: Moment) -> Bool {
-  event is :tick
-    or (event is :replies(replies) and every reply in replies { @is_spent(reply, now) })
+  event is :tick or (event is :replies(replies) and every reply in replies { @is_idle(reply, now) })
 }
 
 // Whether all that has happened since `before` is what the time called for: each search whose wave
