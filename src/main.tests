@@ -312,3 +312,35 @@ test "backing out of an old offer leaves the new one open" with scenarios {
     """
   with_tool(() => { expect sent_from("06:03", events) == expected })
 }
+
+fn cancel(at: Str) -> Text { line(at, "cancel", `"absence":"7b"`) }
+
+test "the office is told each time that it reports a canceled absence, even after its end"
+    with scenarios {
+  events = both_offered() + cancel("06:05") + maths_absence("07:00") + maths_absence("13:00")
+  expected = """
+    07:00  to the office, 7b: reported again, but it stays canceled. If it's needed, report it under a new id
+    13:00  to the office, 7b: reported again, but it stays canceled. If it's needed, report it under a new id
+    canceled
+    """
+  with_tool(() => { expect sent_from("07:00", events) == expected })
+}
+
+test "a repeated report is silent until the cancellation, and a new id starts a new search"
+    with scenarios {
+  events = both_offered()
+    + reply("06:01", "accept", "bob")
+    + maths_absence("06:02")
+    + cancel("06:05")
+    + maths_absence("06:05")
+    + cancel("06:05")
+    + maths_absence("06:06", "7b-again")
+  expected = """
+    06:05  to bob, 7b offer 1: withdrawn, as the absence was canceled
+    06:05  to the office, 7b: reported again, but it stays canceled. If it's needed, report it under a new id
+    06:06  to ann, 7b-again offer 1: can you cover it? Reply before 09:00
+    06:06  to bob, 7b-again offer 1: can you cover it? Reply before 09:00
+    canceled
+    """
+  with_tool(() => { expect sent_from("06:02", events) == expected })
+}
