@@ -45,6 +45,9 @@ pub fn message_line(at: Moment, message: Message) -> Text {
     :withdrawal(id, reason) => "{heading(id)}: withdrawn, as {reason_text(reason)}"
     :answer(id, answer) => "{heading(id)}: {answer_text(answer)}"
     :unfilled(absence) => "to the office, {absence}: unfilled"
+    :still_canceled(absence) => {
+      "to the office, {absence}: reported again, but it stays canceled. If it's needed, report it under a new id"
+    }
     :holder_left(id) => "to the office, {id.absence}: {id.person} has backed out"
     :holder_in_doubt(absence, person, obstacle) => {
       "to the office, {absence}: {person} still holds it, but is {obstacle_text(obstacle)}"

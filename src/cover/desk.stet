@@ -150,6 +150,10 @@ pub fn Desk.apply(edit self, now: Moment, event: Event) -> List<Message> fails P
 
   claim if succeeds { @reports_unfilled(old self, result, now) }
 
+  // A canceled absence stays so, and no report of one passes without the office being told.
+  claim @stays_canceled(old self)
+  claim if succeeds { @answers_report(event, result) }
+
   // Every reply gets one response, and a good acceptance that has no rival gets the absence.
   claim if event is :replies(replies) and ((old @now) else now) <= now {
     succeeds and answers_each_once(result, replies)

@@ -39,6 +39,7 @@ pub type Message =
   | answer(OfferId, Answer)
   // These go to the office.
   | unfilled(absence: Text)
+  | still_canceled(absence: Text)  // It was reported again, but nobody is being asked.
   | holder_left(OfferId)
   | holder_in_doubt(absence: Text, person: Text, Obstacle)  // Their booking stands.
 
@@ -47,7 +48,7 @@ pub spec fn Message.subject(self) -> Text {
   match self {
     :offer(id, _) | :confirmation(id) | :withdrawal(id, _) | :answer(id, _) | :holder_left(id) =>
       id.absence
-    :unfilled(absence) | :holder_in_doubt(absence, _, _) => absence
+    :unfilled(absence) | :still_canceled(absence) | :holder_in_doubt(absence, _, _) => absence
   }
 }
 

@@ -26,6 +26,7 @@ data Lesson {
   wave: Wave? = none,
   holder: Text? = none,
   is_closed: Bool = false,
+  is_canceled: Bool = false,
   said_no: List<Text> = [],
 }
 
@@ -36,6 +37,7 @@ data Day {
   now: Moment = at(6),
   teachers: Map<Text, Teacher> = Map(),
   lessons: Map<Text, Lesson> = Map(),
+  reports: List<Absence> = [],
   offered: List<OfferId> = [],
   open: List<OfferId> = [],
   ended: Map<OfferId, Answer> = Map(),  // How each offer that's neither open nor held came to end.
@@ -242,6 +244,9 @@ fn Day.observe(edit self, message: Message, event: Event, replies: [Reply]) {
       expect @lessons[id].needs_cover() and @now >= @lessons[id].deadline
       @lessons[id].is_closed = true
     }
+    :still_canceled(id) => {
+      expect @lessons[id].is_canceled and event is :absence(absence) and absence.job.id == id
+    }
     :holder_in_doubt(id, name, obstacle) => {
       expect @lessons[id].holder == name and @doubts.has((id, obstacle))
       @doubts.retain(other => other != (id, obstacle))
@@ -363,13 +368,26 @@ fn Day.report_lesson(edit self, edit rng: random.Rng) {
   }
 
   job = Job { id, span: hours(start, end), needs: [subject] }
-  @apply(:absence(Absence { job, preferred, deadline }))
+  absence = Absence { job, preferred, deadline }
+  @reports.push(absence)
+  @apply(:absence(absence))
+}
+
+// A repeated report does just what a tick would, and also tells the office if it's been canceled.
+fn Day.repeat_report(edit self, edit rng: random.Rng) {
+  absence = copy (rng.choice(@reports) else return)
+  var ticked = copy @desk, repeated = copy @desk, expected = List<Message>()
+  if @lessons[absence.job.id].is_canceled { expected.push(:still_canceled(absence.job.id)) }
+  expected.append(ticked.apply(@now, :tick))
+  expect repeated.apply(@now, :absence(absence)) == expected and repeated == ticked
+  @apply(:absence(absence))
 }
 
 fn Day.cancel_lesson(edit self, edit rng: random.Rng) {
   id = copy (rng.choice(@lessons.keys()) else return)
   if @now >= at(@lessons[id].end) { return }
   @lessons[id].is_closed = true
+  @lessons[id].is_canceled = true
   @apply(:cancel(id))
 }
 
@@ -445,8 +463,8 @@ fn Day.repeat_reply(edit self, edit rng: random.Rng) {
 fn play_day(policy: Policy, is_punctual: Bool, edit rng: random.Rng) {
   var day = Day { policy, is_punctual, desk: Desk(policy) }
   for name in names { day.update_teacher(name, edit rng) }
-  for _ in 0..90 {
-    match rng.below(25) {
+  for _ in 0..95 {
+    match rng.below(27) {
       0..=2 => day.report_lesson(edit rng)
       3..=4 => day.update_teacher(names[rng.below(names.size)], edit rng)
       5 => day.cancel_lesson(edit rng)
@@ -455,6 +473,7 @@ fn play_day(policy: Policy, is_punctual: Bool, edit rng: random.Rng) {
       15..=16 => day.approach_wake(edit rng)
       17 => day.walk_out(edit rng)
       18..=19 => day.guess_numbers(edit rng)
+      20..=21 => day.repeat_report(edit rng)
       else => day.wait(5m * rng.below(10))
     }
   }

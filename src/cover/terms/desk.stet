@@ -156,6 +156,23 @@ pub spec fn Desk.reports_unfilled(self, before: Desk, sent: [Message], now: Mome
   }
 }
 
+pub spec fn Desk.is_canceled(self, id: Text) -> Bool {
+  @vacancies.get(id) is some(vacancy) and vacancy.state is :canceled
+}
+
+pub spec fn Desk.stays_canceled(self, before: Desk) -> Bool {
+  every id, was in before.vacancies {
+    if was.state is :canceled { @is_canceled(id) }
+  }
+}
+
+// If this event is a report that leaves its absence canceled, these messages tell the office so.
+pub spec fn Desk.answers_report(self, event: Event, sent: [Message]) -> Bool {
+  if event is :absence(absence) and @is_canceled(absence.job.id) {
+    sent.has(:still_canceled(absence.job.id))
+  }
+}
+
 // Whether the desk has nothing to do before its next wake. Each search has a wave out that still
 // has time, nobody has an open offer that they can't take, and after the last wave, everyone who
 // can take the absence has an open offer or has said no.

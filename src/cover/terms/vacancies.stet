@@ -102,6 +102,7 @@ pub spec fn Vacancy.shows(self, message: Message, now: Moment) -> Bool {
       @has_offer(id, :withdrawn(reason)) and not @is_held_by(id.person) and @is_reason(reason, now)
     }
     :unfilled(_) => @state is :unfilled and now >= @absence.closes()
+    :still_canceled(_) => @state is :canceled
     :holder_in_doubt(_, name, _) => @is_held_by(name)
   }
 }
