@@ -4,7 +4,6 @@
 - **Can an absence still be filled once it has begun?** The spec doesn't say when one counts as unfilled. Here the search ends when the absence starts, unless the caller gives it a later deadline. So if the holder of a 9:00 to 15:00 absence backs out at 9:01, nobody is asked, and someone who then accepts their old offer hears that someone else took it. The alternative is to search until the absence ends.
 - **What if a holder loses a qualification, or their free time, after being confirmed?** The spec checks only on offer and on acceptance. Here the booking stands and the office is told, since a calendar may well show someone as busy just because of this booking.
 - **Should an absence of several days be one absence?** Here it's one unbroken span, so nobody who works only school hours is free for it, and it goes unfilled with no offers. Report each day under its own id. The alternative is an absence with several spans and one holder.
-- **Does the same report, sent again after a cancellation, mean that the teacher is out after all?** Here it's taken for a duplicate, so the absence stays canceled and no message says so. It needs a new id. The alternatives are to refuse the report or to reopen the search, and a delayed duplicate would set off either.
 - **Is a reply a repeat if it first came before its offer did?** Here the first is answered and forgotten, so the second can win the absence. The alternative is to remember it, and then that person couldn't accept the offer when it came.
 
 ## Rules that must always hold
@@ -16,6 +15,7 @@
 6. Every reply gets one clear answer, however late it is. No message is untrue, and nobody gains or loses an offer or an absence without being told.
 7. No absence is forgotten: it goes out in ever wider waves until it's covered, or the office is told that it's unfilled.
 8. Until an absence is over, a holder who replies about it is always told whether they still hold it, and nobody else is ever told that they do.
+9. No report of a canceled absence passes without the office being told that nobody is being asked.
 
 ## Other rules
 - Names, ids and qualifications are compared exactly, including their case.
@@ -36,6 +36,6 @@
 - Once an absence has ended, nobody can back out of it or cancel it.
 - Ties are settled one absence at a time, with no search for the pairing that would cover the most. Absences with the same deadline go in order of id.
 - Replies in separate calls are taken in the order of the calls, even if they give the same time.
-- The same report or cancellation may come twice. These are refused: a different absence with the same id, a preferred name that isn't known, canceling an unknown absence, and a time before the last event's.
+- The same report or cancellation may come twice, and gets no message unless it's a report of a canceled absence. These are refused: a different absence with the same id, a preferred name that isn't known, canceling an unknown absence, and a time before the last event's.
 - At each instant, the command first sends what's due, then applies that instant's other events in order, and then all its replies together.
 - The command prints times in UTC, skips blank lines, refuses unknown fields, and prints no table if a line is bad.

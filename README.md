@@ -46,6 +46,7 @@ A desk reads no clock and saves nothing. The same events always give the same de
 - **Ties.** The first acceptance wins. Pass replies that arrive at the same instant in one event, in any order. Back-outs go first, then declines, then the absence with the earliest deadline, and within an absence, whoever was asked first.
 - **Backing out.** The office is told, and the waves start again without anyone who has said no. If the deadline has passed, the absence is unfilled.
 - **A reply names its offer by number,** so a delayed reply to an old offer can't take a new one, or undo a newer booking. A holder who names any number but the one that they hold it by stays booked, and is told so with the right number, in the answer `yours_under(number)`. The office isn't told.
+- **A canceled id can't be used again.** If the same report comes again, even after the absence's end, it stays canceled and nobody is asked. The office is told so each time, in the message `still_canceled`. If cover is needed after all, report it under a new id.
 
 [NOTES.md](NOTES.md) has the finer points.
 
@@ -65,6 +66,7 @@ These are proved of the library, for any sequence of events:
 - After every call, each search has a wave out that still has time. A wave gets no more than the policy's time, except the last. A tick replaces one that has run out with a later one, and leaves the others alone. From the last wave on, everyone who is qualified and free has an open offer or has said no.
 - `next_wake` is the earliest time at which a search's wave ends, or none if there's no search. It's after the last event, and never after a search's deadline.
 - The first event that's applied at or after a search's deadline ends it, and unless that event cancels the absence, the office is told that it's unfilled. It's never told so sooner.
+- A canceled absence stays canceled, and whenever it's reported again, the office is told so, unless the report is refused as a mistake.
 - All this is judged by the absences and the latest profiles that the caller gave. An event is refused only for one of the mistakes in NOTES.md, and then changes nothing.
 - Every call to `apply` ends, and no lookup in the library can fail. The one check that's left to run time is that an absence has fewer than 2^56 offers, which is the guard that `stet add` reports.
 
@@ -75,7 +77,7 @@ These are only tested, by examples and by random days that are checked from the 
 - who is in each wave before the last, the order in which people are asked, and that a wave gets its full time
 - that the desk's order of offers is the order they were sent in, and which of two absences with the same deadline goes first
 - that an offer is recorded as declined only when its person said no, and which reason is given when several are true
-- that the office hears of nothing twice, and that an unfilled absence is never reopened
+- that the office hears of nothing twice, apart from a canceled absence once for each report, that any other repeated report is silent, and that an unfilled absence is never reopened
 - that the deadline defaults to the start, and a span leaves out its end
 
 All of the command is only tested, by examples and by a district's absences.

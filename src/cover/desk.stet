@@ -254,6 +254,7 @@ fn Desk.record(edit self, event: Event, now: Moment) -> List<Message> {
   }
 
   claim @has_recorded(old self, event)
+  claim @stays_canceled(old self) and @answers_report(event, result)
   claim if event is :substitute(profile) { (old self).warns_of_losses(profile, result, now) }
   claim @confirms_truly(result) and @answers_say_who_holds(result)
   claim if event is :replies(replies) { @tells_holders(old self, replies, result) }
@@ -279,7 +280,7 @@ fn Desk.record(edit self, event: Event, now: Moment) -> List<Message> {
       sent = @new_doubts(profile, now)
       @set_substitute(profile)
     }
-    :absence(absence) => @report(absence)
+    :absence(absence) => sent = @report(absence)
     :cancel(id) => sent = @vacancies[id].cancel(edit @roster)
     :replies(replies) => {
       sent = @settle(replies, now)
@@ -328,14 +329,18 @@ fn Desk.set_substitute(edit self, profile: Substitute) {
   }
 }
 
-fn Desk.report(edit self, absence: Absence) {
+fn Desk.report(edit self, absence: Absence) -> List<Message> {
   proved require every name in absence.preferred { @roster.has(name) }
 
   id = absence.job.id
-  if @vacancies.has(id) { return }  // The same report has come twice.
+  if @vacancies.get(id) is some(known) {
+    // The same report has come twice. After a cancellation, it may be meant as a new one.
+    return if known.state is :canceled { [:still_canceled(id)] } else { [] }
+  }
 
   @vacancies[id] = Vacancy(absence)
   @searching.add(id)
+  []
 }
 
 // Handles replies that arrived together, in an order that doesn't depend on how they were listed.

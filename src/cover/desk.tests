@@ -76,6 +76,16 @@ test "a repeated report or cancellation changes nothing" {
   expect desk.apply(at(13), :cancel("7b")) == []
 }
 
+test "a canceled id can't be used again, and the same report only tells the office so" {
+  var desk = desk_with_7b()
+  _ = desk.apply(each(at(7), at(10)), :tick)
+  _ = desk.apply(at(10), :cancel("7b"))
+  before = copy desk
+  expect desk.apply(at(10), :absence(Absence { job: maths("7b") })) == [:still_canceled("7b")]
+  expect desk.apply(at(10), :absence(Absence { job: maths("7b", 11, 12) })) fails :id_in_use("7b")
+  expect desk == before
+}
+
 test "a caller's mistake is refused, and changes nothing" {
   var desk = desk_with_7b()
   expect desk.apply(at(5), :tick) fails :time_went_back(_)
