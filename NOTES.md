@@ -1,10 +1,7 @@
 # Notes
 
 ## Open questions about the spec
-- **Can an absence still be filled once it has begun?** The spec doesn't say when one counts as unfilled. Here the search ends when the absence starts, unless the caller gives it a later deadline. So if the holder of a 9:00 to 15:00 absence backs out at 9:01, nobody is asked, and someone who then accepts their old offer hears that someone else took it. The alternative is to search until the absence ends.
-- **What if a holder loses a qualification, or their free time, after being confirmed?** The spec checks only on offer and on acceptance. Here the booking stands and the office is told, since a calendar may well show someone as busy just because of this booking.
-- **Should an absence of several days be one absence?** Here it's one unbroken span, so nobody who works only school hours is free for it, and it goes unfilled with no offers. Report each day under its own id. The alternative is an absence with several spans and one holder.
-- **Is a reply a repeat if it first came before its offer did?** Here the first is answered and forgotten, so the second can win the absence. The alternative is to remember it, and then that person couldn't accept the offer when it came.
+None.
 
 ## Rules that must always hold
 1. An absence never has more than one holder.
@@ -21,7 +18,8 @@
 - Names, ids and qualifications are compared exactly, including their case.
 - Times are kept to the microsecond.
 - A span doesn't include its end, so back-to-back absences don't overlap. There's no allowance for travel. Windows of availability that touch count as one.
-- An absence is covered whole or not at all.
+- An absence is one unbroken span, and is covered whole or not at all. So nobody who works only school hours is free for one of several days: report each day under its own id.
+- A search ends when its absence starts, unless it has another deadline. So if the holder of a 9:00 to 15:00 absence backs out at 9:01, nobody is asked.
 - An acceptance at the very instant of the deadline is too late. A deadline can't be after the absence's end.
 - An absence that's reported after its deadline is unfilled at once. Unfilled is final, apart from canceling: to try again, report it under a new id with a later deadline.
 - The first wave has all the preferred people who are qualified and free, however many they are.
@@ -29,10 +27,12 @@
 - A wave's time starts when it's sent, so a late tick doesn't skip a wave.
 - Someone who becomes qualified and free during a search waits for its next wave. After the last wave they're asked at once, in the usual ranking if one event frees several.
 - Declining is final for that absence. A late `decline` of an offer that was already withdrawn changes nothing, so that person may be asked again.
+- A reply that comes before its offer is answered and forgotten, so the same reply can win later.
+- The answer to a late reply may give the reason that the offer was withdrawn for, such as that someone else took it, even if that holder has since left.
 - A holder's `decline` doesn't give up the absence, and only `back_out` does. `back_out` on an open offer counts as `decline`.
 - A holder who sends `decline` and `back_out` at the same instant is told both times that they've backed out.
 - Whether someone who names the wrong offer is a holder is judged after all of that instant's replies. So one who gives the absence up at that instant hears that the offer was replaced or never made, and one who wins it then is given its number, perhaps just ahead of their confirmation. A holder is still given it after the absence's end.
-- The office is warned once when a holder stops being qualified, and once when they stop being available, even if both happen together. It isn't told when either is put right.
+- A holder who loses a qualification or free time keeps the booking. The office is warned once when they stop being qualified, and once when they stop being available, even if both happen together. It isn't told when either is put right.
 - Once an absence has ended, nobody can back out of it or cancel it.
 - Ties are settled one absence at a time, with no search for the pairing that would cover the most. Absences with the same deadline go in order of id.
 - Replies in separate calls are taken in the order of the calls, even if they give the same time.
