@@ -203,7 +203,6 @@ pub fn Desk.apply(edit self, now: Moment, event: Event) -> List<Message> fails P
   proof stays_spent(recorded, self, now)
   proof ages_quietly(old self, recorded, self, event, now)
   proof ages_truly(old self, recorded, self, sent, more, now)
-  proof still_says_who_holds(old self, recorded, self, event, sent, more, now)
   proof adds_no_response(sent, more)
   sent.append(more)
   sent

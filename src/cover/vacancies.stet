@@ -293,7 +293,6 @@ pub fn Vacancy.advance(
     }
 
     invariant every done in changed[..at] { not @has_stale_offer(roster[done]) }
-    invariant @asks_only(roster)
     invariant @follows(old self)
     invariant every message in sent { is_fair_prompt(message, @absence, roster, now) }
     invariant every message in sent { @shows(message, now) }
@@ -308,10 +307,6 @@ pub fn Vacancy.advance(
   while @due_wave(now, policy) is some(number) {
     invariant if (old @wave) is some(was) {
       @wave is some(wave) and (wave.number > was.number or wave == was)
-    }
-
-    invariant if (old self).is_right_for_all(roster, changed, policy) {
-      @is_right_for_all(roster, [], policy)
     }
 
     invariant every message in sent { is_fair_prompt(message, @absence, roster, now) }

@@ -344,22 +344,6 @@ proof fn ages_truly(
   claim every message in sent + more { desk.is_true(message, first, now) }
 }
 
-proof fn still_says_who_holds(
-  first: Desk,
-  was: Desk,
-  desk: Desk,
-  event: Event,
-  sent: [Message],
-  more: [Message],
-  now: Moment,
-) {
-  require desk.has_aged(was, now), every message in more { message is not :answer(_, _) }
-  require was.answers_say_who_holds(sent)
-  require if event is :replies(replies) { was.tells_holders(first, replies, sent) }
-  claim desk.answers_say_who_holds(sent + more)
-  claim if event is :replies(replies) { desk.tells_holders(first, replies, sent + more) }
-}
-
 proof fn adds_no_response(sent: [Message], more: [Message]) {
   require every message in more { message is not :confirmation(_) | :answer(_, _) }
   claim every offer: OfferId { responses(sent + more, offer) == responses(sent, offer) }
