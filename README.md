@@ -59,7 +59,7 @@ These are proved of the library, for any sequence of events:
 - A holder loses an absence only if they back out or it's canceled.
 - A reply to an offer that has been made changes nothing when it's repeated, however much later, and nor does a holder's reply that names the wrong offer. Its call answers it, and changes only the searches whose waves have run out. That it moves those on exactly as a tick would is only tested.
 - Every reply gets exactly one confirmation or answer. An acceptance of an open offer, in time and while qualified and free, is confirmed unless its sender refuses at the same instant or it loses a tie. It can lose only to an acceptance that's confirmed: of an earlier offer for that absence, or of the same person's offer for an overlapping one whose deadline is no later.
-- A holder who replies about their absence, under any number, is told that it's still theirs if it is, and otherwise that they've backed out. No answer to a holder says anything else, and a number that it gives is the one that they hold it by.
+- A holder who replies about their absence, under any number, is told that it's still theirs if it is, and otherwise that they've backed out. If they named the wrong number, they're given the one that they hold it by. The only other answer that a holder can get is that the absence is over.
 - Only the holder is told that an absence is theirs, and nobody who still holds one is told that it's withdrawn. A withdrawal's reason is true. An answer agrees with the desk's record of that offer, and any reason in it is either true now or the one that the offer was withdrawn for.
 - Nobody gains or loses an offer or an absence without a message that says so, and the office is told of each back-out.
 - The office is warned whenever a holder stops being qualified, or stops being available, before the absence is over.
