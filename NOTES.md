@@ -1,29 +1,32 @@
 # Notes
 
 ## Open questions about the spec
-None.
+- When someone names the whole while they hold parts, does "those ids" include the parts that have ended? For now the answer lists only those that haven't.
+- Can a part be canceled after its whole was canceled without ever being split? For now that's refused, as there has been no split, and it doesn't count as a repeat.
 
 ## Rules that must always hold
 1. An absence never has more than one holder.
-2. Nobody holds two absences that overlap, even when acceptances arrive at the same instant.
+2. Nobody holds two overlapping times, whole or in parts, even when acceptances arrive at the same instant.
 3. Nobody is offered an absence, or confirmed for it, unless they are qualified and free at that moment.
 4. A repeated reply to an offer that had been made changes nothing.
 5. A confirmed substitute is never displaced. They lose the absence only if they back out or the office cancels it.
-6. Every reply gets one clear answer, however late it is. No message is untrue, and nobody gains or loses an offer or an absence without being told.
-7. No absence is forgotten: it goes out in ever wider waves until it's covered, or the office is told that it's unfilled.
+6. Every reply gets one clear answer, however late it is. No message is untrue, and nobody gains or loses an offer or an absence without being told, except that a whole's ended parts stay with its holder in silence.
+7. No absence is forgotten: it goes out in ever wider waves until it's covered, or the office is told that it's unfilled. A whole is never unfilled: the office is told that it's split.
 8. Until an absence is over, a holder who replies about it is always told whether they still hold it, and nobody else is ever told that they do.
 9. No report of a canceled absence passes without the office being told that nobody is being asked.
+10. No part is lost or doubled: each is always searched for, held by one person, canceled or reported unfilled, and is never on offer or held both with the whole and alone.
+11. A part that ended while someone held it stays theirs, whatever follows.
 
 ## Other rules
 - Names, ids and qualifications are compared exactly, including their case.
 - Times are kept to the microsecond.
 - A span doesn't include its end, so back-to-back absences don't overlap. There's no allowance for travel. Windows of availability that touch count as one.
-- An absence is one unbroken span, and is covered whole or not at all. So nobody who works only school hours is free for one of several days: report each day under its own id.
-- A search ends when its absence starts, unless it has another deadline. So if the holder of a 9:00 to 15:00 absence backs out at 9:01, nobody is asked.
+- An absence without parts is one unbroken span, and is covered whole or not at all. So nobody who works only school hours is free for one of several days: report it in parts.
+- A search ends when its absence starts, unless it has another deadline or has parts. So if the holder of a 9:00 to 15:00 absence backs out at 9:01, nobody is asked.
 - An acceptance at the very instant of the deadline is too late. A deadline can't be after the absence's end.
 - An absence that's reported after its deadline is unfilled at once. Unfilled is final, apart from canceling: to try again, report it under a new id with a later deadline.
 - The first wave has all the preferred people who are qualified and free, however many they are.
-- "Fewest bookings" counts every absence that someone holds on this desk, past or future.
+- "Fewest bookings" counts every absence that someone holds on this desk, past or future. A whole counts as one.
 - A wave's time starts when it's sent, so a late tick doesn't skip a wave.
 - Someone who becomes qualified and free during a search waits for its next wave. After the last wave they're asked at once, in the usual ranking if one event frees several.
 - Declining is final for that absence. A late `decline` of an offer that was already withdrawn changes nothing, so that person may be asked again.
@@ -36,6 +39,17 @@ None.
 - Once an absence has ended, nobody can back out of it or cancel it.
 - Ties are settled one absence at a time, with no search for the pairing that would cover the most. Absences with the same deadline go in order of id.
 - Replies in separate calls are taken in the order of the calls, even if they give the same time.
-- The same report or cancellation may come twice, and gets no message unless it's a report of a canceled absence. These are refused: a different absence with the same id, a preferred name that isn't known, canceling an unknown absence, and a time before the last event's.
+- The same report or cancellation may come twice, and gets no message unless it's a report of a canceled absence. These are refused: a different absence with the same id or that needs a part's id, a preferred name that isn't known, canceling an unknown absence, and a time before the last event's.
 - At each instant, the command first sends what's due, then applies that instant's other events in order, and then all its replies together.
 - The command prints times in UTC, skips blank lines, refuses unknown fields, and prints no table if a line is bad.
+
+### Absences in parts
+- A whole's default deadline is rounded down to the microsecond, and a repeated report doesn't move it. It's the deadline that counts in a tie.
+- A whole is split as it's reported if nobody can be asked, or if its deadline has passed. Any part that has begun by the split is unfilled at once.
+- Nobody can report a part by itself, even after the split or a cancellation.
+- A part's offers are numbered from 1, whatever was offered of the whole.
+- A part has ended at the very instant of its end. One that's under way when its holder backs out doesn't stay theirs.
+- Someone who replies about an ended part that stayed with them hears that it's over, whatever they say and whichever number they give.
+- If all that someone holds has ended, naming the wrong one gets the answer that anyone else would get.
+- Canceling the whole also cancels an unfilled part that hasn't ended. Canceling every part doesn't cancel the whole.
+- If a tick is late, a part can't be canceled until some event has brought the split about. If the whole is canceled first, any part that ended with no holder is reported unfilled.
