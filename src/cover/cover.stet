@@ -9,6 +9,7 @@ pub module
 must only panic explicitly
 
 import ./desk
+import ./jobs
 import ./messages
 import ./roster
 import ./spans
@@ -24,7 +25,8 @@ pub type GroupSize = waves.GroupSize
 pub type Event = desk.Event
 pub type Span = spans.Span
 pub type Substitute = roster.Substitute
-pub type Job = roster.Job
+pub type Job = jobs.Job
+pub type Parts = jobs.Parts
 pub type Absence = vacancies.Absence
 pub type Reply = messages.Reply
 pub type Choice = messages.Choice

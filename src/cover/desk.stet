@@ -46,14 +46,14 @@ pub type Desk {
   claim every a, first in @vacancies {
     every b, second in @vacancies {
       if a != b and first.state is :covered(holder) and second.is_held_by(holder) {
-        not first.absence.job.span.overlaps(second.absence.job.span)
+        not first.absence.job.clashes(second.absence.job)
       }
     }
   }
   // People's bookings are exactly the absences that they hold.
   claim every id, vacancy in @vacancies {
     if vacancy.state is :covered(holder) {
-      @roster.get(holder) is some(person) and person.bookings.get(id) == vacancy.absence.job.span
+      @roster.get(holder) is some(person) and person.bookings.get(id) == vacancy.absence.job
     }
   }
   claim every name, person in @roster {
@@ -307,13 +307,13 @@ fn Desk.new_doubts(self, profile: Substitute, now: Moment) -> List<Message> {
 
   person = @roster.get(profile.name) else return []
   var sent = List<Message>()
-  for id, span in person.bookings {
+  for id, job in person.bookings {
     invariant every done, _ in person.bookings {
       _rest.has(done) or @vacancies[done].warns_of_losses(person.profile, profile, sent, now)
     }
 
-    if now >= span.end { continue }
-    obstacles = profile.new_obstacles(person.profile, @vacancies[id].absence.job)
+    if now >= job.span.end { continue }
+    obstacles = profile.new_obstacles(person.profile, job)
     sent.append(obstacles.map(obstacle => Message.holder_in_doubt(id, profile.name, obstacle)))
   }
 

@@ -3,8 +3,9 @@
 // with the library.
 import random
 import ./desk { Desk, Event }
+import ./jobs { Job }
 import ./messages { Answer, Choice, Message, OfferId, Reason, Reply }
-import ./roster { Job, Obstacle, Substitute }
+import ./roster { Obstacle, Substitute }
 import ./samples { asked, at, hours }
 import ./vacancies { Absence }
 import ./waves { GroupSize, Policy }

@@ -1,5 +1,6 @@
 // The substitutes, and the absences that each of them is booked for.
 
+import ./jobs { Job }
 import ./spans { Span }
 
 // What the calling program knows about one person.
@@ -8,9 +9,6 @@ pub data Substitute {
   qualifications: List<Text> = [],
   available: List<Span> = [],  // When they can work, whether or not it's been booked here.
 }
-
-// The work that an absence leaves. Whoever does it has to have every qualification in `needs`.
-pub data Job { id: Text, span: Span, needs: List<Text> = [] }
 
 // Why someone can't take a job.
 pub type Obstacle = not_qualified | not_available | already_booked
@@ -41,37 +39,37 @@ fn Substitute.is_qualified_for(self, job: Job) -> Bool {
   job.needs.all(need => @qualifications.has(need))
 }
 
-fn Substitute.is_available_for(self, job: Job) -> Bool { job.span.is_within(@available) }
+fn Substitute.is_available_for(self, job: Job) -> Bool { job.is_within(@available) }
 
 pub spec fn Substitute.suits(self, job: Job) -> Bool {
-  (every need in job.needs { @qualifications.has(need) }) and job.span.is_within(@available)
+  (every need in job.needs { @qualifications.has(need) }) and job.fits(@available)
 }
 
 pub spec fn Substitute.is_stopped_by(self, obstacle: Obstacle, job: Job) -> Bool {
   match obstacle {
     :not_qualified => any need in job.needs { not @qualifications.has(need) }
-    :not_available => not job.span.is_within(@available)
+    :not_available => not job.fits(@available)
     :already_booked => false
   }
 }
 
-// A substitute, and the time of each job that they hold, by its id.
-pub type Person { pub readonly profile: Substitute, pub readonly bookings: Map<Text, Span> }
+// A substitute, and each job that they hold, by its id.
+pub type Person { pub readonly profile: Substitute, pub readonly bookings: Map<Text, Job> }
   // Nobody holds two jobs that overlap.
   claim every a, first in @bookings {
-    every b, second in @bookings { a == b or not first.overlaps(second) }
+    every b, second in @bookings { a == b or not first.clashes(second) }
   }
 
 pub fn Person.new(take profile: Substitute) -> Person { Person { profile, bookings: Map() } }
 
 // What "qualified and free" means in every claim.
 pub spec fn Person.can_take(self, job: Job) -> Bool {
-  @profile.suits(job) and every _, booked in @bookings { not booked.overlaps(job.span) }
+  @profile.suits(job) and every _, booked in @bookings { not booked.clashes(job) }
 }
 
 pub spec fn Person.is_stopped_by(self, obstacle: Obstacle, job: Job) -> Bool {
   @profile.is_stopped_by(obstacle, job)
-    or (obstacle is :already_booked and any _, booked in @bookings { booked.overlaps(job.span) })
+    or (obstacle is :already_booked and any _, booked in @bookings { booked.clashes(job) })
 }
 
 pub fn Person.obstacle(self, job: Job) -> Obstacle? {
@@ -79,7 +77,7 @@ pub fn Person.obstacle(self, job: Job) -> Obstacle? {
   claim if result is some(obstacle) { @is_stopped_by(obstacle, job) }
 
   if @profile.obstacle(job) is some(obstacle) { return obstacle }
-  if @bookings.any((_, booked) => booked.overlaps(job.span)) { return :already_booked }
+  if @bookings.any((_, booked) => booked.overlaps(job)) { return :already_booked }
   none
 }
 
@@ -89,7 +87,7 @@ pub fn Person.update(edit self, take profile: Substitute) { @profile = profile }
 pub fn Person.book(edit self, job: Job) {
   proved require @can_take(job)
 
-  @bookings[job.id] = job.span
+  @bookings[job.id] = job
 }
 
 pub fn Person.release(edit self, id: Str) { @bookings.swap_remove(id) }

@@ -1,4 +1,4 @@
-import ./samples { hours, maths, substitute }
+import ./samples { hours, maths, maths_in_parts, substitute }
 
 test "a job takes every qualification that it names" {
   ann = Person(substitute("ann"))
@@ -26,5 +26,12 @@ test "a new profile leaves the bookings as they are" {
   ann.book(maths("7b", 9, 12))
   ann.update(Substitute { ..substitute("ann"), available: [hours(9, 18)] })
   expect ann.obstacle(maths("club", 15, 17)) is none
+  expect ann.obstacle(maths("8a", 11, 13)) == :already_booked
+}
+
+test "a job in parts is one booking, which leaves the time between them free" {
+  var ann = Person(substitute("ann"))
+  ann.book(maths_in_parts("7b"))
+  expect ann.bookings.size == 1 and ann.obstacle(maths("8a", 10, 12)) is none
   expect ann.obstacle(maths("8a", 11, 13)) == :already_booked
 }

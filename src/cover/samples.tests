@@ -1,7 +1,8 @@
 // Values that the library's tests share.
 import time
+import ./jobs { Job }
 import ./messages { Message, OfferId, Reply }
-import ./roster { Job, Person, Roster, Substitute }
+import ./roster { Person, Roster, Substitute }
 import ./spans { Span }
 
 // A time on Monday 11 January 2027.
@@ -18,6 +19,11 @@ pub fn substitute(name: Str) -> Substitute {
 
 pub fn maths(id: Str, start: Int = 9, end: Int = 12) -> Job {
   Job { id, span: hours(start, end), needs: ["maths"] }
+}
+
+// An hour each from 9:00, 12:00 and 15:00.
+pub fn maths_in_parts(id: Str) -> Job {
+  Job.in_parts(id, [hours(9, 10), hours(12, 13), hours(15, 16)], ["maths"])
 }
 
 pub fn offer_id(absence: Str, person: Str, number: Int = 1) -> OfferId {

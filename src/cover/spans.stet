@@ -36,3 +36,20 @@ pub fn Span.is_within(self, windows: [Span]) -> Bool {
 
   true
 }
+
+// Whether each span ends by the time that the next one starts.
+pub fn is_in_order(spans: [Span]) -> Bool {
+  claim result == every later in 0..spans.size {
+    every earlier in 0..later { spans[earlier].end <= spans[later].start }
+  }
+
+  for at in 1..spans.size {
+    invariant every later in 0..min(at, spans.size) {
+      every earlier in 0..later { spans[earlier].end <= spans[later].start }
+    }
+
+    if spans[at - 1].end > spans[at].start { return false }
+  }
+
+  true
+}

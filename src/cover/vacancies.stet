@@ -2,8 +2,9 @@
 
 part terms/vacancies
 
+import ./jobs { Job }
 import ./messages { Answer, Message, OfferId, Reason, Reply, responses }
-import ./roster { Job, Obstacle, Person, Roster, Substitute, is_keyed_by_name }
+import ./roster { Obstacle, Person, Roster, Substitute, is_keyed_by_name }
 import ./waves { Policy }
 
 pub data Absence {
@@ -109,7 +110,7 @@ pub fn Vacancy.handle(edit self, reply: Reply, edit person: Person, now: Moment)
       and @state == :covered(sender)
       and now < @absence.closes()
       and (old person).can_take(@absence.job)
-      and person.bookings.get(@absence.job.id) == @absence.job.span
+      and person.bookings.get(@absence.job.id) == @absence.job
       and result.has(:confirmation(reply.offer))
   } else {
     reply.choice is :back_out
@@ -121,7 +122,7 @@ pub fn Vacancy.handle(edit self, reply: Reply, edit person: Person, now: Moment)
 
   claim every job: Job {
     if (old person).can_take(job) and not person.can_take(job) {
-      reply.choice is :accept and @state != old @state and @absence.job.span.overlaps(job.span)
+      reply.choice is :accept and @state != old @state and @absence.job.clashes(job)
     }
   }
 

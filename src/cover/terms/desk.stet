@@ -117,7 +117,7 @@ pub spec fn Desk.clashes(self, won: OfferId, lost: OfferId) -> Bool {
   first = @vacancies.get(won.absence) else return false
   second = @vacancies.get(lost.absence) else return false
   if won.absence == lost.absence { return won.person != lost.person }
-  won.person == lost.person and first.absence.job.span.overlaps(second.absence.job.span)
+  won.person == lost.person and first.absence.job.clashes(second.absence.job)
 }
 
 // Whether one offer wins a tie with the other: it was made first for the same absence, or it's for

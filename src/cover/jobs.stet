@@ -1,0 +1,69 @@
+// The work that an absence leaves, in one stretch or in several parts.
+
+import ./spans { Span }
+
+pub type Parts = List<Span>
+  where it.size >= 2, "must have two or more parts",
+    spans.is_in_order(it), "must be in order, and not overlap"
+
+// Whoever does a job has to have every qualification in `needs`. If it has parts, `span` runs from
+// the start of the first to the end of the last, but the time between them doesn't count.
+pub data Job { id: Text, span: Span, needs: List<Text> = [], parts: List<Span> = [] }
+  where parts.is_empty()
+    or (parts.size >= 2
+      and spans.is_in_order(parts)
+      and span.start == parts[0].start
+      and span.end == parts[parts.size - 1].end)
+
+pub fn Job.in_parts(take id: Text, take parts: Parts, take needs: List<Text> = []) -> Job {
+  claim result.id == id and result.parts == parts and result.needs == needs
+
+  Job { id, span: Span { start: parts[0].start, end: parts[parts.size - 1].end }, needs, parts }
+}
+
+pub fn Job.has_parts(self) -> Bool { not @parts.is_empty() }
+
+// Whether this is one of the times that the job takes.
+pub spec fn Job.takes(self, time: Span) -> Bool {
+  if @parts.size == 0 { time == @span } else { @parts.has(time) }
+}
+
+pub spec fn Job.meets(self, span: Span) -> Bool {
+  opaque
+  any time: Span { @takes(time) and time.overlaps(span) }
+}
+
+pub spec fn Job.clashes(self, other: Job) -> Bool {
+  opaque
+  any time: Span { other.takes(time) and @meets(time) }
+}
+
+// Whether the windows leave no gap in any of the job's times.
+pub spec fn Job.fits(self, windows: [Span]) -> Bool {
+  opaque
+  every time: Span {
+    if @takes(time) { time.is_within(windows) }
+  }
+}
+
+pub fn Job.overlaps_span(self, span: Span) -> Bool {
+  claim result == @meets(span)
+
+  if not @has_parts() { return @span.overlaps(span) }
+  @parts.any(time => time.overlaps(span))
+}
+
+pub fn Job.overlaps(self, other: Job) -> Bool {
+  claim result == @clashes(other)
+
+  if not @span.overlaps(other.span) { return false }
+  if not other.has_parts() { return @overlaps_span(other.span) }
+  other.parts.any(time => @overlaps_span(time))
+}
+
+pub fn Job.is_within(self, windows: [Span]) -> Bool {
+  claim result == @fits(windows)
+
+  if not @has_parts() { return @span.is_within(windows) }
+  @parts.all(time => time.is_within(windows))
+}
