@@ -1,7 +1,7 @@
 // Reads the lines of an event file, each of which is one JSON object.
 
 import json { Json }
-import ./cover/cover { Absence, Choice, Event, Job, OfferId, Reply, Span, Substitute }
+import ./cover/cover { Absence, Choice, Event, Job, OfferId, Parts, Reply, Span, Substitute }
 
 type Line =
   | substitute(SubstituteLine)
@@ -20,14 +20,28 @@ data SubstituteLine { at: Moment, name: Text, qualifications: List<Text>, availa
 data AbsenceLine {
   at: Moment,
   id: Text,
-  start: Moment,
-  end: Moment,
+  start: Moment? = none,
+  end: Moment? = none,
+  parts: Parts? = none,
   needs: List<Text>,
   preferred: List<Text> = [],
   deadline: Moment? = none,
 }
-  where start < end, "an absence must end after it starts",
-    (deadline else start) <= end, "the deadline is after the absence ends"
+
+// What's wrong with an absence's times.
+pub type BadTimes = missing(field: Text) | given_twice | backward | after_end | after_first_start
+
+pub BadTimes is Shown {
+  fn text(self) -> Text {
+    match self {
+      :missing(field) => "\"{field}\": is needed"
+      :given_twice => "an absence has either parts, or a start and an end"
+      :backward => "an absence must end after it starts"
+      :after_end => "the deadline is after the absence ends"
+      :after_first_start => "the deadline is after the first part starts"
+    }
+  }
+}
 
 data CancelLine { at: Moment, absence: Text }
 data ReplyLine { at: Moment, absence: Text, name: Text, offer: Int = 1 }
@@ -39,9 +53,9 @@ pub fn parse(text: [u8]) -> (Moment, Event) {
     :substitute(SubstituteLine { at, name, qualifications, available }) => {
       (at, :substitute(Substitute { name, qualifications, available }))
     }
-    :absence(AbsenceLine { at, id, start, end, needs, preferred, deadline }) => {
-      job = Job { id, span: Span { start, end }, needs }
-      (at, :absence(Absence { job, preferred, deadline }))
+    :absence(line) => {
+      job = line.job()
+      (line.at, :absence(Absence { job, preferred: line.preferred, deadline: line.deadline }))
     }
     :cancel(line) => (line.at, :cancel(line.absence))
     :accept(line) => line.reply(:accept)
@@ -49,6 +63,20 @@ pub fn parse(text: [u8]) -> (Moment, Event) {
     :back_out(line) => line.reply(:back_out)
     :tick(line) => (line.at, :tick)
   }
+}
+
+fn AbsenceLine.job(self) -> Job fails BadTimes {
+  if @parts is some(parts) {
+    if @start is not none or @end is not none { fail :given_twice }
+    if @deadline is some(deadline) and deadline > parts[0].start { fail :after_first_start }
+    return Job.in_parts(@id, parts, @needs)
+  }
+
+  start = @start else fail :missing("start")
+  end = @end else fail :missing("end")
+  if end <= start { fail :backward }
+  if @deadline is some(deadline) and deadline > end { fail :after_end }
+  Job { id: @id, span: Span { start, end }, needs: @needs }
 }
 
 fn ReplyLine.reply(self, choice: Choice) -> (Moment, Event) {

@@ -344,3 +344,166 @@ test "a repeated report is silent until the cancellation, and a new id starts a 
     """
   with_tool(() => { expect sent_from("06:02", events) == expected })
 }
+
+test "an absence without parts still needs its start and its end" with scenarios {
+  with_tool(() => {
+    expect refusal(absence().replace(`"start":"2027-01-11T09:00:00Z",`, ""))
+      == `cover: line 1: "start": is needed`
+    expect refusal(absence().replace(`,"end":"2027-01-11T12:00:00Z"`, ""))
+      == `cover: line 1: "end": is needed`
+  })
+}
+
+// The rest is about absences in parts. A time is written as in "Tue 09:00".
+const days: List<(Text, Text)> = [
+  ("Mon ", "2027-01-11T"),
+  ("Tue ", "2027-01-12T"),
+  ("Wed ", "2027-01-13T"),
+]
+
+fn in_full(at: Str) -> Text {
+  var text = "{at}:00Z"
+  for (day, date) in days { text = text.replace(day, date) }
+  text
+}
+
+fn in_short(printed: Str) -> Text {
+  var text = printed.replace(":00Z", "")
+  for (day, date) in days { text = text.replace(date, day) }
+  text
+}
+
+fn event(at: Str, kind: Str, fields: Str) -> Text {
+  "\{\"at\":\"{in_full(at)}\",\"type\":\"{kind}\",{fields}}\n"
+}
+
+fn times(day: Str, start: Str = "08:00", end: Str = "16:00") -> Text {
+  "\"start\":\"{in_full("{day} {start}")}\",\"end\":\"{in_full("{day} {end}")}\""
+}
+
+fn spans(on: [Str], end: Str = "16:00") -> Text {
+  "[{on.map(day => "\{{times(day, "08:00", end)}}").join(",")}]"
+}
+
+fn available(at: Str, name: Str, on: [Str]) -> Text {
+  event(
+    at,
+    "substitute",
+    "\"name\":\"{name}\",\"qualifications\":[\"maths\"],\"available\":{spans(on, "18:00")}",
+  )
+}
+
+fn report(at: Str, id: Str, when: Str) -> Text {
+  event(at, "absence", "\"id\":\"{id}\",\"needs\":[\"maths\"],{when}")
+}
+
+fn three_days() -> Text { "\"parts\":{spans(["Mon", "Tue", "Wed"])}" }
+
+fn says(at: Str, name: Str, choice: Str, id: Str) -> Text {
+  event(at, choice, "\"absence\":\"{id}\",\"name\":\"{name}\"")
+}
+
+fn calls_off(at: Str, id: Str) -> Text { event(at, "cancel", "\"absence\":\"{id}\"") }
+
+fn staff() -> Text {
+  available("Mon 05:00", "ann", ["Mon", "Tue", "Wed"])
+    + available("Mon 05:00", "bob", ["Mon"])
+    + available("Mon 05:00", "cat", ["Tue", "Wed"])
+}
+
+fn whole_offered() -> Text { staff() + report("Mon 06:00", "7b", three_days()) }
+
+fn ann_holds_whole() -> Text { whole_offered() + says("Mon 06:05", "ann", "accept", "7b") }
+
+// The messages that the later events add to the earlier ones, and then the table without its times.
+fn adds(earlier: Str, later: Str) -> Text {
+  already =
+    run_command("-m -", input: earlier).stdout.lines().count(text => text.contains("Z  to "))
+  result = run_command("-m -", input: earlier + later)
+  expect result.exit_code == 0 and result.stderr == ""
+  in_short(result.stdout)
+    .lines()[already..]
+    .filter(text => not text.is_empty() and not text.starts_with("ABSENCE"))
+    .map(text => {
+      cells = text.split_text("  ").filter(cell => not cell.is_empty())
+      if cells.size == 4 { "{cells[0]}: {cells[3].trim()}" } else { copy text }
+    })
+    .join("\n")
+}
+
+test "a whole is offered to those who are free for every part, and has a row for each"
+    with scenarios {
+  expected = """
+    Mon 06:00  to ann, 7b offer 1: can you cover it? Reply before Mon 07:00
+
+    ABSENCE  START                 END                   COVER
+    7b/1     Mon 08:00  Mon 16:00  still searching
+    7b/2     Tue 08:00  Tue 16:00  still searching
+    7b/3     Wed 08:00  Wed 16:00  still searching
+
+    0 covered, 0 unfilled, 3 still searching, 0 canceled
+    """
+  with_tool(() => {
+    expect in_short(run_command("-m -", input: whole_offered()).stdout) == "{expected}\n"
+  })
+}
+
+test "the holder of a whole may take other work between its parts" with scenarios {
+  later = report("Mon 06:10", "club", times("Mon", "16:00", "18:00"))
+    + report("Mon 06:10", "9a", times("Tue", "09:00", "10:00"))
+    + says("Mon 06:15", "ann", "accept", "club")
+  expected = """
+    Mon 06:10  to bob, club offer 1: can you cover it? Reply before Mon 16:00
+    Mon 06:10  to ann, club offer 1: can you cover it? Reply before Mon 16:00
+    Mon 06:10  to cat, 9a offer 1: can you cover it? Reply before Tue 09:00
+    Mon 06:15  to ann, club offer 1: confirmed
+    Mon 06:15  to bob, club offer 1: withdrawn, as someone else took it
+    7b/1: covered by ann
+    club: covered by ann
+    7b/2: covered by ann
+    9a: still searching
+    7b/3: covered by ann
+    4 covered, 0 unfilled, 1 still searching, 0 canceled
+    """
+  with_tool(() => { expect adds(ann_holds_whole(), later) == expected })
+}
+
+test "a part's id is taken from the report on, and it can't be canceled before a split"
+    with scenarios {
+  with_tool(() => {
+    expect refusal(whole_offered() + calls_off("Mon 06:01", "7b/2"))
+      == "cover: line 5: 7b/2 can't be canceled by itself, as its absence hasn't been split"
+    expect refusal(whole_offered() + report("Mon 06:01", "7b/2", times("Tue")))
+      == "cover: line 5: a different absence is already called 7b/2"
+    expect refusal(whole_offered() + report("Mon 06:01", "7b/2", three_days()))
+      == "cover: line 5: a different absence is already called 7b/2"
+    expect refusal(
+      staff() + report("Mon 05:00", "7b/3", times("Wed")) + report("Mon 06:00", "7b", three_days())
+    ) == "cover: line 5: a different absence is already called 7b/3"
+  })
+}
+
+test "bad parts are refused" with scenarios {
+  with_tool(() => {
+    for (when, why) in [
+      ("\"parts\":[]", "\"parts\": must have two or more parts"),
+      ("\"parts\":{spans(["Mon"])}", "\"parts\": must have two or more parts"),
+      ("\"parts\":{spans(["Mon", "Mon"])}", "\"parts\": must be in order, and not overlap"),
+      ("\"parts\":{spans(["Tue", "Mon"])}", "\"parts\": must be in order, and not overlap"),
+      (
+        "{three_days()},\"start\":\"2027-01-11T08:00:00Z\"",
+        "an absence has either parts, or a start and an end",
+      ),
+      (
+        "{three_days()},\"end\":\"2027-01-13T16:00:00Z\"",
+        "an absence has either parts, or a start and an end",
+      ),
+      (
+        "{three_days()},\"deadline\":\"2027-01-11T08:00:01Z\"",
+        "the deadline is after the first part starts",
+      ),
+    ] {
+      expect refusal(whole_offered() + report("Mon 06:01", "8a", when)) == "cover: line 5: {why}"
+    }
+  })
+}

@@ -8,9 +8,8 @@ import ./cover/cover { Answer, Desk, Message, Obstacle, OfferId, Reason }
 pub fn summary(desk: Desk) -> Text {
   var rows: List<List<Text>> = [["ABSENCE", "START", "END", "COVER"]]
   var covered = 0, unfilled = 0, searching = 0, canceled = 0
-  for id in desk.vacancies.keys().sorted_by(each => desk.vacancies[each].absence.job.span.start) {
-    vacancy = desk.vacancies[id]
-    outcome: Text = match vacancy.state {
+  for row in desk.outcomes().sorted_by(each => each.span.start) {
+    outcome: Text = match row.state {
       :covered(holder) => {
         covered += 1
         "covered by {holder}"
@@ -29,8 +28,7 @@ pub fn summary(desk: Desk) -> Text {
       }
     }
 
-    span = vacancy.absence.job.span
-    rows.push([id, timestamp(span.start), timestamp(span.end), outcome])
+    rows.push([row.id, timestamp(row.span.start), timestamp(row.span.end), outcome])
   }
 
   totals =

@@ -38,6 +38,7 @@ pub type Answer = messages.Answer
 pub type Reason = messages.Reason
 pub type Obstacle = roster.Obstacle
 pub type State = vacancies.State
+pub type Outcome = desk.Outcome
 pub type Problem = desk.Problem
 
 // What a desk lets its caller read.

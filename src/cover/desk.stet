@@ -5,6 +5,7 @@ part terms/desk, proofs/desk
 
 import ./messages { Choice, Message, OfferId, Reason, Reply, responses }
 import ./roster { Person, Roster, Substitute, is_keyed_by_name }
+import ./spans { Span }
 import ./vacancies { Absence, State, Status, Vacancy, tells }
 import ./waves { Policy }
 
@@ -22,6 +23,7 @@ pub type Problem =
   | unknown_substitute(name: Text)
   | unknown_absence(absence: Text)
   | already_over(absence: Text)
+  | not_split(part: Text)
 
 pub Problem is Shown {
   fn text(self) -> Text {
@@ -31,15 +33,23 @@ pub Problem is Shown {
       :unknown_substitute(name) => "no substitute is called {name}"
       :unknown_absence(id) => "no absence is called {id}"
       :already_over(id) => "{id} is over, so it can't be canceled"
+      :not_split(id) => "{id} can't be canceled by itself, as its absence hasn't been split"
     }
   }
 }
+
+// What has become of a part, or of an absence that has none.
+pub data Outcome { id: Text, span: Span, state: State }
+
+// Which absence a part belongs to, and its place among that one's parts.
+data Part { whole: Text, at: Size }
 
 pub type Desk {
   policy: Policy,
   now: Moment? = none,
   pub readonly roster: Roster = Map(),
   pub readonly vacancies: Map<Text, Vacancy> = Map(),  // By id, in the order they were reported.
+  parts: Map<Text, Part> = Map(),  // By id, from the report of their whole on.
   searching: Set<Text> = Set(),  // Spares each call a visit to all the absences that are settled.
 }
   // Nobody holds two absences that overlap.
@@ -81,7 +91,28 @@ pub fn Desk.new(take policy: Policy = Policy {}) -> Desk {
   Desk { policy }
 }
 
-pub fn Desk.state(self, absence: Str) -> State? { @vacancies.get(absence)?.state }
+// The state of an absence, or of a part of one.
+pub fn Desk.state(self, absence: Str) -> State? {
+  if @vacancies.get(absence) is some(vacancy) { return vacancy.state }
+  part = try @parts.get(absence)
+  @vacancies[part.whole].state
+}
+
+// Each absence in order of report, with its parts in place of any that has them.
+pub fn Desk.outcomes(self) -> List<Outcome> {
+  var found = List<Outcome>()
+  for id, vacancy in @vacancies {
+    if vacancy.parts.is_empty() {
+      found.push(Outcome { id, span: vacancy.absence.job.span, state: vacancy.state })
+    }
+
+    for part in vacancy.parts {
+      found.push(Outcome { id: part.id, span: part.span, state: vacancy.state })
+    }
+  }
+
+  found
+}
 
 // When to call `apply` with a tick, if nothing else happens first.
 pub fn Desk.next_wake(self) -> Moment? {
@@ -89,7 +120,7 @@ pub fn Desk.next_wake(self) -> Moment? {
   claim every _, vacancy in @vacancies {
     if vacancy.state is :searching {
       result is some(wake)
-        and wake <= vacancy.absence.closes()
+        and wake <= vacancy.closes
         and if vacancy.wave is some(wave) { wake <= wave.ends }
     }
   }
@@ -213,17 +244,31 @@ fn Desk.problem(self, now: Moment, event: Event) -> Problem? {
 
   match event {
     :absence(absence) => {
-      id = absence.job.id
-      if @vacancies.get(id) is some(known) and known.absence != absence { return :id_in_use(id) }
+      if @taken_id(absence) is some(id) { return :id_in_use(id) }
       :unknown_substitute(try absence.preferred.first_where(name => not @roster.has(name)))
     }
     :cancel(id) => {
-      vacancy = @vacancies.get(id) else return :unknown_absence(id)
+      vacancy = @vacancies.get(id) else {
+        return if @parts.has(id) { :not_split(id) } else { :unknown_absence(id) }
+      }
+
       is_over = now >= vacancy.absence.job.span.end
       if is_over and vacancy.state is not :canceled { :already_over(id) } else { none }
     }
     :substitute(_) | :replies(_) | :tick => none
   }
+}
+
+// An id that this report needs, and that a different one has taken.
+fn Desk.taken_id(self, absence: Absence) -> Text? {
+  id = absence.job.id
+  if @parts.has(id) { return id }
+  if @vacancies.get(id) is some(known) {
+    return if known.absence == absence { none } else { id }
+  }
+
+  parts = absence.job.split()
+  parts.first_where(part => @vacancies.has(part.id) or @parts.has(part.id))?.id
 }
 
 // The people whose profiles or bookings this event may change. They're sorted, so that the
@@ -279,7 +324,7 @@ fn Desk.record(edit self, event: Event, now: Moment) -> List<Message> {
       sent = @new_doubts(profile, now)
       @set_substitute(profile)
     }
-    :absence(absence) => sent = @report(absence)
+    :absence(absence) => sent = @report(absence, now)
     :cancel(id) => sent = @vacancies[id].cancel(edit @roster)
     :replies(replies) => {
       sent = @settle(replies, now)
@@ -328,7 +373,7 @@ fn Desk.set_substitute(edit self, profile: Substitute) {
   }
 }
 
-fn Desk.report(edit self, absence: Absence) -> List<Message> {
+fn Desk.report(edit self, absence: Absence, now: Moment) -> List<Message> {
   proved require every name in absence.preferred { @roster.has(name) }
 
   id = absence.job.id
@@ -337,7 +382,9 @@ fn Desk.report(edit self, absence: Absence) -> List<Message> {
     return if known.state is :canceled { [:still_canceled(id)] } else { [] }
   }
 
-  @vacancies[id] = Vacancy(absence)
+  vacancy = Vacancy(absence, now)
+  for at, part in vacancy.parts { @parts[part.id] = Part { whole: id, at } }
+  @vacancies[id] = vacancy
   @searching.add(id)
   []
 }
@@ -442,7 +489,7 @@ fn Desk.precedence(self, reply: Reply) -> (Int, Moment, Text, Int, Text, Int) {
   vacancy = @vacancies.get(id.absence)
 
   // A reply to an unknown offer changes nothing, so any fixed place will do for it.
-  closes = vacancy?.absence.closes() else Moment.epoch()
+  closes = vacancy?.closes else Moment.epoch()
   place = vacancy?.offers.get(id.person)?.place else 0
   (turn(reply.choice), closes, id.absence, place, id.person, id.number)
 }

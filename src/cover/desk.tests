@@ -1,4 +1,6 @@
-import ./samples { accept, asked, at, back_out, decline, hours, maths, offer_id, substitute }
+import ./samples {
+  accept, asked, at, back_out, decline, hours, maths, maths_in_parts, offer_id, substitute,
+}
 
 // A desk at 6:00, with ann and bob, who have both been offered 7b (9 to 12).
 fn desk_with_7b() -> Desk {
@@ -204,4 +206,38 @@ test "of two people who are freed at the same instant, the preferred one wins a 
   _ = desk.apply(at(7), :replies([back_out("7b", "ann"), back_out("8a", "bob")]))
   _ = desk.apply(at(8), :replies([accept("9c", "ann"), accept("9c", "bob")]))
   expect desk.state("9c") == :covered("bob")
+}
+
+const in_parts = Absence { job: maths_in_parts("7b") }
+
+// A desk at 6:00, with ann and bob, who have both been offered all three parts of 7b until 7:30.
+fn desk_with_whole() -> Desk {
+  var desk = Desk()
+  for name in ["ann", "bob"] { _ = desk.apply(at(6), :substitute(substitute(name))) }
+  _ = desk.apply(at(6), :absence(in_parts))
+  desk
+}
+
+test "a whole's deadline is halfway to its start, rounded down, unless it's given one" {
+  var desk = Desk()
+  _ = desk.apply(at(6), :substitute(substitute("ann")))
+  (deadline, expected) = each<(Moment?, Moment)>((none, at(8)), (at(9), at(9)))
+  expect desk.apply(at(7) + 1us, :absence(Absence { ..in_parts, deadline }))
+    == [:offer(offer_id("7b", "ann"), expected)]
+}
+
+test "a repeated report of a whole doesn't move its deadline" {
+  var desk = desk_with_whole()
+  expect desk.apply(at(7), :absence(in_parts)) == [] and desk.vacancies["7b"].closes == at(7, 30)
+}
+
+test "a caller can read each part's times and outcome" {
+  var desk = desk_with_whole()
+  expect desk.state("7b/2") == :searching and desk.state("7b/4") is none
+  _ = desk.hear(accept("7b", "bob"))
+  expect desk.outcomes() == [
+    Outcome { id: "7b/1", span: hours(9, 10), state: :covered("bob") },
+    Outcome { id: "7b/2", span: hours(12, 13), state: :covered("bob") },
+    Outcome { id: "7b/3", span: hours(15, 16), state: :covered("bob") },
+  ]
 }

@@ -23,6 +23,29 @@ pub fn Job.in_parts(take id: Text, take parts: Parts, take needs: List<Text> = [
 
 pub fn Job.has_parts(self) -> Bool { not @parts.is_empty() }
 
+// The job of each part. Those of 7b are called 7b/1, 7b/2 and so on.
+pub fn Job.split(self) -> List<Job> {
+  claim @splits_into(result)
+
+  var found = List<Job>()
+  for at, span in @parts {
+    found.push(Job { id: "{@id}/{at + 1}", span, needs: @needs })
+  }
+
+  found
+}
+
+// Whether these jobs are this one's parts, each with its needs and an id of its own.
+pub spec fn Job.splits_into(self, found: [Job]) -> Bool {
+  found.size == @parts.size and every at, part in found {
+    part.span == @parts[at]
+      and part.needs == @needs
+      and not part.has_parts()
+      and part.id != @id
+      and every earlier in 0..at { found[earlier].id != part.id }
+  }
+}
+
 // Whether this is one of the times that the job takes.
 pub spec fn Job.takes(self, time: Span) -> Bool {
   if @parts.size == 0 { time == @span } else { @parts.has(time) }

@@ -10,10 +10,21 @@ import ./waves { Policy }
 pub data Absence {
   job: Job,
   preferred: List<Text> = [],  // Who to ask first, best first.
-  deadline: Moment? = none,    // When to stop searching, if not as the absence starts.
-} where (deadline else job.span.start) <= job.span.end, "the deadline is after the absence ends"
+  deadline: Moment? = none,    // When to stop searching, if not at the usual time.
+}
+  where (deadline else job.span.start) <= job.span.end, "the deadline is after the absence ends",
+    job.parts.is_empty() or (deadline else job.span.start) <= job.span.start,
+    "the deadline is after the first part starts"
 
+// The latest that its search can end, whenever it's reported.
 pub fn Absence.closes(self) -> Moment { @deadline else @job.span.start }
+
+// By default, a whole leaves half of its notice for finding someone for each part.
+fn Absence.closes_if_reported(self, now: Moment) -> Moment {
+  start = @job.span.start
+  if @job.has_parts() and @deadline is none and now < start { return now + (start - now) / 2 }
+  @closes()
+}
 
 pub type State = searching | covered(holder: Text) | unfilled | canceled
 
@@ -26,11 +37,15 @@ pub data Wave { number: Size, ends: Moment, asked: List<Text> }
 
 pub type Vacancy {
   pub readonly absence: Absence,
+  pub readonly closes: Moment,
+  pub readonly parts: List<Job>,
   pub readonly state: State = :searching,
   pub readonly offers: Map<Text, Offer> = Map(),  // Each person's latest.
   pub readonly wave: Wave? = none,                // The latest, since the search last began.
   offers_made: Size = 0,
 }
+  claim @closes <= @absence.closes()
+  claim @absence.job.splits_into(@parts)
   // Only the holder has an accepted offer, so two people never both count as confirmed.
   claim every name, offer in @offers { (offer.status is :accepted) == @is_held_by(name) }
   claim if @state is :covered(holder) { @offers.has(holder) }
@@ -39,7 +54,7 @@ pub type Vacancy {
     if offer.status is :open { @state is :searching }
   }
   // No wave outlasts the deadline.
-  claim if @wave is some(wave) { wave.ends <= @absence.closes() }
+  claim if @wave is some(wave) { wave.ends <= @closes }
   claim if @wave is some(wave) {
     every name in wave.asked { @offers.has(name) }
   }
@@ -52,10 +67,12 @@ pub type Vacancy {
   }
   claim every method { @follows(old self) }
 
-pub fn Vacancy.new(take absence: Absence) -> Vacancy { Vacancy { absence } }
+pub fn Vacancy.new(take absence: Absence, now: Moment) -> Vacancy {
+  Vacancy { closes: absence.closes_if_reported(now), parts: absence.job.split(), absence }
+}
 
 // When a search next needs to be advanced, if nobody replies.
-pub fn Vacancy.wakes(self) -> Moment { @wave?.ends else @absence.closes() }
+pub fn Vacancy.wakes(self) -> Moment { @wave?.ends else @closes }
 
 // Whether this person should get an offer. Someone who has said no isn't asked again.
 fn Vacancy.may_ask(self, person: Person) -> Bool {
@@ -73,7 +90,7 @@ fn Vacancy.ask(edit self, person: Person) -> Message {
   number = (@offers.get(name)?.number else 0) + 1
   @offers[name] = Offer { number, place: @offers_made, status: :open }
   @offers_made += 1
-  :offer(OfferId { absence: @absence.job.id, person: name, number }, @absence.closes())
+  :offer(OfferId { absence: @absence.job.id, person: name, number }, @closes)
 }
 
 // Handles a reply from `person`. The first message is the response to it.
@@ -108,7 +125,7 @@ pub fn Vacancy.handle(edit self, reply: Reply, edit person: Person, now: Moment)
     (old self).has_offer(reply.offer, :open)
       and old @state is :searching
       and @state == :covered(sender)
-      and now < @absence.closes()
+      and now < @closes
       and (old person).can_take(@absence.job)
       and person.bookings.get(@absence.job.id) == @absence.job
       and result.has(:confirmation(reply.offer))
@@ -134,7 +151,7 @@ pub fn Vacancy.handle(edit self, reply: Reply, edit person: Person, now: Moment)
   claim if (old self).has_made(reply.offer) { @is_spent(reply, now) }
   claim if reply.choice is :accept
       and (old self).has_offer(reply.offer, :open)
-      and now < @absence.closes()
+      and now < @closes
       and (old person).can_take(@absence.job) {
     @state == :covered(sender)
   }
@@ -205,7 +222,7 @@ fn Vacancy.accept(edit self, id: OfferId, edit person: Person, now: Moment) -> L
 
 // Why this person can't accept their open offer. They may have taken other work since it was made.
 fn Vacancy.refusal(self, person: Person, now: Moment) -> Reason? {
-  if now >= @absence.closes() { return :expired }
+  if now >= @closes { return :expired }
   :ineligible(try person.obstacle(@absence.job))
 }
 
@@ -258,13 +275,12 @@ pub fn Vacancy.advance(
   proved require every name in changed { roster.has(name) }
   proved require @asks_only(roster)
   claim @asks_only(roster)
-  claim @state
-    == if old @state is :searching and now >= @absence.closes() { :unfilled } else { old @state }
+  claim @state == if old @state is :searching and now >= @closes { :unfilled } else { old @state }
   claim if old @state is :searching and @state is :unfilled {
     result.has(:unfilled(@absence.job.id))
   }
 
-  claim every message in result { is_fair_prompt(message, @absence, roster, now) }
+  claim every message in result { @is_fair_prompt(message, roster, now) }
   claim every message in result { @shows(message, now) }
   claim @tells_changes(old self, result)
 
@@ -295,7 +311,7 @@ pub fn Vacancy.advance(
 
     invariant every done in changed[..at] { not @has_stale_offer(roster[done]) }
     invariant @follows(old self)
-    invariant every message in sent { is_fair_prompt(message, @absence, roster, now) }
+    invariant every message in sent { @is_fair_prompt(message, roster, now) }
     invariant every message in sent { @shows(message, now) }
     invariant @tells_changes(old self, sent)
     invariant @keeps_ended(old self, roster)
@@ -310,7 +326,7 @@ pub fn Vacancy.advance(
       @wave is some(wave) and (wave.number > was.number or wave == was)
     }
 
-    invariant every message in sent { is_fair_prompt(message, @absence, roster, now) }
+    invariant every message in sent { @is_fair_prompt(message, roster, now) }
     invariant every message in sent { @shows(message, now) }
     invariant @tells_changes(old self, sent)
 
@@ -344,7 +360,7 @@ fn Vacancy.ask_newcomers(
 ) -> List<Message> {
   proved require is_keyed_by_name(roster) and @asks_only(roster)
   proved require every name in changed { roster.has(name) }
-  proved require if @state is :searching { now < @absence.closes() }
+  proved require if @state is :searching { now < @closes }
   claim @wave == old @wave and @state == old @state
   claim @only_asks(old self, result, roster, now) and @tells_changes(old self, result)
   claim if (old self).is_right_for_all(roster, [], policy) {
@@ -388,7 +404,7 @@ fn Vacancy.send_wave(
   roster: Roster,
   policy: Policy,
 ) -> List<Message> {
-  proved require now < @absence.closes() and is_keyed_by_name(roster) and @asks_only(roster)
+  proved require now < @closes and is_keyed_by_name(roster) and @asks_only(roster)
   claim @wave?.number == number
   claim @is_timed(now, policy)
   claim @only_asks(old self, result, roster, now) and @tells_changes(old self, result)
@@ -414,13 +430,13 @@ fn Vacancy.send_wave(
     }
   }
 
-  @wave = Wave { number, ends: policy.wave_end(number, now, @absence.closes()), asked }
+  @wave = Wave { number, ends: policy.wave_end(number, now, @closes), asked }
   sent
 }
 
 // Gives up the search if its deadline has come.
 fn Vacancy.expire(edit self, now: Moment) -> List<Message> {
-  if @state is not :searching or now < @absence.closes() { return [] }
+  if @state is not :searching or now < @closes { return [] }
 
   @state = :unfilled
   var sent = withdraw_open(edit @offers, @absence.job.id, :expired)

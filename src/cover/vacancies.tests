@@ -5,7 +5,7 @@ const to_bob = offer_id("7b", "bob")
 
 // An absence from 9 to 12, which has been offered to ann and bob.
 fn offered() -> Vacancy {
-  var vacancy = Vacancy(Absence { job: maths("7b") })
+  var vacancy = Vacancy(Absence { job: maths("7b") }, at(7))
   for name in ["ann", "bob"] { _ = vacancy.ask(Person(substitute(name))) }
   vacancy
 }
@@ -117,7 +117,7 @@ fn Vacancy.ask_at(edit self, now: Moment) -> List<Text> {
 }
 
 test "each wave goes out as the last one's time runs out, and earlier offers stay open" {
-  var vacancy = Vacancy(Absence { job: maths("7b"), preferred: ["dan", "dan"] })
+  var vacancy = Vacancy(Absence { job: maths("7b"), preferred: ["dan", "dan"] }, at(7))
   expect vacancy.ask_at(at(7)) == ["dan"]
   expect vacancy.ask_at(at(7, 10) - 1us) == []
   expect vacancy.ask_at(at(7, 10)) == ["ann", "bob"]
@@ -127,14 +127,14 @@ test "each wave goes out as the last one's time runs out, and earlier offers sta
 }
 
 test "a wave gets its full time even if it's sent late" {
-  var vacancy = Vacancy(Absence { job: maths("7b"), preferred: ["dan"] })
+  var vacancy = Vacancy(Absence { job: maths("7b"), preferred: ["dan"] }, at(7))
   _ = vacancy.ask_at(at(7))
   expect vacancy.ask_at(at(8)) == ["ann", "bob"]
   expect vacancy.wave?.ends == at(8, 10)
 }
 
 test "nobody waits for a wave that's empty, or that everyone has declined" {
-  var vacancy = Vacancy(Absence { job: maths("7b") })
+  var vacancy = Vacancy(Absence { job: maths("7b") }, at(7))
   expect vacancy.ask_at(at(7)) == ["ann", "bob"]
   _ = vacancy.hear(decline("7b", "ann"))
   expect vacancy.ask_at(at(7, 1)) == []
@@ -143,7 +143,7 @@ test "nobody waits for a wave that's empty, or that everyone has declined" {
 }
 
 test "after a holder backs out, the waves start again without those who said no" {
-  var vacancy = Vacancy(Absence { job: maths("7b"), preferred: ["ann", "bob", "cat"] })
+  var vacancy = Vacancy(Absence { job: maths("7b"), preferred: ["ann", "bob", "cat"] }, at(7))
   _ = vacancy.ask_at(at(7))
   for reply in [decline("7b", "ann"), accept("7b", "bob"), back_out("7b", "bob")] {
     _ = vacancy.hear(reply)
@@ -154,7 +154,7 @@ test "after a holder backs out, the waves start again without those who said no"
 }
 
 test "an offer follows its person's bookings" {
-  var vacancy = Vacancy(Absence { job: maths("7b") }), roster = roster_of(["ann"])
+  var vacancy = Vacancy(Absence { job: maths("7b") }, at(7)), roster = roster_of(["ann"])
   _ = vacancy.advance(at(7), roster, [], small_groups)
   roster["ann"].book(maths("8a"))
   expect vacancy.advance(at(7, 1), roster, ["ann"], small_groups)

@@ -17,7 +17,7 @@ pub spec fn Desk.new_holders_accepted(self, before: Desk, event: Event, now: Mom
   every id, vacancy in @vacancies {
     if vacancy.state is :covered(name) and not before.holds(name, id) {
       says(event, name, id, :accept)
-        and now < vacancy.absence.closes()
+        and now < vacancy.closes
         and @roster.get(name) is some(person)
         and person.profile.suits(vacancy.absence.job)
     }
@@ -101,7 +101,7 @@ pub spec fn Desk.is_good_acceptance(self, reply: Reply, now: Moment) -> Bool {
   reply.choice is :accept
     and offer.number == reply.offer.number
     and offer.status is :open
-    and now < vacancy.absence.closes()
+    and now < vacancy.closes
     and @is_fit_for(reply.offer)
 }
 
@@ -125,7 +125,7 @@ pub spec fn Desk.clashes(self, won: OfferId, lost: OfferId) -> Bool {
 pub spec fn Desk.outranks(self, won: OfferId, lost: OfferId) -> Bool {
   first = @vacancies.get(won.absence) else return false
   second = @vacancies.get(lost.absence) else return false
-  if won.absence != lost.absence { return first.absence.closes() <= second.absence.closes() }
+  if won.absence != lost.absence { return first.closes <= second.closes }
   first.offers.get(won.person) is some(a)
     and second.offers.get(lost.person) is some(b)
     and a.place < b.place
@@ -149,7 +149,7 @@ pub spec fn Desk.settles_fairly(self, replies: [Reply], sent: [Message], now: Mo
 pub spec fn Desk.reports_unfilled(self, before: Desk, sent: [Message], now: Moment) -> Bool {
   every id, vacancy in @vacancies {
     match vacancy.state {
-      :searching => now < vacancy.absence.closes()
+      :searching => now < vacancy.closes
       :unfilled => before.was_unfilled(id) or sent.has(:unfilled(id))
       :covered(_) | :canceled => true
     }
@@ -252,7 +252,7 @@ spec fn Desk.is_explained_by(self, replies: [Reply], before: Desk, now: Moment) 
         })
         and (if vacancy.state is :covered(name) and not was.is_held_by(name) {
           has_reply(replies, name, id, :accept)
-            and now < vacancy.absence.closes()
+            and now < vacancy.closes
             and @roster.get(name) is some(person)
             and person.profile.suits(vacancy.absence.job)
         })
@@ -293,7 +293,7 @@ pub spec fn Desk.tells_changes(self, before: Desk, sent: [Message]) -> Bool {
   every absence, vacancy in @vacancies {
     every person, offer in vacancy.offers {
       id = OfferId { absence, person, number: offer.number }
-      before.has_offer(id, offer.status) or tells(sent, id, offer.status, vacancy.absence.closes())
+      before.has_offer(id, offer.status) or tells(sent, id, offer.status, vacancy.closes)
     }
   }
 }

@@ -9,15 +9,18 @@ pub spec fn Vacancy.is_held_by(self, name: Text) -> Bool {
 // Offers only move forward: none is forgotten, none is opened or accepted a second time, and one
 // that has ended stays as it ended. Someone who has said no gets no other.
 pub spec fn Vacancy.follows(self, before: Vacancy) -> Bool {
-  @absence == before.absence and every name, was in before.offers {
-    @offers.get(name) is some(offer)
-      and offer.number >= was.number
-      and if offer.number == was.number {
-        offer.status == was.status or offer.status.stage() > was.status.stage()
-      } else {
-        was.status is not :declined | :backed_out
-      }
-  }
+  @absence == before.absence
+    and @closes == before.closes
+    and @parts == before.parts
+    and every name, was in before.offers {
+      @offers.get(name) is some(offer)
+        and offer.number >= was.number
+        and if offer.number == was.number {
+          offer.status == was.status or offer.status.stage() > was.status.stage()
+        } else {
+          was.status is not :declined | :backed_out
+        }
+    }
 }
 
 pub spec fn Status.stage(self) -> Int {
@@ -49,27 +52,20 @@ pub spec fn Vacancy.asks_only(self, roster: Roster) -> Bool {
 
 // The state that time alone leads to.
 pub spec fn Vacancy.state_at(self, now: Moment) -> State {
-  if @state is :searching and now >= @absence.closes() { :unfilled } else { @state }
+  if @state is :searching and now >= @closes { :unfilled } else { @state }
 }
 
 // What may be sent unprompted: an offer before the deadline to someone who is qualified and free, a
 // withdrawal from someone who isn't, and the news that the deadline has come.
-pub spec fn is_fair_prompt(
-  message: Message,
-  absence: Absence,
-  roster: Roster,
-  now: Moment,
-) -> Bool {
-  message.subject() == absence.job.id and match message {
+pub spec fn Vacancy.is_fair_prompt(self, message: Message, roster: Roster, now: Moment) -> Bool {
+  message.subject() == @absence.job.id and match message {
     :offer(id, _) => {
-      now < absence.closes()
-        and roster.get(id.person) is some(person)
-        and person.can_take(absence.job)
+      now < @closes and roster.get(id.person) is some(person) and person.can_take(@absence.job)
     }
     :withdrawal(id, :ineligible(obstacle)) => {
-      roster.get(id.person) is some(person) and person.is_stopped_by(obstacle, absence.job)
+      roster.get(id.person) is some(person) and person.is_stopped_by(obstacle, @absence.job)
     }
-    :withdrawal(_, :expired) | :unfilled(_) => now >= absence.closes()
+    :withdrawal(_, :expired) | :unfilled(_) => now >= @closes
     else => false
   }
 }
@@ -82,7 +78,7 @@ pub spec fn Vacancy.has_offer(self, id: OfferId, status: Status) -> Bool {
 // Whether what a message says about this absence is so.
 pub spec fn Vacancy.shows(self, message: Message, now: Moment) -> Bool {
   match message {
-    :offer(id, deadline) => @has_offer(id, :open) and deadline == @absence.closes()
+    :offer(id, deadline) => @has_offer(id, :open) and deadline == @closes
     :confirmation(id) | :answer(id, :already_yours) => {
       @has_offer(id, :accepted) and @is_held_by(id.person)
     }
@@ -101,7 +97,7 @@ pub spec fn Vacancy.shows(self, message: Message, now: Moment) -> Bool {
     :withdrawal(id, reason) => {
       @has_offer(id, :withdrawn(reason)) and not @is_held_by(id.person) and @is_reason(reason, now)
     }
-    :unfilled(_) => @state is :unfilled and now >= @absence.closes()
+    :unfilled(_) => @state is :unfilled and now >= @closes
     :still_canceled(_) => @state is :canceled
     :holder_in_doubt(_, name, _) => @is_held_by(name)
   }
@@ -110,7 +106,7 @@ pub spec fn Vacancy.shows(self, message: Message, now: Moment) -> Bool {
 pub spec fn Vacancy.is_reason(self, reason: Reason, now: Moment) -> Bool {
   match reason {
     :filled => @state is :covered(_)
-    :expired => now >= @absence.closes()
+    :expired => now >= @closes
     :canceled => @state is :canceled
     :ineligible(_) => true  // That's about the person, so `is_fair_prompt` judges it.
   }
@@ -133,7 +129,7 @@ pub spec fn tells(sent: [Message], id: OfferId, status: Status, deadline: Moment
 pub spec fn Vacancy.tells_changes(self, before: Vacancy, sent: [Message]) -> Bool {
   every person, offer in @offers {
     id = OfferId { absence: @absence.job.id, person, number: offer.number }
-    before.has_offer(id, offer.status) or tells(sent, id, offer.status, @absence.closes())
+    before.has_offer(id, offer.status) or tells(sent, id, offer.status, @closes)
   }
 }
 
@@ -191,7 +187,7 @@ pub spec fn Vacancy.is_right_for_all(
 pub spec fn Vacancy.is_timed(self, now: Moment, policy: Policy) -> Bool {
   wave = @wave else return true
   if wave.number > policy.groups.size {
-    wave.ends == @absence.closes()
+    wave.ends == @closes
   } else {
     wave.ends - now <= policy.wave_time
   }
@@ -216,9 +212,7 @@ spec fn Vacancy.only_asks(
   now: Moment,
 ) -> Bool {
   (every message in sent {
-    message is :offer(_, _)
-      and @shows(message, now)
-      and is_fair_prompt(message, @absence, roster, now)
+    message is :offer(_, _) and @shows(message, now) and @is_fair_prompt(message, roster, now)
   })
     and every name, offer in @offers {
       before.offers.get(name) == offer
