@@ -15,6 +15,7 @@ fn send(messages: [Message]) {
       :answer(id, :backed_out) => Console.print("{id.person}: you've backed out of {id.absence}")
       :answer(id, _) => Console.print("{id.person}: we have your reply about {id.absence}")
       :unfilled(absence) => Console.print("office: {absence} is unfilled")
+      :split(absence) => Console.print("office: {absence} is split into parts")
       :still_canceled(absence) => Console.print("office: {absence} stays canceled, so use a new id")
       :holder_left(id) => Console.print("office: {id.person} has backed out of {id.absence}")
       :holder_in_doubt(absence, person, _) => Console.print("office: check {person} for {absence}")

@@ -507,3 +507,68 @@ test "bad parts are refused" with scenarios {
     }
   })
 }
+
+fn tick(at: Str) -> Text { "\{\"at\":\"{in_full(at)}\",\"type\":\"tick\"}\n" }
+
+test "a whole is split at its deadline, and each part is then an ordinary absence" with scenarios {
+  later = says("Mon 07:01", "ann", "accept", "7b")
+    + says("Mon 07:05", "bob", "accept", "7b/1")
+    + says("Mon 07:05", "cat", "accept", "7b/2")
+    + tick("Wed 08:00")
+  expected = """
+    Mon 07:00  to ann, 7b offer 1: withdrawn, as it was split into parts
+    Mon 07:00  to the office, 7b: split into parts
+    Mon 07:00  to ann, 7b/1 offer 1: can you cover it? Reply before Mon 08:00
+    Mon 07:00  to bob, 7b/1 offer 1: can you cover it? Reply before Mon 08:00
+    Mon 07:00  to ann, 7b/2 offer 1: can you cover it? Reply before Tue 08:00
+    Mon 07:00  to cat, 7b/2 offer 1: can you cover it? Reply before Tue 08:00
+    Mon 07:00  to ann, 7b/3 offer 1: can you cover it? Reply before Wed 08:00
+    Mon 07:00  to cat, 7b/3 offer 1: can you cover it? Reply before Wed 08:00
+    Mon 07:01  to ann, 7b offer 1: no longer open, as it was split into parts
+    Mon 07:05  to bob, 7b/1 offer 1: confirmed
+    Mon 07:05  to ann, 7b/1 offer 1: withdrawn, as someone else took it
+    Mon 07:05  to cat, 7b/2 offer 1: confirmed
+    Mon 07:05  to ann, 7b/2 offer 1: withdrawn, as someone else took it
+    Wed 08:00  to ann, 7b/3 offer 1: withdrawn, as its deadline has passed
+    Wed 08:00  to cat, 7b/3 offer 1: withdrawn, as its deadline has passed
+    Wed 08:00  to the office, 7b/3: unfilled
+    7b/1: covered by bob
+    7b/2: covered by cat
+    7b/3: UNFILLED
+    2 covered, 1 unfilled, 0 still searching, 0 canceled
+    """
+  with_tool(() => { expect adds(whole_offered(), later) == expected })
+}
+
+test "a whole is split as soon as nobody is left to reply" with scenarios {
+  later = says("Mon 06:05", "ann", "decline", "7b")
+    + says("Mon 06:10", "ann", "accept", "7b/2")
+    + says("Mon 06:10", "ann", "accept", "7b/3")
+  expected = """
+    Mon 06:05  to ann, 7b offer 1: you've declined
+    Mon 06:05  to the office, 7b: split into parts
+    Mon 06:05  to ann, 7b/1 offer 1: can you cover it? Reply before Mon 08:00
+    Mon 06:05  to bob, 7b/1 offer 1: can you cover it? Reply before Mon 08:00
+    Mon 06:05  to ann, 7b/2 offer 1: can you cover it? Reply before Tue 08:00
+    Mon 06:05  to cat, 7b/2 offer 1: can you cover it? Reply before Tue 08:00
+    Mon 06:05  to ann, 7b/3 offer 1: can you cover it? Reply before Wed 08:00
+    Mon 06:05  to cat, 7b/3 offer 1: can you cover it? Reply before Wed 08:00
+    Mon 06:10  to ann, 7b/2 offer 1: confirmed
+    Mon 06:10  to cat, 7b/2 offer 1: withdrawn, as someone else took it
+    Mon 06:10  to ann, 7b/3 offer 1: confirmed
+    Mon 06:10  to cat, 7b/3 offer 1: withdrawn, as someone else took it
+    7b/1: still searching
+    7b/2: covered by ann
+    7b/3: covered by ann
+    2 covered, 0 unfilled, 1 still searching, 0 canceled
+    """
+  with_tool(() => { expect adds(whole_offered(), later) == expected })
+}
+
+test "parts keep their whole's place among rows that start together" with scenarios {
+  events = whole_offered() + report("Mon 06:10", "9a", times("Tue")) + tick("Mon 07:00")
+  with_tool(() => {
+    expect adds(events, "").lines()[..4].map(row => copy row.cut(':').0)
+      == ["7b/1", "7b/2", "9a", "7b/3"]
+  })
+}

@@ -26,6 +26,7 @@ pub fn summary(desk: Desk) -> Text {
         canceled += 1
         "canceled"
       }
+      :split => panic("a whole has no row of its own")
     }
 
     rows.push([row.id, timestamp(row.span.start), timestamp(row.span.end), outcome])
@@ -43,6 +44,7 @@ pub fn message_line(at: Moment, message: Message) -> Text {
     :withdrawal(id, reason) => "{heading(id)}: withdrawn, as {reason_text(reason)}"
     :answer(id, answer) => "{heading(id)}: {answer_text(answer)}"
     :unfilled(absence) => "to the office, {absence}: unfilled"
+    :split(absence) => "to the office, {absence}: split into parts"
     :still_canceled(absence) => {
       "to the office, {absence}: reported again, but it stays canceled. If it's needed, report it under a new id"
     }
@@ -76,6 +78,7 @@ fn reason_text(reason: Reason) -> Text {
     :filled => "someone else took it"
     :expired => "its deadline has passed"
     :canceled => "the absence was canceled"
+    :split => "it was split into parts"
     :ineligible(obstacle) => "you were {obstacle_text(obstacle)}"
   }
 }

@@ -102,12 +102,13 @@ pub fn Desk.state(self, absence: Str) -> State? {
 pub fn Desk.outcomes(self) -> List<Outcome> {
   var found = List<Outcome>()
   for id, vacancy in @vacancies {
-    if vacancy.parts.is_empty() {
+    if vacancy.parts.is_empty() and not @parts.has(id) {
       found.push(Outcome { id, span: vacancy.absence.job.span, state: vacancy.state })
     }
 
     for part in vacancy.parts {
-      found.push(Outcome { id: part.id, span: part.span, state: vacancy.state })
+      state = @vacancies.get(part.id)?.state else vacancy.state
+      found.push(Outcome { id: part.id, span: part.span, state })
     }
   }
 
@@ -227,7 +228,7 @@ pub fn Desk.apply(edit self, now: Moment, event: Event) -> List<Message> fails P
     identical(@vacancies, old @vacancies) and identical(@roster, old @roster) and @has_no_news(now)
   }
 
-  more = @advance(now, changed)
+  more = @catch_up(now, changed)
   proof follows_in_turn(old self, recorded, self)
   proof tells_in_turn(old self, recorded, self, sent, more)
   proof stays_spent(old self, self, now)
@@ -577,6 +578,35 @@ fn Desk.handle(edit self, reply: Reply, now: Moment) -> List<Message> {
   sent
 }
 
+// Moves every search on, and starts one for each part of a whole that has just been split.
+fn Desk.catch_up(edit self, now: Moment, changed: [Text]) -> List<Message> {
+  var sent = @advance(now, changed)
+  ended = @searching.filter(id => @vacancies[id].state is not :searching)
+  for id in ended { sent.append(@share_out(id, now)) }
+  if not ended.is_empty() { @searching.retain(id => not ended.has(id)) }
+  sent
+}
+
+fn Desk.share_out(edit self, id: Text, now: Moment) -> List<Message> {
+  var sent = List<Message>()
+  for at in 0..@vacancies[id].parts.size {
+    if @vacancies[id].state is :split { sent.append(@open_part(id, at, now)) }
+  }
+
+  sent
+}
+
+// Makes a part an absence of its own, as if it had just been reported.
+fn Desk.open_part(edit self, id: Text, at: Size, now: Moment) -> List<Message> {
+  whole = @vacancies[id]
+  job = whole.parts[at]
+  var vacancy = Vacancy(Absence { job, preferred: whole.absence.preferred }, now)
+  sent = vacancy.advance(now, @roster, [], @policy)
+  if vacancy.state is :searching { @searching.add(job.id) }
+  @vacancies[job.id] = vacancy
+  sent
+}
+
 fn Desk.advance(edit self, now: Moment, changed: [Text]) -> List<Message> {
   proved require every name in changed { @roster.has(name) }
   claim identical(@roster, old @roster)
@@ -663,6 +693,5 @@ fn Desk.advance(edit self, now: Moment, changed: [Text]) -> List<Message> {
     sent.append(more)
   }
 
-  @searching.retain(id => @vacancies[id].state is :searching)
   sent
 }

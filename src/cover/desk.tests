@@ -241,3 +241,33 @@ test "a caller can read each part's times and outcome" {
     Outcome { id: "7b/3", span: hours(15, 16), state: :covered("bob") },
   ]
 }
+
+test "an acceptance of a whole that's ahead of a late tick hears of the split too" {
+  var desk = desk_with_whole()
+  expect desk.hear(accept("7b", "ann"), at(7, 30))[..3] == [
+    :answer(offer_id("7b", "ann"), :withdrawn(:split)),
+    :withdrawal(offer_id("7b", "bob"), :split),
+    :split("7b"),
+  ]
+  expect desk.state("7b") == :split and desk.state("7b/1") == :searching
+}
+
+test "a whole that's reported late is split at once, and its parts keep its preferred people" {
+  var desk = Desk()
+  for name in ["ann", "bob"] { _ = desk.apply(at(6), :substitute(substitute(name))) }
+  expect desk.apply(at(12), :absence(Absence { ..in_parts, preferred: ["bob"] }))
+    == [:split("7b"), :unfilled("7b/1"), :unfilled("7b/2"), :offer(offer_id("7b/3", "bob"), at(15))]
+}
+
+test "a whole that nobody can take is split as it's reported, and stays so" {
+  var desk = Desk()
+  expect desk.apply(at(6), :absence(in_parts)) == [:split("7b")]
+  expect asked(desk.apply(at(6), :substitute(substitute("ann")))) == ["ann", "ann", "ann"]
+  expect desk.apply(at(6), :absence(in_parts)) == [] and desk.state("7b") == :split
+}
+
+test "a part can't be reported by itself, even after the split" {
+  var desk = desk_with_whole()
+  _ = desk.apply(at(8), :tick)
+  expect desk.apply(at(8), :absence(Absence { job: maths("7b/1", 9, 10) })) fails :id_in_use("7b/1")
+}

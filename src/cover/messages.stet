@@ -12,7 +12,7 @@ pub type Choice = accept | decline | back_out
 pub data Reply { offer: OfferId, choice: Choice }
 
 // Why an offer was withdrawn.
-pub type Reason = filled | expired | canceled | ineligible(Obstacle)
+pub type Reason = filled | expired | canceled | split | ineligible(Obstacle)
 
 // The response to any reply that doesn't win a confirmation.
 pub type Answer =
@@ -39,6 +39,7 @@ pub type Message =
   | answer(OfferId, Answer)
   // These go to the office.
   | unfilled(absence: Text)
+  | split(absence: Text)           // Each of its parts is now an absence of its own.
   | still_canceled(absence: Text)  // It was reported again, but nobody is being asked.
   | holder_left(OfferId)
   | holder_in_doubt(absence: Text, person: Text, Obstacle)  // Their booking stands.
@@ -48,7 +49,10 @@ pub spec fn Message.subject(self) -> Text {
   match self {
     :offer(id, _) | :confirmation(id) | :withdrawal(id, _) | :answer(id, _) | :holder_left(id) =>
       id.absence
-    :unfilled(absence) | :still_canceled(absence) | :holder_in_doubt(absence, _, _) => absence
+    :unfilled(absence)
+      | :split(absence)
+      | :still_canceled(absence)
+      | :holder_in_doubt(absence, _, _) => absence
   }
 }
 

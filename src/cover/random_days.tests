@@ -188,6 +188,7 @@ fn Day.is_reason(self, reason: Reason, id: OfferId, event: Event) -> Bool {
   match reason {
     :filled => lesson.holder is some(holder) and holder != id.person
     :expired => @now >= lesson.deadline
+    :split => false
     :canceled => event == :cancel(id.absence)
     :ineligible(obstacle) => @obstacle(id.person, id.absence) == obstacle
   }
@@ -245,6 +246,7 @@ fn Day.observe(edit self, message: Message, event: Event, replies: [Reply]) {
       expect @lessons[id].needs_cover() and @now >= @lessons[id].deadline
       @lessons[id].is_closed = true
     }
+    :split(_) => panic("no lesson has parts")
     :still_canceled(id) => {
       expect @lessons[id].is_canceled and event is :absence(absence) and absence.job.id == id
     }

@@ -26,7 +26,8 @@ fn Absence.closes_if_reported(self, now: Moment) -> Moment {
   @closes()
 }
 
-pub type State = searching | covered(holder: Text) | unfilled | canceled
+// Only an absence in parts can be split, and it's never unfilled.
+pub type State = searching | covered(holder: Text) | unfilled | canceled | split
 
 pub type Status = open | accepted | declined | backed_out | withdrawn(Reason)
 
@@ -222,8 +223,12 @@ fn Vacancy.accept(edit self, id: OfferId, edit person: Person, now: Moment) -> L
 
 // Why this person can't accept their open offer. They may have taken other work since it was made.
 fn Vacancy.refusal(self, person: Person, now: Moment) -> Reason? {
-  if now >= @closes { return :expired }
+  if now >= @closes { return @reason_for_closing() }
   :ineligible(try person.obstacle(@absence.job))
+}
+
+fn Vacancy.reason_for_closing(self) -> Reason {
+  if @absence.job.has_parts() { :split } else { :expired }
 }
 
 fn Vacancy.back_out(edit self, id: OfferId, edit person: Person, now: Moment) -> List<Message> {
@@ -335,6 +340,11 @@ pub fn Vacancy.advance(
     sent.append(@send_wave(number, now, roster, policy))
   }
 
+  // A search that has nobody to wait for has by now sent its last wave.
+  if @absence.job.has_parts() and not @offers.any((_, offer) => offer.status is :open) {
+    sent.append(@give_up())
+  }
+
   sent
 }
 
@@ -436,11 +446,23 @@ fn Vacancy.send_wave(
 
 // Gives up the search if its deadline has come.
 fn Vacancy.expire(edit self, now: Moment) -> List<Message> {
-  if @state is not :searching or now < @closes { return [] }
+  if now < @closes { [] } else { @give_up() }
+}
 
-  @state = :unfilled
-  var sent = withdraw_open(edit @offers, @absence.job.id, :expired)
-  sent.push(:unfilled(@absence.job.id))
+// Ends the search, if there is one. A whole is then split, and any other absence is unfilled.
+fn Vacancy.give_up(edit self) -> List<Message> {
+  if @state is not :searching { return [] }
+
+  id = @absence.job.id
+  var sent = withdraw_open(edit @offers, id, @reason_for_closing())
+  if @absence.job.has_parts() {
+    @state = :split
+    sent.push(:split(id))
+  } else {
+    @state = :unfilled
+    sent.push(:unfilled(id))
+  }
+
   sent
 }
 

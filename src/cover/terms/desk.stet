@@ -151,6 +151,7 @@ pub spec fn Desk.reports_unfilled(self, before: Desk, sent: [Message], now: Mome
     match vacancy.state {
       :searching => now < vacancy.closes
       :unfilled => before.was_unfilled(id) or sent.has(:unfilled(id))
+      :split => before.was_split(id) or sent.has(:split(id))
       :covered(_) | :canceled => true
     }
   }
@@ -216,6 +217,10 @@ pub spec fn Desk.is_prompted_by_time(self, message: Message, now: Moment) -> Boo
 
 pub spec fn Desk.was_unfilled(self, id: Text) -> Bool {
   @vacancies.get(id) is some(vacancy) and vacancy.state is :unfilled
+}
+
+pub spec fn Desk.was_split(self, id: Text) -> Bool {
+  @vacancies.get(id) is some(vacancy) and vacancy.state is :split
 }
 
 // Each of these replies that named a real offer is now spent.

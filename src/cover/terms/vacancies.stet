@@ -52,7 +52,8 @@ pub spec fn Vacancy.asks_only(self, roster: Roster) -> Bool {
 
 // The state that time alone leads to.
 pub spec fn Vacancy.state_at(self, now: Moment) -> State {
-  if @state is :searching and now >= @closes { :unfilled } else { @state }
+  if @state is not :searching or now < @closes { return @state }
+  if @absence.job.has_parts() { :split } else { :unfilled }
 }
 
 // What may be sent unprompted: an offer before the deadline to someone who is qualified and free, a
@@ -98,6 +99,7 @@ pub spec fn Vacancy.shows(self, message: Message, now: Moment) -> Bool {
       @has_offer(id, :withdrawn(reason)) and not @is_held_by(id.person) and @is_reason(reason, now)
     }
     :unfilled(_) => @state is :unfilled and now >= @closes
+    :split(_) => @state is :split
     :still_canceled(_) => @state is :canceled
     :holder_in_doubt(_, name, _) => @is_held_by(name)
   }
@@ -106,7 +108,9 @@ pub spec fn Vacancy.shows(self, message: Message, now: Moment) -> Bool {
 pub spec fn Vacancy.is_reason(self, reason: Reason, now: Moment) -> Bool {
   match reason {
     :filled => @state is :covered(_)
-    :expired => now >= @closes
+    :expired => now >= @closes and not @absence.job.has_parts()
+    // An acceptance may find that the split is due before a tick does.
+    :split => @state_at(now) is :split
     :canceled => @state is :canceled
     :ineligible(_) => true  // That's about the person, so `is_fair_prompt` judges it.
   }
