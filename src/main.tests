@@ -572,3 +572,22 @@ test "parts keep their whole's place among rows that start together" with scenar
       == ["7b/1", "7b/2", "9a", "7b/3"]
   })
 }
+
+test "backing out of a whole partway splits it, and the parts that have ended stay" with scenarios {
+  later = says("Tue 09:00", "ann", "back_out", "7b") + says("Tue 09:05", "cat", "accept", "7b/3")
+  expected = """
+    Tue 09:00  to ann, 7b offer 1: you've backed out
+    Tue 09:00  to the office, 7b: ann has backed out
+    Tue 09:00  to the office, 7b: split into parts
+    Tue 09:00  to the office, 7b/2: unfilled
+    Tue 09:00  to cat, 7b/3 offer 1: can you cover it? Reply before Wed 08:00
+    Tue 09:00  to ann, 7b/3 offer 1: can you cover it? Reply before Wed 08:00
+    Tue 09:05  to cat, 7b/3 offer 1: confirmed
+    Tue 09:05  to ann, 7b/3 offer 1: withdrawn, as someone else took it
+    7b/1: covered by ann
+    7b/2: UNFILLED
+    7b/3: covered by cat
+    2 covered, 1 unfilled, 0 still searching, 0 canceled
+    """
+  with_tool(() => { expect adds(ann_holds_whole(), later) == expected })
+}

@@ -49,8 +49,10 @@ pub type Desk {
   now: Moment? = none,
   pub readonly roster: Roster = Map(),
   pub readonly vacancies: Map<Text, Vacancy> = Map(),  // By id, in the order they were reported.
-  parts: Map<Text, Part> = Map(),  // By id, from the report of their whole on.
-  searching: Set<Text> = Set(),  // Spares each call a visit to all the absences that are settled.
+  parts: Map<Text, Part> = Map(),                      // By id, from the report of their whole on.
+  // Spares each call a visit to all the absences that are settled. During a call it also has those
+  // that have just been settled or split.
+  searching: Set<Text> = Set(),
 }
   // Nobody holds two absences that overlap.
   claim every a, first in @vacancies {
@@ -95,7 +97,8 @@ pub fn Desk.new(take policy: Policy = Policy {}) -> Desk {
 pub fn Desk.state(self, absence: Str) -> State? {
   if @vacancies.get(absence) is some(vacancy) { return vacancy.state }
   part = try @parts.get(absence)
-  @vacancies[part.whole].state
+  whole = @vacancies[part.whole]
+  whole.share(whole.parts[part.at].span)
 }
 
 // Each absence in order of report, with its parts in place of any that has them.
@@ -107,7 +110,7 @@ pub fn Desk.outcomes(self) -> List<Outcome> {
     }
 
     for part in vacancy.parts {
-      state = @vacancies.get(part.id)?.state else vacancy.state
+      state = @vacancies.get(part.id)?.state else vacancy.share(part.span)
       found.push(Outcome { id: part.id, span: part.span, state })
     }
   }
@@ -326,7 +329,7 @@ fn Desk.record(edit self, event: Event, now: Moment) -> List<Message> {
       @set_substitute(profile)
     }
     :absence(absence) => sent = @report(absence, now)
-    :cancel(id) => sent = @vacancies[id].cancel(edit @roster)
+    :cancel(id) => sent = @vacancies[id].cancel(edit @roster, now)
     :replies(replies) => {
       sent = @settle(replies, now)
       spec settled = sent
@@ -522,8 +525,9 @@ fn Desk.handle(edit self, reply: Reply, now: Moment) -> List<Message> {
   id = reply.offer
   edit vacancy = @vacancies.get(id.absence) else return [:answer(id, :no_such_offer)]
   edit person = @roster.get(id.person) else return [:answer(id, :no_such_offer)]
+  was_held = vacancy.state is :covered(_)
   sent = vacancy.handle(reply, edit person, now)
-  if vacancy.state is :searching { @searching.add(id.absence) }
+  if was_held and vacancy.state is not :covered(_) { @searching.add(id.absence) }
 
   spec was = (old self).vacancies[id.absence]
   spec after = @vacancies[id.absence]
@@ -590,7 +594,8 @@ fn Desk.catch_up(edit self, now: Moment, changed: [Text]) -> List<Message> {
 fn Desk.share_out(edit self, id: Text, now: Moment) -> List<Message> {
   var sent = List<Message>()
   for at in 0..@vacancies[id].parts.size {
-    if @vacancies[id].state is :split { sent.append(@open_part(id, at, now)) }
+    whole = @vacancies[id]
+    if whole.share(whole.parts[at].span) is :split { sent.append(@open_part(id, at, now)) }
   }
 
   sent

@@ -271,3 +271,38 @@ test "a part can't be reported by itself, even after the split" {
   _ = desk.apply(at(8), :tick)
   expect desk.apply(at(8), :absence(Absence { job: maths("7b/1", 9, 10) })) fails :id_in_use("7b/1")
 }
+
+fn Desk.states(self) -> List<State> { @outcomes().map(outcome => outcome.state) }
+
+test "backing out of a whole restarts its waves before its deadline, and splits it from then on" {
+  var desk = desk_with_whole()
+  _ = desk.hear(accept("7b", "ann"))
+  expect desk.hear(back_out("7b", "ann"), at(7, 30) - 1us)[2..]
+    == [:offer(offer_id("7b", "bob", 2), at(7, 30))]
+  _ = desk.hear(accept("7b", "bob", 2), at(7, 30) - 1us)
+  expect desk.hear(back_out("7b", "bob", 2), at(7, 30))[2] == :split("7b")
+  expect desk.states() == [:searching, :searching, :searching]
+}
+
+test "a part stays with its holder from the instant that it ends" {
+  var desk = desk_with_whole()
+  _ = desk.hear(accept("7b", "ann"))
+  (now, second) = each<(Moment, State)>((at(13) - 1us, :unfilled), (at(13), :covered("ann")))
+  _ = desk.hear(back_out("7b", "ann"), now)
+  expect desk.states() == [:covered("ann"), second, :searching] and desk.state("7b/2") == second
+}
+
+test "nobody is offered time that they've worked as part of a whole" {
+  var desk = desk_with_whole()
+  _ = desk.hear(accept("7b", "ann"))
+  _ = desk.apply(at(7), :absence(Absence { job: maths("8a"), deadline: at(12) }))
+  sent = desk.hear(back_out("7b", "ann"), at(10))
+  expect not sent.any(message => message is :offer(id, _) and id.absence == "8a")
+}
+
+test "it's too late to back out of a whole once its last part has ended" {
+  var desk = desk_with_whole()
+  _ = desk.hear(accept("7b", "ann"))
+  expect desk.hear(back_out("7b", "ann"), at(16)) == [:answer(offer_id("7b", "ann"), :already_over)]
+  expect desk.states().all(state => state == :covered("ann"))
+}

@@ -54,22 +54,29 @@ pub spec fn Substitute.is_stopped_by(self, obstacle: Obstacle, job: Job) -> Bool
 }
 
 // A substitute, and each job that they hold, by its id.
-pub type Person { pub readonly profile: Substitute, pub readonly bookings: Map<Text, Job> }
+pub type Person {
+  pub readonly profile: Substitute,
+  pub readonly bookings: Map<Text, Job> = Map(),
+  pub readonly worked: List<Span> = [],  // The parts that had ended when they lost a whole.
+}
   // Nobody holds two jobs that overlap.
   claim every a, first in @bookings {
     every b, second in @bookings { a == b or not first.clashes(second) }
   }
 
-pub fn Person.new(take profile: Substitute) -> Person { Person { profile, bookings: Map() } }
+pub fn Person.new(take profile: Substitute) -> Person { Person { profile } }
 
 // What "qualified and free" means in every claim.
 pub spec fn Person.can_take(self, job: Job) -> Bool {
-  @profile.suits(job) and every _, booked in @bookings { not booked.clashes(job) }
+  @profile.suits(job) and not @is_busy_for(job)
+}
+
+pub spec fn Person.is_busy_for(self, job: Job) -> Bool {
+  (any _, booked in @bookings { booked.clashes(job) }) or any part in @worked { job.meets(part) }
 }
 
 pub spec fn Person.is_stopped_by(self, obstacle: Obstacle, job: Job) -> Bool {
-  @profile.is_stopped_by(obstacle, job)
-    or (obstacle is :already_booked and any _, booked in @bookings { booked.clashes(job) })
+  @profile.is_stopped_by(obstacle, job) or (obstacle is :already_booked and @is_busy_for(job))
 }
 
 pub fn Person.obstacle(self, job: Job) -> Obstacle? {
@@ -78,6 +85,7 @@ pub fn Person.obstacle(self, job: Job) -> Obstacle? {
 
   if @profile.obstacle(job) is some(obstacle) { return obstacle }
   if @bookings.any((_, booked) => booked.overlaps(job)) { return :already_booked }
+  if @worked.any(part => job.overlaps_span(part)) { return :already_booked }
   none
 }
 
@@ -90,7 +98,13 @@ pub fn Person.book(edit self, job: Job) {
   @bookings[job.id] = job
 }
 
-pub fn Person.release(edit self, id: Str) { @bookings.swap_remove(id) }
+// Frees this person from a job. Any of its parts that have ended stay theirs.
+pub fn Person.release(edit self, id: Str, now: Moment) {
+  job = @bookings.swap_remove(id) else return
+  @worked.append(job.parts.filter(part => part.end <= now))
+}
+
+pub fn Person.booking_count(self) -> Int { @bookings.size + @worked.size }
 
 // Everyone, by name.
 pub type Roster = Map<Text, Person>

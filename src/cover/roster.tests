@@ -1,4 +1,4 @@
-import ./samples { hours, maths, maths_in_parts, substitute }
+import ./samples { at, hours, maths, maths_in_parts, substitute }
 
 test "a job takes every qualification that it names" {
   ann = Person(substitute("ann"))
@@ -17,7 +17,7 @@ test "a booking blocks the jobs that overlap it, until it's released" {
   expect ann.obstacle(maths("8a", 11, 13)) == :already_booked
   expect ann.obstacle(maths("8a", 12, 13)) is none
 
-  ann.release("7b")
+  ann.release("7b", at(8))
   expect ann.obstacle(maths("8a", 11, 13)) is none
 }
 
@@ -34,4 +34,12 @@ test "a job in parts is one booking, which leaves the time between them free" {
   ann.book(maths_in_parts("7b"))
   expect ann.bookings.size == 1 and ann.obstacle(maths("8a", 10, 12)) is none
   expect ann.obstacle(maths("8a", 11, 13)) == :already_booked
+}
+
+test "the parts that have ended outlast a release, each as a booking" {
+  var ann = Person(substitute("ann"))
+  ann.book(maths_in_parts("7b"))
+  ann.release("7b", at(13))
+  expect ann.booking_count() == 2 and ann.obstacle(maths("8a", 13, 16)) is none
+  expect ann.obstacle(maths("8a", 12, 16)) == :already_booked
 }

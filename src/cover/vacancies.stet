@@ -5,6 +5,7 @@ part terms/vacancies
 import ./jobs { Job }
 import ./messages { Answer, Message, OfferId, Reason, Reply, responses }
 import ./roster { Obstacle, Person, Roster, Substitute, is_keyed_by_name }
+import ./spans { Span }
 import ./waves { Policy }
 
 pub data Absence {
@@ -36,6 +37,9 @@ pub data Offer { number: Int, place: Int, status: Status }
 
 pub data Wave { number: Size, ends: Moment, asked: List<Text> }
 
+// Who held a whole when it was broken up. The parts that had ended by then stay theirs.
+data Past { holder: Text, until: Moment }
+
 pub type Vacancy {
   pub readonly absence: Absence,
   pub readonly closes: Moment,
@@ -44,6 +48,7 @@ pub type Vacancy {
   pub readonly offers: Map<Text, Offer> = Map(),  // Each person's latest.
   pub readonly wave: Wave? = none,                // The latest, since the search last began.
   offers_made: Size = 0,
+  past: Past? = none,
 }
   claim @closes <= @absence.closes()
   claim @absence.job.splits_into(@parts)
@@ -74,6 +79,12 @@ pub fn Vacancy.new(take absence: Absence, now: Moment) -> Vacancy {
 
 // When a search next needs to be advanced, if nobody replies.
 pub fn Vacancy.wakes(self) -> Moment { @wave?.ends else @closes }
+
+// What has become of this part, as far as its whole decides. It's `split` if the part goes on
+// alone.
+pub fn Vacancy.share(self, part: Span) -> State {
+  if @past is some(past) and part.end <= past.until { :covered(past.holder) } else { @state }
+}
 
 // Whether this person should get an offer. Someone who has said no isn't asked again.
 fn Vacancy.may_ask(self, person: Person) -> Bool {
@@ -236,15 +247,22 @@ fn Vacancy.back_out(edit self, id: OfferId, edit person: Person, now: Moment) ->
 
   if now >= @absence.job.span.end { return [:answer(id, :already_over)] }
 
-  person.release(@absence.job.id)
+  person.release(@absence.job.id, now)
   @offers[id.person].status = :backed_out
   @state = :searching
   @wave = none
-  [:answer(id, :backed_out), :holder_left(id)]
+  var sent: List<Message> = [:answer(id, :backed_out), :holder_left(id)]
+  if @absence.job.has_parts() and now >= @closes {
+    @past = Past { holder: id.person, until: now }
+    @state = :split
+    sent.push(:split(@absence.job.id))
+  }
+
+  sent
 }
 
 // Calls the absence off, and frees its holder if it has one.
-pub fn Vacancy.cancel(edit self, edit roster: Roster) -> List<Message> {
+pub fn Vacancy.cancel(edit self, edit roster: Roster, now: Moment) -> List<Message> {
   proved require @asks_only(roster)
   claim @state is :canceled
   claim @tells_changes(old self, result)
@@ -257,7 +275,8 @@ pub fn Vacancy.cancel(edit self, edit roster: Roster) -> List<Message> {
   id = @absence.job.id
   var sent = withdraw_open(edit @offers, id, :canceled)
   if @state is :covered(holder) {
-    roster[holder].release(id)
+    roster[holder].release(id, now)
+    if @absence.job.has_parts() { @past = Past { holder, until: now } }
     edit offer = @offers[holder]
     offer.status = :withdrawn(:canceled)
     sent.push(:withdrawal(OfferId { absence: id, person: holder, number: offer.number }, :canceled))

@@ -53,7 +53,7 @@ test "someone who took other work is refused, and only a new offer lets them in 
   expect vacancy.handle(accept("7b", "ann"), edit ann, at(7))
     == [:answer(to_ann, :withdrawn(:ineligible(:already_booked)))]
 
-  ann.release("8a")
+  ann.release("8a", at(7))
   expect vacancy.ask(ann) == :offer(offer_id("7b", "ann", 2), at(9))
   expect vacancy.hear(accept("7b", "ann")) == [:answer(to_ann, :replaced)]
   expect vacancy.hear(accept("7b", "ann", 2))[0] == :confirmation(offer_id("7b", "ann", 2))
@@ -93,16 +93,16 @@ test "backing out overtakes an acceptance that's still on its way" {
 
 test "canceling withdraws the open offers" {
   var vacancy = offered(), roster: Roster = Map()
-  expect vacancy.cancel(edit roster)
+  expect vacancy.cancel(edit roster, at(8))
     == [:withdrawal(to_ann, :canceled), :withdrawal(to_bob, :canceled)]
-  expect vacancy.state == :canceled and vacancy.cancel(edit roster) == []
+  expect vacancy.state == :canceled and vacancy.cancel(edit roster, at(8)) == []
 }
 
 test "canceling frees the holder" {
   var vacancy = offered(), roster: Roster = Map()
   roster["bob"] = Person(substitute("bob"))
   _ = vacancy.handle(accept("7b", "bob"), edit roster["bob"], at(7))
-  expect vacancy.cancel(edit roster) == [:withdrawal(to_bob, :canceled)]
+  expect vacancy.cancel(edit roster, at(8)) == [:withdrawal(to_bob, :canceled)]
   expect roster["bob"].bookings.is_empty()
   expect vacancy.hear(accept("7b", "bob")) == [:answer(to_bob, :withdrawn(:canceled))]
 }
@@ -160,7 +160,7 @@ test "an offer follows its person's bookings" {
   expect vacancy.advance(at(7, 1), roster, ["ann"], small_groups)
     == [:withdrawal(to_ann, :ineligible(:already_booked))]
 
-  roster["ann"].release("8a")
+  roster["ann"].release("8a", at(7))
   expect vacancy.advance(at(7, 2), roster, ["ann"], small_groups)
     == [:offer(offer_id("7b", "ann", 2), at(9))]
 }

@@ -32,7 +32,7 @@ pub fn Policy.wave_end(self, wave: Size, now: Moment, deadline: Moment) -> Momen
 // which spreads the work. Names break ties.
 fn rank(person: Person, preferred: [Text]) -> (Int, Int, Str) {
   name = person.profile.name[..]
-  (preferred.find_where(each => each == name) else preferred.size, person.bookings.size, name)
+  (preferred.find_where(each => each == name) else preferred.size, person.booking_count(), name)
 }
 
 // Puts a few people in that order, without ranking the whole roster.
