@@ -591,3 +591,37 @@ test "backing out of a whole partway splits it, and the parts that have ended st
     """
   with_tool(() => { expect adds(ann_holds_whole(), later) == expected })
 }
+
+test "canceling a whole leaves its holder the parts that have ended" with scenarios {
+  later = calls_off("Tue 16:00", "7b") + report("Tue 17:00", "7b", three_days())
+  expected = """
+    Tue 16:00  to ann, 7b offer 1: withdrawn, as the absence was canceled
+    Tue 17:00  to the office, 7b: reported again, but it stays canceled. If it's needed, report it under a new id
+    7b/1: covered by ann
+    7b/2: covered by ann
+    7b/3: canceled
+    2 covered, 0 unfilled, 0 still searching, 1 canceled
+    """
+  with_tool(() => { expect adds(ann_holds_whole(), later) == expected })
+}
+
+test "after a split, a part can be canceled by itself or with its whole" with scenarios {
+  earlier = whole_offered()
+    + says("Mon 06:05", "ann", "decline", "7b")
+    + says("Mon 06:10", "bob", "accept", "7b/1")
+    + says("Mon 06:10", "cat", "accept", "7b/2")
+  later = calls_off("Mon 06:20", "7b/3")
+    + report("Mon 06:30", "7b", three_days())
+    + calls_off("Mon 17:00", "7b")
+  expected = """
+    Mon 06:20  to ann, 7b/3 offer 1: withdrawn, as the absence was canceled
+    Mon 06:20  to cat, 7b/3 offer 1: withdrawn, as the absence was canceled
+    Mon 06:30  to the office, 7b/3: reported again, but it stays canceled. If it's needed, report it under a new id
+    Mon 17:00  to cat, 7b/2 offer 1: withdrawn, as the absence was canceled
+    7b/1: covered by bob
+    7b/2: canceled
+    7b/3: canceled
+    1 covered, 0 unfilled, 0 still searching, 2 canceled
+    """
+  with_tool(() => { expect adds(earlier, later) == expected })
+}

@@ -101,6 +101,13 @@ pub fn Desk.state(self, absence: Str) -> State? {
   whole.share(whole.parts[part.at].span)
 }
 
+// Who this part stayed with, if it had ended when their whole was broken up.
+fn Desk.keeper(self, id: Str) -> Text? {
+  part = try @parts.get(id)
+  whole = @vacancies[part.whole]
+  whole.keeper(whole.parts[part.at].span)
+}
+
 // Each absence in order of report, with its parts in place of any that has them.
 pub fn Desk.outcomes(self) -> List<Outcome> {
   var found = List<Outcome>()
@@ -253,7 +260,8 @@ fn Desk.problem(self, now: Moment, event: Event) -> Problem? {
     }
     :cancel(id) => {
       vacancy = @vacancies.get(id) else {
-        return if @parts.has(id) { :not_split(id) } else { :unknown_absence(id) }
+        if not @parts.has(id) { return :unknown_absence(id) }
+        return if @keeper(id) is not none { :already_over(id) } else { :not_split(id) }
       }
 
       is_over = now >= vacancy.absence.job.span.end
@@ -282,7 +290,12 @@ fn Desk.people_affected(self, event: Event) -> List<Text> {
 
   match event {
     :substitute(profile) => [profile.name]
-    :cancel(id) => if @state(id) is some(:covered(holder)) { [holder] } else { [] }
+    :cancel(id) => {
+      vacancy = @vacancies.get(id) else return []
+      var names = vacancy.parts.filter_map(part => @vacancies.get(part.id)?.holder())
+      if vacancy.holder() is some(holder) { names.push(holder) }
+      names.sorted()
+    }
     :replies(replies) => {
       replies.map(reply => reply.offer.person).filter(name => @roster.has(name)).sorted()
     }
@@ -329,7 +342,7 @@ fn Desk.record(edit self, event: Event, now: Moment) -> List<Message> {
       @set_substitute(profile)
     }
     :absence(absence) => sent = @report(absence, now)
-    :cancel(id) => sent = @vacancies[id].cancel(edit @roster, now)
+    :cancel(id) => sent = @cancel(id, now)
     :replies(replies) => {
       sent = @settle(replies, now)
       spec settled = sent
@@ -383,7 +396,10 @@ fn Desk.report(edit self, absence: Absence, now: Moment) -> List<Message> {
   id = absence.job.id
   if @vacancies.get(id) is some(known) {
     // The same report has come twice. After a cancellation, it may be meant as a new one.
-    return if known.state is :canceled { [:still_canceled(id)] } else { [] }
+    if known.state is :canceled { return [:still_canceled(id)] }
+    return known.parts
+      .filter(part => @vacancies.get(part.id) is some(alone) and alone.state is :canceled)
+      .map(part => Message.still_canceled(part.id))
   }
 
   vacancy = Vacancy(absence, now)
@@ -391,6 +407,20 @@ fn Desk.report(edit self, absence: Absence, now: Moment) -> List<Message> {
   @vacancies[id] = vacancy
   @searching.add(id)
   []
+}
+
+// Cancels an absence, and each of its parts that has gone on alone and hasn't ended.
+fn Desk.cancel(edit self, id: Text, now: Moment) -> List<Message> {
+  var sent = @call_off(id, now)
+  for part in copy @vacancies[id].parts {
+    if now < part.span.end and @vacancies.has(part.id) { sent.append(@call_off(part.id, now)) }
+  }
+
+  sent
+}
+
+fn Desk.call_off(edit self, id: Text, now: Moment) -> List<Message> {
+  @vacancies[id].cancel(edit @roster, now)
 }
 
 // Handles replies that arrived together, in an order that doesn't depend on how they were listed.

@@ -306,3 +306,35 @@ test "it's too late to back out of a whole once its last part has ended" {
   expect desk.hear(back_out("7b", "ann"), at(16)) == [:answer(offer_id("7b", "ann"), :already_over)]
   expect desk.states().all(state => state == :covered("ann"))
 }
+
+test "a whole can't be canceled once its last part has ended, unless that's a repeat" {
+  var desk = desk_with_whole()
+  _ = desk.apply(each(at(7), at(8)), :tick)
+  expect desk.apply(at(16), :cancel("7b")) fails :already_over("7b")
+  _ = desk.apply(at(8), :cancel("7b"))
+  expect desk.apply(at(16), :cancel("7b")) == []
+  expect desk.states() == [:canceled, :canceled, :canceled]
+  expect desk.apply(at(16), :absence(in_parts)) == [:still_canceled("7b")]
+}
+
+test "a part that stayed with its holder can't be canceled, nor one whose whole was never split" {
+  var desk = desk_with_whole()
+  _ = desk.hear(accept("7b", "ann"))
+  _ = desk.apply(at(10), :cancel("7b"))
+  expect desk.apply(at(10), :cancel("7b/1")) fails :already_over("7b/1")
+  expect desk.apply(at(10), :cancel("7b/2")) fails :not_split("7b/2")
+}
+
+test "canceling a split whole frees the holders of its parts for other work" {
+  var desk = desk_with_whole()
+  _ = desk.apply(at(8), :tick)
+  _ = desk.apply(at(8), :replies([accept("7b/2", "bob"), accept("7b/3", "ann")]))
+  expect desk.apply(at(8), :absence(Absence { job: maths("8a", 12, 16) })) == []
+  expect asked(desk.apply(at(8), :cancel("7b"))) == ["ann", "bob"]
+}
+
+test "a part that ends before a late tick is reported unfilled, even if its whole is canceled" {
+  var desk = desk_with_whole()
+  expect desk.apply(at(10), :cancel("7b"))[2..] == [:unfilled("7b/1")]
+  expect desk.states() == [:unfilled, :canceled, :canceled]
+}

@@ -37,8 +37,9 @@ pub data Offer { number: Int, place: Int, status: Status }
 
 pub data Wave { number: Size, ends: Moment, asked: List<Text> }
 
-// Who held a whole when it was broken up. The parts that had ended by then stay theirs.
-data Past { holder: Text, until: Moment }
+// Who held a whole, if anyone, when a back-out or a cancellation broke it up. That doesn't affect
+// the parts that had ended by then.
+data Past { holder: Text?, until: Moment }
 
 pub type Vacancy {
   pub readonly absence: Absence,
@@ -83,7 +84,19 @@ pub fn Vacancy.wakes(self) -> Moment { @wave?.ends else @closes }
 // What has become of this part, as far as its whole decides. It's `split` if the part goes on
 // alone.
 pub fn Vacancy.share(self, part: Span) -> State {
-  if @past is some(past) and part.end <= past.until { :covered(past.holder) } else { @state }
+  past = @past else return @state
+  if part.end > past.until { return @state }
+  if past.holder is some(holder) { :covered(holder) } else { :split }
+}
+
+// Who this part stayed with, if it had ended when their whole was broken up.
+pub fn Vacancy.keeper(self, part: Span) -> Text? {
+  past = try @past
+  if part.end <= past.until { past.holder } else { none }
+}
+
+pub fn Vacancy.holder(self) -> Text? {
+  if @state is :covered(name) { name } else { none }
 }
 
 // Whether this person should get an offer. Someone who has said no isn't asked again.
@@ -276,10 +289,13 @@ pub fn Vacancy.cancel(edit self, edit roster: Roster, now: Moment) -> List<Messa
   var sent = withdraw_open(edit @offers, id, :canceled)
   if @state is :covered(holder) {
     roster[holder].release(id, now)
-    if @absence.job.has_parts() { @past = Past { holder, until: now } }
     edit offer = @offers[holder]
     offer.status = :withdrawn(:canceled)
     sent.push(:withdrawal(OfferId { absence: id, person: holder, number: offer.number }, :canceled))
+  }
+
+  if @absence.job.has_parts() and @state is :searching | :covered(_) {
+    @past = Past { holder: @holder(), until: now }
   }
 
   @state = :canceled
