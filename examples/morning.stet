@@ -12,6 +12,8 @@ fn send(messages: [Message]) {
       :answer(id, :already_yours) => Console.print("{id.person}: {id.absence} is still yours")
       :answer(id, :yours_under(number)) =>
         Console.print("{id.person}: {id.absence} is still yours, under offer {number}")
+      :answer(id, :yours_instead(absences)) =>
+        Console.print("{id.person}: you still have {absences.join(", ")}")
       :answer(id, :backed_out) => Console.print("{id.person}: you've backed out of {id.absence}")
       :answer(id, _) => Console.print("{id.person}: we have your reply about {id.absence}")
       :unfilled(absence) => Console.print("office: {absence} is unfilled")

@@ -544,6 +544,7 @@ test "a whole is split as soon as nobody is left to reply" with scenarios {
   later = says("Mon 06:05", "ann", "decline", "7b")
     + says("Mon 06:10", "ann", "accept", "7b/2")
     + says("Mon 06:10", "ann", "accept", "7b/3")
+    + says("Mon 06:15", "ann", "back_out", "7b")
   expected = """
     Mon 06:05  to ann, 7b offer 1: you've declined
     Mon 06:05  to the office, 7b: split into parts
@@ -557,6 +558,7 @@ test "a whole is split as soon as nobody is left to reply" with scenarios {
     Mon 06:10  to cat, 7b/2 offer 1: withdrawn, as someone else took it
     Mon 06:10  to ann, 7b/3 offer 1: confirmed
     Mon 06:10  to cat, 7b/3 offer 1: withdrawn, as someone else took it
+    Mon 06:15  to ann, 7b offer 1: you're confirmed for 7b/2, 7b/3, and this reply changes nothing
     7b/1: still searching
     7b/2: covered by ann
     7b/3: covered by ann
@@ -574,8 +576,11 @@ test "parts keep their whole's place among rows that start together" with scenar
 }
 
 test "backing out of a whole partway splits it, and the parts that have ended stay" with scenarios {
-  later = says("Tue 09:00", "ann", "back_out", "7b") + says("Tue 09:05", "cat", "accept", "7b/3")
+  later = says("Tue 07:00", "ann", "back_out", "7b/2")
+    + says("Tue 09:00", "ann", "back_out", "7b")
+    + says("Tue 09:05", "cat", "accept", "7b/3")
   expected = """
+    Tue 07:00  to ann, 7b/2 offer 1: you're confirmed for 7b, and this reply changes nothing
     Tue 09:00  to ann, 7b offer 1: you've backed out
     Tue 09:00  to the office, 7b: ann has backed out
     Tue 09:00  to the office, 7b: split into parts

@@ -64,6 +64,8 @@ fn answer_text(answer: Answer) -> Text {
     :already_yours => "you're confirmed, and stay so unless you back out"
     :yours_under(number) =>
       "you're confirmed under offer {number}, and stay so unless you back out of that one"
+    :yours_instead(absences) =>
+      "you're confirmed for {absences.join(", ")}, and this reply changes nothing"
     :declined => "you've declined"
     :backed_out => "you've backed out"
     :already_over => "it's over, so you can't back out"

@@ -3,7 +3,7 @@
 
 part terms/desk, proofs/desk
 
-import ./messages { Choice, Message, OfferId, Reason, Reply, responses }
+import ./messages { Answer, Choice, Message, OfferId, Reason, Reply, responses }
 import ./roster { Person, Roster, Substitute, is_keyed_by_name }
 import ./spans { Span }
 import ./vacancies { Absence, State, Status, Vacancy, tells }
@@ -346,7 +346,7 @@ fn Desk.record(edit self, event: Event, now: Moment) -> List<Message> {
     :replies(replies) => {
       sent = @settle(replies, now)
       spec settled = sent
-      @remind_holders(edit sent)
+      @remind_holders(edit sent, now)
       proof reminds_truly(old self, self, replies, settled, sent, now)
       proof holders_hear(old self, self, replies, sent, now)
     }
@@ -488,17 +488,42 @@ fn Desk.settle(edit self, replies: [Reply], now: Moment) -> List<Message> {
   sent
 }
 
-// Gives each holder who named the wrong offer the right number. That has to wait until all of an
-// instant's replies are settled, since any of them may give the absence up.
-fn Desk.remind_holders(self, edit sent: List<Message>) {
-  claim @only_reminds(old sent, sent)
+// Tells each holder who named the wrong offer what they do hold. That has to wait until all of an
+// instant's replies are settled, since any of them may give an absence up.
+fn Desk.remind_holders(self, edit sent: List<Message>, now: Moment) {
+  claim @only_reminds(old sent, sent, now)
   claim every offer: OfferId { responses(sent, offer) == responses(old sent, offer) }
 
   for edit message in sent {
-    if message is :answer(id, :replaced | :no_such_offer) and @held_under(id) is some(number) {
-      message = :answer(id, :yours_under(number))
+    if message is :answer(id, answer) and @reminder(id, answer, now) is some(better) {
+      message = :answer(id, better)
     }
   }
+}
+
+// What to tell this person in place of this answer, if anything.
+fn Desk.reminder(self, id: OfferId, answer: Answer, now: Moment) -> Answer? {
+  others = @held_instead(id, now)
+  if not others.is_empty() { return :yours_instead(others) }
+  if answer is not :replaced | :no_such_offer { return none }
+  if @keeper(id.absence) == id.person { return :already_over }
+  :yours_under(try @held_under(id))
+}
+
+// The whole of this part, or the parts of this whole, that this person holds and that haven't
+// ended.
+fn Desk.held_instead(self, id: OfferId, now: Moment) -> List<Text> {
+  if @parts.get(id.absence) is some(part) {
+    return if @still_holds(id.person, part.whole, now) { [part.whole] } else { [] }
+  }
+
+  whole = @vacancies.get(id.absence) else return []
+  whole.parts.filter(part => @still_holds(id.person, part.id, now)).map(part => part.id)
+}
+
+fn Desk.still_holds(self, name: Text, id: Text, now: Moment) -> Bool {
+  vacancy = @vacancies.get(id) else return false
+  vacancy.state is :covered(holder) and holder == name and now < vacancy.absence.job.span.end
 }
 
 // The number of the offer by which this person holds this absence, if they do.

@@ -338,3 +338,50 @@ test "a part that ends before a late tick is reported unfilled, even if its whol
   expect desk.apply(at(10), :cancel("7b"))[2..] == [:unfilled("7b/1")]
   expect desk.states() == [:unfilled, :canceled, :canceled]
 }
+
+test "a whole's holder who names a part is told what they hold, and nobody else is" {
+  var desk = desk_with_whole()
+  _ = desk.hear(accept("7b", "ann"))
+  now = each(at(7), at(10), at(16) - 1us)
+  _ = desk.apply(now, :tick)
+  before = copy desk
+  offer = offer_id(each("7b/1", "7b/3"), "ann", each(1, 2))
+  expect desk.hear(Reply { offer, choice: each(Choice.all) }, now)
+    == [:answer(offer, :yours_instead(["7b"]))]
+  expect desk.hear(accept("7b/3", "bob"), now) == [:answer(offer_id("7b/3", "bob"), :no_such_offer)]
+  expect desk == before
+  expect desk.hear(Reply { offer, choice: :back_out }, at(16)) == [:answer(offer, :no_such_offer)]
+}
+
+test "someone who names the whole is told of the parts that they hold, until those end" {
+  var desk = desk_with_whole()
+  _ = desk.apply(at(8), :tick)
+  _ = desk.apply(at(8), :replies([accept("7b/3", "ann"), accept("7b/1", "ann")]))
+  (now, answer) = each<(Moment, Answer)>(
+    (at(9), :yours_instead(["7b/1", "7b/3"])),
+    (at(10), :yours_instead(["7b/3"])),
+    (at(16), :withdrawn(:split)),
+  )
+  expect desk.hear(back_out("7b", "ann"), now)[0] == :answer(offer_id("7b", "ann"), answer)
+  expect desk.state("7b/1") == :covered("ann") and desk.state("7b/3") == :covered("ann")
+}
+
+test "naming the wrong one is judged after all of the instant's replies" {
+  var desk = desk_with_whole()
+  to_part = offer_id("7b/2", "ann")
+  expect desk.apply(at(7), :replies([back_out("7b/2", "ann"), accept("7b", "ann")]))
+    .has(:answer(to_part, :yours_instead(["7b"])))
+  expect desk.apply(at(8), :replies([back_out("7b/2", "ann"), back_out("7b", "ann")]))
+    .has(:answer(to_part, :no_such_offer))
+  expect desk.apply(at(8), :replies([back_out("7b", "ann"), accept("7b/2", "ann")]))
+    .has(:answer(offer_id("7b", "ann"), :yours_instead(["7b/2"])))
+}
+
+test "someone who names an ended part that stayed theirs hears that it's over" {
+  var desk = desk_with_whole()
+  _ = desk.hear(accept("7b", "ann"))
+  _ = desk.apply(at(10), each<Event>(:cancel("7b"), :replies([back_out("7b", "ann")])))
+  expect desk.hear(back_out("7b/1", "ann"), at(10))
+    == [:answer(offer_id("7b/1", "ann"), :already_over)]
+  expect desk.state("7b/1") == :covered("ann")
+}

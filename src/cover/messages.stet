@@ -19,6 +19,8 @@ pub type Answer =
   | already_yours
   // They hold the absence, but by this offer and not the one they named.
   | yours_under(number: Int)
+  // They named a part and hold its whole, or named the whole and hold these parts of it.
+  | yours_instead(absences: List<Text>)
   | declined
   | backed_out
   | already_over  // It's too late to back out.
@@ -26,7 +28,7 @@ pub type Answer =
   | replaced  // There has been a newer offer.
   | no_such_offer
 
-// Whether this answer tells its person that they hold the absence.
+// Whether this answer tells its person that they hold the absence that they named.
 pub spec fn Answer.says_yours(self) -> Bool {
   self is :already_yours | :yours_under(_) | :already_over
 }

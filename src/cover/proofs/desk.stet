@@ -198,11 +198,11 @@ proof fn minds_in_turn(first: Desk, was: Desk, desk: Desk, sent: [Message], more
   claim desk.minds_holders(first, sent + more)
 }
 
-// Whether `told` is `sent`, but with the right number for each holder who named a wrong one.
-spec fn Desk.only_reminds(self, sent: [Message], told: [Message]) -> Bool {
+// Whether `told` is `sent`, but with a reminder for each holder who named the wrong offer.
+spec fn Desk.only_reminds(self, sent: [Message], told: [Message], now: Moment) -> Bool {
   told.size == sent.size and every at in 0..sent.size {
-    if sent[at] is :answer(id, :replaced | :no_such_offer) and @held_under(id) is some(number) {
-      told[at] == :answer(id, :yours_under(number))
+    if sent[at] is :answer(id, answer) and @reminder(id, answer, now) is some(better) {
+      told[at] == :answer(id, better)
     } else {
       told[at] == sent[at]
     }
@@ -217,7 +217,7 @@ proof fn reminds_truly(
   told: [Message],
   now: Moment,
 ) {
-  require desk.only_reminds(sent, told),
+  require desk.only_reminds(sent, told, now),
     desk.follows(first),
     desk.is_explained_by(replies, first, now)
   require every id: OfferId { desk.has_made(id) == first.has_made(id) }

@@ -89,6 +89,7 @@ pub spec fn Vacancy.shows(self, message: Message, now: Moment) -> Bool {
         and @is_held_by(id.person)
     }
     :answer(id, :already_over) => @has_offer(id, :accepted) and now >= @absence.job.span.end
+    :answer(_, :yours_instead(_)) => false  // That's about other absences, so the desk judges it.
     :answer(id, :declined) => @has_offer(id, :declined)
     :answer(id, :backed_out) | :holder_left(id) => @has_offer(id, :backed_out)
     :answer(id, :withdrawn(reason)) => @has_offer(id, :withdrawn(reason))
