@@ -630,3 +630,15 @@ test "after a split, a part can be canceled by itself or with its whole" with sc
     """
   with_tool(() => { expect adds(earlier, later) == expected })
 }
+
+test "warnings about a whole's holder ignore the parts that have ended" with scenarios {
+  later = available("Mon 19:00", "ann", ["Tue", "Wed"]) + available("Mon 20:00", "ann", ["Tue"])
+  expected = """
+    Mon 20:00  to the office, 7b: ann still holds it, but is not available at that time
+    7b/1: covered by ann
+    7b/2: covered by ann
+    7b/3: covered by ann
+    3 covered, 0 unfilled, 0 still searching, 0 canceled
+    """
+  with_tool(() => { expect adds(ann_holds_whole(), later) == expected })
+}

@@ -364,7 +364,7 @@ fn Desk.new_doubts(self, profile: Substitute, now: Moment) -> List<Message> {
       and name == profile.name
       and @vacancies.get(id) is some(vacancy)
       and vacancy.is_held_by(name)
-      and profile.is_stopped_by(obstacle, vacancy.absence.job)
+      and profile.is_in_doubt(obstacle, vacancy.absence.job, now)
   }
 
   person = @roster.get(profile.name) else return []
@@ -375,7 +375,7 @@ fn Desk.new_doubts(self, profile: Substitute, now: Moment) -> List<Message> {
     }
 
     if now >= job.span.end { continue }
-    obstacles = profile.new_obstacles(person.profile, job)
+    obstacles = profile.new_obstacles(person.profile, job, now)
     sent.append(obstacles.map(obstacle => Message.holder_in_doubt(id, profile.name, obstacle)))
   }
 

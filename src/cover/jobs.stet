@@ -69,6 +69,14 @@ pub spec fn Job.fits(self, windows: [Span]) -> Bool {
   }
 }
 
+// The same, of the times that haven't ended.
+pub spec fn Job.still_fits(self, windows: [Span], now: Moment) -> Bool {
+  opaque
+  every time: Span {
+    if @takes(time) and now < time.end { time.is_within(windows) }
+  }
+}
+
 pub fn Job.overlaps_span(self, span: Span) -> Bool {
   claim result == @meets(span)
 
@@ -89,4 +97,11 @@ pub fn Job.is_within(self, windows: [Span]) -> Bool {
 
   if not @has_parts() { return @span.is_within(windows) }
   @parts.all(time => time.is_within(windows))
+}
+
+pub fn Job.is_still_within(self, windows: [Span], now: Moment) -> Bool {
+  claim result == @still_fits(windows, now)
+
+  if not @has_parts() { return now >= @span.end or @span.is_within(windows) }
+  @parts.all(time => now >= time.end or time.is_within(windows))
 }

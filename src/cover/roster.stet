@@ -18,28 +18,34 @@ pub fn Substitute.obstacle(self, job: Job) -> Obstacle? {
   claim if result is some(obstacle) { @is_stopped_by(obstacle, job) }
 
   if not @is_qualified_for(job) { return :not_qualified }
-  if not @is_available_for(job) { return :not_available }
+  if not job.is_within(@available) { return :not_available }
   none
 }
 
-// Each obstacle to this job that this profile has, and the earlier one didn't.
-pub fn Substitute.new_obstacles(self, earlier: Substitute, job: Job) -> List<Obstacle> {
+// Each obstacle to what's left of this job that this profile has, and the earlier one didn't.
+pub fn Substitute.new_obstacles(
+  self,
+  earlier: Substitute,
+  job: Job,
+  now: Moment,
+) -> List<Obstacle> {
   claim every obstacle: Obstacle {
     result.has(obstacle)
-      == (@is_stopped_by(obstacle, job) and not earlier.is_stopped_by(obstacle, job))
+      == (@is_in_doubt(obstacle, job, now) and not earlier.is_in_doubt(obstacle, job, now))
   }
 
   var found = List<Obstacle>()
   if earlier.is_qualified_for(job) and not @is_qualified_for(job) { found.push(:not_qualified) }
-  if earlier.is_available_for(job) and not @is_available_for(job) { found.push(:not_available) }
+  if job.is_still_within(earlier.available, now) and not job.is_still_within(@available, now) {
+    found.push(:not_available)
+  }
+
   found
 }
 
 fn Substitute.is_qualified_for(self, job: Job) -> Bool {
   job.needs.all(need => @qualifications.has(need))
 }
-
-fn Substitute.is_available_for(self, job: Job) -> Bool { job.is_within(@available) }
 
 pub spec fn Substitute.suits(self, job: Job) -> Bool {
   (every need in job.needs { @qualifications.has(need) }) and job.fits(@available)
@@ -51,6 +57,12 @@ pub spec fn Substitute.is_stopped_by(self, obstacle: Obstacle, job: Job) -> Bool
     :not_available => not job.fits(@available)
     :already_booked => false
   }
+}
+
+// Whether this obstacle stands in the way of the parts of a job that haven't ended.
+pub spec fn Substitute.is_in_doubt(self, obstacle: Obstacle, job: Job, now: Moment) -> Bool {
+  if obstacle is :not_available { return not job.still_fits(@available, now) }
+  @is_stopped_by(obstacle, job)
 }
 
 // A substitute, and each job that they hold, by its id.

@@ -273,7 +273,7 @@ pub spec fn Desk.shows(self, message: Message, now: Moment) -> Bool {
     }
     :holder_in_doubt(_, name, obstacle) => {
       @roster.get(name) is some(person)
-        and person.profile.is_stopped_by(obstacle, vacancy.absence.job)
+        and person.profile.is_in_doubt(obstacle, vacancy.absence.job, now)
     }
     else => true
   }

@@ -149,7 +149,7 @@ pub spec fn Vacancy.warns_of_losses(
 ) -> Bool {
   job = @absence.job
   now >= job.span.end or every obstacle: Obstacle {
-    if profile.is_stopped_by(obstacle, job) and not earlier.is_stopped_by(obstacle, job) {
+    if profile.is_in_doubt(obstacle, job, now) and not earlier.is_in_doubt(obstacle, job, now) {
       sent.has(:holder_in_doubt(job.id, profile.name, obstacle))
     }
   }
