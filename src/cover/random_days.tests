@@ -2,12 +2,12 @@
 // in and the messages that come out. It keeps its own records in whole hours, and shares no logic
 // with the library.
 import random
-import ./desk { Desk, Event }
+import ./desk { Desk, Event, Outcome }
 import ./jobs { Job }
 import ./messages { Answer, Choice, Message, OfferId, Reason, Reply }
 import ./roster { Obstacle, Substitute }
 import ./samples { asked, at, hours }
-import ./vacancies { Absence }
+import ./vacancies { Absence, State }
 import ./waves { GroupSize, Policy }
 
 const names: List<Text> = ["ann", "bob", "cat", "dan", "eve"]
@@ -17,6 +17,8 @@ data Teacher { subjects: List<Text>, free_hours: List<Int> }
 
 data Wave { number: Int, ends: Moment, asked: List<Text> }
 
+data Part { id: Text, start: Int, end: Int }
+
 data Lesson {
   subject: Text,
   start: Int,
@@ -24,6 +26,7 @@ data Lesson {
   deadline: Moment,
   preferred: List<Text>,
   search_began: Moment,
+  parts: List<Part> = [],
   wave: Wave? = none,
   holder: Text? = none,
   is_closed: Bool = false,
@@ -34,10 +37,12 @@ data Lesson {
 data Day {
   policy: Policy,
   is_punctual: Bool,  // Whether each tick comes as soon as the desk asks for it.
+  has_wholes: Bool,
   desk: Desk,
   now: Moment = at(6),
   teachers: Map<Text, Teacher> = Map(),
   lessons: Map<Text, Lesson> = Map(),
+  kept: List<(Text, Part)> = [],  // Each part that had ended when this person lost its whole.
   reports: List<Absence> = [],
   offered: List<OfferId> = [],
   open: List<OfferId> = [],
@@ -49,12 +54,19 @@ data Day {
 
 fn Lesson.needs_cover(self) -> Bool { @holder is none and not @is_closed }
 
+// The hours that a lesson takes, apart from those of any parts that have ended by `since`.
+fn Lesson.hours(self, since: Moment = at(0)) -> List<Int> {
+  List.filled_by(@end - @start, i => @start + i).filter(hour => {
+    @parts.is_empty() or @parts.any(part => part.start <= hour < part.end and since < at(part.end))
+  })
+}
+
 // All that stands in the way, bookings apart.
-fn Day.shortfalls(self, name: Text, id: Text) -> List<Obstacle> {
+fn Day.shortfalls(self, name: Text, id: Text, since: Moment = at(0)) -> List<Obstacle> {
   lesson = @lessons[id]
   var found = List<Obstacle>()
   if not @teachers[name].subjects.has(lesson.subject) { found.push(:not_qualified) }
-  for hour in lesson.start..lesson.end {
+  for hour in lesson.hours(since) {
     if not @teachers[name].free_hours.has(hour) { found.push_unique(:not_available) }
   }
 
@@ -65,15 +77,15 @@ fn Day.shortfalls(self, name: Text, id: Text) -> List<Obstacle> {
 fn Day.doubts_about(self, name: Text) -> List<(Text, Obstacle)> {
   @lessons.keys()
     .filter(id => @lessons[id].holder == name and @now < at(@lessons[id].end))
-    .flat_map(id => @shortfalls(name, id).map(obstacle => (id, obstacle)))
+    .flat_map(id => @shortfalls(name, id, @now).map(obstacle => (id, obstacle)))
 }
 
 fn Day.obstacle(self, name: Text, id: Text) -> Obstacle? {
   if @shortfalls(name, id).first() is some(obstacle) { return obstacle }
 
-  lesson = @lessons[id]
-  for hour in lesson.start..lesson.end {
-    if @lessons.any((_, other) => other.holder == name and other.start <= hour < other.end) {
+  for hour in @lessons[id].hours() {
+    if @lessons.any((_, other) => other.holder == name and other.hours().has(hour))
+        or @kept.any(((keeper, part)) => keeper == name and part.start <= hour < part.end) {
       return :already_booked
     }
   }
@@ -94,6 +106,10 @@ fn Day.apply(edit self, event: Event) {
       reply = @take_reply(id)
       if other_win(sent, id) is some(won) {
         expect message == :answer(id, :yours_under(won.number))
+      } else if message is :answer(_, :yours_instead(_)) {
+        expect not @open.has(id)  // The rest can only be judged once the call is over.
+      } else if message is :answer(_, :already_over) and not @lessons.has(id.absence) {
+        expect not @offered.has(id)
       } else {
         expect message == @response_to(reply)
       }
@@ -109,10 +125,16 @@ fn Day.apply(edit self, event: Event) {
     if message is :confirmation(id) | :answer(id, _) {
       says_yours =
         message is :confirmation(_) | :answer(_, :already_yours | :yours_under(_) | :already_over)
-      expect says_yours == (@lessons[id.absence].holder == id.person)
+      expect says_yours == (@holder(id.absence) == id.person)
+      if @keeper(id.absence) == id.person { expect message == :answer(id, :already_over) }
+
+      others = @held_instead(id)
+      expect (message is :answer(_, :yours_instead(_))) == not others.is_empty()
+      if message is :answer(_, :yours_instead(listed)) { expect listed == others }
     }
   }
 
+  @check_rows()
   for id, lesson in @lessons { @check_lesson(id, lesson) }
   for id in @lessons.keys() {
     just_asked = asked(sent.filter(message => message is :offer(offer, _) and offer.absence == id))
@@ -123,6 +145,67 @@ fn Day.apply(edit self, event: Event) {
     == @lessons
       .filter_map((_, lesson) => if lesson.needs_cover() { lesson.wave?.ends } else { none })
       .min()
+}
+
+fn Day.keeper(self, id: Text) -> Text? { @kept.first_where(((_, part)) => part.id == id)?.0 }
+
+fn Day.holder(self, id: Text) -> Text? {
+  if @lessons.get(id) is some(lesson) { lesson.holder } else { @keeper(id) }
+}
+
+// The whole of this part, or the parts of this whole, that its person holds and that aren't over.
+fn Day.held_instead(self, id: OfferId) -> List<Text> {
+  @lessons.keys().filter(other => {
+    (other.starts_with("{id.absence}/") or id.absence.starts_with("{other}/"))
+      and @lessons[other].holder == id.person
+      and @now < at(@lessons[other].end)
+  })
+}
+
+fn Lesson.state(self) -> State {
+  if @holder is some(name) { return :covered(name) }
+  if @is_canceled { :canceled } else if @is_closed { :unfilled } else { :searching }
+}
+
+// No part is lost or doubled.
+fn Day.check_rows(self) {
+  var rows = List<Outcome>()
+  for id, lesson in @lessons {
+    if lesson.parts.is_empty() and not id.contains("/") {
+      rows.push(Outcome { id, span: hours(lesson.start, lesson.end), state: lesson.state() })
+    }
+
+    for part in lesson.parts {
+      state: State = if @keeper(part.id) is some(name) {
+        :covered(name)
+      } else {
+        (@lessons.get(part.id) else lesson).state()
+      }
+
+      rows.push(Outcome { id: part.id, span: hours(part.start, part.end), state })
+    }
+  }
+
+  expect @desk.outcomes() == rows and rows.all(row => @desk.state(row.id) == row.state)
+}
+
+// Gives a whole's ended parts to its holder, who is about to lose it.
+fn Day.keep_ended(edit self, id: Text, name: Text) {
+  for part in copy @lessons[id].parts {
+    if at(part.end) <= @now { @kept.push((name, part)) }
+  }
+}
+
+fn Day.open_part(edit self, whole: Text, part: Part) {
+  expect not @lessons.has(part.id)
+  @lessons[part.id] = Lesson {
+    subject: @lessons[whole].subject,
+    start: part.start,
+    end: part.end,
+    deadline: at(part.start),
+    preferred: @lessons[whole].preferred,
+    search_began: @now,
+  }
 }
 
 // The reply that a response about this offer is for.
@@ -178,7 +261,10 @@ fn Day.response_to(self, reply: Reply) -> Message {
   }
 
   if reply.choice is not :accept { return :answer(id, :declined) }
-  if @now >= lesson.deadline { return :answer(id, :withdrawn(:expired)) }
+  if @now >= lesson.deadline {
+    return :answer(id, :withdrawn(if lesson.parts.is_empty() { :expired } else { :split }))
+  }
+
   obstacle = @obstacle(id.person, id.absence) else return :confirmation(id)
   :answer(id, :withdrawn(:ineligible(obstacle)))
 }
@@ -187,9 +273,10 @@ fn Day.is_reason(self, reason: Reason, id: OfferId, event: Event) -> Bool {
   lesson = @lessons[id.absence]
   match reason {
     :filled => lesson.holder is some(holder) and holder != id.person
-    :expired => @now >= lesson.deadline
-    :split => false
+    :expired => @now >= lesson.deadline and lesson.parts.is_empty()
+    :split => @now >= lesson.deadline and not lesson.parts.is_empty()
     :canceled => event == :cancel(id.absence)
+      or (event is :cancel(whole) and id.absence.starts_with("{whole}/") and @now < at(lesson.end))
     :ineligible(obstacle) => @obstacle(id.person, id.absence) == obstacle
   }
 }
@@ -217,7 +304,8 @@ fn Day.observe(edit self, message: Message, event: Event, replies: [Reply]) {
       expect @is_reason(reason, id, event) and @offered.has(id) and not @ended.has(id)
       @ended[id] = :withdrawn(reason)
       if not @open.has(id) {
-        expect @lessons[id.absence].holder == id.person and event == :cancel(id.absence)
+        expect @lessons[id.absence].holder == id.person and reason is :canceled
+        @keep_ended(id.absence, id.person)
         @lessons[id.absence].holder = none
       }
 
@@ -234,6 +322,7 @@ fn Day.observe(edit self, message: Message, event: Event, replies: [Reply]) {
       @open.retain(other => other != id)
     }
     :holder_left(id) => {
+      @keep_ended(id.absence, id.person)
       edit lesson = @lessons[id.absence]
       expect lesson.holder == id.person and replies.has(Reply { offer: id, choice: :back_out })
       lesson.holder = none
@@ -244,11 +333,23 @@ fn Day.observe(edit self, message: Message, event: Event, replies: [Reply]) {
     }
     :unfilled(id) => {
       expect @lessons[id].needs_cover() and @now >= @lessons[id].deadline
+      expect @lessons[id].parts.is_empty()
       @lessons[id].is_closed = true
     }
-    :split(_) => panic("no lesson has parts")
+    :split(id) => {
+      lesson = copy @lessons[id]
+      expect lesson.needs_cover() and not lesson.parts.is_empty()
+      expect @now >= lesson.deadline
+        or names.all(name => lesson.said_no.has(name) or not @is_fit(name, id))
+      @lessons[id].is_closed = true
+      for part in lesson.parts {
+        if @keeper(part.id) is none { @open_part(id, part) }
+      }
+    }
     :still_canceled(id) => {
-      expect @lessons[id].is_canceled and event is :absence(absence) and absence.job.id == id
+      expect @lessons[id].is_canceled
+        and event is :absence(absence)
+        and (id == absence.job.id or id.starts_with("{absence.job.id}/"))
     }
     :holder_in_doubt(id, name, obstacle) => {
       expect @lessons[id].holder == name and @doubts.has((id, obstacle))
@@ -270,6 +371,7 @@ fn Day.check_lesson(self, id: Text, lesson: Lesson) {
 
   // Everyone has been asked by the last wave, or as soon as there's nobody else to wait for.
   expect @now < lesson.deadline
+  expect lesson.parts.is_empty() or not waiting.is_empty()
   last_wave = lesson.search_began + @policy.wave_time * (@policy.groups.size + 1)
   if waiting.is_empty() or (@is_punctual and @now >= last_wave) {
     expect names.all(name => waiting.has(name) or lesson.said_no.has(name) or not @is_fit(name, id))
@@ -319,7 +421,10 @@ fn Day.due_offers(edit self, id: Text, just_asked: [Text]) -> List<Text> {
   }
 }
 
-fn Day.workload(self, name: Text) -> Int { @lessons.count((_, lesson) => lesson.holder == name) }
+fn Day.workload(self, name: Text) -> Int {
+  @lessons.count((_, lesson) => lesson.holder == name)
+    + @kept.count(((keeper, _)) => keeper == name)
+}
 
 // A caller that isn't punctual sends no tick, so its next event finds the desk behind the time.
 fn Day.wait(edit self, length: Duration) {
@@ -354,6 +459,8 @@ fn Day.update_teacher(edit self, name: Text, edit rng: random.Rng) {
 }
 
 fn Day.report_lesson(edit self, edit rng: random.Rng) {
+  if @has_wholes and rng.below(3) > 0 { return @report_whole(edit rng) }
+
   id = "lesson {@lessons.size}"
   subject = subjects[rng.below(2)]
   start = 8 + rng.below(6)
@@ -376,11 +483,52 @@ fn Day.report_lesson(edit self, edit rng: random.Rng) {
   @apply(:absence(absence))
 }
 
+// Reports two or three parts, which mostly start after now, and may touch.
+fn Day.report_whole(edit self, edit rng: random.Rng) {
+  id = "lesson {@lessons.size}"
+  start = min(max(8, (@now - at(0)).seconds() / 3600 + rng.below(3)), 14)
+  var parts = List<Part>(), end = start
+  for n in 1..=2 + rng.below(2) {
+    from = if n == 1 { start } else { end + rng.below(2) }
+    end = from + 1 + rng.below(4) / 3
+    parts.push(Part { id: "{id}/{n}", start: from, end })
+  }
+
+  subject = subjects[rng.below(2)]
+  deadline = if rng.below(3) == 0 { some(at(start) - 30m * rng.below(3)) } else { none }
+  preferred = names.filter(_ => rng.below(4) == 0)
+  halfway = @now + 1us * (at(start) - @now).micros().floor_div(2)
+  @lessons[id] = Lesson {
+    subject,
+    start,
+    end,
+    deadline: deadline else halfway,
+    preferred,
+    search_began: @now,
+    parts,
+  }
+
+  job = Job.in_parts(id, parts.map(part => hours(part.start, part.end)), [subject])
+  absence = Absence { job, preferred, deadline }
+  @reports.push(absence)
+  @apply(:absence(absence))
+  if rng.below(2) == 0 and @open.last() is some(offer) {
+    @hear([Reply { offer, choice: :accept }], edit rng)
+  }
+}
+
 // A repeated report does just what a tick would, and also tells the office if it's been canceled.
 fn Day.repeat_report(edit self, edit rng: random.Rng) {
   absence = copy (rng.choice(@reports) else return)
   var ticked = copy @desk, repeated = copy @desk, expected = List<Message>()
-  if @lessons[absence.job.id].is_canceled { expected.push(:still_canceled(absence.job.id)) }
+  if @lessons[absence.job.id].is_canceled {
+    expected.push(:still_canceled(absence.job.id))
+  } else {
+    for part in @lessons[absence.job.id].parts {
+      if @lessons.get(part.id)?.is_canceled == true { expected.push(:still_canceled(part.id)) }
+    }
+  }
+
   expected.append(ticked.apply(@now, :tick))
   expect repeated.apply(@now, :absence(absence)) == expected and repeated == ticked
   @apply(:absence(absence))
@@ -389,6 +537,15 @@ fn Day.repeat_report(edit self, edit rng: random.Rng) {
 fn Day.cancel_lesson(edit self, edit rng: random.Rng) {
   id = copy (rng.choice(@lessons.keys()) else return)
   if @now >= at(@lessons[id].end) { return }
+  for part in copy @lessons[id].parts {
+    if @now >= at(part.end) {
+      if @lessons[id].needs_cover() { @open_part(id, part) }  // The tick that splits it is late.
+    } else if edit @lessons.get(part.id) is some(alone) {
+      alone.is_closed = true
+      alone.is_canceled = true
+    }
+  }
+
   @lessons[id].is_closed = true
   @lessons[id].is_canceled = true
   @apply(:cancel(id))
@@ -409,6 +566,10 @@ fn Day.reply(edit self, edit rng: random.Rng) {
     if rng.below(6) == 0 and replies.last() is some(last) {
       replies.push(Reply { offer: last.offer, choice: Choice.all[rng.below(3)] })
     }
+
+    if @has_wholes and rng.below(3) == 0 and replies.last() is some(last) {
+      replies.push(@misname(last.offer, edit rng))
+    }
   }
 
   @hear(replies, edit rng)
@@ -421,9 +582,17 @@ fn Day.guess_numbers(edit self, edit rng: random.Rng) {
   for _ in 0..1 + rng.below(3) {
     number = offer.number - 2 + rng.below(4)
     replies.push(Reply { offer: OfferId { ..offer, number }, choice: Choice.all[rng.below(3)] })
+    if @has_wholes and rng.below(2) == 0 { replies.push(@misname(offer, edit rng)) }
   }
 
   @hear(replies, edit rng)
+}
+
+// A reply that names a part of this offer's whole, or the whole of its part.
+fn Day.misname(self, offer: OfferId, edit rng: random.Rng) -> Reply {
+  absence: Text =
+    rng.choice(@lessons.get(offer.absence)?.parts else [])?.id else offer.absence.cut('/').0
+  Reply { offer: OfferId { ..offer, absence }, choice: Choice.all[rng.below(3)] }
 }
 
 fn Day.held(self) -> List<OfferId> {
@@ -453,18 +622,23 @@ fn Day.repeat_reply(edit self, edit rng: random.Rng) {
   reply = copy (rng.choice(@heard) else return)
   var ticked = copy @desk, repeated = copy @desk
   sent = repeated.apply(@now, :replies([reply]))
-  expect sent[0] is :answer(_, _) and sent[0] == @response_to(reply)
+  expect sent[0] is :answer(_, _) and sent[0] == @response_to_repeat(reply)
   expect sent[1..] == ticked.apply(@now, :tick) and repeated == ticked
 
   // Once the desk has caught up with the time, that's nothing at all.
   @apply(:tick)
   before = copy @desk
-  expect @desk.apply(@now, :replies([reply])) == [@response_to(reply)]
+  expect @desk.apply(@now, :replies([reply])) == [@response_to_repeat(reply)]
   expect @desk == before
 }
 
-fn play_day(policy: Policy, is_punctual: Bool, edit rng: random.Rng) {
-  var day = Day { policy, is_punctual, desk: Desk(policy) }
+fn Day.response_to_repeat(self, reply: Reply) -> Message {
+  others = @held_instead(reply.offer)
+  if others.is_empty() { @response_to(reply) } else { :answer(reply.offer, :yours_instead(others)) }
+}
+
+fn play_day(policy: Policy, is_punctual: Bool, edit rng: random.Rng, has_wholes: Bool = false) {
+  var day = Day { policy, is_punctual, has_wholes, desk: Desk(policy) }
   for name in names { day.update_teacher(name, edit rng) }
   for _ in 0..95 {
     match rng.below(27) {
@@ -496,4 +670,10 @@ test "so does a day with any policy, even if its ticks come late" (seed: u64, is
   for _ in 0..rng.below(4) { groups.push([1, 1, 2, 3, 9][rng.below(5)]) }
   wave_time = [1us, 1m, 7m, 25m, 24h][rng.below(5)]
   play_day(Policy { wave_time, groups }, is_punctual, edit rng)
+}
+
+test "so does a day whose absences mostly come in parts" (seed: u64, is_punctual: Bool) {
+  var rng = random.new(seed)
+  policy = Policy { wave_time: [1m, 10m, 24h][rng.below(3)], groups: [1 + rng.below(3)] }
+  play_day(policy, is_punctual, edit rng, has_wholes: true)
 }
