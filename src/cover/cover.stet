@@ -43,6 +43,7 @@ pub type Problem = desk.Problem
 
 // What a desk lets its caller read.
 pub type Offer = vacancies.Offer
+pub type Past = vacancies.Past
 pub type Person = roster.Person
 pub type Status = vacancies.Status
 pub type Vacancy = vacancies.Vacancy

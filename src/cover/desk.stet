@@ -1,8 +1,9 @@
 // The cover desk, which keeps every absence and substitute. It reads no clock and sends nothing:
 // the caller tells it what happened and when, and gets back the messages to send.
 
-part terms/desk, proofs/desk
+part terms/desk, terms/parts, proofs/desk, proofs/parts
 
+import ./jobs { Job }
 import ./messages { Answer, Choice, Message, OfferId, Reason, Reply, responses }
 import ./roster { Person, Roster, Substitute, is_keyed_by_name }
 import ./spans { Span }
@@ -62,6 +63,15 @@ pub type Desk {
       }
     }
   }
+  // Nor two times that overlap, counting the parts that stayed with them.
+  claim overlaps_nothing(@vacancies)
+  // No part is lost or doubled.
+  claim lists_each_part(@vacancies, @parts)
+  claim doubles_no_part(@vacancies, @parts)
+  claim loses_no_part(@vacancies, @searching)
+  // A part stays with someone only once it has ended, and then counts against their free time.
+  claim every _, vacancy in @vacancies { vacancy.is_as_of(@now) }
+  claim credits_keepers(@vacancies, @roster)
   // People's bookings are exactly the absences that they hold.
   claim every id, vacancy in @vacancies {
     if vacancy.state is :covered(holder) {
@@ -95,6 +105,8 @@ pub fn Desk.new(take policy: Policy = Policy {}) -> Desk {
 
 // The state of an absence, or of a part of one.
 pub fn Desk.state(self, absence: Str) -> State? {
+  claim result == @state_of(absence)
+
   if @vacancies.get(absence) is some(vacancy) { return vacancy.state }
   part = try @parts.get(absence)
   whole = @vacancies[part.whole]
@@ -150,7 +162,7 @@ pub fn Desk.next_wake(self) -> Moment? {
 // Applies an event that happens at `now`, and returns the messages to send, in order.
 pub fn Desk.apply(edit self, now: Moment, event: Event) -> List<Message> fails Problem {
   claim terminates
-  claim if fails { identical(self, old self) } else { @has_recorded(old self, event) }
+  claim if fails { identical(self, old self) } else { @has_recorded(old self, event, now) }
   claim @policy == old @policy and if succeeds { @now == now }
 
   // Only a caller's mistake is refused.
@@ -179,11 +191,16 @@ pub fn Desk.apply(edit self, now: Moment, event: Event) -> List<Message> fails P
   claim if succeeds { @tells_changes(old self, result) }
 
   // Nobody who replies is left to guess whether they hold the absence.
-  claim if succeeds { @answers_say_who_holds(result) }
+  claim if succeeds { @answers_say_who_holds(result, now) }
   claim if succeeds and event is :replies(replies) { @tells_holders(old self, replies, result) }
 
   claim @new_holders_accepted(old self, event, now)
-  claim @displaces_nobody(old self, event)
+  claim @displaces_nobody(old self, event, now)
+
+  // Each part is searched for, held, canceled or unfilled, and one that ended while someone held it
+  // stays theirs.
+  claim if succeeds { @accounts_for_parts() }
+  claim @leaves_ended(old self, now)
 
   // No holder stops being qualified, or stops being available, without the office being told.
   claim if succeeds and event is :substitute(profile) {
@@ -243,6 +260,7 @@ pub fn Desk.apply(edit self, now: Moment, event: Event) -> List<Message> fails P
   proof tells_in_turn(old self, recorded, self, sent, more)
   proof stays_spent(old self, self, now)
   proof stays_spent(recorded, self, now)
+  proof ends_in_turn(old self, recorded, self, now)
   proof ages_quietly(old self, recorded, self, event, now)
   proof ages_truly(old self, recorded, self, sent, more, now)
   proof adds_no_response(sent, more)
@@ -251,6 +269,8 @@ pub fn Desk.apply(edit self, now: Moment, event: Event) -> List<Message> fails P
 }
 
 fn Desk.problem(self, now: Moment, event: Event) -> Problem? {
+  claim (result is not none) == @is_mistake(event, now)
+
   if @now is some(latest) and now < latest { return :time_went_back(latest) }
 
   match event {
@@ -273,6 +293,8 @@ fn Desk.problem(self, now: Moment, event: Event) -> Problem? {
 
 // An id that this report needs, and that a different one has taken.
 fn Desk.taken_id(self, absence: Absence) -> Text? {
+  claim (result is not none) == @needs_taken_id(absence)
+
   id = absence.job.id
   if @parts.has(id) { return id }
   if @vacancies.get(id) is some(known) {
@@ -304,7 +326,7 @@ fn Desk.people_affected(self, event: Event) -> List<Text> {
 }
 
 fn Desk.record(edit self, event: Event, now: Moment) -> List<Message> {
-  proved require @problem(now, event) is none
+  proved require @now == now and not @is_mistake(event, now)
   claim if (old self).is_old_news(event, now) {
     identical(self, old self) and every message in result { message is :answer(_, _) }
   }
@@ -314,10 +336,10 @@ fn Desk.record(edit self, event: Event, now: Moment) -> List<Message> {
     if (old self).is_right_for(name) { @is_right_for(name) or (old self).affects(event, name) }
   }
 
-  claim @has_recorded(old self, event)
+  claim @has_recorded(old self, event, now) and @leaves_ended(old self, now)
   claim @stays_canceled(old self) and @answers_report(event, result)
   claim if event is :substitute(profile) { (old self).warns_of_losses(profile, result, now) }
-  claim @confirms_truly(result) and @answers_say_who_holds(result)
+  claim @confirms_truly(result) and @answers_say_who_holds(result, now)
   claim if event is :replies(replies) { @tells_holders(old self, replies, result) }
   claim every message in result { @is_true(message, old self, now) }
   claim @tells_changes(old self, result)
@@ -333,7 +355,7 @@ fn Desk.record(edit self, event: Event, now: Moment) -> List<Message> {
 
   claim if event is :replies(replies) { @has_spent(replies, old self, now) }
   claim @new_holders_accepted(old self, event, now)
-  claim @displaces_nobody(old self, event)
+  claim @displaces_nobody(old self, event, now)
 
   var sent = List<Message>()
   match event {
@@ -388,10 +410,23 @@ fn Desk.set_substitute(edit self, profile: Substitute) {
   } else {
     @roster[profile.name] = Person(profile)
   }
+
+  proof still_credits(@vacancies, old @roster, @roster)
 }
 
 fn Desk.report(edit self, absence: Absence, now: Moment) -> List<Message> {
   proved require every name in absence.preferred { @roster.has(name) }
+  proved require not @needs_taken_id(absence)
+  claim @vacancies.get(absence.job.id) is some(vacancy) and vacancy.absence == absence
+  claim if (old @vacancies).has(absence.job.id) {
+    identical(self, old self)
+  } else {
+    @vacancies[absence.job.id].is_new() and result.is_empty()
+  }
+
+  claim differ_only_in(old @vacancies, @vacancies, absence.job.id)
+  claim @answers_report(:absence(absence), result)
+  claim every message in result { message is :still_canceled(id) and @is_canceled(id) }
 
   id = absence.job.id
   if @vacancies.get(id) is some(known) {
@@ -403,28 +438,96 @@ fn Desk.report(edit self, absence: Absence, now: Moment) -> List<Message> {
   }
 
   vacancy = Vacancy(absence, now)
-  for at, part in vacancy.parts { @parts[part.id] = Part { whole: id, at } }
+  proof parts_are_free(self, absence, vacancy)
+  list_parts(edit @parts, id, vacancy.parts)
   @vacancies[id] = vacancy
   @searching.add(id)
+  proof adds_whole(old @vacancies, @vacancies, old @parts, @parts, old @searching, @searching, id)
+  proof adds_no_holder(old @vacancies, @vacancies, @roster, id)
   []
+}
+
+fn list_parts(edit parts: Map<Text, Part>, whole: Text, found: [Job]) {
+  proved require are_free(found, parts)
+  claim adds_ids(old parts, parts, whole, found)
+
+  for at, part in found {
+    invariant adds_ids(old parts, parts, whole, found[..at])
+
+    parts[part.id] = Part { whole, at }
+  }
 }
 
 // Cancels an absence, and each of its parts that has gone on alone and hasn't ended.
 fn Desk.cancel(edit self, id: Text, now: Moment) -> List<Message> {
+  proved require @now == now and not @is_mistake(:cancel(id), now)
+  claim @has_called_off(old self, result, now)
+  claim every other, was in old @vacancies {
+    @vacancies.get(other) is some(vacancy)
+      and if (old self).cancels(:cancel(id), other, now) {
+        vacancy.state is :canceled
+      } else {
+        identical(vacancy, was)
+      }
+  }
+
+  claim every name: Text {
+    (old self).affects(:cancel(id), name) or identical(@roster.get(name), (old @roster).get(name))
+  }
+
   var sent = @call_off(id, now)
-  for part in copy @vacancies[id].parts {
-    if now < part.span.end and @vacancies.has(part.id) { sent.append(@call_off(part.id, now)) }
+  parts = copy @vacancies[id].parts
+  proof knows_parts(old self, id)
+  for at, part in parts {
+    invariant @follows(old self) and @has_called_off(old self, sent, now)
+    invariant every other, _ in @vacancies { (old @vacancies).has(other) }
+    invariant every other, was in old @vacancies {
+      @vacancies.get(other) is some(vacancy)
+        and if other == id
+            or ((old self).cancels(:cancel(id), other, now)
+              and @parts.get(other) is some(p)
+              and p.at < at) {
+                vacancy.state is :canceled
+              } else {
+                identical(vacancy, was)
+              }
+    }
+
+    invariant every name: Text {
+      (old self).affects(:cancel(id), name) or identical(@roster.get(name), (old @roster).get(name))
+    }
+
+    if now < part.span.end and @vacancies.has(part.id) {
+      spec was = self
+      more = @call_off(part.id, now)
+      proof calls_off_in_turn(old self, was, self, sent, more, now)
+      sent.append(more)
+    }
   }
 
   sent
 }
 
 fn Desk.call_off(edit self, id: Text, now: Moment) -> List<Message> {
-  @vacancies[id].cancel(edit @roster, now)
+  proved require @now == now and @vacancies.has(id)
+  proved require @is_canceled(id) or now < @vacancies[id].absence.job.span.end
+  claim @is_canceled(id) and differ_only_in(old @vacancies, @vacancies, id)
+  claim @has_called_off(old self, result, now)
+  claim every name: Text {
+    (old self).holds(name, id) or identical(@roster.get(name), (old @roster).get(name))
+  }
+
+  sent = @vacancies[id].cancel(edit @roster, now)
+  proof keeps_parts(old @vacancies, @vacancies, @parts, @searching, @searching, id)
+  proof keeps_times(old @vacancies, @vacancies, old @roster, @roster, id)
+  proof calls_off_one(old self, self, id, sent, now)
+  sent
 }
 
 // Handles replies that arrived together, in an order that doesn't depend on how they were listed.
 fn Desk.settle(edit self, replies: [Reply], now: Moment) -> List<Message> {
+  proved require @now == now
+
   // A repeated or misnumbered reply changes nothing.
   claim if every reply in replies { (old self).is_idle(reply, now) } {
     identical(self, old self) and every message in result { message is :answer(_, _) }
@@ -442,7 +545,8 @@ fn Desk.settle(edit self, replies: [Reply], now: Moment) -> List<Message> {
   claim @is_explained_by(replies, old self, now) and @confirms_truly(result)
   claim @minds_holders(old self, result)
   claim every message in result { @is_true(message, old self, now) }
-  claim @tells_changes(old self, result)
+  claim @tells_changes(old self, result) and @leaves_ended(old self, now)
+  claim every message in result { @shows(message, now) }
 
   spec all_idle = every reply in replies { @is_idle(reply, now) }
   ordered = replies.sorted_by(reply => @precedence(reply))
@@ -456,7 +560,7 @@ fn Desk.settle(edit self, replies: [Reply], now: Moment) -> List<Message> {
       responses(sent, offer) == ordered[..at].count(done => done.offer == offer)
     }
 
-    invariant @disturbs_only(replies, old self, now)
+    invariant @disturbs_only(replies, old self, now) and @leaves_ended(old self, now)
     invariant if replies is [only] and (old self).is_good_acceptance(only, now) {
       if at == 0 {
         identical(self, old self)
@@ -480,6 +584,7 @@ fn Desk.settle(edit self, replies: [Reply], now: Moment) -> List<Message> {
     proof tells_in_turn(old self, was, self, sent, more)
     proof minds_in_turn(old self, was, self, sent, more)
     proof stays_spent(was, self, now)
+    proof ends_in_turn(old self, was, self, now)
     proof disturbs_in_turn(old self, was, self, replies, reply, now)
     sent.append(more)
   }
@@ -513,11 +618,15 @@ fn Desk.reminder(self, id: OfferId, answer: Answer, now: Moment) -> Answer? {
 // The whole of this part, or the parts of this whole, that this person holds and that haven't
 // ended.
 fn Desk.held_instead(self, id: OfferId, now: Moment) -> List<Text> {
+  claim every other: Text { result.has(other) == @holds_instead(id, other, now) }
+
+  proof has_one_level(self, id.absence)
   if @parts.get(id.absence) is some(part) {
     return if @still_holds(id.person, part.whole, now) { [part.whole] } else { [] }
   }
 
   whole = @vacancies.get(id.absence) else return []
+  proof knows_parts(self, id.absence)
   whole.parts.filter(part => @still_holds(id.person, part.id, now)).map(part => part.id)
 }
 
@@ -554,6 +663,8 @@ fn Desk.precedence(self, reply: Reply) -> (Int, Moment, Text, Int, Text, Int) {
 }
 
 fn Desk.handle(edit self, reply: Reply, now: Moment) -> List<Message> {
+  proved require @now == now
+  claim @leaves_ended(old self, now)
   claim if (old self).is_idle(reply, now) {
     identical(self, old self) and result is [:answer(_, _)]
   }
@@ -578,6 +689,7 @@ fn Desk.handle(edit self, reply: Reply, now: Moment) -> List<Message> {
   claim @disturbs_only([reply], old self, now)
 
   id = reply.offer
+  proof misnames_nothing_open(self, id, now)
   edit vacancy = @vacancies.get(id.absence) else return [:answer(id, :no_such_offer)]
   edit person = @roster.get(id.person) else return [:answer(id, :no_such_offer)]
   was_held = vacancy.state is :covered(_)
@@ -594,6 +706,8 @@ fn Desk.handle(edit self, reply: Reply, now: Moment) -> List<Message> {
     other == id.person or identical(@roster.get(other), (old @roster).get(other))
   }
 
+  proof keeps_parts(old @vacancies, @vacancies, @parts, old @searching, @searching, id.absence)
+  proof keeps_times(old @vacancies, @vacancies, old @roster, @roster, id.absence)
   prove if was.is_timed(now, @policy) { after.is_timed(now, @policy) }
   prove every name, other in old @roster {
     if name != id.person and was.is_right_for(other, @policy) { after.is_right_for(other, @policy) }
@@ -639,35 +753,6 @@ fn Desk.handle(edit self, reply: Reply, now: Moment) -> List<Message> {
 
 // Moves every search on, and starts one for each part of a whole that has just been split.
 fn Desk.catch_up(edit self, now: Moment, changed: [Text]) -> List<Message> {
-  var sent = @advance(now, changed)
-  ended = @searching.filter(id => @vacancies[id].state is not :searching)
-  for id in ended { sent.append(@share_out(id, now)) }
-  if not ended.is_empty() { @searching.retain(id => not ended.has(id)) }
-  sent
-}
-
-fn Desk.share_out(edit self, id: Text, now: Moment) -> List<Message> {
-  var sent = List<Message>()
-  for at in 0..@vacancies[id].parts.size {
-    whole = @vacancies[id]
-    if whole.share(whole.parts[at].span) is :split { sent.append(@open_part(id, at, now)) }
-  }
-
-  sent
-}
-
-// Makes a part an absence of its own, as if it had just been reported.
-fn Desk.open_part(edit self, id: Text, at: Size, now: Moment) -> List<Message> {
-  whole = @vacancies[id]
-  job = whole.parts[at]
-  var vacancy = Vacancy(Absence { job, preferred: whole.absence.preferred }, now)
-  sent = vacancy.advance(now, @roster, [], @policy)
-  if vacancy.state is :searching { @searching.add(job.id) }
-  @vacancies[job.id] = vacancy
-  sent
-}
-
-fn Desk.advance(edit self, now: Moment, changed: [Text]) -> List<Message> {
   proved require every name in changed { @roster.has(name) }
   claim identical(@roster, old @roster)
   spec was_right = every name: Text { changed.has(name) or (old self).is_right_for(name) }
@@ -687,6 +772,113 @@ fn Desk.advance(edit self, now: Moment, changed: [Text]) -> List<Message> {
   claim @has_aged(old self, now)
   claim every message in result { @is_fair_prompt(message) and @shows(message, now) }
   claim @still_shows(old self, now)
+  claim @accounts_for_parts() and @leaves_ended(old self, now)
+
+  var sent = @advance(now, changed)
+  spec advanced = self
+  var more = List<Message>()
+  ended = @searching.filter(id => @vacancies[id].state is not :searching)
+  prove every id: Text {
+    ended.has(id) == (advanced.searching.has(id) and advanced.vacancies[id].state is not :searching)
+  }
+
+  for id in ended {
+    invariant @only_opens_parts(advanced, more, now)
+    invariant every other in ended { _rest.has(other) or is_shared_out(@vacancies, other) }
+
+    spec was = self
+    offers = @share_out(id, now)
+    proof opens_in_turn(advanced, was, self, more, offers, now)
+    more.append(offers)
+  }
+
+  proof opens_quietly(old self, advanced, self, sent, more, now)
+  proof opens_on_time(old self, advanced, self, sent, more, now)
+  prove every id in @searching { ended.has(id) == (@vacancies[id].state is not :searching) }
+  spec shared = self
+  if not ended.is_empty() { @searching.retain(id => not ended.has(id)) }
+  prove every id: Text {
+    @searching.has(id) == (shared.searching.has(id) and not ended.has(id))
+  }
+
+  proof drops_only_shared(@vacancies, shared.searching, @searching)
+  proof accounts_for_all(self)
+  sent.append(more)
+  sent
+}
+
+// Opens each part of this absence that has to go on alone.
+fn Desk.share_out(edit self, id: Text, now: Moment) -> List<Message> {
+  proved require @searching.has(id)
+  claim @only_opens_parts(old self, result, now) and is_shared_out(@vacancies, id)
+
+  var sent = List<Message>()
+  for at in 0..@vacancies[id].parts.size {
+    invariant @only_opens_parts(old self, sent, now) and @searching.has(id)
+    invariant @vacancies.has(id) and identical(@vacancies[id], (old @vacancies)[id])
+    invariant every done in 0..at {
+      part = @vacancies[id].parts[done]
+      @vacancies.has(part.id) or @vacancies[id].share(part.span) is not :split
+    }
+
+    part = @vacancies[id].parts[at]
+    if @vacancies[id].share(part.span) is :split and not @vacancies.has(part.id) {
+      spec was = self
+      more = @open_part(id, at, now)
+      proof opens_in_turn(old self, was, self, sent, more, now)
+      sent.append(more)
+    }
+  }
+
+  sent
+}
+
+// Makes a part an absence of its own, as if it had just been reported.
+fn Desk.open_part(edit self, id: Text, at: Size, now: Moment) -> List<Message> {
+  proved require @searching.has(id) and at < @vacancies[id].parts.size
+  proved require @vacancies[id].share(@vacancies[id].parts[at].span) is :split
+  proved require not @vacancies.has(@vacancies[id].parts[at].id)
+  claim @only_opens_parts(old self, result, now)
+  claim @vacancies.has((old @vacancies)[id].parts[at].id)
+
+  proof knows_parts(self, id)
+  whole = @vacancies[id]
+  job = copy whole.parts[at]
+  var vacancy = Vacancy(Absence { job, preferred: whole.absence.preferred }, now)
+  sent = vacancy.advance(now, @roster, [], @policy)
+  prove vacancy.is_just_opened(@roster, @policy, sent, now)
+  if vacancy.state is :searching { @searching.add(job.id) }
+  @vacancies[job.id] = vacancy
+  proof adds_part(old @vacancies, @vacancies, @parts, old @searching, @searching, job.id)
+  proof adds_no_holder(old @vacancies, @vacancies, @roster, job.id)
+  sent
+}
+
+fn Desk.advance(edit self, now: Moment, changed: [Text]) -> List<Message> {
+  proved require every name in changed { @roster.has(name) }
+  claim identical(@roster, old @roster)
+  spec was_right = every name: Text { changed.has(name) or (old self).is_right_for(name) }
+  claim if was_right {
+    every name: Text { @is_right_for(name) }
+  }
+
+  claim if (old self).is_timed(now) {
+    @is_timed(now) and every _, vacancy in @vacancies {
+      vacancy.state is not :searching or vacancy.is_waiting(now, @policy)
+    }
+  }
+
+  spec has_no_news = (old self).has_no_news(now)
+  claim if has_no_news {
+    @only_keeps_time(old self, now)
+      and every message in result { (old self).is_prompted_by_time(message, now) }
+  }
+
+  claim @reports_unfilled(old self, result, now)
+  claim @tells_changes(old self, result)
+  claim @has_aged(old self, now) and every id, _ in @vacancies { (old @vacancies).has(id) }
+  claim every message in result { @is_fair_prompt(message) and @shows(message, now) }
+  claim @still_shows(old self, now)
 
   var sent = List<Message>()
   for id in @searching {
@@ -696,7 +888,7 @@ fn Desk.advance(edit self, now: Moment, changed: [Text]) -> List<Message> {
         and every other, was in old @vacancies {
           @vacancies.get(other) is some(vacancy)
             and if was.is_due(now) and not _rest.has(other) {
-              vacancy.widens(was, now)
+              vacancy.state == was.state_at(now) and vacancy.widens(was, now)
             } else {
               identical(vacancy, was)
             }
@@ -730,8 +922,7 @@ fn Desk.advance(edit self, now: Moment, changed: [Text]) -> List<Message> {
     invariant every other, _ in @vacancies { (old @vacancies).has(other) }
     invariant every other, was in old @vacancies {
       @vacancies.get(other) is some(vacancy)
-        and vacancy.absence == was.absence
-        and vacancy.state == if _rest.has(other) { was.state } else { was.state_at(now) }
+        and if _rest.has(other) { identical(vacancy, was) } else { vacancy.has_aged(was, now) }
     }
 
     invariant every message in sent {
@@ -748,6 +939,8 @@ fn Desk.advance(edit self, now: Moment, changed: [Text]) -> List<Message> {
       other == id or identical(@vacancies.get(other), before.vacancies.get(other))
     }
 
+    proof keeps_parts(before.vacancies, @vacancies, @parts, @searching, @searching, id)
+    proof keeps_holders(before.vacancies, @vacancies, @roster, id)
     proof advances_truly(before, self, id, more, now)
     proof tells_in_turn(old self, before, self, sent, more)
     sent.append(more)

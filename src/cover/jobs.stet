@@ -29,16 +29,36 @@ pub fn Job.split(self) -> List<Job> {
 
   var found = List<Job>()
   for at, span in @parts {
+    invariant found.size == at and every done, part in found {
+      @is_part_id(part.id, done)
+        and part.span == @parts[done]
+        and part.needs == @needs
+        and not part.has_parts()
+    }
+
     found.push(Job { id: "{@id}/{at + 1}", span, needs: @needs })
+  }
+
+  prove every at, part in found {
+    every earlier in 0..at { found[earlier].id != part.id }
+  } by {
+    ids_differ(self, part.id, earlier, at)
   }
 
   found
 }
 
+pub spec fn Job.is_part_id(self, name: Text, at: Int) -> Bool {
+  opaque
+  name == "{@id}/{at + 1}"
+}
+
 // Whether these jobs are this one's parts, each with its needs and an id of its own.
 pub spec fn Job.splits_into(self, found: [Job]) -> Bool {
+  opaque
   found.size == @parts.size and every at, part in found {
-    part.span == @parts[at]
+    @is_part_id(part.id, at)
+      and part.span == @parts[at]
       and part.needs == @needs
       and not part.has_parts()
       and part.id != @id
@@ -87,6 +107,8 @@ pub fn Job.overlaps_span(self, span: Span) -> Bool {
 pub fn Job.overlaps(self, other: Job) -> Bool {
   claim result == @clashes(other)
 
+  proof stays_in_span(self)
+  proof stays_in_span(other)
   if not @span.overlaps(other.span) { return false }
   if not other.has_parts() { return @overlaps_span(other.span) }
   other.parts.any(time => @overlaps_span(time))
@@ -104,4 +126,29 @@ pub fn Job.is_still_within(self, windows: [Span], now: Moment) -> Bool {
 
   if not @has_parts() { return now >= @span.end or @span.is_within(windows) }
   @parts.all(time => now >= time.end or time.is_within(windows))
+}
+
+proof fn ids_differ(job: Job, name: Text, first: Int, second: Int) {
+  require 0 <= first < second
+  claim not (job.is_part_id(name, first) and job.is_part_id(name, second))
+
+  distinct_ints_print_differently(first + 1, second + 1)
+  prove if job.is_part_id(name, first) {
+    name.bytes[job.id.size + 1..] == signed_decimal(first + 1)
+  }
+
+  prove if job.is_part_id(name, second) {
+    name.bytes[job.id.size + 1..] == signed_decimal(second + 1)
+  }
+}
+
+pub proof fn stays_in_span(job: Job) {
+  claim every time: Span {
+    if job.takes(time) { job.span.start <= time.start and time.end <= job.span.end }
+  }
+}
+
+pub proof fn clashes_both_ways(first: Job, second: Job) {
+  about first.clashes(second)
+  claim first.clashes(second) == second.clashes(first)
 }

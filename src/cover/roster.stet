@@ -112,6 +112,16 @@ pub fn Person.book(edit self, job: Job) {
 
 // Frees this person from a job. Any of its parts that have ended stay theirs.
 pub fn Person.release(edit self, id: Str, now: Moment) {
+  claim every job: Job {
+    if @is_busy_for(job) { (old self).is_busy_for(job) }
+  }
+
+  claim every part: Span {
+    @worked.has(part)
+      == ((old @worked).has(part)
+        or ((old @bookings).get(id) is some(job) and job.parts.has(part) and part.end <= now))
+  }
+
   job = @bookings.swap_remove(id) else return
   @worked.append(job.parts.filter(part => part.end <= now))
 }

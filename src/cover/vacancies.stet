@@ -39,7 +39,7 @@ pub data Wave { number: Size, ends: Moment, asked: List<Text> }
 
 // Who held a whole, if anyone, when a back-out or a cancellation broke it up. That doesn't affect
 // the parts that had ended by then.
-data Past { holder: Text?, until: Moment }
+pub data Past { holder: Text?, until: Moment }
 
 pub type Vacancy {
   pub readonly absence: Absence,
@@ -49,10 +49,17 @@ pub type Vacancy {
   pub readonly offers: Map<Text, Offer> = Map(),  // Each person's latest.
   pub readonly wave: Wave? = none,                // The latest, since the search last began.
   offers_made: Size = 0,
-  past: Past? = none,
+  pub readonly past: Past? = none,
 }
   claim @closes <= @absence.closes()
   claim @absence.job.splits_into(@parts)
+  // A whole is never unfilled, and nothing else is ever split.
+  claim if @absence.job.has_parts() {
+    @state is not :unfilled
+  } else {
+    @state is not :split and @past is none
+  }
+  claim if @past is not none { @state is :split | :canceled }
   // Only the holder has an accepted offer, so two people never both count as confirmed.
   claim every name, offer in @offers { (offer.status is :accepted) == @is_held_by(name) }
   claim if @state is :covered(holder) { @offers.has(holder) }
@@ -158,8 +165,14 @@ pub fn Vacancy.handle(edit self, reply: Reply, edit person: Person, now: Moment)
     reply.choice is :back_out
       and old @state == :covered(sender)
       and @has_offer(reply.offer, :backed_out)
-      and @state is :searching
+      and @state == (if @absence.job.has_parts() and now >= @closes { :split } else { :searching })
       and not person.bookings.has(@absence.job.id)
+  }
+
+  // The parts that have ended stay with their holder, and no others do.
+  claim @leaves_ended(old self, now) and @breaks_up(old self, now)
+  claim if (old self).is_booked_by(old person, sender) {
+    @credits(old self, old person, person, sender)
   }
 
   claim every job: Job {
@@ -209,6 +222,7 @@ pub fn Vacancy.handle(edit self, reply: Reply, edit person: Person, now: Moment)
     }
   }
 
+  proof jobs.stays_in_span(@absence.job)
   id = reply.offer
   offer = @offers.get(id.person) else return [:answer(id, :no_such_offer)]
   if id.number != offer.number {
@@ -278,11 +292,26 @@ fn Vacancy.back_out(edit self, id: OfferId, edit person: Person, now: Moment) ->
 pub fn Vacancy.cancel(edit self, edit roster: Roster, now: Moment) -> List<Message> {
   proved require @asks_only(roster)
   claim @state is :canceled
+  claim @breaks_up(old self, now) and @wave == old @wave
+  claim every name: Text {
+    roster.get(name)?.profile == (old roster).get(name)?.profile
+      and ((old self).is_held_by(name) or identical(roster.get(name), (old roster).get(name)))
+  }
+
+  claim if now < @absence.job.span.end or old @state is :canceled { @leaves_ended(old self, now) }
+  claim every name, was in old roster {
+    if (old self).is_booked_by(was, name) { @credits(old self, was, roster[name], name) }
+  }
+
   claim @tells_changes(old self, result)
   claim every message in result {
     message is :withdrawal(id, :canceled)
       and id.absence == @absence.job.id
       and @has_offer(id, :withdrawn(:canceled))
+  }
+
+  if @absence.job.has_parts() and @state is :searching | :covered(_) {
+    @past = Past { holder: @holder(), until: now }
   }
 
   id = @absence.job.id
@@ -292,10 +321,6 @@ pub fn Vacancy.cancel(edit self, edit roster: Roster, now: Moment) -> List<Messa
     edit offer = @offers[holder]
     offer.status = :withdrawn(:canceled)
     sent.push(:withdrawal(OfferId { absence: id, person: holder, number: offer.number }, :canceled))
-  }
-
-  if @absence.job.has_parts() and @state is :searching | :covered(_) {
-    @past = Past { holder: @holder(), until: now }
   }
 
   @state = :canceled
@@ -315,7 +340,15 @@ pub fn Vacancy.advance(
   proved require every name in changed { roster.has(name) }
   proved require @asks_only(roster)
   claim @asks_only(roster)
-  claim @state == if old @state is :searching and now >= @closes { :unfilled } else { old @state }
+  claim @has_aged(old self, now)
+  spec stays_awaited = (old self).is_right_for_all(roster, [], policy) and (old self).is_awaited()
+  claim if stays_awaited { @state == (old self).state_at(now) }
+
+  // A whole is split before its deadline only if everyone who could take it has said no.
+  claim if (old self).is_right_for_all(roster, changed, policy) {
+    @splits_fairly(old self, roster, now)
+  }
+
   claim if old @state is :searching and @state is :unfilled {
     result.has(:unfilled(@absence.job.id))
   }
@@ -355,6 +388,9 @@ pub fn Vacancy.advance(
     invariant every message in sent { @shows(message, now) }
     invariant @tells_changes(old self, sent)
     invariant @keeps_ended(old self, roster)
+    invariant if stays_awaited and @state is :searching {
+      @is_awaited() and @is_right_for_all(roster, [], policy)
+    }
 
     if @review(roster[name]) is some(message) { sent.push(message) }
   }
@@ -370,17 +406,40 @@ pub fn Vacancy.advance(
     invariant every message in sent { @shows(message, now) }
     invariant @tells_changes(old self, sent)
 
+    invariant @keeps_ended(old self, roster)
+    invariant if stays_awaited and @state is :searching { @is_awaited() }
+    invariant if (old self).is_right_for_all(roster, changed, policy) {
+      @is_right_for_all(roster, [], policy)
+    }
+
     decreases max(0, policy.groups.size + 1 - (@wave?.number else -1))
 
     sent.append(@send_wave(number, now, roster, policy))
   }
 
   // A search that has nobody to wait for has by now sent its last wave.
-  if @absence.job.has_parts() and not @offers.any((_, offer) => offer.status is :open) {
-    sent.append(@give_up())
+  prove if (old self).is_right_for_all(roster, changed, policy) {
+    @is_right_for_all(roster, [], policy)
+  }
+
+  prove if @state is :searching {
+    @has_asked_all(policy) or any _, offer in @offers { offer.status is :open }
+  }
+
+  if @is_unwanted_whole() {
+    @state = :split
+    sent.push(:split(@absence.job.id))
   }
 
   sent
+}
+
+fn Vacancy.is_unwanted_whole(self) -> Bool {
+  claim result == (@state is :searching and not @is_awaited())
+
+  @absence.job.has_parts()
+    and @state is :searching
+    and not @offers.any((_, offer) => offer.status is :open)
 }
 
 // Withdraws an offer that this person can't take any more.
@@ -479,14 +538,9 @@ fn Vacancy.send_wave(
   sent
 }
 
-// Gives up the search if its deadline has come.
+// Gives up the search if its deadline has come. A whole is then split, and any other is unfilled.
 fn Vacancy.expire(edit self, now: Moment) -> List<Message> {
-  if now < @closes { [] } else { @give_up() }
-}
-
-// Ends the search, if there is one. A whole is then split, and any other absence is unfilled.
-fn Vacancy.give_up(edit self) -> List<Message> {
-  if @state is not :searching { return [] }
+  if @state is not :searching or now < @closes { return [] }
 
   id = @absence.job.id
   var sent = withdraw_open(edit @offers, id, @reason_for_closing())

@@ -79,7 +79,7 @@ proof fn ends_true(first: Desk, desk: Desk, sent: [Message], now: Moment) {
   require desk.is_true_so_far(first, sent, false, now), desk.follows(first)
   require every id, _ in desk.vacancies { first.vacancies.has(id) }
   claim every message in sent { desk.is_true(message, first, now) }
-  claim desk.confirms_truly(sent)
+  claim desk.confirms_truly(sent), every message in sent { desk.shows(message, now) }
 }
 
 proof fn tells_in_turn(first: Desk, was: Desk, desk: Desk, sent: [Message], more: [Message]) {
@@ -223,17 +223,39 @@ proof fn reminds_truly(
   require every id: OfferId { desk.has_made(id) == first.has_made(id) }
   require desk.confirms_truly(sent), every message in sent { desk.is_true(message, first, now) }
   require desk.tells_changes(first, sent), first.settles_fairly(replies, sent, now)
-  require desk.minds_holders(first, sent)
+  require desk.minds_holders(first, sent), every message in sent { desk.shows(message, now) }
+  require desk.now == now, identical(desk.parts, first.parts)
   claim desk.confirms_truly(told), every message in told { desk.is_true(message, first, now) }
   claim desk.tells_changes(first, told), first.settles_fairly(replies, told, now)
-  claim desk.answers_say_who_holds(told), desk.minds_holders(first, told)
+  claim desk.answers_say_who_holds(told, now), desk.minds_holders(first, told)
 
   prove every message in sent {
-    message is :answer(_, :replaced | :no_such_offer) or told.has(message)
+    told.has(message)
+      or (message is :answer(id, answer)
+        and (answer is :replaced | :no_such_offer or desk.names_wrong_one(id, now)))
+  }
+
+  prove every id: OfferId {
+    if desk.names_wrong_one(id, now) { not desk.has_changed(id, first) }
+  } by {
+    misnames_no_change(first, desk, id, now)
+  }
+
+  prove every at in 0..told.size {
+    if told[at] is :answer(id, answer) {
+      answer.says_yours()
+          == (desk.holds(id.person, id.absence) or desk.has_kept(id.person, id.absence))
+        and (answer is :yours_instead(_)) == desk.names_wrong_one(id, now)
+    }
+  } by {
+    prove desk.shows(sent[at], now)
+    if sent[at] is :answer(to, was) { reminder_is_true(desk, to, was, now) }
   }
 
   prove every at in 0..told.size { desk.is_true(told[at], first, now) } by {
     prove desk.is_true(sent[at], first, now)
+    prove desk.shows(sent[at], now)
+    if sent[at] is :answer(to, was) { reminder_is_true(desk, to, was, now) }
     cases told[at] == sent[at]
   }
 }
@@ -242,7 +264,7 @@ proof fn reminds_truly(
 proof fn holders_hear(first: Desk, desk: Desk, replies: [Reply], sent: [Message], now: Moment) {
   require desk.follows(first), desk.is_explained_by(replies, first, now)
   require every id: OfferId { desk.has_made(id) == first.has_made(id) }
-  require answers_each_once(sent, replies), desk.answers_say_who_holds(sent)
+  require answers_each_once(sent, replies), desk.answers_say_who_holds(sent, now)
   require desk.minds_holders(first, sent), desk.tells_changes(first, sent)
   claim desk.tells_holders(first, replies, sent)
 
@@ -283,6 +305,7 @@ spec fn Desk.has_no_news(self, now: Moment) -> Bool {
   @is_timed(now) and (every name: Text { @is_right_for(name) }) and every id in @searching {
     @vacancies.get(id) is some(vacancy)
       and vacancy.state is :searching
+      and vacancy.is_awaited()
       and (vacancy.is_due(now) or vacancy.is_waiting(now, @policy))
   }
 }
@@ -295,7 +318,7 @@ proof fn advances_truly(was: Desk, desk: Desk, id: Text, sent: [Message], now: M
   }
 
   require desk.vacancies[id].follows(was.vacancies[id])
-  require desk.vacancies[id].state == was.vacancies[id].state_at(now)
+  require desk.vacancies[id].has_aged(was.vacancies[id], now)
   require desk.vacancies[id].tells_changes(was.vacancies[id], sent)
   require desk.vacancies[id].keeps_ended(was.vacancies[id], desk.roster)
   claim desk.follows(was) and desk.tells_changes(was, sent)
@@ -303,13 +326,17 @@ proof fn advances_truly(was: Desk, desk: Desk, id: Text, sent: [Message], now: M
 }
 
 // Whether the absences and people are those of `before`, in the states that time alone leads to.
+// The only new absences are parts that have just gone on alone.
 spec fn Desk.has_aged(self, before: Desk, now: Moment) -> Bool {
   identical(@roster, before.roster)
-    and (every id, _ in @vacancies { before.vacancies.has(id) })
+    and identical(@parts, before.parts)
+    and (every id, vacancy in @vacancies {
+      before.vacancies.has(id)
+        or (vacancy.state is :searching | :unfilled
+          and before.state_of(id) is some(:searching | :split))
+    })
     and every id, was in before.vacancies {
-      @vacancies.get(id) is some(vacancy)
-        and vacancy.absence == was.absence
-        and vacancy.state == was.state_at(now)
+      @vacancies.get(id) is some(vacancy) and vacancy.has_aged(was, now)
     }
 }
 
@@ -324,10 +351,10 @@ spec fn Desk.still_shows(self, before: Desk, now: Moment) -> Bool {
 
 // Time alone neither gives an absence a holder, takes one away, nor cancels it.
 proof fn ages_quietly(first: Desk, was: Desk, desk: Desk, event: Event, now: Moment) {
-  require was.new_holders_accepted(first, event, now), was.displaces_nobody(first, event)
-  require was.has_recorded(first, event), desk.has_aged(was, now)
-  claim desk.new_holders_accepted(first, event, now) and desk.displaces_nobody(first, event)
-  claim desk.has_recorded(first, event)
+  require was.new_holders_accepted(first, event, now), was.displaces_nobody(first, event, now)
+  require was.has_recorded(first, event, now), desk.has_aged(was, now)
+  claim desk.new_holders_accepted(first, event, now) and desk.displaces_nobody(first, event, now)
+  claim desk.has_recorded(first, event, now)
 }
 
 proof fn ages_truly(
@@ -341,7 +368,11 @@ proof fn ages_truly(
   require desk.has_aged(was, now), desk.still_shows(was, now)
   require was.confirms_truly(sent), every message in sent { was.is_true(message, first, now) }
   require every message in more { desk.is_fair_prompt(message) and desk.shows(message, now) }
+  require was.answers_say_who_holds(sent, now)
   claim every message in sent + more { desk.is_true(message, first, now) }
+  claim desk.answers_say_who_holds(sent + more, now)
+
+  ages_holders(was, desk, now)
 }
 
 proof fn adds_no_response(sent: [Message], more: [Message]) {

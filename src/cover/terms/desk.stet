@@ -25,18 +25,22 @@ pub spec fn Desk.new_holders_accepted(self, before: Desk, event: Event, now: Mom
 }
 
 // A holder loses an absence only if they back out or it's canceled.
-pub spec fn Desk.displaces_nobody(self, before: Desk, event: Event) -> Bool {
+pub spec fn Desk.displaces_nobody(self, before: Desk, event: Event, now: Moment) -> Bool {
   every id, was in before.vacancies {
     if was.state is :covered(name) and not @holds(name, id) {
-      event == :cancel(id) or says(event, name, id, :back_out)
+      before.cancels(event, id, now) or says(event, name, id, :back_out)
     }
   }
 }
 
 // Whether each answer to a holder says that the absence is theirs, and no other answer does.
-pub spec fn Desk.answers_say_who_holds(self, sent: [Message]) -> Bool {
+// Likewise for someone who holds its whole or its parts instead.
+pub spec fn Desk.answers_say_who_holds(self, sent: [Message], now: Moment) -> Bool {
   every message in sent {
-    if message is :answer(id, answer) { answer.says_yours() == @holds(id.person, id.absence) }
+    if message is :answer(id, answer) {
+      answer.says_yours() == (@holds(id.person, id.absence) or @has_kept(id.person, id.absence))
+        and (answer is :yours_instead(_)) == @names_wrong_one(id, now)
+    }
   }
 }
 
@@ -82,10 +86,13 @@ pub spec fn Desk.is_spent(self, reply: Reply, now: Moment) -> Bool {
   @vacancies.get(reply.offer.absence) is some(vacancy) and vacancy.is_spent(reply, now)
 }
 
-// Whether this reply is spent, or is a holder's and names an offer that they don't hold it by.
+// Whether this reply is spent, or is a holder's and names an offer that they don't hold it by, or a
+// part for its whole, or the reverse.
 pub spec fn Desk.is_idle(self, reply: Reply, now: Moment) -> Bool {
   id = reply.offer
-  @is_spent(reply, now) or (@holds(id.person, id.absence) and not @has_offer(id, :accepted))
+  @is_spent(reply, now)
+    or (@holds(id.person, id.absence) and not @has_offer(id, :accepted))
+    or @names_wrong_one(id, now)
 }
 
 pub spec fn answers_each_once(sent: [Message], replies: [Reply]) -> Bool {
@@ -151,8 +158,7 @@ pub spec fn Desk.reports_unfilled(self, before: Desk, sent: [Message], now: Mome
     match vacancy.state {
       :searching => now < vacancy.closes
       :unfilled => before.was_unfilled(id) or sent.has(:unfilled(id))
-      :split => before.was_split(id) or sent.has(:split(id))
-      :covered(_) | :canceled => true
+      :covered(_) | :canceled | :split => true
     }
   }
 }
@@ -167,10 +173,13 @@ pub spec fn Desk.stays_canceled(self, before: Desk) -> Bool {
   }
 }
 
-// If this event is a report that leaves its absence canceled, these messages tell the office so.
+// If this event is a report that leaves its absence canceled, or else some of its parts, these
+// messages tell the office so.
 pub spec fn Desk.answers_report(self, event: Event, sent: [Message]) -> Bool {
-  if event is :absence(absence) and @is_canceled(absence.job.id) {
-    sent.has(:still_canceled(absence.job.id))
+  :absence(absence) = event else return true
+  if @is_canceled(absence.job.id) { return sent.has(:still_canceled(absence.job.id)) }
+  every id, part in @parts {
+    if part.whole == absence.job.id and @is_canceled(id) { sent.has(:still_canceled(id)) }
   }
 }
 
@@ -196,10 +205,11 @@ pub spec fn Desk.is_old_news(self, event: Event, now: Moment) -> Bool {
 }
 
 // Whether all that has happened since `before` is what the time called for: each search whose wave
-// has run out has a wider one, or has ended. No other absence has changed, and nor has any person.
+// has run out has a wider one, or has ended and left any parts to go on alone. No other absence has
+// changed, and nor has any person.
 pub spec fn Desk.only_keeps_time(self, before: Desk, now: Moment) -> Bool {
   identical(@roster, before.roster)
-    and (every id, _ in @vacancies { before.vacancies.has(id) })
+    and (every id, _ in @vacancies { before.vacancies.has(id) or before.has_due_whole(id, now) })
     and every id, was in before.vacancies {
       @vacancies.get(id) is some(vacancy)
         and if was.is_due(now) {
@@ -210,9 +220,10 @@ pub spec fn Desk.only_keeps_time(self, before: Desk, now: Moment) -> Bool {
     }
 }
 
-// Whether this message is about a search whose wave has run out.
+// Whether this message is about a search whose wave has run out, or about one of its parts.
 pub spec fn Desk.is_prompted_by_time(self, message: Message, now: Moment) -> Bool {
-  @vacancies.get(message.subject()) is some(vacancy) and vacancy.is_due(now)
+  vacancy = @vacancies.get(message.subject()) else return @has_due_whole(message.subject(), now)
+  vacancy.is_due(now)
 }
 
 pub spec fn Desk.was_unfilled(self, id: Text) -> Bool {
@@ -284,6 +295,12 @@ pub spec fn Desk.shows(self, message: Message, now: Moment) -> Bool {
 pub spec fn Desk.is_true(self, message: Message, before: Desk, now: Moment) -> Bool {
   match message {
     :answer(_, :no_such_offer) => before.shows(message, now)
+    :answer(id, :yours_instead(ids)) => {
+      every other: Text { ids.has(other) == @holds_instead(id, other, now) }
+    }
+    :answer(id, :already_over) => {
+      @shows(message, now) or (@has_kept(id.person, id.absence) and @has_ended(id.absence, now))
+    }
     :answer(id, :withdrawn(reason)) => {
       not @holds(id.person, id.absence)
         and (before.shows(message, now) or @shows(:withdrawal(id, reason), now))
@@ -292,14 +309,16 @@ pub spec fn Desk.is_true(self, message: Message, before: Desk, now: Moment) -> B
   }
 }
 
-// Whether these messages tell of each offer that's new or different since `before`.
+// Whether these messages tell of each split, and each offer that's new or different, since
+// `before`.
 pub spec fn Desk.tells_changes(self, before: Desk, sent: [Message]) -> Bool {
   opaque
   every absence, vacancy in @vacancies {
-    every person, offer in vacancy.offers {
-      id = OfferId { absence, person, number: offer.number }
-      before.has_offer(id, offer.status) or tells(sent, id, offer.status, vacancy.closes)
-    }
+    (if vacancy.state is :split { before.was_split(absence) or sent.has(:split(absence)) })
+      and every person, offer in vacancy.offers {
+        id = OfferId { absence, person, number: offer.number }
+        before.has_offer(id, offer.status) or tells(sent, id, offer.status, vacancy.closes)
+      }
   }
 }
 
@@ -323,8 +342,7 @@ spec fn Desk.confirms_truly(self, sent: [Message]) -> Bool {
 pub spec fn Desk.is_mistake(self, event: Event, now: Moment) -> Bool {
   (@now is some(latest) and now < latest) or match event {
     :absence(absence) => {
-      (@vacancies.get(absence.job.id) is some(known) and known.absence != absence)
-        or any name in absence.preferred { not @roster.has(name) }
+      @needs_taken_id(absence) or any name in absence.preferred { not @roster.has(name) }
     }
     :cancel(id) => {
       if @vacancies.get(id) is some(vacancy) {
@@ -339,15 +357,15 @@ pub spec fn Desk.is_mistake(self, event: Event, now: Moment) -> Bool {
 
 // The profiles and absences that the other claims speak of are the ones that the caller gave, and
 // an absence is canceled just when the caller says so.
-pub spec fn Desk.has_recorded(self, before: Desk, event: Event) -> Bool {
+pub spec fn Desk.has_recorded(self, before: Desk, event: Event, now: Moment) -> Bool {
   (if event is :substitute(profile) {
     @roster.get(profile.name) is some(person) and person.profile == profile
   })
     and (if event is :absence(absence) {
       @vacancies.get(absence.job.id) is some(vacancy) and vacancy.absence == absence
     })
-    and (if event is :cancel(id) {
-      @vacancies.get(id) is some(vacancy) and vacancy.state is :canceled
+    and (every id: Text {
+      if before.cancels(event, id, now) { @state_of(id) == :canceled }
     })
     and (every name, was in before.roster {
       (event is :substitute(profile) and profile.name == name)
@@ -355,7 +373,8 @@ pub spec fn Desk.has_recorded(self, before: Desk, event: Event) -> Bool {
     })
     and every id, vacancy in @vacancies {
       if vacancy.state is :canceled {
-        event == :cancel(id) or (before.vacancies.get(id) is some(was) and was.state is :canceled)
+        before.cancels(event, id, now)
+          or (before.vacancies.get(id) is some(was) and was.state is :canceled)
       }
     }
 }
@@ -364,6 +383,7 @@ spec fn Desk.affects(self, event: Event, name: Text) -> Bool {
   match event {
     :substitute(profile) => profile.name == name
     :cancel(id) => @holds(name, id)
+      or (@vacancies.get(id) is some(whole) and any part in whole.parts { @holds(name, part.id) })
     :replies(replies) => @roster.has(name) and any reply in replies { reply.offer.person == name }
     :absence(_) | :tick => false
   }

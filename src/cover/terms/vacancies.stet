@@ -11,7 +11,12 @@ pub spec fn Vacancy.is_held_by(self, name: Text) -> Bool {
 pub spec fn Vacancy.follows(self, before: Vacancy) -> Bool {
   @absence == before.absence
     and @closes == before.closes
-    and @parts == before.parts
+    and identical(@parts, before.parts)
+    and (if before.state is :split | :canceled {
+      @state is :split | :canceled
+        and @past == before.past
+        and every name: Text { @offers.get(name) == before.offers.get(name) }
+    })
     and every name, was in before.offers {
       @offers.get(name) is some(offer)
         and offer.number >= was.number
@@ -56,8 +61,110 @@ pub spec fn Vacancy.state_at(self, now: Moment) -> State {
   if @absence.job.has_parts() { :split } else { :unfilled }
 }
 
+// Whether nothing but the time has changed the state since `before`, unless a whole was split
+// early.
+pub spec fn Vacancy.has_aged(self, before: Vacancy, now: Moment) -> Bool {
+  @absence == before.absence
+    and @closes == before.closes
+    and identical(@parts, before.parts)
+    and @past == before.past
+    and (@state == before.state_at(now) or (before.state is :searching and @state is :split))
+}
+
+// If a search has been split before its deadline, everyone who could take it has said no.
+pub spec fn Vacancy.splits_fairly(self, before: Vacancy, roster: Roster, now: Moment) -> Bool {
+  opaque
+  if before.state is :searching and @state is :split and now < @closes {
+    every name, person in roster {
+      if person.can_take(@absence.job) {
+        @offers.get(name) is some(offer) and offer.status is :declined | :backed_out
+      }
+    }
+  }
+}
+
+// Whether each time that had a holder, and has ended, still has that holder.
+pub spec fn Vacancy.leaves_ended(self, before: Vacancy, now: Moment) -> Bool {
+  opaque
+  every time: Span {
+    if @absence.job.takes(time) and time.end <= now and before.share(time) is :covered(_) {
+      @share(time) == before.share(time)
+    }
+  }
+}
+
+// If a whole has been broken up since `before`, that was just now, and names who held it.
+pub spec fn Vacancy.breaks_up(self, before: Vacancy, now: Moment) -> Bool {
+  @past == before.past
+    or (@past is some(past) and past.until == now and past.holder == before.holder())
+}
+
+// Whether any parts that it counts as ended have ended by this time.
+pub spec fn Vacancy.is_as_of(self, now: Moment?) -> Bool {
+  if @past is some(past) { now is some(time) and past.until <= time }
+}
+
+// Whether this is one of its times, and this person has it.
+pub spec fn Vacancy.gives(self, name: Text, time: Span) -> Bool {
+  @absence.job.takes(time) and @share(time) is :covered(holder) and holder == name
+}
+
+// Whether this part had ended when this person lost the whole.
+pub spec fn Vacancy.is_kept_by(self, name: Text, part: Span) -> Bool {
+  @absence.job.parts.has(part) and @keeper(part) == name
+}
+
+pub spec fn Vacancy.is_booked_by(self, person: Person, name: Text) -> Bool {
+  if @is_held_by(name) { person.bookings.get(@absence.job.id) == @absence.job }
+}
+
+// Whether this person's worked parts have grown by just those that they've kept since `before`.
+pub spec fn Vacancy.credits(
+  self,
+  before: Vacancy,
+  was: Person,
+  person: Person,
+  name: Text,
+) -> Bool {
+  opaque
+  every part: Span {
+    person.worked.has(part)
+      == (was.worked.has(part) or (@is_kept_by(name, part) and not before.is_kept_by(name, part)))
+  }
+}
+
+// Whether nothing has happened to it since it was reported.
+pub spec fn Vacancy.is_new(self) -> Bool {
+  @state is :searching and @offers.is_empty() and @wave is none
+}
+
+// Whether this is a part that has just gone on alone, and that these messages tell all about.
+pub spec fn Vacancy.is_just_opened(
+  self,
+  roster: Roster,
+  policy: Policy,
+  sent: [Message],
+  now: Moment,
+) -> Bool {
+  @is_right_for_all(roster, [], policy)
+    and @is_timed(now, policy)
+    and (if now < @closes {
+      @state is :searching and @is_waiting(now, policy)
+    } else {
+      @state is :unfilled and sent.has(:unfilled(@absence.job.id))
+    })
+    and every person, offer in @offers {
+      tells(
+        sent,
+        OfferId { absence: @absence.job.id, person, number: offer.number },
+        offer.status,
+        @closes,
+      )
+    }
+}
+
 // What may be sent unprompted: an offer before the deadline to someone who is qualified and free, a
-// withdrawal from someone who isn't, and the news that the deadline has come.
+// withdrawal from someone who isn't, and the news of a split or that the deadline has come.
 pub spec fn Vacancy.is_fair_prompt(self, message: Message, roster: Roster, now: Moment) -> Bool {
   message.subject() == @absence.job.id and match message {
     :offer(id, _) => {
@@ -67,6 +174,7 @@ pub spec fn Vacancy.is_fair_prompt(self, message: Message, roster: Roster, now: 
       roster.get(id.person) is some(person) and person.is_stopped_by(obstacle, @absence.job)
     }
     :withdrawal(_, :expired) | :unfilled(_) => now >= @closes
+    :withdrawal(_, :split) | :split(_) => @absence.job.has_parts()
     else => false
   }
 }
@@ -130,12 +238,14 @@ pub spec fn tells(sent: [Message], id: OfferId, status: Status, deadline: Moment
   }
 }
 
-// Whether these messages tell of each offer that's new or different since `before`.
+// Whether these messages tell of a split, and of each offer that's new or different, since
+// `before`.
 pub spec fn Vacancy.tells_changes(self, before: Vacancy, sent: [Message]) -> Bool {
-  every person, offer in @offers {
-    id = OfferId { absence: @absence.job.id, person, number: offer.number }
-    before.has_offer(id, offer.status) or tells(sent, id, offer.status, @closes)
-  }
+  (if @state is :split { before.state is :split or sent.has(:split(@absence.job.id)) })
+    and every person, offer in @offers {
+      id = OfferId { absence: @absence.job.id, person, number: offer.number }
+      before.has_offer(id, offer.status) or tells(sent, id, offer.status, @closes)
+    }
 }
 
 // Whether these messages warn the office of each obstacle that the holder's new profile has and
@@ -203,8 +313,16 @@ pub spec fn Vacancy.is_timed(self, now: Moment, policy: Policy) -> Bool {
 pub spec fn Vacancy.is_waiting(self, now: Moment, policy: Policy) -> Bool {
   @wave is some(wave)
     and now < wave.ends
+    and @is_awaited()
     and (wave.number > policy.groups.size
       or any name in wave.asked { @offers.get(name) is some(offer) and offer.status is :open })
+}
+
+// Whether someone has yet to reply, if this is a whole.
+pub spec fn Vacancy.is_awaited(self) -> Bool {
+  if @absence.job.has_parts() {
+    any _, offer in @offers { offer.status is :open }
+  }
 }
 
 // Whether all that has happened to the offers since `before` is that these messages made some, to
@@ -242,13 +360,14 @@ pub spec fn Vacancy.is_due(self, now: Moment) -> Bool {
   @state is :searching and not (@wave is some(wave) and now < wave.ends)
 }
 
-// Whether each offer that had ended is still its person's latest, unless there's a search on that
-// they can take.
+// Whether each offer that had ended is still its person's latest, unless they've been asked again
+// in a search that they can take.
 pub spec fn Vacancy.keeps_ended(self, before: Vacancy, roster: Roster) -> Bool {
   every name, was in before.offers {
     was.status is :open
       or @offers.get(name) == was
       or (@state is :searching
+        and @offers.get(name)?.status == :open
         and roster.get(name) is some(person)
         and person.can_take(@absence.job))
   }
