@@ -199,8 +199,11 @@ pub fn Desk.apply(edit self, now: Moment, event: Event) -> List<Message> fails P
 
   // Each part is searched for, held, canceled or unfilled, and one that ended while someone held it
   // stays theirs.
-  claim if succeeds { @accounts_for_parts() }
-  claim @leaves_ended(old self, now)
+  claim if succeeds { @accounts_for_parts() and @covers_parts_truly(now) }
+  claim @keeps_ended_parts(old self, now)
+
+  // A whole isn't given up while somebody might still take it.
+  claim if succeeds and (old self).is_up_to_date() { @splits_fairly(old self, now) }
 
   // No holder stops being qualified, or stops being available, without the office being told.
   claim if succeeds and event is :substitute(profile) {
@@ -261,6 +264,9 @@ pub fn Desk.apply(edit self, now: Moment, event: Event) -> List<Message> fails P
   proof stays_spent(old self, self, now)
   proof stays_spent(recorded, self, now)
   proof ends_in_turn(old self, recorded, self, now)
+  proof ended_parts_stay(old self, self, now)
+  proof covers_truly(self, now)
+  proof splits_in_turn(old self, recorded, self, now)
   proof ages_quietly(old self, recorded, self, event, now)
   proof ages_truly(old self, recorded, self, sent, more, now)
   proof adds_no_response(sent, more)
@@ -346,6 +352,8 @@ fn Desk.record(edit self, event: Event, now: Moment) -> List<Message> {
   claim every id: Text {
     if @was_unfilled(id) { (old self).was_unfilled(id) }
   }
+
+  claim @splits_only_late(old self, now)
 
   claim if event is :replies(replies) { answers_each_once(result, replies) }
   claim if event is :replies(replies) { (old self).settles_fairly(replies, result, now) }
@@ -773,6 +781,7 @@ fn Desk.catch_up(edit self, now: Moment, changed: [Text]) -> List<Message> {
   claim every message in result { @is_fair_prompt(message) and @shows(message, now) }
   claim @still_shows(old self, now)
   claim @accounts_for_parts() and @leaves_ended(old self, now)
+  claim if was_right { @splits_fairly(old self, now) }
 
   var sent = @advance(now, changed)
   spec advanced = self
@@ -879,6 +888,7 @@ fn Desk.advance(edit self, now: Moment, changed: [Text]) -> List<Message> {
   claim @has_aged(old self, now) and every id, _ in @vacancies { (old @vacancies).has(id) }
   claim every message in result { @is_fair_prompt(message) and @shows(message, now) }
   claim @still_shows(old self, now)
+  claim if was_right { @splits_fairly(old self, now) }
 
   var sent = List<Message>()
   for id in @searching {
@@ -932,6 +942,13 @@ fn Desk.advance(edit self, now: Moment, changed: [Text]) -> List<Message> {
     }
 
     invariant @still_shows(old self, now)
+    invariant if was_right {
+      every other, vacancy in @vacancies {
+        if vacancy.state is :split and not (old self).was_split(other) {
+          not _rest.has(other) and (now >= vacancy.closes or vacancy.is_refused_by_all(@roster))
+        }
+      }
+    }
 
     spec before = self
     more = @vacancies[id].advance(now, @roster, changed, @policy)

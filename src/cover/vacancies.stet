@@ -346,7 +346,9 @@ pub fn Vacancy.advance(
 
   // A whole is split before its deadline only if everyone who could take it has said no.
   claim if (old self).is_right_for_all(roster, changed, policy) {
-    @splits_fairly(old self, roster, now)
+    if old @state is :searching and @state is :split {
+      now >= @closes or @is_refused_by_all(roster)
+    }
   }
 
   claim if old @state is :searching and @state is :unfilled {

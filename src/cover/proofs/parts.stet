@@ -265,6 +265,60 @@ proof fn accounts_for_all(desk: Desk) {
   }
 }
 
+proof fn covers_truly(desk: Desk, now: Moment) {
+  require desk.now == now
+  claim desk.covers_parts_truly(now)
+}
+
+proof fn ended_parts_stay(first: Desk, desk: Desk, now: Moment) {
+  require desk.follows(first), desk.leaves_ended(first, now)
+  claim desk.keeps_ended_parts(first, now)
+
+  prove every id, _ in first.parts {
+    if first.has_ended(id, now) and first.state_of(id) is some(:covered(_)) {
+      desk.state_of(id) == first.state_of(id)
+    }
+  } by {
+    ended_part_stays(first, desk, id, now)
+  }
+}
+
+proof fn ended_part_stays(first: Desk, desk: Desk, id: Text, now: Moment) {
+  require desk.follows(first), desk.leaves_ended(first, now)
+  require first.has_ended(id, now), first.state_of(id) is some(:covered(_))
+  claim desk.state_of(id) == first.state_of(id)
+
+  part = first.parts[id]
+  was = first.vacancies[part.whole]
+  whole = desk.vacancies[part.whole]
+  time = was.parts[part.at].span
+  knows_parts(first, part.whole)
+  prove was.parts[part.at].id == id
+  prove desk.parts.get(id) == part
+  if first.vacancies.get(id) is some(alone) {
+    prove alone.absence.job == was.parts[part.at]
+    prove alone.absence.job.takes(time) and alone.past is none
+    prove desk.vacancies[id].leaves_ended(alone, now)
+    prove desk.vacancies[id].share(time) == alone.share(time)
+  } else {
+    prove was.absence.job.parts[part.at] == time
+    prove whole.leaves_ended(was, now)
+    prove whole.share(time) == was.share(time)
+    prove not desk.vacancies.has(id)
+  }
+}
+
+spec fn Desk.splits_only_late(self, before: Desk, now: Moment) -> Bool {
+  every id, vacancy in @vacancies {
+    if vacancy.state is :split { before.was_split(id) or now >= vacancy.closes }
+  }
+}
+
+proof fn splits_in_turn(first: Desk, was: Desk, desk: Desk, now: Moment) {
+  require was.splits_only_late(first, now), desk.follows(was)
+  claim if desk.splits_fairly(was, now) { desk.splits_fairly(first, now) }
+}
+
 proof fn ends_in_turn(first: Desk, was: Desk, desk: Desk, now: Moment) {
   require was.leaves_ended(first, now), desk.leaves_ended(was, now), desk.follows(was)
   claim desk.leaves_ended(first, now)
@@ -380,6 +434,7 @@ proof fn opens_quietly(
   claim desk.follows(first), desk.has_aged(first, now), desk.leaves_ended(first, now)
   claim desk.tells_changes(first, sent + more), desk.reports_unfilled(first, sent + more, now)
   claim desk.still_shows(first, now)
+  claim if was.splits_fairly(first, now) { desk.splits_fairly(first, now) }
   claim every message in sent + more { desk.is_fair_prompt(message) and desk.shows(message, now) }
   claim if (every name: Text { was.is_right_for(name) }) {
     every name: Text { desk.is_right_for(name) }

@@ -263,6 +263,7 @@ spec fn Desk.is_explained_by(self, replies: [Reply], before: Desk, now: Moment) 
         and vacancy.absence == was.absence
         and (vacancy.state is :unfilled) == (was.state is :unfilled)
         and (vacancy.state is :canceled) == (was.state is :canceled)
+        and (if vacancy.state is :split { was.state is :split or now >= vacancy.closes })
         and (if was.state is :covered(name) and not vacancy.is_held_by(name) {
           has_reply(replies, name, id, :back_out)
         })

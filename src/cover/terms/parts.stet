@@ -95,6 +95,37 @@ pub spec fn Desk.accounts_for_parts(self) -> Bool {
   }
 }
 
+// Whether a part that hasn't ended counts as covered only while someone holds it or its whole.
+pub spec fn Desk.covers_parts_truly(self, now: Moment) -> Bool {
+  opaque
+  every id, part in @parts {
+    if @state_of(id) is some(:covered(name)) {
+      @holds(name, id) or @holds(name, part.whole) or @has_ended(id, now)
+    }
+  }
+}
+
+// Whether each part that was covered, and has ended, is still covered by the same person.
+pub spec fn Desk.keeps_ended_parts(self, before: Desk, now: Moment) -> Bool {
+  opaque
+  every id, _ in before.parts {
+    if before.has_ended(id, now) and before.state_of(id) is some(:covered(_)) {
+      @state_of(id) == before.state_of(id)
+    }
+  }
+}
+
+// Whether each whole that has been split since `before` had reached its deadline, or had been
+// refused by everyone who could take it.
+pub spec fn Desk.splits_fairly(self, before: Desk, now: Moment) -> Bool {
+  opaque
+  every id, vacancy in @vacancies {
+    if vacancy.state is :split and not before.was_split(id) {
+      now >= vacancy.closes or vacancy.is_refused_by_all(@roster)
+    }
+  }
+}
+
 // Whether this part had ended when this person lost its whole.
 pub spec fn Desk.has_kept(self, name: Text, id: Text) -> Bool {
   @whole_of(id) is some(whole) and @time_of(id) is some(time) and whole.keeper(time) == name

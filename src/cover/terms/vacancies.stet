@@ -71,14 +71,12 @@ pub spec fn Vacancy.has_aged(self, before: Vacancy, now: Moment) -> Bool {
     and (@state == before.state_at(now) or (before.state is :searching and @state is :split))
 }
 
-// If a search has been split before its deadline, everyone who could take it has said no.
-pub spec fn Vacancy.splits_fairly(self, before: Vacancy, roster: Roster, now: Moment) -> Bool {
+// Whether everyone who could take it has said no.
+pub spec fn Vacancy.is_refused_by_all(self, roster: Roster) -> Bool {
   opaque
-  if before.state is :searching and @state is :split and now < @closes {
-    every name, person in roster {
-      if person.can_take(@absence.job) {
-        @offers.get(name) is some(offer) and offer.status is :declined | :backed_out
-      }
+  every name, person in roster {
+    if person.can_take(@absence.job) {
+      @offers.get(name) is some(offer) and offer.status is :declined | :backed_out
     }
   }
 }
