@@ -39,7 +39,7 @@
 - Once an absence has ended, nobody can back out of it or cancel it.
 - Ties are settled one absence at a time, with no search for the pairing that would cover the most. Absences with the same deadline go in order of id.
 - Replies in separate calls are taken in the order of the calls, even if they give the same time.
-- The same report or cancellation may come twice, and gets no message unless it's a report of a canceled absence. These are refused: a different absence with the same id or that needs a part's id, a preferred name that isn't known, canceling an unknown absence, and a time before the last event's.
+- The same report or cancellation may come twice, and gets no message unless it's a report of a canceled absence, or of a whole with canceled parts. These are refused: a different absence with the same id or that needs a part's id, a preferred name that isn't known, canceling an unknown absence, or a part before a split, and a time before the last event's.
 - At each instant, the command first sends what's due, then applies that instant's other events in order, and then all its replies together.
 - The command prints times in UTC, skips blank lines, refuses unknown fields, and prints no table if a line is bad.
 

@@ -23,7 +23,7 @@ Each line of the file is a JSON object with an `at` time and a `type`, and the l
 | `type` | Its other fields |
 |-|-|
 | `substitute` | `name`, `qualifications`, and `available`, a list of `{"start", "end"}`. A later line for that name replaces these |
-| `absence` | `id`, `start`, `end`, `needs`, and optionally `preferred` and `deadline` |
+| `absence` | `id`, `start`, `end`, `needs`, and optionally `preferred` and `deadline`. In place of `start` and `end` it may give `parts`, a list of two or more `{"start", "end"}`, in order, that may touch but not overlap |
 | `accept`, `decline`, `back_out` | `absence`, `name`, and `offer`, the offer's number, if it isn't 1 |
 | `cancel` | `absence` |
 | `tick` | None. The replay stops at the last line's time, so end with a tick to let the open searches run out |
@@ -34,7 +34,9 @@ Add it to a Stet project with `stet add PATH/src/cover school/cover`, and write 
 
 - `desk.apply(now, event)` takes a substitute, an absence, a cancellation, replies or a tick, and returns the messages to send.
 - `desk.next_wake()` says when to apply a tick, if nothing else happens first.
-- `desk.state(id)` is `searching`, `covered(holder)`, `unfilled` or `canceled`.
+- `desk.state(id)` is `searching`, `covered(holder)`, `unfilled` or `canceled`, or `split` for a whole whose parts have gone on alone. It takes a part's id too.
+- `desk.outcomes()` gives the id, times and state of each row of the table, in order of report.
+- `Job.in_parts(id, parts, needs)` makes the job of an absence in parts. `Parts.of(spans)` is none if they aren't fit to be parts.
 
 A desk reads no clock and saves nothing. The same events always give the same desk, so to survive a restart, keep the events and apply them again.
 
@@ -48,25 +50,40 @@ A desk reads no clock and saves nothing. The same events always give the same de
 - **A reply names its offer by number,** so a delayed reply to an old offer can't take a new one, or undo a newer booking. A holder who names any number but the one that they hold it by stays booked, and is told so with the right number, in the answer `yours_under(number)`. The office isn't told.
 - **A canceled id can't be used again.** If the same report comes again, even after the absence's end, it stays canceled and nobody is asked. The office is told so each time, in the message `still_canceled`. If cover is needed after all, report it under a new id.
 
+### Absences in parts
+
+The parts of 7b are called `7b/1`, `7b/2` and so on, and no other report can use those ids. The table has a row for each part, and none for the whole.
+
+- **One person first.** The whole is offered under its own id to those who are qualified and free for every part. The time between parts doesn't count. Its deadline can't be after the first part starts, and by default it's halfway between the first report and that start.
+- **Splitting.** At its deadline, or as soon as its last wave is out and no offer is open, the whole is split for good, and the office gets the message `split`. Each part is then an ordinary absence, with the same needs and preferred people, and its own start as its deadline. Those who said no to the whole may be asked too.
+- **Backing out** of the whole restarts its waves before its deadline, and splits it from then on. The parts that have ended stay with that holder, each as a booking, with no message.
+- **Canceling** the whole cancels each part that hasn't ended. One part can be canceled only after a split. If the whole is reported again and isn't canceled, the office gets `still_canceled` for each part that is.
+- **Naming the wrong one.** Someone who names a part while they hold the whole, or the whole while they hold parts, changes nothing. The answer `yours_instead(ids)` lists what they hold of it that hasn't ended.
+
 [NOTES.md](NOTES.md) has the finer points.
 
 ## What's proved, and what's tested
 
 These are proved of the library, for any sequence of events:
 
-- An absence never has more than one holder, and nobody holds two absences that overlap.
-- An offer goes only to someone who has every qualification, is available throughout, and holds nothing that overlaps. It's open only while that's still so. Someone becomes a holder only by accepting before the deadline, on the same terms.
-- A holder loses an absence only if they back out or it's canceled.
-- A reply to an offer that has been made changes nothing when it's repeated, however much later, and nor does a holder's reply that names the wrong offer. Its call answers it, and changes only the searches whose waves have run out. That it moves those on exactly as a tick would is only tested.
+- An absence never has more than one holder, and nobody holds two times that overlap, whether as absences, as parts of a whole, or as ended parts that stayed with them.
+- An offer goes only to someone who has every qualification, is available throughout it or each of its parts, and holds nothing that overlaps. It's open only while that's still so. Someone becomes a holder only by accepting before the deadline, on the same terms.
+- A holder loses an absence only if they back out, or it or its whole is canceled.
+- A reply to an offer that has been made changes nothing when it's repeated, however much later, and nor does a holder's reply that names the wrong offer, or a part for its whole, or the reverse. Its call answers it, and changes only the searches whose waves have run out, and their parts. That it moves those on exactly as a tick would is only tested.
 - Every reply gets exactly one confirmation or answer. An acceptance of an open offer, in time and while qualified and free, is confirmed unless its sender refuses at the same instant or it loses a tie. It can lose only to an acceptance that's confirmed: of an earlier offer for that absence, or of the same person's offer for an overlapping one whose deadline is no later.
 - A holder who replies about their absence, under any number, is told that it's still theirs if it is, and otherwise that they've backed out. If they named the wrong number, they're given the one that they hold it by. The only other answer that a holder can get is that the absence is over.
-- Only the holder is told that an absence is theirs, and nobody who still holds one is told that it's withdrawn. A withdrawal's reason is true. An answer agrees with the desk's record of that offer, and any reason in it is either true now or the one that the offer was withdrawn for.
-- Nobody gains or loses an offer or an absence without a message that says so, and the office is told of each back-out.
-- The office is warned whenever a holder stops being qualified, or stops being available, before the absence is over.
+- Only the holder is told that an absence is theirs, counting someone with whom an ended part stayed, and nobody who still holds one is told that it's withdrawn. A withdrawal's reason is true. An answer agrees with the desk's record of that offer, and any reason in it is either true now or the one that the offer was withdrawn for.
+- Nobody gains or loses an offer or an absence without a message that says so, except that a whole's ended parts stay in silence. The office is told of each back-out and each split.
+- The office is warned whenever a holder stops being qualified, or stops being available for the parts that haven't ended, before the absence is over.
 - After every call, each search has a wave out that still has time. A wave gets no more than the policy's time, except the last. A tick replaces one that has run out with a later one, and leaves the others alone. From the last wave on, everyone who is qualified and free has an open offer or has said no.
 - `next_wake` is the earliest time at which a search's wave ends, or none if there's no search. It's after the last event, and never after a search's deadline.
-- The first event that's applied at or after a search's deadline ends it, and unless that event cancels the absence, the office is told that it's unfilled. It's never told so sooner.
-- A canceled absence stays canceled, and whenever it's reported again, the office is told so, unless the report is refused as a mistake.
+- The first event that's applied at or after a search's deadline ends it, and unless that event cancels the absence, the office is told that it's unfilled, or split if it's a whole. It's never told "unfilled" sooner, or of a whole.
+- A whole is split before its deadline only if everyone who could take it has said no, and it's never left searching with no offer open.
+- After every call, each part is searched for, covered, canceled or unfilled. It's an absence of its own only when it isn't on offer or held with the whole, and then has the whole's needs and preferred people, and its own start as its deadline.
+- A part that ended while someone held it stays theirs. One that hasn't ended counts as covered only while someone holds it or its whole.
+- Canceling a whole cancels each of its parts that hasn't ended, and no other absence.
+- Someone gets `yours_instead` just when they name a part of a whole that they hold, or the whole of a part that they hold, and that hasn't ended. It lists just those ids.
+- A canceled absence stays canceled, and whenever it's reported again, the office is told so, unless the report is refused as a mistake. So it is of each canceled part of a whole that isn't canceled.
 - All this is judged by the absences and the latest profiles that the caller gave. An event is refused only for one of the mistakes in NOTES.md, and then changes nothing.
 - Every call to `apply` ends, and no lookup in the library can fail. The one check that's left to run time is that an absence has fewer than 2^56 offers, which is the guard that `stet add` reports.
 
@@ -78,8 +95,10 @@ These are only tested, by examples and by random days that are checked from the 
 - that the desk's order of offers is the order they were sent in, and which of two absences with the same deadline goes first
 - that an offer is recorded as declined only when its person said no, and which reason is given when several are true
 - that the office hears of nothing twice, apart from a canceled absence once for each report, that any other repeated report is silent, and that an unfilled absence is never reopened
-- that the deadline defaults to the start, and a span leaves out its end
+- that the deadline defaults to the start, or to halfway for a whole, and a span leaves out its end
+- that `outcomes` has the right rows, the order of the ids in `yours_instead`, and how wholes and parts count as bookings in the ranking
+- that a part that ended with no holder is reported unfilled when its whole is canceled ahead of a late tick
 
-All of the command is only tested, by examples and by a district's absences.
+All of the command is only tested, by examples, a district's absences and some that last a year.
 
-A call's time grows with the number of open searches, and a wave's with the number of substitutes. A school year of 38,000 absences and 1,000 substitutes replays in about 2 seconds, and one of 190,000 and 5,000 in about 75. If all 38,000 are reported on the first day and stay open, it takes over a minute.
+A call's time grows with the number of open searches, and a wave's with the number of substitutes. A school year of 38,000 absences and 1,000 substitutes replays in about 2 seconds, and one of 190,000 and 5,000 in about 75. If all 38,000 are reported on the first day and stay open, it takes over a minute. Checking someone for a whole takes time in proportion to its parts times their windows, and each part of a split whole is an open search. 150 absences of 190 parts each, among 1,000 substitutes, take about as long as that year of 38,000.
