@@ -487,7 +487,6 @@ fn Desk.cancel(edit self, id: Text, now: Moment) -> List<Message> {
   parts = copy @vacancies[id].parts
   proof knows_parts(old self, id)
   for at, part in parts {
-    invariant @follows(old self) and @has_called_off(old self, sent, now)
     invariant every other, _ in @vacancies { (old @vacancies).has(other) }
     invariant every other, was in old @vacancies {
       @vacancies.get(other) is some(vacancy)

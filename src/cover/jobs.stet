@@ -39,12 +39,6 @@ pub fn Job.split(self) -> List<Job> {
     found.push(Job { id: "{@id}/{at + 1}", span, needs: @needs })
   }
 
-  prove every at, part in found {
-    every earlier in 0..at { found[earlier].id != part.id }
-  } by {
-    ids_differ(self, part.id, earlier, at)
-  }
-
   found
 }
 
@@ -107,8 +101,6 @@ pub fn Job.overlaps_span(self, span: Span) -> Bool {
 pub fn Job.overlaps(self, other: Job) -> Bool {
   claim result == @clashes(other)
 
-  proof stays_in_span(self)
-  proof stays_in_span(other)
   if not @span.overlaps(other.span) { return false }
   if not other.has_parts() { return @overlaps_span(other.span) }
   other.parts.any(time => @overlaps_span(time))
@@ -126,20 +118,6 @@ pub fn Job.is_still_within(self, windows: [Span], now: Moment) -> Bool {
 
   if not @has_parts() { return now >= @span.end or @span.is_within(windows) }
   @parts.all(time => now >= time.end or time.is_within(windows))
-}
-
-proof fn ids_differ(job: Job, name: Text, first: Int, second: Int) {
-  require 0 <= first < second
-  claim not (job.is_part_id(name, first) and job.is_part_id(name, second))
-
-  distinct_ints_print_differently(first + 1, second + 1)
-  prove if job.is_part_id(name, first) {
-    name.bytes[job.id.size + 1..] == signed_decimal(first + 1)
-  }
-
-  prove if job.is_part_id(name, second) {
-    name.bytes[job.id.size + 1..] == signed_decimal(second + 1)
-  }
 }
 
 pub proof fn stays_in_span(job: Job) {

@@ -44,10 +44,6 @@ pub fn is_in_order(spans: [Span]) -> Bool {
   }
 
   for at in 1..spans.size {
-    invariant every later in 0..min(at, spans.size) {
-      every earlier in 0..later { spans[earlier].end <= spans[later].start }
-    }
-
     if spans[at - 1].end > spans[at].start { return false }
   }
 

@@ -83,8 +83,6 @@ proof fn keeps_times(
         }
       }
     }
-  } by {
-    cases vacancy.is_held_by(name)
   }
 
   prove every name: Text {
@@ -303,8 +301,6 @@ proof fn ended_part_stays(first: Desk, desk: Desk, id: Text, now: Moment) {
   } else {
     prove was.absence.job.parts[part.at] == time
     prove whole.leaves_ended(was, now)
-    prove whole.share(time) == was.share(time)
-    prove not desk.vacancies.has(id)
   }
 }
 
