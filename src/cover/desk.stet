@@ -715,6 +715,7 @@ fn Desk.handle(edit self, reply: Reply, now: Moment) -> List<Message> {
 
   proof keeps_parts(old @vacancies, @vacancies, @parts, old @searching, @searching, id.absence)
   proof keeps_times(old @vacancies, @vacancies, old @roster, @roster, id.absence)
+  proof minds_one(old self, self, id, sent, now)
   prove if was.is_timed(now, @policy) { after.is_timed(now, @policy) }
   prove every name, other in old @roster {
     if name != id.person and was.is_right_for(other, @policy) { after.is_right_for(other, @policy) }

@@ -51,7 +51,12 @@ pub type Vacancy {
   offers_made: Size = 0,
   pub readonly past: Past? = none,
 }
-  claim @closes <= @absence.closes()
+  // The deadline is the absence's own, except that a whole that has none gets an earlier one.
+  claim if @absence.job.has_parts() and @absence.deadline is none {
+    @closes <= @absence.job.span.start
+  } else {
+    @closes == @absence.closes()
+  }
   claim @absence.job.splits_into(@parts)
   // A whole is never unfilled, and nothing else is ever split.
   claim if @absence.job.has_parts() {

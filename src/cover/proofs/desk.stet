@@ -192,6 +192,26 @@ spec fn Desk.minds_holders(self, before: Desk, sent: [Message]) -> Bool {
     }
 }
 
+// What a reply does to the holder of its own absence is all that it does to any holder.
+proof fn minds_one(first: Desk, desk: Desk, id: OfferId, sent: [Message], now: Moment) {
+  require first.vacancies.has(id.absence), desk.vacancies.has(id.absence)
+  require differ_only_in(first.vacancies, desk.vacancies, id.absence)
+
+  spec was = first.vacancies[id.absence]
+  spec after = desk.vacancies[id.absence]
+
+  require after.follows(was), after.leaves_ended(was, now)
+  require if was.state is :covered(name) {
+    after.offers.get(name) is some(offer) and offer.status is :accepted | :backed_out
+  }
+
+  require every message in sent {
+    if message is :confirmation(won) { won == id and was.has_offer(id, :open) }
+  }
+
+  claim desk.follows(first), desk.leaves_ended(first, now), desk.minds_holders(first, sent)
+}
+
 proof fn minds_in_turn(first: Desk, was: Desk, desk: Desk, sent: [Message], more: [Message]) {
   require was.follows(first), desk.follows(was), desk.confirms_truly(more)
   require was.minds_holders(first, sent), desk.minds_holders(was, more)
