@@ -1,8 +1,8 @@
 # Notes
 
 ## Open questions about the spec
-- When someone names the whole while they hold parts, does "those ids" include the parts that have ended? For now the answer lists only those that haven't.
-- Can a part be canceled after its whole was canceled without ever being split? For now that's refused, as there has been no split, and it doesn't count as a repeat.
+- May the office book someone who said yes on the phone, but isn't down as qualified, or as available for all of it, including any time that has already passed? For now rule 3 holds, and that's refused until a `substitute` line puts it right.
+- Does the holder of a whole "already hold" each of its parts? For now they do, as the table says, so booking them for one changes nothing and isn't refused.
 
 ## Rules that must always hold
 1. An absence never has more than one holder.
@@ -16,6 +16,9 @@
 9. No report of a canceled absence passes without the office being told that nobody is being asked.
 10. No part is lost or doubled: each is always searched for, held by one person, canceled or reported unfilled, and is never on offer or held both with the whole and alone.
 11. A part that ended while someone held it stays theirs, whatever follows.
+12. Whoever the office books is told so once, and the table shows it.
+13. A refused booking changes nothing.
+14. A file with no `book` line gives the same output as it did before there were any.
 
 ## Other rules
 - Names, ids and qualifications are compared exactly, including their case.
@@ -24,12 +27,12 @@
 - An absence without parts is one unbroken span, and is covered whole or not at all. So nobody who works only school hours is free for one of several days: report it in parts.
 - A search ends when its absence starts, unless it has another deadline or has parts. So if the holder of a 9:00 to 15:00 absence backs out at 9:01, nobody is asked.
 - An acceptance at the very instant of the deadline is too late. A deadline can't be after the absence's end.
-- An absence that's reported after its deadline is unfilled at once. Unfilled is final, apart from canceling: to try again, report it under a new id with a later deadline.
+- An absence that's reported after its deadline is unfilled at once. Unfilled is final, unless the office books someone or cancels it: to search again, report it under a new id with a later deadline.
 - The first wave has all the preferred people who are qualified and free, however many they are.
 - "Fewest bookings" counts every absence that someone holds on this desk, past or future. A whole counts as one.
 - A wave's time starts when it's sent, so a late tick doesn't skip a wave.
 - Someone who becomes qualified and free during a search waits for its next wave. After the last wave they're asked at once, in the usual ranking if one event frees several.
-- Declining is final for that absence. A late `decline` of an offer that was already withdrawn changes nothing, so that person may be asked again.
+- Someone who has declined or backed out is never asked for that absence again, though the office may book them. A late `decline` of an offer that was already withdrawn changes nothing, so that person may be asked again.
 - A reply that comes before its offer is answered and forgotten, so the same reply can win later.
 - The answer to a late reply may give the reason that the offer was withdrawn for, such as that someone else took it, even if that holder has since left.
 - A holder's `decline` doesn't give up the absence, and only `back_out` does. `back_out` on an open offer counts as `decline`.
@@ -50,6 +53,15 @@
 - A part's offers are numbered from 1, whatever was offered of the whole.
 - A part has ended at the very instant of its end. One that's under way when its holder backs out doesn't stay theirs.
 - Someone who replies about an ended part that stayed with them hears that it's over, whatever they say and whichever number they give.
+- Someone who names the whole while they hold parts is told only of those that haven't ended.
 - If all that someone holds has ended, naming the wrong one gets the answer that anyone else would get.
 - Canceling the whole also cancels an unfilled part that hasn't ended. Canceling every part doesn't cancel the whole.
+- A part of a whole that was canceled without being split can't be canceled by itself. That's refused, and doesn't count as a repeat.
 - If a tick is late, a part can't be canceled until some event has brought the split about. If the whole is canceled first, any part that ended with no holder is reported unfilled.
+
+### Bookings by the office
+- A booking is refused if the person or the absence is unknown, the absence is canceled or has ended, someone else holds it, the person isn't qualified and free, it's a whole that has been split, or it's a part whose whole hasn't been. An absence has ended at the very instant of its end.
+- Booking whoever the table shows as covering it is never refused, even if they're no longer qualified or available, or it's an ended part that stayed with them.
+- The person's open offers of other absences that overlap it are withdrawn, as after an acceptance.
+- A booking isn't a reply, so the command applies it ahead of that instant's replies. It beats an acceptance at the same instant, and is refused if someone else holds the absence and only backs out at that instant.
+- If a tick is late, a booking finds the search still on: an offer that's still open gives its number, and the office never hears that the absence was unfilled. A whole can then still be booked, unless one of its parts has ended. A part can't be until some event has brought the split about.
