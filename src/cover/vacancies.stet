@@ -120,11 +120,13 @@ fn Vacancy.may_ask(self, person: Person) -> Bool {
   @state is :searching and person.obstacle(@absence.job) is none
 }
 
+fn Vacancy.next_number(self, name: Text) -> Int { (@offers.get(name)?.number else 0) + 1 }
+
 fn Vacancy.ask(edit self, person: Person) -> Message {
   proved require @may_ask(person)
 
   name = person.profile.name
-  number = (@offers.get(name)?.number else 0) + 1
+  number = @next_number(name)
   @offers[name] = Offer { number, place: @offers_made, status: :open }
   @offers_made += 1
   :offer(OfferId { absence: @absence.job.id, person: name, number }, @closes)
@@ -256,8 +258,36 @@ fn Vacancy.accept(edit self, id: OfferId, edit person: Person, now: Moment) -> L
     return [:answer(id, :withdrawn(reason))]
   }
 
+  @confirm(id, edit person)
+}
+
+// Makes this person the holder on the office's word, whatever they've said before.
+pub fn Vacancy.book(edit self, edit person: Person) -> List<Message> {
+  proved require @state is :searching | :unfilled and person.can_take(@absence.job)
+
+  name = copy person.profile.name
+  number = @open_offer(name)?.number else @next_number(name)
+  @confirm(OfferId { absence: @absence.job.id, person: name, number }, edit person)
+}
+
+fn Vacancy.open_offer(self, name: Text) -> Offer? {
+  offer = try @offers.get(name)
+  if offer.status is :open { offer } else { none }
+}
+
+// Gives this person the absence, under their open offer or else a new one, and ends the search.
+fn Vacancy.confirm(edit self, id: OfferId, edit person: Person) -> List<Message> {
+  proved require @state is :searching | :unfilled and person.can_take(@absence.job)
+  proved require id.number == (@open_offer(id.person)?.number else @next_number(id.person))
+
   person.book(@absence.job)
-  @offers[id.person].status = :accepted
+  if @open_offer(id.person) is not none {
+    @offers[id.person].status = :accepted
+  } else {
+    @offers[id.person] = Offer { number: id.number, place: @offers_made, status: :accepted }
+    @offers_made += 1
+  }
+
   @state = :covered(id.person)
   var sent: List<Message> = [:confirmation(id)]
   sent.append(withdraw_open(edit @offers, @absence.job.id, :filled))

@@ -107,6 +107,35 @@ test "canceling frees the holder" {
   expect vacancy.hear(accept("7b", "bob")) == [:answer(to_bob, :withdrawn(:canceled))]
 }
 
+test "a booking takes the number of an open offer, and withdraws the others" {
+  var vacancy = offered(), bob = Person(substitute("bob"))
+  expect vacancy.book(edit bob) == [:confirmation(to_bob), :withdrawal(to_ann, :filled)]
+  expect vacancy.state == :covered("bob") and bob.bookings.keys() == ["7b"]
+}
+
+test "someone who was never asked is booked under number 1" {
+  var vacancy = offered(), dan = Person(substitute("dan"))
+  expect vacancy.book(edit dan) == [
+    :confirmation(offer_id("7b", "dan")),
+    :withdrawal(to_ann, :filled),
+    :withdrawal(to_bob, :filled),
+  ]
+}
+
+test "someone whose offer has ended, in any way, is booked under their next number" {
+  var vacancy = offered(), ann = Person(substitute("ann"))
+  replies = each<List<Reply>>(
+    [decline("7b", "ann")],
+    [accept("7b", "ann"), back_out("7b", "ann")],
+    [accept("7b", "bob"), back_out("7b", "bob")],
+    [],
+  )
+  for reply in replies { _ = vacancy.hear(reply) }
+  _ = vacancy.expire(at(9))
+  expect vacancy.book(edit ann) == [:confirmation(offer_id("7b", "ann", 2))]
+  expect vacancy.state == :covered("ann")
+}
+
 const small_groups = Policy { groups: [2] }
 
 fn five_people() -> Roster { roster_of(["ann", "bob", "cat", "dan", "eve"]) }
