@@ -2,7 +2,7 @@
 
 import printf
 import unicode
-import ./cover/cover { Answer, Desk, Message, Obstacle, OfferId, Reason }
+import ./cover/cover { Answer, Desk, Message, OfferId, Reason }
 
 // A table of who covers what, in order of starting time, and a line of totals.
 pub fn summary(desk: Desk) -> Text {
@@ -50,7 +50,7 @@ pub fn message_line(at: Moment, message: Message) -> Text {
     }
     :holder_left(id) => "to the office, {id.absence}: {id.person} has backed out"
     :holder_in_doubt(absence, person, obstacle) => {
-      "to the office, {absence}: {person} still holds it, but is {obstacle_text(obstacle)}"
+      "to the office, {absence}: {person} still holds it, but is {obstacle}"
     }
   }
 
@@ -81,14 +81,8 @@ fn reason_text(reason: Reason) -> Text {
     :expired => "its deadline has passed"
     :canceled => "the absence was canceled"
     :split => "it was split into parts"
-    :ineligible(obstacle) => "you were {obstacle_text(obstacle)}"
+    :ineligible(obstacle) => "you were {obstacle}"
   }
-}
-
-table obstacle_text(obstacle: Obstacle) -> Str {
-  :not_qualified  => "not qualified for it"
-  :not_available  => "not available at that time"
-  :already_booked => "booked for another absence at that time"
 }
 
 fn timestamp(moment: Moment) -> Text { "{moment}".replace(".000Z", "Z") }

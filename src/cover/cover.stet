@@ -40,6 +40,7 @@ pub type Obstacle = roster.Obstacle
 pub type State = vacancies.State
 pub type Outcome = desk.Outcome
 pub type Problem = desk.Problem
+pub type Refusal = desk.Refusal
 
 // What a desk lets its caller read.
 pub type Offer = vacancies.Offer

@@ -5,7 +5,7 @@ part terms/desk, terms/parts, proofs/desk, proofs/parts
 
 import ./jobs { Job }
 import ./messages { Answer, Choice, Message, OfferId, Reason, Reply, responses }
-import ./roster { Person, Roster, Substitute, is_keyed_by_name }
+import ./roster { Obstacle, Person, Roster, Substitute, is_keyed_by_name }
 import ./spans { Span }
 import ./vacancies { Absence, State, Status, Vacancy, tells }
 import ./waves { Policy }
@@ -14,8 +14,9 @@ pub type Event =
   | substitute(Substitute)  // Adds a person, or replaces what's known about them.
   | absence(Absence)
   | cancel(absence: Text)
-  | replies(List<Reply>)  // All that arrived at this instant, in any order.
-  | tick                  // Only time has passed.
+  | book(absence: Text, name: Text)  // They've said yes to the office, with or without an offer.
+  | replies(List<Reply>)             // All that arrived at this instant, in any order.
+  | tick                             // Only time has passed.
 
 // A caller's mistake. A substitute's reply is never one, and always gets an answer.
 pub type Problem =
@@ -25,6 +26,7 @@ pub type Problem =
   | unknown_absence(absence: Text)
   | already_over(absence: Text)
   | not_split(part: Text)
+  | cannot_book(absence: Text, name: Text, Refusal)
 
 pub Problem is Shown {
   fn text(self) -> Text {
@@ -35,6 +37,29 @@ pub Problem is Shown {
       :unknown_absence(id) => "no absence is called {id}"
       :already_over(id) => "{id} is over, so it can't be canceled"
       :not_split(id) => "{id} can't be canceled by itself, as its absence hasn't been split"
+      :cannot_book(id, name, refusal) => "{name} can't be booked for {id}, as {refusal}"
+    }
+  }
+}
+
+// Why the office can't book someone.
+pub type Refusal =
+  | canceled
+  | over
+  | held_by(holder: Text)
+  | split
+  | not_split
+  | ineligible(Obstacle)
+
+pub Refusal is Shown {
+  fn text(self) -> Text {
+    match self {
+      :canceled => "it was canceled"
+      :over => "it's over"
+      :held_by(holder) => "{holder} holds it"
+      :split => "it was split into parts"
+      :not_split => "its absence hasn't been split"
+      :ineligible(obstacle) => "they're {obstacle}"
     }
   }
 }
@@ -293,8 +318,33 @@ fn Desk.problem(self, now: Moment, event: Event) -> Problem? {
       is_over = now >= vacancy.absence.job.span.end
       if is_over and vacancy.state is not :canceled { :already_over(id) } else { none }
     }
+    :book(id, name) => {
+      if not @roster.has(name) { return :unknown_substitute(name) }
+      if @state(id) is none { return :unknown_absence(id) }
+      :cannot_book(id, name, try @refusal(id, name, now))
+    }
     :substitute(_) | :replies(_) | :tick => none
   }
+}
+
+// Why this person can't be booked for this absence or part. Its own holder always can.
+fn Desk.refusal(self, id: Text, name: Text, now: Moment) -> Refusal? {
+  proved require @roster.has(name) and @state_of(id) is not none
+
+  state = @state(id)
+  if state is some(:covered(holder)) {
+    return if holder == name { none } else { :held_by(holder) }
+  }
+
+  if state == :canceled { return :canceled }
+
+  vacancy = @vacancies.get(id) else return :not_split
+  job = vacancy.absence.job
+  if now >= job.span.end { return :over }
+
+  // A late tick may leave a whole unsplit after a part has ended, and nobody covered that part.
+  if state == :split or job.parts.any(part => now >= part.end) { return :split }
+  :ineligible(try @roster[name].obstacle(job))
 }
 
 // An id that this report needs, and that a different one has taken.
@@ -318,6 +368,7 @@ fn Desk.people_affected(self, event: Event) -> List<Text> {
 
   match event {
     :substitute(profile) => [profile.name]
+    :book(_, name) => [name]
     :cancel(id) => {
       vacancy = @vacancies.get(id) else return []
       var names = vacancy.parts.filter_map(part => @vacancies.get(part.id)?.holder())
@@ -373,6 +424,7 @@ fn Desk.record(edit self, event: Event, now: Moment) -> List<Message> {
     }
     :absence(absence) => sent = @report(absence, now)
     :cancel(id) => sent = @cancel(id, now)
+    :book(id, name) => sent = @book(id, name)
     :replies(replies) => {
       sent = @settle(replies, now)
       spec settled = sent
@@ -529,6 +581,11 @@ fn Desk.call_off(edit self, id: Text, now: Moment) -> List<Message> {
   proof keeps_times(old @vacancies, @vacancies, old @roster, @roster, id)
   proof calls_off_one(old self, self, id, sent, now)
   sent
+}
+
+fn Desk.book(edit self, id: Text, name: Text) -> List<Message> {
+  if @state(id) == :covered(name) { return [] }
+  @vacancies[id].book(edit @roster[name])
 }
 
 // Handles replies that arrived together, in an order that doesn't depend on how they were listed.

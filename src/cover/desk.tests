@@ -385,3 +385,108 @@ test "someone who names an ended part that stayed theirs hears that it's over" {
     == [:answer(offer_id("7b/1", "ann"), :already_over)]
   expect desk.state("7b/1") == :covered("ann")
 }
+
+test "a booking stops the waves, and withdraws its person's overlapping offers" {
+  var desk = desk_with_7b()
+  _ = desk.apply(at(6), :absence(Absence { job: maths("8a", 11, 13), preferred: ["bob"] }))
+  expect desk.apply(at(6), :book("8a", "ann")) == [
+    :confirmation(offer_id("8a", "ann")),
+    :withdrawal(offer_id("8a", "bob"), :filled),
+    :withdrawal(offer_id("7b", "ann"), :ineligible(:already_booked)),
+  ]
+  expect desk.apply(at(11), :tick)
+    == [:withdrawal(offer_id("7b", "bob"), :expired), :unfilled("7b")]
+}
+
+test "someone who was booked ranks behind those with fewer bookings" {
+  var desk = desk_with_7b()
+  _ = desk.apply(at(6), :book("7b", "ann"))
+  expect asked(desk.apply(at(6), :absence(Absence { job: maths("8a", 13, 14) }))) == ["bob", "ann"]
+}
+
+test "someone who backed out can be booked, and a repeat of that reply doesn't undo it" {
+  var desk = desk_with_7b()
+  for reply in [accept("7b", "ann"), back_out("7b", "ann")] { _ = desk.hear(reply) }
+  expect desk.apply(at(7), :book("7b", "ann"))[0] == :confirmation(offer_id("7b", "ann", 2))
+  expect desk.hear(back_out("7b", "ann")) == [:answer(offer_id("7b", "ann"), :yours_under(2))]
+  expect asked(desk.hear(back_out("7b", "ann", 2))) == ["bob"]
+}
+
+test "a booking works until the last instant, and ahead of a late tick it takes the open offer" {
+  var desk = desk_with_7b()
+  expect desk.apply(at(12), :book("7b", "ann")) fails :cannot_book("7b", "ann", :over)
+  expect desk.apply(at(12) - 1us, :book("7b", "ann"))
+    == [:confirmation(offer_id("7b", "ann")), :withdrawal(offer_id("7b", "bob"), :filled)]
+}
+
+test "booking the holder changes nothing, even after the end or once they're unqualified" {
+  var desk = desk_with_7b()
+  _ = desk.apply(at(7), each<Event>(:book("7b", "ann"), :replies([accept("7b", "ann")])))
+  now = each(at(7), at(13))
+  _ = desk.apply(now, each<Event>(:tick, :substitute(Substitute { name: "ann" })))
+  before = copy desk
+  expect desk.apply(now, :book("7b", "ann")) == [] and desk == before
+}
+
+test "a booking can't displace a holder, or go to someone who isn't qualified and free" {
+  var desk = desk_with_7b()
+  _ = desk.hear(accept("7b", "ann"))
+  for job in [maths("8a", 11, 13), maths("9c", 15, 17), Job { ..maths("art"), needs: ["art"] }] {
+    _ = desk.apply(at(7), :absence(Absence { job }))
+  }
+
+  before = copy desk
+  expect desk.apply(at(8), :book("7b", "bob")) fails :cannot_book(_, _, :held_by("ann"))
+  expect desk.apply(at(8), :book("8a", "ann")) fails :cannot_book(
+    _,
+    _,
+    :ineligible(:already_booked),
+  )
+  expect desk.apply(at(8), :book("9c", "bob")) fails :cannot_book(_, _, :ineligible(:not_available))
+  expect desk.apply(at(8), :book("art", "bob")) fails :cannot_book(
+    _,
+    _,
+    :ineligible(:not_qualified),
+  )
+  expect desk == before
+}
+
+test "a whole can be booked only before its split, and a part only after it" {
+  var desk = desk_with_whole()
+  expect desk.apply(at(7), :book("7b/2", "ann")) fails :cannot_book(_, _, :not_split)
+  _ = desk.apply(at(8), :tick)
+  expect desk.apply(at(8), :book("7b", "ann")) fails :cannot_book(_, _, :split)
+  expect desk.apply(at(10), :book("7b/1", "ann")) fails :cannot_book(_, _, :over)
+  _ = desk.apply(at(10), :book("7b/2", "ann"))
+  expect desk.states() == [:unfilled, :covered("ann"), :searching]
+}
+
+test "ahead of a late tick, a whole can be booked until one of its parts has ended" {
+  var desk = desk_with_whole()
+  expect desk.apply(at(10), :book("7b", "ann")) fails :cannot_book(_, _, :split)
+  _ = desk.apply(at(10) - 1us, :book("7b", "ann"))
+  expect desk.states().all(state => state == :covered("ann"))
+}
+
+test "someone who was booked for a whole splits it by backing out after its deadline" {
+  var desk = desk_with_whole()
+  _ = desk.apply(at(7), :book("7b", "ann"))
+  expect desk.hear(back_out("7b", "ann"), at(10))[2] == :split("7b")
+  expect desk.states() == [:covered("ann"), :searching, :searching]
+}
+
+test "a part that's held with its whole, or that stayed with its holder, is already theirs" {
+  var desk = desk_with_whole()
+  _ = desk.hear(accept("7b", "ann"))
+  _ = desk.apply(at(10), each<Event>(:tick, :cancel("7b"), :replies([back_out("7b", "ann")])))
+  before = copy desk
+  expect desk.apply(at(10), :book("7b/1", "bob")) fails :cannot_book(_, _, :held_by("ann"))
+  expect desk.apply(at(10), :book("7b/1", "ann")) == [] and desk == before
+}
+
+test "nobody can be booked for a canceled whole, or for its parts" {
+  var desk = desk_with_whole()
+  _ = desk.apply(each(at(7), at(8)), :tick)
+  _ = desk.apply(at(8), :cancel("7b"))
+  expect desk.apply(at(8), :book(each("7b", "7b/2"), "ann")) fails :cannot_book(_, _, :canceled)
+}

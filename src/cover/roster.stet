@@ -13,6 +13,16 @@ pub data Substitute {
 // Why someone can't take a job.
 pub type Obstacle = not_qualified | not_available | already_booked
 
+pub Obstacle is Shown {
+  fn text(self) -> Text {
+    match self {
+      :not_qualified => "not qualified for it"
+      :not_available => "not available at that time"
+      :already_booked => "booked for another absence at that time"
+    }
+  }
+}
+
 pub fn Substitute.obstacle(self, job: Job) -> Obstacle? {
   claim (result is none) == @suits(job)
   claim if result is some(obstacle) { @is_stopped_by(obstacle, job) }

@@ -352,8 +352,24 @@ pub spec fn Desk.is_mistake(self, event: Event, now: Moment) -> Bool {
         true
       }
     }
+    :book(id, name) => not (@is_covered_by(name, id) or @is_bookable(id, name, now))
     :substitute(_) | :replies(_) | :tick => false
   }
+}
+
+// Whether the table shows this person against this absence or part, or against this whole's parts.
+pub spec fn Desk.is_covered_by(self, name: Text, id: Text) -> Bool {
+  @state_of(id) is some(:covered(holder)) and holder == name
+}
+
+// Whether this absence needs cover, none of its times has ended, and this person can take it.
+pub spec fn Desk.is_bookable(self, id: Text, name: Text, now: Moment) -> Bool {
+  @vacancies.get(id) is some(vacancy)
+    and vacancy.state is :searching | :unfilled
+    and now < vacancy.absence.job.span.end
+    and (every part in vacancy.absence.job.parts { now < part.end })
+    and @roster.get(name) is some(person)
+    and person.can_take(vacancy.absence.job)
 }
 
 // The profiles and absences that the other claims speak of are the ones that the caller gave, and
@@ -383,6 +399,7 @@ pub spec fn Desk.has_recorded(self, before: Desk, event: Event, now: Moment) -> 
 spec fn Desk.affects(self, event: Event, name: Text) -> Bool {
   match event {
     :substitute(profile) => profile.name == name
+    :book(_, booked) => booked == name
     :cancel(id) => @holds(name, id)
       or (@vacancies.get(id) is some(whole) and any part in whole.parts { @holds(name, part.id) })
     :replies(replies) => @roster.has(name) and any reply in replies { reply.offer.person == name }
