@@ -18,7 +18,7 @@
 11. A part that ended while someone held it stays theirs, whatever follows.
 12. Whoever the office books is told so once, and the table shows it.
 13. A refused booking changes nothing.
-14. A file with no `book` line gives the same output as it did before there were any.
+14. A file with no `book` line gives the same output as it did before there were any. Only the error for an unknown `type` differs, as it lists `book` with the others.
 
 ## Other rules
 - Names, ids and qualifications are compared exactly, including their case.

@@ -7,6 +7,7 @@ type Line =
   | substitute(SubstituteLine)
   | absence(AbsenceLine)
   | cancel(CancelLine)
+  | book(BookLine)
   | accept(ReplyLine)
   | decline(ReplyLine)
   | back_out(ReplyLine)
@@ -44,6 +45,7 @@ pub BadTimes is Shown {
 }
 
 data CancelLine { at: Moment, absence: Text }
+data BookLine { at: Moment, absence: Text, name: Text }
 data ReplyLine { at: Moment, absence: Text, name: Text, offer: Int = 1 }
 data TickLine { at: Moment }
 
@@ -58,6 +60,7 @@ pub fn parse(text: [u8]) -> (Moment, Event) {
       (line.at, :absence(Absence { job, preferred: line.preferred, deadline: line.deadline }))
     }
     :cancel(line) => (line.at, :cancel(line.absence))
+    :book(line) => (line.at, :book(line.absence, line.name))
     :accept(line) => line.reply(:accept)
     :decline(line) => line.reply(:decline)
     :back_out(line) => line.reply(:back_out)

@@ -354,7 +354,7 @@ test "an absence without parts still needs its start and its end" with scenarios
   })
 }
 
-// The rest is about absences in parts. A time is written as in "Tue 09:00".
+// From here on, a time is written as in "Tue 09:00".
 const days: List<(Text, Text)> = [
   ("Mon ", "2027-01-11T"),
   ("Tue ", "2027-01-12T"),
@@ -641,4 +641,157 @@ test "warnings about a whole's holder ignore the parts that have ended" with sce
     3 covered, 0 unfilled, 0 still searching, 0 canceled
     """
   with_tool(() => { expect adds(ann_holds_whole(), later) == expected })
+}
+
+fn books(at: Str, name: Str, id: Str = "7b") -> Text { says(at, name, "book", id) }
+
+fn on_call() -> Text {
+  ["ann", "bob", "dan"].map(name => available("Mon 06:00", name, ["Mon"])).join("")
+}
+
+fn two_asked() -> Text {
+  on_call() + report("Mon 06:00", "7b", "{morning},\"preferred\":[\"ann\",\"bob\"]")
+}
+
+fn two_parts_offered() -> Text {
+  parts = "[\{{times("Mon", "13:00", "14:00")}},\{{times("Mon", "15:00", "16:00")}}]"
+  on_call() + report("Mon 06:00", "9a", "\"parts\":{parts}")
+}
+
+test "booking someone who wasn't asked confirms them, and stops the waves" with scenarios {
+  expected = """
+    Mon 06:05  to dan, 7b offer 1: confirmed
+    Mon 06:05  to ann, 7b offer 1: withdrawn, as someone else took it
+    Mon 06:05  to bob, 7b offer 1: withdrawn, as someone else took it
+    7b: covered by dan
+    1 covered, 0 unfilled, 0 still searching, 0 canceled
+    """
+  with_tool(() => {
+    expect adds(two_asked(), books("Mon 06:05", "dan") + tick("Mon 09:00")) == expected
+  })
+}
+
+test "a booking takes its person's open offer, and a repeat of it is silent" with scenarios {
+  later = books("Mon 06:05", "ann")
+    + says("Mon 06:06", "ann", "accept", "7b")
+    + books("Mon 06:07", "ann")
+    + books("Mon 13:00", "ann")
+  expected = """
+    Mon 06:05  to ann, 7b offer 1: confirmed
+    Mon 06:05  to bob, 7b offer 1: withdrawn, as someone else took it
+    Mon 06:06  to ann, 7b offer 1: you're confirmed, and stay so unless you back out
+    7b: covered by ann
+    1 covered, 0 unfilled, 0 still searching, 0 canceled
+    """
+  with_tool(() => { expect adds(two_asked(), later) == expected })
+}
+
+test "an unfilled absence can be booked after it has begun" with scenarios {
+  expected = """
+    Mon 09:20  to bob, 7b offer 2: confirmed
+    7b: covered by bob
+    1 covered, 0 unfilled, 0 still searching, 0 canceled
+    """
+  with_tool(() => {
+    expect adds(two_asked(), tick("Mon 09:00")).contains("Mon 09:00  to the office, 7b: unfilled")
+    expect adds(two_asked() + tick("Mon 09:00"), books("Mon 09:20", "bob")) == expected
+  })
+}
+
+test "if they then back out, the office hears again that it's unfilled" with scenarios {
+  expected = """
+    Mon 09:30  to bob, 7b offer 2: you've backed out
+    Mon 09:30  to the office, 7b: bob has backed out
+    Mon 09:30  to the office, 7b: unfilled
+    7b: UNFILLED
+    0 covered, 1 unfilled, 0 still searching, 0 canceled
+    """
+  with_tool(() => {
+    expect adds(two_asked() + books("Mon 09:20", "bob"), reply_to(2, "09:30", "back_out", "bob"))
+      == expected
+  })
+}
+
+test "someone who declined can be booked, and is told if it's canceled" with scenarios {
+  earlier = two_asked() + says("Mon 06:02", "ann", "decline", "7b")
+  expected = """
+    Mon 06:05  to ann, 7b offer 2: confirmed
+    Mon 06:05  to bob, 7b offer 1: withdrawn, as someone else took it
+    Mon 06:20  to ann, 7b offer 2: withdrawn, as the absence was canceled
+    7b: canceled
+    0 covered, 0 unfilled, 0 still searching, 1 canceled
+    """
+  with_tool(() => {
+    expect adds(earlier, books("Mon 06:05", "ann") + calls_off("Mon 06:20", "7b")) == expected
+  })
+}
+
+test "booking a whole covers each of its parts" with scenarios {
+  expected = """
+    Mon 06:05  to dan, 9a offer 1: confirmed
+    Mon 06:05  to ann, 9a offer 1: withdrawn, as someone else took it
+    Mon 06:05  to bob, 9a offer 1: withdrawn, as someone else took it
+    9a/1: covered by dan
+    9a/2: covered by dan
+    2 covered, 0 unfilled, 0 still searching, 0 canceled
+    """
+  with_tool(() => {
+    expect adds(two_parts_offered(), books("Mon 06:05", "dan", "9a")) == expected
+  })
+}
+
+test "booking a part after the split leaves the other parts alone" with scenarios {
+  expected = """
+    Mon 10:00  to dan, 9a/2 offer 1: confirmed
+    Mon 10:00  to ann, 9a/2 offer 1: withdrawn, as someone else took it
+    Mon 10:00  to bob, 9a/2 offer 1: withdrawn, as someone else took it
+    9a/1: still searching
+    9a/2: covered by dan
+    1 covered, 0 unfilled, 1 still searching, 0 canceled
+    """
+  with_tool(() => {
+    expect adds(two_parts_offered(), tick("Mon 10:00"))
+      .contains("Mon 09:30  to the office, 9a: split into parts")
+    expect adds(two_parts_offered() + tick("Mon 10:00"), books("Mon 10:00", "dan", "9a/2"))
+      == expected
+  })
+}
+
+test "a booking that can't be made is a bad line, with the reason" with scenarios {
+  art = event("Mon 06:00", "absence", "\"id\":\"8a\",\"needs\":[\"art\"],{morning}")
+  with_tool(() => {
+    for (later, why) in [
+      (books("Mon 06:05", "zed"), "line 5: no substitute is called zed"),
+      (books("Mon 06:05", "dan", "8c"), "line 5: no absence is called 8c"),
+      (books("Mon 12:00", "dan"), "line 5: dan can't be booked for 7b, as it's over"),
+      (
+        calls_off("Mon 06:05", "7b") + books("Mon 06:06", "dan"),
+        "line 6: dan can't be booked for 7b, as it was canceled",
+      ),
+      (
+        books("Mon 06:05", "ann") + books("Mon 06:06", "dan"),
+        "line 6: dan can't be booked for 7b, as ann holds it",
+      ),
+      (
+        art + books("Mon 06:05", "dan", "8a"),
+        "line 6: dan can't be booked for 8a, as they're not qualified for it",
+      ),
+    ] {
+      expect refusal(two_asked() + later) == "cover: {why}"
+    }
+
+    expect refusal(two_parts_offered() + books("Mon 09:29", "dan", "9a/2"))
+      == "cover: line 5: dan can't be booked for 9a/2, as its absence hasn't been split"
+    expect refusal(two_parts_offered() + books("Mon 09:30", "dan", "9a"))
+      == "cover: line 5: dan can't be booked for 9a, as it was split into parts"
+  })
+}
+
+test "a booking goes ahead of the replies at its instant" with scenarios {
+  accepts = two_asked() + says("Mon 06:05", "ann", "accept", "7b")
+  with_tool(() => {
+    expect outcome(accepts + books("Mon 06:05", "dan")) == "covered by dan"
+    expect refusal(accepts + says("Mon 06:06", "ann", "back_out", "7b") + books("Mon 06:06", "dan"))
+      == "cover: line 7: dan can't be booked for 7b, as ann holds it"
+  })
 }
