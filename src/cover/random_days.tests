@@ -50,6 +50,7 @@ data Day {
   heard: List<Reply> = [],
   doubts: List<(Text, Obstacle)> = [],  // What the office is yet to be warned of, by lesson.
   unanswered: List<Reply> = [],
+  booking: OfferId? = none,  // The confirmation that the office's booking has yet to bring.
 }
 
 fn Lesson.needs_cover(self) -> Bool { @holder is none and not @is_closed }
@@ -98,10 +99,16 @@ fn Day.is_fit(self, name: Text, id: Text) -> Bool { @obstacle(name, id) is none 
 fn Day.apply(edit self, event: Event) {
   replies = if event is :replies(all) { copy all } else { List<Reply>() }
   sent = @desk.apply(@now, event)
-  expect sent.count(message => message is :confirmation(_) | :answer(_, _)) == replies.size
+  expect sent.count(message => message is :confirmation(_) | :answer(_, _))
+    == if @booking is none { replies.size } else { 1 }
 
   @unanswered = replies
   for message in sent {
+    if message is :confirmation(id) and @booking == id {
+      @observe_booking(id)
+      continue
+    }
+
     if message is :confirmation(id) | :answer(id, _) {
       reply = @take_reply(id)
       if other_win(sent, id) is some(won) {
@@ -358,6 +365,14 @@ fn Day.observe(edit self, message: Message, event: Event, replies: [Reply]) {
   }
 }
 
+fn Day.observe_booking(edit self, id: OfferId) {
+  @booking = none
+  @lessons[id.absence].holder = id.person
+  @lessons[id.absence].is_closed = false
+  @offered.push_unique(id)
+  @open.retain(other => other != id)
+}
+
 fn Day.check_lesson(self, id: Text, lesson: Lesson) {
   holder = if @desk.state(id) is some(:covered(name)) { some(name) } else { none }
   expect holder == lesson.holder
@@ -551,6 +566,36 @@ fn Day.cancel_lesson(edit self, edit rng: random.Rng) {
   @apply(:cancel(id))
 }
 
+// The office books anyone for anything. That's silent if they hold it, and may be refused.
+fn Day.phone(edit self, edit rng: random.Rng) {
+  var id = copy (rng.choice(@lessons.keys()) else return)
+  whole = copy id
+  if rng.below(3) == 0 and rng.choice(@lessons[whole].parts) is some(part) { id = part.id }
+  name = names[rng.below(names.size)]
+  event = Event.book(id, name)
+
+  if (@holder(id) else @lessons[whole].holder) == name {
+    var ticked = copy @desk, repeated = copy @desk
+    expect repeated.apply(@now, event) == ticked.apply(@now, :tick) and repeated == ticked
+    @apply(event)
+  } else if @lessons.get(id)?.is_bookable(@now) == true and @is_fit(name, id) {
+    next = 1 + @offered.count(offer => offer.absence == id and offer.person == name)
+    number = @open.first_where(offer => offer.absence == id and offer.person == name)?.number
+    @booking = OfferId { absence: id, person: name, number: number else next }
+    @apply(event)
+    expect @booking is none
+  } else {
+    before = copy @desk
+    expect @desk.apply(@now, event) fails :cannot_book(_, _, _)
+    expect @desk == before
+  }
+}
+
+fn Lesson.is_bookable(self, now: Moment) -> Bool {
+  if not @parts.is_empty() { return @needs_cover() and now < at(@parts[0].end) }
+  @holder is none and not @is_canceled and now < at(@end)
+}
+
 // Several people reply at once, mostly to offers that are open. Some name an offer that was never
 // made, and some send two replies.
 fn Day.reply(edit self, edit rng: random.Rng) {
@@ -637,7 +682,13 @@ fn Day.response_to_repeat(self, reply: Reply) -> Message {
   if others.is_empty() { @response_to(reply) } else { :answer(reply.offer, :yours_instead(others)) }
 }
 
-fn play_day(policy: Policy, is_punctual: Bool, edit rng: random.Rng, has_wholes: Bool = false) {
+fn play_day(
+  policy: Policy,
+  is_punctual: Bool,
+  edit rng: random.Rng,
+  has_wholes: Bool = false,
+  has_bookings: Bool = false,
+) {
   var day = Day { policy, is_punctual, has_wholes, desk: Desk(policy) }
   for name in names { day.update_teacher(name, edit rng) }
   for _ in 0..95 {
@@ -653,6 +704,8 @@ fn play_day(policy: Policy, is_punctual: Bool, edit rng: random.Rng, has_wholes:
       20..=21 => day.repeat_report(edit rng)
       else => day.wait(5m * rng.below(10))
     }
+
+    if has_bookings and rng.below(2) == 0 { day.phone(edit rng) }
   }
 
   day.wait(24h)
@@ -676,4 +729,14 @@ test "so does a day whose absences mostly come in parts" (seed: u64, is_punctual
   var rng = random.new(seed)
   policy = Policy { wave_time: [1m, 10m, 24h][rng.below(3)], groups: [1 + rng.below(3)] }
   play_day(policy, is_punctual, edit rng, has_wholes: true)
+}
+
+test "so does a day on which the office books people" (
+  seed: u64,
+  is_punctual: Bool,
+  has_wholes: Bool,
+) {
+  var rng = random.new(seed)
+  policy = Policy { wave_time: [1m, 10m, 24h][rng.below(3)], groups: [1 + rng.below(3)] }
+  play_day(policy, is_punctual, edit rng, has_wholes, has_bookings: true)
 }
