@@ -116,7 +116,8 @@ pub type Desk {
   claim every id, vacancy in @vacancies { vacancy.absence.job.id == id }
   claim every _, vacancy in @vacancies { vacancy.asks_only(@roster) }
   claim is_keyed_by_name(@roster)
-  claim every method { @follows(old self) }
+  claim every method { @moves_on_from(old self) }
+  claim every method except [apply, record, book] { @follows(old self) }
   // Between calls, nothing is overdue.
   claim every pub method {
     if (old self).is_up_to_date() { @is_up_to_date() }
@@ -221,6 +222,17 @@ pub fn Desk.apply(edit self, now: Moment, event: Event) -> List<Message> fails P
 
   claim @new_holders_accepted(old self, event, now)
   claim @displaces_nobody(old self, event, now)
+  claim @backdates_nothing(old self, now) and @heeds_refusals(old self, event)
+
+  // Whoever is booked is told so once, and the table shows it.
+  claim if succeeds and event is :book(id, name) {
+    @shows_cover(name, id)
+      and if (old self).is_covered_by(name, id) {
+        every message in result { message is not :confirmation(_) | :answer(_, _) }
+      } else {
+        (old self).announces_booking(name, id, result)
+      }
+  }
 
   // Each part is searched for, held, canceled or unfilled, and one that ended while someone held it
   // stays theirs.
@@ -264,7 +276,8 @@ pub fn Desk.apply(edit self, now: Moment, event: Event) -> List<Message> fails P
   }
 
   // A spent reply changes nothing, and is only answered. So is a holder's that names the wrong
-  // offer. Like a tick, its call moves on just the searches whose waves have run out.
+  // offer, and nor does booking a holder again. Like a tick, its call moves on just the searches
+  // whose waves have run out.
   claim if succeeds and (old self).is_up_to_date() and (old self).is_old_news(event, now) {
     @only_keeps_time(old self, now) and every message in result {
       message is :answer(_, _) or (old self).is_prompted_by_time(message, now)
@@ -284,7 +297,7 @@ pub fn Desk.apply(edit self, now: Moment, event: Event) -> List<Message> fails P
   }
 
   more = @catch_up(now, changed)
-  proof follows_in_turn(old self, recorded, self)
+  proof follows_in_turn(old self, recorded, self, event)
   proof tells_in_turn(old self, recorded, self, sent, more)
   proof stays_spent(old self, self, now)
   proof stays_spent(recorded, self, now)
@@ -295,6 +308,8 @@ pub fn Desk.apply(edit self, now: Moment, event: Event) -> List<Message> fails P
   proof ages_quietly(old self, recorded, self, event, now)
   proof ages_truly(old self, recorded, self, sent, more, now)
   proof adds_no_response(sent, more)
+  proof starts_in_time(old self, self, event, now)
+  proof booking_stands(old self, recorded, self, event, sent, more, now)
   sent.append(more)
   sent
 }
@@ -414,7 +429,8 @@ fn Desk.record(edit self, event: Event, now: Moment) -> List<Message> {
 
   claim if event is :replies(replies) { @has_spent(replies, old self, now) }
   claim @new_holders_accepted(old self, event, now)
-  claim @displaces_nobody(old self, event, now)
+  claim @displaces_nobody(old self, event, now) and @heeds_refusals(old self, event)
+  claim if event is :book(id, name) { @has_booked(old self, name, id, result) }
 
   var sent = List<Message>()
   match event {
@@ -424,7 +440,7 @@ fn Desk.record(edit self, event: Event, now: Moment) -> List<Message> {
     }
     :absence(absence) => sent = @report(absence, now)
     :cancel(id) => sent = @cancel(id, now)
-    :book(id, name) => sent = @book(id, name)
+    :book(id, name) => sent = @book(id, name, now)
     :replies(replies) => {
       sent = @settle(replies, now)
       spec settled = sent
@@ -583,9 +599,32 @@ fn Desk.call_off(edit self, id: Text, now: Moment) -> List<Message> {
   sent
 }
 
-fn Desk.book(edit self, id: Text, name: Text) -> List<Message> {
+fn Desk.book(edit self, id: Text, name: Text, now: Moment) -> List<Message> {
+  proved require @now == now and not @is_mistake(:book(id, name), now)
+  claim @has_booked(old self, name, id, result) and @heeds_refusals(old self, :book(id, name))
+  claim if (old self).is_covered_by(name, id) { identical(self, old self) }
+  claim differ_only_in(old @vacancies, @vacancies, id)
+  claim @tells_changes(old self, result) and @leaves_ended(old self, now)
+  claim every message in result {
+    message is :confirmation(_) | :withdrawal(_, :filled) and @shows(message, now)
+  }
+
+  claim every other: Text {
+    @roster.get(other)?.profile == (old @roster).get(other)?.profile
+      and (other == name or identical(@roster.get(other), (old @roster).get(other)))
+  }
+
+  claim if (old self).is_timed(now) { @is_timed(now) }
+  claim every other: Text {
+    if other != name and (old self).is_right_for(other) { @is_right_for(other) }
+  }
+
   if @state(id) == :covered(name) { return [] }
-  @vacancies[id].book(edit @roster[name])
+
+  sent = @vacancies[id].book(edit @roster[name])
+  proof keeps_parts(old @vacancies, @vacancies, @parts, @searching, @searching, id)
+  proof keeps_times(old @vacancies, @vacancies, old @roster, @roster, id)
+  sent
 }
 
 // Handles replies that arrived together, in an order that doesn't depend on how they were listed.

@@ -84,7 +84,8 @@ pub type Vacancy {
   claim every a, first in @offers {
     every b, second in @offers { a == b or first.place != second.place }
   }
-  claim every method { @follows(old self) }
+  claim every method { @moves_on_from(old self) }
+  claim every method except [book, confirm] { @follows(old self) }
 
 pub fn Vacancy.new(take absence: Absence, now: Moment) -> Vacancy {
   Vacancy { closes: absence.closes_if_reported(now), parts: absence.job.split(), absence }
@@ -216,6 +217,7 @@ pub fn Vacancy.handle(edit self, reply: Reply, edit person: Person, now: Moment)
   }
 
   claim every id: OfferId { @has_made(id) == (old self).has_made(id) }
+  claim every name: Text { @offers.has(name) == (old @offers).has(name) }
   claim if reply.offer.absence == @absence.job.id { @tells_changes(old self, result) }
 
   // An offer is withdrawn only upon an acceptance, and for a true reason.
@@ -251,7 +253,7 @@ pub fn Vacancy.handle(edit self, reply: Reply, edit person: Person, now: Moment)
 }
 
 fn Vacancy.accept(edit self, id: OfferId, edit person: Person, now: Moment) -> List<Message> {
-  proved require @offers.get(id.person) is some(offer) and offer.status is :open
+  proved require @has_offer(id, :open)
 
   if @refusal(person, now) is some(reason) {
     @offers[id.person].status = :withdrawn(reason)
@@ -264,6 +266,31 @@ fn Vacancy.accept(edit self, id: OfferId, edit person: Person, now: Moment) -> L
 // Makes this person the holder on the office's word, whatever they've said before.
 pub fn Vacancy.book(edit self, edit person: Person) -> List<Message> {
   proved require @state is :searching | :unfilled and person.can_take(@absence.job)
+
+  spec booked = (old person).profile.name
+  claim @state == :covered(booked) and @wave == old @wave and @past is none
+  claim person.profile == (old person).profile and person.worked == (old person).worked
+  claim every id: Text {
+    person.bookings.get(id)
+      == if id == @absence.job.id { some(@absence.job) } else { (old person).bookings.get(id) }
+  }
+
+  // They're confirmed once, and all that happens to anyone else is that an open offer is withdrawn.
+  claim (old self).announces_booking(booked, result) and @tells_changes(old self, result)
+  claim every name: Text {
+    name == booked
+      or @offers.get(name) == (old @offers).get(name)
+      or ((old @offers).get(name)?.status == :open
+        and @offers.get(name)?.status == :withdrawn(:filled))
+  }
+
+  claim every message in result {
+    message.subject() == @absence.job.id and match message {
+      :confirmation(id) => @has_offer(id, :accepted)
+      :withdrawal(id, :filled) => @has_offer(id, :withdrawn(:filled))
+      else => false
+    }
+  }
 
   name = copy person.profile.name
   number = @open_offer(name)?.number else @next_number(name)

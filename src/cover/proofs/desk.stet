@@ -87,13 +87,13 @@ proof fn tells_in_turn(first: Desk, was: Desk, desk: Desk, sent: [Message], more
   claim desk.tells_changes(first, sent + more)
 }
 
-proof fn follows_in_turn(first: Desk, was: Desk, desk: Desk) {
-  require was.follows(first), desk.follows(was)
-  claim desk.follows(first)
+proof fn follows_in_turn(first: Desk, was: Desk, desk: Desk, event: Event) {
+  require was.moves_on_from(first), was.heeds_refusals(first, event), desk.follows(was)
+  claim desk.moves_on_from(first), desk.heeds_refusals(first, event)
 }
 
 proof fn stays_spent(was: Desk, desk: Desk, now: Moment) {
-  require desk.follows(was)
+  require desk.moves_on_from(was)
   claim every reply: Reply {
     if was.is_spent(reply, now) { desk.is_spent(reply, now) }
   }
@@ -398,4 +398,51 @@ proof fn ages_truly(
 proof fn adds_no_response(sent: [Message], more: [Message]) {
   require every message in more { message is not :confirmation(_) | :answer(_, _) }
   claim every offer: OfferId { responses(sent + more, offer) == responses(sent, offer) }
+}
+
+// Whether this person has just been booked, with these messages, or else already had it.
+spec fn Desk.has_booked(self, before: Desk, name: Text, id: Text, sent: [Message]) -> Bool {
+  if before.is_covered_by(name, id) {
+    return identical(@vacancies, before.vacancies)
+      and identical(@parts, before.parts)
+      and sent.is_empty()
+  }
+
+  @holds(name, id) and before.announces_booking(name, id, sent)
+}
+
+// Time alone neither undoes a booking, nor confirms it again.
+proof fn booking_stands(
+  first: Desk,
+  was: Desk,
+  desk: Desk,
+  event: Event,
+  sent: [Message],
+  more: [Message],
+  now: Moment,
+) {
+  require desk.has_aged(was, now)
+  require every offer: OfferId { responses(sent + more, offer) == responses(sent, offer) }
+  require if event is :book(id, name) { was.has_booked(first, name, id, sent) }
+  claim if event is :book(id, name) {
+    desk.shows_cover(name, id)
+      and (first.is_covered_by(name, id) or first.announces_booking(name, id, sent + more))
+  }
+
+  if event is :book(id, name) {
+    prove was.is_covered_by(name, id)
+    prove desk.is_covered_by(name, id)
+    has_one_level(desk, id)
+    if desk.vacancies.has(id) { knows_parts(desk, id) }
+  }
+}
+
+// An acceptance comes before the deadline, and a booking before any of the times has ended.
+proof fn starts_in_time(first: Desk, desk: Desk, event: Event, now: Moment) {
+  require desk.new_holders_accepted(first, event, now), desk.moves_on_from(first)
+  require if event is :book(id, name) and desk.holds(name, id) and not first.holds(name, id) {
+    first.vacancies.get(id) is some(vacancy) and vacancy.has_no_ended_time(now)
+  }
+
+  claim desk.backdates_nothing(first, now)
 }

@@ -22,7 +22,7 @@ proof fn keeps_parts(
   require before.has(id),
     after.has(id),
     differ_only_in(before, after, id),
-    after[id].follows(before[id])
+    after[id].moves_on_from(before[id])
   require lists_each_part(before, parts),
     doubles_no_part(before, parts),
     loses_no_part(before, searched)
@@ -47,7 +47,7 @@ proof fn keeps_times(
   require before.has(id),
     after.has(id),
     differ_only_in(before, after, id),
-    after[id].follows(before[id])
+    after[id].moves_on_from(before[id])
   require overlaps_nothing(before), credits_keepers(before, was)
   require every other, vacancy in before {
     if vacancy.state is :covered(name) {
@@ -269,7 +269,7 @@ proof fn covers_truly(desk: Desk, now: Moment) {
 }
 
 proof fn ended_parts_stay(first: Desk, desk: Desk, now: Moment) {
-  require desk.follows(first), desk.leaves_ended(first, now)
+  require desk.moves_on_from(first), desk.leaves_ended(first, now)
   claim desk.keeps_ended_parts(first, now)
 
   prove every id, _ in first.parts {
@@ -282,7 +282,7 @@ proof fn ended_parts_stay(first: Desk, desk: Desk, now: Moment) {
 }
 
 proof fn ended_part_stays(first: Desk, desk: Desk, id: Text, now: Moment) {
-  require desk.follows(first), desk.leaves_ended(first, now)
+  require desk.moves_on_from(first), desk.leaves_ended(first, now)
   require first.has_ended(id, now), first.state_of(id) is some(:covered(_))
   claim desk.state_of(id) == first.state_of(id)
 

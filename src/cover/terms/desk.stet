@@ -12,14 +12,51 @@ pub spec fn Desk.is_fit_for(self, offer: OfferId) -> Bool {
     and person.can_take(vacancy.absence.job)
 }
 
-// Someone becomes a holder only by accepting before the deadline, while qualified and available.
+// Someone becomes a holder only by accepting before the deadline or by being booked, and only while
+// qualified and available.
 pub spec fn Desk.new_holders_accepted(self, before: Desk, event: Event, now: Moment) -> Bool {
   every id, vacancy in @vacancies {
     if vacancy.state is :covered(name) and not before.holds(name, id) {
-      says(event, name, id, :accept)
-        and now < vacancy.closes
+      (books(event, name, id) or (says(event, name, id, :accept) and now < vacancy.closes))
         and @roster.get(name) is some(person)
         and person.profile.suits(vacancy.absence.job)
+    }
+  }
+}
+
+// Nobody is ever given a time that has already ended, which would hide that it had no cover.
+pub spec fn Desk.backdates_nothing(self, before: Desk, now: Moment) -> Bool {
+  opaque
+  every id, vacancy in @vacancies {
+    if vacancy.state is :covered(name) and not before.holds(name, id) {
+      every time: Span {
+        if vacancy.absence.job.takes(time) { now < time.end }
+      }
+    }
+  }
+}
+
+// Whether this person covers this absence, and each of any parts that it has.
+pub spec fn Desk.shows_cover(self, name: Text, id: Text) -> Bool {
+  opaque
+  @is_covered_by(name, id) and every other, part in @parts {
+    if part.whole == id { @is_covered_by(name, other) }
+  }
+}
+
+pub spec fn Desk.announces_booking(self, name: Text, id: Text, sent: [Message]) -> Bool {
+  opaque
+  @vacancies.get(id) is some(vacancy) and vacancy.announces_booking(name, sent)
+}
+
+// Someone who has said no to an absence gets no other offer of it, unless they're booked for it.
+pub spec fn Desk.heeds_refusals(self, before: Desk, event: Event) -> Bool {
+  opaque
+  every id, was in before.vacancies {
+    every name, offer in was.offers {
+      if offer.status is :declined | :backed_out and not books(event, name, id) {
+        @vacancies.get(id) is some(vacancy) and vacancy.offers.get(name) == offer
+      }
     }
   }
 }
@@ -71,6 +108,12 @@ pub spec fn Desk.warns_of_losses(self, profile: Substitute, sent: [Message], now
     if vacancy.is_held_by(profile.name) {
       vacancy.warns_of_losses(person.profile, profile, sent, now)
     }
+  }
+}
+
+pub spec fn Desk.moves_on_from(self, before: Desk) -> Bool {
+  every id, was in before.vacancies {
+    @vacancies.get(id) is some(vacancy) and vacancy.moves_on_from(was)
   }
 }
 
@@ -199,9 +242,11 @@ pub spec fn Desk.is_waiting(self, now: Moment) -> Bool {
   }
 }
 
-// Whether this event is a tick, or has only replies that are idle.
+// Whether this event is a tick, books whoever already has it, or has only replies that are idle.
 pub spec fn Desk.is_old_news(self, event: Event, now: Moment) -> Bool {
-  event is :tick or (event is :replies(replies) and every reply in replies { @is_idle(reply, now) })
+  event is :tick
+    or (event is :book(id, name) and @is_covered_by(name, id))
+    or (event is :replies(replies) and every reply in replies { @is_idle(reply, now) })
 }
 
 // Whether all that has happened since `before` is what the time called for: each search whose wave
@@ -239,6 +284,10 @@ pub spec fn Desk.has_spent(self, replies: [Reply], before: Desk, now: Moment) ->
   every reply in replies {
     if before.has_made(reply.offer) { @is_spent(reply, now) }
   }
+}
+
+pub spec fn books(event: Event, name: Text, absence: Text) -> Bool {
+  event is :book(id, booked) and id == absence and booked == name
 }
 
 // Whether an event has this reply from this person about this absence.
@@ -352,7 +401,8 @@ pub spec fn Desk.is_mistake(self, event: Event, now: Moment) -> Bool {
         true
       }
     }
-    :book(id, name) => not (@is_covered_by(name, id) or @is_bookable(id, name, now))
+    :book(id, name) =>
+      not @roster.has(name) or not (@is_covered_by(name, id) or @is_bookable(id, name, now))
     :substitute(_) | :replies(_) | :tick => false
   }
 }
@@ -366,8 +416,7 @@ pub spec fn Desk.is_covered_by(self, name: Text, id: Text) -> Bool {
 pub spec fn Desk.is_bookable(self, id: Text, name: Text, now: Moment) -> Bool {
   @vacancies.get(id) is some(vacancy)
     and vacancy.state is :searching | :unfilled
-    and now < vacancy.absence.job.span.end
-    and (every part in vacancy.absence.job.parts { now < part.end })
+    and vacancy.has_no_ended_time(now)
     and @roster.get(name) is some(person)
     and person.can_take(vacancy.absence.job)
 }

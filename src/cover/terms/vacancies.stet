@@ -7,8 +7,8 @@ pub spec fn Vacancy.is_held_by(self, name: Text) -> Bool {
 }
 
 // Offers only move forward: none is forgotten, none is opened or accepted a second time, and one
-// that has ended stays as it ended. Someone who has said no gets no other.
-pub spec fn Vacancy.follows(self, before: Vacancy) -> Bool {
+// that has ended stays as it ended.
+pub spec fn Vacancy.moves_on_from(self, before: Vacancy) -> Bool {
   @absence == before.absence
     and @closes == before.closes
     and identical(@parts, before.parts)
@@ -22,9 +22,39 @@ pub spec fn Vacancy.follows(self, before: Vacancy) -> Bool {
         and offer.number >= was.number
         and if offer.number == was.number {
           offer.status == was.status or offer.status.stage() > was.status.stage()
-        } else {
-          was.status is not :declined | :backed_out
         }
+    }
+}
+
+// The same, and someone who has said no gets no other offer.
+pub spec fn Vacancy.follows(self, before: Vacancy) -> Bool {
+  @moves_on_from(before) and every name, was in before.offers {
+    if was.status is :declined | :backed_out { @offers.get(name) == was }
+  }
+}
+
+// Whether this is the number that a booking confirms: that of its person's open offer, or else
+// their next.
+pub spec fn Vacancy.has_booking_number(self, id: OfferId) -> Bool {
+  latest = @offers.get(id.person) else return id.number == 1
+  id.number == if latest.status is :open { latest.number } else { latest.number + 1 }
+}
+
+// Whether these messages confirm this person once, under the right number, confirm or answer nobody
+// else, and withdraw everyone else's open offer.
+pub spec fn Vacancy.announces_booking(self, name: Text, sent: [Message]) -> Bool {
+  absence = @absence.job.id
+  (every id: OfferId {
+    if id.absence == absence and id.person == name and @has_booking_number(id) {
+      sent.has(:confirmation(id)) and responses(sent, id) == 1
+    } else {
+      responses(sent, id) == 0
+    }
+  })
+    and every person, offer in @offers {
+      if person != name and offer.status is :open {
+        sent.has(:withdrawal(OfferId { absence, person, number: offer.number }, :filled))
+      }
     }
 }
 
@@ -79,6 +109,11 @@ pub spec fn Vacancy.is_refused_by_all(self, roster: Roster) -> Bool {
       @offers.get(name) is some(offer) and offer.status is :declined | :backed_out
     }
   }
+}
+
+// Whether neither it nor any of its parts has ended.
+pub spec fn Vacancy.has_no_ended_time(self, now: Moment) -> Bool {
+  now < @absence.job.span.end and every part in @absence.job.parts { now < part.end }
 }
 
 // Whether each time that had a holder, and has ended, still has that holder.
