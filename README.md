@@ -25,6 +25,7 @@ Each line of the file is a JSON object with an `at` time and a `type`, and the l
 | `substitute` | `name`, `qualifications`, and `available`, a list of `{"start", "end"}`. A later line for that name replaces these |
 | `absence` | `id`, `start`, `end`, `needs`, and optionally `preferred` and `deadline`. In place of `start` and `end` it may give `parts`, a list of two or more `{"start", "end"}`, in order, that may touch but not overlap |
 | `accept`, `decline`, `back_out` | `absence`, `name`, and `offer`, the offer's number, if it isn't 1 |
+| `book` | `absence`, and the `name` of someone who has said yes to the office |
 | `cancel` | `absence` |
 | `tick` | None. The replay stops at the last line's time, so end with a tick to let the open searches run out |
 
@@ -32,7 +33,7 @@ Each line of the file is a JSON object with an `at` time and a `type`, and the l
 
 Add it to a Stet project with `stet add PATH/src/cover school/cover`, and write `import school/cover`. [examples/morning.stet](examples/morning.stet) is a whole program, [src/wording.stet](src/wording.stet) words every message in full, and [src/cover/cover.stet](src/cover/cover.stet) lists the types.
 
-- `desk.apply(now, event)` takes a substitute, an absence, a cancellation, replies or a tick, and returns the messages to send.
+- `desk.apply(now, event)` takes a substitute, an absence, a cancellation, a booking (`:book(absence, name)`), replies or a tick, and returns the messages to send.
 - `desk.next_wake()` says when to apply a tick, if nothing else happens first.
 - `desk.state(id)` is `searching`, `covered(holder)`, `unfilled` or `canceled`, or `split` for a whole whose parts have gone on alone. It takes a part's id too.
 - `desk.outcomes()` gives the id, times and state of each row of the table, in order of report.
@@ -49,6 +50,13 @@ A desk reads no clock and saves nothing. The same events always give the same de
 - **Backing out.** The office is told, and the waves start again without anyone who has said no. If the deadline has passed, the absence is unfilled.
 - **A reply names its offer by number,** so a delayed reply to an old offer can't take a new one, or undo a newer booking. A holder who names any number but the one that they hold it by stays booked, and is told so with the right number, in the answer `yours_under(number)`. The office isn't told.
 - **A canceled id can't be used again.** If the same report comes again, even after the absence's end, it stays canceled and nobody is asked. The office is told so each time, in the message `still_canceled`. If cover is needed after all, report it under a new id.
+
+### Booking someone whom the office has phoned
+
+- **A booking makes its person the holder** of an absence that's being searched for or is unfilled, at any time until it ends. It works for a whole before its split, and for a part after it. They needn't have been asked, and may have said no.
+- **They're confirmed** under the number of their open offer, or else their next number. The other open offers are withdrawn, the waves stop, and the office gets no message. From then on they're a holder like any other, so if they back out after the deadline, the office hears that it's unfilled, even for a second time, or that a whole is split.
+- **Booking the holder again** changes nothing and sends nothing, even after the end.
+- **It's refused, with the reason,** if the person or the absence is unknown, the absence is canceled, over or someone else's, or the person isn't qualified and free. If they've told the office that they're free after all, give their new times in a `substitute` line first.
 
 ### Absences in parts
 
@@ -67,7 +75,9 @@ The parts of 7b are called `7b/1`, `7b/2` and so on, and no other report can use
 These are proved of the library, for any sequence of events:
 
 - An absence never has more than one holder, and nobody holds two times that overlap, whether as absences, as parts of a whole, or as ended parts that stayed with them.
-- An offer goes only to someone who has every qualification, is available throughout it or each of its parts, and holds nothing that overlaps. It's open only while that's still so. Someone becomes a holder only by accepting before the deadline, on the same terms.
+- An offer goes only to someone who has every qualification, is available throughout it or each of its parts, and holds nothing that overlaps. It's open only while that's still so. Someone becomes a holder only by accepting before the deadline or by being booked, on the same terms, and never of a time that has already ended.
+- Whoever is booked gets exactly one confirmation, under the right number, and the other open offers are withdrawn. The `state` of the absence, and of each of its parts, is then covered by them. Booking them again confirms nobody, and changes only the searches whose waves have run out.
+- Someone who has said no to an absence gets no other offer of it, unless they're booked for it.
 - A holder loses an absence only if they back out, or it or its whole is canceled.
 - A reply to an offer that has been made changes nothing when it's repeated, however much later, and nor does a holder's reply that names the wrong offer, or a part for its whole, or the reverse. Its call answers it, and changes only the searches whose waves have run out, and their parts. That it moves those on exactly as a tick would is only tested.
 - Every reply gets exactly one confirmation or answer. An acceptance of an open offer, in time and while qualified and free, is confirmed unless its sender refuses at the same instant or it loses a tie. It can lose only to an acceptance that's confirmed: of an earlier offer for that absence, or of the same person's offer for an overlapping one whose deadline is no later.
@@ -77,7 +87,7 @@ These are proved of the library, for any sequence of events:
 - The office is warned whenever a holder stops being qualified, or stops being available for the parts that haven't ended, before the absence is over.
 - After every call, each search has a wave out that still has time. A wave gets no more than the policy's time, except the last. A tick replaces one that has run out with a later one, and leaves the others alone. From the last wave on, everyone who is qualified and free has an open offer or has said no.
 - `next_wake` is the earliest time at which a search's wave ends, or none if there's no search. It's after the last event, and never after a search's deadline.
-- The first event that's applied at or after a search's deadline ends it, and unless that event cancels the absence, the office is told that it's unfilled, or split if it's a whole. It's never told "unfilled" sooner, or of a whole.
+- The first event that's applied at or after a search's deadline ends it, and unless that event cancels the absence or books someone for it, the office is told that it's unfilled, or split if it's a whole. It's never told "unfilled" sooner, or of a whole.
 - A whole is split before its deadline only if everyone who could take it has said no, and it's never left searching with no offer open.
 - After every call, each part is searched for, covered, canceled or unfilled. It's an absence of its own only when it isn't on offer or held with the whole, and then has the whole's needs and preferred people, and its own start as its deadline.
 - A part that ended while someone held it stays theirs. One that hasn't ended counts as covered only while someone holds it or its whole.
@@ -94,11 +104,12 @@ These are only tested, by examples and by random days that are checked from the 
 - who is in each wave before the last, the order in which people are asked, and that a wave gets its full time
 - that the desk's order of offers is the order they were sent in, and which of two absences with the same deadline goes first
 - that an offer is recorded as declined only when its person said no, and which reason is given when several are true
-- that the office hears of nothing twice, apart from a canceled absence once for each report, that any other repeated report is silent, and that an unfilled absence is never reopened
+- that the office hears of nothing twice, apart from a canceled absence once for each report and one that's unfilled again after a booking, that any other repeated report is silent, and that only a booking reopens an unfilled absence
+- that the office gets no message about a booking, and which reason a refused one is given
 - that the deadline defaults to the start, or to halfway for a whole, and a span leaves out its end
 - that `outcomes` has the right rows, the order of the ids in `yours_instead`, and how wholes and parts count as bookings in the ranking
 - that a part that ended with no holder is reported unfilled when its whole is canceled ahead of a late tick
 
-All of the command is only tested, by examples, a district's absences and some that last a year.
+All of the command is only tested, by examples, a district's absences, some that last a year, and days on which the office books everyone.
 
 A call's time grows with the number of open searches, and a wave's with the number of substitutes. A school year of 38,000 absences and 1,000 substitutes replays in about 2 seconds, and one of 190,000 and 5,000 in about 75. If all 38,000 are reported on the first day and stay open, it takes over a minute. Checking someone for a whole takes time in proportion to its parts times their windows, and each part of a split whole is an open search. 150 absences of 190 parts each, among 1,000 substitutes, take about as long as that year of 38,000.
