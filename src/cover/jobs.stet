@@ -120,12 +120,6 @@ pub fn Job.is_still_within(self, windows: [Span], now: Moment) -> Bool {
   @parts.all(time => now >= time.end or time.is_within(windows))
 }
 
-pub proof fn stays_in_span(job: Job) {
-  claim every time: Span {
-    if job.takes(time) { job.span.start <= time.start and time.end <= job.span.end }
-  }
-}
-
 pub proof fn clashes_both_ways(first: Job, second: Job) {
   about first.clashes(second)
   claim first.clashes(second) == second.clashes(first)

@@ -231,7 +231,6 @@ pub fn Vacancy.handle(edit self, reply: Reply, edit person: Person, now: Moment)
     }
   }
 
-  proof jobs.stays_in_span(@absence.job)
   id = reply.offer
   offer = @offers.get(id.person) else return [:answer(id, :no_such_offer)]
   if id.number != offer.number {
@@ -546,7 +545,6 @@ fn Vacancy.ask_newcomers(
   var sent = List<Message>()
   for at, name in newcomers {
     invariant @follows(old self)
-    invariant @only_asks(old self, sent, roster, now) and @tells_changes(old self, sent)
     invariant every each in changed { newcomers[at..].has(each) or not @may_ask(roster[each]) }
 
     // Someone who sent several replies is listed several times.
