@@ -76,7 +76,7 @@ These are proved of the library, for any sequence of events:
 
 - An absence never has more than one holder, and nobody holds two times that overlap, whether as absences, as parts of a whole, or as ended parts that stayed with them.
 - An offer goes only to someone who has every qualification, is available throughout it or each of its parts, and holds nothing that overlaps. It's open only while that's still so. Someone becomes a holder only by accepting before the deadline or by being booked, on the same terms, and never of a time that has already ended.
-- Whoever is booked gets exactly one confirmation, under the right number, and the other open offers are withdrawn. The `state` of the absence, and of each of its parts, is then covered by them. Booking them again confirms nobody, and changes only the searches whose waves have run out.
+- Whoever is booked gets exactly one confirmation, under the right number, and the other open offers are withdrawn. The `state` of the absence, and of each of its parts, is then covered by them. Booking them again confirms nobody, and changes only the searches whose waves have run out, and their parts.
 - Someone who has said no to an absence gets no other offer of it, unless they're booked for it.
 - A holder loses an absence only if they back out, or it or its whole is canceled.
 - A reply to an offer that has been made changes nothing when it's repeated, however much later, and nor does a holder's reply that names the wrong offer, or a part for its whole, or the reverse. Its call answers it, and changes only the searches whose waves have run out, and their parts. That it moves those on exactly as a tick would is only tested.
