@@ -72,32 +72,32 @@ The parts of 7b are called `7b/1`, `7b/2` and so on, and no other report can use
 
 ## What's proved, and what's tested
 
-These are proved of the library, for any sequence of events:
+These are proved of the library, for any sequence of events. In them, "at the same instant" means in one event, and to "say no" is to decline an offer while it's open, or to back out. A no to an offer that has already been withdrawn doesn't count, and a no to a whole doesn't count for its parts.
 
 - An absence never has more than one holder, and nobody holds two times that overlap, whether as absences, as parts of a whole, or as ended parts that stayed with them.
-- An offer goes only to someone who has every qualification, is available throughout it or each of its parts, and holds nothing that overlaps. It's open only while that's still so. Someone becomes a holder only by accepting before the deadline or by being booked, on the same terms, and never of a time that has already ended.
-- Whoever is booked gets exactly one confirmation, under the right number, and the other open offers are withdrawn. The `state` of the absence, and of each of its parts, is then covered by them. Booking them again confirms nobody, and changes only the searches whose waves have run out, and their parts.
+- An offer goes only to someone who has every qualification, is available throughout it or each of its parts, and holds nothing that overlaps. It's open only while that's still so. Someone becomes a holder only by accepting before the deadline or by being booked, and only while qualified and free in that way. Nobody is given an absence or a part that has ended, but they may be given one that's under way.
+- Whoever is booked gets exactly one confirmation, under the number of their open offer or else their next, and other people's open offers of it are withdrawn. The `state` of the absence, and of each of its parts, is then covered by them.
 - Someone who has said no to an absence gets no other offer of it, unless they're booked for it.
 - A holder loses an absence only if they back out, or it or its whole is canceled.
-- A reply to an offer that has been made changes nothing when it's repeated, however much later, and nor does a holder's reply that names the wrong offer, or a part for its whole, or the reverse. Its call answers it, and changes only the searches whose waves have run out, and their parts. That it moves those on exactly as a tick would is only tested.
-- Every reply gets exactly one confirmation or answer. An acceptance of an open offer, in time and while qualified and free, is confirmed unless its sender refuses at the same instant or it loses a tie. It can lose only to an acceptance that's confirmed: of an earlier offer for that absence, or of the same person's offer for an overlapping one whose deadline is no later.
+- These change nothing: repeating a reply to an offer that had been made, however much later; a holder's reply that names the wrong offer, a part for its whole, or the reverse; and booking someone for what they still hold. A call with nothing else in it confirms nobody, and moves on only the searches whose waves have run out, and their parts. That it moves those on exactly as a tick would is only tested.
+- Every reply gets exactly one confirmation or answer. An acceptance of an open offer, in time and while qualified and free, is confirmed unless its sender refuses at the same instant or it loses a tie. It loses a tie only if someone who was offered that absence earlier is confirmed for it, or if its sender is confirmed for an overlapping absence whose deadline is no later.
 - A holder who replies about their absence, under any number, is told that it's still theirs if it is, and otherwise that they've backed out. If they named the wrong number, they're given the one that they hold it by. The only other answer that a holder can get is that the absence is over.
 - Only the holder is told that an absence is theirs, counting someone with whom an ended part stayed, and nobody who still holds one is told that it's withdrawn. A withdrawal's reason is true. An answer agrees with the desk's record of that offer, and any reason in it is either true now or the one that the offer was withdrawn for.
 - Nobody gains or loses an offer or an absence without a message that says so, except that a whole's ended parts stay in silence. The office is told of each back-out and each split.
-- The office is warned whenever a holder stops being qualified, or stops being available for the parts that haven't ended, before the absence is over.
-- After every call, each search has a wave out that still has time. A wave gets no more than the policy's time, except the last. A tick replaces one that has run out with a later one, and leaves the others alone. From the last wave on, everyone who is qualified and free has an open offer or has said no.
+- Until an absence is over, the office is warned when its holder stops being qualified, and when they stop being available for it, leaving out any parts that have ended. That covers the first loss of each kind. Until that's put right, losing another qualification or more of the time brings no new warning.
+- After every call, each search has a wave out that still has time. A wave gets no more than the policy's time, except the last. A tick moves a search whose wave has run out on to a later wave, and leaves the other searches alone. From the last wave on, everyone who is qualified and free has an open offer or has said no.
 - `next_wake` is the earliest time at which a search's wave ends, or none if there's no search. It's after the last event, and never after a search's deadline.
-- The first event that's applied at or after a search's deadline ends it, and unless that event cancels the absence or books someone for it, the office is told that it's unfilled, or split if it's a whole. It's never told "unfilled" sooner, or of a whole.
-- A whole is split before its deadline only if everyone who could take it has said no, and it's never left searching with no offer open.
+- A search ends with the first event that's applied at or after its deadline. Unless that event cancels the absence or books someone for it, the office is told that it's unfilled, or split if it's a whole. The office is never told "unfilled" sooner, or about a whole.
+- A whole is split before its deadline only if nobody can take it, or all who can have said no. It's never left searching with no offer open.
 - After every call, each part is searched for, covered, canceled or unfilled. It's an absence of its own only when it isn't on offer or held with the whole, and then has the whole's needs and preferred people, and its own start as its deadline.
 - A part that ended while someone held it stays theirs. One that hasn't ended counts as covered only while someone holds it or its whole.
 - Canceling a whole cancels each of its parts that hasn't ended, and no other absence.
-- Someone gets `yours_instead` just when they name a part of a whole that they hold, or the whole of a part that they hold, and that hasn't ended. It lists just those ids.
-- A canceled absence stays canceled, and whenever it's reported again, the office is told so, unless the report is refused as a mistake. So it is of each canceled part of a whole that isn't canceled.
+- Someone gets `yours_instead` just when they name a part while they hold its whole, or name the whole while they hold parts of it, and what they hold hasn't ended. It lists just what they hold of it that hasn't ended.
+- A canceled absence stays canceled, and whenever it's reported again, the office is told so, unless the report is refused as a mistake. If a whole that isn't canceled is reported again, the office is told of each part that is.
 - All this is judged by the absences and the latest profiles that the caller gave. An event is refused only for one of the mistakes in NOTES.md, and then changes nothing.
 - Every call to `apply` ends, and no lookup in the library can fail. The one check that's left to run time is that an absence has fewer than 2^56 offers, which is the guard that `stet add` reports.
 
-The proofs stop at the messages that `apply` returns. Sending them, and ticking when `next_wake` says, are up to the caller.
+The proofs stop at the messages that `apply` returns. Sending them, and ticking when `next_wake` says, are up to the caller. So is checking times before making an event of them: building a `Span` that doesn't end after it starts, or an `Absence` whose deadline is too late, is a panic and not a refusal.
 
 These are only tested, by examples and by random days that are checked from the messages alone, under random policies and with late ticks:
 
@@ -110,6 +110,6 @@ These are only tested, by examples and by random days that are checked from the 
 - that `outcomes` has the right rows, the order of the ids in `yours_instead`, and how wholes and parts count as bookings in the ranking
 - that a part that ended with no holder is reported unfilled when its whole is canceled ahead of a late tick
 
-All of the command is only tested, by examples, a district's absences, some that last a year, and days on which the office books everyone.
+All of the command is only tested, by examples, a district's absences, some that last a year, and days on which the office books everyone. That includes its table, and the order that it gives to lines with the same `at`: a `book` goes ahead of the replies, even of a `back_out` on an earlier line.
 
 A call's time grows with the number of open searches, and a wave's with the number of substitutes. A school year of 38,000 absences and 1,000 substitutes replays in about 2 seconds, and one of 190,000 and 5,000 in about 75. If all 38,000 are reported on the first day and stay open, it takes over a minute. Checking someone for a whole takes time in proportion to its parts times their windows, and each part of a split whole is an open search. 150 absences of 190 parts each, among 1,000 substitutes, take about as long as that year of 38,000.
