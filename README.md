@@ -80,7 +80,7 @@ These are proved of the library, for any sequence of events. In them, "at the sa
 - Someone who has said no to an absence gets no other offer of it, unless they're booked for it.
 - A holder loses an absence only if they back out, or it or its whole is canceled.
 - These change nothing: repeating a reply to an offer that had been made, however much later; a holder's reply that names the wrong offer, a part for its whole, or the reverse; and booking someone for what they still hold. A call with nothing else in it confirms nobody, and moves on only the searches whose waves have run out, and their parts. That it moves those on exactly as a tick would is only tested.
-- Every reply gets exactly one confirmation or answer. An acceptance of an open offer, in time and while qualified and free, is confirmed unless its sender refuses at the same instant or it loses a tie. It loses a tie only if someone who was offered that absence earlier is confirmed for it, or if its sender is confirmed for an overlapping absence whose deadline is no later.
+- Every reply gets exactly one confirmation or answer. An acceptance of an open offer, in time and while qualified and free, is confirmed unless its sender says no at the same instant or it loses a tie. It loses a tie only if someone who was offered that absence earlier is confirmed for it, or if its sender is confirmed for an overlapping absence whose deadline is no later.
 - A holder who replies about their absence, under any number, is told that it's still theirs if it is, and otherwise that they've backed out. If they named the wrong number, they're given the one that they hold it by. The only other answer that a holder can get is that the absence is over.
 - Only the holder is told that an absence is theirs, counting someone with whom an ended part stayed, and nobody who still holds one is told that it's withdrawn. A withdrawal's reason is true. An answer agrees with the desk's record of that offer, and any reason in it is either true now or the one that the offer was withdrawn for.
 - Nobody gains or loses an offer or an absence without a message that says so, except that a whole's ended parts stay in silence. The office is told of each back-out and each split.
@@ -93,7 +93,7 @@ These are proved of the library, for any sequence of events. In them, "at the sa
 - A part that ended while someone held it stays theirs. One that hasn't ended counts as covered only while someone holds it or its whole.
 - Canceling a whole cancels each of its parts that hasn't ended, and no other absence.
 - Someone gets `yours_instead` just when they name a part while they hold its whole, or name the whole while they hold parts of it, and what they hold hasn't ended. It lists just what they hold of it that hasn't ended.
-- A canceled absence stays canceled, and whenever it's reported again, the office is told so, unless the report is refused as a mistake. If a whole that isn't canceled is reported again, the office is told of each part that is.
+- A canceled absence stays canceled, and whenever it's reported again, the office is told so, unless the report is refused as a mistake. If a whole that isn't canceled is reported again, the office is told which of its parts are canceled.
 - All this is judged by the absences and the latest profiles that the caller gave. An event is refused only for one of the mistakes in NOTES.md, and then changes nothing.
 - Every call to `apply` ends, and no lookup in the library can fail. The one check that's left to run time is that an absence has fewer than 2^56 offers, which is the guard that `stet add` reports.
 
