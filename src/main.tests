@@ -787,11 +787,68 @@ test "a booking that can't be made is a bad line, with the reason" with scenario
   })
 }
 
-test "a booking goes ahead of the replies at its instant" with scenarios {
-  accepts = two_asked() + says("Mon 06:05", "ann", "accept", "7b")
+fn ann_holds_7b() -> Text { two_asked() + says("Mon 06:05", "ann", "accept", "7b") }
+
+test "a booking beats an acceptance at its instant" with scenarios {
+  later = says("Mon 06:05", "ann", "accept", "7b") + books("Mon 06:05", "dan")
+  expected = """
+    Mon 06:05  to dan, 7b offer 1: confirmed
+    Mon 06:05  to ann, 7b offer 1: withdrawn, as someone else took it
+    Mon 06:05  to bob, 7b offer 1: withdrawn, as someone else took it
+    Mon 06:05  to ann, 7b offer 1: no longer open, as someone else took it
+    7b: covered by dan
+    1 covered, 0 unfilled, 0 still searching, 0 canceled
+    """
+  with_tool(() => { expect adds(two_asked(), later) == expected })
+}
+
+test "a back-out is settled before a booking on a later line of its instant" with scenarios {
+  name = each("ann", "bob")
+  later = says("Mon 09:20", "ann", "back_out", "7b") + books("Mon 09:20", name)
+  expected = """
+    Mon 09:20  to ann, 7b offer 1: you've backed out
+    Mon 09:20  to the office, 7b: ann has backed out
+    Mon 09:20  to the office, 7b: unfilled
+    Mon 09:20  to {name}, 7b offer 2: confirmed
+    7b: covered by {name}
+    1 covered, 0 unfilled, 0 still searching, 0 canceled
+    """
+  with_tool(() => { expect adds(ann_holds_7b(), later) == expected })
+}
+
+test "that frees its sender for another absence, and its new offers go out first" with scenarios {
+  earlier = two_asked()
+    + report("Mon 06:00", "8c", "{times("Mon", "11:00", "14:00")},\"preferred\":[\"dan\"]")
+    + says("Mon 06:05", "dan", "accept", "8c")
+    + tick("Mon 09:00")
+  later = says("Mon 09:20", "dan", "back_out", "8c") + books("Mon 09:20", "dan")
+  expected = """
+    Mon 09:20  to dan, 8c offer 1: you've backed out
+    Mon 09:20  to the office, 8c: dan has backed out
+    Mon 09:20  to ann, 8c offer 1: can you cover it? Reply before Mon 11:00
+    Mon 09:20  to bob, 8c offer 1: can you cover it? Reply before Mon 11:00
+    Mon 09:20  to dan, 7b offer 1: confirmed
+    7b: covered by dan
+    8c: still searching
+    1 covered, 0 unfilled, 1 still searching, 0 canceled
+    """
+  with_tool(() => { expect adds(earlier, later) == expected })
+}
+
+test "a back-out on a later line comes after the booking" with scenarios {
+  ann_leaves = says("Mon 09:20", "ann", "back_out", "7b")
+  later = books("Mon 09:20", "dan") + reply_to(2, "09:20", "back_out", "dan")
+  expected = """
+    Mon 09:20  to dan, 7b offer 2: confirmed
+    Mon 09:20  to dan, 7b offer 2: you've backed out
+    Mon 09:20  to the office, 7b: dan has backed out
+    Mon 09:20  to the office, 7b: unfilled
+    7b: UNFILLED
+    0 covered, 1 unfilled, 0 still searching, 0 canceled
+    """
   with_tool(() => {
-    expect outcome(accepts + books("Mon 06:05", "dan")) == "covered by dan"
-    expect refusal(accepts + says("Mon 06:06", "ann", "back_out", "7b") + books("Mon 06:06", "dan"))
-      == "cover: line 7: dan can't be booked for 7b, as ann holds it"
+    expect refusal(ann_holds_7b() + books("Mon 09:20", "bob") + ann_leaves)
+      == "cover: line 6: bob can't be booked for 7b, as ann holds it"
+    expect adds(two_asked() + tick("Mon 09:00"), later) == expected
   })
 }
