@@ -1,8 +1,7 @@
 # Notes
 
 ## Open questions about the spec
-- May the office book someone who said yes on the phone, but isn't down as qualified, or as available for all of it, including any time that has already passed? For now rule 3 holds, and that's refused until a `substitute` line puts it right.
-- Does the holder of a whole "already hold" each of its parts? For now they do, as the table says, so booking them for one changes nothing and isn't refused.
+None.
 
 ## Rules that must always hold
 1. An absence never has more than one holder.
@@ -18,7 +17,7 @@
 11. A part that ended while someone held it stays theirs, whatever follows.
 12. Whoever the office books is told so once, and the table shows it.
 13. A refused booking changes nothing.
-14. A file with no `book` line gives the same output as it did before there were any. Only the error for an unknown `type` differs, as it lists `book` with the others.
+14. A back-out never undoes a booking on a later line.
 
 ## Other rules
 - Names, ids and qualifications are compared exactly, including their case.
@@ -43,7 +42,7 @@
 - Ties are settled one absence at a time, with no search for the pairing that would cover the most. Absences with the same deadline go in order of id.
 - Replies in separate calls are taken in the order of the calls, even if they give the same time.
 - The same report or cancellation may come twice, and gets no message unless it's a report of a canceled absence, or of a whole with canceled parts. These are refused: a different absence with the same id or that needs a part's id, a preferred name that isn't known, canceling an unknown absence, or a part before a split, and a time before the last event's.
-- At each instant, the command first sends what's due, then applies that instant's other events in order, and then all its replies together.
+- At each instant, the command first sends what's due, then applies that instant's other events in order, and then all its replies together, apart from any back-outs that a booking has brought forward.
 - The command prints times in UTC, skips blank lines, refuses unknown fields, and prints no table if a line is bad.
 
 ### Absences in parts
@@ -61,7 +60,8 @@
 
 ### Bookings by the office
 - A booking is refused if the person or the absence is unknown, the absence is canceled or has ended, someone else holds it, the person isn't qualified and free, it's a whole that has been split, or it's a part whose whole hasn't been. An absence has ended at the very instant of its end.
-- Booking whoever the table shows as covering it is never refused, even if they're no longer qualified or available, or it's an ended part that stayed with them.
+- Whoever is booked must be down as qualified, and as free for all of it, including any time that has passed.
+- Booking whoever the table shows as covering it is a silent repeat, even if they're no longer qualified or available, it's a part of a whole that they hold, or it's an ended part that stayed with them.
 - The person's open offers of other absences that overlap it are withdrawn, as after an acceptance.
-- A booking isn't a reply, so the command applies it ahead of that instant's replies. It beats an acceptance at the same instant, and is refused if someone else holds the absence and only backs out at that instant.
+- Just before a `book` line, the command settles together the `back_out` lines above it that have the same `at` and are still waiting, with all that follows from them, whoever they're from. That instant's other replies, including later back-outs, come after the booking. So it beats an acceptance, and is refused if someone else holds the absence and only backs out on a later line.
 - If a tick is late, a booking finds the search still on: an offer that's still open gives its number, and the office never hears that the absence was unfilled. A whole can then still be booked, unless one of its parts has ended. A part can't be until some event has brought the split about.

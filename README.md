@@ -57,6 +57,7 @@ A desk reads no clock and saves nothing. The same events always give the same de
 - **They're confirmed** under the number of their open offer, or else their next number. The other open offers are withdrawn, the waves stop, and the office gets no message. From then on they're a holder like any other, so if they back out after the deadline, the office hears that it's unfilled, even for a second time, or that a whole is split.
 - **Booking the holder again** changes nothing and sends nothing, even after the end.
 - **It's refused, with the reason,** if the person or the absence is unknown, the absence is canceled, over or someone else's, or the person isn't qualified and free. If they've told the office that they're free after all, give their new times in a `substitute` line first.
+- **Among lines with the same `at`,** the command settles the back-outs above a `book` line just before it, and all other replies afterwards. So a booking can replace someone who has just backed out, and beats an acceptance.
 
 ### Absences in parts
 
@@ -110,6 +111,6 @@ These are only tested, by examples and by random days that are checked from the 
 - that `outcomes` has the right rows, the order of the ids in `yours_instead`, and how wholes and parts count as bookings in the ranking
 - that a part that ended with no holder is reported unfilled when its whole is canceled ahead of a late tick
 
-All of the command is only tested, by examples, a district's absences, some that last a year, and days on which the office books everyone. That includes its table, and the order that it gives to lines with the same `at`: a `book` goes ahead of the replies, even of a `back_out` on an earlier line.
+All of the command is only tested, by examples, a district's absences, some that last a year, and days on which the office books everyone. That includes its table, and the order that it gives to lines with the same `at`, which random files check too.
 
 A call's time grows with the number of open searches, and a wave's with the number of substitutes. A school year of 38,000 absences and 1,000 substitutes replays in about 2 seconds, and one of 190,000 and 5,000 in about 75. If all 38,000 are reported on the first day and stay open, it takes over a minute. Checking someone for a whole takes time in proportion to its parts times their windows, and each part of a split whole is an open search. 150 absences of 190 parts each, among 1,000 substitutes, take about as long as that year of 38,000.

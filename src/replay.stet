@@ -5,7 +5,10 @@ import ./cover/cover { Desk, Event, Message, Policy, Problem, Reply }
 pub type Replay {
   desk: Desk,
   now: Moment? = none,
-  replies: List<Reply> = [],  // Held until the instant is over, so that they compete fairly.
+  // Replies are held until the instant is over, so that they compete fairly. Back-outs are held
+  // only until a booking, which they would otherwise undo or stand in the way of.
+  back_outs: List<Reply> = [],
+  other_replies: List<Reply> = [],
 }
 
 pub fn Replay.new(take policy: Policy) -> Replay { Replay { desk: Desk(policy) } }
@@ -18,7 +21,14 @@ pub fn Replay.feed(edit self, at: Moment, event: Event, send: fn(Moment, Message
     @now = at
   }
 
-  if event is :replies(replies) { @replies.extend(replies) } else { @apply(at, event, send) }
+  if event is :replies(replies) {
+    for reply in replies {
+      if reply.choice is :back_out { @back_outs.push(reply) } else { @other_replies.push(reply) }
+    }
+  } else {
+    if event is :book(_, _) { @settle(replace(edit @back_outs, []), send) }
+    @apply(at, event, send)
+  }
 }
 
 // Returns the desk as it stands at the time of the last event.
@@ -28,9 +38,12 @@ pub fn Replay.finish(take self, send: fn(Moment, Message)) -> Desk {
 }
 
 fn Replay.settle_replies(edit self, send: fn(Moment, Message)) {
-  if @now is some(now) and not @replies.is_empty() {
-    @apply(now, :replies(replace(edit @replies, [])), send)
-  }
+  @other_replies.append(replace(edit @back_outs, []))
+  @settle(replace(edit @other_replies, []), send)
+}
+
+fn Replay.settle(edit self, take replies: List<Reply>, send: fn(Moment, Message)) {
+  if @now is some(now) and not replies.is_empty() { @apply(now, :replies(replies), send) }
 }
 
 fn Replay.apply(edit self, at: Moment, event: Event, send: fn(Moment, Message)) {
