@@ -468,6 +468,32 @@ test "ahead of a late tick, a whole can be booked until one of its parts has end
   expect desk.states().all(state => state == :covered("ann"))
 }
 
+fn Desk.why_not_ann(edit self, id: Str, now: Moment) -> Text {
+  _ = @apply(now, :book(id, "ann")) catch problem { return "{problem}" }
+  "she was booked"
+}
+
+test "a whole that a late tick has left unsplit isn't said to be split" {
+  var desk = Desk()
+  for name in ["ann", "bob"] {
+    _ = desk.apply(at(0), :substitute(Substitute { name, available: [hours(0, 15)] }))
+  }
+
+  job = Job.in_parts("w", [hours(8, 9), hours(10, 11), hours(12, 13)])
+  _ = desk.apply(at(0), :absence(Absence { job, preferred: ["ann"] }))
+  expect desk.why_not_ann("w", at(9)) == "ann can't be booked for w, as one of its parts has ended"
+  expect desk.why_not_ann("w/3", at(9))
+    == "ann can't be booked for w/3, as its absence hasn't been split"
+  expect desk.why_not_ann("w", at(13)) == "ann can't be booked for w, as it's over"
+
+  var sooner = copy desk
+  expect sooner.apply(at(8, 59), :book("w", "ann")) == [:confirmation(offer_id("w", "ann"))]
+
+  _ = desk.apply(at(9), :tick)
+  expect desk.why_not_ann("w", at(9)) == "ann can't be booked for w, as it was split into parts"
+  expect desk.apply(at(9), :book("w/3", "ann")) == [:confirmation(offer_id("w/3", "ann"))]
+}
+
 test "someone who was booked for a whole splits it by backing out after its deadline" {
   var desk = desk_with_whole()
   _ = desk.apply(at(7), :book("7b", "ann"))
