@@ -194,6 +194,14 @@ pub fn Desk.apply(edit self, now: Moment, event: Event) -> List<Message> fails P
   // Only a caller's mistake is refused.
   claim fails == (old self).is_mistake(event, now)
 
+  // A refused booking's reason is true.
+  claim if (old self).is_up_to_date() and fails :cannot_book(id, name, refusal) {
+    books(event, name, id) and (old self).bears_out(refusal, id, name, now)
+  }
+
+  claim if fails :unknown_substitute(name) { not (old @roster).has(name) }
+  claim if fails :unknown_absence(id) { (old self).state_of(id) is none }
+
   // Offers go only to people who are qualified and free.
   claim if succeeds {
     every message in result {
@@ -316,6 +324,12 @@ pub fn Desk.apply(edit self, now: Moment, event: Event) -> List<Message> fails P
 
 fn Desk.problem(self, now: Moment, event: Event) -> Problem? {
   claim (result is not none) == @is_mistake(event, now)
+  claim if @is_up_to_date() and result is some(:cannot_book(id, name, refusal)) {
+    books(event, name, id) and @bears_out(refusal, id, name, now)
+  }
+
+  claim if result is some(:unknown_substitute(name)) { not @roster.has(name) }
+  claim if result is some(:unknown_absence(id)) { @state_of(id) is none }
 
   if @now is some(latest) and now < latest { return :time_went_back(latest) }
 

@@ -421,6 +421,23 @@ pub spec fn Desk.is_bookable(self, id: Text, name: Text, now: Moment) -> Bool {
     and person.can_take(vacancy.absence.job)
 }
 
+// Whether this reason for not booking this person for this absence or part is true.
+pub spec fn Desk.bears_out(self, refusal: Refusal, id: Text, name: Text, now: Moment) -> Bool {
+  opaque
+  match refusal {
+    :canceled => @state_of(id) == :canceled
+    :over => @vacancies.get(id) is some(vacancy) and vacancy.absence.job.span.end <= now
+    :held_by(holder) => @is_covered_by(holder, id) and holder != name
+    :split => @was_split(id)
+    :not_split => @whole_of(id) is some(whole) and whole.state is :searching
+    :ineligible(obstacle) => {
+      @vacancies.get(id) is some(vacancy)
+        and @roster.get(name) is some(person)
+        and person.is_stopped_by(obstacle, vacancy.absence.job)
+    }
+  }
+}
+
 // The profiles and absences that the other claims speak of are the ones that the caller gave, and
 // an absence is canceled just when the caller says so.
 pub spec fn Desk.has_recorded(self, before: Desk, event: Event, now: Moment) -> Bool {
