@@ -16,7 +16,7 @@ None.
 10. No part is lost or doubled: each is always searched for, held by one person, canceled or reported unfilled, and is never on offer or held both with the whole and alone.
 11. A part that ended while someone held it stays theirs, whatever follows.
 12. Whoever the office books is told so once, and the table shows it.
-13. A refused booking changes nothing.
+13. A refused booking changes nothing, and its reason is true.
 14. A back-out never undoes a booking on a later line.
 
 ## Other rules
@@ -64,4 +64,4 @@ None.
 - Booking whoever the table shows as covering it is a silent repeat, even if they're no longer qualified or available, it's a part of a whole that they hold, or it's an ended part that stayed with them.
 - The person's open offers of other absences that overlap it are withdrawn, as after an acceptance.
 - Just before a `book` line, the command settles together the `back_out` lines above it that have the same `at` and are still waiting, with all that follows from them, whoever they're from. That instant's other replies, including later back-outs, come after the booking. So it beats an acceptance, and is refused if someone else holds the absence and only backs out on a later line.
-- If a tick is late, a booking finds the search still on: an offer that's still open gives its number, and the office never hears that the absence was unfilled. A whole can then still be booked, unless one of its parts has ended. A part can't be until some event has brought the split about.
+- If a tick is late, a booking finds the search still on: an offer that's still open gives its number, and the office never hears that the absence was unfilled. A whole can then still be booked, unless one of its parts has ended, which is a reason of its own, `part_ended`. A part can't be until some event has brought the split about.

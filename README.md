@@ -78,6 +78,7 @@ These are proved of the library, for any sequence of events. In them, "at the sa
 - An absence never has more than one holder, and nobody holds two times that overlap, whether as absences, as parts of a whole, or as ended parts that stayed with them.
 - An offer goes only to someone who has every qualification, is available throughout it or each of its parts, and holds nothing that overlaps. It's open only while that's still so. Someone becomes a holder only by accepting before the deadline or by being booked, and only while qualified and free in that way. Nobody is given an absence or a part that has ended, but they may be given one that's under way.
 - Whoever is booked gets exactly one confirmation, under the number of their open offer or else their next, and other people's open offers of it are withdrawn. The `state` of the absence, and of each of its parts, is then covered by them.
+- The reason that a booking is refused for is true. Putting it into words is only tested.
 - Someone who has said no to an absence gets no other offer of it, unless they're booked for it.
 - A holder loses an absence only if they back out, or it or its whole is canceled.
 - These change nothing: repeating a reply to an offer that had been made, however much later; a holder's reply that names the wrong offer, a part for its whole, or the reverse; and booking someone for what they still hold. A call with nothing else in it confirms nobody, and moves on only the searches whose waves have run out, and their parts. That it moves those on exactly as a tick would is only tested.
@@ -106,7 +107,7 @@ These are only tested, by examples and by random days that are checked from the 
 - that the desk's order of offers is the order they were sent in, and which of two absences with the same deadline goes first
 - that an offer is recorded as declined only when its person said no, and which reason is given when several are true
 - that the office hears of nothing twice, apart from a canceled absence once for each report and one that's unfilled again after a booking, that any other repeated report is silent, and that only a booking reopens an unfilled absence
-- that the office gets no message about a booking, and which reason a refused one is given
+- that the office gets no message about a booking, and which of several true reasons a refused one is given
 - that the deadline defaults to the start, or to halfway for a whole, and a span leaves out its end
 - that `outcomes` has the right rows, the order of the ids in `yours_instead`, and how wholes and parts count as bookings in the ranking
 - that a part that ended with no holder is reported unfilled when its whole is canceled ahead of a late tick

@@ -48,6 +48,7 @@ pub type Refusal =
   | over
   | held_by(holder: Text)
   | split
+  | part_ended
   | not_split
   | ineligible(Obstacle)
 
@@ -58,6 +59,7 @@ pub Refusal is Shown {
       :over => "it's over"
       :held_by(holder) => "{holder} holds it"
       :split => "it was split into parts"
+      :part_ended => "one of its parts has ended"
       :not_split => "its absence hasn't been split"
       :ineligible(obstacle) => "they're {obstacle}"
     }
@@ -359,6 +361,7 @@ fn Desk.problem(self, now: Moment, event: Event) -> Problem? {
 // Why this person can't be booked for this absence or part. Its own holder always can.
 fn Desk.refusal(self, id: Text, name: Text, now: Moment) -> Refusal? {
   proved require @roster.has(name) and @state_of(id) is not none
+  claim if @is_up_to_date() and result is some(refusal) { @bears_out(refusal, id, name, now) }
 
   state = @state(id)
   if state is some(:covered(holder)) {
@@ -370,9 +373,10 @@ fn Desk.refusal(self, id: Text, name: Text, now: Moment) -> Refusal? {
   vacancy = @vacancies.get(id) else return :not_split
   job = vacancy.absence.job
   if now >= job.span.end { return :over }
+  if state == :split { return :split }
 
   // A late tick may leave a whole unsplit after a part has ended, and nobody covered that part.
-  if state == :split or job.parts.any(part => now >= part.end) { return :split }
+  if job.parts.any(part => now >= part.end) { return :part_ended }
   :ineligible(try @roster[name].obstacle(job))
 }
 

@@ -463,7 +463,7 @@ test "a whole can be booked only before its split, and a part only after it" {
 
 test "ahead of a late tick, a whole can be booked until one of its parts has ended" {
   var desk = desk_with_whole()
-  expect desk.apply(at(10), :book("7b", "ann")) fails :cannot_book(_, _, :split)
+  expect desk.apply(at(10), :book("7b", "ann")) fails :cannot_book(_, _, :part_ended)
   _ = desk.apply(at(10) - 1us, :book("7b", "ann"))
   expect desk.states().all(state => state == :covered("ann"))
 }

@@ -429,6 +429,9 @@ pub spec fn Desk.bears_out(self, refusal: Refusal, id: Text, name: Text, now: Mo
     :over => @vacancies.get(id) is some(vacancy) and vacancy.absence.job.span.end <= now
     :held_by(holder) => @is_covered_by(holder, id) and holder != name
     :split => @was_split(id)
+    :part_ended => {
+      @vacancies.get(id) is some(whole) and any part in whole.absence.job.parts { part.end <= now }
+    }
     :not_split => @whole_of(id) is some(whole) and whole.state is :searching
     :ineligible(obstacle) => {
       @vacancies.get(id) is some(vacancy)
