@@ -1,5 +1,7 @@
 #!/usr/bin/env python3
 """Checks that how availability is cut into windows changes neither the output nor, much, the time."""
+import random
+
 from timed import at, replay, span
 
 
@@ -32,3 +34,47 @@ for length in (480, 60, 15):
     for order, step in (("forwards", 1), ("backwards", -1)):
         events = staff(school_hours(length)[::step]) + year
         assert replay(f"{length} minutes, {order}", events, "-m", limit=limit).printed == daily.printed
+
+# The same holds of any windows, and of everything that looks at them. Here they touch, overlap and
+# repeat, in any order, among thousands in the evenings that can't be joined up.
+rng = random.Random(1)
+
+
+def ragged_hours():
+    windows = []
+    for day in range(190):
+        cuts = [480, *sorted(rng.sample(range(481, 960), rng.randrange(40))), 960]
+        windows += [span(day, start, min(end + rng.choice((0, 0, 45)), 960) - start)
+                    for start, end in zip(cuts, cuts[1:])]
+        windows += [span(day, minute, 5) for minute in rng.sample(range(1000, 1400, 10), 30)]
+    windows += rng.sample(windows, 500)
+    rng.shuffle(windows)
+    return windows
+
+
+# The leaves take the afternoons all year, so each morning's holder is checked for them again. Ten
+# people hold one, and their availability is sent again.
+def busy_year(hours):
+    events = staff(hours(), 40)
+    for n in range(15):
+        events.append(dict(at=at(0, 0), type="absence", id=f"leave{n}", needs=[],
+                           parts=[span(day, 720, 240) for day in range(190)]))
+        if n < 10:
+            events.append(dict(at=at(0, 0), type="book", absence=f"leave{n}", name=f"p{n}"))
+    events += staff(hours(), 10)
+    for day in range(190):
+        for n in range(40):
+            id, name = f"a{day}-{n}", f"p{n}"
+            events.append(dict(at=at(0, 60), type="absence", id=id, needs=[], preferred=[name],
+                               **span(day, 480, 240)))
+            events.append(dict(at=at(0, 60), type=("accept", "book")[n % 2], absence=id, name=name))
+            if n % 5 == 0:
+                events.append(dict(at=at(0, 60), type="back_out", absence=id, name=name))
+    return events + [dict(at=at(190, 0), type="tick")]
+
+
+daily = replay("a busy year", busy_year(lambda: school_hours(480)), "-m")
+reading = replay("only reading ragged windows", staff(ragged_hours(), 50))
+limit = 3 * (daily.seconds + reading.seconds) + 1
+for _ in range(3):
+    assert replay("ragged windows", busy_year(ragged_hours), "-m", limit=limit).printed == daily.printed
