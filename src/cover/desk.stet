@@ -484,6 +484,7 @@ fn Desk.new_doubts(self, profile: Substitute, now: Moment) -> List<Message> {
   }
 
   person = @roster.get(profile.name) else return []
+  updated = Person(profile)
   var sent = List<Message>()
   for id, job in person.bookings {
     invariant every done, _ in person.bookings {
@@ -491,7 +492,7 @@ fn Desk.new_doubts(self, profile: Substitute, now: Moment) -> List<Message> {
     }
 
     if now >= job.span.end { continue }
-    obstacles = profile.new_obstacles(person.profile, job, now)
+    obstacles = updated.new_obstacles(person, job, now)
     sent.append(obstacles.map(obstacle => Message.holder_in_doubt(id, profile.name, obstacle)))
   }
 

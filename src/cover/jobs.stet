@@ -106,20 +106,6 @@ pub fn Job.overlaps(self, other: Job) -> Bool {
   other.parts.any(time => @overlaps_span(time))
 }
 
-pub fn Job.is_within(self, windows: [Span]) -> Bool {
-  claim result == @fits(windows)
-
-  if not @has_parts() { return @span.is_within(windows) }
-  @parts.all(time => time.is_within(windows))
-}
-
-pub fn Job.is_still_within(self, windows: [Span], now: Moment) -> Bool {
-  claim result == @still_fits(windows, now)
-
-  if not @has_parts() { return now >= @span.end or @span.is_within(windows) }
-  @parts.all(time => now >= time.end or time.is_within(windows))
-}
-
 pub proof fn clashes_both_ways(first: Job, second: Job) {
   about first.clashes(second)
   claim first.clashes(second) == second.clashes(first)

@@ -19,8 +19,3 @@ test "only a job's parts can overlap another job" {
     expect whole.overlaps(other) == overlaps and other.overlaps(whole) == overlaps
   }
 }
-
-test "a job needs a window for each part, and none between them" {
-  expect maths_in_parts("7b").is_within([hours(15, 16), hours(9, 10), hours(12, 13)])
-  expect not maths_in_parts("7b").is_within([hours(9, 12), hours(13, 16)])
-}

@@ -2,6 +2,7 @@
 
 import ./jobs { Job }
 import ./spans { Span }
+import ./times { Times }
 
 // What the calling program knows about one person.
 pub data Substitute {
@@ -21,36 +22,6 @@ pub Obstacle is Shown {
       :already_booked => "booked for another absence at that time"
     }
   }
-}
-
-pub fn Substitute.obstacle(self, job: Job) -> Obstacle? {
-  claim (result is none) == @suits(job)
-  claim if result is some(obstacle) { @is_stopped_by(obstacle, job) }
-
-  if not @is_qualified_for(job) { return :not_qualified }
-  if not job.is_within(@available) { return :not_available }
-  none
-}
-
-// Each obstacle to what's left of this job that this profile has, and the earlier one didn't.
-pub fn Substitute.new_obstacles(
-  self,
-  earlier: Substitute,
-  job: Job,
-  now: Moment,
-) -> List<Obstacle> {
-  claim every obstacle: Obstacle {
-    result.has(obstacle)
-      == (@is_in_doubt(obstacle, job, now) and not earlier.is_in_doubt(obstacle, job, now))
-  }
-
-  var found = List<Obstacle>()
-  if earlier.is_qualified_for(job) and not @is_qualified_for(job) { found.push(:not_qualified) }
-  if job.is_still_within(earlier.available, now) and not job.is_still_within(@available, now) {
-    found.push(:not_available)
-  }
-
-  found
 }
 
 fn Substitute.is_qualified_for(self, job: Job) -> Bool {
@@ -78,15 +49,19 @@ pub spec fn Substitute.is_in_doubt(self, obstacle: Obstacle, job: Job, now: Mome
 // A substitute, and each job that they hold, by its id.
 pub type Person {
   pub readonly profile: Substitute,
+  available: Times,
   pub readonly bookings: Map<Text, Job> = Map(),
   pub readonly worked: List<Span> = [],  // The parts that had ended when they lost a whole.
 }
+  claim @available.are(@profile.available)
   // Nobody holds two jobs that overlap.
   claim every a, first in @bookings {
     every b, second in @bookings { a == b or not first.clashes(second) }
   }
 
-pub fn Person.new(take profile: Substitute) -> Person { Person { profile } }
+pub fn Person.new(take profile: Substitute) -> Person {
+  Person { available: Times(profile.available), profile }
+}
 
 // What "qualified and free" means in every claim.
 pub spec fn Person.can_take(self, job: Job) -> Bool {
@@ -105,14 +80,53 @@ pub fn Person.obstacle(self, job: Job) -> Obstacle? {
   claim (result is none) == @can_take(job)
   claim if result is some(obstacle) { @is_stopped_by(obstacle, job) }
 
-  if @profile.obstacle(job) is some(obstacle) { return obstacle }
+  if not @profile.is_qualified_for(job) { return :not_qualified }
+  if not @is_available_for(job) { return :not_available }
   if @bookings.any((_, booked) => booked.overlaps(job)) { return :already_booked }
   if @worked.any(part => job.overlaps_span(part)) { return :already_booked }
   none
 }
 
+fn Person.is_available_for(self, job: Job) -> Bool {
+  claim result == job.fits(@profile.available)
+
+  if not job.has_parts() { return @available.covers(job.span) }
+  job.parts.all(time => @available.covers(time))
+}
+
+fn Person.is_still_available_for(self, job: Job, now: Moment) -> Bool {
+  claim result == job.still_fits(@profile.available, now)
+
+  if not job.has_parts() { return now >= job.span.end or @available.covers(job.span) }
+  job.parts.all(time => now >= time.end or @available.covers(time))
+}
+
+// Each obstacle to what's left of this job that this person's profile has, and the earlier one
+// didn't.
+pub fn Person.new_obstacles(self, earlier: Person, job: Job, now: Moment) -> List<Obstacle> {
+  claim every obstacle: Obstacle {
+    result.has(obstacle)
+      == (@profile.is_in_doubt(obstacle, job, now)
+        and not earlier.profile.is_in_doubt(obstacle, job, now))
+  }
+
+  var found = List<Obstacle>()
+  if earlier.profile.is_qualified_for(job) and not @profile.is_qualified_for(job) {
+    found.push(:not_qualified)
+  }
+
+  if earlier.is_still_available_for(job, now) and not @is_still_available_for(job, now) {
+    found.push(:not_available)
+  }
+
+  found
+}
+
 // Replaces what's known about this person. Their bookings stand.
-pub fn Person.update(edit self, take profile: Substitute) { @profile = profile }
+pub fn Person.update(edit self, take profile: Substitute) {
+  @available = Times(profile.available)
+  @profile = profile
+}
 
 pub fn Person.book(edit self, job: Job) {
   proved require @can_take(job)

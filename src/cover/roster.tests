@@ -11,6 +11,14 @@ test "a job takes someone who is available for all of it" {
   expect Person(substitute("ann")).obstacle(maths("club", 15, 17)) == :not_available
 }
 
+test "a job needs a window for each part, and none between them" {
+  var ann = substitute("ann")
+  ann.available = [hours(15, 16), hours(9, 10), hours(12, 13)]
+  expect Person(ann).obstacle(maths_in_parts("7b")) is none
+  ann.available = [hours(9, 12), hours(13, 16)]
+  expect Person(ann).obstacle(maths_in_parts("7b")) == :not_available
+}
+
 test "a booking blocks the jobs that overlap it, until it's released" {
   var ann = Person(substitute("ann"))
   ann.book(maths("7b", 9, 12))

@@ -11,30 +11,15 @@ pub fn Span.overlaps(self, other: Span) -> Bool {
   @start < other.end and other.start < @end
 }
 
+pub spec fn any_includes(windows: [Span], instant: Moment) -> Bool {
+  any window in windows { window.includes(instant) }
+}
+
 // Whether the windows leave no gap in this span. They may touch, overlap or be in any order.
-pub fn Span.is_within(self, windows: [Span]) -> Bool {
-  claim result == every instant: Moment {
-    if @includes(instant) {
-      any window in windows { window.includes(instant) }
-    }
+pub spec fn Span.is_within(self, windows: [Span]) -> Bool {
+  every instant: Moment {
+    if @includes(instant) { any_includes(windows, instant) }
   }
-
-  var reached = @start
-  while reached < @end {
-    // The windows leave no gap before `reached`.
-    invariant every instant: Moment {
-      if @start <= instant < reached {
-        any window in windows { window.includes(instant) }
-      }
-    }
-
-    decreases @end.micros() - reached.micros()
-
-    window = windows.first_where(each => each.includes(reached)) else return false
-    reached = window.end
-  }
-
-  true
 }
 
 // Whether each span ends by the time that the next one starts.

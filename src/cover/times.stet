@@ -1,0 +1,79 @@
+// Any set of instants, in a form that's quick to search however it was given.
+
+import ./spans { Span, any_includes }
+
+pub type Times { stretches: List<Span> }
+  // They're in order, and there's a gap between any two.
+  claim are_apart(@stretches)
+
+spec fn are_apart(stretches: [Span]) -> Bool {
+  every later in 0..stretches.size {
+    every earlier in 0..later { stretches[earlier].end < stretches[later].start }
+  }
+}
+
+pub spec fn Times.includes(self, instant: Moment) -> Bool { any_includes(@stretches, instant) }
+
+pub spec fn Times.are(self, windows: [Span]) -> Bool {
+  opaque
+  every instant: Moment { @includes(instant) == any_includes(windows, instant) }
+}
+
+// The windows may touch, overlap or be in any order.
+pub fn Times.new(windows: [Span]) -> Times {
+  claim result.are(windows)
+
+  ordered = windows.sorted_by(window => window.start)
+  var stretches = List<Span>()
+  for at, window in ordered {
+    invariant are_apart(stretches)
+    invariant every stretch in stretches {
+      every later in at..ordered.size { stretch.start <= ordered[later].start }
+    }
+
+    invariant every instant: Moment {
+      any_includes(stretches, instant) == any_includes(ordered[..at], instant)
+    }
+
+    add_latest(edit stretches, window)
+  }
+
+  Times { stretches }
+}
+
+fn add_latest(edit stretches: List<Span>, window: Span) {
+  proved require are_apart(stretches)
+  proved require every stretch in stretches { stretch.start <= window.start }
+  claim are_apart(stretches) and every stretch in stretches { stretch.start <= window.start }
+  claim every instant: Moment {
+    any_includes(stretches, instant)
+      == (any_includes(old stretches, instant) or window.includes(instant))
+  }
+
+  if stretches.last() is some(last) and window.start <= last.end {
+    stretches[stretches.size - 1] = Span { start: last.start, end: max(last.end, window.end) }
+  } else {
+    stretches.push(window)
+  }
+}
+
+// How many of the stretches have ended by this instant.
+fn Times.ended_by(self, instant: Moment) -> Int {
+  claim 0 <= result <= @stretches.size
+  claim every at, stretch in @stretches { (at < result) == (stretch.end <= instant) }
+
+  @stretches.partition_point(stretch => stretch.end <= instant)
+}
+
+// Whether these times leave no gap in the span.
+pub fn Times.covers(self, span: Span) -> Bool {
+  claim result == every instant: Moment {
+    if span.includes(instant) { @includes(instant) }
+  }
+
+  prove span.includes(span.start)
+  stretch = @stretches.get(@ended_by(span.start)) else return false
+  prove not @includes(stretch.end)
+  prove @includes(span.start) == (stretch.start <= span.start)
+  stretch.start <= span.start and span.end <= stretch.end
+}
