@@ -852,3 +852,45 @@ test "a back-out on a later line comes after the booking" with scenarios {
     expect adds(two_asked() + tick("Mon 09:00"), later) == expected
   })
 }
+
+fn available_today(at: Str, name: Str, start: Str, end: Str) -> Text {
+  window = "[\{{times("Mon", start, end)}}]"
+  line(
+    at,
+    "substitute",
+    "\"name\":\"{name}\",\"qualifications\":[\"maths\"],\"available\":{window}",
+  )
+}
+
+test "the office is warned when a holder leaves early, and not of time that has passed"
+    with scenarios {
+  later = available_today("09:30", "ann", "09:30", "18:00")
+    + available_today("10:00", "ann", "10:00", "10:30")
+    + available_today("10:15", "ann", "10:15", "10:30")
+  expected = """
+    Mon 10:00  to the office, 7b: ann still holds it, but is not available at that time
+    7b: covered by ann
+    1 covered, 0 unfilled, 0 still searching, 0 canceled
+    """
+  with_tool(() => { expect adds(ann_holds_7b(), later) == expected })
+}
+
+test "each line that takes more of a whole's time away brings one warning" with scenarios {
+  parts = [13, 15, 17].map(hour => "\{{times("Mon", "{hour}:00", "{hour + 1}:00")}}")
+  earlier = on_call()
+    + report("Mon 06:00", "9a", "\"parts\":[{parts.join(",")}]")
+    + says("Mon 06:05", "dan", "accept", "9a")
+  later = available_today("07:00", "dan", "14:00", "18:00")
+    + available_today("08:00", "dan", "08:00", "12:00")
+    + available_today("08:30", "dan", "08:00", "12:00")
+    + available_today("09:00", "dan", "08:00", "14:00")
+  expected = """
+    Mon 07:00  to the office, 9a: dan still holds it, but is not available at that time
+    Mon 08:00  to the office, 9a: dan still holds it, but is not available at that time
+    9a/1: covered by dan
+    9a/2: covered by dan
+    9a/3: covered by dan
+    3 covered, 0 unfilled, 0 still searching, 0 canceled
+    """
+  with_tool(() => { expect adds(earlier, later) == expected })
+}
