@@ -252,7 +252,8 @@ pub fn Desk.apply(edit self, now: Moment, event: Event) -> List<Message> fails P
   // A whole isn't given up while somebody might still take it.
   claim if succeeds and (old self).is_up_to_date() { @splits_fairly(old self, now) }
 
-  // No holder stops being qualified, or stops being available, without the office being told.
+  // The office is warned just when a holder stops being qualified, or stops being available for any
+  // held time that's still to come.
   claim if succeeds and event is :substitute(profile) {
     (old self).warns_of_losses(profile, result, now)
   }

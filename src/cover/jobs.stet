@@ -1,6 +1,6 @@
 // The work that an absence leaves, in one stretch or in several parts.
 
-import ./spans { Span }
+import ./spans { Span, any_includes }
 
 pub type Parts = List<Span>
   where it.size >= 2, "must have two or more parts",
@@ -83,11 +83,26 @@ pub spec fn Job.fits(self, windows: [Span]) -> Bool {
   }
 }
 
-// The same, of the times that haven't ended.
+// Whether the job takes this instant, and it hasn't passed.
+pub spec fn Job.still_takes(self, instant: Moment, now: Moment) -> Bool {
+  now <= instant and any time: Span { @takes(time) and time.includes(instant) }
+}
+
+// Whether the windows leave no gap in what's still to come.
 pub spec fn Job.still_fits(self, windows: [Span], now: Moment) -> Bool {
   opaque
-  every time: Span {
-    if @takes(time) and now < time.end { time.is_within(windows) }
+  every instant: Moment {
+    if @still_takes(instant, now) { any_includes(windows, instant) }
+  }
+}
+
+// Whether the windows leave out some of what's still to come, which the earlier ones had.
+pub spec fn Job.loses_time(self, earlier: [Span], windows: [Span], now: Moment) -> Bool {
+  opaque
+  any instant: Moment {
+    @still_takes(instant, now)
+      and any_includes(earlier, instant)
+      and not any_includes(windows, instant)
   }
 }
 

@@ -55,34 +55,37 @@ data Day {
 
 fn Lesson.needs_cover(self) -> Bool { @holder is none and not @is_closed }
 
-// The hours that a lesson takes, apart from those of any parts that have ended by `since`.
-fn Lesson.hours(self, since: Moment = at(0)) -> List<Int> {
+fn Lesson.hours(self) -> List<Int> {
   List.filled_by(@end - @start, i => @start + i).filter(hour => {
-    @parts.is_empty() or @parts.any(part => part.start <= hour < part.end and since < at(part.end))
+    @parts.is_empty() or @parts.any(part => part.start <= hour < part.end)
   })
 }
 
-// All that stands in the way, bookings apart.
-fn Day.shortfalls(self, name: Text, id: Text, since: Moment = at(0)) -> List<Obstacle> {
-  lesson = @lessons[id]
-  var found = List<Obstacle>()
-  if not @teachers[name].subjects.has(lesson.subject) { found.push(:not_qualified) }
-  for hour in lesson.hours(since) {
-    if not @teachers[name].free_hours.has(hour) { found.push_unique(:not_available) }
+// What the office has to be warned of, if this is what's now known about this person.
+fn Day.doubts_about(self, name: Text, teacher: Teacher) -> List<(Text, Obstacle)> {
+  var found = List<(Text, Obstacle)>()
+  for id, lesson in @lessons {
+    hours_left = lesson.hours().filter(hour => @now < at(hour + 1))
+    if lesson.holder != name or hours_left.is_empty() { continue }
+
+    was = @teachers[name]
+    if was.subjects.has(lesson.subject) and not teacher.subjects.has(lesson.subject) {
+      found.push((id, :not_qualified))
+    }
+
+    if hours_left.any(hour => was.free_hours.has(hour) and not teacher.free_hours.has(hour)) {
+      found.push((id, :not_available))
+    }
   }
 
   found
 }
 
-// Each shortfall of this person's in a lesson that they hold, and that isn't over.
-fn Day.doubts_about(self, name: Text) -> List<(Text, Obstacle)> {
-  @lessons.keys()
-    .filter(id => @lessons[id].holder == name and @now < at(@lessons[id].end))
-    .flat_map(id => @shortfalls(name, id, @now).map(obstacle => (id, obstacle)))
-}
-
 fn Day.obstacle(self, name: Text, id: Text) -> Obstacle? {
-  if @shortfalls(name, id).first() is some(obstacle) { return obstacle }
+  if not @teachers[name].subjects.has(@lessons[id].subject) { return :not_qualified }
+  if @lessons[id].hours().any(hour => not @teachers[name].free_hours.has(hour)) {
+    return :not_available
+  }
 
   for hour in @lessons[id].hours() {
     if @lessons.any((_, other) => other.holder == name and other.hours().has(hour))
@@ -465,9 +468,9 @@ fn Day.approach_wake(edit self, edit rng: random.Rng) {
 fn Day.update_teacher(edit self, name: Text, edit rng: random.Rng) {
   teaches = subjects.filter(_ => rng.below(5) > 0)
   free_hours = List.filled_by(8, i => 8 + i).filter(_ => rng.below(8) > 0)
-  known = @doubts_about(name)
-  @teachers[name] = Teacher { subjects: teaches, free_hours }
-  @doubts = @doubts_about(name).filter(doubt => not known.has(doubt))
+  teacher = Teacher { subjects: teaches, free_hours }
+  @doubts = @doubts_about(name, teacher)
+  @teachers[name] = teacher
   available = free_hours.map(hour => hours(hour, hour + 1))
   @apply(:substitute(Substitute { name, qualifications: teaches, available }))
   expect @doubts.is_empty()

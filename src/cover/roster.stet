@@ -40,10 +40,22 @@ pub spec fn Substitute.is_stopped_by(self, obstacle: Obstacle, job: Job) -> Bool
   }
 }
 
-// Whether this obstacle stands in the way of the parts of a job that haven't ended.
+// Whether this obstacle stands in the way of what's left of a job.
 pub spec fn Substitute.is_in_doubt(self, obstacle: Obstacle, job: Job, now: Moment) -> Bool {
   if obstacle is :not_available { return not job.still_fits(@available, now) }
   @is_stopped_by(obstacle, job)
+}
+
+// Whether this profile takes away something that the earlier one had, and that a job still needs.
+pub spec fn Substitute.brings(
+  self,
+  obstacle: Obstacle,
+  earlier: Substitute,
+  job: Job,
+  now: Moment,
+) -> Bool {
+  if obstacle is :not_available { return job.loses_time(earlier.available, @available, now) }
+  now < job.span.end and @is_stopped_by(obstacle, job) and not earlier.is_stopped_by(obstacle, job)
 }
 
 // A substitute, and each job that they hold, by its id.

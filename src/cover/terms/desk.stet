@@ -377,7 +377,7 @@ pub spec fn Desk.has_offer(self, id: OfferId, status: Status) -> Bool {
 }
 
 spec fn Desk.is_fair_prompt(self, message: Message) -> Bool {
-  message is not :confirmation(_) | :answer(_, _)
+  message is not :confirmation(_) | :answer(_, _) | :holder_in_doubt(_, _, _)
     and if message is :offer(id, _) { @is_fit_for(id) }
 }
 

@@ -281,8 +281,8 @@ pub spec fn Vacancy.tells_changes(self, before: Vacancy, sent: [Message]) -> Boo
     }
 }
 
-// Whether these messages warn the office of each obstacle that the holder's new profile has and
-// their earlier one didn't, unless the absence is over.
+// Whether these messages warn the office of each obstacle that the holder's new profile brings, and
+// of no other.
 pub spec fn Vacancy.warns_of_losses(
   self,
   earlier: Substitute,
@@ -291,10 +291,9 @@ pub spec fn Vacancy.warns_of_losses(
   now: Moment,
 ) -> Bool {
   job = @absence.job
-  now >= job.span.end or every obstacle: Obstacle {
-    if profile.is_in_doubt(obstacle, job, now) and not earlier.is_in_doubt(obstacle, job, now) {
-      sent.has(:holder_in_doubt(job.id, profile.name, obstacle))
-    }
+  every obstacle: Obstacle {
+    sent.has(:holder_in_doubt(job.id, profile.name, obstacle))
+      == profile.brings(obstacle, earlier, job, now)
   }
 }
 
