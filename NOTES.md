@@ -18,6 +18,7 @@ None.
 12. Whoever the office books is told so once, and the table shows it.
 13. A refused booking changes nothing, and its reason is true.
 14. A back-out never undoes a booking on a later line.
+15. The office is warned each time a holder stops being available for held time that's still to come, and never for time that has passed.
 
 ## Other rules
 - Names, ids and qualifications are compared exactly, including their case.
@@ -37,7 +38,7 @@ None.
 - A holder's `decline` doesn't give up the absence, and only `back_out` does. `back_out` on an open offer counts as `decline`.
 - A holder who sends `decline` and `back_out` at the same instant is told both times that they've backed out.
 - Whether someone who names the wrong offer is a holder is judged after all of that instant's replies. So one who gives the absence up at that instant hears that the offer was replaced or never made, and one who wins it then is given its number, perhaps just ahead of their confirmation. A holder is still given it after the absence's end.
-- A holder who loses a qualification or free time keeps the booking. The office is warned once when they stop being qualified, and once when they stop being available, even if both happen together. It isn't told when either is put right.
+- A holder who loses a qualification or free time keeps the booking. The office is warned when they stop being qualified, but not if they then lose another qualification. It's warned by each update that takes away held time for which they were available until then, even if it gives other time back. That's once for each absence or whole, and after a split once for each part. Losing both at once brings both warnings. The office isn't told when either is put right.
 - Once an absence has ended, nobody can back out of it or cancel it.
 - Ties are settled one absence at a time, with no search for the pairing that would cover the most. Absences with the same deadline go in order of id.
 - Replies in separate calls are taken in the order of the calls, even if they give the same time.

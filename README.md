@@ -48,6 +48,7 @@ A desk reads no clock and saves nothing. The same events always give the same de
 - **Earlier offers stay open** until the absence is filled or canceled, its deadline comes, or the person stops being qualified and free. The deadline is the absence's start, unless it's given another.
 - **Ties.** The first acceptance wins. Pass replies that arrive at the same instant in one event, in any order. Back-outs go first, then declines, then the absence with the earliest deadline, and within an absence, whoever was asked first.
 - **Backing out.** The office is told, and the waves start again without anyone who has said no. If the deadline has passed, the absence is unfilled.
+- **A holder who loses time** keeps the booking, and the office is warned each time that a new profile takes away held time that's still to come. So availability can be sent again without the time that has passed.
 - **A reply names its offer by number,** so a delayed reply to an old offer can't take a new one, or undo a newer booking. A holder who names any number but the one that they hold it by stays booked, and is told so with the right number, in the answer `yours_under(number)`. The office isn't told.
 - **A canceled id can't be used again.** If the same report comes again, even after the absence's end, it stays canceled and nobody is asked. The office is told so each time, in the message `still_canceled`. If cover is needed after all, report it under a new id.
 
@@ -86,7 +87,7 @@ These are proved of the library, for any sequence of events. In them, "at the sa
 - A holder who replies about their absence, under any number, is told that it's still theirs if it is, and otherwise that they've backed out. If they named the wrong number, they're given the one that they hold it by. The only other answer that a holder can get is that the absence is over.
 - Only the holder is told that an absence is theirs, counting someone with whom an ended part stayed, and nobody who still holds one is told that it's withdrawn. A withdrawal's reason is true. An answer agrees with the desk's record of that offer, and any reason in it is either true now or the one that the offer was withdrawn for.
 - Nobody gains or loses an offer or an absence without a message that says so, except that a whole's ended parts stay in silence. The office is told of each back-out and each split.
-- Until an absence is over, the office is warned when its holder stops being qualified, and when they stop being available for it, leaving out any parts that have ended. That covers the first loss of each kind. Until that's put right, losing another qualification or more of the time brings no new warning.
+- A holder's new profile brings the office a "not available" warning just when it takes away some of the absence's time, from that instant on, for which they were available until then. Time between parts doesn't count. It brings a "not qualified" one just when the absence isn't over, and they had all its qualifications and now don't.
 - After every call, each search has a wave out that still has time. A wave gets no more than the policy's time, except the last. A tick moves a search whose wave has run out on to a later wave, and leaves the other searches alone. From the last wave on, everyone who is qualified and free has an open offer or has said no.
 - `next_wake` is the earliest time at which a search's wave ends, or none if there's no search. It's after the last event, and never after a search's deadline.
 - A search ends with the first event that's applied at or after its deadline. Unless that event cancels the absence or books someone for it, the office is told that it's unfilled, or split if it's a whole. The office is never told "unfilled" sooner, or about a whole.
@@ -106,7 +107,7 @@ These are only tested, by examples and by random days that are checked from the 
 - who is in each wave before the last, the order in which people are asked, and that a wave gets its full time
 - that the desk's order of offers is the order they were sent in, and which of two absences with the same deadline goes first
 - that an offer is recorded as declined only when its person said no, and which reason is given when several are true
-- that the office hears of nothing twice, apart from a canceled absence once for each report and one that's unfilled again after a booking, that any other repeated report is silent, and that only a booking reopens an unfilled absence
+- that the office hears of nothing twice, apart from a canceled absence once for each report, a warning once for each profile that brings it, and an absence that's unfilled again after a booking, that any other repeated report is silent, and that only a booking reopens an unfilled absence
 - that the office gets no message about a booking, and which of several true reasons a refused one is given
 - that the deadline defaults to the start, or to halfway for a whole, and a span leaves out its end
 - that `outcomes` has the right rows, the order of the ids in `yours_instead`, and how wholes and parts count as bookings in the ranking

@@ -492,7 +492,8 @@ fn Desk.new_doubts(self, profile: Substitute, now: Moment) -> List<Message> {
       _rest.has(done) or @vacancies[done].warns_of_losses(person.profile, profile, sent, now)
     }
 
-    if now >= job.span.end { continue }
+    invariant every message in sent { not _rest.has(message.subject()) }
+
     obstacles = updated.new_obstacles(person, job, now)
     sent.append(obstacles.map(obstacle => Message.holder_in_doubt(id, profile.name, obstacle)))
   }

@@ -218,6 +218,25 @@ fn desk_with_whole() -> Desk {
   desk
 }
 
+test "lost time counts from this very instant, and not between parts" {
+  var desk = desk_with_whole()
+  _ = desk.hear(accept("7b", "ann"))
+  (lost, is_warned) = each(
+    (Span { start: at(9), end: at(9, 30) }, false),
+    (Span { start: at(9), end: at(9, 30) + 1us }, true),
+    (hours(10, 12), false),
+    (Span { start: at(10) - 1us, end: at(12) }, true),
+    (Span { start: at(10), end: at(12) + 1us }, true),
+  )
+  before = Span { start: at(8), end: lost.start }
+  after = Span { start: lost.end, end: at(16) }
+  sent = desk.apply(
+    at(9, 30),
+    :substitute(Substitute { ..substitute("ann"), available: [after, before] }),
+  )
+  expect sent == if is_warned { [:holder_in_doubt("7b", "ann", :not_available)] } else { [] }
+}
+
 test "a whole's deadline is halfway to its start, rounded down, unless it's given one" {
   var desk = Desk()
   _ = desk.apply(at(6), :substitute(substitute("ann")))

@@ -121,6 +121,14 @@ pub fn Job.overlaps(self, other: Job) -> Bool {
   other.parts.any(time => @overlaps_span(time))
 }
 
+// What's left of the job's times from `now` on.
+pub fn Job.times_left(self, now: Moment) -> List<Span> {
+  claim every instant: Moment { any_includes(result, instant) == @still_takes(instant, now) }
+
+  if @has_parts() { return @parts.filter_map(part => part.rest(now)) }
+  if @span.rest(now) is some(rest) { [rest] } else { [] }
+}
+
 pub proof fn clashes_both_ways(first: Job, second: Job) {
   about first.clashes(second)
   claim first.clashes(second) == second.clashes(first)

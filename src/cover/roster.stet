@@ -106,31 +106,26 @@ fn Person.is_available_for(self, job: Job) -> Bool {
   job.parts.all(time => @available.covers(time))
 }
 
-fn Person.is_still_available_for(self, job: Job, now: Moment) -> Bool {
-  claim result == job.still_fits(@profile.available, now)
+fn Person.has_lost_time(self, earlier: Person, job: Job, now: Moment) -> Bool {
+  claim result == job.loses_time(earlier.profile.available, @profile.available, now)
 
-  if not job.has_parts() { return now >= job.span.end or @available.covers(job.span) }
-  job.parts.all(time => now >= time.end or @available.covers(time))
+  job.times_left(now).any(time => @available.have_lost(earlier.available, time))
 }
 
-// Each obstacle to what's left of this job that this person's profile has, and the earlier one
-// didn't.
+// Each obstacle that this person's profile brings to what's left of a job.
 pub fn Person.new_obstacles(self, earlier: Person, job: Job, now: Moment) -> List<Obstacle> {
   claim every obstacle: Obstacle {
-    result.has(obstacle)
-      == (@profile.is_in_doubt(obstacle, job, now)
-        and not earlier.profile.is_in_doubt(obstacle, job, now))
+    result.has(obstacle) == @profile.brings(obstacle, earlier.profile, job, now)
   }
+
+  if now >= job.span.end { return [] }
 
   var found = List<Obstacle>()
   if earlier.profile.is_qualified_for(job) and not @profile.is_qualified_for(job) {
     found.push(:not_qualified)
   }
 
-  if earlier.is_still_available_for(job, now) and not @is_still_available_for(job, now) {
-    found.push(:not_available)
-  }
-
+  if @has_lost_time(earlier, job, now) { found.push(:not_available) }
   found
 }
 

@@ -11,6 +11,16 @@ pub fn Span.overlaps(self, other: Span) -> Bool {
   @start < other.end and other.start < @end
 }
 
+pub fn Span.shared_with(self, other: Span) -> Span? {
+  if not @overlaps(other) { return none }
+  Span { start: max(@start, other.start), end: min(@end, other.end) }
+}
+
+// What's left of this span from `now` on.
+pub fn Span.rest(self, now: Moment) -> Span? {
+  if now < @end { Span { start: max(@start, now), end: @end } } else { none }
+}
+
 pub spec fn any_includes(windows: [Span], instant: Moment) -> Bool {
   any window in windows { window.includes(instant) }
 }

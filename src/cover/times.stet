@@ -77,3 +77,25 @@ pub fn Times.covers(self, span: Span) -> Bool {
   prove @includes(span.start) == (stretch.start <= span.start)
   stretch.start <= span.start and span.end <= stretch.end
 }
+
+// Whether these times lack some of the span that the earlier ones had.
+pub fn Times.have_lost(self, earlier: Times, span: Span) -> Bool {
+  claim result == any instant: Moment {
+    span.includes(instant) and earlier.includes(instant) and not @includes(instant)
+  }
+
+  for at in earlier.ended_by(span.start)..earlier.stretches.size {
+    invariant every done in 0..at {
+      every instant: Moment {
+        if span.includes(instant) and earlier.stretches[done].includes(instant) {
+          @includes(instant)
+        }
+      }
+    }
+
+    common = span.shared_with(earlier.stretches[at]) else return false
+    if not @covers(common) { return true }
+  }
+
+  false
+}
