@@ -3,6 +3,8 @@
 
 The optional argument is the number of absences. At 150 it needs over 7 GB.
 """
+import collections
+import random
 import sys
 
 from timed import at, replay, span
@@ -42,3 +44,27 @@ def replay_cheaply(title, daily_lines):
 for kind in ("book", "accept"):
     totals = replay_cheaply(kind, at_seven(kind))
     assert totals == f"{190 * count} covered, 0 unfilled, 0 still searching, 0 canceled"
+
+# No other line about one part should pay for all the open searches either, whichever day it names,
+# and even if each line has an instant of its own.
+rng = random.Random(1)
+stories = [(["book"], "covered"), (["accept", "accept"], "covered"), (["decline", "book"], "covered"),
+           (["accept", "back_out"], "unfilled"), (["book", "cancel"], "canceled"),
+           (["cancel"], "canceled"), (["tick"], "unfilled")]
+expected = collections.Counter()
+
+
+def any_story(day, n):
+    kinds, ending = rng.choice(stories)
+    expected[ending] += 1
+    for step, kind in enumerate(kinds):
+        line = dict(at=at((day + 1) // 2, 400 - 60 * (day % 2) + (2 * n + step) / 60), type=kind)
+        if kind != "tick":
+            line["absence"] = f"w{n}/{day}"
+        if kind not in ("tick", "cancel"):
+            line["name"] = f"p{n}"
+        yield line
+
+
+totals = replay_cheaply("any lines", any_story)
+assert totals == "{covered} covered, {unfilled} unfilled, 0 still searching, {canceled} canceled".format(**expected)
