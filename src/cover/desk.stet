@@ -7,6 +7,7 @@ import ./jobs { Job }
 import ./messages { Answer, Choice, Message, OfferId, Reason, Reply, responses }
 import ./roster { Obstacle, Person, Roster, Substitute, is_keyed_by_name }
 import ./spans { Span }
+import ./times { Times }
 import ./vacancies { Absence, State, Status, Vacancy, tells }
 import ./waves { Policy }
 
@@ -72,15 +73,55 @@ pub data Outcome { id: Text, span: Span, state: State }
 // Which absence a part belongs to, and its place among that one's parts.
 data Part { whole: Text, at: Size }
 
+// The times at which an event may change an absence, or who is qualified and free.
+type Reach = all | only(Times)
+
+fn Reach.overlaps(self, span: Span) -> Bool {
+  if self is :only(times) { times.overlaps(span) } else { true }
+}
+
+// Enough of an absence to tell whether its search needs a visit, without looking it up.
+data Watch { span: Span, wakes: Moment, is_settled: Bool }
+
+fn Watch.new(vacancy: Vacancy) -> Watch {
+  Watch {
+    span: vacancy.absence.job.span,
+    wakes: vacancy.wakes(),
+    is_settled: vacancy.state is not :searching,
+  }
+}
+
+fn Watch.needs_visit(self, reach: Reach, now: Moment) -> Bool {
+  @is_settled or @wakes <= now or reach.overlaps(@span)
+}
+
+// Brings the watch on this absence up to date, if there is one.
+fn renew_watch(edit searching: Map<Text, Watch>, id: Text, vacancy: Vacancy) {
+  claim every other: Text {
+    searching.get(other)
+      == if other == id and (old searching).has(id) {
+        some(Watch(vacancy))
+      } else {
+        (old searching).get(other)
+      }
+  }
+
+  claim if ((old searching).get(id) else Watch(vacancy)) == Watch(vacancy) {
+    identical(searching, old searching)
+  }
+
+  if searching.get(id) is some(watch) and watch != Watch(vacancy) { searching[id] = Watch(vacancy) }
+}
+
 pub type Desk {
   policy: Policy,
   now: Moment? = none,
   pub readonly roster: Roster = Map(),
   pub readonly vacancies: Map<Text, Vacancy> = Map(),  // By id, in the order they were reported.
   parts: Map<Text, Part> = Map(),                      // By id, from the report of their whole on.
-  // Spares each call a visit to all the absences that are settled. During a call it also has those
+  // Spares each call a visit to the absences that it can't affect. During a call it also has those
   // that have just been settled or split.
-  searching: Set<Text> = Set(),
+  searching: Map<Text, Watch> = Map(),
 }
   // Nobody holds two absences that overlap.
   claim every a, first in @vacancies {
@@ -114,7 +155,9 @@ pub type Desk {
   claim every id, vacancy in @vacancies {
     if vacancy.state is :searching { @searching.has(id) }
   }
-  claim every id in @searching { @vacancies.has(id) }
+  claim every id, watch in @searching {
+    @vacancies.get(id) is some(vacancy) and Watch(vacancy) == watch
+  }
   claim every id, vacancy in @vacancies { vacancy.absence.job.id == id }
   claim every _, vacancy in @vacancies { vacancy.asks_only(@roster) }
   claim is_keyed_by_name(@roster)
@@ -184,7 +227,7 @@ pub fn Desk.next_wake(self) -> Moment? {
     }
   }
 
-  @searching.map(id => @vacancies[id].wakes()).min()
+  @searching.map((_, watch) => watch.wakes).min()
 }
 
 // Applies an event that happens at `now`, and returns the messages to send, in order.
@@ -299,6 +342,7 @@ pub fn Desk.apply(edit self, now: Moment, event: Event) -> List<Message> fails P
 
   @now = now
   changed = @people_affected(event)
+  reach = @reach(event)
   var sent = @record(event, now)
 
   // This comes second, so that no wave goes out for an absence that the event has just settled.
@@ -307,7 +351,8 @@ pub fn Desk.apply(edit self, now: Moment, event: Event) -> List<Message> fails P
     identical(@vacancies, old @vacancies) and identical(@roster, old @roster) and @has_no_news(now)
   }
 
-  more = @catch_up(now, changed)
+  proof leaves_at_rest(old self, recorded, event, reach, now)
+  var more = @catch_up(now, changed, reach)
   proof follows_in_turn(old self, recorded, self, event)
   proof tells_in_turn(old self, recorded, self, sent, more)
   proof stays_spent(old self, self, now)
@@ -321,8 +366,10 @@ pub fn Desk.apply(edit self, now: Moment, event: Event) -> List<Message> fails P
   proof adds_no_response(sent, more)
   proof starts_in_time(old self, self, event, now)
   proof booking_stands(old self, recorded, self, event, sent, more, now)
-  sent.append(more)
-  sent
+
+  // A wave can be millions of offers, so they stay in the list that they're in.
+  more.replace_range(0, 0, sent)
+  more
 }
 
 fn Desk.problem(self, now: Moment, event: Event) -> Problem? {
@@ -416,6 +463,26 @@ fn Desk.people_affected(self, event: Event) -> List<Text> {
   }
 }
 
+// Taking or losing an absence makes someone busy or free only during it. A new profile can matter
+// at any time.
+fn Desk.reach(self, event: Event) -> Reach {
+  claim @is_reach(result, event)
+
+  if event is :cancel(id) {
+    proof spans_parts(self, id)
+  }
+
+  ids: List<Str> = match event {
+    :substitute(_) => return :all
+    :absence(absence) => return :only(Times([absence.job.span]))
+    :book(id, _) | :cancel(id) => [id]
+    :replies(replies) => replies.map(reply => reply.offer.absence[..])
+    :tick => []
+  }
+
+  :only(Times(ids.filter_map(id => @vacancies.get(id)?.absence.job.span)))
+}
+
 fn Desk.record(edit self, event: Event, now: Moment) -> List<Message> {
   proved require @now == now and not @is_mistake(event, now)
   claim if (old self).is_old_news(event, now) {
@@ -429,6 +496,7 @@ fn Desk.record(edit self, event: Event, now: Moment) -> List<Message> {
 
   claim @has_recorded(old self, event, now) and @leaves_ended(old self, now)
   claim @stays_canceled(old self) and @answers_report(event, result)
+  claim @changes_only_named(old self, event)
   claim if event is :substitute(profile) { (old self).warns_of_losses(profile, result, now) }
   claim @confirms_truly(result) and @answers_say_who_holds(result, now)
   claim if event is :replies(replies) { @tells_holders(old self, replies, result) }
@@ -537,8 +605,8 @@ fn Desk.report(edit self, absence: Absence, now: Moment) -> List<Message> {
   vacancy = Vacancy(absence, now)
   proof parts_are_free(self, absence, vacancy)
   list_parts(edit @parts, id, vacancy.parts)
+  @searching[id] = Watch(vacancy)
   @vacancies[id] = vacancy
-  @searching.add(id)
   proof adds_whole(old @vacancies, @vacancies, old @parts, @parts, old @searching, @searching, id)
   proof adds_no_holder(old @vacancies, @vacancies, @roster, id)
   []
@@ -614,7 +682,14 @@ fn Desk.call_off(edit self, id: Text, now: Moment) -> List<Message> {
   }
 
   sent = @vacancies[id].cancel(edit @roster, now)
-  proof keeps_parts(old @vacancies, @vacancies, @parts, @searching, @searching, id)
+
+  // Every other booking stands.
+  prove every name, was in old @roster {
+    every other, job in was.bookings { other == id or @roster[name].bookings.get(other) == job }
+  }
+
+  renew_watch(edit @searching, id, @vacancies[id])
+  proof keeps_parts(old @vacancies, @vacancies, @parts, old @searching, @searching, id)
   proof keeps_times(old @vacancies, @vacancies, old @roster, @roster, id)
   proof calls_off_one(old self, self, id, sent, now)
   sent
@@ -643,7 +718,8 @@ fn Desk.book(edit self, id: Text, name: Text, now: Moment) -> List<Message> {
   if @state(id) == :covered(name) { return [] }
 
   sent = @vacancies[id].book(edit @roster[name])
-  proof keeps_parts(old @vacancies, @vacancies, @parts, @searching, @searching, id)
+  renew_watch(edit @searching, id, @vacancies[id])
+  proof keeps_parts(old @vacancies, @vacancies, @parts, old @searching, @searching, id)
   proof keeps_times(old @vacancies, @vacancies, old @roster, @roster, id)
   sent
 }
@@ -818,7 +894,8 @@ fn Desk.handle(edit self, reply: Reply, now: Moment) -> List<Message> {
   edit person = @roster.get(id.person) else return [:answer(id, :no_such_offer)]
   was_held = vacancy.state is :covered(_)
   sent = vacancy.handle(reply, edit person, now)
-  if was_held and vacancy.state is not :covered(_) { @searching.add(id.absence) }
+  renew_watch(edit @searching, id.absence, vacancy)
+  if was_held and vacancy.state is not :covered(_) { @searching[id.absence] = Watch(vacancy) }
 
   spec was = (old self).vacancies[id.absence]
   spec after = @vacancies[id.absence]
@@ -876,17 +953,19 @@ fn Desk.handle(edit self, reply: Reply, now: Moment) -> List<Message> {
   sent
 }
 
-// Moves every search on, and starts one for each part of a whole that has just been split.
-fn Desk.catch_up(edit self, now: Moment, changed: [Text]) -> List<Message> {
+// Moves on each search that's due or within reach, and starts one for each part of a whole that has
+// just been split.
+fn Desk.catch_up(edit self, now: Moment, changed: [Text], reach: Reach) -> List<Message> {
   proved require every name in changed { @roster.has(name) }
   claim identical(@roster, old @roster)
-  spec was_right = every name: Text { changed.has(name) or (old self).is_right_for(name) }
+  spec rests = (old self).rests_beyond(reach, now)
+  spec was_right = rests and every name: Text { changed.has(name) or (old self).is_right_for(name) }
   claim if was_right {
     every name: Text { @is_right_for(name) }
   }
 
-  claim if (old self).is_timed(now) { @is_timed(now) and @is_waiting(now) }
-  spec has_no_news = (old self).has_no_news(now)
+  claim if rests and (old self).is_timed(now) { @is_timed(now) and @is_waiting(now) }
+  spec has_no_news = rests and (old self).has_no_news(now)
   claim if has_no_news {
     @only_keeps_time(old self, now)
       and every message in result { (old self).is_prompted_by_time(message, now) }
@@ -900,17 +979,17 @@ fn Desk.catch_up(edit self, now: Moment, changed: [Text]) -> List<Message> {
   claim @accounts_for_parts() and @leaves_ended(old self, now)
   claim if was_right { @splits_fairly(old self, now) }
 
-  var sent = @advance(now, changed)
+  var sent = @advance(now, changed, reach)
   spec advanced = self
   var more = List<Message>()
-  ended = @searching.filter(id => @vacancies[id].state is not :searching)
+  ended = @searching.filter((_, watch) => watch.is_settled)
   prove every id: Text {
     ended.has(id) == (advanced.searching.has(id) and advanced.vacancies[id].state is not :searching)
   }
 
-  for id in ended {
+  for id, _ in ended {
     invariant @only_opens_parts(advanced, more, now)
-    invariant every other in ended { _rest.has(other) or is_shared_out(@vacancies, other) }
+    invariant every other, _ in ended { _rest.has(other) or is_shared_out(@vacancies, other) }
 
     spec was = self
     offers = @share_out(id, now)
@@ -919,10 +998,12 @@ fn Desk.catch_up(edit self, now: Moment, changed: [Text]) -> List<Message> {
   }
 
   proof opens_quietly(old self, advanced, self, sent, more, now)
-  proof opens_on_time(old self, advanced, self, sent, more, now)
-  prove every id in @searching { ended.has(id) == (@vacancies[id].state is not :searching) }
+  proof opens_on_time(old self, advanced, self, sent, more, has_no_news, now)
+  prove every id, _ in @searching { ended.has(id) == (@vacancies[id].state is not :searching) }
   spec shared = self
-  if not ended.is_empty() { @searching.retain(id => not ended.has(id)) }
+  if not ended.is_empty() { @searching.retain((_, watch) => not watch.is_settled) }
+  prove every id, watch in @searching { shared.searching.get(id) == watch and not watch.is_settled }
+  prove every id, watch in shared.searching { watch.is_settled or @searching.has(id) }
   prove every id: Text {
     @searching.has(id) == (shared.searching.has(id) and not ended.has(id))
   }
@@ -973,28 +1054,29 @@ fn Desk.open_part(edit self, id: Text, at: Size, now: Moment) -> List<Message> {
   var vacancy = Vacancy(Absence { job, preferred: whole.absence.preferred }, now)
   sent = vacancy.advance(now, @roster, [], @policy)
   prove vacancy.is_just_opened(@roster, @policy, sent, now)
-  if vacancy.state is :searching { @searching.add(job.id) }
+  if vacancy.state is :searching { @searching[job.id] = Watch(vacancy) }
   @vacancies[job.id] = vacancy
   proof adds_part(old @vacancies, @vacancies, @parts, old @searching, @searching, job.id)
   proof adds_no_holder(old @vacancies, @vacancies, @roster, job.id)
   sent
 }
 
-fn Desk.advance(edit self, now: Moment, changed: [Text]) -> List<Message> {
+fn Desk.advance(edit self, now: Moment, changed: [Text], reach: Reach) -> List<Message> {
   proved require every name in changed { @roster.has(name) }
   claim identical(@roster, old @roster)
-  spec was_right = every name: Text { changed.has(name) or (old self).is_right_for(name) }
+  spec rests = (old self).rests_beyond(reach, now)
+  spec was_right = rests and every name: Text { changed.has(name) or (old self).is_right_for(name) }
   claim if was_right {
     every name: Text { @is_right_for(name) }
   }
 
-  claim if (old self).is_timed(now) {
+  claim if rests and (old self).is_timed(now) {
     @is_timed(now) and every _, vacancy in @vacancies {
       vacancy.state is not :searching or vacancy.is_waiting(now, @policy)
     }
   }
 
-  spec has_no_news = (old self).has_no_news(now)
+  spec has_no_news = rests and (old self).has_no_news(now)
   claim if has_no_news {
     @only_keeps_time(old self, now)
       and every message in result { (old self).is_prompted_by_time(message, now) }
@@ -1005,10 +1087,11 @@ fn Desk.advance(edit self, now: Moment, changed: [Text]) -> List<Message> {
   claim @has_aged(old self, now) and every id, _ in @vacancies { (old @vacancies).has(id) }
   claim every message in result { @is_fair_prompt(message) and @shows(message, now) }
   claim @still_shows(old self, now)
+  claim every id: Text { @searching.has(id) == (old @searching).has(id) }
   claim if was_right { @splits_fairly(old self, now) }
 
   var sent = List<Message>()
-  for id in @searching {
+  for id, edit watch in @searching {
     invariant @follows(old self)
     invariant if has_no_news {
       (every message in sent { (old self).is_prompted_by_time(message, now) })
@@ -1032,7 +1115,7 @@ fn Desk.advance(edit self, now: Moment, changed: [Text]) -> List<Message> {
       }
     }
 
-    invariant if (old self).is_timed(now) {
+    invariant if rests and (old self).is_timed(now) {
       every other, vacancy in @vacancies {
         vacancy.is_timed(now, @policy)
           and (_rest.has(other)
@@ -1058,6 +1141,7 @@ fn Desk.advance(edit self, now: Moment, changed: [Text]) -> List<Message> {
         and not _rest.has(message.subject())
     }
 
+    invariant every other: Text { @searching.has(other) == (old @searching).has(other) }
     invariant @still_shows(old self, now)
     invariant if was_right {
       every other, vacancy in @vacancies {
@@ -1067,13 +1151,17 @@ fn Desk.advance(edit self, now: Moment, changed: [Text]) -> List<Message> {
       }
     }
 
+    if not watch.needs_visit(reach, now) { continue }
+
     spec before = self
-    more = @vacancies[id].advance(now, @roster, changed, @policy)
+    edit vacancy = @vacancies[id]
+    more = vacancy.advance(now, @roster, changed, @policy)
+    watch = Watch(vacancy)
     prove every other: Text {
       other == id or identical(@vacancies.get(other), before.vacancies.get(other))
     }
 
-    proof keeps_parts(before.vacancies, @vacancies, @parts, @searching, @searching, id)
+    proof keeps_parts(before.vacancies, @vacancies, @parts, before.searching, @searching, id)
     proof keeps_holders(before.vacancies, @vacancies, @roster, id)
     proof advances_truly(before, self, id, more, now)
     proof tells_in_turn(old self, before, self, sent, more)

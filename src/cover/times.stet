@@ -78,6 +78,12 @@ pub fn Times.covers(self, span: Span) -> Bool {
   stretch.start <= span.start and span.end <= stretch.end
 }
 
+pub fn Times.overlaps(self, span: Span) -> Bool {
+  claim result == any instant: Moment { span.includes(instant) and @includes(instant) }
+
+  @stretches.get(@ended_by(span.start)) is some(stretch) and stretch.overlaps(span)
+}
+
 // Whether these times lack some of the span that the earlier ones had.
 pub fn Times.have_lost(self, earlier: Times, span: Span) -> Bool {
   claim result == any instant: Moment {

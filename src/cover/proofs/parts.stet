@@ -15,8 +15,8 @@ proof fn keeps_parts(
   before: Map<Text, Vacancy>,
   after: Map<Text, Vacancy>,
   parts: Map<Text, Part>,
-  searched: Set<Text>,
-  searching: Set<Text>,
+  searched: Map<Text, Watch>,
+  searching: Map<Text, Watch>,
   id: Text,
 ) {
   require before.has(id),
@@ -26,7 +26,7 @@ proof fn keeps_parts(
   require lists_each_part(before, parts),
     doubles_no_part(before, parts),
     loses_no_part(before, searched)
-  require every other in searched { searching.has(other) }
+  require every other, _ in searched { searching.has(other) }
   require searching.has(id) or every part: Span {
     if after[id].share(part) is :split { before[id].share(part) is :split }
   }
@@ -181,14 +181,14 @@ proof fn adds_whole(
   after: Map<Text, Vacancy>,
   listed: Map<Text, Part>,
   parts: Map<Text, Part>,
-  searched: Set<Text>,
-  searching: Set<Text>,
+  searched: Map<Text, Watch>,
+  searching: Map<Text, Watch>,
   id: Text,
 ) {
   require not before.has(id), not listed.has(id), after.has(id), differ_only_in(before, after, id)
   require adds_ids(listed, parts, id, after[id].parts)
   require every job in after[id].parts { not after.has(job.id) }
-  require searching.has(id), every other in searched { searching.has(other) }
+  require searching.has(id), every other, _ in searched { searching.has(other) }
   require lists_each_part(before, listed),
     doubles_no_part(before, listed),
     loses_no_part(before, searched)
@@ -201,8 +201,8 @@ proof fn adds_part(
   before: Map<Text, Vacancy>,
   after: Map<Text, Vacancy>,
   parts: Map<Text, Part>,
-  searched: Set<Text>,
-  searching: Set<Text>,
+  searched: Map<Text, Watch>,
+  searching: Map<Text, Watch>,
   id: Text,
 ) {
   require not before.has(id),
@@ -215,7 +215,7 @@ proof fn adds_part(
     and whole.share(after[id].absence.job.span) is :split
     and after[id].absence.preferred == whole.absence.preferred
     and after[id].closes == after[id].absence.job.span.start
-  require every other in searched { searching.has(other) }
+  require every other, _ in searched { searching.has(other) }
   require lists_each_part(before, parts),
     doubles_no_part(before, parts),
     loses_no_part(before, searched)
@@ -226,11 +226,11 @@ proof fn adds_part(
 
 proof fn drops_only_shared(
   vacancies: Map<Text, Vacancy>,
-  searched: Set<Text>,
-  searching: Set<Text>,
+  searched: Map<Text, Watch>,
+  searching: Map<Text, Watch>,
 ) {
   require loses_no_part(vacancies, searched)
-  require every id in searched { searching.has(id) or is_shared_out(vacancies, id) }
+  require every id, _ in searched { searching.has(id) or is_shared_out(vacancies, id) }
   claim loses_no_part(vacancies, searching)
 }
 
@@ -253,7 +253,7 @@ proof fn knows_parts(desk: Desk, id: Text) {
 }
 
 proof fn accounts_for_all(desk: Desk) {
-  require every id in desk.searching { desk.vacancies[id].state is :searching }
+  require every id, _ in desk.searching { desk.vacancies[id].state is :searching }
   claim desk.accounts_for_parts()
 
   prove every id, part in desk.parts {
@@ -379,8 +379,8 @@ spec fn Desk.only_opens_parts(self, before: Desk, sent: [Message], now: Moment) 
     and identical(@parts, before.parts)
     and @policy == before.policy
     and (every id, was in before.vacancies { identical(@vacancies.get(id), some(was)) })
-    and (every id in before.searching { @searching.has(id) })
-    and (every id in @searching {
+    and (every id, _ in before.searching { @searching.has(id) })
+    and (every id, _ in @searching {
       before.searching.has(id)
         or (not before.vacancies.has(id) and @vacancies[id].state is :searching)
     })
@@ -444,24 +444,26 @@ proof fn opens_on_time(
   desk: Desk,
   sent: [Message],
   more: [Message],
+  has_no_news: Bool,
   now: Moment,
 ) {
+  require if has_no_news { first.has_no_news(now) }
   require desk.only_opens_parts(was, more, now),
     was.has_aged(first, now),
-    identical(was.searching, first.searching)
+    every id, _ in was.searching { first.searching.has(id) }
   require every id, _ in was.vacancies { first.vacancies.has(id) }
-  require if first.has_no_news(now) {
+  require if has_no_news {
     was.only_keeps_time(first, now)
       and every message in sent { first.is_prompted_by_time(message, now) }
   }
 
-  claim if first.has_no_news(now) {
+  claim if has_no_news {
     desk.only_keeps_time(first, now)
       and every message in sent + more { first.is_prompted_by_time(message, now) }
   }
 
   prove every id, _ in desk.vacancies {
-    if first.has_no_news(now) and not first.vacancies.has(id) { first.has_due_whole(id, now) }
+    if has_no_news and not first.vacancies.has(id) { first.has_due_whole(id, now) }
   }
 }
 
@@ -530,4 +532,18 @@ proof fn has_one_level(desk: Desk, id: Text) {
 
   if desk.parts.get(id) is some(part) { knows_parts(desk, part.whole) }
   prove if desk.parts.has(id) and desk.vacancies.get(id) is some(alone) { alone.parts.is_empty() }
+}
+
+// A part's time is within its whole's.
+proof fn spans_parts(desk: Desk, id: Text) {
+  claim every other, part in desk.parts {
+    if part.whole == id and desk.vacancies.get(other) is some(alone) {
+      desk.vacancies.get(id) is some(whole)
+        and whole.absence.job.span.start <= alone.absence.job.span.start
+        and alone.absence.job.span.end <= whole.absence.job.span.end
+    }
+  }
+
+  has_one_level(desk, id)
+  if desk.vacancies.has(id) { knows_parts(desk, id) }
 }

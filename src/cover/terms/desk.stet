@@ -235,7 +235,7 @@ pub spec fn Desk.is_up_to_date(self) -> Bool {
 }
 
 pub spec fn Desk.is_waiting(self, now: Moment) -> Bool {
-  every id in @searching {
+  every id, _ in @searching {
     @vacancies.get(id) is some(vacancy)
       and vacancy.state is :searching
       and vacancy.is_waiting(now, @policy)
