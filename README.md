@@ -115,4 +115,23 @@ These are only tested, by examples and by random days that are checked from the 
 
 All of the command is only tested, by examples, a district's absences, some that last a year, and days on which the office books everyone. That includes its table, and the order that it gives to lines with the same `at`, which random files check too.
 
-A call's time grows with the number of open searches, and a wave's with the number of substitutes. A school year of 38,000 absences and 1,000 substitutes replays in about 2 seconds, and one of 190,000 and 5,000 in about 75. If all 38,000 are reported on the first day and stay open, it takes over a minute. Checking someone for a whole takes time in proportion to its parts times their windows, and each part of a split whole is an open search. 150 absences of 190 parts each, among 1,000 substitutes, take about as long as that year of 38,000.
+## How long it takes
+
+These are measured times for the command to print its table, on one machine.
+
+| A school year of 190 days | Time | Memory |
+|-|-|-|
+| 38,000 absences, each reported that morning, and 1,000 substitutes | 2.5 s | 0.2 GB |
+| The same, all reported a second apart before the first day and left open | 26 s | 1.5 GB |
+| 190,000 absences, each reported that morning, and 5,000 substitutes | 100 s | 4 GB |
+| 150 absences of 190 parts and 1,000 substitutes, taken whole, with a third split halfway | 2 s | 1.2 GB |
+| The same, all split at the start, and each part booked or accepted that morning | 16 to 20 s | 7.3 GB |
+| The same, with no part covered | 13 s | 7.3 GB |
+| 5,200 absences and 200 substitutes, while five leaves of 60 parts stay on offer, with daily or hourly windows | 0.2 s | 30 MB |
+| The same, with quarter-hour windows, listed forwards or backwards | 0.3 s | 50 MB |
+
+- A wave's time grows with the number of substitutes, and a desk remembers each person's latest offer of every absence. Splitting those 150 absences makes 28.5 million offers, which is where their memory and most of their time go.
+- Every call glances at each open search, and works only on those that are due or overlap an absence that it names. A new profile is checked against all of them.
+- A person's windows are sorted and joined when they're given, so their number and order hardly matter.
+
+test/day_by_day.py and test/short_windows.py check the last two points, and slow/day_by_day.sh runs the first of those scripts at full size.
