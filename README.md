@@ -98,7 +98,7 @@ These are proved of the library, for any sequence of events. In them, "at the sa
 - Someone gets `yours_instead` just when they name a part while they hold its whole, or name the whole while they hold parts of it, and what they hold hasn't ended. It lists just what they hold of it that hasn't ended.
 - A canceled absence stays canceled, and whenever it's reported again, the office is told so, unless the report is refused as a mistake. If a whole that isn't canceled is reported again, the office is told which of its parts are canceled.
 - All this is judged by the absences and the latest profiles that the caller gave. An event is refused only for one of the mistakes in NOTES.md, and then changes nothing.
-- Every call to `apply` ends, and no lookup in the library can fail. The one check that's left to run time is that an absence has fewer than 2^56 offers, which is the guard that `stet add` reports.
+- Every call to `apply` ends, and no lookup in the library can fail. The one check that's left to run time is that an absence has fewer than 2^56 offers. Offers are counted in two places, and `stet add` reports two guards.
 
 The proofs stop at the messages that `apply` returns. Sending them, and ticking when `next_wake` says, are up to the caller. So is checking times before making an event of them: building a `Span` that doesn't end after it starts, or an `Absence` whose deadline is too late, is a panic and not a refusal.
 
@@ -124,7 +124,7 @@ These are measured times for the command to print its table, on one machine.
 | 38,000 absences, each reported that morning, and 1,000 substitutes | 2.5 s | 0.2 GB |
 | The same, all reported a second apart before the first day and left open | 26 s | 1.5 GB |
 | 190,000 absences, each reported that morning, and 5,000 substitutes | 100 s | 4 GB |
-| 150 absences of 190 parts and 1,000 substitutes, taken whole, with a third split halfway | 2 s | 1.2 GB |
+| 150 absences of 190 parts and 1,000 substitutes, taken whole, with a third split halfway | 2 to 3 s | 1.2 GB |
 | The same, all split at the start, and each part booked or accepted that morning | 16 to 20 s | 7.3 GB |
 | The same, with no part covered | 13 s | 7.3 GB |
 | 5,200 absences and 200 substitutes, while five leaves of 60 parts stay on offer, with daily or hourly windows | 0.2 s | 30 MB |
