@@ -683,9 +683,11 @@ fn Desk.call_off(edit self, id: Text, now: Moment) -> List<Message> {
 
   sent = @vacancies[id].cancel(edit @roster, now)
 
-  // Every other booking stands.
-  prove every name, was in old @roster {
-    every other, job in was.bookings { other == id or @roster[name].bookings.get(other) == job }
+  // Nobody is booked for it now, and every other booking stands.
+  prove every name, person in @roster {
+    (old @roster).get(name) is some(was) and not person.bookings.has(id) and every other: Text {
+      other == id or person.bookings.get(other) == was.bookings.get(other)
+    }
   }
 
   renew_watch(edit @searching, id, @vacancies[id])

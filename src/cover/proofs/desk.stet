@@ -293,6 +293,26 @@ proof fn holders_hear(first: Desk, desk: Desk, replies: [Reply], sent: [Message]
   } by {
     prove responses(sent, reply.offer) > 0
   }
+
+  // Those who stay.
+  prove every reply in replies {
+    id = reply.offer
+    if first.holds(id.person, id.absence) and desk.holds(id.person, id.absence) {
+      any message in sent {
+        message is :answer(to, answer) and to == id and answer.says_yours()
+      }
+    }
+  }
+
+  // Those who leave.
+  prove every reply in replies {
+    id = reply.offer
+    if first.holds(id.person, id.absence) and not desk.holds(id.person, id.absence) {
+      desk.vacancies.get(id.absence)?.offers.get(id.person) is some(offer)
+        and offer.status is :backed_out
+        and sent.has(:answer(OfferId { ..id, number: offer.number }, :backed_out))
+    }
+  }
 }
 
 // Only the senders of these replies may need their offers reviewed, only the absences that they
