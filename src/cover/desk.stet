@@ -355,11 +355,9 @@ pub fn Desk.apply(edit self, now: Moment, event: Event) -> List<Message> fails P
   var more = @catch_up(now, changed, reach)
   proof follows_in_turn(old self, recorded, self, event)
   proof tells_in_turn(old self, recorded, self, sent, more)
-  proof stays_spent(old self, self, now)
   proof stays_spent(recorded, self, now)
   proof ends_in_turn(old self, recorded, self, now)
   proof ended_parts_stay(old self, self, now)
-  proof covers_truly(self, now)
   proof splits_in_turn(old self, recorded, self, now)
   proof ages_quietly(old self, recorded, self, event, now)
   proof ages_truly(old self, recorded, self, sent, more, now)

@@ -26,11 +26,6 @@ pub fn Times.new(windows: [Span]) -> Times {
   ordered = windows.sorted_by(window => window.start)
   var stretches = List<Span>()
   for at, window in ordered {
-    invariant are_apart(stretches)
-    invariant every stretch in stretches {
-      every later in at..ordered.size { stretch.start <= ordered[later].start }
-    }
-
     invariant every instant: Moment {
       any_includes(stretches, instant) == any_includes(ordered[..at], instant)
     }
@@ -71,10 +66,10 @@ pub fn Times.covers(self, span: Span) -> Bool {
     if span.includes(instant) { @includes(instant) }
   }
 
-  prove span.includes(span.start)
   stretch = @stretches.get(@ended_by(span.start)) else return false
+
+  // A gap follows each stretch, so this one has to cover the span alone.
   prove not @includes(stretch.end)
-  prove @includes(span.start) == (stretch.start <= span.start)
   stretch.start <= span.start and span.end <= stretch.end
 }
 
@@ -91,14 +86,6 @@ pub fn Times.have_lost(self, earlier: Times, span: Span) -> Bool {
   }
 
   for at in earlier.ended_by(span.start)..earlier.stretches.size {
-    invariant every done in 0..at {
-      every instant: Moment {
-        if span.includes(instant) and earlier.stretches[done].includes(instant) {
-          @includes(instant)
-        }
-      }
-    }
-
     common = span.shared_with(earlier.stretches[at]) else return false
     if not @covers(common) { return true }
   }

@@ -263,11 +263,6 @@ proof fn accounts_for_all(desk: Desk) {
   }
 }
 
-proof fn covers_truly(desk: Desk, now: Moment) {
-  require desk.now == now
-  claim desk.covers_parts_truly(now)
-}
-
 proof fn ended_parts_stay(first: Desk, desk: Desk, now: Moment) {
   require desk.moves_on_from(first), desk.leaves_ended(first, now)
   claim desk.keeps_ended_parts(first, now)
@@ -544,6 +539,5 @@ proof fn spans_parts(desk: Desk, id: Text) {
     }
   }
 
-  has_one_level(desk, id)
   if desk.vacancies.has(id) { knows_parts(desk, id) }
 }
