@@ -98,7 +98,7 @@ These are proved of the library, for any sequence of events. In them, "at the sa
 - Someone gets `yours_instead` just when they name a part while they hold its whole, or name the whole while they hold parts of it, and what they hold hasn't ended. It lists just what they hold of it that hasn't ended.
 - A canceled absence stays canceled, and whenever it's reported again, the office is told so, unless the report is refused as a mistake. If a whole that isn't canceled is reported again, the office is told which of its parts are canceled.
 - All this is judged by the absences and the latest profiles that the caller gave. An event is refused only for one of the mistakes in NOTES.md, and then changes nothing.
-- Every call to `apply` ends, and no lookup in the library can fail. The one check that's left to run time is that an absence has fewer than 2^56 offers. Offers are counted in two places, and `stet add` reports two guards.
+- Every call to `apply` ends, and no lookup in the library can fail. All that's left to check at run time is that an absence has had fewer than 2^56 offers, which are counted in two places, and a desk fewer than 2^56 searches. Those are the three guards that `stet add` reports.
 
 The proofs stop at the messages that `apply` returns. Sending them, and ticking when `next_wake` says, are up to the caller. So is checking times before making an event of them: building a `Span` that doesn't end after it starts, or an `Absence` whose deadline is too late, is a panic and not a refusal.
 
@@ -131,7 +131,7 @@ These are measured times for the command to print its table, on one machine.
 | The same, with quarter-hour windows, listed forwards or backwards | 0.3 s | 50 MB |
 
 - A wave's time grows with the number of substitutes, and a desk remembers each person's latest offer of every absence. Splitting those 150 absences makes 28.5 million offers, which is where their memory and most of their time go.
-- Every call glances at each open search, and works only on those that are due or overlap an absence that it names. A new profile is checked against all of them.
+- A call works only on the searches that are due or overlap an absence that it names. It glances at the others, but just once for all that share their times and the end of their wave. A new profile is checked against every open search.
 - A person's windows are sorted and joined when they're given, so their number and order hardly matter.
 
 test/day_by_day.py and test/short_windows.py check the last two points, and slow/day_by_day.sh runs the first of those scripts at full size.

@@ -3,6 +3,7 @@
 
 part terms/desk, terms/parts, proofs/desk, proofs/parts
 
+import ./grouped { Grouped }
 import ./jobs { Job }
 import ./messages { Answer, Choice, Message, OfferId, Reason, Reply, responses }
 import ./roster { Obstacle, Person, Roster, Substitute, is_keyed_by_name }
@@ -96,21 +97,21 @@ fn Watch.needs_visit(self, reach: Reach, now: Moment) -> Bool {
 }
 
 // Brings the watch on this absence up to date, if there is one.
-fn renew_watch(edit searching: Map<Text, Watch>, id: Text, vacancy: Vacancy) {
+fn renew_watch(edit searching: Grouped<Watch>, id: Text, vacancy: Vacancy) {
   claim every other: Text {
-    searching.get(other)
-      == if other == id and (old searching).has(id) {
+    searching.by_id.get(other)
+      == if other == id and (old searching).by_id.has(id) {
         some(Watch(vacancy))
       } else {
-        (old searching).get(other)
+        (old searching).by_id.get(other)
       }
   }
 
-  claim if ((old searching).get(id) else Watch(vacancy)) == Watch(vacancy) {
+  claim if ((old searching).by_id.get(id) else Watch(vacancy)) == Watch(vacancy) {
     identical(searching, old searching)
   }
 
-  if searching.get(id) is some(watch) and watch != Watch(vacancy) { searching[id] = Watch(vacancy) }
+  if searching.by_id.has(id) { searching.set(id, Watch(vacancy)) }
 }
 
 pub type Desk {
@@ -121,7 +122,7 @@ pub type Desk {
   parts: Map<Text, Part> = Map(),                      // By id, from the report of their whole on.
   // Spares each call a visit to the absences that it can't affect. During a call it also has those
   // that have just been settled or split.
-  searching: Map<Text, Watch> = Map(),
+  searching: Grouped<Watch> = Grouped(),
 }
   // Nobody holds two absences that overlap.
   claim every a, first in @vacancies {
@@ -136,7 +137,7 @@ pub type Desk {
   // No part is lost or doubled.
   claim lists_each_part(@vacancies, @parts)
   claim doubles_no_part(@vacancies, @parts)
-  claim loses_no_part(@vacancies, @searching)
+  claim loses_no_part(@vacancies, @searching.by_id)
   // A part stays with someone only once it has ended, and then counts against their free time.
   claim every _, vacancy in @vacancies { vacancy.is_as_of(@now) }
   claim credits_keepers(@vacancies, @roster)
@@ -153,9 +154,9 @@ pub type Desk {
   }
   // No search drops out of sight.
   claim every id, vacancy in @vacancies {
-    if vacancy.state is :searching { @searching.has(id) }
+    if vacancy.state is :searching { @searching.by_id.has(id) }
   }
-  claim every id, watch in @searching {
+  claim every id, watch in @searching.by_id {
     @vacancies.get(id) is some(vacancy) and Watch(vacancy) == watch
   }
   claim every id, vacancy in @vacancies { vacancy.absence.job.id == id }
@@ -227,7 +228,7 @@ pub fn Desk.next_wake(self) -> Moment? {
     }
   }
 
-  @searching.map((_, watch) => watch.wakes).min()
+  @searching.distinct_values().map(watch => watch.wakes).min()
 }
 
 // Applies an event that happens at `now`, and returns the messages to send, in order.
@@ -603,9 +604,17 @@ fn Desk.report(edit self, absence: Absence, now: Moment) -> List<Message> {
   vacancy = Vacancy(absence, now)
   proof parts_are_free(self, absence, vacancy)
   list_parts(edit @parts, id, vacancy.parts)
-  @searching[id] = Watch(vacancy)
+  @searching.set(id, Watch(vacancy))
   @vacancies[id] = vacancy
-  proof adds_whole(old @vacancies, @vacancies, old @parts, @parts, old @searching, @searching, id)
+  proof adds_whole(
+    old @vacancies,
+    @vacancies,
+    old @parts,
+    @parts,
+    old @searching.by_id,
+    @searching.by_id,
+    id,
+  )
   proof adds_no_holder(old @vacancies, @vacancies, @roster, id)
   []
 }
@@ -689,7 +698,7 @@ fn Desk.call_off(edit self, id: Text, now: Moment) -> List<Message> {
   }
 
   renew_watch(edit @searching, id, @vacancies[id])
-  proof keeps_parts(old @vacancies, @vacancies, @parts, old @searching, @searching, id)
+  proof keeps_parts(old @vacancies, @vacancies, @parts, old @searching.by_id, @searching.by_id, id)
   proof keeps_times(old @vacancies, @vacancies, old @roster, @roster, id)
   proof calls_off_one(old self, self, id, sent, now)
   sent
@@ -719,7 +728,7 @@ fn Desk.book(edit self, id: Text, name: Text, now: Moment) -> List<Message> {
 
   sent = @vacancies[id].book(edit @roster[name])
   renew_watch(edit @searching, id, @vacancies[id])
-  proof keeps_parts(old @vacancies, @vacancies, @parts, old @searching, @searching, id)
+  proof keeps_parts(old @vacancies, @vacancies, @parts, old @searching.by_id, @searching.by_id, id)
   proof keeps_times(old @vacancies, @vacancies, old @roster, @roster, id)
   sent
 }
@@ -895,7 +904,7 @@ fn Desk.handle(edit self, reply: Reply, now: Moment) -> List<Message> {
   was_held = vacancy.state is :covered(_)
   sent = vacancy.handle(reply, edit person, now)
   renew_watch(edit @searching, id.absence, vacancy)
-  if was_held and vacancy.state is not :covered(_) { @searching[id.absence] = Watch(vacancy) }
+  if was_held and vacancy.state is not :covered(_) { @searching.set(id.absence, Watch(vacancy)) }
 
   spec was = (old self).vacancies[id.absence]
   spec after = @vacancies[id.absence]
@@ -907,7 +916,14 @@ fn Desk.handle(edit self, reply: Reply, now: Moment) -> List<Message> {
     other == id.person or identical(@roster.get(other), (old @roster).get(other))
   }
 
-  proof keeps_parts(old @vacancies, @vacancies, @parts, old @searching, @searching, id.absence)
+  proof keeps_parts(
+    old @vacancies,
+    @vacancies,
+    @parts,
+    old @searching.by_id,
+    @searching.by_id,
+    id.absence,
+  )
   proof keeps_times(old @vacancies, @vacancies, old @roster, @roster, id.absence)
   proof minds_one(old self, self, id, sent, now)
   prove if was.is_timed(now, @policy) { after.is_timed(now, @policy) }
@@ -982,14 +998,15 @@ fn Desk.catch_up(edit self, now: Moment, changed: [Text], reach: Reach) -> List<
   var sent = @advance(now, changed, reach)
   spec advanced = self
   var more = List<Message>()
-  ended = @searching.filter((_, watch) => watch.is_settled)
+  ended = @searching.ids_where(watch => watch.is_settled)
   prove every id: Text {
-    ended.has(id) == (advanced.searching.has(id) and advanced.vacancies[id].state is not :searching)
+    ended.has(id)
+      == (advanced.searching.by_id.has(id) and advanced.vacancies[id].state is not :searching)
   }
 
-  for id, _ in ended {
+  for id in ended {
     invariant @only_opens_parts(advanced, more, now)
-    invariant every other, _ in ended { _rest.has(other) or is_shared_out(@vacancies, other) }
+    invariant every other in ended { _rest.has(other) or is_shared_out(@vacancies, other) }
 
     spec was = self
     offers = @share_out(id, now)
@@ -999,16 +1016,22 @@ fn Desk.catch_up(edit self, now: Moment, changed: [Text], reach: Reach) -> List<
 
   proof opens_quietly(old self, advanced, self, sent, more, now)
   proof opens_on_time(old self, advanced, self, sent, more, has_no_news, now)
-  prove every id, _ in @searching { ended.has(id) == (@vacancies[id].state is not :searching) }
-  spec shared = self
-  if not ended.is_empty() { @searching.retain((_, watch) => not watch.is_settled) }
-  prove every id, watch in @searching { shared.searching.get(id) == watch and not watch.is_settled }
-  prove every id, watch in shared.searching { watch.is_settled or @searching.has(id) }
-  prove every id: Text {
-    @searching.has(id) == (shared.searching.has(id) and not ended.has(id))
+  prove every id, _ in @searching.by_id {
+    ended.has(id) == (@vacancies[id].state is not :searching)
   }
 
-  proof drops_only_shared(@vacancies, shared.searching, @searching)
+  spec shared = self
+  @searching.remove_all(ended)
+  prove every id, watch in @searching.by_id {
+    shared.searching.by_id.get(id) == watch and not watch.is_settled
+  }
+
+  prove every id, watch in shared.searching.by_id { watch.is_settled or @searching.by_id.has(id) }
+  prove every id: Text {
+    @searching.by_id.has(id) == (shared.searching.by_id.has(id) and not ended.has(id))
+  }
+
+  proof drops_only_shared(@vacancies, shared.searching.by_id, @searching.by_id)
   proof accounts_for_all(self)
   sent.append(more)
   sent
@@ -1016,12 +1039,12 @@ fn Desk.catch_up(edit self, now: Moment, changed: [Text], reach: Reach) -> List<
 
 // Opens each part of this absence that has to go on alone.
 fn Desk.share_out(edit self, id: Text, now: Moment) -> List<Message> {
-  proved require @searching.has(id)
+  proved require @searching.by_id.has(id)
   claim @only_opens_parts(old self, result, now) and is_shared_out(@vacancies, id)
 
   var sent = List<Message>()
   for at in 0..@vacancies[id].parts.size {
-    invariant @only_opens_parts(old self, sent, now) and @searching.has(id)
+    invariant @only_opens_parts(old self, sent, now) and @searching.by_id.has(id)
     invariant @vacancies.has(id) and identical(@vacancies[id], (old @vacancies)[id])
     invariant every done in 0..at {
       part = @vacancies[id].parts[done]
@@ -1042,7 +1065,7 @@ fn Desk.share_out(edit self, id: Text, now: Moment) -> List<Message> {
 
 // Makes a part an absence of its own, as if it had just been reported.
 fn Desk.open_part(edit self, id: Text, at: Size, now: Moment) -> List<Message> {
-  proved require @searching.has(id) and at < @vacancies[id].parts.size
+  proved require @searching.by_id.has(id) and at < @vacancies[id].parts.size
   proved require @vacancies[id].share(@vacancies[id].parts[at].span) is :split
   proved require not @vacancies.has(@vacancies[id].parts[at].id)
   claim @only_opens_parts(old self, result, now)
@@ -1054,9 +1077,16 @@ fn Desk.open_part(edit self, id: Text, at: Size, now: Moment) -> List<Message> {
   var vacancy = Vacancy(Absence { job, preferred: whole.absence.preferred }, now)
   sent = vacancy.advance(now, @roster, [], @policy)
   prove vacancy.is_just_opened(@roster, @policy, sent, now)
-  if vacancy.state is :searching { @searching[job.id] = Watch(vacancy) }
+  if vacancy.state is :searching { @searching.set(job.id, Watch(vacancy)) }
   @vacancies[job.id] = vacancy
-  proof adds_part(old @vacancies, @vacancies, @parts, old @searching, @searching, job.id)
+  proof adds_part(
+    old @vacancies,
+    @vacancies,
+    @parts,
+    old @searching.by_id,
+    @searching.by_id,
+    job.id,
+  )
   proof adds_no_holder(old @vacancies, @vacancies, @roster, job.id)
   sent
 }
@@ -1087,11 +1117,12 @@ fn Desk.advance(edit self, now: Moment, changed: [Text], reach: Reach) -> List<M
   claim @has_aged(old self, now) and every id, _ in @vacancies { (old @vacancies).has(id) }
   claim every message in result { @is_fair_prompt(message) and @shows(message, now) }
   claim @still_shows(old self, now)
-  claim every id: Text { @searching.has(id) == (old @searching).has(id) }
+  claim every id: Text { @searching.by_id.has(id) == (old @searching).by_id.has(id) }
   claim if was_right { @splits_fairly(old self, now) }
 
   var sent = List<Message>()
-  for id, edit watch in @searching {
+  visits = @searching.ids_where(watch => watch.needs_visit(reach, now))
+  for id in visits {
     invariant @follows(old self)
     invariant if has_no_news {
       (every message in sent { (old self).is_prompted_by_time(message, now) })
@@ -1141,7 +1172,10 @@ fn Desk.advance(edit self, now: Moment, changed: [Text], reach: Reach) -> List<M
         and not _rest.has(message.subject())
     }
 
-    invariant every other: Text { @searching.has(other) == (old @searching).has(other) }
+    invariant every other: Text {
+      @searching.by_id.has(other) == (old @searching).by_id.has(other)
+    }
+
     invariant @still_shows(old self, now)
     invariant if was_right {
       every other, vacancy in @vacancies {
@@ -1151,17 +1185,17 @@ fn Desk.advance(edit self, now: Moment, changed: [Text], reach: Reach) -> List<M
       }
     }
 
-    if not watch.needs_visit(reach, now) { continue }
-
     spec before = self
     edit vacancy = @vacancies[id]
     more = vacancy.advance(now, @roster, changed, @policy)
-    watch = Watch(vacancy)
+    @searching.set(id, Watch(vacancy))
     prove every other: Text {
       other == id or identical(@vacancies.get(other), before.vacancies.get(other))
     }
 
-    proof keeps_parts(before.vacancies, @vacancies, @parts, before.searching, @searching, id)
+    proof keeps_parts(
+      before.vacancies, @vacancies, @parts, before.searching.by_id, @searching.by_id, id,
+    )
     proof keeps_holders(before.vacancies, @vacancies, @roster, id)
     proof advances_truly(before, self, id, more, now)
     proof tells_in_turn(old self, before, self, sent, more)

@@ -39,7 +39,7 @@ pub fn Grouped.set(edit self, id: Text, value: V) {
 }
 
 // Returns the place that the id had.
-pub fn Grouped.remove(edit self, id: Text) -> ignorable Size? {
+fn Grouped.remove(edit self, id: Text) -> ignorable Size? {
   claim every other: Text {
     @by_id.get(other) == if other == id { none } else { (old @by_id).get(other) }
   }
@@ -48,6 +48,21 @@ pub fn Grouped.remove(edit self, id: Text) -> ignorable Size? {
   place = @groups[value].swap_remove(id)
   if @groups[value].is_empty() { @groups.swap_remove(value) }
   place
+}
+
+pub fn Grouped.remove_all(edit self, ids: Set<Text>) {
+  claim every id: Text {
+    @by_id.get(id) == if ids.has(id) { none } else { (old @by_id).get(id) }
+  }
+
+  for id in ids {
+    invariant every other: Text {
+      @by_id.get(other)
+        == if ids.has(other) and not _rest.has(other) { none } else { (old @by_id).get(other) }
+    }
+
+    @remove(id)
+  }
 }
 
 pub fn Grouped.distinct_values(self) -> List<V> {

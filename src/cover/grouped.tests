@@ -15,7 +15,7 @@ test "it matches a plain list of pairs, in the order that they were added" (step
         }
       }
       :remove(id) => {
-        grouped.remove("{id}")
+        grouped.remove_all(Set.of(["{id}"]))
         pairs.retain(pair => pair.0 != "{id}")
       }
     }

@@ -347,12 +347,14 @@ proof fn disturbs_in_turn(
 
 // Whether nothing but the time has changed since the desk was last up to date.
 spec fn Desk.has_no_news(self, now: Moment) -> Bool {
-  @is_timed(now) and (every name: Text { @is_right_for(name) }) and every id, _ in @searching {
-    @vacancies.get(id) is some(vacancy)
-      and vacancy.state is :searching
-      and vacancy.is_awaited()
-      and (vacancy.is_due(now) or vacancy.is_waiting(now, @policy))
-  }
+  @is_timed(now)
+    and (every name: Text { @is_right_for(name) })
+    and every id, _ in @searching.by_id {
+      @vacancies.get(id) is some(vacancy)
+        and vacancy.state is :searching
+        and vacancy.is_awaited()
+        and (vacancy.is_due(now) or vacancy.is_waiting(now, @policy))
+    }
 }
 
 // What holds of the one search that has moved on holds of the desk.

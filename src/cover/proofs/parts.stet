@@ -253,7 +253,7 @@ proof fn knows_parts(desk: Desk, id: Text) {
 }
 
 proof fn accounts_for_all(desk: Desk) {
-  require every id, _ in desk.searching { desk.vacancies[id].state is :searching }
+  require every id, _ in desk.searching.by_id { desk.vacancies[id].state is :searching }
   claim desk.accounts_for_parts()
 
   prove every id, part in desk.parts {
@@ -374,16 +374,16 @@ spec fn Desk.only_opens_parts(self, before: Desk, sent: [Message], now: Moment) 
     and identical(@parts, before.parts)
     and @policy == before.policy
     and (every id, was in before.vacancies { identical(@vacancies.get(id), some(was)) })
-    and (every id, _ in before.searching { @searching.has(id) })
-    and (every id, _ in @searching {
-      before.searching.has(id)
+    and (every id, _ in before.searching.by_id { @searching.by_id.has(id) })
+    and (every id, _ in @searching.by_id {
+      before.searching.by_id.has(id)
         or (not before.vacancies.has(id) and @vacancies[id].state is :searching)
     })
     and (every id, vacancy in @vacancies {
       before.vacancies.has(id)
         or (before.state_of(id) == :split
           and before.parts.get(id) is some(part)
-          and before.searching.has(part.whole)
+          and before.searching.by_id.has(part.whole)
           and vacancy.parts.is_empty()
           and vacancy.is_just_opened(@roster, @policy, sent, now))
     })
@@ -445,7 +445,7 @@ proof fn opens_on_time(
   require if has_no_news { first.has_no_news(now) }
   require desk.only_opens_parts(was, more, now),
     was.has_aged(first, now),
-    every id, _ in was.searching { first.searching.has(id) }
+    every id, _ in was.searching.by_id { first.searching.by_id.has(id) }
   require every id, _ in was.vacancies { first.vacancies.has(id) }
   require if has_no_news {
     was.only_keeps_time(first, now)
