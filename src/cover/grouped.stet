@@ -55,14 +55,7 @@ pub fn Grouped.remove_all(edit self, ids: Set<Text>) {
     @by_id.get(id) == if ids.has(id) { none } else { (old @by_id).get(id) }
   }
 
-  for id in ids {
-    invariant every other: Text {
-      @by_id.get(other)
-        == if ids.has(other) and not _rest.has(other) { none } else { (old @by_id).get(other) }
-    }
-
-    @remove(id)
-  }
+  for id in ids { @remove(id) }
 }
 
 pub fn Grouped.distinct_values(self) -> List<V> {
