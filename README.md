@@ -121,12 +121,12 @@ These are measured times for the command to print its table, on one machine.
 
 | A school year of 190 days | Time | Memory |
 |-|-|-|
-| 38,000 absences, each reported that morning, and 1,000 substitutes | 2.5 s | 0.2 GB |
-| The same, all reported a second apart before the first day and left open | 26 s | 1.5 GB |
-| 190,000 absences, each reported that morning, and 5,000 substitutes | 100 s | 4 GB |
+| 38,000 absences, each reported that morning, and 1,000 substitutes | 3 to 4 s | 0.2 GB |
+| The same, all reported a second apart before the first day and left open | 14 s | 1.5 GB |
+| 190,000 absences, each reported that morning, and 5,000 substitutes | 110 s | 3.8 GB |
 | 150 absences of 190 parts and 1,000 substitutes, taken whole, with a third split halfway | 2 to 3 s | 1.2 GB |
-| The same, all split at the start, and each part booked or accepted that morning | 16 to 20 s | 7.3 GB |
-| The same, with no part covered | 13 s | 7.3 GB |
+| The same, all split at the start, and each part booked or accepted that morning | 14 to 18 s | 7.3 GB |
+| The same, with no part covered | 13 to 16 s | 7.3 GB |
 | 5,200 absences and 200 substitutes, while five leaves of 60 parts stay on offer, with daily or hourly windows | 0.2 s | 30 MB |
 | The same, with quarter-hour windows, listed forwards or backwards | 0.3 s | 50 MB |
 
