@@ -894,3 +894,138 @@ test "each line that takes more of a whole's time away brings one warning" with 
     """
   with_tool(() => { expect adds(earlier, later) == expected })
 }
+
+test "a reply with a misspelled name or id is answered only to its sender" with scenarios {
+  (name, id) = each(("Ann", "7b"), ("ann", "7B"))
+  expected = """
+    Mon 07:00  to {name}, {id} offer 1: there's no such offer
+    7b: covered by ann
+    1 covered, 0 unfilled, 0 still searching, 0 canceled
+    """
+  with_tool(() => {
+    expect adds(ann_holds_7b(), says("Mon 07:00", name, "back_out", id)) == expected
+  })
+}
+
+test "someone who declined an offer that was already withdrawn is asked again" with scenarios {
+  later = says("Mon 06:06", "bob", "decline", "7b") + says("Mon 06:30", "ann", "back_out", "7b")
+  expected = """
+    Mon 06:06  to bob, 7b offer 1: no longer open, as someone else took it
+    Mon 06:30  to ann, 7b offer 1: you've backed out
+    Mon 06:30  to the office, 7b: ann has backed out
+    Mon 06:30  to bob, 7b offer 2: can you cover it? Reply before Mon 09:00
+    7b: still searching
+    0 covered, 0 unfilled, 1 still searching, 0 canceled
+    """
+  with_tool(() => { expect adds(ann_holds_7b(), later) == expected })
+}
+
+test "a booking that's sent again after a back-out books again" with scenarios {
+  later = says("Mon 06:10", "dan", "back_out", "7b") + books("Mon 06:11", "dan")
+  expected = """
+    Mon 06:10  to dan, 7b offer 1: you've backed out
+    Mon 06:10  to the office, 7b: dan has backed out
+    Mon 06:10  to ann, 7b offer 2: can you cover it? Reply before Mon 09:00
+    Mon 06:10  to bob, 7b offer 2: can you cover it? Reply before Mon 09:00
+    Mon 06:11  to dan, 7b offer 2: confirmed
+    Mon 06:11  to ann, 7b offer 2: withdrawn, as someone else took it
+    Mon 06:11  to bob, 7b offer 2: withdrawn, as someone else took it
+    7b: covered by dan
+    1 covered, 0 unfilled, 0 still searching, 0 canceled
+    """
+  with_tool(() => {
+    expect adds(two_asked() + books("Mon 06:05", "dan"), later) == expected
+  })
+}
+
+test "ties are settled one absence at a time, even if another pairing would cover more"
+    with scenarios {
+  earlier = available("Mon 06:00", "ann", ["Mon"]).replace(`"maths"`, `"maths","art"`)
+    + available("Mon 06:00", "bob", ["Mon"])
+    + available("Mon 06:00", "dan", ["Mon"])
+    + event("Mon 06:00", "absence", "\"id\":\"8c\",\"needs\":[\"maths\",\"art\"],{morning}")
+    + report("Mon 06:00", "7b", "{morning},\"preferred\":[\"ann\",\"bob\"]")
+  later = says("Mon 06:05", "ann", "accept", "8c")
+    + says("Mon 06:05", "ann", "accept", "7b")
+    + says("Mon 06:05", "bob", "accept", "7b")
+    + tick("Mon 09:00")
+  expected = """
+    Mon 06:05  to ann, 7b offer 1: confirmed
+    Mon 06:05  to bob, 7b offer 1: withdrawn, as someone else took it
+    Mon 06:05  to bob, 7b offer 1: no longer open, as someone else took it
+    Mon 06:05  to ann, 8c offer 1: no longer open, as you were booked for another absence at that time
+    Mon 09:00  to the office, 8c: unfilled
+    8c: UNFILLED
+    7b: covered by ann
+    1 covered, 1 unfilled, 0 still searching, 0 canceled
+    """
+  with_tool(() => { expect adds(earlier, later) == expected })
+}
+
+test "a holder who loses both qualification and time brings both warnings for each part"
+    with scenarios {
+  earlier = two_parts_offered()
+    + says("Mon 10:00", "dan", "accept", "9a/1")
+    + says("Mon 10:00", "dan", "accept", "9a/2")
+  later = available_today("11:00", "dan", "08:00", "12:00").replace(`"maths"`, "")
+  expected = """
+    Mon 11:00  to the office, 9a/1: dan still holds it, but is not qualified for it
+    Mon 11:00  to the office, 9a/1: dan still holds it, but is not available at that time
+    Mon 11:00  to the office, 9a/2: dan still holds it, but is not qualified for it
+    Mon 11:00  to the office, 9a/2: dan still holds it, but is not available at that time
+    9a/1: covered by dan
+    9a/2: covered by dan
+    2 covered, 0 unfilled, 0 still searching, 0 canceled
+    """
+  with_tool(() => { expect adds(earlier, later) == expected })
+}
+
+test "canceling every part doesn't cancel the whole" with scenarios {
+  earlier = two_parts_offered() + calls_off("Mon 10:00", "9a/1") + calls_off("Mon 10:00", "9a/2")
+  parts = "[\{{times("Mon", "13:00", "14:00")}},\{{times("Mon", "15:00", "16:00")}}]"
+  expected = """
+    Mon 11:00  to the office, 9a/1: reported again, but it stays canceled. If it's needed, report it under a new id
+    Mon 11:00  to the office, 9a/2: reported again, but it stays canceled. If it's needed, report it under a new id
+    9a/1: canceled
+    9a/2: canceled
+    0 covered, 0 unfilled, 0 still searching, 2 canceled
+    """
+  with_tool(() => {
+    expect adds(earlier, report("Mon 11:00", "9a", "\"parts\":{parts}")) == expected
+  })
+}
+
+test "a repeated report must match exactly, even in the order of its needs" with scenarios {
+  fields = "{morning},\"preferred\":[\"ann\",\"bob\"]"
+  with_deadline = report("Mon 06:05", "7b", "{fields},\"deadline\":\"2027-01-11T09:00:00Z\"")
+  first = report("Mon 06:00", "7b", fields).replace(`"maths"`, `"maths","art"`)
+  reordered = report("Mon 06:05", "7b", fields).replace(`"maths"`, `"art","maths"`)
+  expected = "cover: line 5: a different absence is already called 7b"
+  with_tool(() => {
+    expect refusal(two_asked() + with_deadline) == expected
+    expect refusal(on_call() + first + reordered) == expected
+  })
+}
+
+test "a search that begins again goes behind the others that are due at its instant"
+    with scenarios {
+  afternoon = "{times("Mon", "13:00", "14:00")},\"deadline\":\"2027-01-11T09:00:00Z\""
+  earlier = two_asked()
+    + report("Mon 06:00", "8c", afternoon)
+    + says("Mon 06:05", "ann", "accept", "7b")
+    + says("Mon 06:06", "ann", "back_out", "7b")
+  expected = """
+    Mon 06:16  to dan, 7b offer 1: can you cover it? Reply before Mon 09:00
+    Mon 09:00  to ann, 8c offer 1: withdrawn, as its deadline has passed
+    Mon 09:00  to bob, 8c offer 1: withdrawn, as its deadline has passed
+    Mon 09:00  to dan, 8c offer 1: withdrawn, as its deadline has passed
+    Mon 09:00  to the office, 8c: unfilled
+    Mon 09:00  to bob, 7b offer 2: withdrawn, as its deadline has passed
+    Mon 09:00  to dan, 7b offer 1: withdrawn, as its deadline has passed
+    Mon 09:00  to the office, 7b: unfilled
+    7b: UNFILLED
+    8c: UNFILLED
+    0 covered, 2 unfilled, 0 still searching, 0 canceled
+    """
+  with_tool(() => { expect adds(earlier, tick("Mon 09:00")) == expected })
+}
