@@ -3,10 +3,10 @@
 
 part terms/desk, terms/parts, proofs/desk, proofs/parts
 
-import ./grouped { Grouped }
 import ./jobs { Job }
 import ./messages { Answer, Choice, Message, OfferId, Reason, Reply, responses }
 import ./roster { Obstacle, Person, Roster, Substitute, is_keyed_by_name }
+import ./searches { Reach, Searches, Watch }
 import ./spans { Span }
 import ./times { Times }
 import ./vacancies { Absence, State, Status, Vacancy, tells }
@@ -74,55 +74,13 @@ pub data Outcome { id: Text, span: Span, state: State }
 // Which absence a part belongs to, and its place among that one's parts.
 data Part { whole: Text, at: Size }
 
-// The times at which an event may change an absence, or who is qualified and free.
-type Reach = all | only(Times)
-
-fn Reach.overlaps(self, span: Span) -> Bool {
-  if self is :only(times) { times.overlaps(span) } else { true }
-}
-
-// Enough of an absence to tell whether its search needs a visit, without looking it up.
-data Watch { span: Span, wakes: Moment, is_settled: Bool }
-
-fn Watch.new(vacancy: Vacancy) -> Watch {
-  Watch {
-    span: vacancy.absence.job.span,
-    wakes: vacancy.wakes(),
-    is_settled: vacancy.state is not :searching,
-  }
-}
-
-fn Watch.needs_visit(self, reach: Reach, now: Moment) -> Bool {
-  @is_settled or @wakes <= now or reach.overlaps(@span)
-}
-
-// Brings the watch on this absence up to date, if there is one.
-fn renew_watch(edit searching: Grouped<Watch>, id: Text, vacancy: Vacancy) {
-  claim every other: Text {
-    searching.by_id.get(other)
-      == if other == id and (old searching).by_id.has(id) {
-        some(Watch(vacancy))
-      } else {
-        (old searching).by_id.get(other)
-      }
-  }
-
-  claim if ((old searching).by_id.get(id) else Watch(vacancy)) == Watch(vacancy) {
-    identical(searching, old searching)
-  }
-
-  if searching.by_id.has(id) { searching.set(id, Watch(vacancy)) }
-}
-
 pub type Desk {
   policy: Policy,
   now: Moment? = none,
   pub readonly roster: Roster = Map(),
   pub readonly vacancies: Map<Text, Vacancy> = Map(),  // By id, in the order they were reported.
   parts: Map<Text, Part> = Map(),                      // By id, from the report of their whole on.
-  // Spares each call a visit to the absences that it can't affect. During a call it also has those
-  // that have just been settled or split.
-  searching: Grouped<Watch> = Grouped(),
+  searches: Searches = Searches(),
 }
   // Nobody holds two absences that overlap.
   claim every a, first in @vacancies {
@@ -137,7 +95,7 @@ pub type Desk {
   // No part is lost or doubled.
   claim lists_each_part(@vacancies, @parts)
   claim doubles_no_part(@vacancies, @parts)
-  claim loses_no_part(@vacancies, @searching.by_id)
+  claim loses_no_part(@vacancies, @searches)
   // A part stays with someone only once it has ended, and then counts against their free time.
   claim every _, vacancy in @vacancies { vacancy.is_as_of(@now) }
   claim credits_keepers(@vacancies, @roster)
@@ -154,9 +112,9 @@ pub type Desk {
   }
   // No search drops out of sight.
   claim every id, vacancy in @vacancies {
-    if vacancy.state is :searching { @searching.by_id.has(id) }
+    if vacancy.state is :searching { @searches.has(id) }
   }
-  claim every id, watch in @searching.by_id {
+  claim every id, watch in @searches.by_id() {
     @vacancies.get(id) is some(vacancy) and Watch(vacancy) == watch
   }
   claim every id, vacancy in @vacancies { vacancy.absence.job.id == id }
@@ -228,7 +186,7 @@ pub fn Desk.next_wake(self) -> Moment? {
     }
   }
 
-  @searching.distinct_values().map(watch => watch.wakes).min()
+  @searches.next_wake()
 }
 
 // Applies an event that happens at `now`, and returns the messages to send, in order.
@@ -604,17 +562,9 @@ fn Desk.report(edit self, absence: Absence, now: Moment) -> List<Message> {
   vacancy = Vacancy(absence, now)
   proof parts_are_free(self, absence, vacancy)
   list_parts(edit @parts, id, vacancy.parts)
-  @searching.set(id, Watch(vacancy))
+  @searches.track(id, vacancy)
   @vacancies[id] = vacancy
-  proof adds_whole(
-    old @vacancies,
-    @vacancies,
-    old @parts,
-    @parts,
-    old @searching.by_id,
-    @searching.by_id,
-    id,
-  )
+  proof adds_whole(old @vacancies, @vacancies, old @parts, @parts, old @searches, @searches, id)
   proof adds_no_holder(old @vacancies, @vacancies, @roster, id)
   []
 }
@@ -697,8 +647,8 @@ fn Desk.call_off(edit self, id: Text, now: Moment) -> List<Message> {
     }
   }
 
-  renew_watch(edit @searching, id, @vacancies[id])
-  proof keeps_parts(old @vacancies, @vacancies, @parts, old @searching.by_id, @searching.by_id, id)
+  @searches.track(id, @vacancies[id])
+  proof keeps_parts(old @vacancies, @vacancies, @parts, old @searches, @searches, id)
   proof keeps_times(old @vacancies, @vacancies, old @roster, @roster, id)
   proof calls_off_one(old self, self, id, sent, now)
   sent
@@ -727,8 +677,8 @@ fn Desk.book(edit self, id: Text, name: Text, now: Moment) -> List<Message> {
   if @state(id) == :covered(name) { return [] }
 
   sent = @vacancies[id].book(edit @roster[name])
-  renew_watch(edit @searching, id, @vacancies[id])
-  proof keeps_parts(old @vacancies, @vacancies, @parts, old @searching.by_id, @searching.by_id, id)
+  @searches.track(id, @vacancies[id])
+  proof keeps_parts(old @vacancies, @vacancies, @parts, old @searches, @searches, id)
   proof keeps_times(old @vacancies, @vacancies, old @roster, @roster, id)
   sent
 }
@@ -903,8 +853,7 @@ fn Desk.handle(edit self, reply: Reply, now: Moment) -> List<Message> {
   edit person = @roster.get(id.person) else return [:answer(id, :no_such_offer)]
   was_held = vacancy.state is :covered(_)
   sent = vacancy.handle(reply, edit person, now)
-  renew_watch(edit @searching, id.absence, vacancy)
-  if was_held and vacancy.state is not :covered(_) { @searching.set(id.absence, Watch(vacancy)) }
+  @searches.track(id.absence, vacancy, was_held)
 
   spec was = (old self).vacancies[id.absence]
   spec after = @vacancies[id.absence]
@@ -916,14 +865,7 @@ fn Desk.handle(edit self, reply: Reply, now: Moment) -> List<Message> {
     other == id.person or identical(@roster.get(other), (old @roster).get(other))
   }
 
-  proof keeps_parts(
-    old @vacancies,
-    @vacancies,
-    @parts,
-    old @searching.by_id,
-    @searching.by_id,
-    id.absence,
-  )
+  proof keeps_parts(old @vacancies, @vacancies, @parts, old @searches, @searches, id.absence)
   proof keeps_times(old @vacancies, @vacancies, old @roster, @roster, id.absence)
   proof minds_one(old self, self, id, sent, now)
   prove if was.is_timed(now, @policy) { after.is_timed(now, @policy) }
@@ -998,10 +940,9 @@ fn Desk.catch_up(edit self, now: Moment, changed: [Text], reach: Reach) -> List<
   var sent = @advance(now, changed, reach)
   spec advanced = self
   var more = List<Message>()
-  ended = @searching.ids_where(watch => watch.is_settled)
+  ended = @searches.stopped()
   prove every id: Text {
-    ended.has(id)
-      == (advanced.searching.by_id.has(id) and advanced.vacancies[id].state is not :searching)
+    ended.has(id) == (advanced.searches.has(id) and advanced.vacancies[id].state is not :searching)
   }
 
   for id in ended {
@@ -1016,22 +957,22 @@ fn Desk.catch_up(edit self, now: Moment, changed: [Text], reach: Reach) -> List<
 
   proof opens_quietly(old self, advanced, self, sent, more, now)
   proof opens_on_time(old self, advanced, self, sent, more, has_no_news, now)
-  prove every id, _ in @searching.by_id {
+  prove every id, _ in @searches.by_id() {
     ended.has(id) == (@vacancies[id].state is not :searching)
   }
 
   spec shared = self
-  @searching.remove_all(ended)
-  prove every id, watch in @searching.by_id {
-    shared.searching.by_id.get(id) == watch and not watch.is_settled
+  @searches.forget(ended)
+  prove every id, watch in @searches.by_id() {
+    shared.searches.by_id().get(id) == watch and not watch.is_settled
   }
 
-  prove every id, watch in shared.searching.by_id { watch.is_settled or @searching.by_id.has(id) }
+  prove every id, watch in shared.searches.by_id() { watch.is_settled or @searches.has(id) }
   prove every id: Text {
-    @searching.by_id.has(id) == (shared.searching.by_id.has(id) and not ended.has(id))
+    @searches.has(id) == (shared.searches.has(id) and not ended.has(id))
   }
 
-  proof drops_only_shared(@vacancies, shared.searching.by_id, @searching.by_id)
+  proof drops_only_shared(@vacancies, shared.searches, @searches)
   proof accounts_for_all(self)
   sent.append(more)
   sent
@@ -1039,12 +980,12 @@ fn Desk.catch_up(edit self, now: Moment, changed: [Text], reach: Reach) -> List<
 
 // Opens each part of this absence that has to go on alone.
 fn Desk.share_out(edit self, id: Text, now: Moment) -> List<Message> {
-  proved require @searching.by_id.has(id)
+  proved require @searches.has(id)
   claim @only_opens_parts(old self, result, now) and is_shared_out(@vacancies, id)
 
   var sent = List<Message>()
   for at in 0..@vacancies[id].parts.size {
-    invariant @only_opens_parts(old self, sent, now) and @searching.by_id.has(id)
+    invariant @only_opens_parts(old self, sent, now) and @searches.has(id)
     invariant @vacancies.has(id) and identical(@vacancies[id], (old @vacancies)[id])
     invariant every done in 0..at {
       part = @vacancies[id].parts[done]
@@ -1065,7 +1006,7 @@ fn Desk.share_out(edit self, id: Text, now: Moment) -> List<Message> {
 
 // Makes a part an absence of its own, as if it had just been reported.
 fn Desk.open_part(edit self, id: Text, at: Size, now: Moment) -> List<Message> {
-  proved require @searching.by_id.has(id) and at < @vacancies[id].parts.size
+  proved require @searches.has(id) and at < @vacancies[id].parts.size
   proved require @vacancies[id].share(@vacancies[id].parts[at].span) is :split
   proved require not @vacancies.has(@vacancies[id].parts[at].id)
   claim @only_opens_parts(old self, result, now)
@@ -1077,16 +1018,9 @@ fn Desk.open_part(edit self, id: Text, at: Size, now: Moment) -> List<Message> {
   var vacancy = Vacancy(Absence { job, preferred: whole.absence.preferred }, now)
   sent = vacancy.advance(now, @roster, [], @policy)
   prove vacancy.is_just_opened(@roster, @policy, sent, now)
-  if vacancy.state is :searching { @searching.set(job.id, Watch(vacancy)) }
+  @searches.track(job.id, vacancy)
   @vacancies[job.id] = vacancy
-  proof adds_part(
-    old @vacancies,
-    @vacancies,
-    @parts,
-    old @searching.by_id,
-    @searching.by_id,
-    job.id,
-  )
+  proof adds_part(old @vacancies, @vacancies, @parts, old @searches, @searches, job.id)
   proof adds_no_holder(old @vacancies, @vacancies, @roster, job.id)
   sent
 }
@@ -1117,11 +1051,11 @@ fn Desk.advance(edit self, now: Moment, changed: [Text], reach: Reach) -> List<M
   claim @has_aged(old self, now) and every id, _ in @vacancies { (old @vacancies).has(id) }
   claim every message in result { @is_fair_prompt(message) and @shows(message, now) }
   claim @still_shows(old self, now)
-  claim every id: Text { @searching.by_id.has(id) == (old @searching).by_id.has(id) }
+  claim every id: Text { @searches.has(id) == (old @searches).has(id) }
   claim if was_right { @splits_fairly(old self, now) }
 
   var sent = List<Message>()
-  visits = @searching.ids_where(watch => watch.needs_visit(reach, now))
+  visits = @searches.to_visit(reach, now)
   for id in visits {
     invariant @follows(old self)
     invariant if has_no_news {
@@ -1172,9 +1106,7 @@ fn Desk.advance(edit self, now: Moment, changed: [Text], reach: Reach) -> List<M
         and not _rest.has(message.subject())
     }
 
-    invariant every other: Text {
-      @searching.by_id.has(other) == (old @searching).by_id.has(other)
-    }
+    invariant every other: Text { @searches.has(other) == (old @searches).has(other) }
 
     invariant @still_shows(old self, now)
     invariant if was_right {
@@ -1188,14 +1120,12 @@ fn Desk.advance(edit self, now: Moment, changed: [Text], reach: Reach) -> List<M
     spec before = self
     edit vacancy = @vacancies[id]
     more = vacancy.advance(now, @roster, changed, @policy)
-    @searching.set(id, Watch(vacancy))
+    @searches.track(id, vacancy)
     prove every other: Text {
       other == id or identical(@vacancies.get(other), before.vacancies.get(other))
     }
 
-    proof keeps_parts(
-      before.vacancies, @vacancies, @parts, before.searching.by_id, @searching.by_id, id,
-    )
+    proof keeps_parts(before.vacancies, @vacancies, @parts, before.searches, @searches, id)
     proof keeps_holders(before.vacancies, @vacancies, @roster, id)
     proof advances_truly(before, self, id, more, now)
     proof tells_in_turn(old self, before, self, sent, more)

@@ -349,7 +349,7 @@ proof fn disturbs_in_turn(
 spec fn Desk.has_no_news(self, now: Moment) -> Bool {
   @is_timed(now)
     and (every name: Text { @is_right_for(name) })
-    and every id, _ in @searching.by_id {
+    and every id, _ in @searches.by_id() {
       @vacancies.get(id) is some(vacancy)
         and vacancy.state is :searching
         and vacancy.is_awaited()
@@ -492,15 +492,6 @@ spec fn Desk.changes_only_named(self, before: Desk, event: Event) -> Bool {
     and every id: Text {
       before.names(event, id) or identical(@vacancies.get(id), before.vacancies.get(id))
     }
-}
-
-spec fn Reach.takes_in(self, span: Span) -> Bool {
-  opaque
-  if self is :only(times) {
-    every instant: Moment {
-      if span.includes(instant) { times.includes(instant) }
-    }
-  }
 }
 
 // Whether this reach takes in each absence that the event names, or all time for a new profile.

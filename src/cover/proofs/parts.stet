@@ -15,8 +15,8 @@ proof fn keeps_parts(
   before: Map<Text, Vacancy>,
   after: Map<Text, Vacancy>,
   parts: Map<Text, Part>,
-  searched: Map<Text, Watch>,
-  searching: Map<Text, Watch>,
+  watched: Searches,
+  searches: Searches,
   id: Text,
 ) {
   require before.has(id),
@@ -25,15 +25,13 @@ proof fn keeps_parts(
     after[id].moves_on_from(before[id])
   require lists_each_part(before, parts),
     doubles_no_part(before, parts),
-    loses_no_part(before, searched)
-  require every other, _ in searched { searching.has(other) }
-  require searching.has(id) or every part: Span {
+    loses_no_part(before, watched)
+  require every other, _ in watched.by_id() { searches.has(other) }
+  require searches.has(id) or every part: Span {
     if after[id].share(part) is :split { before[id].share(part) is :split }
   }
 
-  claim lists_each_part(after, parts),
-    doubles_no_part(after, parts),
-    loses_no_part(after, searching)
+  claim lists_each_part(after, parts), doubles_no_part(after, parts), loses_no_part(after, searches)
 }
 
 // Someone gains an absence's times only if they were free for all of them.
@@ -181,28 +179,26 @@ proof fn adds_whole(
   after: Map<Text, Vacancy>,
   listed: Map<Text, Part>,
   parts: Map<Text, Part>,
-  searched: Map<Text, Watch>,
-  searching: Map<Text, Watch>,
+  watched: Searches,
+  searches: Searches,
   id: Text,
 ) {
   require not before.has(id), not listed.has(id), after.has(id), differ_only_in(before, after, id)
   require adds_ids(listed, parts, id, after[id].parts)
   require every job in after[id].parts { not after.has(job.id) }
-  require searching.has(id), every other, _ in searched { searching.has(other) }
+  require searches.has(id), every other, _ in watched.by_id() { searches.has(other) }
   require lists_each_part(before, listed),
     doubles_no_part(before, listed),
-    loses_no_part(before, searched)
-  claim lists_each_part(after, parts),
-    doubles_no_part(after, parts),
-    loses_no_part(after, searching)
+    loses_no_part(before, watched)
+  claim lists_each_part(after, parts), doubles_no_part(after, parts), loses_no_part(after, searches)
 }
 
 proof fn adds_part(
   before: Map<Text, Vacancy>,
   after: Map<Text, Vacancy>,
   parts: Map<Text, Part>,
-  searched: Map<Text, Watch>,
-  searching: Map<Text, Watch>,
+  watched: Searches,
+  searches: Searches,
   id: Text,
 ) {
   require not before.has(id),
@@ -215,23 +211,17 @@ proof fn adds_part(
     and whole.share(after[id].absence.job.span) is :split
     and after[id].absence.preferred == whole.absence.preferred
     and after[id].closes == after[id].absence.job.span.start
-  require every other, _ in searched { searching.has(other) }
+  require every other, _ in watched.by_id() { searches.has(other) }
   require lists_each_part(before, parts),
     doubles_no_part(before, parts),
-    loses_no_part(before, searched)
-  claim lists_each_part(after, parts),
-    doubles_no_part(after, parts),
-    loses_no_part(after, searching)
+    loses_no_part(before, watched)
+  claim lists_each_part(after, parts), doubles_no_part(after, parts), loses_no_part(after, searches)
 }
 
-proof fn drops_only_shared(
-  vacancies: Map<Text, Vacancy>,
-  searched: Map<Text, Watch>,
-  searching: Map<Text, Watch>,
-) {
-  require loses_no_part(vacancies, searched)
-  require every id, _ in searched { searching.has(id) or is_shared_out(vacancies, id) }
-  claim loses_no_part(vacancies, searching)
+proof fn drops_only_shared(vacancies: Map<Text, Vacancy>, watched: Searches, searches: Searches) {
+  require loses_no_part(vacancies, watched)
+  require every id, _ in watched.by_id() { searches.has(id) or is_shared_out(vacancies, id) }
+  claim loses_no_part(vacancies, searches)
 }
 
 // What the desk's claims say about the parts of one absence.
@@ -253,7 +243,7 @@ proof fn knows_parts(desk: Desk, id: Text) {
 }
 
 proof fn accounts_for_all(desk: Desk) {
-  require every id, _ in desk.searching.by_id { desk.vacancies[id].state is :searching }
+  require every id, _ in desk.searches.by_id() { desk.vacancies[id].state is :searching }
   claim desk.accounts_for_parts()
 
   prove every id, part in desk.parts {
@@ -374,16 +364,16 @@ spec fn Desk.only_opens_parts(self, before: Desk, sent: [Message], now: Moment) 
     and identical(@parts, before.parts)
     and @policy == before.policy
     and (every id, was in before.vacancies { identical(@vacancies.get(id), some(was)) })
-    and (every id, _ in before.searching.by_id { @searching.by_id.has(id) })
-    and (every id, _ in @searching.by_id {
-      before.searching.by_id.has(id)
+    and (every id, _ in before.searches.by_id() { @searches.has(id) })
+    and (every id, _ in @searches.by_id() {
+      before.searches.has(id)
         or (not before.vacancies.has(id) and @vacancies[id].state is :searching)
     })
     and (every id, vacancy in @vacancies {
       before.vacancies.has(id)
         or (before.state_of(id) == :split
           and before.parts.get(id) is some(part)
-          and before.searching.by_id.has(part.whole)
+          and before.searches.has(part.whole)
           and vacancy.parts.is_empty()
           and vacancy.is_just_opened(@roster, @policy, sent, now))
     })
@@ -445,7 +435,7 @@ proof fn opens_on_time(
   require if has_no_news { first.has_no_news(now) }
   require desk.only_opens_parts(was, more, now),
     was.has_aged(first, now),
-    every id, _ in was.searching.by_id { first.searching.by_id.has(id) }
+    every id, _ in was.searches.by_id() { first.searches.has(id) }
   require every id, _ in was.vacancies { first.vacancies.has(id) }
   require if has_no_news {
     was.only_keeps_time(first, now)

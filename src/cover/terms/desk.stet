@@ -230,12 +230,12 @@ pub spec fn Desk.answers_report(self, event: Event, sent: [Message]) -> Bool {
 // has time, nobody has an open offer that they can't take, and after the last wave, everyone who
 // can take the absence has an open offer or has said no.
 pub spec fn Desk.is_up_to_date(self) -> Bool {
-  now = @now else return @vacancies.is_empty() and @searching.by_id.is_empty()
+  now = @now else return @vacancies.is_empty() and @searches.by_id().is_empty()
   @is_waiting(now) and @is_timed(now) and every name: Text { @is_right_for(name) }
 }
 
 pub spec fn Desk.is_waiting(self, now: Moment) -> Bool {
-  every id, _ in @searching.by_id {
+  every id, _ in @searches.by_id() {
     @vacancies.get(id) is some(vacancy)
       and vacancy.state is :searching
       and vacancy.is_waiting(now, @policy)

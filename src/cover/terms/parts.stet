@@ -52,9 +52,9 @@ spec fn doubles_no_part(vacancies: Map<Text, Vacancy>, parts: Map<Text, Part>) -
 
 // Whether each part that has to go on alone is an absence of its own, unless its whole is still
 // waiting to be seen to.
-spec fn loses_no_part(vacancies: Map<Text, Vacancy>, searching: Map<Text, Watch>) -> Bool {
+spec fn loses_no_part(vacancies: Map<Text, Vacancy>, searches: Searches) -> Bool {
   opaque
-  every id, _ in vacancies { searching.has(id) or is_shared_out(vacancies, id) }
+  every id, _ in vacancies { searches.has(id) or is_shared_out(vacancies, id) }
 }
 
 spec fn is_shared_out(vacancies: Map<Text, Vacancy>, id: Text) -> Bool {
