@@ -1,7 +1,7 @@
 // The cover desk, which keeps every absence and substitute. It reads no clock and sends nothing:
 // the caller tells it what happened and when, and gets back the messages to send.
 
-part desk/problems, desk/office, desk/replies, desk/reminders
+part desk/problems, desk/office, desk/replies, desk/reminders, desk/catch_up, desk/parts
 part terms/desk, terms/parts, proofs/desk, proofs/parts
 
 import ./jobs { Job }
@@ -23,9 +23,6 @@ pub type Event =
 
 // What has become of a part, or of an absence that has none.
 pub data Outcome { id: Text, span: Span, state: State }
-
-// Which absence a part belongs to, and its place among that one's parts.
-data Part { whole: Text, at: Size }
 
 pub type Desk {
   policy: Policy,
@@ -94,13 +91,6 @@ pub fn Desk.state(self, absence: Str) -> State? {
   part = try @parts.get(absence)
   whole = @vacancies[part.whole]
   whole.share(whole.parts[part.at].span)
-}
-
-// Who this part stayed with, if it had ended when their whole was broken up.
-fn Desk.keeper(self, id: Str) -> Text? {
-  part = try @parts.get(id)
-  whole = @vacancies[part.whole]
-  whole.keeper(whole.parts[part.at].span)
 }
 
 // Each absence in order of report, with its parts in place of any that has them.
@@ -282,47 +272,6 @@ pub fn Desk.apply(edit self, now: Moment, event: Event) -> List<Message> fails P
   more
 }
 
-// The people whose profiles or bookings this event may change. They're sorted, so that the
-// messages don't depend on how the replies were listed.
-fn Desk.people_affected(self, event: Event) -> List<Text> {
-  claim every name: Text { result.has(name) == @affects(event, name) }
-
-  match event {
-    :substitute(profile) => [profile.name]
-    :book(_, name) => [name]
-    :cancel(id) => {
-      vacancy = @vacancies.get(id) else return []
-      var names = vacancy.parts.filter_map(part => @vacancies.get(part.id)?.holder())
-      if vacancy.holder() is some(holder) { names.push(holder) }
-      names.sorted()
-    }
-    :replies(replies) => {
-      replies.map(reply => reply.offer.person).filter(name => @roster.has(name)).sorted()
-    }
-    :absence(_) | :tick => []
-  }
-}
-
-// Taking or losing an absence makes someone busy or free only during it. A new profile can matter
-// at any time.
-fn Desk.reach(self, event: Event) -> Reach {
-  claim @is_reach(result, event)
-
-  if event is :cancel(id) {
-    proof spans_parts(self, id)
-  }
-
-  ids: List<Str> = match event {
-    :substitute(_) => return :all
-    :absence(absence) => return :only(Times([absence.job.span]))
-    :book(id, _) | :cancel(id) => [id]
-    :replies(replies) => replies.map(reply => reply.offer.absence[..])
-    :tick => []
-  }
-
-  :only(Times(ids.filter_map(id => @vacancies.get(id)?.absence.job.span)))
-}
-
 fn Desk.record(edit self, event: Event, now: Moment) -> List<Message> {
   proved require @now == now and not @is_mistake(event, now)
   claim if (old self).is_old_news(event, now) {
@@ -376,241 +325,6 @@ fn Desk.record(edit self, event: Event, now: Moment) -> List<Message> {
       proof holders_hear(old self, self, replies, sent, now)
     }
     :tick => {}
-  }
-
-  sent
-}
-
-fn list_parts(edit parts: Map<Text, Part>, whole: Text, found: [Job]) {
-  proved require are_free(found, parts)
-  claim adds_ids(old parts, parts, whole, found)
-
-  for at, part in found {
-    invariant adds_ids(old parts, parts, whole, found[..at])
-
-    parts[part.id] = Part { whole, at }
-  }
-}
-
-// Moves on each search that's due or within reach, and starts one for each part of a whole that has
-// just been split.
-fn Desk.catch_up(edit self, now: Moment, changed: [Text], reach: Reach) -> List<Message> {
-  proved require every name in changed { @roster.has(name) }
-  claim identical(@roster, old @roster)
-  spec rests = (old self).rests_beyond(reach, now)
-  spec was_right = rests and every name: Text { changed.has(name) or (old self).is_right_for(name) }
-  claim if was_right {
-    every name: Text { @is_right_for(name) }
-  }
-
-  claim if rests and (old self).is_timed(now) { @is_timed(now) and @is_waiting(now) }
-  spec has_no_news = rests and (old self).has_no_news(now)
-  claim if has_no_news {
-    @only_keeps_time(old self, now)
-      and every message in result { (old self).is_prompted_by_time(message, now) }
-  }
-
-  claim @reports_unfilled(old self, result, now)
-  claim @tells_changes(old self, result)
-  claim @has_aged(old self, now)
-  claim every message in result { @is_fair_prompt(message) and @shows(message, now) }
-  claim @still_shows(old self, now)
-  claim @accounts_for_parts() and @leaves_ended(old self, now)
-  claim if was_right { @splits_fairly(old self, now) }
-
-  var sent = @advance(now, changed, reach)
-  spec advanced = self
-  var more = List<Message>()
-  ended = @searches.stopped()
-  prove every id: Text {
-    ended.has(id) == (advanced.searches.has(id) and advanced.vacancies[id].state is not :searching)
-  }
-
-  for id in ended {
-    invariant @only_opens_parts(advanced, more, now)
-    invariant every other in ended { _rest.has(other) or is_shared_out(@vacancies, other) }
-
-    spec was = self
-    offers = @share_out(id, now)
-    proof opens_in_turn(advanced, was, self, more, offers, now)
-    more.append(offers)
-  }
-
-  proof opens_quietly(old self, advanced, self, sent, more, now)
-  proof opens_on_time(old self, advanced, self, sent, more, has_no_news, now)
-  prove every id, _ in @searches.by_id() {
-    ended.has(id) == (@vacancies[id].state is not :searching)
-  }
-
-  spec shared = self
-  @searches.forget(ended)
-  prove every id, watch in @searches.by_id() {
-    shared.searches.by_id().get(id) == watch and not watch.is_settled
-  }
-
-  prove every id, watch in shared.searches.by_id() { watch.is_settled or @searches.has(id) }
-  prove every id: Text {
-    @searches.has(id) == (shared.searches.has(id) and not ended.has(id))
-  }
-
-  proof drops_only_shared(@vacancies, shared.searches, @searches)
-  proof accounts_for_all(self)
-  sent.append(more)
-  sent
-}
-
-// Opens each part of this absence that has to go on alone.
-fn Desk.share_out(edit self, id: Text, now: Moment) -> List<Message> {
-  proved require @searches.has(id)
-  claim @only_opens_parts(old self, result, now) and is_shared_out(@vacancies, id)
-
-  var sent = List<Message>()
-  for at in 0..@vacancies[id].parts.size {
-    invariant @only_opens_parts(old self, sent, now) and @searches.has(id)
-    invariant @vacancies.has(id) and identical(@vacancies[id], (old @vacancies)[id])
-    invariant every done in 0..at {
-      part = @vacancies[id].parts[done]
-      @vacancies.has(part.id) or @vacancies[id].share(part.span) is not :split
-    }
-
-    part = @vacancies[id].parts[at]
-    if @vacancies[id].share(part.span) is :split and not @vacancies.has(part.id) {
-      spec was = self
-      more = @open_part(id, at, now)
-      proof opens_in_turn(old self, was, self, sent, more, now)
-      sent.append(more)
-    }
-  }
-
-  sent
-}
-
-// Makes a part an absence of its own, as if it had just been reported.
-fn Desk.open_part(edit self, id: Text, at: Size, now: Moment) -> List<Message> {
-  proved require @searches.has(id) and at < @vacancies[id].parts.size
-  proved require @vacancies[id].share(@vacancies[id].parts[at].span) is :split
-  proved require not @vacancies.has(@vacancies[id].parts[at].id)
-  claim @only_opens_parts(old self, result, now)
-  claim @vacancies.has((old @vacancies)[id].parts[at].id)
-
-  proof knows_parts(self, id)
-  whole = @vacancies[id]
-  job = copy whole.parts[at]
-  var vacancy = Vacancy(Absence { job, preferred: whole.absence.preferred }, now)
-  sent = vacancy.advance(now, @roster, [], @policy)
-  prove vacancy.is_just_opened(@roster, @policy, sent, now)
-  @searches.track(job.id, vacancy)
-  @vacancies[job.id] = vacancy
-  proof adds_part(old @vacancies, @vacancies, @parts, old @searches, @searches, job.id)
-  proof adds_no_holder(old @vacancies, @vacancies, @roster, job.id)
-  sent
-}
-
-fn Desk.advance(edit self, now: Moment, changed: [Text], reach: Reach) -> List<Message> {
-  proved require every name in changed { @roster.has(name) }
-  claim identical(@roster, old @roster)
-  spec rests = (old self).rests_beyond(reach, now)
-  spec was_right = rests and every name: Text { changed.has(name) or (old self).is_right_for(name) }
-  claim if was_right {
-    every name: Text { @is_right_for(name) }
-  }
-
-  claim if rests and (old self).is_timed(now) {
-    @is_timed(now) and every _, vacancy in @vacancies {
-      vacancy.state is not :searching or vacancy.is_waiting(now, @policy)
-    }
-  }
-
-  spec has_no_news = rests and (old self).has_no_news(now)
-  claim if has_no_news {
-    @only_keeps_time(old self, now)
-      and every message in result { (old self).is_prompted_by_time(message, now) }
-  }
-
-  claim @reports_unfilled(old self, result, now)
-  claim @tells_changes(old self, result)
-  claim @has_aged(old self, now) and every id, _ in @vacancies { (old @vacancies).has(id) }
-  claim every message in result { @is_fair_prompt(message) and @shows(message, now) }
-  claim @still_shows(old self, now)
-  claim every id: Text { @searches.has(id) == (old @searches).has(id) }
-  claim if was_right { @splits_fairly(old self, now) }
-
-  var sent = List<Message>()
-  visits = @searches.to_visit(reach, now)
-  for id in visits {
-    invariant @follows(old self)
-    invariant if has_no_news {
-      (every message in sent { (old self).is_prompted_by_time(message, now) })
-        and every other, was in old @vacancies {
-          @vacancies.get(other) is some(vacancy)
-            and if was.is_due(now) and not _rest.has(other) {
-              vacancy.state == was.state_at(now) and vacancy.widens(was, now)
-            } else {
-              identical(vacancy, was)
-            }
-        }
-    }
-
-    invariant if was_right {
-      every other, vacancy in @vacancies {
-        if _rest.has(other) {
-          vacancy.is_right_for_all(@roster, changed, @policy)
-        } else {
-          vacancy.is_right_for_all(@roster, [], @policy)
-        }
-      }
-    }
-
-    invariant if rests and (old self).is_timed(now) {
-      every other, vacancy in @vacancies {
-        vacancy.is_timed(now, @policy)
-          and (_rest.has(other)
-            or vacancy.state is not :searching
-            or vacancy.is_waiting(now, @policy))
-      }
-    }
-
-    invariant @tells_changes(old self, sent)
-    invariant every other: Text {
-      if @was_unfilled(other) { (old self).was_unfilled(other) or sent.has(:unfilled(other)) }
-    }
-
-    invariant every other, _ in @vacancies { (old @vacancies).has(other) }
-    invariant every other, was in old @vacancies {
-      @vacancies.get(other) is some(vacancy)
-        and if _rest.has(other) { identical(vacancy, was) } else { vacancy.has_aged(was, now) }
-    }
-
-    invariant every message in sent {
-      (old self).is_fair_prompt(message)
-        and @shows(message, now)
-        and not _rest.has(message.subject())
-    }
-
-    invariant every other: Text { @searches.has(other) == (old @searches).has(other) }
-
-    invariant @still_shows(old self, now)
-    invariant if was_right {
-      every other, vacancy in @vacancies {
-        if vacancy.state is :split and not (old self).was_split(other) {
-          not _rest.has(other) and (now >= vacancy.closes or vacancy.is_refused_by_all(@roster))
-        }
-      }
-    }
-
-    spec before = self
-    edit vacancy = @vacancies[id]
-    more = vacancy.advance(now, @roster, changed, @policy)
-    @searches.track(id, vacancy)
-    prove every other: Text {
-      other == id or identical(@vacancies.get(other), before.vacancies.get(other))
-    }
-
-    proof keeps_parts(before.vacancies, @vacancies, @parts, before.searches, @searches, id)
-    proof keeps_holders(before.vacancies, @vacancies, @roster, id)
-    proof advances_truly(before, self, id, more, now)
-    proof tells_in_turn(old self, before, self, sent, more)
-    sent.append(more)
   }
 
   sent
