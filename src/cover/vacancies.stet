@@ -127,10 +127,16 @@ fn Vacancy.ask(edit self, person: Person) -> Message {
   proved require @may_ask(person)
 
   name = person.profile.name
-  number = @next_number(name)
-  @offers[name] = Offer { number, place: @offers_made, status: :open }
-  @offers_made += 1
-  :offer(OfferId { absence: @absence.job.id, person: name, number }, @closes)
+  id = OfferId { absence: @absence.job.id, person: name, number: @next_number(name) }
+  add_offer(edit @offers, edit @offers_made, id, :open)
+  :offer(id, @closes)
+}
+
+// Makes this its person's latest offer, in the next place. It takes a vacancy's fields, since
+// `confirm` calls it while that vacancy's claims don't hold.
+fn add_offer(edit offers: Map<Text, Offer>, edit offers_made: Size, id: OfferId, status: Status) {
+  offers[id.person] = Offer { number: id.number, place: offers_made, status }
+  offers_made += 1
 }
 
 // Handles a reply from `person`. The first message is the response to it.
@@ -310,8 +316,7 @@ fn Vacancy.confirm(edit self, id: OfferId, edit person: Person) -> List<Message>
   if @open_offer(id.person) is not none {
     @offers[id.person].status = :accepted
   } else {
-    @offers[id.person] = Offer { number: id.number, place: @offers_made, status: :accepted }
-    @offers_made += 1
+    add_offer(edit @offers, edit @offers_made, id, :accepted)
   }
 
   @state = :covered(id.person)
@@ -341,9 +346,8 @@ fn Vacancy.back_out(edit self, id: OfferId, edit person: Person, now: Moment) ->
   @wave = none
   var sent: List<Message> = [:answer(id, :backed_out), :holder_left(id)]
   if @absence.job.has_parts() and now >= @closes {
+    sent.push(@split())
     @past = Past { holder: id.person, until: now }
-    @state = :split
-    sent.push(:split(@absence.job.id))
   }
 
   sent
@@ -489,12 +493,16 @@ pub fn Vacancy.advance(
     @has_asked_all(policy) or any _, offer in @offers { offer.status is :open }
   }
 
-  if @is_unwanted_whole() {
-    @state = :split
-    sent.push(:split(@absence.job.id))
-  }
-
+  if @is_unwanted_whole() { sent.push(@split()) }
   sent
+}
+
+// Ends the search for a whole, and returns the message that tells the office.
+fn Vacancy.split(edit self) -> Message {
+  proved require @state is :searching and not @is_awaited()
+
+  @state = :split
+  :split(@absence.job.id)
 }
 
 fn Vacancy.is_unwanted_whole(self) -> Bool {
@@ -607,8 +615,7 @@ fn Vacancy.expire(edit self, now: Moment) -> List<Message> {
   id = @absence.job.id
   var sent = withdraw_open(edit @offers, id, @reason_for_closing())
   if @absence.job.has_parts() {
-    @state = :split
-    sent.push(:split(id))
+    sent.push(@split())
   } else {
     @state = :unfilled
     sent.push(:unfilled(id))
