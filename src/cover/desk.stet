@@ -87,10 +87,9 @@ pub fn Desk.new(take policy: Policy = Policy {}) -> Desk {
 pub fn Desk.state(self, absence: Str) -> State? {
   claim result == @state_of(absence)
 
-  if @vacancies.get(absence) is some(vacancy) { return vacancy.state }
-  part = try @parts.get(absence)
+  part = @parts.get(absence) else return @vacancies.get(absence)?.state
   whole = @vacancies[part.whole]
-  whole.share(whole.parts[part.at].span)
+  @part_state(whole, whole.parts[part.at])
 }
 
 // Each absence in order of report, with its parts in place of any that has them.
@@ -102,8 +101,7 @@ pub fn Desk.outcomes(self) -> List<Outcome> {
     }
 
     for part in vacancy.parts {
-      state = @vacancies.get(part.id)?.state else vacancy.share(part.span)
-      found.push(Outcome { id: part.id, span: part.span, state })
+      found.push(Outcome { id: part.id, span: part.span, state: @part_state(vacancy, part) })
     }
   }
 

@@ -35,14 +35,17 @@ fn rank(person: Person, preferred: [Text]) -> (Int, Int, Str) {
   (preferred.find_where(each => each == name) else preferred.size, person.booking_count(), name)
 }
 
-// Puts a few people in that order, without ranking the whole roster.
+fn names_by_rank(take ranks: List<(Int, Int, Str)>) -> List<Str> {
+  ranks.sort()
+  ranks.map(((_, _, name)) => name)
+}
+
+// Puts a few people in order of rank, without ranking the whole roster.
 pub fn best_first(names: [Text], preferred: [Text], roster: Roster) -> List<Text> {
   proved require is_keyed_by_name(roster) and every name in names { roster.has(name) }
   claim every name: Text { result.has(name) == names.has(name) }
 
-  var ranks = names.map(name => rank(roster[name], preferred))
-  ranks.sort()
-  ranks.map(((_, _, name)) => copy name)
+  names_by_rank(names.map(name => rank(roster[name], preferred))).map(name => copy name)
 }
 
 // The people to try for a wave, best first. The caller skips those whom it can't ask.
@@ -56,8 +59,5 @@ pub fn ranking(wave: Int, preferred: [Text], roster: Roster) -> List<Str> {
   }
 
   if wave == 0 { return preferred.map(name => name[..]) }
-
-  var ranks = roster.map((_, person) => rank(person, preferred))
-  ranks.sort()
-  ranks.map(((_, _, name)) => name)
+  names_by_rank(roster.map((_, person) => rank(person, preferred)))
 }

@@ -16,6 +16,11 @@ fn list_parts(edit parts: Map<Text, Part>, whole: Text, found: [Job]) {
   }
 }
 
+// A part that has gone on alone has a state of its own. Until then, its whole decides.
+fn Desk.part_state(self, whole: Vacancy, part: Job) -> State {
+  @vacancies.get(part.id)?.state else whole.share(part.span)
+}
+
 // Who this part stayed with, if it had ended when their whole was broken up.
 fn Desk.keeper(self, id: Str) -> Text? {
   part = try @parts.get(id)
