@@ -175,7 +175,7 @@ pub fn Desk.apply(edit self, now: Moment, event: Event) -> List<Message> fails P
 
   claim @new_holders_accepted(old self, event, now)
   claim @displaces_nobody(old self, event, now)
-  claim @backdates_nothing(old self, now) and @heeds_refusals(old self, event)
+  claim @backdates_nothing(old self, now) and @heeds_each_no(old self, event)
 
   // Whoever is booked is told so once, and the table shows it.
   claim if succeeds and event is :book(id, name) {
@@ -245,7 +245,7 @@ pub fn Desk.apply(edit self, now: Moment, event: Event) -> List<Message> fails P
   reach = @reach(event)
   var sent = @record(event, now)
 
-  // This comes second, so that no wave goes out for an absence that the event has just settled.
+  // This comes second, so that no wave goes out for an absence that the event has just filled.
   spec recorded = self
   prove if (old self).is_up_to_date() and (old self).is_old_news(event, now) {
     identical(@vacancies, old @vacancies) and identical(@roster, old @roster) and @has_no_news(now)
@@ -303,7 +303,7 @@ fn Desk.record(edit self, event: Event, now: Moment) -> List<Message> {
 
   claim if event is :replies(replies) { @has_spent(replies, old self, now) }
   claim @new_holders_accepted(old self, event, now)
-  claim @displaces_nobody(old self, event, now) and @heeds_refusals(old self, event)
+  claim @displaces_nobody(old self, event, now) and @heeds_each_no(old self, event)
   claim if event is :book(id, name) { @has_booked(old self, name, id, result) }
 
   var sent = List<Message>()
@@ -313,7 +313,7 @@ fn Desk.record(edit self, event: Event, now: Moment) -> List<Message> {
       @set_substitute(profile)
     }
     :absence(absence) => sent = @report(absence, now)
-    :cancel(id) => sent = @cancel(id, now)
+    :cancel(id) => sent = @cancel_with_parts(id, now)
     :book(id, name) => sent = @book(id, name, now)
     :replies(replies) => {
       sent = @settle(replies, now)

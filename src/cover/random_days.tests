@@ -227,7 +227,7 @@ fn Day.take_reply(edit self, offer: OfferId) -> Reply {
   panic("a response that nobody asked for")
 }
 
-// Refusals go first. Acceptances of open offers go by deadline, then id, then who was asked first.
+// A no goes first. Acceptances of open offers go by deadline, then id, then who was asked first.
 fn Day.goes_before(self, first: Reply, second: Reply) -> Bool {
   if second.choice is not :accept {
     return first.choice is :back_out and second.choice is :decline

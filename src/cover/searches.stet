@@ -22,18 +22,18 @@ pub spec fn Reach.takes_in(self, span: Span) -> Bool {
 }
 
 // Enough of an absence to tell whether its search needs a visit, without looking it up.
-pub data Watch { span: Span, wakes: Moment, is_settled: Bool }
+pub data Watch { span: Span, wakes: Moment, has_stopped: Bool }
 
 pub fn Watch.new(vacancy: Vacancy) -> Watch {
   Watch {
     span: vacancy.absence.job.span,
     wakes: vacancy.wakes(),
-    is_settled: vacancy.state is not :searching,
+    has_stopped: vacancy.state is not :searching,
   }
 }
 
 pub fn Watch.needs_visit(self, reach: Reach, now: Moment) -> Bool {
-  @is_settled or @wakes <= now or reach.overlaps(@span)
+  @has_stopped or @wakes <= now or reach.overlaps(@span)
 }
 
 // The searches, in the order that they last began. One that stops is kept until the end of that
@@ -86,10 +86,10 @@ pub fn Searches.to_visit(self, reach: Reach, now: Moment) -> Set<Text> {
 
 pub fn Searches.stopped(self) -> Set<Text> {
   claim every id: Text {
-    result.has(id) == (@by_id().get(id) is some(watch) and watch.is_settled)
+    result.has(id) == (@by_id().get(id) is some(watch) and watch.has_stopped)
   }
 
-  @watches.ids_where(watch => watch.is_settled)
+  @watches.ids_where(watch => watch.has_stopped)
 }
 
 pub fn Searches.forget(edit self, ids: Set<Text>) { @watches.remove_all(ids) }

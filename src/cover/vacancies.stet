@@ -260,7 +260,7 @@ pub fn Vacancy.handle(edit self, reply: Reply, edit person: Person, now: Moment)
 fn Vacancy.accept(edit self, id: OfferId, edit person: Person, now: Moment) -> List<Message> {
   proved require @has_offer(id, :open)
 
-  if @refusal(person, now) is some(reason) {
+  if @reason_to_withdraw(person, now) is some(reason) {
     @offers[id.person].status = :withdrawn(reason)
     return [:answer(id, :withdrawn(reason))]
   }
@@ -326,7 +326,7 @@ fn Vacancy.confirm(edit self, id: OfferId, edit person: Person) -> List<Message>
 }
 
 // Why this person can't accept their open offer. They may have taken other work since it was made.
-fn Vacancy.refusal(self, person: Person, now: Moment) -> Reason? {
+fn Vacancy.reason_to_withdraw(self, person: Person, now: Moment) -> Reason? {
   if now >= @closes { return @reason_for_closing() }
   :ineligible(try person.obstacle(@absence.job))
 }
@@ -353,7 +353,7 @@ fn Vacancy.back_out(edit self, id: OfferId, edit person: Person, now: Moment) ->
   sent
 }
 
-// Calls the absence off, and frees its holder if it has one.
+// Cancels the absence, and frees its holder if it has one.
 pub fn Vacancy.cancel(edit self, edit roster: Roster, now: Moment) -> List<Message> {
   proved require @asks_only(roster)
   claim @state is :canceled
@@ -411,9 +411,7 @@ pub fn Vacancy.advance(
 
   // A whole is split before its deadline only if everyone who could take it has said no.
   claim if (old self).is_right_for_all(roster, changed, policy) {
-    if old @state is :searching and @state is :split {
-      now >= @closes or @is_refused_by_all(roster)
-    }
+    if old @state is :searching and @state is :split { now >= @closes or @all_said_no(roster) }
   }
 
   claim if old @state is :searching and @state is :unfilled {

@@ -47,7 +47,7 @@ test "an offer that was never made can't be accepted" {
   expect vacancy == offered()
 }
 
-test "someone who took other work is refused, and only a new offer lets them in again" {
+test "someone who took other work can't accept, and only a new offer lets them in again" {
   var vacancy = offered(), ann = Person(substitute("ann"))
   ann.book(maths("8a", 11, 13))
   expect vacancy.handle(accept("7b", "ann"), edit ann, at(7))

@@ -72,14 +72,15 @@ fn Desk.catch_up(edit self, now: Moment, changed: [Text], reach: Reach) -> List<
   var sent = @advance(now, changed, reach)
   spec advanced = self
   var more = List<Message>()
-  ended = @searches.stopped()
+  stopped = @searches.stopped()
   prove every id: Text {
-    ended.has(id) == (advanced.searches.has(id) and advanced.vacancies[id].state is not :searching)
+    stopped.has(id)
+      == (advanced.searches.has(id) and advanced.vacancies[id].state is not :searching)
   }
 
-  for id in ended {
+  for id in stopped {
     invariant @only_opens_parts(advanced, more, now)
-    invariant every other in ended { _rest.has(other) or is_shared_out(@vacancies, other) }
+    invariant every other in stopped { _rest.has(other) or is_shared_out(@vacancies, other) }
 
     spec was = self
     offers = @share_out(id, now)
@@ -90,18 +91,18 @@ fn Desk.catch_up(edit self, now: Moment, changed: [Text], reach: Reach) -> List<
   proof opens_quietly(old self, advanced, self, sent, more, now)
   proof opens_on_time(old self, advanced, self, sent, more, has_no_news, now)
   prove every id, _ in @searches.by_id() {
-    ended.has(id) == (@vacancies[id].state is not :searching)
+    stopped.has(id) == (@vacancies[id].state is not :searching)
   }
 
   spec shared = self
-  @searches.forget(ended)
+  @searches.forget(stopped)
   prove every id, watch in @searches.by_id() {
-    shared.searches.by_id().get(id) == watch and not watch.is_settled
+    shared.searches.by_id().get(id) == watch and not watch.has_stopped
   }
 
-  prove every id, watch in shared.searches.by_id() { watch.is_settled or @searches.has(id) }
+  prove every id, watch in shared.searches.by_id() { watch.has_stopped or @searches.has(id) }
   prove every id: Text {
-    @searches.has(id) == (shared.searches.has(id) and not ended.has(id))
+    @searches.has(id) == (shared.searches.has(id) and not stopped.has(id))
   }
 
   proof drops_only_shared(@vacancies, shared.searches, @searches)
@@ -197,7 +198,7 @@ fn Desk.advance(edit self, now: Moment, changed: [Text], reach: Reach) -> List<M
     invariant if was_right {
       every other, vacancy in @vacancies {
         if vacancy.state is :split and not (old self).was_split(other) {
-          not _rest.has(other) and (now >= vacancy.closes or vacancy.is_refused_by_all(@roster))
+          not _rest.has(other) and (now >= vacancy.closes or vacancy.all_said_no(@roster))
         }
       }
     }

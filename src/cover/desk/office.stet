@@ -74,9 +74,9 @@ fn Desk.report(edit self, absence: Absence, now: Moment) -> List<Message> {
 }
 
 // Cancels an absence, and each of its parts that has gone on alone and hasn't ended.
-fn Desk.cancel(edit self, id: Text, now: Moment) -> List<Message> {
+fn Desk.cancel_with_parts(edit self, id: Text, now: Moment) -> List<Message> {
   proved require @now == now and not @is_mistake(:cancel(id), now)
-  claim @has_called_off(old self, result, now)
+  claim @only_cancels(old self, result, now)
   claim every other, was in old @vacancies {
     @vacancies.get(other) is some(vacancy)
       and if (old self).cancels(:cancel(id), other, now) {
@@ -90,7 +90,7 @@ fn Desk.cancel(edit self, id: Text, now: Moment) -> List<Message> {
     (old self).affects(:cancel(id), name) or identical(@roster.get(name), (old @roster).get(name))
   }
 
-  var sent = @call_off(id, now)
+  var sent = @cancel_one(id, now)
   parts = copy @vacancies[id].parts
   proof knows_parts(old self, id)
   for at, part in parts {
@@ -113,8 +113,8 @@ fn Desk.cancel(edit self, id: Text, now: Moment) -> List<Message> {
 
     if now < part.span.end and @vacancies.has(part.id) {
       spec was = self
-      more = @call_off(part.id, now)
-      proof calls_off_in_turn(old self, was, self, sent, more, now)
+      more = @cancel_one(part.id, now)
+      proof cancels_in_turn(old self, was, self, sent, more, now)
       sent.append(more)
     }
   }
@@ -122,11 +122,12 @@ fn Desk.cancel(edit self, id: Text, now: Moment) -> List<Message> {
   sent
 }
 
-fn Desk.call_off(edit self, id: Text, now: Moment) -> List<Message> {
+// Cancels one absence, or one part that has gone on alone.
+fn Desk.cancel_one(edit self, id: Text, now: Moment) -> List<Message> {
   proved require @now == now and @vacancies.has(id)
   proved require @is_canceled(id) or now < @vacancies[id].absence.job.span.end
   claim @is_canceled(id) and differ_only_in(old @vacancies, @vacancies, id)
-  claim @has_called_off(old self, result, now)
+  claim @only_cancels(old self, result, now)
   claim every name: Text {
     (old self).holds(name, id) or identical(@roster.get(name), (old @roster).get(name))
   }
@@ -143,13 +144,13 @@ fn Desk.call_off(edit self, id: Text, now: Moment) -> List<Message> {
   @searches.track(id, @vacancies[id])
   proof keeps_parts(old @vacancies, @vacancies, @parts, old @searches, @searches, id)
   proof keeps_times(old @vacancies, @vacancies, old @roster, @roster, id)
-  proof calls_off_one(old self, self, id, sent, now)
+  proof cancels_one(old self, self, id, sent, now)
   sent
 }
 
 fn Desk.book(edit self, id: Text, name: Text, now: Moment) -> List<Message> {
   proved require @now == now and not @is_mistake(:book(id, name), now)
-  claim @has_booked(old self, name, id, result) and @heeds_refusals(old self, :book(id, name))
+  claim @has_booked(old self, name, id, result) and @heeds_each_no(old self, :book(id, name))
   claim if (old self).is_covered_by(name, id) { identical(self, old self) }
   claim differ_only_in(old @vacancies, @vacancies, id)
   claim @tells_changes(old self, result) and @leaves_ended(old self, now)

@@ -71,7 +71,7 @@ fn Desk.settle(edit self, replies: [Reply], now: Moment) -> List<Message> {
   sent
 }
 
-// Refusals go first, so that a yes and a no from the same person never leave them booked. Back-outs
+// A no goes first, so that a yes and a no from the same person never leave them booked. Back-outs
 // lead, so that a holder who is leaving isn't told that the absence is still theirs.
 table turn(choice: Choice) -> Int {
   :back_out => 0

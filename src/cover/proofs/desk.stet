@@ -88,8 +88,8 @@ proof fn tells_in_turn(first: Desk, was: Desk, desk: Desk, sent: [Message], more
 }
 
 proof fn follows_in_turn(first: Desk, was: Desk, desk: Desk, event: Event) {
-  require was.moves_on_from(first), was.heeds_refusals(first, event), desk.follows(was)
-  claim desk.moves_on_from(first), desk.heeds_refusals(first, event)
+  require was.moves_on_from(first), was.heeds_each_no(first, event), desk.follows(was)
+  claim desk.moves_on_from(first), desk.heeds_each_no(first, event)
 }
 
 proof fn stays_spent(was: Desk, desk: Desk, now: Moment) {

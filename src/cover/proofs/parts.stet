@@ -307,7 +307,7 @@ proof fn ends_in_turn(first: Desk, was: Desk, desk: Desk, now: Moment) {
 
 // Whether all that has happened since `before` is that some absences were canceled, with these
 // messages.
-spec fn Desk.has_called_off(self, before: Desk, sent: [Message], now: Moment) -> Bool {
+spec fn Desk.only_cancels(self, before: Desk, sent: [Message], now: Moment) -> Bool {
   @tells_changes(before, sent)
     and @leaves_ended(before, now)
     and (every id, _ in @vacancies { before.vacancies.has(id) })
@@ -327,7 +327,7 @@ spec fn Desk.has_called_off(self, before: Desk, sent: [Message], now: Moment) ->
     }
 }
 
-proof fn calls_off_one(was: Desk, desk: Desk, id: Text, sent: [Message], now: Moment) {
+proof fn cancels_one(was: Desk, desk: Desk, id: Text, sent: [Message], now: Moment) {
   require was.vacancies.has(id),
     desk.is_canceled(id),
     differ_only_in(was.vacancies, desk.vacancies, id)
@@ -336,7 +336,7 @@ proof fn calls_off_one(was: Desk, desk: Desk, id: Text, sent: [Message], now: Mo
   claim desk.tells_changes(was, sent), desk.leaves_ended(was, now)
 }
 
-proof fn calls_off_in_turn(
+proof fn cancels_in_turn(
   first: Desk,
   was: Desk,
   desk: Desk,
@@ -345,8 +345,8 @@ proof fn calls_off_in_turn(
   now: Moment,
 ) {
   require was.follows(first), desk.follows(was)
-  require was.has_called_off(first, sent, now), desk.has_called_off(was, more, now)
-  claim desk.follows(first), desk.has_called_off(first, sent + more, now)
+  require was.only_cancels(first, sent, now), desk.only_cancels(was, more, now)
+  claim desk.follows(first), desk.only_cancels(first, sent + more, now)
 
   tells_in_turn(first, was, desk, sent, more)
   ends_in_turn(first, was, desk, now)

@@ -50,7 +50,7 @@ pub spec fn Desk.announces_booking(self, name: Text, id: Text, sent: [Message]) 
 }
 
 // Someone who has said no to an absence gets no other offer of it, unless they're booked for it.
-pub spec fn Desk.heeds_refusals(self, before: Desk, event: Event) -> Bool {
+pub spec fn Desk.heeds_each_no(self, before: Desk, event: Event) -> Bool {
   opaque
   every id, was in before.vacancies {
     every name, offer in was.offers {

@@ -115,13 +115,13 @@ pub spec fn Desk.keeps_ended_parts(self, before: Desk, now: Moment) -> Bool {
   }
 }
 
-// Whether each whole that has been split since `before` had reached its deadline, or had been
-// refused by everyone who could take it.
+// Whether each whole that has been split since `before` had reached its deadline, or everyone who
+// could take it had said no.
 pub spec fn Desk.splits_fairly(self, before: Desk, now: Moment) -> Bool {
   opaque
   every id, vacancy in @vacancies {
     if vacancy.state is :split and not before.was_split(id) {
-      now >= vacancy.closes or vacancy.is_refused_by_all(@roster)
+      now >= vacancy.closes or vacancy.all_said_no(@roster)
     }
   }
 }

@@ -102,7 +102,7 @@ pub spec fn Vacancy.has_aged(self, before: Vacancy, now: Moment) -> Bool {
 }
 
 // Whether everyone who could take it has said no.
-pub spec fn Vacancy.is_refused_by_all(self, roster: Roster) -> Bool {
+pub spec fn Vacancy.all_said_no(self, roster: Roster) -> Bool {
   opaque
   every name, person in roster {
     if person.can_take(@absence.job) {
