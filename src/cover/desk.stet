@@ -40,15 +40,15 @@ pub type Desk {
       }
     }
   }
-  // Nor two times that overlap, counting the parts that stayed with them.
+  // Nor two times that overlap, counting the parts that they kept.
   claim overlaps_nothing(@vacancies)
   // No part is lost or doubled.
   claim lists_each_part(@vacancies, @parts)
   claim doubles_no_part(@vacancies, @parts)
   claim loses_no_part(@vacancies, @searches)
-  // A part stays with someone only once it has ended, and then counts against their free time.
+  // A part is kept only once it has ended, and then counts against its keeper's free time.
   claim every _, vacancy in @vacancies { vacancy.is_as_of(@now) }
-  claim credits_keepers(@vacancies, @roster)
+  claim lists_kept_parts(@vacancies, @roster)
   // People's bookings are exactly the absences that they hold.
   claim every id, vacancy in @vacancies {
     if vacancy.state is :covered(holder) {
@@ -187,8 +187,8 @@ pub fn Desk.apply(edit self, now: Moment, event: Event) -> List<Message> fails P
       }
   }
 
-  // Each part is searched for, held, canceled or unfilled, and one that ended while someone held it
-  // stays theirs.
+  // Each part is searched for, held, canceled or unfilled, and whoever held one when it ended keeps
+  // it.
   claim if succeeds { @accounts_for_parts() and @covers_parts_truly(now) }
   claim @keeps_ended_parts(old self, now)
 
@@ -257,7 +257,7 @@ pub fn Desk.apply(edit self, now: Moment, event: Event) -> List<Message> fails P
   proof tells_in_turn(old self, recorded, self, sent, more)
   proof stays_spent(recorded, self, now)
   proof ends_in_turn(old self, recorded, self, now)
-  proof ended_parts_stay(old self, self, now)
+  proof keeps_all_ended_parts(old self, self, now)
   proof splits_in_turn(old self, recorded, self, now)
   proof ages_quietly(old self, recorded, self, event, now)
   proof ages_truly(old self, recorded, self, sent, more, now)

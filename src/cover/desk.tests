@@ -303,7 +303,7 @@ test "backing out of a whole restarts its waves before its deadline, and splits 
   expect desk.states() == [:searching, :searching, :searching]
 }
 
-test "a part stays with its holder from the instant that it ends" {
+test "a holder keeps a part from the instant that it ends" {
   var desk = desk_with_whole()
   _ = desk.hear(accept("7b", "ann"))
   (now, second) = each<(Moment, State)>((at(13) - 1us, :unfilled), (at(13), :covered("ann")))
@@ -311,7 +311,7 @@ test "a part stays with its holder from the instant that it ends" {
   expect desk.states() == [:covered("ann"), second, :searching] and desk.state("7b/2") == second
 }
 
-test "nobody is offered time that they've worked as part of a whole" {
+test "nobody is offered the time of a part that they kept" {
   var desk = desk_with_whole()
   _ = desk.hear(accept("7b", "ann"))
   _ = desk.apply(at(7), :absence(Absence { job: maths("8a"), deadline: at(12) }))
@@ -336,7 +336,7 @@ test "a whole can't be canceled once its last part has ended, unless that's a re
   expect desk.apply(at(16), :absence(in_parts)) == [:still_canceled("7b")]
 }
 
-test "a part that stayed with its holder can't be canceled, nor one whose whole was never split" {
+test "a part that its holder kept can't be canceled, nor one whose whole was never split" {
   var desk = desk_with_whole()
   _ = desk.hear(accept("7b", "ann"))
   _ = desk.apply(at(10), :cancel("7b"))
@@ -396,7 +396,7 @@ test "naming the wrong one is judged after all of the instant's replies" {
     .has(:answer(offer_id("7b", "ann"), :yours_instead(["7b/2"])))
 }
 
-test "someone who names an ended part that stayed theirs hears that it's over" {
+test "someone who names an ended part that they kept hears that it's over" {
   var desk = desk_with_whole()
   _ = desk.hear(accept("7b", "ann"))
   _ = desk.apply(at(10), each<Event>(:cancel("7b"), :replies([back_out("7b", "ann")])))
@@ -520,7 +520,7 @@ test "someone who was booked for a whole splits it by backing out after its dead
   expect desk.states() == [:covered("ann"), :searching, :searching]
 }
 
-test "a part that's held with its whole, or that stayed with its holder, is already theirs" {
+test "a part that's held with its whole, or that its holder kept, is already theirs" {
   var desk = desk_with_whole()
   _ = desk.hear(accept("7b", "ann"))
   _ = desk.apply(at(10), each<Event>(:tick, :cancel("7b"), :replies([back_out("7b", "ann")])))

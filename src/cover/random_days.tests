@@ -243,7 +243,7 @@ fn Day.goes_before(self, first: Reply, second: Reply) -> Bool {
 }
 
 // The offer by which this person holds this lesson, unless they're about to give it up.
-fn Day.kept_offer(self, id: OfferId) -> OfferId? {
+fn Day.lasting_offer(self, id: OfferId) -> OfferId? {
   offer = try @held().first_where(each => each.absence == id.absence and each.person == id.person)
   is_leaving =
     @unanswered.has(Reply { offer, choice: :back_out }) and @now < at(@lessons[id.absence].end)
@@ -259,7 +259,10 @@ fn other_win(sent: [Message], id: OfferId) -> OfferId? {
 
 fn Day.response_to(self, reply: Reply) -> Message {
   id = reply.offer
-  if @kept_offer(id) is some(kept) and kept != id { return :answer(id, :yours_under(kept.number)) }
+  if @lasting_offer(id) is some(held) and held != id {
+    return :answer(id, :yours_under(held.number))
+  }
+
   if not @offered.has(id) { return :answer(id, :no_such_offer) }
   if @offered.has(OfferId { ..id, number: id.number + 1 }) { return :answer(id, :replaced) }
   if @ended.get(id) is some(answer) { return :answer(id, answer) }

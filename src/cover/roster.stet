@@ -63,7 +63,8 @@ pub type Person {
   pub readonly profile: Substitute,
   available: Times,
   pub readonly bookings: Map<Text, Job> = Map(),
-  pub readonly worked: List<Span> = [],  // The parts that had ended when they lost a whole.
+  // The parts that they kept: those that had ended when they lost a whole.
+  pub readonly worked: List<Span> = [],
 }
   claim @available.are(@profile.available)
   // Nobody holds two jobs that overlap.
@@ -141,7 +142,7 @@ pub fn Person.book(edit self, job: Job) {
   @bookings[job.id] = job
 }
 
-// Frees this person from a job. Any of its parts that have ended stay theirs.
+// Frees this person from a job. They keep any of its parts that have ended.
 pub fn Person.release(edit self, id: Str, now: Moment) {
   claim every job: Job {
     if @is_busy_for(job) { (old self).is_busy_for(job) }

@@ -36,7 +36,7 @@ pub fn Watch.needs_visit(self, reach: Reach, now: Moment) -> Bool {
   @has_stopped or @wakes <= now or reach.overlaps(@span)
 }
 
-// The searches, in the order that they last began. One that stops is kept until the end of that
+// The searches, in the order that they last began. One that stops is listed until the end of that
 // call, in case it leaves parts to be opened.
 pub type Searches { watches: Grouped<Watch> }
 

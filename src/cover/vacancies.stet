@@ -102,7 +102,7 @@ pub fn Vacancy.share(self, part: Span) -> State {
   if past.holder is some(holder) { :covered(holder) } else { :split }
 }
 
-// Who this part stayed with, if it had ended when their whole was broken up.
+// Who kept this part, if it had ended when their whole was broken up.
 pub fn Vacancy.keeper(self, part: Span) -> Text? {
   past = try @past
   if part.end <= past.until { past.holder } else { none }
@@ -183,10 +183,10 @@ pub fn Vacancy.handle(edit self, reply: Reply, edit person: Person, now: Moment)
       and not person.bookings.has(@absence.job.id)
   }
 
-  // The parts that have ended stay with their holder, and no others do.
+  // A holder keeps the parts that have ended, and no others.
   claim @leaves_ended(old self, now) and @breaks_up(old self, now)
   claim if (old self).is_booked_by(old person, sender) {
-    @credits(old self, old person, person, sender)
+    @adds_kept_parts(old self, old person, person, sender)
   }
 
   claim every job: Job {
@@ -365,7 +365,7 @@ pub fn Vacancy.cancel(edit self, edit roster: Roster, now: Moment) -> List<Messa
 
   claim if now < @absence.job.span.end or old @state is :canceled { @leaves_ended(old self, now) }
   claim every name, was in old roster {
-    if (old self).is_booked_by(was, name) { @credits(old self, was, roster[name], name) }
+    if (old self).is_booked_by(was, name) { @adds_kept_parts(old self, was, roster[name], name) }
   }
 
   claim @tells_changes(old self, result)

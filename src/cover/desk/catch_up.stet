@@ -211,8 +211,8 @@ fn Desk.advance(edit self, now: Moment, changed: [Text], reach: Reach) -> List<M
       other == id or identical(@vacancies.get(other), before.vacancies.get(other))
     }
 
-    proof keeps_parts(before.vacancies, @vacancies, @parts, before.searches, @searches, id)
-    proof keeps_holders(before.vacancies, @vacancies, @roster, id)
+    proof preserves_parts(before.vacancies, @vacancies, @parts, before.searches, @searches, id)
+    proof preserves_holders(before.vacancies, @vacancies, @roster, id)
     proof advances_truly(before, self, id, more, now)
     proof tells_in_turn(old self, before, self, sent, more)
     sent.append(more)

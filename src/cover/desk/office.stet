@@ -37,7 +37,7 @@ fn Desk.set_substitute(edit self, profile: Substitute) {
     @roster[profile.name] = Person(profile)
   }
 
-  proof still_credits(@vacancies, old @roster, @roster)
+  proof still_lists_kept_parts(@vacancies, old @roster, @roster)
 }
 
 fn Desk.report(edit self, absence: Absence, now: Moment) -> List<Message> {
@@ -142,8 +142,8 @@ fn Desk.cancel_one(edit self, id: Text, now: Moment) -> List<Message> {
   }
 
   @searches.track(id, @vacancies[id])
-  proof keeps_parts(old @vacancies, @vacancies, @parts, old @searches, @searches, id)
-  proof keeps_times(old @vacancies, @vacancies, old @roster, @roster, id)
+  proof preserves_parts(old @vacancies, @vacancies, @parts, old @searches, @searches, id)
+  proof preserves_times(old @vacancies, @vacancies, old @roster, @roster, id)
   proof cancels_one(old self, self, id, sent, now)
   sent
 }
@@ -172,7 +172,7 @@ fn Desk.book(edit self, id: Text, name: Text, now: Moment) -> List<Message> {
 
   sent = @vacancies[id].book(edit @roster[name])
   @searches.track(id, @vacancies[id])
-  proof keeps_parts(old @vacancies, @vacancies, @parts, old @searches, @searches, id)
-  proof keeps_times(old @vacancies, @vacancies, old @roster, @roster, id)
+  proof preserves_parts(old @vacancies, @vacancies, @parts, old @searches, @searches, id)
+  proof preserves_times(old @vacancies, @vacancies, old @roster, @roster, id)
   sent
 }

@@ -1,4 +1,4 @@
-// Keeps track of each whole's parts, and opens them as absences of their own once it's split.
+// Lists each whole's parts, and opens them as absences of their own once it's split.
 
 part of desk
 
@@ -21,7 +21,7 @@ fn Desk.part_state(self, whole: Vacancy, part: Job) -> State {
   @vacancies.get(part.id)?.state else whole.share(part.span)
 }
 
-// Who this part stayed with, if it had ended when their whole was broken up.
+// Who kept this part, if it had ended when their whole was broken up.
 fn Desk.keeper(self, id: Str) -> Text? {
   part = try @parts.get(id)
   whole = @vacancies[part.whole]

@@ -135,8 +135,8 @@ fn Desk.handle(edit self, reply: Reply, now: Moment) -> List<Message> {
     other == id.person or identical(@roster.get(other), (old @roster).get(other))
   }
 
-  proof keeps_parts(old @vacancies, @vacancies, @parts, old @searches, @searches, id.absence)
-  proof keeps_times(old @vacancies, @vacancies, old @roster, @roster, id.absence)
+  proof preserves_parts(old @vacancies, @vacancies, @parts, old @searches, @searches, id.absence)
+  proof preserves_times(old @vacancies, @vacancies, old @roster, @roster, id.absence)
   proof minds_one(old self, self, id, sent, now)
   prove if was.is_timed(now, @policy) { after.is_timed(now, @policy) }
   prove every name, other in old @roster {

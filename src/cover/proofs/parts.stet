@@ -11,7 +11,7 @@ spec fn differ_only_in(before: Map<Text, Vacancy>, after: Map<Text, Vacancy>, id
 }
 
 // A step of one absence leaves the parts in order.
-proof fn keeps_parts(
+proof fn preserves_parts(
   before: Map<Text, Vacancy>,
   after: Map<Text, Vacancy>,
   parts: Map<Text, Part>,
@@ -35,7 +35,7 @@ proof fn keeps_parts(
 }
 
 // Someone gains an absence's times only if they were free for all of them.
-proof fn keeps_times(
+proof fn preserves_times(
   before: Map<Text, Vacancy>,
   after: Map<Text, Vacancy>,
   was: Roster,
@@ -46,7 +46,7 @@ proof fn keeps_times(
     after.has(id),
     differ_only_in(before, after, id),
     after[id].moves_on_from(before[id])
-  require overlaps_nothing(before), credits_keepers(before, was)
+  require overlaps_nothing(before), lists_kept_parts(before, was)
   require every other, vacancy in before {
     if vacancy.state is :covered(name) {
       was.get(name) is some(person) and person.bookings.get(other) == vacancy.absence.job
@@ -59,8 +59,11 @@ proof fn keeps_times(
     was.get(name) is some(person) and not person.is_busy_for(after[id].absence.job)
   }
 
-  require every name, person in was { after[id].credits(before[id], person, roster[name], name) }
-  claim overlaps_nothing(after), credits_keepers(after, roster)
+  require every name, person in was {
+    after[id].adds_kept_parts(before[id], person, roster[name], name)
+  }
+
+  claim overlaps_nothing(after), lists_kept_parts(after, roster)
 
   job = after[id].absence.job
   prove every name: Text {
@@ -96,7 +99,7 @@ proof fn keeps_times(
   }
 }
 
-proof fn keeps_holders(
+proof fn preserves_holders(
   before: Map<Text, Vacancy>,
   after: Map<Text, Vacancy>,
   roster: Roster,
@@ -105,8 +108,8 @@ proof fn keeps_holders(
   require before.has(id), after.has(id), differ_only_in(before, after, id)
   require after[id].absence == before[id].absence, after[id].past == before[id].past
   require after[id].holder() == before[id].holder()
-  require overlaps_nothing(before), credits_keepers(before, roster)
-  claim overlaps_nothing(after), credits_keepers(after, roster)
+  require overlaps_nothing(before), lists_kept_parts(before, roster)
+  claim overlaps_nothing(after), lists_kept_parts(after, roster)
 
   prove every name: Text {
     every x: Span { after[id].gives(name, x) == before[id].gives(name, x) }
@@ -127,12 +130,12 @@ proof fn adds_no_holder(
 ) {
   require not before.has(id), after.has(id), differ_only_in(before, after, id)
   require after[id].state is :searching | :unfilled
-  require overlaps_nothing(before), credits_keepers(before, roster)
-  claim overlaps_nothing(after), credits_keepers(after, roster)
+  require overlaps_nothing(before), lists_kept_parts(before, roster)
+  claim overlaps_nothing(after), lists_kept_parts(after, roster)
 }
 
-proof fn still_credits(vacancies: Map<Text, Vacancy>, was: Roster, roster: Roster) {
-  require credits_keepers(vacancies, was), every name, _ in was { roster.has(name) }
+proof fn still_lists_kept_parts(vacancies: Map<Text, Vacancy>, was: Roster, roster: Roster) {
+  require lists_kept_parts(vacancies, was), every name, _ in was { roster.has(name) }
   require every name, person in roster {
     if was.get(name) is some(earlier) {
       person.worked == earlier.worked
@@ -141,7 +144,7 @@ proof fn still_credits(vacancies: Map<Text, Vacancy>, was: Roster, roster: Roste
     }
   }
 
-  claim credits_keepers(vacancies, roster)
+  claim lists_kept_parts(vacancies, roster)
 }
 
 // Whether these jobs have different ids, none of which is a part's yet.
@@ -253,7 +256,7 @@ proof fn accounts_for_all(desk: Desk) {
   }
 }
 
-proof fn ended_parts_stay(first: Desk, desk: Desk, now: Moment) {
+proof fn keeps_all_ended_parts(first: Desk, desk: Desk, now: Moment) {
   require desk.moves_on_from(first), desk.leaves_ended(first, now)
   claim desk.keeps_ended_parts(first, now)
 
@@ -262,11 +265,11 @@ proof fn ended_parts_stay(first: Desk, desk: Desk, now: Moment) {
       desk.state_of(id) == first.state_of(id)
     }
   } by {
-    ended_part_stays(first, desk, id, now)
+    keeps_one_ended_part(first, desk, id, now)
   }
 }
 
-proof fn ended_part_stays(first: Desk, desk: Desk, id: Text, now: Moment) {
+proof fn keeps_one_ended_part(first: Desk, desk: Desk, id: Text, now: Moment) {
   require desk.moves_on_from(first), desk.leaves_ended(first, now)
   require first.has_ended(id, now), first.state_of(id) is some(:covered(_))
   claim desk.state_of(id) == first.state_of(id)

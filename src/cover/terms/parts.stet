@@ -3,7 +3,7 @@
 part of desk
 
 // Whether nobody has two times that overlap, be they absences, parts of a whole that they hold, or
-// parts that stayed with them.
+// parts that they kept.
 spec fn overlaps_nothing(vacancies: Map<Text, Vacancy>) -> Bool {
   opaque
   every a, first in vacancies {
@@ -64,8 +64,8 @@ spec fn is_shared_out(vacancies: Map<Text, Vacancy>, id: Text) -> Bool {
   }
 }
 
-// Whether people's worked parts are exactly those that stayed with them.
-spec fn credits_keepers(vacancies: Map<Text, Vacancy>, roster: Roster) -> Bool {
+// Whether each person's `worked` lists exactly the parts that they kept.
+spec fn lists_kept_parts(vacancies: Map<Text, Vacancy>, roster: Roster) -> Bool {
   opaque
   every name: Text {
     every part: Span {

@@ -151,8 +151,8 @@ pub spec fn Vacancy.is_booked_by(self, person: Person, name: Text) -> Bool {
   if @is_held_by(name) { person.bookings.get(@absence.job.id) == @absence.job }
 }
 
-// Whether this person's worked parts have grown by just those that they've kept since `before`.
-pub spec fn Vacancy.credits(
+// Whether this person's `worked` has grown by just the parts that they've kept since `before`.
+pub spec fn Vacancy.adds_kept_parts(
   self,
   before: Vacancy,
   was: Person,
