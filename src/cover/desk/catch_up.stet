@@ -207,10 +207,7 @@ fn Desk.advance(edit self, now: Moment, changed: [Text], reach: Reach) -> List<M
     edit vacancy = @vacancies[id]
     more = vacancy.advance(now, @roster, changed, @policy)
     @searches.track(id, vacancy)
-    prove every other: Text {
-      other == id or identical(@vacancies.get(other), before.vacancies.get(other))
-    }
-
+    prove differ_only_in(before.vacancies, @vacancies, id)
     proof preserves_parts(before.vacancies, @vacancies, @parts, before.searches, @searches, id)
     proof preserves_holders(before.vacancies, @vacancies, @roster, id)
     proof advances_truly(before, self, id, more, now)

@@ -127,14 +127,8 @@ fn Desk.handle(edit self, reply: Reply, now: Moment) -> List<Message> {
 
   spec was = (old self).vacancies[id.absence]
   spec after = @vacancies[id.absence]
-  prove every other: Text {
-    other == id.absence or identical(@vacancies.get(other), (old @vacancies).get(other))
-  }
-
-  prove every other: Text {
-    other == id.person or identical(@roster.get(other), (old @roster).get(other))
-  }
-
+  prove differ_only_in(old @vacancies, @vacancies, id.absence)
+  prove differ_only_in(old @roster, @roster, id.person)
   proof preserves_parts(old @vacancies, @vacancies, @parts, old @searches, @searches, id.absence)
   proof preserves_times(old @vacancies, @vacancies, old @roster, @roster, id.absence)
   proof minds_one(old self, self, id, sent, now)

@@ -360,10 +360,7 @@ spec fn Desk.has_no_news(self, now: Moment) -> Bool {
 // What holds of the one search that has moved on holds of the desk.
 proof fn advances_truly(was: Desk, desk: Desk, id: Text, sent: [Message], now: Moment) {
   require was.vacancies.has(id), desk.vacancies.has(id), identical(desk.roster, was.roster)
-  require every other: Text {
-    other == id or identical(desk.vacancies.get(other), was.vacancies.get(other))
-  }
-
+  require differ_only_in(was.vacancies, desk.vacancies, id)
   require desk.vacancies[id].follows(was.vacancies[id])
   require desk.vacancies[id].has_aged(was.vacancies[id], now)
   require desk.vacancies[id].tells_changes(was.vacancies[id], sent)

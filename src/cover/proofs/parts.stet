@@ -4,7 +4,7 @@
 
 part of desk
 
-spec fn differ_only_in(before: Map<Text, Vacancy>, after: Map<Text, Vacancy>, id: Text) -> Bool {
+spec fn differ_only_in<V>(before: Map<Text, V>, after: Map<Text, V>, id: Text) -> Bool {
   every other: Text {
     other == id or identical(after.get(other), before.get(other))
   }
