@@ -2,7 +2,8 @@
 // the caller tells it what happened and when, and gets back the messages to send.
 
 part desk/problems, desk/office, desk/replies, desk/reminders, desk/catch_up, desk/parts
-part terms/desk, terms/parts, proofs/desk, proofs/parts
+part terms/desk, terms/parts
+part proofs/desk, proofs/steps, proofs/invariants, proofs/parts
 
 import ./jobs { Job }
 import ./messages { Answer, Choice, Message, OfferId, Reason, Reply, responses }

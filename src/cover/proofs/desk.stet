@@ -82,29 +82,6 @@ proof fn ends_true(first: Desk, desk: Desk, sent: [Message], now: Moment) {
   claim desk.confirms_truly(sent), every message in sent { desk.shows(message, now) }
 }
 
-proof fn tells_in_turn(first: Desk, was: Desk, desk: Desk, sent: [Message], more: [Message]) {
-  require was.tells_changes(first, sent), desk.tells_changes(was, more), desk.follows(was)
-  claim desk.tells_changes(first, sent + more)
-}
-
-proof fn follows_in_turn(first: Desk, was: Desk, desk: Desk, event: Event) {
-  require was.moves_on_from(first), was.heeds_each_no(first, event), desk.follows(was)
-  claim desk.moves_on_from(first), desk.heeds_each_no(first, event)
-}
-
-proof fn stays_spent(was: Desk, desk: Desk, now: Moment) {
-  require desk.moves_on_from(was)
-  claim every reply: Reply {
-    if was.is_spent(reply, now) { desk.is_spent(reply, now) }
-  }
-
-  claim every reply: Reply {
-    every earlier: Moment {
-      if earlier <= now and was.is_spent(reply, earlier) { desk.is_spent(reply, now) }
-    }
-  }
-}
-
 // A good acceptance is confirmed, and any other stays good unless that confirmation rules it out.
 spec fn Desk.spares_others(self, before: Desk, reply: Reply, sent: [Message], now: Moment) -> Bool {
   opaque
