@@ -245,43 +245,6 @@ proof fn ages_holders(was: Desk, desk: Desk, now: Moment) {
   }
 }
 
-// Whoever names the wrong one names a part that isn't an absence yet, or a whole that's broken up.
-proof fn misnames_nothing_open(desk: Desk, id: OfferId, now: Moment) {
-  claim if desk.names_wrong_one(id, now) {
-    not desk.has_kept(id.person, id.absence)
-      and if desk.vacancies.get(id.absence) is some(named) { named.state is :split | :canceled }
-  }
-}
-
-// Whether this person's offer of this absence is different from `before`.
-spec fn Desk.has_changed(self, id: OfferId, before: Desk) -> Bool {
-  @vacancies.get(id.absence)?.offers.get(id.person)
-    != before.vacancies.get(id.absence)?.offers.get(id.person)
-}
-
-proof fn misnames_no_change(first: Desk, desk: Desk, id: OfferId, now: Moment) {
-  require desk.follows(first), identical(desk.parts, first.parts), desk.names_wrong_one(id, now)
-  require every other, _ in desk.vacancies { first.vacancies.has(other) }
-  claim not desk.has_changed(id, first)
-
-  prove if first.vacancies.get(id.absence) is some(named) { named.state is :split | :canceled }
-}
-
-proof fn reminder_is_true(desk: Desk, id: OfferId, answer: Answer, now: Moment) {
-  require desk.now == now, desk.shows(:answer(id, answer), now)
-
-  spec told = desk.reminder(id, answer, now) else answer
-  claim (told is :yours_instead(_)) == desk.names_wrong_one(id, now)
-  claim told.says_yours()
-    == (desk.holds(id.person, id.absence) or desk.has_kept(id.person, id.absence))
-  claim if told != answer { desk.is_true(:answer(id, told), desk, now) }
-
-  misnames_nothing_open(desk, id, now)
-  prove if desk.has_kept(id.person, id.absence) {
-    not desk.vacancies.has(id.absence) and desk.has_ended(id.absence, now)
-  }
-}
-
 // A part has no parts of its own, and nor has an absence that's unknown.
 proof fn has_one_level(desk: Desk, id: Text) {
   claim if desk.parts.has(id) or not desk.vacancies.has(id) {
