@@ -3,8 +3,8 @@
 
 part desk/problems, desk/office, desk/replies, desk/reminders, desk/catch_up, desk/parts
 part terms/desk, terms/parts
-part proofs/desk, proofs/steps, proofs/invariants, proofs/replies, proofs/reminders
-part proofs/parts
+part proofs/steps, proofs/invariants, proofs/office, proofs/replies, proofs/reminders
+part proofs/reach, proofs/catch_up, proofs/parts
 
 import ./jobs { Job }
 import ./messages { Answer, Choice, Message, OfferId, Reason, Reply, responses }

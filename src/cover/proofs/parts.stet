@@ -2,6 +2,8 @@
 
 part of desk
 
+// --- Wholes and their parts ---
+
 // What the desk's claims say about the parts of one absence.
 proof fn knows_parts(desk: Desk, id: Text) {
   require desk.vacancies.has(id)
@@ -20,6 +22,16 @@ proof fn knows_parts(desk: Desk, id: Text) {
   }
 }
 
+// A part has no parts of its own, and nor has an absence that's unknown.
+proof fn has_one_level(desk: Desk, id: Text) {
+  claim if desk.parts.has(id) or not desk.vacancies.has(id) {
+    every _, part in desk.parts { part.whole != id }
+  }
+
+  if desk.parts.get(id) is some(part) { knows_parts(desk, part.whole) }
+  prove if desk.parts.has(id) and desk.vacancies.get(id) is some(alone) { alone.parts.is_empty() }
+}
+
 proof fn accounts_for_all(desk: Desk) {
   require every id, _ in desk.searches.by_id() { desk.vacancies[id].state is :searching }
   claim desk.accounts_for_parts()
@@ -30,6 +42,8 @@ proof fn accounts_for_all(desk: Desk) {
     knows_parts(desk, part.whole)
   }
 }
+
+// --- Kept parts ---
 
 proof fn keeps_all_ended_parts(first: Desk, desk: Desk, now: Moment) {
   require desk.moves_on_from(first), desk.leaves_ended(first, now)
@@ -67,68 +81,7 @@ proof fn keeps_one_ended_part(first: Desk, desk: Desk, id: Text, now: Moment) {
   }
 }
 
-spec fn Desk.splits_only_late(self, before: Desk, now: Moment) -> Bool {
-  every id, vacancy in @vacancies {
-    if vacancy.state is :split { before.was_split(id) or now >= vacancy.closes }
-  }
-}
-
-proof fn splits_in_turn(first: Desk, was: Desk, desk: Desk, now: Moment) {
-  require was.splits_only_late(first, now), desk.follows(was)
-  claim if desk.splits_fairly(was, now) { desk.splits_fairly(first, now) }
-}
-
-// Whether all that has happened since `before` is that some absences were canceled, with these
-// messages.
-spec fn Desk.only_cancels(self, before: Desk, sent: [Message], now: Moment) -> Bool {
-  @tells_changes(before, sent)
-    and @leaves_ended(before, now)
-    and (every id, _ in @vacancies { before.vacancies.has(id) })
-    and (every id, was in before.vacancies {
-      @vacancies.get(id) is some(vacancy)
-        and vacancy.wave == was.wave
-        and vacancy.breaks_up(was, now)
-        and (identical(vacancy, was) or vacancy.state is :canceled)
-    })
-    and (every name: Text {
-      @roster.get(name)?.profile == before.roster.get(name)?.profile
-    })
-    and every message in sent {
-      message is :withdrawal(id, :canceled)
-        and @has_offer(id, :withdrawn(:canceled))
-        and @is_canceled(id.absence)
-    }
-}
-
-proof fn cancels_one(was: Desk, desk: Desk, id: Text, sent: [Message], now: Moment) {
-  require was.vacancies.has(id),
-    desk.is_canceled(id),
-    differ_only_in(was.vacancies, desk.vacancies, id)
-  require desk.vacancies[id].tells_changes(was.vacancies[id], sent)
-  require desk.vacancies[id].leaves_ended(was.vacancies[id], now)
-  claim desk.tells_changes(was, sent), desk.leaves_ended(was, now)
-}
-
-proof fn cancels_in_turn(
-  first: Desk,
-  was: Desk,
-  desk: Desk,
-  sent: [Message],
-  more: [Message],
-  now: Moment,
-) {
-  require was.follows(first), desk.follows(was)
-  require was.only_cancels(first, sent, now), desk.only_cancels(was, more, now)
-  claim desk.follows(first), desk.only_cancels(first, sent + more, now)
-
-  tells_in_turn(first, was, desk, sent, more)
-  ends_in_turn(first, was, desk, now)
-  prove every id: OfferId {
-    if was.is_canceled(id.absence) and was.has_offer(id, :withdrawn(:canceled)) {
-      desk.has_offer(id, :withdrawn(:canceled))
-    }
-  }
-}
+// --- Opening the parts of a split whole ---
 
 // Whether all that has happened since `before` is that some parts have gone on alone, with these
 // messages.
@@ -223,47 +176,4 @@ proof fn opens_on_time(
   prove every id, _ in desk.vacancies {
     if has_no_news and not first.vacancies.has(id) { first.has_due_whole(id, now) }
   }
-}
-
-// Time alone changes nothing that an answer says about who holds what.
-proof fn ages_holders(was: Desk, desk: Desk, now: Moment) {
-  require desk.has_aged(was, now)
-  claim every id: OfferId {
-    desk.holds(id.person, id.absence) == was.holds(id.person, id.absence)
-      and desk.has_kept(id.person, id.absence) == was.has_kept(id.person, id.absence)
-      and desk.has_ended(id.absence, now) == was.has_ended(id.absence, now)
-  }
-
-  claim every id: OfferId {
-    every other: Text {
-      desk.holds_instead(id, other, now) == was.holds_instead(id, other, now)
-    }
-  }
-
-  claim every id: OfferId {
-    desk.names_wrong_one(id, now) == was.names_wrong_one(id, now)
-  }
-}
-
-// A part has no parts of its own, and nor has an absence that's unknown.
-proof fn has_one_level(desk: Desk, id: Text) {
-  claim if desk.parts.has(id) or not desk.vacancies.has(id) {
-    every _, part in desk.parts { part.whole != id }
-  }
-
-  if desk.parts.get(id) is some(part) { knows_parts(desk, part.whole) }
-  prove if desk.parts.has(id) and desk.vacancies.get(id) is some(alone) { alone.parts.is_empty() }
-}
-
-// A part's time is within its whole's.
-proof fn spans_parts(desk: Desk, id: Text) {
-  claim every other, part in desk.parts {
-    if part.whole == id and desk.vacancies.get(other) is some(alone) {
-      desk.vacancies.get(id) is some(whole)
-        and whole.absence.job.span.start <= alone.absence.job.span.start
-        and alone.absence.job.span.end <= whole.absence.job.span.end
-    }
-  }
-
-  if desk.vacancies.has(id) { knows_parts(desk, id) }
 }
