@@ -2,8 +2,35 @@
 
 part of desk
 
+// --- An absence's state ---
+
 pub spec fn Desk.holds(self, name: Text, absence: Text) -> Bool {
   @vacancies.get(absence) is some(vacancy) and vacancy.is_held_by(name)
+}
+
+// Whether the table shows this person against this absence or part, or against this whole's parts.
+pub spec fn Desk.is_covered_by(self, name: Text, id: Text) -> Bool {
+  @state_of(id) is some(:covered(holder)) and holder == name
+}
+
+pub spec fn Desk.is_canceled(self, id: Text) -> Bool {
+  @vacancies.get(id) is some(vacancy) and vacancy.state is :canceled
+}
+
+pub spec fn Desk.was_unfilled(self, id: Text) -> Bool {
+  @vacancies.get(id) is some(vacancy) and vacancy.state is :unfilled
+}
+
+pub spec fn Desk.was_split(self, id: Text) -> Bool {
+  @vacancies.get(id) is some(vacancy) and vacancy.state is :split
+}
+
+pub spec fn Desk.has_made(self, offer: OfferId) -> Bool {
+  @vacancies.get(offer.absence) is some(vacancy) and vacancy.has_made(offer)
+}
+
+pub spec fn Desk.has_offer(self, id: OfferId, status: Status) -> Bool {
+  @vacancies.get(id.absence) is some(vacancy) and vacancy.has_offer(id, status)
 }
 
 pub spec fn Desk.is_fit_for(self, offer: OfferId) -> Bool {
@@ -11,6 +38,88 @@ pub spec fn Desk.is_fit_for(self, offer: OfferId) -> Bool {
     and @roster.get(offer.person) is some(person)
     and person.can_take(vacancy.absence.job)
 }
+
+pub spec fn Desk.moves_on_from(self, before: Desk) -> Bool {
+  every id, was in before.vacancies {
+    @vacancies.get(id) is some(vacancy) and vacancy.moves_on_from(was)
+  }
+}
+
+pub spec fn Desk.follows(self, before: Desk) -> Bool {
+  every id, was in before.vacancies { @vacancies.get(id) is some(vacancy) and vacancy.follows(was) }
+}
+
+// --- Events ---
+
+pub spec fn books(event: Event, name: Text, absence: Text) -> Bool {
+  event is :book(id, booked) and id == absence and booked == name
+}
+
+// Whether an event has this reply from this person about this absence.
+pub spec fn says(event: Event, name: Text, absence: Text, choice: Choice) -> Bool {
+  event is :replies(replies) and has_reply(replies, name, absence, choice)
+}
+
+pub spec fn has_reply(replies: [Reply], name: Text, absence: Text, choice: Choice) -> Bool {
+  any reply in replies {
+    reply.offer.person == name and reply.offer.absence == absence and reply.choice == choice
+  }
+}
+
+spec fn Desk.affects(self, event: Event, name: Text) -> Bool {
+  match event {
+    :substitute(profile) => profile.name == name
+    :book(_, booked) => booked == name
+    :cancel(id) => @holds(name, id)
+      or (@vacancies.get(id) is some(whole) and any part in whole.parts { @holds(name, part.id) })
+    :replies(replies) => @roster.has(name) and any reply in replies { reply.offer.person == name }
+    :absence(_) | :tick => false
+  }
+}
+
+pub spec fn Desk.is_mistake(self, event: Event, now: Moment) -> Bool {
+  (@now is some(latest) and now < latest) or match event {
+    :absence(absence) => {
+      @needs_taken_id(absence) or any name in absence.preferred { not @roster.has(name) }
+    }
+    :cancel(id) => {
+      if @vacancies.get(id) is some(vacancy) {
+        now >= vacancy.absence.job.span.end and vacancy.state is not :canceled
+      } else {
+        true
+      }
+    }
+    :book(id, name) =>
+      not @roster.has(name) or not (@is_covered_by(name, id) or @is_bookable(id, name, now))
+    :substitute(_) | :replies(_) | :tick => false
+  }
+}
+
+// The profiles and absences that the other claims speak of are the ones that the caller gave, and
+// an absence is canceled just when the caller says so.
+pub spec fn Desk.has_recorded(self, before: Desk, event: Event, now: Moment) -> Bool {
+  (if event is :substitute(profile) {
+    @roster.get(profile.name) is some(person) and person.profile == profile
+  })
+    and (if event is :absence(absence) {
+      @vacancies.get(absence.job.id) is some(vacancy) and vacancy.absence == absence
+    })
+    and (every id: Text {
+      if before.cancels(event, id, now) { @state_of(id) == :canceled }
+    })
+    and (every name, was in before.roster {
+      (event is :substitute(profile) and profile.name == name)
+        or (@roster.get(name) is some(person) and person.profile == was.profile)
+    })
+    and every id, vacancy in @vacancies {
+      if vacancy.state is :canceled {
+        before.cancels(event, id, now)
+          or (before.vacancies.get(id) is some(was) and was.state is :canceled)
+      }
+    }
+}
+
+// --- Gaining and losing an absence ---
 
 // Someone becomes a holder only by accepting before the deadline or by being booked, and only while
 // qualified and available.
@@ -36,19 +145,6 @@ pub spec fn Desk.backdates_nothing(self, before: Desk, now: Moment) -> Bool {
   }
 }
 
-// Whether this person covers this absence, and each of any parts that it has.
-pub spec fn Desk.shows_cover(self, name: Text, id: Text) -> Bool {
-  opaque
-  @is_covered_by(name, id) and every other, part in @parts {
-    if part.whole == id { @is_covered_by(name, other) }
-  }
-}
-
-pub spec fn Desk.announces_booking(self, name: Text, id: Text, sent: [Message]) -> Bool {
-  opaque
-  @vacancies.get(id) is some(vacancy) and vacancy.announces_booking(name, sent)
-}
-
 // Someone who has said no to an absence gets no other offer of it, unless they're booked for it.
 pub spec fn Desk.heeds_each_no(self, before: Desk, event: Event) -> Bool {
   opaque
@@ -67,6 +163,76 @@ pub spec fn Desk.displaces_nobody(self, before: Desk, event: Event, now: Moment)
     if was.state is :covered(name) and not @holds(name, id) {
       before.cancels(event, id, now) or says(event, name, id, :back_out)
     }
+  }
+}
+
+// --- Messages ---
+
+// Whether what a message says is so.
+pub spec fn Desk.shows(self, message: Message, now: Moment) -> Bool {
+  vacancy = @vacancies.get(message.subject()) else return message is :answer(_, :no_such_offer)
+  vacancy.shows(message, now) and match message {
+    :withdrawal(id, :ineligible(obstacle)) => {
+      @roster.get(id.person) is some(person) and person.is_stopped_by(obstacle, vacancy.absence.job)
+    }
+    :holder_in_doubt(_, name, obstacle) => {
+      @roster.get(name) is some(person)
+        and person.profile.is_in_doubt(obstacle, vacancy.absence.job, now)
+    }
+    else => true
+  }
+}
+
+// Whether a message is true after a call. Some answers are about how the reply found its offer,
+// since the same call may go on to make that person a new one.
+pub spec fn Desk.is_true(self, message: Message, before: Desk, now: Moment) -> Bool {
+  match message {
+    :answer(_, :no_such_offer) => before.shows(message, now)
+    :answer(id, :yours_instead(ids)) => {
+      every other: Text { ids.has(other) == @holds_instead(id, other, now) }
+    }
+    :answer(id, :already_over) => {
+      @shows(message, now) or (@has_kept(id.person, id.absence) and @has_ended(id.absence, now))
+    }
+    :answer(id, :withdrawn(reason)) => {
+      not @holds(id.person, id.absence)
+        and (before.shows(message, now) or @shows(:withdrawal(id, reason), now))
+    }
+    else => @shows(message, now)
+  }
+}
+
+// Whether these messages tell of each split, and each offer that's new or different, since
+// `before`.
+pub spec fn Desk.tells_changes(self, before: Desk, sent: [Message]) -> Bool {
+  opaque
+  every absence, vacancy in @vacancies {
+    (if vacancy.state is :split { before.was_split(absence) or sent.has(:split(absence)) })
+      and every person, offer in vacancy.offers {
+        id = OfferId { absence, person, number: offer.number }
+        before.has_offer(id, offer.status) or tells(sent, id, offer.status, vacancy.closes)
+      }
+  }
+}
+
+spec fn Desk.is_fair_prompt(self, message: Message) -> Bool {
+  message is not :confirmation(_) | :answer(_, _) | :holder_in_doubt(_, _, _)
+    and if message is :offer(id, _) { @is_fit_for(id) }
+}
+
+// Whether there's no offer among these messages, and each confirmation is true.
+spec fn Desk.confirms_truly(self, sent: [Message]) -> Bool {
+  every message in sent {
+    message is not :offer(_, _)
+      and if message is :confirmation(id) { @holds(id.person, id.absence) }
+  }
+}
+
+// --- Replies ---
+
+pub spec fn answers_each_once(sent: [Message], replies: [Reply]) -> Bool {
+  every offer: OfferId {
+    responses(sent, offer) == replies.count(reply => reply.offer == offer)
   }
 }
 
@@ -100,33 +266,15 @@ pub spec fn Desk.tells_holders(self, before: Desk, replies: [Reply], sent: [Mess
   }
 }
 
-// Whether these messages warn the office of all that this new profile does to its person's
-// bookings.
-pub spec fn Desk.warns_of_losses(self, profile: Substitute, sent: [Message], now: Moment) -> Bool {
-  person = @roster.get(profile.name) else return true
-  every _, vacancy in @vacancies {
-    if vacancy.is_held_by(profile.name) {
-      vacancy.warns_of_losses(person.profile, profile, sent, now)
-    }
-  }
-}
-
-pub spec fn Desk.moves_on_from(self, before: Desk) -> Bool {
-  every id, was in before.vacancies {
-    @vacancies.get(id) is some(vacancy) and vacancy.moves_on_from(was)
-  }
-}
-
-pub spec fn Desk.follows(self, before: Desk) -> Bool {
-  every id, was in before.vacancies { @vacancies.get(id) is some(vacancy) and vacancy.follows(was) }
-}
-
-pub spec fn Desk.has_made(self, offer: OfferId) -> Bool {
-  @vacancies.get(offer.absence) is some(vacancy) and vacancy.has_made(offer)
-}
-
 pub spec fn Desk.is_spent(self, reply: Reply, now: Moment) -> Bool {
   @vacancies.get(reply.offer.absence) is some(vacancy) and vacancy.is_spent(reply, now)
+}
+
+// Each of these replies that named a real offer is now spent.
+pub spec fn Desk.has_spent(self, replies: [Reply], before: Desk, now: Moment) -> Bool {
+  every reply in replies {
+    if before.has_made(reply.offer) { @is_spent(reply, now) }
+  }
 }
 
 // Whether this reply is spent, or is a holder's and names an offer that they don't hold it by, or a
@@ -138,11 +286,31 @@ pub spec fn Desk.is_idle(self, reply: Reply, now: Moment) -> Bool {
     or @names_wrong_one(id, now)
 }
 
-pub spec fn answers_each_once(sent: [Message], replies: [Reply]) -> Bool {
-  every offer: OfferId {
-    responses(sent, offer) == replies.count(reply => reply.offer == offer)
-  }
+// Whether these replies account for every absence that has changed hands since `before`.
+spec fn Desk.is_explained_by(self, replies: [Reply], before: Desk, now: Moment) -> Bool {
+  (every name, person in before.roster {
+    @roster.get(name) is some(p) and p.profile == person.profile
+  })
+    and (every id, _ in @vacancies { before.vacancies.has(id) })
+    and every id, was in before.vacancies {
+      @vacancies.get(id) is some(vacancy)
+        and vacancy.absence == was.absence
+        and (vacancy.state is :unfilled) == (was.state is :unfilled)
+        and (vacancy.state is :canceled) == (was.state is :canceled)
+        and (if vacancy.state is :split { was.state is :split or now >= vacancy.closes })
+        and (if was.state is :covered(name) and not vacancy.is_held_by(name) {
+          has_reply(replies, name, id, :back_out)
+        })
+        and (if vacancy.state is :covered(name) and not was.is_held_by(name) {
+          has_reply(replies, name, id, :accept)
+            and now < vacancy.closes
+            and @roster.get(name) is some(person)
+            and person.profile.suits(vacancy.absence.job)
+        })
+    }
 }
+
+// --- Ties ---
 
 // Whether this reply accepts an open offer in time, from someone who is qualified and free.
 pub spec fn Desk.is_good_acceptance(self, reply: Reply, now: Moment) -> Bool {
@@ -195,19 +363,17 @@ pub spec fn Desk.settles_fairly(self, replies: [Reply], sent: [Message], now: Mo
   }
 }
 
-// No search has outlasted its deadline, and the office is told of each that has just run out.
-pub spec fn Desk.reports_unfilled(self, before: Desk, sent: [Message], now: Moment) -> Bool {
-  every id, vacancy in @vacancies {
-    match vacancy.state {
-      :searching => now < vacancy.closes
-      :unfilled => before.was_unfilled(id) or sent.has(:unfilled(id))
-      :covered(_) | :canceled | :split => true
+// --- The office's events ---
+
+// Whether these messages warn the office of all that this new profile does to its person's
+// bookings.
+pub spec fn Desk.warns_of_losses(self, profile: Substitute, sent: [Message], now: Moment) -> Bool {
+  person = @roster.get(profile.name) else return true
+  every _, vacancy in @vacancies {
+    if vacancy.is_held_by(profile.name) {
+      vacancy.warns_of_losses(person.profile, profile, sent, now)
     }
   }
-}
-
-pub spec fn Desk.is_canceled(self, id: Text) -> Bool {
-  @vacancies.get(id) is some(vacancy) and vacancy.state is :canceled
 }
 
 pub spec fn Desk.stays_canceled(self, before: Desk) -> Bool {
@@ -224,192 +390,6 @@ pub spec fn Desk.answers_report(self, event: Event, sent: [Message]) -> Bool {
   every id, part in @parts {
     if part.whole == absence.job.id and @is_canceled(id) { sent.has(:still_canceled(id)) }
   }
-}
-
-// Whether the desk has nothing to do before its next wake. Each search has a wave out that still
-// has time, nobody has an open offer that they can't take, and after the last wave, everyone who
-// can take the absence has an open offer or has said no.
-pub spec fn Desk.is_up_to_date(self) -> Bool {
-  now = @now else return @vacancies.is_empty() and @searches.by_id().is_empty()
-  @is_waiting(now) and @is_timed(now) and every name: Text { @is_right_for(name) }
-}
-
-pub spec fn Desk.is_waiting(self, now: Moment) -> Bool {
-  every id, _ in @searches.by_id() {
-    @vacancies.get(id) is some(vacancy)
-      and vacancy.state is :searching
-      and vacancy.is_waiting(now, @policy)
-  }
-}
-
-// Whether this event is a tick, books whoever already has it, or has only replies that are idle.
-pub spec fn Desk.is_old_news(self, event: Event, now: Moment) -> Bool {
-  event is :tick
-    or (event is :book(id, name) and @is_covered_by(name, id))
-    or (event is :replies(replies) and every reply in replies { @is_idle(reply, now) })
-}
-
-// Whether all that has happened since `before` is what the time called for: each search whose wave
-// has run out has a wider one, or has ended and left any parts to go on alone. No other absence has
-// changed, and nor has any person.
-pub spec fn Desk.only_keeps_time(self, before: Desk, now: Moment) -> Bool {
-  identical(@roster, before.roster)
-    and (every id, _ in @vacancies { before.vacancies.has(id) or before.has_due_whole(id, now) })
-    and every id, was in before.vacancies {
-      @vacancies.get(id) is some(vacancy)
-        and if was.is_due(now) {
-          vacancy.state == was.state_at(now) and vacancy.widens(was, now)
-        } else {
-          identical(vacancy, was)
-        }
-    }
-}
-
-// Whether this message is about a search whose wave has run out, or about one of its parts.
-pub spec fn Desk.is_prompted_by_time(self, message: Message, now: Moment) -> Bool {
-  vacancy = @vacancies.get(message.subject()) else return @has_due_whole(message.subject(), now)
-  vacancy.is_due(now)
-}
-
-pub spec fn Desk.was_unfilled(self, id: Text) -> Bool {
-  @vacancies.get(id) is some(vacancy) and vacancy.state is :unfilled
-}
-
-pub spec fn Desk.was_split(self, id: Text) -> Bool {
-  @vacancies.get(id) is some(vacancy) and vacancy.state is :split
-}
-
-// Each of these replies that named a real offer is now spent.
-pub spec fn Desk.has_spent(self, replies: [Reply], before: Desk, now: Moment) -> Bool {
-  every reply in replies {
-    if before.has_made(reply.offer) { @is_spent(reply, now) }
-  }
-}
-
-pub spec fn books(event: Event, name: Text, absence: Text) -> Bool {
-  event is :book(id, booked) and id == absence and booked == name
-}
-
-// Whether an event has this reply from this person about this absence.
-pub spec fn says(event: Event, name: Text, absence: Text, choice: Choice) -> Bool {
-  event is :replies(replies) and has_reply(replies, name, absence, choice)
-}
-
-pub spec fn has_reply(replies: [Reply], name: Text, absence: Text, choice: Choice) -> Bool {
-  any reply in replies {
-    reply.offer.person == name and reply.offer.absence == absence and reply.choice == choice
-  }
-}
-
-// Whether these replies account for every absence that has changed hands since `before`.
-spec fn Desk.is_explained_by(self, replies: [Reply], before: Desk, now: Moment) -> Bool {
-  (every name, person in before.roster {
-    @roster.get(name) is some(p) and p.profile == person.profile
-  })
-    and (every id, _ in @vacancies { before.vacancies.has(id) })
-    and every id, was in before.vacancies {
-      @vacancies.get(id) is some(vacancy)
-        and vacancy.absence == was.absence
-        and (vacancy.state is :unfilled) == (was.state is :unfilled)
-        and (vacancy.state is :canceled) == (was.state is :canceled)
-        and (if vacancy.state is :split { was.state is :split or now >= vacancy.closes })
-        and (if was.state is :covered(name) and not vacancy.is_held_by(name) {
-          has_reply(replies, name, id, :back_out)
-        })
-        and (if vacancy.state is :covered(name) and not was.is_held_by(name) {
-          has_reply(replies, name, id, :accept)
-            and now < vacancy.closes
-            and @roster.get(name) is some(person)
-            and person.profile.suits(vacancy.absence.job)
-        })
-    }
-}
-
-// Whether what a message says is so.
-pub spec fn Desk.shows(self, message: Message, now: Moment) -> Bool {
-  vacancy = @vacancies.get(message.subject()) else return message is :answer(_, :no_such_offer)
-  vacancy.shows(message, now) and match message {
-    :withdrawal(id, :ineligible(obstacle)) => {
-      @roster.get(id.person) is some(person) and person.is_stopped_by(obstacle, vacancy.absence.job)
-    }
-    :holder_in_doubt(_, name, obstacle) => {
-      @roster.get(name) is some(person)
-        and person.profile.is_in_doubt(obstacle, vacancy.absence.job, now)
-    }
-    else => true
-  }
-}
-
-// Whether a message is true after a call. Some answers are about how the reply found its offer,
-// since the same call may go on to make that person a new one.
-pub spec fn Desk.is_true(self, message: Message, before: Desk, now: Moment) -> Bool {
-  match message {
-    :answer(_, :no_such_offer) => before.shows(message, now)
-    :answer(id, :yours_instead(ids)) => {
-      every other: Text { ids.has(other) == @holds_instead(id, other, now) }
-    }
-    :answer(id, :already_over) => {
-      @shows(message, now) or (@has_kept(id.person, id.absence) and @has_ended(id.absence, now))
-    }
-    :answer(id, :withdrawn(reason)) => {
-      not @holds(id.person, id.absence)
-        and (before.shows(message, now) or @shows(:withdrawal(id, reason), now))
-    }
-    else => @shows(message, now)
-  }
-}
-
-// Whether these messages tell of each split, and each offer that's new or different, since
-// `before`.
-pub spec fn Desk.tells_changes(self, before: Desk, sent: [Message]) -> Bool {
-  opaque
-  every absence, vacancy in @vacancies {
-    (if vacancy.state is :split { before.was_split(absence) or sent.has(:split(absence)) })
-      and every person, offer in vacancy.offers {
-        id = OfferId { absence, person, number: offer.number }
-        before.has_offer(id, offer.status) or tells(sent, id, offer.status, vacancy.closes)
-      }
-  }
-}
-
-pub spec fn Desk.has_offer(self, id: OfferId, status: Status) -> Bool {
-  @vacancies.get(id.absence) is some(vacancy) and vacancy.has_offer(id, status)
-}
-
-spec fn Desk.is_fair_prompt(self, message: Message) -> Bool {
-  message is not :confirmation(_) | :answer(_, _) | :holder_in_doubt(_, _, _)
-    and if message is :offer(id, _) { @is_fit_for(id) }
-}
-
-// Whether there's no offer among these messages, and each confirmation is true.
-spec fn Desk.confirms_truly(self, sent: [Message]) -> Bool {
-  every message in sent {
-    message is not :offer(_, _)
-      and if message is :confirmation(id) { @holds(id.person, id.absence) }
-  }
-}
-
-pub spec fn Desk.is_mistake(self, event: Event, now: Moment) -> Bool {
-  (@now is some(latest) and now < latest) or match event {
-    :absence(absence) => {
-      @needs_taken_id(absence) or any name in absence.preferred { not @roster.has(name) }
-    }
-    :cancel(id) => {
-      if @vacancies.get(id) is some(vacancy) {
-        now >= vacancy.absence.job.span.end and vacancy.state is not :canceled
-      } else {
-        true
-      }
-    }
-    :book(id, name) =>
-      not @roster.has(name) or not (@is_covered_by(name, id) or @is_bookable(id, name, now))
-    :substitute(_) | :replies(_) | :tick => false
-  }
-}
-
-// Whether the table shows this person against this absence or part, or against this whole's parts.
-pub spec fn Desk.is_covered_by(self, name: Text, id: Text) -> Bool {
-  @state_of(id) is some(:covered(holder)) and holder == name
 }
 
 // Whether this absence needs cover, none of its times has ended, and this person can take it.
@@ -441,39 +421,39 @@ pub spec fn Desk.bears_out(self, refusal: Refusal, id: Text, name: Text, now: Mo
   }
 }
 
-// The profiles and absences that the other claims speak of are the ones that the caller gave, and
-// an absence is canceled just when the caller says so.
-pub spec fn Desk.has_recorded(self, before: Desk, event: Event, now: Moment) -> Bool {
-  (if event is :substitute(profile) {
-    @roster.get(profile.name) is some(person) and person.profile == profile
-  })
-    and (if event is :absence(absence) {
-      @vacancies.get(absence.job.id) is some(vacancy) and vacancy.absence == absence
-    })
-    and (every id: Text {
-      if before.cancels(event, id, now) { @state_of(id) == :canceled }
-    })
-    and (every name, was in before.roster {
-      (event is :substitute(profile) and profile.name == name)
-        or (@roster.get(name) is some(person) and person.profile == was.profile)
-    })
-    and every id, vacancy in @vacancies {
-      if vacancy.state is :canceled {
-        before.cancels(event, id, now)
-          or (before.vacancies.get(id) is some(was) and was.state is :canceled)
-      }
-    }
+pub spec fn Desk.announces_booking(self, name: Text, id: Text, sent: [Message]) -> Bool {
+  opaque
+  @vacancies.get(id) is some(vacancy) and vacancy.announces_booking(name, sent)
 }
 
-spec fn Desk.affects(self, event: Event, name: Text) -> Bool {
-  match event {
-    :substitute(profile) => profile.name == name
-    :book(_, booked) => booked == name
-    :cancel(id) => @holds(name, id)
-      or (@vacancies.get(id) is some(whole) and any part in whole.parts { @holds(name, part.id) })
-    :replies(replies) => @roster.has(name) and any reply in replies { reply.offer.person == name }
-    :absence(_) | :tick => false
+// Whether this person covers this absence, and each of any parts that it has.
+pub spec fn Desk.shows_cover(self, name: Text, id: Text) -> Bool {
+  opaque
+  @is_covered_by(name, id) and every other, part in @parts {
+    if part.whole == id { @is_covered_by(name, other) }
   }
+}
+
+// --- Time ---
+
+// Whether the desk has nothing to do before its next wake. Each search has a wave out that still
+// has time, nobody has an open offer that they can't take, and after the last wave, everyone who
+// can take the absence has an open offer or has said no.
+pub spec fn Desk.is_up_to_date(self) -> Bool {
+  now = @now else return @vacancies.is_empty() and @searches.by_id().is_empty()
+  @is_waiting(now) and @is_timed(now) and every name: Text { @is_right_for(name) }
+}
+
+pub spec fn Desk.is_waiting(self, now: Moment) -> Bool {
+  every id, _ in @searches.by_id() {
+    @vacancies.get(id) is some(vacancy)
+      and vacancy.state is :searching
+      and vacancy.is_waiting(now, @policy)
+  }
+}
+
+pub spec fn Desk.is_timed(self, now: Moment) -> Bool {
+  every _, vacancy in @vacancies { vacancy.is_timed(now, @policy) }
 }
 
 // Whether this person's offers are all that they should be.
@@ -482,6 +462,42 @@ pub spec fn Desk.is_right_for(self, name: Text) -> Bool {
   every _, vacancy in @vacancies { vacancy.is_right_for(person, @policy) }
 }
 
-pub spec fn Desk.is_timed(self, now: Moment) -> Bool {
-  every _, vacancy in @vacancies { vacancy.is_timed(now, @policy) }
+// No search has outlasted its deadline, and the office is told of each that has just run out.
+pub spec fn Desk.reports_unfilled(self, before: Desk, sent: [Message], now: Moment) -> Bool {
+  every id, vacancy in @vacancies {
+    match vacancy.state {
+      :searching => now < vacancy.closes
+      :unfilled => before.was_unfilled(id) or sent.has(:unfilled(id))
+      :covered(_) | :canceled | :split => true
+    }
+  }
+}
+
+// Whether this event is a tick, books whoever already has it, or has only replies that are idle.
+pub spec fn Desk.is_old_news(self, event: Event, now: Moment) -> Bool {
+  event is :tick
+    or (event is :book(id, name) and @is_covered_by(name, id))
+    or (event is :replies(replies) and every reply in replies { @is_idle(reply, now) })
+}
+
+// Whether all that has happened since `before` is what the time called for: each search whose wave
+// has run out has a wider one, or has ended and left any parts to go on alone. No other absence has
+// changed, and nor has any person.
+pub spec fn Desk.only_keeps_time(self, before: Desk, now: Moment) -> Bool {
+  identical(@roster, before.roster)
+    and (every id, _ in @vacancies { before.vacancies.has(id) or before.has_due_whole(id, now) })
+    and every id, was in before.vacancies {
+      @vacancies.get(id) is some(vacancy)
+        and if was.is_due(now) {
+          vacancy.state == was.state_at(now) and vacancy.widens(was, now)
+        } else {
+          identical(vacancy, was)
+        }
+    }
+}
+
+// Whether this message is about a search whose wave has run out, or about one of its parts.
+pub spec fn Desk.is_prompted_by_time(self, message: Message, now: Moment) -> Bool {
+  vacancy = @vacancies.get(message.subject()) else return @has_due_whole(message.subject(), now)
+  vacancy.is_due(now)
 }
