@@ -209,16 +209,12 @@ pub fn Desk.apply(edit self, now: Moment, event: Event) -> List<Message> fails P
   claim @stays_canceled(old self)
   claim if succeeds { @answers_report(event, result) }
 
-  // Every reply gets one response, and a good acceptance that has no rival gets the absence.
+  // Every reply gets one response.
   claim if event is :replies(replies) and ((old @now) else now) <= now {
     succeeds and answers_each_once(result, replies)
   }
 
-  claim if succeeds and event is :replies([reply]) and (old self).is_good_acceptance(reply, now) {
-    @holds(reply.offer.person, reply.offer.absence)
-  }
-
-  // Among rivals, a good acceptance loses only to one that outranks it and is confirmed.
+  // A good acceptance loses only to a rival that outranks it and is confirmed.
   claim if succeeds and event is :replies(replies) {
     (old self).settles_fairly(replies, result, now)
   }
@@ -299,10 +295,6 @@ fn Desk.record(edit self, event: Event, now: Moment) -> List<Message> {
 
   claim if event is :replies(replies) { answers_each_once(result, replies) }
   claim if event is :replies(replies) { (old self).settles_fairly(replies, result, now) }
-  claim if event is :replies([reply]) and (old self).is_good_acceptance(reply, now) {
-    @holds(reply.offer.person, reply.offer.absence)
-  }
-
   claim if event is :replies(replies) { @has_spent(replies, old self, now) }
   claim @new_holders_accepted(old self, event, now)
   claim @displaces_nobody(old self, event, now) and @heeds_each_no(old self, event)

@@ -16,10 +16,6 @@ fn Desk.settle(edit self, replies: [Reply], now: Moment) -> List<Message> {
   claim answers_each_once(result, replies)
   claim (old self).settles_fairly(replies, result, now)
   claim @disturbs_only(replies, old self, now)
-  claim if replies is [reply] and (old self).is_good_acceptance(reply, now) {
-    @holds(reply.offer.person, reply.offer.absence)
-  }
-
   claim @is_explained_by(replies, old self, now) and @confirms_truly(result)
   claim @minds_holders(old self, result)
   claim every message in result { @is_true(message, old self, now) }
@@ -39,14 +35,6 @@ fn Desk.settle(edit self, replies: [Reply], now: Moment) -> List<Message> {
     }
 
     invariant @disturbs_only(replies, old self, now) and @leaves_ended(old self, now)
-    invariant if replies is [only] and (old self).is_good_acceptance(only, now) {
-      if at == 0 {
-        identical(self, old self)
-      } else {
-        @holds(only.offer.person, only.offer.absence)
-      }
-    }
-
     invariant if all_idle {
       identical(self, old self) and every message in sent { message is :answer(_, _) }
     }

@@ -158,6 +158,24 @@ proof fn stays_fair(
   }
 }
 
+// A good acceptance that comes alone gets the absence. Each `require` is a claim of `apply`.
+pub proof fn lone_acceptance_wins(
+  before: Desk,
+  desk: Desk,
+  reply: Reply,
+  sent: [Message],
+  now: Moment,
+) {
+  require answers_each_once(sent, [reply]), before.settles_fairly([reply], sent, now)
+  require every message in sent {
+    if message is :confirmation(id) { desk.holds(id.person, id.absence) }
+  }
+
+  claim if before.is_good_acceptance(reply, now) {
+    desk.holds(reply.offer.person, reply.offer.absence)
+  }
+}
+
 // --- Holders ---
 
 // Whether each holder still holds their absence or has backed out of it, and these messages confirm
