@@ -134,20 +134,22 @@ pub fn Desk.next_wake(self) -> Moment? {
 
 // Applies an event that happens at `now`, and returns the messages to send, in order.
 pub fn Desk.apply(edit self, now: Moment, event: Event) -> List<Message> fails Problem {
+  // --- The call ---
+
   claim terminates
   claim if fails { identical(self, old self) } else { @has_recorded(old self, event, now) }
   claim @policy == old @policy and if succeeds { @now == now }
 
-  // Only a caller's mistake is refused.
+  // Only a caller's mistake is refused, and a refused booking's reason is true.
   claim fails == (old self).is_mistake(event, now)
-
-  // A refused booking's reason is true.
   claim if (old self).is_up_to_date() and fails :cannot_book(id, name, refusal) {
     books(event, name, id) and (old self).bears_out(refusal, id, name, now)
   }
 
   claim if fails :unknown_substitute(name) { not (old @roster).has(name) }
   claim if fails :unknown_absence(id) { (old self).state_of(id) is none }
+
+  // --- Messages ---
 
   // Offers go only to people who are qualified and free.
   claim if succeeds {
@@ -171,48 +173,22 @@ pub fn Desk.apply(edit self, now: Moment, event: Event) -> List<Message> fails P
   // Nobody gains or loses an offer or an absence without being told.
   claim if succeeds { @tells_changes(old self, result) }
 
-  // Nobody who replies is left to guess whether they hold the absence.
-  claim if succeeds { @answers_say_who_holds(result, now) }
-  claim if succeeds and event is :replies(replies) { @tells_holders(old self, replies, result) }
+  // --- Gaining and losing an absence ---
 
   claim @new_holders_accepted(old self, event, now)
   claim @displaces_nobody(old self, event, now)
   claim @backdates_nothing(old self, now) and @heeds_each_no(old self, event)
 
-  // Whoever is booked is told so once, and the table shows it.
-  claim if succeeds and event is :book(id, name) {
-    @shows_cover(name, id)
-      and if (old self).is_covered_by(name, id) {
-        every message in result { message is not :confirmation(_) | :answer(_, _) }
-      } else {
-        (old self).announces_booking(name, id, result)
-      }
-  }
-
-  // Each part is searched for, held, canceled or unfilled, and whoever held one when it ended keeps
-  // it.
-  claim if succeeds { @accounts_for_parts() and @covers_parts_truly(now) }
-  claim @keeps_ended_parts(old self, now)
-
-  // A whole isn't given up while somebody might still take it.
-  claim if succeeds and (old self).is_up_to_date() { @splits_fairly(old self, now) }
-
-  // The office is warned just when a holder stops being qualified, or stops being available for any
-  // held time that's still to come.
-  claim if succeeds and event is :substitute(profile) {
-    (old self).warns_of_losses(profile, result, now)
-  }
-
-  claim if succeeds { @reports_unfilled(old self, result, now) }
-
-  // A canceled absence stays so, and no report of one passes without the office being told.
-  claim @stays_canceled(old self)
-  claim if succeeds { @answers_report(event, result) }
+  // --- Replies ---
 
   // Every reply gets one response.
   claim if event is :replies(replies) and ((old @now) else now) <= now {
     succeeds and answers_each_once(result, replies)
   }
+
+  // Nobody who replies is left to guess whether they hold the absence.
+  claim if succeeds { @answers_say_who_holds(result, now) }
+  claim if succeeds and event is :replies(replies) { @tells_holders(old self, replies, result) }
 
   // A good acceptance loses only to a rival that outranks it and is confirmed.
   claim if succeeds and event is :replies(replies) {
@@ -226,6 +202,43 @@ pub fn Desk.apply(edit self, now: Moment, event: Event) -> List<Message> fails P
       if earlier <= now and (old self).is_spent(reply, earlier) { @is_spent(reply, now) }
     }
   }
+
+  // --- The office's events ---
+
+  // The office is warned just when a holder stops being qualified, or stops being available for any
+  // held time that's still to come.
+  claim if succeeds and event is :substitute(profile) {
+    (old self).warns_of_losses(profile, result, now)
+  }
+
+  // A canceled absence stays so, and no report of one passes without the office being told.
+  claim @stays_canceled(old self)
+  claim if succeeds { @answers_report(event, result) }
+
+  // Whoever is booked is told so once, and the table shows it.
+  claim if succeeds and event is :book(id, name) {
+    @shows_cover(name, id)
+      and if (old self).is_covered_by(name, id) {
+        every message in result { message is not :confirmation(_) | :answer(_, _) }
+      } else {
+        (old self).announces_booking(name, id, result)
+      }
+  }
+
+  // --- Parts ---
+
+  // Each part is searched for, held, canceled or unfilled, and whoever held one when it ended keeps
+  // it.
+  claim if succeeds { @accounts_for_parts() and @covers_parts_truly(now) }
+  claim @keeps_ended_parts(old self, now)
+
+  // A whole isn't given up while somebody might still take it.
+  claim if succeeds and (old self).is_up_to_date() { @splits_fairly(old self, now) }
+
+  // --- Time ---
+
+  // No search outlasts its deadline, and the office is told of each that goes unfilled.
+  claim if succeeds { @reports_unfilled(old self, result, now) }
 
   // A spent reply changes nothing, and is only answered. So is a holder's that names the wrong
   // offer, and nor does booking a holder again. Like a tick, its call moves on just the searches
@@ -268,8 +281,11 @@ pub fn Desk.apply(edit self, now: Moment, event: Event) -> List<Message> fails P
   more
 }
 
+// Does what the event itself calls for, and leaves the searches to `catch_up`.
 fn Desk.record(edit self, event: Event, now: Moment) -> List<Message> {
   proved require @now == now and not @is_mistake(event, now)
+
+  // What `catch_up` needs to know of the event.
   claim if (old self).is_old_news(event, now) {
     identical(self, old self) and every message in result { message is :answer(_, _) }
   }
@@ -279,25 +295,31 @@ fn Desk.record(edit self, event: Event, now: Moment) -> List<Message> {
     if (old self).is_right_for(name) { @is_right_for(name) or (old self).affects(event, name) }
   }
 
-  claim @has_recorded(old self, event, now) and @leaves_ended(old self, now)
-  claim @stays_canceled(old self) and @answers_report(event, result)
   claim @changes_only_named(old self, event)
-  claim if event is :substitute(profile) { (old self).warns_of_losses(profile, result, now) }
-  claim @confirms_truly(result) and @answers_say_who_holds(result, now)
-  claim if event is :replies(replies) { @tells_holders(old self, replies, result) }
-  claim every message in result { @is_true(message, old self, now) }
-  claim @tells_changes(old self, result)
+
+  // Absences and their holders.
+  claim @has_recorded(old self, event, now) and @leaves_ended(old self, now)
+  claim @new_holders_accepted(old self, event, now)
+  claim @displaces_nobody(old self, event, now) and @heeds_each_no(old self, event)
+  claim @splits_only_late(old self, now)
   claim every id: Text {
     if @was_unfilled(id) { (old self).was_unfilled(id) }
   }
 
-  claim @splits_only_late(old self, now)
+  // Messages.
+  claim @confirms_truly(result) and @answers_say_who_holds(result, now)
+  claim every message in result { @is_true(message, old self, now) }
+  claim @tells_changes(old self, result)
 
+  // Replies.
   claim if event is :replies(replies) { answers_each_once(result, replies) }
+  claim if event is :replies(replies) { @tells_holders(old self, replies, result) }
   claim if event is :replies(replies) { (old self).settles_fairly(replies, result, now) }
   claim if event is :replies(replies) { @has_spent(replies, old self, now) }
-  claim @new_holders_accepted(old self, event, now)
-  claim @displaces_nobody(old self, event, now) and @heeds_each_no(old self, event)
+
+  // The office's events.
+  claim if event is :substitute(profile) { (old self).warns_of_losses(profile, result, now) }
+  claim @stays_canceled(old self) and @answers_report(event, result)
   claim if event is :book(id, name) { @has_booked(old self, name, id, result) }
 
   var sent = List<Message>()

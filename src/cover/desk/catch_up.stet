@@ -111,6 +111,7 @@ fn Desk.catch_up(edit self, now: Moment, changed: [Text], reach: Reach) -> List<
   sent
 }
 
+// Visits each search that's due or within reach.
 fn Desk.advance(edit self, now: Moment, changed: [Text], reach: Reach) -> List<Message> {
   proved require every name in changed { @roster.has(name) }
   claim identical(@roster, old @roster)

@@ -79,6 +79,7 @@ fn Desk.precedence(self, reply: Reply) -> (Int, Moment, Text, Int, Text, Int) {
   (turn(reply.choice), closes, id.absence, place, id.person, id.number)
 }
 
+// Passes one reply to its absence.
 fn Desk.handle(edit self, reply: Reply, now: Moment) -> List<Message> {
   proved require @now == now
   claim @leaves_ended(old self, now)

@@ -1,5 +1,4 @@
-// Why the answers are true once holders have been reminded of what they hold. None of this is
-// built.
+// Why the answers are still true once the reminders are in. None of this is built.
 
 part of desk
 
