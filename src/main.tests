@@ -9,51 +9,49 @@ fn with_tool(scene: fn()) {
   scenarios.run(main, autostart: false, files: [("monday.jsonl", monday.utf8_lossy())], scene)
 }
 
-// What the summary says about the one absence in these events.
-fn outcome(events: Str, options: Str = "") -> Text {
-  result = run_command("{options} -", input: events)
-  expect result.exit_code == 0 and result.stderr == ""
-  result.stdout.lines()[1].trim_prefix("7b       2027-01-11T09:00:00Z  2027-01-11T12:00:00Z  ")
+// What the command printed, with short times. A row is written as in "7b: covered by ann".
+data Output { messages: List<Text>, rows: List<Text>, totals: Text }
+
+fn Output.text(self) -> Text { (@messages + @rows + [@totals]).join("\n") }
+
+// Replays the `given` lines and then the events, and leaves out the messages of the `given` ones.
+fn output(events: Str, given: Str = "", options: Str = "") -> Output {
+  printed = run_command("{options} -m -", input: given + events)
+  expect printed.exit_code == 0 and printed.stderr == ""
+
+  // Without -m, it prints just the same table.
+  summary = run_command("{options} -", input: given + events).stdout
+  expect printed.stdout.ends_with("\n{summary}") and summary.starts_with("ABSENCE")
+
+  messages = in_short(printed.stdout.trim_suffix("\n{summary}")).lines()
+  earlier = if given.is_empty() { 0 } else { output(given, options: options).messages.size }
+  table_lines = summary.lines()
+  Output {
+    messages: messages[earlier..].map(message => copy message),
+    rows: table_lines[1..table_lines.size - 2].map(row => without_times(row)),
+    totals: table_lines[table_lines.size - 1],
+  }
 }
 
-fn refusal(events: Str) -> Text {
+fn without_times(row: Str) -> Text {
+  cells = row.split_text("  ").filter(cell => not cell.is_empty())
+  expect cells.size == 4
+  "{cells[0]}: {cells[3].trim()}"
+}
+
+// What the command says of events that have a bad line.
+fn complaint(events: Str) -> Text {
   result = run_command("-", input: events)
   expect result.exit_code == 1 and result.stdout == ""
   result.stderr.trim()
 }
 
-// The messages from this time on, and then the summary's word on 7b.
-fn sent_from(at: Str, events: Str) -> Text {
-  result = run_command("-m -", input: events)
-  expect result.exit_code == 0 and result.stderr == ""
-  printed = in_short(result.stdout)
-  messages = printed.cut_text("\n\n").0.lines().filter(text => text >= at)
-  row = printed.lines().first_where(text => text.starts_with("7b ")) else panic("7b has no row")
-  "{messages.join("\n")}\n{row.cut_text("12:00  ").1 else row}"
-}
-
-// The messages that the later events add to the earlier ones, and then the table without its times.
-fn adds(earlier: Str, later: Str) -> Text {
-  already =
-    run_command("-m -", input: earlier).stdout.lines().count(text => text.contains("Z  to "))
-  result = run_command("-m -", input: earlier + later)
-  expect result.exit_code == 0 and result.stderr == ""
-  in_short(result.stdout)
-    .lines()[already..]
-    .filter(text => not text.is_empty() and not text.starts_with("ABSENCE"))
-    .map(text => {
-      cells = text.split_text("  ").filter(cell => not cell.is_empty())
-      if cells.size == 4 { "{cells[0]}: {cells[3].trim()}" } else { copy text }
-    })
-    .join("\n")
-}
-
-// --- Events that several tests start from ---
-
 const morning = span("Mon 09:00", "Mon 12:00")
 
 const mon = span("Mon 08:00", "Mon 18:00")
+
 const tue = span("Tue 08:00", "Tue 18:00")
+
 const wed = span("Wed 08:00", "Wed 18:00")
 
 fn free_on_monday(names: [Str]) -> Text {
@@ -126,9 +124,9 @@ test "the example prints who covers what, and what went unfilled" with scenarios
 
 test "the replay stops at the time of the last event" with scenarios {
   with_tool(() => {
-    expect outcome(plain_7b) == "still searching"
-    expect outcome(plain_7b + tick("Mon 10:00").replace("Z", "+01:00")) == "UNFILLED"
-    expect outcome(plain_7b + cancel("Mon 08:00", "7b")) == "canceled"
+    expect output(plain_7b).rows == ["7b: still searching"]
+    expect output(plain_7b + tick("Mon 10:00").replace("Z", "+01:00")).rows == ["7b: UNFILLED"]
+    expect output(plain_7b + cancel("Mon 08:00", "7b")).rows == ["7b: canceled"]
     expect run_command("-", input: "").stdout.contains("0 covered, 0 unfilled")
   })
 }
@@ -137,19 +135,21 @@ test "replies at the same time compete, even with another event between them" wi
   start = free_on_monday(["ann", "bob"]) + plain_7b
   bob_accepts = start + reply("Mon 07:01", "bob", "accept", "7b") + tick("Mon 07:01")
   with_tool(() => {
-    expect outcome(bob_accepts + reply("Mon 07:01", "ann", "accept", "7b")) == "covered by ann"
-    expect outcome(bob_accepts + reply("Mon 07:02", "ann", "accept", "7b")) == "covered by bob"
+    expect output(bob_accepts + reply("Mon 07:01", "ann", "accept", "7b")).rows
+      == ["7b: covered by ann"]
+    expect output(bob_accepts + reply("Mon 07:02", "ann", "accept", "7b")).rows
+      == ["7b: covered by bob"]
   })
 }
 
 test "waves go out between events, on time" with scenarios {
   start = free_on_monday(["ann", "bob"]) + absence("Mon 07:00", "7b", morning, preferred: ["bob"])
   with_tool(() => {
-    expect outcome(start + reply("Mon 07:09", "ann", "accept", "7b")) == "still searching"
-    expect outcome(start + reply("Mon 07:10", "ann", "accept", "7b")) == "covered by ann"
-    expect outcome(
+    expect output(start + reply("Mon 07:09", "ann", "accept", "7b")).rows == ["7b: still searching"]
+    expect output(start + reply("Mon 07:10", "ann", "accept", "7b")).rows == ["7b: covered by ann"]
+    expect output(
       start + reply("Mon 07:01", "bob", "decline", "7b") + reply("Mon 07:02", "ann", "accept", "7b")
-    ) == "covered by ann"
+    ).rows == ["7b: covered by ann"]
   })
 }
 
@@ -158,12 +158,14 @@ test "at one instant, what's due goes first, then the other events, and then the
   start = free_on_monday(["ann"]) + plain_7b
   leaves = substitute("Mon 07:01", "ann", [])
   with_tool(() => {
-    expect outcome(start + reply("Mon 07:01", "ann", "accept", "7b") + leaves) == "still searching"
-    expect outcome(start + reply("Mon 08:59", "ann", "accept", "7b")) == "covered by ann"
-    expect outcome(start + reply("Mon 09:00", "ann", "accept", "7b")) == "UNFILLED"
+    expect output(start + reply("Mon 07:01", "ann", "accept", "7b") + leaves).rows
+      == ["7b: still searching"]
+    expect output(start + reply("Mon 08:59", "ann", "accept", "7b")).rows == ["7b: covered by ann"]
+    expect output(start + reply("Mon 09:00", "ann", "accept", "7b")).rows == ["7b: UNFILLED"]
 
-    canceled = run_command("-m -", input: start + cancel("Mon 09:00", "7b")).stdout
-    expect canceled.contains("to the office, 7b: unfilled") and canceled.contains("1 canceled")
+    canceled = output(start + cancel("Mon 09:00", "7b"))
+    expect canceled.messages.has("Mon 09:00  to the office, 7b: unfilled")
+    expect canceled.rows == ["7b: canceled"] and canceled.totals.ends_with("1 canceled")
   })
 }
 
@@ -171,40 +173,42 @@ test "a decline gives up an open offer, and only a back-out gives up the absence
   start = free_on_monday(["ann"]) + plain_7b
   held = start + reply("Mon 07:01", "ann", "accept", "7b")
   with_tool(() => {
-    expect outcome(
+    expect output(
       start + reply("Mon 07:01", "ann", "decline", "7b") + reply("Mon 07:02", "ann", "accept", "7b")
-    ) == "still searching"
-    expect outcome(held + reply("Mon 07:02", "ann", "decline", "7b")) == "covered by ann"
-    expect outcome(held + reply("Mon 07:02", "ann", "back_out", "7b")) == "still searching"
+    ).rows == ["7b: still searching"]
+    expect output(held + reply("Mon 07:02", "ann", "decline", "7b")).rows == ["7b: covered by ann"]
+    expect output(held + reply("Mon 07:02", "ann", "back_out", "7b")).rows
+      == ["7b: still searching"]
   })
 }
 
 test "a bad line is reported with its number" with scenarios {
   with_tool(() => {
-    expect refusal("\nnonsense") == "cover: line 2: must be JSON, but has a syntax error at byte 0"
-    expect refusal(absence("Mon 07:00", "7b", morning + `,"prefered":[]`))
+    expect complaint("\nnonsense")
+      == "cover: line 2: must be JSON, but has a syntax error at byte 0"
+    expect complaint(absence("Mon 07:00", "7b", morning + `,"prefered":[]`))
       == "cover: line 1: prefered isn't allowed here. Did you mean preferred?"
-    expect refusal(absence("Mon 07:00", "7b", span("Mon 09:00", "Mon 09:00")))
+    expect complaint(absence("Mon 07:00", "7b", span("Mon 09:00", "Mon 09:00")))
       == "cover: line 1: an absence must end after it starts"
-    expect refusal(substitute("Mon 06:00", "ann", [span("Mon 09:00", "Mon 08:00")]))
+    expect complaint(substitute("Mon 06:00", "ann", [span("Mon 09:00", "Mon 08:00")]))
       == `cover: line 1: "available[0]": must end after it starts`
-    expect refusal(absence("Mon 07:00", "7b", morning, deadline: "Mon 12:01"))
+    expect complaint(absence("Mon 07:00", "7b", morning, deadline: "Mon 12:01"))
       == "cover: line 1: the deadline is after the absence ends"
-    expect refusal(absence("Mon 07:00", "7b", morning, preferred: ["zed"]))
+    expect complaint(absence("Mon 07:00", "7b", morning, preferred: ["zed"]))
       == "cover: line 1: no substitute is called zed"
-    expect refusal(plain_7b + reply("Mon 06:59", "ann", "accept", "7b"))
+    expect complaint(plain_7b + reply("Mon 06:59", "ann", "accept", "7b"))
       == "cover: line 2: the time is before that of an earlier event, 2027-01-11T07:00:00.000Z"
-    expect refusal(plain_7b + absence("Mon 07:00", "7b", span("Mon 09:00", "Mon 13:00")))
+    expect complaint(plain_7b + absence("Mon 07:00", "7b", span("Mon 09:00", "Mon 13:00")))
       == "cover: line 2: a different absence is already called 7b"
-    expect refusal(cancel("Mon 08:00", "7b")) == "cover: line 1: no absence is called 7b"
-    expect refusal(plain_7b + cancel("Mon 12:00", "7b"))
+    expect complaint(cancel("Mon 08:00", "7b")) == "cover: line 1: no absence is called 7b"
+    expect complaint(plain_7b + cancel("Mon 12:00", "7b"))
       == "cover: line 2: 7b is over, so it can't be canceled"
   })
 }
 
 test "a misspelled field in a window of availability isn't blamed on line 1" with scenarios {
   with_tool(() => {
-    expect refusal(free_on_monday(["ann"]) + free_on_monday(["bob"]).replace(`"end"`, `"ends"`))
+    expect complaint(free_on_monday(["ann"]) + free_on_monday(["bob"]).replace(`"end"`, `"ends"`))
       == `cover: line 2: "available[0]": ends isn't allowed here. Did you mean end?`
   })
 }
@@ -216,7 +220,7 @@ test "whichever field of the example is misspelled, the error names that line an
     for index, text in lines {
       for at in 0..text.size {
         if not text.bytes[at..].starts_with(`":`) { continue }
-        error = refusal("\n".repeat(index) + text[..at] + "x" + text[at..])
+        error = complaint("\n".repeat(index) + text[..at] + "x" + text[at..])
         expect error.starts_with("cover: line {index + 1}: ") and error.count("line ") == 1
       }
     }
@@ -265,31 +269,29 @@ test "a name can't forge a line of output" with scenarios {
 test "the options set the waves' size and time" with scenarios {
   events = free_on_monday(["ann", "bob"]) + plain_7b + reply("Mon 07:05", "bob", "accept", "7b")
   with_tool(() => {
-    expect outcome(events) == "covered by bob"
-    expect outcome(events, "--group 1") == "still searching"
-    expect outcome(events, "--group 1 --wave-time 5m") == "covered by bob"
+    expect output(events).rows == ["7b: covered by bob"]
+    expect output(events, options: "--group 1").rows == ["7b: still searching"]
+    expect output(events, options: "--group 1 --wave-time 5m").rows == ["7b: covered by bob"]
     expect run_command("--group 0 -").exit_code == 2
     expect run_command("--wave-time 0s -").exit_code == 2
   })
 }
 
 test "a holder who backs out with no number is told that they're still booked" with scenarios {
+  later = reply("Mon 07:00", "ann", "back_out", "7b")
   expected = """
     Mon 07:00  to ann, 7b offer 1: you're confirmed under offer 2, and stay so unless you back out of that one
-    covered by ann
+    7b: covered by ann
+    1 covered, 0 unfilled, 0 still searching, 0 canceled
     """
   with_tool(() => {
-    expect sent_from(
-      "Mon 07:00",
-      ann_holds_by_offer_2() + reply("Mon 07:00", "ann", "back_out", "7b"),
-    ) == expected
+    expect output(later, given: ann_holds_by_offer_2()).text() == expected
   })
 }
 
 test "they can then back out by the right number, and hold it no longer" with scenarios {
-  events = ann_holds_by_offer_2()
-    + reply("Mon 07:00", "ann", "back_out", "7b")
-    + reply("Mon 07:01", "ann", "back_out", "7b", offer: 2)
+  earlier = ann_holds_by_offer_2() + reply("Mon 07:00", "ann", "back_out", "7b")
+  later = reply("Mon 07:01", "ann", "back_out", "7b", offer: 2)
     + reply("Mon 07:02", "ann", "back_out", "7b", offer: 1)
     + tick("Mon 09:00")
   expected = """
@@ -297,15 +299,15 @@ test "they can then back out by the right number, and hold it no longer" with sc
     Mon 07:01  to the office, 7b: ann has backed out
     Mon 07:02  to ann, 7b offer 1: a newer offer has replaced this one
     Mon 09:00  to the office, 7b: unfilled
-    UNFILLED
+    7b: UNFILLED
+    0 covered, 1 unfilled, 0 still searching, 0 canceled
     """
-  with_tool(() => { expect sent_from("Mon 07:01", events) == expected })
+  with_tool(() => { expect output(later, given: earlier).text() == expected })
 }
 
 test "any reply with a wrong number tells the holder the right one, and tells nobody else"
     with scenarios {
-  events = ann_holds_by_offer_2()
-    + reply("Mon 07:00", "ann", "decline", "7b", offer: 1)
+  later = reply("Mon 07:00", "ann", "decline", "7b", offer: 1)
     + reply("Mon 07:01", "ann", "accept", "7b", offer: 1)
     + reply("Mon 07:02", "ann", "back_out", "7b", offer: 3)
     + reply("Mon 07:03", "bob", "back_out", "7b", offer: 3)
@@ -314,57 +316,62 @@ test "any reply with a wrong number tells the holder the right one, and tells no
     Mon 07:01  to ann, 7b offer 1: you're confirmed under offer 2, and stay so unless you back out of that one
     Mon 07:02  to ann, 7b offer 3: you're confirmed under offer 2, and stay so unless you back out of that one
     Mon 07:03  to bob, 7b offer 3: there's no such offer
-    covered by ann
+    7b: covered by ann
+    1 covered, 0 unfilled, 0 still searching, 0 canceled
     """
-  with_tool(() => { expect sent_from("Mon 07:00", events) == expected })
+  with_tool(() => {
+    expect output(later, given: ann_holds_by_offer_2()).text() == expected
+  })
 }
 
 test "a holder who backs out of both offers at once isn't told that they're still booked"
     with scenarios {
   (first, second) = each((1, 2), (2, 1))
-  events = ann_holds_by_offer_2()
-    + reply("Mon 07:00", "ann", "back_out", "7b", offer: first)
+  later = reply("Mon 07:00", "ann", "back_out", "7b", offer: first)
     + reply("Mon 07:00", "ann", "back_out", "7b", offer: second)
   expected = """
     Mon 07:00  to ann, 7b offer 1: a newer offer has replaced this one
     Mon 07:00  to ann, 7b offer 2: you've backed out
     Mon 07:00  to the office, 7b: ann has backed out
-    still searching
+    7b: still searching
+    0 covered, 0 unfilled, 1 still searching, 0 canceled
     """
-  with_tool(() => { expect sent_from("Mon 07:00", events) == expected })
+  with_tool(() => {
+    expect output(later, given: ann_holds_by_offer_2()).text() == expected
+  })
 }
 
 test "backing out of an old offer leaves the new one open" with scenarios {
-  events = ann_offered_again()
-    + reply("Mon 06:03", "ann", "back_out", "7b", offer: 1)
+  later = reply("Mon 06:03", "ann", "back_out", "7b", offer: 1)
     + reply("Mon 06:04", "ann", "accept", "7b", offer: 2)
   expected = """
     Mon 06:03  to ann, 7b offer 1: a newer offer has replaced this one
     Mon 06:04  to ann, 7b offer 2: confirmed
-    covered by ann
+    7b: covered by ann
+    1 covered, 0 unfilled, 0 still searching, 0 canceled
     """
-  with_tool(() => { expect sent_from("Mon 06:03", events) == expected })
+  with_tool(() => {
+    expect output(later, given: ann_offered_again()).text() == expected
+  })
 }
 
 test "the office is told each time that it reports a canceled absence, even after its end"
     with scenarios {
-  events = both_offered()
-    + cancel("Mon 06:05", "7b")
-    + absence("Mon 07:00", "7b", morning)
-    + absence("Mon 13:00", "7b", morning)
+  earlier = both_offered() + cancel("Mon 06:05", "7b")
+  later = absence("Mon 07:00", "7b", morning) + absence("Mon 13:00", "7b", morning)
   expected = """
     Mon 07:00  to the office, 7b: reported again, but it stays canceled. If it's needed, report it under a new id
     Mon 13:00  to the office, 7b: reported again, but it stays canceled. If it's needed, report it under a new id
-    canceled
+    7b: canceled
+    0 covered, 0 unfilled, 0 still searching, 1 canceled
     """
-  with_tool(() => { expect sent_from("Mon 07:00", events) == expected })
+  with_tool(() => { expect output(later, given: earlier).text() == expected })
 }
 
 test "a repeated report is silent until the cancellation, and a new id starts a new search"
     with scenarios {
-  events = both_offered()
-    + reply("Mon 06:01", "bob", "accept", "7b")
-    + absence("Mon 06:02", "7b", morning)
+  earlier = both_offered() + reply("Mon 06:01", "bob", "accept", "7b")
+  later = absence("Mon 06:02", "7b", morning)
     + cancel("Mon 06:05", "7b")
     + absence("Mon 06:05", "7b", morning)
     + cancel("Mon 06:05", "7b")
@@ -374,16 +381,18 @@ test "a repeated report is silent until the cancellation, and a new id starts a 
     Mon 06:05  to the office, 7b: reported again, but it stays canceled. If it's needed, report it under a new id
     Mon 06:06  to ann, 7b-again offer 1: can you cover it? Reply before Mon 09:00
     Mon 06:06  to bob, 7b-again offer 1: can you cover it? Reply before Mon 09:00
-    canceled
+    7b: canceled
+    7b-again: still searching
+    0 covered, 0 unfilled, 1 still searching, 1 canceled
     """
-  with_tool(() => { expect sent_from("Mon 06:02", events) == expected })
+  with_tool(() => { expect output(later, given: earlier).text() == expected })
 }
 
 test "an absence without parts still needs its start and its end" with scenarios {
   with_tool(() => {
-    expect refusal(absence("Mon 07:00", "7b", field("end", in_full("Mon 12:00"))))
+    expect complaint(absence("Mon 07:00", "7b", field("end", in_full("Mon 12:00"))))
       == `cover: line 1: "start": is needed`
-    expect refusal(absence("Mon 07:00", "7b", field("start", in_full("Mon 09:00"))))
+    expect complaint(absence("Mon 07:00", "7b", field("start", in_full("Mon 09:00"))))
       == `cover: line 1: "end": is needed`
   })
 }
@@ -422,19 +431,21 @@ test "the holder of a whole may take other work between its parts" with scenario
     7b/3: covered by ann
     4 covered, 0 unfilled, 1 still searching, 0 canceled
     """
-  with_tool(() => { expect adds(ann_holds_whole(), later) == expected })
+  with_tool(() => {
+    expect output(later, given: ann_holds_whole()).text() == expected
+  })
 }
 
 test "a part's id is taken from the report on, and it can't be canceled before a split"
     with scenarios {
   with_tool(() => {
-    expect refusal(whole_offered() + cancel("Mon 06:01", "7b/2"))
+    expect complaint(whole_offered() + cancel("Mon 06:01", "7b/2"))
       == "cover: line 5: 7b/2 can't be canceled by itself, as its absence hasn't been split"
-    expect refusal(whole_offered() + absence("Mon 06:01", "7b/2", school_day("Tue")))
+    expect complaint(whole_offered() + absence("Mon 06:01", "7b/2", school_day("Tue")))
       == "cover: line 5: a different absence is already called 7b/2"
-    expect refusal(whole_offered() + absence("Mon 06:01", "7b/2", three_days))
+    expect complaint(whole_offered() + absence("Mon 06:01", "7b/2", three_days))
       == "cover: line 5: a different absence is already called 7b/2"
-    expect refusal(
+    expect complaint(
       staff_for_three_days()
         + absence("Mon 05:00", "7b/3", school_day("Wed"))
         + absence("Mon 06:00", "7b", three_days)
@@ -462,7 +473,7 @@ test "bad parts are refused" with scenarios {
         "the deadline is after the first part starts",
       ),
     ] {
-      expect refusal(whole_offered() + absence("Mon 06:01", "8a", when)) == "cover: line 5: {why}"
+      expect complaint(whole_offered() + absence("Mon 06:01", "8a", when)) == "cover: line 5: {why}"
     }
   })
 }
@@ -494,7 +505,9 @@ test "a whole is split at its deadline, and each part is then an ordinary absenc
     7b/3: UNFILLED
     2 covered, 1 unfilled, 0 still searching, 0 canceled
     """
-  with_tool(() => { expect adds(whole_offered(), later) == expected })
+  with_tool(() => {
+    expect output(later, given: whole_offered()).text() == expected
+  })
 }
 
 test "a whole is split as soon as nobody is left to reply" with scenarios {
@@ -521,14 +534,15 @@ test "a whole is split as soon as nobody is left to reply" with scenarios {
     7b/3: covered by ann
     2 covered, 0 unfilled, 1 still searching, 0 canceled
     """
-  with_tool(() => { expect adds(whole_offered(), later) == expected })
+  with_tool(() => {
+    expect output(later, given: whole_offered()).text() == expected
+  })
 }
 
 test "parts keep their whole's place among rows that start together" with scenarios {
   events = whole_offered() + absence("Mon 06:10", "9a", school_day("Tue")) + tick("Mon 07:00")
   with_tool(() => {
-    expect adds(events, "").lines()[..4].map(row => copy row.cut(':').0)
-      == ["7b/1", "7b/2", "9a", "7b/3"]
+    expect output(events).rows.map(row => copy row.cut(':').0) == ["7b/1", "7b/2", "9a", "7b/3"]
   })
 }
 
@@ -551,7 +565,9 @@ test "backing out of a whole partway splits it, and the parts that have ended st
     7b/3: covered by cat
     2 covered, 1 unfilled, 0 still searching, 0 canceled
     """
-  with_tool(() => { expect adds(ann_holds_whole(), later) == expected })
+  with_tool(() => {
+    expect output(later, given: ann_holds_whole()).text() == expected
+  })
 }
 
 test "canceling a whole leaves its holder the parts that have ended" with scenarios {
@@ -564,7 +580,9 @@ test "canceling a whole leaves its holder the parts that have ended" with scenar
     7b/3: canceled
     2 covered, 0 unfilled, 0 still searching, 1 canceled
     """
-  with_tool(() => { expect adds(ann_holds_whole(), later) == expected })
+  with_tool(() => {
+    expect output(later, given: ann_holds_whole()).text() == expected
+  })
 }
 
 test "after a split, a part can be canceled by itself or with its whole" with scenarios {
@@ -584,7 +602,7 @@ test "after a split, a part can be canceled by itself or with its whole" with sc
     7b/3: canceled
     1 covered, 0 unfilled, 0 still searching, 2 canceled
     """
-  with_tool(() => { expect adds(earlier, later) == expected })
+  with_tool(() => { expect output(later, given: earlier).text() == expected })
 }
 
 test "warnings about a whole's holder ignore the parts that have ended" with scenarios {
@@ -596,7 +614,9 @@ test "warnings about a whole's holder ignore the parts that have ended" with sce
     7b/3: covered by ann
     3 covered, 0 unfilled, 0 still searching, 0 canceled
     """
-  with_tool(() => { expect adds(ann_holds_whole(), later) == expected })
+  with_tool(() => {
+    expect output(later, given: ann_holds_whole()).text() == expected
+  })
 }
 
 test "booking someone who wasn't asked confirms them, and stops the waves" with scenarios {
@@ -608,7 +628,8 @@ test "booking someone who wasn't asked confirms them, and stops the waves" with 
     1 covered, 0 unfilled, 0 still searching, 0 canceled
     """
   with_tool(() => {
-    expect adds(two_asked(), book("Mon 06:05", "dan", "7b") + tick("Mon 09:00")) == expected
+    expect output(book("Mon 06:05", "dan", "7b") + tick("Mon 09:00"), given: two_asked()).text()
+      == expected
   })
 }
 
@@ -624,7 +645,7 @@ test "a booking takes its person's open offer, and a repeat of it is silent" wit
     7b: covered by ann
     1 covered, 0 unfilled, 0 still searching, 0 canceled
     """
-  with_tool(() => { expect adds(two_asked(), later) == expected })
+  with_tool(() => { expect output(later, given: two_asked()).text() == expected })
 }
 
 test "an unfilled absence can be booked after it has begun" with scenarios {
@@ -634,8 +655,10 @@ test "an unfilled absence can be booked after it has begun" with scenarios {
     1 covered, 0 unfilled, 0 still searching, 0 canceled
     """
   with_tool(() => {
-    expect adds(two_asked(), tick("Mon 09:00")).contains("Mon 09:00  to the office, 7b: unfilled")
-    expect adds(two_asked() + tick("Mon 09:00"), book("Mon 09:20", "bob", "7b")) == expected
+    expect output(two_asked() + tick("Mon 09:00")).messages
+      .has("Mon 09:00  to the office, 7b: unfilled")
+    expect output(book("Mon 09:20", "bob", "7b"), given: two_asked() + tick("Mon 09:00")).text()
+      == expected
   })
 }
 
@@ -648,10 +671,10 @@ test "if they then back out, the office hears again that it's unfilled" with sce
     0 covered, 1 unfilled, 0 still searching, 0 canceled
     """
   with_tool(() => {
-    expect adds(
-      two_asked() + book("Mon 09:20", "bob", "7b"),
+    expect output(
       reply("Mon 09:30", "bob", "back_out", "7b", offer: 2),
-    ) == expected
+      given: two_asked() + book("Mon 09:20", "bob", "7b"),
+    ).text() == expected
   })
 }
 
@@ -665,7 +688,8 @@ test "someone who declined can be booked, and is told if it's canceled" with sce
     0 covered, 0 unfilled, 0 still searching, 1 canceled
     """
   with_tool(() => {
-    expect adds(earlier, book("Mon 06:05", "ann", "7b") + cancel("Mon 06:20", "7b")) == expected
+    expect output(book("Mon 06:05", "ann", "7b") + cancel("Mon 06:20", "7b"), given: earlier).text()
+      == expected
   })
 }
 
@@ -679,7 +703,7 @@ test "booking a whole covers each of its parts" with scenarios {
     2 covered, 0 unfilled, 0 still searching, 0 canceled
     """
   with_tool(() => {
-    expect adds(two_parts_offered(), book("Mon 06:05", "dan", "9a")) == expected
+    expect output(book("Mon 06:05", "dan", "9a"), given: two_parts_offered()).text() == expected
   })
 }
 
@@ -693,9 +717,10 @@ test "booking a part after the split leaves the other parts alone" with scenario
     1 covered, 0 unfilled, 1 still searching, 0 canceled
     """
   with_tool(() => {
-    expect adds(two_parts_offered(), tick("Mon 10:00"))
-      .contains("Mon 09:30  to the office, 9a: split into parts")
-    expect adds(two_parts_offered() + tick("Mon 10:00"), book("Mon 10:00", "dan", "9a/2"))
+    expect output(two_parts_offered() + tick("Mon 10:00")).messages
+      .has("Mon 09:30  to the office, 9a: split into parts")
+    expect output(book("Mon 10:00", "dan", "9a/2"), given: two_parts_offered() + tick("Mon 10:00"))
+        .text()
       == expected
   })
 }
@@ -720,12 +745,12 @@ test "a booking that can't be made is a bad line, with the reason" with scenario
         "line 6: dan can't be booked for 8a, as they're not qualified for it",
       ),
     ] {
-      expect refusal(two_asked() + later) == "cover: {why}"
+      expect complaint(two_asked() + later) == "cover: {why}"
     }
 
-    expect refusal(two_parts_offered() + book("Mon 09:29", "dan", "9a/2"))
+    expect complaint(two_parts_offered() + book("Mon 09:29", "dan", "9a/2"))
       == "cover: line 5: dan can't be booked for 9a/2, as its absence hasn't been split"
-    expect refusal(two_parts_offered() + book("Mon 09:30", "dan", "9a"))
+    expect complaint(two_parts_offered() + book("Mon 09:30", "dan", "9a"))
       == "cover: line 5: dan can't be booked for 9a, as it was split into parts"
   })
 }
@@ -740,7 +765,7 @@ test "a booking beats an acceptance at its instant" with scenarios {
     7b: covered by dan
     1 covered, 0 unfilled, 0 still searching, 0 canceled
     """
-  with_tool(() => { expect adds(two_asked(), later) == expected })
+  with_tool(() => { expect output(later, given: two_asked()).text() == expected })
 }
 
 test "a back-out is settled before a booking on a later line of its instant" with scenarios {
@@ -754,7 +779,9 @@ test "a back-out is settled before a booking on a later line of its instant" wit
     7b: covered by {name}
     1 covered, 0 unfilled, 0 still searching, 0 canceled
     """
-  with_tool(() => { expect adds(ann_holds_7b(), later) == expected })
+  with_tool(() => {
+    expect output(later, given: ann_holds_7b()).text() == expected
+  })
 }
 
 test "that frees its sender for another absence, and its new offers go out first" with scenarios {
@@ -773,7 +800,7 @@ test "that frees its sender for another absence, and its new offers go out first
     8c: still searching
     1 covered, 0 unfilled, 1 still searching, 0 canceled
     """
-  with_tool(() => { expect adds(earlier, later) == expected })
+  with_tool(() => { expect output(later, given: earlier).text() == expected })
 }
 
 test "a back-out on a later line comes after the booking" with scenarios {
@@ -788,9 +815,9 @@ test "a back-out on a later line comes after the booking" with scenarios {
     0 covered, 1 unfilled, 0 still searching, 0 canceled
     """
   with_tool(() => {
-    expect refusal(ann_holds_7b() + book("Mon 09:20", "bob", "7b") + ann_leaves)
+    expect complaint(ann_holds_7b() + book("Mon 09:20", "bob", "7b") + ann_leaves)
       == "cover: line 6: bob can't be booked for 7b, as ann holds it"
-    expect adds(two_asked() + tick("Mon 09:00"), later) == expected
+    expect output(later, given: two_asked() + tick("Mon 09:00")).text() == expected
   })
 }
 
@@ -804,7 +831,9 @@ test "the office is warned when a holder leaves early, and not of time that has 
     7b: covered by ann
     1 covered, 0 unfilled, 0 still searching, 0 canceled
     """
-  with_tool(() => { expect adds(ann_holds_7b(), later) == expected })
+  with_tool(() => {
+    expect output(later, given: ann_holds_7b()).text() == expected
+  })
 }
 
 test "each line that takes more of a whole's time away brings one warning" with scenarios {
@@ -824,7 +853,7 @@ test "each line that takes more of a whole's time away brings one warning" with 
     9a/3: covered by dan
     3 covered, 0 unfilled, 0 still searching, 0 canceled
     """
-  with_tool(() => { expect adds(earlier, later) == expected })
+  with_tool(() => { expect output(later, given: earlier).text() == expected })
 }
 
 test "a reply with a misspelled name or id is answered only to its sender" with scenarios {
@@ -835,7 +864,8 @@ test "a reply with a misspelled name or id is answered only to its sender" with 
     1 covered, 0 unfilled, 0 still searching, 0 canceled
     """
   with_tool(() => {
-    expect adds(ann_holds_7b(), reply("Mon 07:00", name, "back_out", id)) == expected
+    expect output(reply("Mon 07:00", name, "back_out", id), given: ann_holds_7b()).text()
+      == expected
   })
 }
 
@@ -849,7 +879,9 @@ test "someone who declined an offer that was already withdrawn is asked again" w
     7b: still searching
     0 covered, 0 unfilled, 1 still searching, 0 canceled
     """
-  with_tool(() => { expect adds(ann_holds_7b(), later) == expected })
+  with_tool(() => {
+    expect output(later, given: ann_holds_7b()).text() == expected
+  })
 }
 
 test "a booking that's sent again after a back-out books again" with scenarios {
@@ -866,7 +898,7 @@ test "a booking that's sent again after a back-out books again" with scenarios {
     1 covered, 0 unfilled, 0 still searching, 0 canceled
     """
   with_tool(() => {
-    expect adds(two_asked() + book("Mon 06:05", "dan", "7b"), later) == expected
+    expect output(later, given: two_asked() + book("Mon 06:05", "dan", "7b")).text() == expected
   })
 }
 
@@ -890,7 +922,7 @@ test "ties are settled one absence at a time, even if another pairing would cove
     7b: covered by ann
     1 covered, 1 unfilled, 0 still searching, 0 canceled
     """
-  with_tool(() => { expect adds(earlier, later) == expected })
+  with_tool(() => { expect output(later, given: earlier).text() == expected })
 }
 
 test "a holder who loses both qualification and time brings both warnings for each part"
@@ -908,7 +940,7 @@ test "a holder who loses both qualification and time brings both warnings for ea
     9a/2: covered by dan
     2 covered, 0 unfilled, 0 still searching, 0 canceled
     """
-  with_tool(() => { expect adds(earlier, later) == expected })
+  with_tool(() => { expect output(later, given: earlier).text() == expected })
 }
 
 test "canceling every part doesn't cancel the whole" with scenarios {
@@ -921,7 +953,7 @@ test "canceling every part doesn't cancel the whole" with scenarios {
     0 covered, 0 unfilled, 0 still searching, 2 canceled
     """
   with_tool(() => {
-    expect adds(earlier, absence("Mon 11:00", "9a", two_lessons)) == expected
+    expect output(absence("Mon 11:00", "9a", two_lessons), given: earlier).text() == expected
   })
 }
 
@@ -932,8 +964,8 @@ test "a repeated report must match exactly, even in the order of its needs" with
   reordered = absence("Mon 06:05", "7b", morning, ["art", "maths"], preferred)
   expected = "cover: line 5: a different absence is already called 7b"
   with_tool(() => {
-    expect refusal(two_asked() + with_deadline) == expected
-    expect refusal(free_on_monday(["ann", "bob", "dan"]) + first + reordered) == expected
+    expect complaint(two_asked() + with_deadline) == expected
+    expect complaint(free_on_monday(["ann", "bob", "dan"]) + first + reordered) == expected
   })
 }
 
@@ -956,12 +988,27 @@ test "a search that begins again goes behind the others that are due at its inst
     8c: UNFILLED
     0 covered, 2 unfilled, 0 still searching, 0 canceled
     """
-  with_tool(() => { expect adds(earlier, tick("Mon 09:00")) == expected })
+  with_tool(() => {
+    expect output(tick("Mon 09:00"), given: earlier).text() == expected
+  })
 }
 
 test "an absence that needs nothing goes to anyone who is free for just its time" with scenarios {
   events = substitute("Mon 06:00", "ann", [morning], qualifications: [])
     + absence("Mon 07:00", "7b", morning, needs: [])
     + reply("Mon 07:01", "ann", "accept", "7b")
-  with_tool(() => { expect outcome(events) == "covered by ann" })
+  with_tool(() => { expect output(events).rows == ["7b: covered by ann"] })
+}
+
+test "a row gives its absence's times, whatever has become of it" with scenarios {
+  (later, cover) = each(
+    (tick("Mon 06:05"), "still searching"),
+    (book("Mon 06:05", "ann", "7b"), "covered by ann"),
+    (cancel("Mon 06:05", "7b"), "canceled"),
+    (tick("Mon 09:00"), "UNFILLED"),
+  )
+  with_tool(() => {
+    expect run_command("-", input: two_asked() + later).stdout.lines()[1]
+      == "7b       2027-01-11T09:00:00Z  2027-01-11T12:00:00Z  {cover}"
+  })
 }
