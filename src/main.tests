@@ -108,6 +108,8 @@ fn two_parts_offered() -> Text {
   free_on_monday(["ann", "bob", "dan"]) + absence("Mon 06:00", "9a", two_lessons)
 }
 
+// --- The table and the options ---
+
 test "the example prints who covers what, and what went unfilled" with scenarios {
   summary = """
     ABSENCE     START                 END                   COVER
@@ -122,115 +124,32 @@ test "the example prints who covers what, and what went unfilled" with scenarios
   })
 }
 
+test "a row gives its absence's times, whatever has become of it" with scenarios {
+  (later, cover) = each(
+    (tick("Mon 06:05"), "still searching"),
+    (book("Mon 06:05", "ann", "7b"), "covered by ann"),
+    (cancel("Mon 06:05", "7b"), "canceled"),
+    (tick("Mon 09:00"), "UNFILLED"),
+  )
+  with_tool(() => {
+    expect run_command("-", input: two_asked() + later).stdout.lines()[1]
+      == "7b       2027-01-11T09:00:00Z  2027-01-11T12:00:00Z  {cover}"
+  })
+}
+
+test "parts keep their whole's place among rows that start together" with scenarios {
+  events = whole_offered() + absence("Mon 06:10", "9a", school_day("Tue")) + tick("Mon 07:00")
+  with_tool(() => {
+    expect output(events).rows.map(row => copy row.cut(':').0) == ["7b/1", "7b/2", "9a", "7b/3"]
+  })
+}
+
 test "the replay stops at the time of the last event" with scenarios {
   with_tool(() => {
     expect output(plain_7b).rows == ["7b: still searching"]
     expect output(plain_7b + tick("Mon 10:00").replace("Z", "+01:00")).rows == ["7b: UNFILLED"]
     expect output(plain_7b + cancel("Mon 08:00", "7b")).rows == ["7b: canceled"]
     expect run_command("-", input: "").stdout.contains("0 covered, 0 unfilled")
-  })
-}
-
-test "replies at the same time compete, even with another event between them" with scenarios {
-  start = free_on_monday(["ann", "bob"]) + plain_7b
-  bob_accepts = start + reply("Mon 07:01", "bob", "accept", "7b") + tick("Mon 07:01")
-  with_tool(() => {
-    expect output(bob_accepts + reply("Mon 07:01", "ann", "accept", "7b")).rows
-      == ["7b: covered by ann"]
-    expect output(bob_accepts + reply("Mon 07:02", "ann", "accept", "7b")).rows
-      == ["7b: covered by bob"]
-  })
-}
-
-test "waves go out between events, on time" with scenarios {
-  start = free_on_monday(["ann", "bob"]) + absence("Mon 07:00", "7b", morning, preferred: ["bob"])
-  with_tool(() => {
-    expect output(start + reply("Mon 07:09", "ann", "accept", "7b")).rows == ["7b: still searching"]
-    expect output(start + reply("Mon 07:10", "ann", "accept", "7b")).rows == ["7b: covered by ann"]
-    expect output(
-      start + reply("Mon 07:01", "bob", "decline", "7b") + reply("Mon 07:02", "ann", "accept", "7b")
-    ).rows == ["7b: covered by ann"]
-  })
-}
-
-test "at one instant, what's due goes first, then the other events, and then the replies"
-    with scenarios {
-  start = free_on_monday(["ann"]) + plain_7b
-  leaves = substitute("Mon 07:01", "ann", [])
-  with_tool(() => {
-    expect output(start + reply("Mon 07:01", "ann", "accept", "7b") + leaves).rows
-      == ["7b: still searching"]
-    expect output(start + reply("Mon 08:59", "ann", "accept", "7b")).rows == ["7b: covered by ann"]
-    expect output(start + reply("Mon 09:00", "ann", "accept", "7b")).rows == ["7b: UNFILLED"]
-
-    canceled = output(start + cancel("Mon 09:00", "7b"))
-    expect canceled.messages.has("Mon 09:00  to the office, 7b: unfilled")
-    expect canceled.rows == ["7b: canceled"] and canceled.totals.ends_with("1 canceled")
-  })
-}
-
-test "a decline gives up an open offer, and only a back-out gives up the absence" with scenarios {
-  start = free_on_monday(["ann"]) + plain_7b
-  held = start + reply("Mon 07:01", "ann", "accept", "7b")
-  with_tool(() => {
-    expect output(
-      start + reply("Mon 07:01", "ann", "decline", "7b") + reply("Mon 07:02", "ann", "accept", "7b")
-    ).rows == ["7b: still searching"]
-    expect output(held + reply("Mon 07:02", "ann", "decline", "7b")).rows == ["7b: covered by ann"]
-    expect output(held + reply("Mon 07:02", "ann", "back_out", "7b")).rows
-      == ["7b: still searching"]
-  })
-}
-
-test "a bad line is reported with its number" with scenarios {
-  with_tool(() => {
-    expect complaint("\nnonsense")
-      == "cover: line 2: must be JSON, but has a syntax error at byte 0"
-    expect complaint(absence("Mon 07:00", "7b", morning + `,"prefered":[]`))
-      == "cover: line 1: prefered isn't allowed here. Did you mean preferred?"
-    expect complaint(absence("Mon 07:00", "7b", span("Mon 09:00", "Mon 09:00")))
-      == "cover: line 1: an absence must end after it starts"
-    expect complaint(substitute("Mon 06:00", "ann", [span("Mon 09:00", "Mon 08:00")]))
-      == `cover: line 1: "available[0]": must end after it starts`
-    expect complaint(absence("Mon 07:00", "7b", morning, deadline: "Mon 12:01"))
-      == "cover: line 1: the deadline is after the absence ends"
-    expect complaint(absence("Mon 07:00", "7b", morning, preferred: ["zed"]))
-      == "cover: line 1: no substitute is called zed"
-    expect complaint(plain_7b + reply("Mon 06:59", "ann", "accept", "7b"))
-      == "cover: line 2: the time is before that of an earlier event, 2027-01-11T07:00:00.000Z"
-    expect complaint(plain_7b + absence("Mon 07:00", "7b", span("Mon 09:00", "Mon 13:00")))
-      == "cover: line 2: a different absence is already called 7b"
-    expect complaint(cancel("Mon 08:00", "7b")) == "cover: line 1: no absence is called 7b"
-    expect complaint(plain_7b + cancel("Mon 12:00", "7b"))
-      == "cover: line 2: 7b is over, so it can't be canceled"
-  })
-}
-
-test "a misspelled field in a window of availability isn't blamed on line 1" with scenarios {
-  with_tool(() => {
-    expect complaint(free_on_monday(["ann"]) + free_on_monday(["bob"]).replace(`"end"`, `"ends"`))
-      == `cover: line 2: "available[0]": ends isn't allowed here. Did you mean end?`
-  })
-}
-
-test "whichever field of the example is misspelled, the error names that line and no other"
-    with scenarios {
-  lines = monday.utf8_lossy().lines()
-  with_tool(() => {
-    for index, text in lines {
-      for at in 0..text.size {
-        if not text.bytes[at..].starts_with(`":`) { continue }
-        error = complaint("\n".repeat(index) + text[..at] + "x" + text[at..])
-        expect error.starts_with("cover: line {index + 1}: ") and error.count("line ") == 1
-      }
-    }
-  })
-}
-
-test "a file that can't be read ends the command with 2" with scenarios {
-  with_tool(() => {
-    expect run_command("x")
-      == CommandResult { exit_code: 2, stderr: "cover: \"x\": no such file or folder\n" }
   })
 }
 
@@ -277,6 +196,158 @@ test "the options set the waves' size and time" with scenarios {
   })
 }
 
+// --- Bad lines and files ---
+
+test "a bad line is reported with its number" with scenarios {
+  with_tool(() => {
+    expect complaint("\nnonsense")
+      == "cover: line 2: must be JSON, but has a syntax error at byte 0"
+    expect complaint(absence("Mon 07:00", "7b", morning + `,"prefered":[]`))
+      == "cover: line 1: prefered isn't allowed here. Did you mean preferred?"
+    expect complaint(absence("Mon 07:00", "7b", span("Mon 09:00", "Mon 09:00")))
+      == "cover: line 1: an absence must end after it starts"
+    expect complaint(substitute("Mon 06:00", "ann", [span("Mon 09:00", "Mon 08:00")]))
+      == `cover: line 1: "available[0]": must end after it starts`
+    expect complaint(absence("Mon 07:00", "7b", morning, deadline: "Mon 12:01"))
+      == "cover: line 1: the deadline is after the absence ends"
+    expect complaint(absence("Mon 07:00", "7b", morning, preferred: ["zed"]))
+      == "cover: line 1: no substitute is called zed"
+    expect complaint(plain_7b + reply("Mon 06:59", "ann", "accept", "7b"))
+      == "cover: line 2: the time is before that of an earlier event, 2027-01-11T07:00:00.000Z"
+    expect complaint(plain_7b + absence("Mon 07:00", "7b", span("Mon 09:00", "Mon 13:00")))
+      == "cover: line 2: a different absence is already called 7b"
+    expect complaint(cancel("Mon 08:00", "7b")) == "cover: line 1: no absence is called 7b"
+    expect complaint(plain_7b + cancel("Mon 12:00", "7b"))
+      == "cover: line 2: 7b is over, so it can't be canceled"
+  })
+}
+
+test "an absence without parts still needs its start and its end" with scenarios {
+  with_tool(() => {
+    expect complaint(absence("Mon 07:00", "7b", field("end", in_full("Mon 12:00"))))
+      == `cover: line 1: "start": is needed`
+    expect complaint(absence("Mon 07:00", "7b", field("start", in_full("Mon 09:00"))))
+      == `cover: line 1: "end": is needed`
+  })
+}
+
+test "parts that are too few, out of order or at odds with the other fields are a bad line"
+    with scenarios {
+  with_tool(() => {
+    for (when, why) in [
+      (parts([]), `"parts": must have two or more parts`),
+      (parts([mon]), `"parts": must have two or more parts`),
+      (parts([mon, mon]), `"parts": must be in order, and not overlap`),
+      (parts([tue, mon]), `"parts": must be in order, and not overlap`),
+      (
+        "{three_days},{field("start", in_full("Mon 08:00"))}",
+        "an absence has either parts, or a start and an end",
+      ),
+      (
+        "{three_days},{field("end", in_full("Wed 16:00"))}",
+        "an absence has either parts, or a start and an end",
+      ),
+      (
+        "{three_days},{field("deadline", in_full("Mon 08:00").replace(":00Z", ":01Z"))}",
+        "the deadline is after the first part starts",
+      ),
+    ] {
+      expect complaint(whole_offered() + absence("Mon 06:01", "8a", when)) == "cover: line 5: {why}"
+    }
+  })
+}
+
+test "a misspelled field in a window of availability isn't blamed on line 1" with scenarios {
+  with_tool(() => {
+    expect complaint(free_on_monday(["ann"]) + free_on_monday(["bob"]).replace(`"end"`, `"ends"`))
+      == `cover: line 2: "available[0]": ends isn't allowed here. Did you mean end?`
+  })
+}
+
+test "whichever field of the example is misspelled, the error names that line and no other"
+    with scenarios {
+  lines = monday.utf8_lossy().lines()
+  with_tool(() => {
+    for index, text in lines {
+      for at in 0..text.size {
+        if not text.bytes[at..].starts_with(`":`) { continue }
+        error = complaint("\n".repeat(index) + text[..at] + "x" + text[at..])
+        expect error.starts_with("cover: line {index + 1}: ") and error.count("line ") == 1
+      }
+    }
+  })
+}
+
+test "a file that can't be read ends the command with 2" with scenarios {
+  with_tool(() => {
+    expect run_command("x")
+      == CommandResult { exit_code: 2, stderr: "cover: \"x\": no such file or folder\n" }
+  })
+}
+
+// --- Offers and replies ---
+
+test "waves go out between events, on time" with scenarios {
+  start = free_on_monday(["ann", "bob"]) + absence("Mon 07:00", "7b", morning, preferred: ["bob"])
+  with_tool(() => {
+    expect output(start + reply("Mon 07:09", "ann", "accept", "7b")).rows == ["7b: still searching"]
+    expect output(start + reply("Mon 07:10", "ann", "accept", "7b")).rows == ["7b: covered by ann"]
+    expect output(
+      start + reply("Mon 07:01", "bob", "decline", "7b") + reply("Mon 07:02", "ann", "accept", "7b")
+    ).rows == ["7b: covered by ann"]
+  })
+}
+
+test "an absence that needs nothing goes to anyone who is free for just its time" with scenarios {
+  events = substitute("Mon 06:00", "ann", [morning], qualifications: [])
+    + absence("Mon 07:00", "7b", morning, needs: [])
+    + reply("Mon 07:01", "ann", "accept", "7b")
+  with_tool(() => { expect output(events).rows == ["7b: covered by ann"] })
+}
+
+test "a decline gives up an open offer, and only a back-out gives up the absence" with scenarios {
+  start = free_on_monday(["ann"]) + plain_7b
+  held = start + reply("Mon 07:01", "ann", "accept", "7b")
+  with_tool(() => {
+    expect output(
+      start + reply("Mon 07:01", "ann", "decline", "7b") + reply("Mon 07:02", "ann", "accept", "7b")
+    ).rows == ["7b: still searching"]
+    expect output(held + reply("Mon 07:02", "ann", "decline", "7b")).rows == ["7b: covered by ann"]
+    expect output(held + reply("Mon 07:02", "ann", "back_out", "7b")).rows
+      == ["7b: still searching"]
+  })
+}
+
+test "someone who declined an offer that was already withdrawn is asked again" with scenarios {
+  later = reply("Mon 06:06", "bob", "decline", "7b") + reply("Mon 06:30", "ann", "back_out", "7b")
+  expected = """
+    Mon 06:06  to bob, 7b offer 1: no longer open, as someone else took it
+    Mon 06:30  to ann, 7b offer 1: you've backed out
+    Mon 06:30  to the office, 7b: ann has backed out
+    Mon 06:30  to bob, 7b offer 2: can you cover it? Reply before Mon 09:00
+    7b: still searching
+    0 covered, 0 unfilled, 1 still searching, 0 canceled
+    """
+  with_tool(() => {
+    expect output(later, given: ann_holds_7b()).text() == expected
+  })
+}
+
+test "a reply with a misspelled name or id is answered only to its sender" with scenarios {
+  (name, id) = each(("Ann", "7b"), ("ann", "7B"))
+  expected = """
+    Mon 07:00  to {name}, {id} offer 1: there's no such offer
+    7b: covered by ann
+    1 covered, 0 unfilled, 0 still searching, 0 canceled
+    """
+  with_tool(() => {
+    expect output(reply("Mon 07:00", name, "back_out", id), given: ann_holds_7b()).text()
+      == expected
+  })
+}
+
+// --- Offer numbers ---
+
 test "a holder who backs out with no number is told that they're still booked" with scenarios {
   later = reply("Mon 07:00", "ann", "back_out", "7b")
   expected = """
@@ -289,7 +360,8 @@ test "a holder who backs out with no number is told that they're still booked" w
   })
 }
 
-test "they can then back out by the right number, and hold it no longer" with scenarios {
+test "a holder who was given their right number can back out by it, and hold it no longer"
+    with scenarios {
   earlier = ann_holds_by_offer_2() + reply("Mon 07:00", "ann", "back_out", "7b")
   later = reply("Mon 07:01", "ann", "back_out", "7b", offer: 2)
     + reply("Mon 07:02", "ann", "back_out", "7b", offer: 1)
@@ -355,20 +427,164 @@ test "backing out of an old offer leaves the new one open" with scenarios {
   })
 }
 
-test "the office is told each time that it reports a canceled absence, even after its end"
+// --- Lines at one instant ---
+
+test "at one instant, what's due goes first, then the other events, and then the replies"
     with scenarios {
-  earlier = both_offered() + cancel("Mon 06:05", "7b")
-  later = absence("Mon 07:00", "7b", morning) + absence("Mon 13:00", "7b", morning)
+  start = free_on_monday(["ann"]) + plain_7b
+  leaves = substitute("Mon 07:01", "ann", [])
+  with_tool(() => {
+    expect output(start + reply("Mon 07:01", "ann", "accept", "7b") + leaves).rows
+      == ["7b: still searching"]
+    expect output(start + reply("Mon 08:59", "ann", "accept", "7b")).rows == ["7b: covered by ann"]
+    expect output(start + reply("Mon 09:00", "ann", "accept", "7b")).rows == ["7b: UNFILLED"]
+
+    canceled = output(start + cancel("Mon 09:00", "7b"))
+    expect canceled.messages.has("Mon 09:00  to the office, 7b: unfilled")
+    expect canceled.rows == ["7b: canceled"] and canceled.totals.ends_with("1 canceled")
+  })
+}
+
+test "replies at the same time compete, even with another event between them" with scenarios {
+  start = free_on_monday(["ann", "bob"]) + plain_7b
+  bob_accepts = start + reply("Mon 07:01", "bob", "accept", "7b") + tick("Mon 07:01")
+  with_tool(() => {
+    expect output(bob_accepts + reply("Mon 07:01", "ann", "accept", "7b")).rows
+      == ["7b: covered by ann"]
+    expect output(bob_accepts + reply("Mon 07:02", "ann", "accept", "7b")).rows
+      == ["7b: covered by bob"]
+  })
+}
+
+test "ties are settled one absence at a time, even if another pairing would cover more"
+    with scenarios {
+  earlier = substitute("Mon 06:00", "ann", [mon], ["maths", "art"])
+    + free_on_monday(["bob", "dan"])
+    + absence("Mon 06:00", "8c", morning, needs: ["maths", "art"])
+    + absence("Mon 06:00", "7b", morning, preferred: ["ann", "bob"])
+  later = reply("Mon 06:05", "ann", "accept", "8c")
+    + reply("Mon 06:05", "ann", "accept", "7b")
+    + reply("Mon 06:05", "bob", "accept", "7b")
+    + tick("Mon 09:00")
   expected = """
-    Mon 07:00  to the office, 7b: reported again, but it stays canceled. If it's needed, report it under a new id
-    Mon 13:00  to the office, 7b: reported again, but it stays canceled. If it's needed, report it under a new id
-    7b: canceled
-    0 covered, 0 unfilled, 0 still searching, 1 canceled
+    Mon 06:05  to ann, 7b offer 1: confirmed
+    Mon 06:05  to bob, 7b offer 1: withdrawn, as someone else took it
+    Mon 06:05  to bob, 7b offer 1: no longer open, as someone else took it
+    Mon 06:05  to ann, 8c offer 1: no longer open, as you were booked for another absence at that time
+    Mon 09:00  to the office, 8c: unfilled
+    8c: UNFILLED
+    7b: covered by ann
+    1 covered, 1 unfilled, 0 still searching, 0 canceled
     """
   with_tool(() => { expect output(later, given: earlier).text() == expected })
 }
 
-test "a repeated report is silent until the cancellation, and a new id starts a new search"
+test "a search that begins again goes behind the others that are due at its instant"
+    with scenarios {
+  earlier = two_asked()
+    + absence("Mon 06:00", "8c", span("Mon 13:00", "Mon 14:00"), deadline: "Mon 09:00")
+    + reply("Mon 06:05", "ann", "accept", "7b")
+    + reply("Mon 06:06", "ann", "back_out", "7b")
+  expected = """
+    Mon 06:16  to dan, 7b offer 1: can you cover it? Reply before Mon 09:00
+    Mon 09:00  to ann, 8c offer 1: withdrawn, as its deadline has passed
+    Mon 09:00  to bob, 8c offer 1: withdrawn, as its deadline has passed
+    Mon 09:00  to dan, 8c offer 1: withdrawn, as its deadline has passed
+    Mon 09:00  to the office, 8c: unfilled
+    Mon 09:00  to bob, 7b offer 2: withdrawn, as its deadline has passed
+    Mon 09:00  to dan, 7b offer 1: withdrawn, as its deadline has passed
+    Mon 09:00  to the office, 7b: unfilled
+    7b: UNFILLED
+    8c: UNFILLED
+    0 covered, 2 unfilled, 0 still searching, 0 canceled
+    """
+  with_tool(() => {
+    expect output(tick("Mon 09:00"), given: earlier).text() == expected
+  })
+}
+
+test "a booking beats an acceptance at its instant" with scenarios {
+  later = reply("Mon 06:05", "ann", "accept", "7b") + book("Mon 06:05", "dan", "7b")
+  expected = """
+    Mon 06:05  to dan, 7b offer 1: confirmed
+    Mon 06:05  to ann, 7b offer 1: withdrawn, as someone else took it
+    Mon 06:05  to bob, 7b offer 1: withdrawn, as someone else took it
+    Mon 06:05  to ann, 7b offer 1: no longer open, as someone else took it
+    7b: covered by dan
+    1 covered, 0 unfilled, 0 still searching, 0 canceled
+    """
+  with_tool(() => { expect output(later, given: two_asked()).text() == expected })
+}
+
+test "a back-out is settled before a booking on a later line of its instant" with scenarios {
+  name = each("ann", "bob")
+  later = reply("Mon 09:20", "ann", "back_out", "7b") + book("Mon 09:20", name, "7b")
+  expected = """
+    Mon 09:20  to ann, 7b offer 1: you've backed out
+    Mon 09:20  to the office, 7b: ann has backed out
+    Mon 09:20  to the office, 7b: unfilled
+    Mon 09:20  to {name}, 7b offer 2: confirmed
+    7b: covered by {name}
+    1 covered, 0 unfilled, 0 still searching, 0 canceled
+    """
+  with_tool(() => {
+    expect output(later, given: ann_holds_7b()).text() == expected
+  })
+}
+
+test "a back-out frees its sender for a booking on the next line, and its offers go first"
+    with scenarios {
+  earlier = two_asked()
+    + absence("Mon 06:00", "8c", span("Mon 11:00", "Mon 14:00"), preferred: ["dan"])
+    + reply("Mon 06:05", "dan", "accept", "8c")
+    + tick("Mon 09:00")
+  later = reply("Mon 09:20", "dan", "back_out", "8c") + book("Mon 09:20", "dan", "7b")
+  expected = """
+    Mon 09:20  to dan, 8c offer 1: you've backed out
+    Mon 09:20  to the office, 8c: dan has backed out
+    Mon 09:20  to ann, 8c offer 1: can you cover it? Reply before Mon 11:00
+    Mon 09:20  to bob, 8c offer 1: can you cover it? Reply before Mon 11:00
+    Mon 09:20  to dan, 7b offer 1: confirmed
+    7b: covered by dan
+    8c: still searching
+    1 covered, 0 unfilled, 1 still searching, 0 canceled
+    """
+  with_tool(() => { expect output(later, given: earlier).text() == expected })
+}
+
+test "a back-out comes after a booking on an earlier line of its instant" with scenarios {
+  ann_leaves = reply("Mon 09:20", "ann", "back_out", "7b")
+  later = book("Mon 09:20", "dan", "7b") + reply("Mon 09:20", "dan", "back_out", "7b", offer: 2)
+  expected = """
+    Mon 09:20  to dan, 7b offer 2: confirmed
+    Mon 09:20  to dan, 7b offer 2: you've backed out
+    Mon 09:20  to the office, 7b: dan has backed out
+    Mon 09:20  to the office, 7b: unfilled
+    7b: UNFILLED
+    0 covered, 1 unfilled, 0 still searching, 0 canceled
+    """
+  with_tool(() => {
+    expect complaint(ann_holds_7b() + book("Mon 09:20", "bob", "7b") + ann_leaves)
+      == "cover: line 6: bob can't be booked for 7b, as ann holds it"
+    expect output(later, given: two_asked() + tick("Mon 09:00")).text() == expected
+  })
+}
+
+// --- Repeated reports ---
+
+test "a repeated report must match exactly, even in the order of its needs" with scenarios {
+  preferred: List<Str> = ["ann", "bob"]
+  with_deadline = absence("Mon 06:05", "7b", morning, ["maths"], preferred, deadline: "Mon 09:00")
+  first = absence("Mon 06:00", "7b", morning, ["maths", "art"], preferred)
+  reordered = absence("Mon 06:05", "7b", morning, ["art", "maths"], preferred)
+  expected = "cover: line 5: a different absence is already called 7b"
+  with_tool(() => {
+    expect complaint(two_asked() + with_deadline) == expected
+    expect complaint(free_on_monday(["ann", "bob", "dan"]) + first + reordered) == expected
+  })
+}
+
+test "a repeated report is silent until it's canceled, and a new id starts a new search"
     with scenarios {
   earlier = both_offered() + reply("Mon 06:01", "bob", "accept", "7b")
   later = absence("Mon 06:02", "7b", morning)
@@ -388,14 +604,20 @@ test "a repeated report is silent until the cancellation, and a new id starts a 
   with_tool(() => { expect output(later, given: earlier).text() == expected })
 }
 
-test "an absence without parts still needs its start and its end" with scenarios {
-  with_tool(() => {
-    expect complaint(absence("Mon 07:00", "7b", field("end", in_full("Mon 12:00"))))
-      == `cover: line 1: "start": is needed`
-    expect complaint(absence("Mon 07:00", "7b", field("start", in_full("Mon 09:00"))))
-      == `cover: line 1: "end": is needed`
-  })
+test "the office is told each time that it reports a canceled absence, even after its end"
+    with scenarios {
+  earlier = both_offered() + cancel("Mon 06:05", "7b")
+  later = absence("Mon 07:00", "7b", morning) + absence("Mon 13:00", "7b", morning)
+  expected = """
+    Mon 07:00  to the office, 7b: reported again, but it stays canceled. If it's needed, report it under a new id
+    Mon 13:00  to the office, 7b: reported again, but it stays canceled. If it's needed, report it under a new id
+    7b: canceled
+    0 covered, 0 unfilled, 0 still searching, 1 canceled
+    """
+  with_tool(() => { expect output(later, given: earlier).text() == expected })
 }
+
+// --- Absences in parts ---
 
 test "a whole is offered to those who are free for every part, and has a row for each"
     with scenarios {
@@ -450,31 +672,6 @@ test "a part's id is taken from the report on, and it can't be canceled before a
         + absence("Mon 05:00", "7b/3", school_day("Wed"))
         + absence("Mon 06:00", "7b", three_days)
     ) == "cover: line 5: a different absence is already called 7b/3"
-  })
-}
-
-test "bad parts are refused" with scenarios {
-  with_tool(() => {
-    for (when, why) in [
-      (parts([]), `"parts": must have two or more parts`),
-      (parts([mon]), `"parts": must have two or more parts`),
-      (parts([mon, mon]), `"parts": must be in order, and not overlap`),
-      (parts([tue, mon]), `"parts": must be in order, and not overlap`),
-      (
-        "{three_days},{field("start", in_full("Mon 08:00"))}",
-        "an absence has either parts, or a start and an end",
-      ),
-      (
-        "{three_days},{field("end", in_full("Wed 16:00"))}",
-        "an absence has either parts, or a start and an end",
-      ),
-      (
-        "{three_days},{field("deadline", in_full("Mon 08:00").replace(":00Z", ":01Z"))}",
-        "the deadline is after the first part starts",
-      ),
-    ] {
-      expect complaint(whole_offered() + absence("Mon 06:01", "8a", when)) == "cover: line 5: {why}"
-    }
   })
 }
 
@@ -539,14 +736,8 @@ test "a whole is split as soon as nobody is left to reply" with scenarios {
   })
 }
 
-test "parts keep their whole's place among rows that start together" with scenarios {
-  events = whole_offered() + absence("Mon 06:10", "9a", school_day("Tue")) + tick("Mon 07:00")
-  with_tool(() => {
-    expect output(events).rows.map(row => copy row.cut(':').0) == ["7b/1", "7b/2", "9a", "7b/3"]
-  })
-}
-
-test "backing out of a whole partway splits it, and the parts that have ended stay" with scenarios {
+test "backing out of a whole partway splits it, and its holder keeps the ended parts"
+    with scenarios {
   later = reply("Tue 07:00", "ann", "back_out", "7b/2")
     + reply("Tue 09:00", "ann", "back_out", "7b")
     + reply("Tue 09:05", "cat", "accept", "7b/3")
@@ -570,7 +761,7 @@ test "backing out of a whole partway splits it, and the parts that have ended st
   })
 }
 
-test "canceling a whole leaves its holder the parts that have ended" with scenarios {
+test "a canceled whole's holder keeps the parts that have ended" with scenarios {
   later = cancel("Tue 16:00", "7b") + absence("Tue 17:00", "7b", three_days)
   expected = """
     Tue 16:00  to ann, 7b offer 1: withdrawn, as the absence was canceled
@@ -605,19 +796,21 @@ test "after a split, a part can be canceled by itself or with its whole" with sc
   with_tool(() => { expect output(later, given: earlier).text() == expected })
 }
 
-test "warnings about a whole's holder ignore the parts that have ended" with scenarios {
-  later = substitute("Mon 19:00", "ann", [tue, wed]) + substitute("Mon 20:00", "ann", [tue])
+test "canceling every part doesn't cancel the whole" with scenarios {
+  earlier = two_parts_offered() + cancel("Mon 10:00", "9a/1") + cancel("Mon 10:00", "9a/2")
   expected = """
-    Mon 20:00  to the office, 7b: ann still holds it, but is not available at that time
-    7b/1: covered by ann
-    7b/2: covered by ann
-    7b/3: covered by ann
-    3 covered, 0 unfilled, 0 still searching, 0 canceled
+    Mon 11:00  to the office, 9a/1: reported again, but it stays canceled. If it's needed, report it under a new id
+    Mon 11:00  to the office, 9a/2: reported again, but it stays canceled. If it's needed, report it under a new id
+    9a/1: canceled
+    9a/2: canceled
+    0 covered, 0 unfilled, 0 still searching, 2 canceled
     """
   with_tool(() => {
-    expect output(later, given: ann_holds_whole()).text() == expected
+    expect output(absence("Mon 11:00", "9a", two_lessons), given: earlier).text() == expected
   })
 }
+
+// --- Bookings ---
 
 test "booking someone who wasn't asked confirms them, and stops the waves" with scenarios {
   expected = """
@@ -662,7 +855,8 @@ test "an unfilled absence can be booked after it has begun" with scenarios {
   })
 }
 
-test "if they then back out, the office hears again that it's unfilled" with scenarios {
+test "the office hears again that it's unfilled if someone who was booked late backs out"
+    with scenarios {
   expected = """
     Mon 09:30  to bob, 7b offer 2: you've backed out
     Mon 09:30  to the office, 7b: bob has backed out
@@ -690,6 +884,24 @@ test "someone who declined can be booked, and is told if it's canceled" with sce
   with_tool(() => {
     expect output(book("Mon 06:05", "ann", "7b") + cancel("Mon 06:20", "7b"), given: earlier).text()
       == expected
+  })
+}
+
+test "a booking that's sent again after a back-out books again" with scenarios {
+  later = reply("Mon 06:10", "dan", "back_out", "7b") + book("Mon 06:11", "dan", "7b")
+  expected = """
+    Mon 06:10  to dan, 7b offer 1: you've backed out
+    Mon 06:10  to the office, 7b: dan has backed out
+    Mon 06:10  to ann, 7b offer 2: can you cover it? Reply before Mon 09:00
+    Mon 06:10  to bob, 7b offer 2: can you cover it? Reply before Mon 09:00
+    Mon 06:11  to dan, 7b offer 2: confirmed
+    Mon 06:11  to ann, 7b offer 2: withdrawn, as someone else took it
+    Mon 06:11  to bob, 7b offer 2: withdrawn, as someone else took it
+    7b: covered by dan
+    1 covered, 0 unfilled, 0 still searching, 0 canceled
+    """
+  with_tool(() => {
+    expect output(later, given: two_asked() + book("Mon 06:05", "dan", "7b")).text() == expected
   })
 }
 
@@ -755,71 +967,7 @@ test "a booking that can't be made is a bad line, with the reason" with scenario
   })
 }
 
-test "a booking beats an acceptance at its instant" with scenarios {
-  later = reply("Mon 06:05", "ann", "accept", "7b") + book("Mon 06:05", "dan", "7b")
-  expected = """
-    Mon 06:05  to dan, 7b offer 1: confirmed
-    Mon 06:05  to ann, 7b offer 1: withdrawn, as someone else took it
-    Mon 06:05  to bob, 7b offer 1: withdrawn, as someone else took it
-    Mon 06:05  to ann, 7b offer 1: no longer open, as someone else took it
-    7b: covered by dan
-    1 covered, 0 unfilled, 0 still searching, 0 canceled
-    """
-  with_tool(() => { expect output(later, given: two_asked()).text() == expected })
-}
-
-test "a back-out is settled before a booking on a later line of its instant" with scenarios {
-  name = each("ann", "bob")
-  later = reply("Mon 09:20", "ann", "back_out", "7b") + book("Mon 09:20", name, "7b")
-  expected = """
-    Mon 09:20  to ann, 7b offer 1: you've backed out
-    Mon 09:20  to the office, 7b: ann has backed out
-    Mon 09:20  to the office, 7b: unfilled
-    Mon 09:20  to {name}, 7b offer 2: confirmed
-    7b: covered by {name}
-    1 covered, 0 unfilled, 0 still searching, 0 canceled
-    """
-  with_tool(() => {
-    expect output(later, given: ann_holds_7b()).text() == expected
-  })
-}
-
-test "that frees its sender for another absence, and its new offers go out first" with scenarios {
-  earlier = two_asked()
-    + absence("Mon 06:00", "8c", span("Mon 11:00", "Mon 14:00"), preferred: ["dan"])
-    + reply("Mon 06:05", "dan", "accept", "8c")
-    + tick("Mon 09:00")
-  later = reply("Mon 09:20", "dan", "back_out", "8c") + book("Mon 09:20", "dan", "7b")
-  expected = """
-    Mon 09:20  to dan, 8c offer 1: you've backed out
-    Mon 09:20  to the office, 8c: dan has backed out
-    Mon 09:20  to ann, 8c offer 1: can you cover it? Reply before Mon 11:00
-    Mon 09:20  to bob, 8c offer 1: can you cover it? Reply before Mon 11:00
-    Mon 09:20  to dan, 7b offer 1: confirmed
-    7b: covered by dan
-    8c: still searching
-    1 covered, 0 unfilled, 1 still searching, 0 canceled
-    """
-  with_tool(() => { expect output(later, given: earlier).text() == expected })
-}
-
-test "a back-out on a later line comes after the booking" with scenarios {
-  ann_leaves = reply("Mon 09:20", "ann", "back_out", "7b")
-  later = book("Mon 09:20", "dan", "7b") + reply("Mon 09:20", "dan", "back_out", "7b", offer: 2)
-  expected = """
-    Mon 09:20  to dan, 7b offer 2: confirmed
-    Mon 09:20  to dan, 7b offer 2: you've backed out
-    Mon 09:20  to the office, 7b: dan has backed out
-    Mon 09:20  to the office, 7b: unfilled
-    7b: UNFILLED
-    0 covered, 1 unfilled, 0 still searching, 0 canceled
-    """
-  with_tool(() => {
-    expect complaint(ann_holds_7b() + book("Mon 09:20", "bob", "7b") + ann_leaves)
-      == "cover: line 6: bob can't be booked for 7b, as ann holds it"
-    expect output(later, given: two_asked() + tick("Mon 09:00")).text() == expected
-  })
-}
+// --- Warnings about holders ---
 
 test "the office is warned when a holder leaves early, and not of time that has passed"
     with scenarios {
@@ -833,6 +981,20 @@ test "the office is warned when a holder leaves early, and not of time that has 
     """
   with_tool(() => {
     expect output(later, given: ann_holds_7b()).text() == expected
+  })
+}
+
+test "warnings about a whole's holder ignore the parts that have ended" with scenarios {
+  later = substitute("Mon 19:00", "ann", [tue, wed]) + substitute("Mon 20:00", "ann", [tue])
+  expected = """
+    Mon 20:00  to the office, 7b: ann still holds it, but is not available at that time
+    7b/1: covered by ann
+    7b/2: covered by ann
+    7b/3: covered by ann
+    3 covered, 0 unfilled, 0 still searching, 0 canceled
+    """
+  with_tool(() => {
+    expect output(later, given: ann_holds_whole()).text() == expected
   })
 }
 
@@ -856,75 +1018,6 @@ test "each line that takes more of a whole's time away brings one warning" with 
   with_tool(() => { expect output(later, given: earlier).text() == expected })
 }
 
-test "a reply with a misspelled name or id is answered only to its sender" with scenarios {
-  (name, id) = each(("Ann", "7b"), ("ann", "7B"))
-  expected = """
-    Mon 07:00  to {name}, {id} offer 1: there's no such offer
-    7b: covered by ann
-    1 covered, 0 unfilled, 0 still searching, 0 canceled
-    """
-  with_tool(() => {
-    expect output(reply("Mon 07:00", name, "back_out", id), given: ann_holds_7b()).text()
-      == expected
-  })
-}
-
-test "someone who declined an offer that was already withdrawn is asked again" with scenarios {
-  later = reply("Mon 06:06", "bob", "decline", "7b") + reply("Mon 06:30", "ann", "back_out", "7b")
-  expected = """
-    Mon 06:06  to bob, 7b offer 1: no longer open, as someone else took it
-    Mon 06:30  to ann, 7b offer 1: you've backed out
-    Mon 06:30  to the office, 7b: ann has backed out
-    Mon 06:30  to bob, 7b offer 2: can you cover it? Reply before Mon 09:00
-    7b: still searching
-    0 covered, 0 unfilled, 1 still searching, 0 canceled
-    """
-  with_tool(() => {
-    expect output(later, given: ann_holds_7b()).text() == expected
-  })
-}
-
-test "a booking that's sent again after a back-out books again" with scenarios {
-  later = reply("Mon 06:10", "dan", "back_out", "7b") + book("Mon 06:11", "dan", "7b")
-  expected = """
-    Mon 06:10  to dan, 7b offer 1: you've backed out
-    Mon 06:10  to the office, 7b: dan has backed out
-    Mon 06:10  to ann, 7b offer 2: can you cover it? Reply before Mon 09:00
-    Mon 06:10  to bob, 7b offer 2: can you cover it? Reply before Mon 09:00
-    Mon 06:11  to dan, 7b offer 2: confirmed
-    Mon 06:11  to ann, 7b offer 2: withdrawn, as someone else took it
-    Mon 06:11  to bob, 7b offer 2: withdrawn, as someone else took it
-    7b: covered by dan
-    1 covered, 0 unfilled, 0 still searching, 0 canceled
-    """
-  with_tool(() => {
-    expect output(later, given: two_asked() + book("Mon 06:05", "dan", "7b")).text() == expected
-  })
-}
-
-test "ties are settled one absence at a time, even if another pairing would cover more"
-    with scenarios {
-  earlier = substitute("Mon 06:00", "ann", [mon], ["maths", "art"])
-    + free_on_monday(["bob", "dan"])
-    + absence("Mon 06:00", "8c", morning, needs: ["maths", "art"])
-    + absence("Mon 06:00", "7b", morning, preferred: ["ann", "bob"])
-  later = reply("Mon 06:05", "ann", "accept", "8c")
-    + reply("Mon 06:05", "ann", "accept", "7b")
-    + reply("Mon 06:05", "bob", "accept", "7b")
-    + tick("Mon 09:00")
-  expected = """
-    Mon 06:05  to ann, 7b offer 1: confirmed
-    Mon 06:05  to bob, 7b offer 1: withdrawn, as someone else took it
-    Mon 06:05  to bob, 7b offer 1: no longer open, as someone else took it
-    Mon 06:05  to ann, 8c offer 1: no longer open, as you were booked for another absence at that time
-    Mon 09:00  to the office, 8c: unfilled
-    8c: UNFILLED
-    7b: covered by ann
-    1 covered, 1 unfilled, 0 still searching, 0 canceled
-    """
-  with_tool(() => { expect output(later, given: earlier).text() == expected })
-}
-
 test "a holder who loses both qualification and time brings both warnings for each part"
     with scenarios {
   earlier = two_parts_offered()
@@ -941,74 +1034,4 @@ test "a holder who loses both qualification and time brings both warnings for ea
     2 covered, 0 unfilled, 0 still searching, 0 canceled
     """
   with_tool(() => { expect output(later, given: earlier).text() == expected })
-}
-
-test "canceling every part doesn't cancel the whole" with scenarios {
-  earlier = two_parts_offered() + cancel("Mon 10:00", "9a/1") + cancel("Mon 10:00", "9a/2")
-  expected = """
-    Mon 11:00  to the office, 9a/1: reported again, but it stays canceled. If it's needed, report it under a new id
-    Mon 11:00  to the office, 9a/2: reported again, but it stays canceled. If it's needed, report it under a new id
-    9a/1: canceled
-    9a/2: canceled
-    0 covered, 0 unfilled, 0 still searching, 2 canceled
-    """
-  with_tool(() => {
-    expect output(absence("Mon 11:00", "9a", two_lessons), given: earlier).text() == expected
-  })
-}
-
-test "a repeated report must match exactly, even in the order of its needs" with scenarios {
-  preferred: List<Str> = ["ann", "bob"]
-  with_deadline = absence("Mon 06:05", "7b", morning, ["maths"], preferred, deadline: "Mon 09:00")
-  first = absence("Mon 06:00", "7b", morning, ["maths", "art"], preferred)
-  reordered = absence("Mon 06:05", "7b", morning, ["art", "maths"], preferred)
-  expected = "cover: line 5: a different absence is already called 7b"
-  with_tool(() => {
-    expect complaint(two_asked() + with_deadline) == expected
-    expect complaint(free_on_monday(["ann", "bob", "dan"]) + first + reordered) == expected
-  })
-}
-
-test "a search that begins again goes behind the others that are due at its instant"
-    with scenarios {
-  earlier = two_asked()
-    + absence("Mon 06:00", "8c", span("Mon 13:00", "Mon 14:00"), deadline: "Mon 09:00")
-    + reply("Mon 06:05", "ann", "accept", "7b")
-    + reply("Mon 06:06", "ann", "back_out", "7b")
-  expected = """
-    Mon 06:16  to dan, 7b offer 1: can you cover it? Reply before Mon 09:00
-    Mon 09:00  to ann, 8c offer 1: withdrawn, as its deadline has passed
-    Mon 09:00  to bob, 8c offer 1: withdrawn, as its deadline has passed
-    Mon 09:00  to dan, 8c offer 1: withdrawn, as its deadline has passed
-    Mon 09:00  to the office, 8c: unfilled
-    Mon 09:00  to bob, 7b offer 2: withdrawn, as its deadline has passed
-    Mon 09:00  to dan, 7b offer 1: withdrawn, as its deadline has passed
-    Mon 09:00  to the office, 7b: unfilled
-    7b: UNFILLED
-    8c: UNFILLED
-    0 covered, 2 unfilled, 0 still searching, 0 canceled
-    """
-  with_tool(() => {
-    expect output(tick("Mon 09:00"), given: earlier).text() == expected
-  })
-}
-
-test "an absence that needs nothing goes to anyone who is free for just its time" with scenarios {
-  events = substitute("Mon 06:00", "ann", [morning], qualifications: [])
-    + absence("Mon 07:00", "7b", morning, needs: [])
-    + reply("Mon 07:01", "ann", "accept", "7b")
-  with_tool(() => { expect output(events).rows == ["7b: covered by ann"] })
-}
-
-test "a row gives its absence's times, whatever has become of it" with scenarios {
-  (later, cover) = each(
-    (tick("Mon 06:05"), "still searching"),
-    (book("Mon 06:05", "ann", "7b"), "covered by ann"),
-    (cancel("Mon 06:05", "7b"), "canceled"),
-    (tick("Mon 09:00"), "UNFILLED"),
-  )
-  with_tool(() => {
-    expect run_command("-", input: two_asked() + later).stdout.lines()[1]
-      == "7b       2027-01-11T09:00:00Z  2027-01-11T12:00:00Z  {cover}"
-  })
 }

@@ -724,20 +724,26 @@ test "a random day keeps every rule" (seed: u64) {
   play_day(Policy { wave_time: 10m, groups: [2] }, is_punctual: true, edit rng)
 }
 
-test "so does a day with any policy, even if its ticks come late" (seed: u64, is_punctual: Bool) {
+test "a random day keeps every rule under any policy, even if its ticks come late" (
+  seed: u64,
+  is_punctual: Bool,
+) {
   var rng = random.new(seed), groups = List<GroupSize>()
   for _ in 0..rng.below(4) { groups.push([1, 1, 2, 3, 9][rng.below(5)]) }
   wave_time = [1us, 1m, 7m, 25m, 24h][rng.below(5)]
   play_day(Policy { wave_time, groups }, is_punctual, edit rng)
 }
 
-test "so does a day whose absences mostly come in parts" (seed: u64, is_punctual: Bool) {
+test "a random day keeps every rule when its absences mostly come in parts" (
+  seed: u64,
+  is_punctual: Bool,
+) {
   var rng = random.new(seed)
   policy = Policy { wave_time: [1m, 10m, 24h][rng.below(3)], groups: [1 + rng.below(3)] }
   play_day(policy, is_punctual, edit rng, has_wholes: true)
 }
 
-test "so does a day on which the office books people" (
+test "a random day keeps every rule when the office books people" (
   seed: u64,
   is_punctual: Bool,
   has_wholes: Bool,
