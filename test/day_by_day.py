@@ -18,18 +18,18 @@ hours = [span(day) for day in days]
 def year(count, daily_lines):
     events = [dict(at=at(0, 0), type="substitute", name=f"p{n}", qualifications=[], available=hours)
               for n in range(1000)]
-    events += [dict(at=at(0, 360), type="absence", id=f"w{n}", needs=[], parts=hours)
+    events += [dict(at=at(0, 6), type="absence", id=f"w{n}", needs=[], parts=hours)
                for n in range(count)]
     events += [line for day in days for n in range(count) for line in daily_lines(day, n)]
     return events + [dict(at=at(191, 0), type="tick")]
 
 
 def at_seven(kind):
-    return lambda day, n: [dict(at=at(day, 420), type=kind, absence=f"w{n}/{day}", name=f"p{n}")]
+    return lambda day, n: [dict(at=at(day, 7), type=kind, absence=f"w{n}/{day}", name=f"p{n}")]
 
 
 booked, accepted = (replay(f"{kind}, for 10", year(10, at_seven(kind))) for kind in ("book", "accept"))
-assert booked.printed[-1] == "1900 covered, 0 unfilled, 0 still searching, 0 canceled"
+assert booked.totals() == "1900 covered, 0 unfilled, 0 still searching, 0 canceled"
 assert booked.printed == accepted.printed
 
 unfilled = replay("no cover", year(count, lambda day, n: []))
@@ -38,7 +38,7 @@ unfilled = replay("no cover", year(count, lambda day, n: []))
 def replay_cheaply(title, daily_lines):
     run = replay(title, year(count, daily_lines), limit=2 * unfilled.seconds + 1)
     assert run.megabytes <= 1.05 * unfilled.megabytes
-    return run.printed[-1]
+    return run.totals()
 
 
 for kind in ("book", "accept"):
@@ -58,7 +58,7 @@ def any_story(day, n):
     kinds, ending = rng.choice(stories)
     expected[ending] += 1
     for step, kind in enumerate(kinds):
-        line = dict(at=at((day + 1) // 2, 400 - 60 * (day % 2) + (2 * n + step) / 60), type=kind)
+        line = dict(at=at((day + 1) // 2, 6 - day % 2, 40 + (2 * n + step) / 60), type=kind)
         if kind != "tick":
             line["absence"] = f"w{n}/{day}"
         if kind not in ("tick", "cancel"):

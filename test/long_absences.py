@@ -3,23 +3,14 @@
 
 The optional arguments are the numbers of parts in each absence, of substitutes, and of absences.
 """
-import datetime
-import json
-import os
-import subprocess
 import sys
-import time
+
+from timed import at, replay, span
 
 days, people, count = map(int, sys.argv[1:] or (190, 1000, 30))
 halfway = days // 2
 
-
-def at(day, hour, minute=0):
-    moment = datetime.datetime(2027, 1, 11) + datetime.timedelta(day, hours=hour, minutes=minute)
-    return moment.isoformat() + "Z"
-
-
-parts = [dict(start=at(day, 8), end=at(day, 16)) for day in range(days)]
+parts = [span(day) for day in range(days)]
 events = [dict(at=at(0, 0), type="substitute", name=f"person{n}", qualifications=[],
                available=parts) for n in range(people)]
 
@@ -41,12 +32,5 @@ for n in range(count):
         events.append(dict(at=at(halfway, 6), type="cancel", absence=id))
 events.append(dict(at=at(days, 0), type="tick"))
 
-with open("events.jsonl", "w") as file:
-    file.writelines(json.dumps(event) + "\n" for event in sorted(events, key=lambda e: e["at"]))
-
-began = time.monotonic()
-printed = subprocess.check_output([os.environ["PROGRAM"], "events.jsonl"], text=True).splitlines()
-print(f"{len(expected)} parts in {time.monotonic() - began:.1f} s: {printed[-1]}")
-
-rows = [line.split(maxsplit=3) for line in printed[1:-2]]
+rows = replay(f"{len(expected)} parts", events).rows()
 assert len(rows) == len(expected) and {row[0]: row[3] for row in rows} == expected

@@ -3,22 +3,13 @@
 
 The optional arguments are the numbers of school days, of substitutes, and of absences a day.
 """
-import datetime
-import json
-import os
-import subprocess
 import sys
-import time
+
+from timed import at, replay, span
 
 days, people, per_day = map(int, sys.argv[1:] or (10, 300, 200))
 
-
-def at(day, hour, minute=0):
-    moment = datetime.datetime(2027, 1, 11) + datetime.timedelta(day, hours=hour, minutes=minute)
-    return moment.isoformat() + "Z"
-
-
-available = [dict(start=at(day, 8), end=at(day, 16)) for day in range(days)]
+available = [span(day) for day in range(days)]
 events = [dict(at=at(0, 0), type="substitute", name=f"person{n}", qualifications=[],
                available=available) for n in range(people)]
 
@@ -26,7 +17,7 @@ events = [dict(at=at(0, 0), type="substitute", name=f"person{n}", qualifications
 # booking comes again after the absence's end.
 rows, confirmations = {}, []
 for day in range(days):
-    morning, afternoon = (dict(start=at(day, hour), end=at(day, hour + 3)) for hour in (9, 13))
+    morning, afternoon = span(day, 9, 12), span(day, 13, 16)
     for n in range(per_day):
         id, name = f"day{day}-{n}", f"person{n}"
         is_late, is_whole = n % 3 == 1, n % 3 == 2
@@ -37,16 +28,9 @@ for day in range(days):
         rows |= {row: f"covered by {name}" for row in ([f"{id}/1", f"{id}/2"] if is_whole else [id])}
         confirmations.append(f"to {name}, {id} offer {2 if is_late else 1}: confirmed")
 
-with open("events.jsonl", "w") as file:
-    file.writelines(json.dumps(event) + "\n" for event in sorted(events, key=lambda e: e["at"]))
-
-began = time.monotonic()
-printed = subprocess.check_output([os.environ["PROGRAM"], "-m", "events.jsonl"], text=True)
-messages, table, totals = (text.splitlines() for text in printed.split("\n\n"))
-print(f"{len(confirmations)} bookings in {time.monotonic() - began:.1f} s: {totals[0]}")
-
-confirmed = [line.split(maxsplit=1)[1] for line in messages if line.endswith("confirmed")]
+run = replay(f"{len(confirmations)} bookings", events, "-m")
+confirmed = [message for message in run.messages() if message.endswith("confirmed")]
 assert sorted(confirmed) == sorted(confirmations)
 
-cells = [line.split(maxsplit=3) for line in table[1:]]
+cells = run.rows()
 assert len(cells) == len(rows) and {row[0]: row[3] for row in cells} == rows

@@ -10,8 +10,13 @@ def staff(windows, count=200):
             for n in range(count)]
 
 
+def window(day, minute, length):
+    """A span that's given in minutes, from the start of its day."""
+    return dict(start=at(day, 0, minute), end=at(day, 0, minute + length))
+
+
 def school_hours(length):
-    return [span(day, minute, length) for day in range(190) for minute in range(480, 960, length)]
+    return [window(day, minute, length) for day in range(190) for minute in range(480, 960, length)]
 
 
 # Five long leaves stay on offer while 5,200 ordinary absences are accepted.
@@ -20,13 +25,13 @@ year = [dict(at=at(0, 0), type="absence", id=f"leave{n}", needs=[], deadline=at(
 for day in range(130):
     for n in range(40):
         id, name = f"a{day}-{n}", f"p{n}"
-        year.append(dict(at=at(day, 360 + n), type="absence", id=id, needs=[], preferred=[name],
+        year.append(dict(at=at(day, 6, n), type="absence", id=id, needs=[], preferred=[name],
                          **span(day)))
-        year.append(dict(at=at(day, 360.5 + n), type="accept", absence=id, name=name))
+        year.append(dict(at=at(day, 6, n + 0.5), type="accept", absence=id, name=name))
 year.append(dict(at=at(190, 0), type="tick"))
 
 daily = replay("daily windows", staff(school_hours(480)) + year, "-m")
-assert daily.printed[-1] == "5200 covered, 300 unfilled, 0 still searching, 0 canceled"
+assert daily.totals() == "5200 covered, 300 unfilled, 0 still searching, 0 canceled"
 
 reading = replay("only reading quarter-hours", staff(school_hours(15)))
 limit = 3 * (daily.seconds + reading.seconds) + 1
@@ -44,9 +49,9 @@ def ragged_hours():
     windows = []
     for day in range(190):
         cuts = [480, *sorted(rng.sample(range(481, 960), rng.randrange(40))), 960]
-        windows += [span(day, start, min(end + rng.choice((0, 0, 45)), 960) - start)
+        windows += [window(day, start, min(end + rng.choice((0, 0, 45)), 960) - start)
                     for start, end in zip(cuts, cuts[1:])]
-        windows += [span(day, minute, 5) for minute in rng.sample(range(1000, 1400, 10), 30)]
+        windows += [window(day, minute, 5) for minute in rng.sample(range(1000, 1400, 10), 30)]
     windows += rng.sample(windows, 500)
     rng.shuffle(windows)
     return windows
@@ -58,18 +63,18 @@ def busy_year(hours):
     events = staff(hours(), 40)
     for n in range(15):
         events.append(dict(at=at(0, 0), type="absence", id=f"leave{n}", needs=[],
-                           parts=[span(day, 720, 240) for day in range(190)]))
+                           parts=[span(day, 12, 16) for day in range(190)]))
         if n < 10:
             events.append(dict(at=at(0, 0), type="book", absence=f"leave{n}", name=f"p{n}"))
     events += staff(hours(), 10)
     for day in range(190):
         for n in range(40):
             id, name = f"a{day}-{n}", f"p{n}"
-            events.append(dict(at=at(0, 60), type="absence", id=id, needs=[], preferred=[name],
-                               **span(day, 480, 240)))
-            events.append(dict(at=at(0, 60), type=("accept", "book")[n % 2], absence=id, name=name))
+            events.append(dict(at=at(0, 1), type="absence", id=id, needs=[], preferred=[name],
+                               **span(day, 8, 12)))
+            events.append(dict(at=at(0, 1), type=("accept", "book")[n % 2], absence=id, name=name))
             if n % 5 == 0:
-                events.append(dict(at=at(0, 60), type="back_out", absence=id, name=name))
+                events.append(dict(at=at(0, 1), type="back_out", absence=id, name=name))
     return events + [dict(at=at(190, 0), type="tick")]
 
 
