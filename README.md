@@ -70,6 +70,14 @@ The parts of 7b are called `7b/1`, `7b/2` and so on, and no other report can use
 - **Canceling** the whole cancels each part that hasn't ended. One part can be canceled only after a split. If the whole is reported again and isn't canceled, the office gets `still_canceled` for each part that is.
 - **Naming the wrong one.** Someone who names a part while they hold the whole, or the whole while they hold parts, changes nothing. The answer `yours_instead(ids)` lists what they hold of it that hasn't ended.
 
+### Limits to know about
+
+- A booking has no number, so one that's sent again after a back-out books that person again.
+- A row shows only who had the absence at its end, so the table is no record of hours worked.
+- A reply with a misspelled name or id is answered only to its sender. The office isn't told, and it isn't a bad line.
+- A repeated report must match the first exactly, even in the order of its `needs` and in whether it spells out its deadline. Otherwise it's refused as a different absence.
+- An absence stays unfilled unless the office books someone or cancels it. To search again, report it under a new id with a later deadline. The old row still says UNFILLED, unless it's canceled before it ends.
+
 [NOTES.md](NOTES.md) has the finer points.
 
 ## What's proved, and what's tested
