@@ -1,24 +1,42 @@
 # Cover
 
-A library that offers teacher absences to qualified substitutes in timed waves, and settles competing acceptances without double booking anyone. A small command replays a file of events through it.
+Cover helps a school office find substitutes when teachers are out. It offers each absence to a few preferred people, and then to wider groups in timed *waves*, until someone takes it. It settles competing acceptances without double booking anyone. It's a library, with a small command that replays a file of events and prints who covers what.
 
-## The command
+The person who is confirmed for an absence is its *holder*. An absence may be reported in *parts*, such as the days of a week's leave, and the absence with all its parts is then called a *whole*. If nobody takes the whole, it's *split*, and each part is offered by itself.
 
-    stet build
-    tmp/main examples/monday.jsonl
+## Running the command
 
-prints
+Here Ann is preferred for 7b, but doesn't reply. Bob is asked ten minutes later, and accepts. Run this from the project's folder:
 
-    ABSENCE     START                 END                   COVER
-    7b-maths    2027-01-11T09:00:00Z  2027-01-11T12:00:00Z  covered by bob
-    9a-physics  2027-01-11T11:00:00Z  2027-01-11T15:00:00Z  covered by cat
-    8c-french   2027-01-11T13:00:00Z  2027-01-11T14:00:00Z  UNFILLED
+```sh
+stet build
+tmp/main --messages - <<'EOF'
+{"at":"2027-01-11T06:00:00Z","type":"substitute","name":"ann","qualifications":["maths"],"available":[{"start":"2027-01-11T08:00:00Z","end":"2027-01-11T16:00:00Z"}]}
+{"at":"2027-01-11T06:00:00Z","type":"substitute","name":"bob","qualifications":["maths"],"available":[{"start":"2027-01-11T08:00:00Z","end":"2027-01-11T16:00:00Z"}]}
+{"at":"2027-01-11T07:00:00Z","type":"absence","id":"7b","start":"2027-01-11T09:00:00Z","end":"2027-01-11T12:00:00Z","needs":["maths"],"preferred":["ann"]}
+{"at":"2027-01-11T07:12:00Z","type":"accept","absence":"7b","name":"bob"}
+EOF
+```
 
-    2 covered, 1 unfilled, 0 still searching, 0 canceled
+After the build's own lines, it prints each message that would be sent, and then a table:
 
-`--messages` also prints each message that would be sent. `--wave-time 5m --group 3 --group 10` changes the waves. The exit code is 1 for a bad line, and 2 for a bad option or a file that can't be read.
+```
+2027-01-11T07:00:00Z  to ann, 7b offer 1: can you cover it? Reply before 2027-01-11T09:00:00Z
+2027-01-11T07:10:00Z  to bob, 7b offer 1: can you cover it? Reply before 2027-01-11T09:00:00Z
+2027-01-11T07:12:00Z  to bob, 7b offer 1: confirmed
+2027-01-11T07:12:00Z  to ann, 7b offer 1: withdrawn, as someone else took it
 
-Each line of the file is a JSON object with an `at` time and a `type`, and the lines are in order of time. Times are RFC 3339, with any offset.
+ABSENCE  START                 END                   COVER
+7b       2027-01-11T09:00:00Z  2027-01-11T12:00:00Z  covered by bob
+
+1 covered, 0 unfilled, 0 still searching, 0 canceled
+```
+
+Without `--messages`, it prints only the table. Give a file's name in place of `-` to read from that file, as in `tmp/main examples/monday.jsonl`, which is a busier day. The options `--wave-time 5m --group 3 --group 10` change the waves' time and sizes. The exit code is 1 for a bad line, in which case there's no table, and 2 for a bad option or a file that can't be read.
+
+### The event file
+
+Each line is a JSON object with an `at` time and a `type`, and the lines are in order of time. Blank lines are skipped, and an unknown field makes a bad line. Times are given in RFC 3339 with any offset, and are printed in UTC.
 
 | `type` | Its other fields |
 |-|-|
@@ -29,12 +47,14 @@ Each line of the file is a JSON object with an `at` time and a `type`, and the l
 | `cancel` | `absence` |
 | `tick` | None. The replay stops at the last line's time, so end with a tick to let the open searches run out |
 
-## The library
+When lines have the same `at`, the command first sends whatever is due by then. It applies the lines that aren't replies in order, and then settles all the replies together. The one exception is that just before a `book` line, it settles together the back-outs above it that are still waiting, whoever they're from, with all that follows from them. So a booking beats an acceptance, and can replace someone who has just backed out, but not someone who only backs out on a later line.
 
-Add it to a Stet project with `stet add PATH/src/cover school/cover`, and write `import school/cover`. [examples/morning.stet](examples/morning.stet) is a whole program, [src/wording.stet](src/wording.stet) words every message in full, and [src/cover/cover.stet](src/cover/cover.stet) lists the types.
+## Using the library
 
-- `desk.apply(now, event)` takes a substitute, an absence, a cancellation, a booking (`:book(absence, name)`), replies or a tick, and returns the messages to send.
-- `desk.next_wake()` says when to apply a tick, if nothing else happens first.
+Add it to a Stet project with `stet add PATH/src/cover school/cover`, and write `import school/cover`. [examples/morning.stet](examples/morning.stet) is a complete program, [src/wording.stet](src/wording.stet) words every message in full, and [src/cover/cover.stet](src/cover/cover.stet) lists the types.
+
+- `desk.apply(now, event)` takes a substitute, an absence, a cancellation, a booking, replies or a tick, and returns the messages to send. Pass replies that arrive at the same instant in one event, in any order.
+- `desk.next_wake()` says when to apply a tick, if nothing else happens first. That's the earliest time at which a wave ends, or none if there's no search.
 - `desk.state(id)` is `searching`, `covered(holder)`, `unfilled` or `canceled`, or `split` for a whole whose parts have gone on alone. It takes a part's id too.
 - `desk.outcomes()` gives the id, times and state of each row of the table, in order of report.
 - `Job.in_parts(id, parts, needs)` makes the job of an absence in parts. `Parts.of(spans)` is none if they aren't fit to be parts.
@@ -43,32 +63,35 @@ A desk reads no clock and saves nothing. The same events always give the same de
 
 ## How it decides
 
-- **Waves.** An absence goes to its preferred substitutes, then to 5 more people, then to 20 more, and then to everybody else. A wave gets 10 minutes, or less if the deadline is near, and ends early if nobody in it is left to reply. A `Policy` sets the sizes and the time.
-- **Ranking.** Preferred people come first, in the order given. Then come those with the fewest bookings, and names break ties.
-- **Earlier offers stay open** until the absence is filled or canceled, its deadline comes, or the person stops being qualified and free. The deadline is the absence's start, unless it's given another.
-- **Ties.** The first acceptance wins. Pass replies that arrive at the same instant in one event, in any order. Back-outs go first, then declines, then the absence with the earliest deadline, and within an absence, whoever was asked first.
-- **Backing out.** The office is told, and the waves start again without anyone who has said no. If the deadline has passed, the absence is unfilled.
-- **A holder who loses time** keeps the booking, and the office is warned each time that a new profile takes away held time that's still to come. So availability can be sent again without the time that has passed.
-- **A reply names its offer by number,** so a delayed reply to an old offer can't take a new one, or undo a newer booking. A holder who names any number but the one that they hold it by stays booked, and is told so with the right number, in the answer `yours_under(number)`. The office isn't told.
-- **A canceled id can't be used again.** If the same report comes again, even after the absence's end, it stays canceled and nobody is asked. The office is told so each time, in the message `still_canceled`. If cover is needed after all, report it under a new id.
+- An absence goes to its preferred substitutes, then to 5 more people, then to 20 more, and then to everybody else. A wave gets 10 minutes, or less if the deadline is near, and ends early if nobody in it is left to reply. The last one lasts until the deadline. A `Policy` sets the sizes and the time.
+- Preferred people are asked first, in the order given. Then come those with the fewest bookings, and names break ties.
+- An offer stays open until the absence is filled or canceled, its deadline comes, or the person stops being qualified and free, as when they take another at that time. The deadline is the absence's start, unless it's given another.
+- The first acceptance wins. Among replies at one instant, back-outs go first, then declines, and then acceptances. Of those, the absence with the earliest deadline goes first, and within an absence, whoever was asked first.
+- If a holder backs out, the office is told, and the waves start again without anyone who has said no. If the deadline has passed, the absence is unfilled.
+- A holder who stops being qualified or available still holds the absence, and the office is warned. Time that has passed doesn't count, so availability can be sent again without it.
+- A reply names its offer by number, so a delayed reply to an old offer can't take a new one, or undo a newer booking. A holder who names the wrong number stays booked, and is given the right one in the answer `yours_under(number)`. The office isn't told.
+- A canceled id can't be used again. If the same report comes again, even after the absence's end, nobody is asked, and each time the office gets the message `still_canceled`. If cover is needed after all, report it under a new id.
+- An event is refused if its time is before the last one's. A report is refused if it prefers someone unknown, or if a different absence or a part has an id that it needs. A cancellation is refused if the absence is unknown, has ended without being canceled, or is a part whose whole hasn't been split.
 
 ### Booking someone whom the office has phoned
 
-- **A booking makes its person the holder** of an absence that's being searched for or is unfilled, at any time until it ends. It works for a whole before its split, and for a part after it. They needn't have been asked, and may have said no.
-- **They're confirmed** under the number of their open offer, or else their next number. The other open offers are withdrawn, the waves stop, and the office gets no message. From then on they're a holder like any other, so if they back out after the deadline, the office hears that it's unfilled, even for a second time, or that a whole is split.
-- **Booking the holder again** changes nothing and sends nothing, even after the end.
-- **It's refused, with the reason,** if the person or the absence is unknown, the absence is canceled, over or someone else's, or the person isn't qualified and free. If they've told the office that they're free after all, give their new times in a `substitute` line first.
-- **Among lines with the same `at`,** the command settles the back-outs above a `book` line just before it, and all other replies afterwards. So a booking can replace someone who has just backed out, and beats an acceptance.
+- A booking makes its person the holder of an absence that's being searched for or is unfilled, at any time until it ends. They needn't have been asked, and may have said no.
+- They're confirmed under the number of their open offer, or else their next number. The other open offers are withdrawn, the waves stop, and the office gets no message.
+- From then on they're a holder like any other. If they back out after the deadline, the office hears that the absence is unfilled, even for a second time, or that a whole is split.
+- Booking the holder again changes nothing and sends nothing, even after the end.
+- Any other booking is refused, with the reason, if the person or the absence is unknown, or the absence is canceled, over or someone else's. So is one for a whole that has been split, or for a part whose whole hasn't been.
+- It's also refused if the person isn't qualified and free for all of the absence, including any time that has passed. If they've told the office that they're free after all, give their new times in a `substitute` line first.
 
 ### Absences in parts
 
-The parts of 7b are called `7b/1`, `7b/2` and so on, and no other report can use those ids. The table has a row for each part, and none for the whole.
+The parts of 7b are called `7b/1`, `7b/2` and so on, and no other report can ever use those ids. The table has a row for each part, and none for the whole.
 
-- **One person first.** The whole is offered under its own id to those who are qualified and free for every part. The time between parts doesn't count. Its deadline can't be after the first part starts, and by default it's halfway between the first report and that start.
-- **Splitting.** At its deadline, or as soon as its last wave is out and no offer is open, the whole is split for good, and the office gets the message `split`. Each part is then an ordinary absence, with the same needs and preferred people, and its own start as its deadline. Those who said no to the whole may be asked too.
-- **Backing out** of the whole restarts its waves before its deadline, and splits it from then on. The parts that have ended stay with that holder, each as a booking, with no message.
-- **Canceling** the whole cancels each part that hasn't ended. One part can be canceled only after a split. If the whole is reported again and isn't canceled, the office gets `still_canceled` for each part that is.
-- **Naming the wrong one.** Someone who names a part while they hold the whole, or the whole while they hold parts, changes nothing. The answer `yours_instead(ids)` lists what they hold of it that hasn't ended.
+- The whole is offered first, under its own id, to those who are qualified and free for every part. The time between parts doesn't count. Its deadline can't be after the first part starts, and by default it's halfway between the first report and that start.
+- At its deadline, or as soon as its last wave is out and no offer is open, the whole is split for good, and the office gets the message `split`. Each part is then an ordinary absence, with the same needs and preferred people, and its own start as its deadline. Those who said no to the whole may be asked too.
+- Backing out of the whole restarts its waves before its deadline, and splits it from then on.
+- Canceling the whole cancels each part that hasn't ended, even an unfilled one. If the whole is reported again and isn't canceled, the office gets `still_canceled` for each part that is.
+- A holder who backs out of a whole, or whose whole is canceled, *keeps* the parts that have ended. No message says so.
+- Someone who names a part while they hold the whole, or the whole while they hold parts, changes nothing. The answer `yours_instead(ids)` lists, in order, what they hold of it that hasn't ended.
 
 ### Limits to know about
 
@@ -82,46 +105,22 @@ The parts of 7b are called `7b/1`, `7b/2` and so on, and no other report can use
 
 ## What's proved, and what's tested
 
-These are proved of the library, for any sequence of events. In them, "at the same instant" means in one event, and to "say no" is to decline an offer while it's open, or to back out. A no to an offer that has already been withdrawn doesn't count, and a no to a whole doesn't count for its parts.
+These rules are proved of the library, for any sequence of events. The claims on `Desk` and `Desk.apply`, in [src/cover/desk.stet](src/cover/desk.stet), give them exactly, along with finer ones.
 
-- An absence never has more than one holder, and nobody holds two times that overlap, whether as absences, as parts of a whole, or as ended parts that stayed with them.
-- An offer goes only to someone who has every qualification, is available throughout it or each of its parts, and holds nothing that overlaps. It's open only while that's still so. Someone becomes a holder only by accepting before the deadline or by being booked, and only while qualified and free in that way. Nobody is given an absence or a part that has ended, but they may be given one that's under way.
-- Whoever is booked gets exactly one confirmation, under the number of their open offer or else their next, and other people's open offers of it are withdrawn. The `state` of the absence, and of each of its parts, is then covered by them.
-- The reason that a booking is refused for is true. Putting it into words is only tested.
-- Someone who has said no to an absence gets no other offer of it, unless they're booked for it.
-- A holder loses an absence only if they back out, or it or its whole is canceled.
-- These change nothing: repeating a reply to an offer that had been made, however much later; a holder's reply that names the wrong offer, a part for its whole, or the reverse; and booking someone for what they still hold. A call with nothing else in it confirms nobody, and moves on only the searches whose waves have run out, and their parts. That it moves those on exactly as a tick would is only tested.
-- Every reply gets exactly one confirmation or answer. An acceptance of an open offer, in time and while qualified and free, is confirmed unless its sender says no at the same instant or it loses a tie. It loses a tie only if someone who was offered that absence earlier is confirmed for it, or if its sender is confirmed for an overlapping absence whose deadline is no later.
-- A holder who replies about their absence, under any number, is told that it's still theirs if it is, and otherwise that they've backed out. If they named the wrong number, they're given the one that they hold it by. The only other answer that a holder can get is that the absence is over.
-- Only the holder is told that an absence is theirs, counting someone with whom an ended part stayed, and nobody who still holds one is told that it's withdrawn. A withdrawal's reason is true. An answer agrees with the desk's record of that offer, and any reason in it is either true now or the one that the offer was withdrawn for.
-- Nobody gains or loses an offer or an absence without a message that says so, except that a whole's ended parts stay in silence. The office is told of each back-out and each split.
-- A holder's new profile brings the office a "not available" warning just when it takes away some of the absence's time, from that instant on, for which they were available until then. Time between parts doesn't count. It brings a "not qualified" one just when the absence isn't over, and they had all its qualifications and now don't.
-- After every call, each search has a wave out that still has time. A wave gets no more than the policy's time, except the last. A tick moves a search whose wave has run out on to a later wave, and leaves the other searches alone. From the last wave on, everyone who is qualified and free has an open offer or has said no.
-- `next_wake` is the earliest time at which a search's wave ends, or none if there's no search. It's after the last event, and never after a search's deadline.
-- A search ends with the first event that's applied at or after its deadline. Unless that event cancels the absence or books someone for it, the office is told that it's unfilled, or split if it's a whole. The office is never told "unfilled" sooner, or about a whole.
-- A whole is split before its deadline only if nobody can take it, or all who can have said no. It's never left searching with no offer open.
-- After every call, each part is searched for, covered, canceled or unfilled. It's an absence of its own only when it isn't on offer or held with the whole, and then has the whole's needs and preferred people, and its own start as its deadline.
-- A part that ended while someone held it stays theirs. One that hasn't ended counts as covered only while someone holds it or its whole.
-- Canceling a whole cancels each of its parts that hasn't ended, and no other absence.
-- Someone gets `yours_instead` just when they name a part while they hold its whole, or name the whole while they hold parts of it, and what they hold hasn't ended. It lists just what they hold of it that hasn't ended.
-- A canceled absence stays canceled, and whenever it's reported again, the office is told so, unless the report is refused as a mistake. If a whole that isn't canceled is reported again, the office is told which of its parts are canceled.
-- All this is judged by the absences and the latest profiles that the caller gave. An event is refused only for one of the mistakes in NOTES.md, and then changes nothing.
-- Every call to `apply` ends, and no lookup in the library can fail. All that's left to check at run time is that an absence has had fewer than 2^56 offers, which are counted in two places, and a desk fewer than 2^56 searches. Those are the three guards that `stet add` reports.
+- An absence never has more than one holder, and nobody holds two times that overlap.
+- An offer is made, and stays open, only while its person is qualified and free. Someone becomes a holder only while that's so, and only by accepting before the deadline or by being booked.
+- A holder loses an absence only by backing out or by a cancellation, and keeps any part that has ended.
+- Every reply gets exactly one confirmation or answer. A repeated reply to an offer that had been made changes nothing, though its call still moves on any search that's due.
+- An acceptance of an open offer, in time and while qualified and free, is confirmed unless its sender says no in the same event, or it loses a tie to one that's confirmed.
+- Every message agrees with the desk's records. Nobody gains or loses an offer or an absence without a message that says so, except for the parts that they keep.
+- No absence or part is forgotten. By the last wave, everyone who can take it has been asked. A search ends with the first event at or after its deadline, and unless that event cancels it or books someone, the office is told that it's unfilled or split.
+- The office is warned just when a new profile leaves a holder newly unqualified for an absence that isn't over, or takes away held time that's still to come.
+- Only a caller's mistake is refused, and it changes nothing. A refused booking's reason is true.
+- Every call to `apply` ends, and no lookup can fail. Only two counts, of an absence's offers and a desk's searches, are checked at run time to be under 2^56. Those are the two guards that `stet add` reports.
 
-The proofs stop at the messages that `apply` returns. Sending them, and ticking when `next_wake` says, are up to the caller. So is checking times before making an event of them: building a `Span` that doesn't end after it starts, or an `Absence` whose deadline is too late, is a panic and not a refusal.
+The rest is only tested, by examples and by random days that are checked against a separate model. That includes who is in each wave before the last, the order in which people are asked, the default deadlines, which of several true reasons is given, that the office hears nothing twice without cause, and the rows of `outcomes`. All of the command is only tested too, including its wording, its table and its order for lines with the same `at`.
 
-These are only tested, by examples and by random days that are checked from the messages alone, under random policies and with late ticks:
-
-- who is in each wave before the last, the order in which people are asked, and that a wave gets its full time
-- that the desk's order of offers is the order they were sent in, and which of two absences with the same deadline goes first
-- that an offer is recorded as declined only when its person said no, and which reason is given when several are true
-- that the office hears of nothing twice, apart from a canceled absence once for each report, a warning once for each profile that brings it, and an absence that's unfilled again after a booking, that any other repeated report is silent, and that only a booking reopens an unfilled absence
-- that the office gets no message about a booking, and which of several true reasons a refused one is given
-- that the deadline defaults to the start, or to halfway for a whole, and a span leaves out its end
-- that `outcomes` has the right rows, the order of the ids in `yours_instead`, and how wholes and parts count as bookings in the ranking
-- that a part that ended with no holder is reported unfilled when its whole is canceled ahead of a late tick
-
-All of the command is only tested, by examples, a district's absences, some that last a year, and days on which the office books everyone. That includes its table, and the order that it gives to lines with the same `at`, which random files check too.
+The proofs stop at the messages that `apply` returns, and judge people by the latest profiles that it was given. It's up to the caller to send those messages, and to tick when `next_wake` says. The caller also has to check times before making an event of them, since building a `Span` that doesn't end after it starts, or an `Absence` whose deadline is too late, is a panic.
 
 ## How long it takes
 
