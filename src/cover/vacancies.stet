@@ -127,15 +127,21 @@ fn Vacancy.ask(edit self, person: Person) -> Message {
   proved require @may_ask(person)
 
   name = person.profile.name
-  id = OfferId { absence: @absence.job.id, person: name, number: @next_number(name) }
-  add_offer(edit @offers, edit @offers_made, id, :open)
-  :offer(id, @closes)
+  number = @next_number(name)
+  add_offer(edit @offers, edit @offers_made, name, number, :open)
+  :offer(OfferId { absence: @absence.job.id, person: name, number }, @closes)
 }
 
-// Makes this its person's latest offer, in the next place. It takes a vacancy's fields, since
-// `confirm` calls it while that vacancy's claims don't hold.
-fn add_offer(edit offers: Map<Text, Offer>, edit offers_made: Size, id: OfferId, status: Status) {
-  offers[id.person] = Offer { number: id.number, place: offers_made, status }
+// Records this person's latest offer, in the next place. It takes a vacancy's fields, since
+// `confirm` calls it while that vacancy's claims don't hold. It's inline for speed.
+inline fn add_offer(
+  edit offers: Map<Text, Offer>,
+  edit offers_made: Size,
+  name: Text,
+  number: Int,
+  status: Status,
+) {
+  offers[name] = Offer { number, place: offers_made, status }
   offers_made += 1
 }
 
@@ -316,7 +322,7 @@ fn Vacancy.confirm(edit self, id: OfferId, edit person: Person) -> List<Message>
   if @open_offer(id.person) is not none {
     @offers[id.person].status = :accepted
   } else {
-    add_offer(edit @offers, edit @offers_made, id, :accepted)
+    add_offer(edit @offers, edit @offers_made, id.person, id.number, :accepted)
   }
 
   @state = :covered(id.person)
