@@ -46,12 +46,12 @@ fn complaint(events: Str) -> Text {
   result.stderr.trim()
 }
 
+// --- Events that several tests start from ---
+
 const morning = span("Mon 09:00", "Mon 12:00")
 
 const mon = span("Mon 08:00", "Mon 18:00")
-
 const tue = span("Tue 08:00", "Tue 18:00")
-
 const wed = span("Wed 08:00", "Wed 18:00")
 
 fn free_on_monday(names: [Str]) -> Text {
