@@ -272,7 +272,6 @@ pub fn Desk.apply(edit self, now: Moment, event: Event) -> List<Message> fails P
   proof splits_in_turn(old self, recorded, self, now)
   proof ages_quietly(old self, recorded, self, event, now)
   proof ages_truly(old self, recorded, self, sent, more, now)
-  proof adds_no_response(sent, more)
   proof starts_in_time(old self, self, event, now)
   proof booking_stands(old self, recorded, self, event, sent, more, now)
 

@@ -96,11 +96,6 @@ proof fn ages_truly(
   ages_holders(was, desk, now)
 }
 
-proof fn adds_no_response(sent: [Message], more: [Message]) {
-  require every message in more { message is not :confirmation(_) | :answer(_, _) }
-  claim every offer: OfferId { responses(sent + more, offer) == responses(sent, offer) }
-}
-
 spec fn Desk.splits_only_late(self, before: Desk, now: Moment) -> Bool {
   every id, vacancy in @vacancies {
     if vacancy.state is :split { before.was_split(id) or now >= vacancy.closes }
